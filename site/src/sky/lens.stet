@@ -1,0 +1,78 @@
+// The hidden masses, and how they bend light. `Lens.bend` is the only place where a ray turns: the
+// picture, the images that can be marked and the contours of mass are all worked out from it.
+import ./geometry { Point }
+
+// A mass stops bending light at this many times its strength from its center. That's as if it had
+// gathered its matter from the space around it, and it lets one patch be unbent by itself.
+const reach_per_strength = 4.5
+
+// A cloud of dark matter, which is an isothermal ellipsoid with a soft core.
+pub data Mass {
+  center: Point,
+  // About how far it turns a ray, which is also the radius of the ring that it makes.
+  strength: F64,
+  core: F64,  // Within this radius its density levels off.
+  flattening: F64 = 0.0,  // It's round at 0, and looks twice as long as it's wide at about 0.25.
+  axis: Point = Point { x: 1.0 },  // The direction of its length.
+}
+
+fn Mass.bend(self, ray: Point) -> Point {
+  offset = (ray - @center).into_frame(@axis)
+  pull = Point { x: offset.x * (1.0 - @flattening), y: offset.y * (1.0 + @flattening) }
+  radius_squared = offset.x * pull.x + offset.y * pull.y
+  reach = @strength * reach_per_strength
+  if radius_squared >= reach * reach { return Point {} }
+
+  fade = 1.0 - radius_squared / (reach * reach)
+  pull.out_of_frame(@axis) * (@strength * fade * fade / (radius_squared + @core * @core).sqrt())
+}
+
+// The farthest from its center that it bends any ray.
+fn Mass.reach(self) -> F64 { @strength * reach_per_strength / (1.0 - @flattening).sqrt() }
+
+// The masses that lie together in one patch of sky.
+pub type Clump {
+  pub readonly center: Point,
+  pub readonly masses: List<Mass>,
+  pub readonly reach: F64,  // No ray farther than this from the center is bent.
+  weight: F64 = 1.0,        // This falls to 0 as the patch is unbent.
+}
+
+pub fn Clump.new(center: Point, take masses: List<Mass>) -> Clump {
+  reach = masses.map(mass => mass.center.distance_to(center) + mass.reach()).max() else 0.0
+  Clump { center, masses, reach }
+}
+
+pub fn Clump.strength(self) -> F64 { @masses.sum(mass => mass.strength) }
+
+pub data Lens { clumps: List<Clump> = [] }
+
+// How far the masses move a ray that leaves the telescope toward `ray`. By the time that it gets to
+// the farthest galaxies, it's at `ray - bend`.
+pub fn Lens.bend(self, ray: Point) -> Point {
+  var total = Point {}
+  for clump in @clumps {
+    if (ray - clump.center).length_squared() >= clump.reach * clump.reach { continue }
+    for mass in clump.masses { total += mass.bend(ray) * clump.weight }
+  }
+
+  total
+}
+
+// How much mass lies along a line of sight, where 1 is just enough to focus light. It's measured
+// from how the neighboring rays converge, so it can't disagree with the bending.
+pub fn Lens.density(self, at: Point) -> F64 {
+  step = 0.01
+  across = @bend(at + Point { x: step }).x - @bend(at - Point { x: step }).x
+  down = @bend(at + Point { y: step }).y - @bend(at - Point { y: step }).y
+  (across + down) / (4.0 * step)
+}
+
+// The same lens, with a share of one clump's mass taken away.
+pub fn Lens.lightened(self, clump: Size, share: F64) -> Lens {
+  require clump < @clumps.size
+
+  var lens = self
+  lens.clumps[clump].weight = 1.0 - share
+  lens
+}
