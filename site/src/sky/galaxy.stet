@@ -1,0 +1,101 @@
+// What a galaxy really looks like. Nothing here knows about gravity.
+import ./geometry { Point }
+import ./noise { clouds }
+
+pub data Light { red: F64 = 0.0, green: F64 = 0.0, blue: F64 = 0.0 }
+pub Light is vector
+
+pub fn Light.total(self) -> F64 { @red + @green + @blue }
+
+// The galaxies lie on three sheets. `lever` is how much of a ray's bend has told by the time that
+// it gets to one, so the sheet in front of the masses isn't distorted at all.
+pub table Depth | lever: F64 {
+  foreground    | 0.0
+  middle        | 0.7
+  far           | 1.0
+}
+
+// A star of our own galaxy shines like any other source, so it's counted as one more shape.
+pub table Shape | noun: Str {
+  elliptical    | "elliptical"
+  spiral        | "spiral"
+  irregular     | "starburst"
+  star          | "star"
+}
+
+pub table Tint | light: Light {
+  blue         | Light { red: 0.22, green: 0.48, blue: 1.0 }
+  teal         | Light { red: 0.16, green: 0.85, blue: 0.78 }
+  violet       | Light { red: 0.6, green: 0.36, blue: 1.0 }
+  rose         | Light { red: 1.0, green: 0.32, blue: 0.58 }
+  red          | Light { red: 1.0, green: 0.24, blue: 0.12 }
+  amber        | Light { red: 1.0, green: 0.5, blue: 0.16 }
+  golden       | Light { red: 1.0, green: 0.72, blue: 0.4 }
+  white        | Light { red: 0.78, green: 0.84, blue: 1.0 }
+}
+
+// A galaxy's faint outskirts end at this many times its radius.
+pub const halo = 1.6
+
+const old_stars = Light { red: 1.0, green: 0.82, blue: 0.6 }
+
+pub data Galaxy {
+  center: Point,
+  depth: Depth,
+  radius: F64,
+  roundness: F64 = 1.0,  // Its width over its length.
+  axis: Point = Point { x: 1.0 },
+  shape: Shape = :elliptical,
+  tint: Tint = :golden,
+  brightness: F64 = 1.0,
+  seed: u32 = 0,  // This decides its arms and its knots of young stars.
+}
+
+// Where a point of its sheet is on its face, which is a disk of radius 1.
+pub fn Galaxy.on_face(self, at: Point) -> Point {
+  offset = (at - @center).into_frame(@axis)
+  Point { x: offset.x / @radius, y: offset.y / (@radius * @roundness) }
+}
+
+pub fn Galaxy.covers(self, at: Point) -> Bool { @on_face(at).length_squared() < 1.0 }
+
+// The light that leaves a point of its sheet.
+pub fn Galaxy.light(self, at: Point) -> Light {
+  spot = @on_face(at)
+  if spot.length_squared() >= halo * halo { return Light {} }
+
+  out = spot.length()
+  (body, core) = match @shape {
+    :elliptical => (0.05 / (0.012 + out * out) / (1.0 + 3.0 * out), bulge(out, 0.07))
+    :spiral => (spiral_arms(spot, out, @seed), 1.3 * bulge(out, 0.15))
+    :irregular => (knots(spot, out, @seed), 0.5 * bulge(out, 0.16))
+    :star => (0.004 / (0.0003 + out * out) / (1.0 + 9.0 * out) + spikes(spot, out), 0.0)
+  }
+
+  fade = 1.0 - out * out / (halo * halo)
+  (@tint.light * body + old_stars * core) * (@brightness * fade * fade)
+}
+
+fn bulge(out: F64, width: F64) -> F64 {
+  falloff = 1.0 / (1.0 + out * out / (width * width))
+  falloff * falloff
+}
+
+fn spiral_arms(spot: Point, out: F64, seed: u32) -> F64 {
+  arms = if seed % 5 == 0 { 3.0 } else { 2.0 }
+  winding = (2.2 + F64(seed % 7) * 0.25) * (if seed % 2 == 0 { 1.0 } else { -1.0 })
+  crest = 0.5 + 0.5 * (arms * (spot.y.atan2(spot.x) + winding * (out + 0.12).ln())).cos()
+  clusters = clouds(seed, spot * 11.0)
+  arm = crest * crest * min(out * 4.0, 1.0) * (0.55 + 1.9 * clusters * clusters * clusters)
+  (0.2 + 1.3 * arm) * bulge(out, 0.72)
+}
+
+fn knots(spot: Point, out: F64, seed: u32) -> F64 {
+  patches = 0.7 * clouds(seed, spot * 3.0) + 0.3 * clouds(seed, spot * 8.0)
+  (0.3 + 3.4 * patches * patches * patches * patches) * bulge(out, 0.72)
+}
+
+// The struts that hold the telescope's mirror give a star four rays.
+fn spikes(spot: Point, out: F64) -> F64 {
+  0.09 * bulge(min(spot.x.abs(), spot.y.abs()), 0.022) / (0.04 + out)
+}

@@ -1,0 +1,20 @@
+// Small skies for tests, whose images can be worked out by hand.
+import ./galaxy { Galaxy }
+import ./geometry { Point }
+import ./lens { Clump, Lens, Mass }
+import ./sky { Sky }
+
+pub const middle = Point { x: 100.0, y: 100.0 }
+
+// This bends a ray at radius r by 10 (1 - (r / 45)^2)^2, so its ring is at r = 9.185.
+pub const round_mass = Mass { center: middle, strength: 10.0, core: 0.001 }
+
+pub fn at(x: F64, y: F64) -> Point { middle + Point { x, y } }
+
+pub fn far_galaxy(x: F64, y: F64, radius: F64 = 1.5) -> Galaxy {
+  Galaxy { center: at(x, y), depth: :far, radius }
+}
+
+pub fn sky_of(galaxies: [Galaxy], mass: Mass = round_mass) -> Sky {
+  Sky(Lens { clumps: [Clump(middle, [mass])] }, galaxies)
+}
