@@ -1,0 +1,64 @@
+// Sorts the rays that lead to a galaxy into its separate images.
+//
+// Touching isn't enough to make two stretches of light one image, since the arcs of a ring run into
+// each other. So this works as a flood does. It takes the rays from the galaxy's center outward,
+// and each new bright spot starts a basin. Two basins that meet stay apart if the light dims
+// between them.
+import ./rays { Hit }
+
+// How much farther out on the galaxy the meeting has to be than the fainter basin's best ray.
+const visible_dip = 0.3
+
+type Basin { best: F64, drains_to: Size? = none }
+
+// Each group begins with its ray that lands nearest to the galaxy's center.
+pub fn separate(take hits: List<Hit>) -> List<List<Hit>> {
+  hits.sort_by(hit => hit.out)
+
+  var basins = List<Basin>(), owners = Map<(Int, Int), Size>()
+  for hit in hits {
+    owners[(hit.column, hit.row)] = flood(edit basins, neighbors(owners, hit), hit.out)
+  }
+
+  var groups = Map<Size, List<Hit>>()
+  for hit in hits {
+    owner = owners.get((hit.column, hit.row)) else panic("every ray was given a basin")
+    groups.get_or_insert(outlet(basins, owner), []).push(hit)
+  }
+
+  groups.values()
+}
+
+fn neighbors(owners: Map<(Int, Int), Size>, hit: Hit) -> List<Size> {
+  var found = List<Size>()
+  for row in hit.row - 1..=hit.row + 1 {
+    for column in hit.column - 1..=hit.column + 1 {
+      if owners.get((column, row)) is some(owner) { found.push(owner) }
+    }
+  }
+
+  found
+}
+
+// Returns the basin for a ray at this level, which touches those others. The oldest is the deepest.
+fn flood(edit basins: List<Basin>, touched: [Size], level: F64) -> Size {
+  outlets = touched.map(basin => outlet(basins, basin))
+  deepest = outlets.min() else {
+    basins.push(Basin { best: level })
+    return basins.size - 1
+  }
+
+  for basin in outlets {
+    if basin != deepest and level - basins[basin].best < visible_dip {
+      basins[basin].drains_to = deepest
+    }
+  }
+
+  deepest
+}
+
+fn outlet(basins: [Basin], basin: Size) -> Size {
+  var at = basin
+  while basins[at].drains_to is some(next) { at = next }
+  at
+}

@@ -1,0 +1,80 @@
+// An image is one appearance of a galaxy on the sky: a twin, an arc, or just the galaxy itself.
+import math { tau }
+import ../sky/geometry { Point }
+import ../sky/sky { GalaxyId, Sky }
+import ./basins
+import ./rays { Hit }
+
+// An image can be recognized if its bright part covers this many square arcseconds, which is a spot
+// about 20 pixels across when its whole patch is in view.
+pub const recognizable_area = 3.0
+
+// The bright part of a galaxy ends at this share of its radius.
+const bright_part = 0.7
+
+// `number` tells apart the images of one galaxy.
+pub data ImageId { galaxy: GalaxyId, number: Size }
+
+// Only this file can make one, so every Image was found by following rays.
+pub type Image {
+  pub readonly id: ImageId,
+  pub readonly heart: Point,  // The ray that lands nearest to the galaxy's center.
+  pub readonly area: F64,     // Of its bright part, leaving out whatever another galaxy outshines.
+}
+
+pub fn Image.is_recognizable(self) -> Bool { @area >= recognizable_area }
+
+// An image, with the rays along which it's seen.
+type Footprint { image: Image, hits: List<Hit> }
+
+fn Footprint.distance_to(self, ray: Point) -> F64 {
+  @hits.map(hit => hit.ray.distance_to(ray)).min() else F64.infinity()
+}
+
+fn footprints(sky: Sky, galaxy: GalaxyId) -> List<Footprint> {
+  claim every number, found in result { found.image.id == ImageId { galaxy, number } }
+  claim every found in result { sky.leads_to(found.image.heart, galaxy) }
+
+  spacing = rays.spacing(sky.galaxies[galaxy])
+  var all = List<Footprint>()
+  for basin in basins.separate(rays.hits_on(sky, galaxy)) {
+    hits = basin.filter(hit => sky.galaxy_along(hit.ray) == galaxy)
+    best = hits.first() else continue
+    area = F64(hits.count(hit => hit.out < bright_part)) * spacing * spacing
+    image = Image { id: ImageId { galaxy, number: all.size }, heart: best.ray, area }
+    all.push(Footprint { image, hits })
+  }
+
+  all
+}
+
+pub fn images_of(sky: Sky, galaxy: GalaxyId) -> List<Image> {
+  claim every number, image in result { image.id == ImageId { galaxy, number } }
+  claim every image in result { sky.leads_to(image.heart, galaxy) }
+
+  footprints(sky, galaxy).map(found => found.image)
+}
+
+// The image that's seen along a ray, or none if there's only dark sky.
+pub fn image_along(sky: Sky, ray: Point) -> Image? {
+  claim if result is some(image) {
+    sky.leads_to(ray, image.id.galaxy) and sky.leads_to(image.heart, image.id.galaxy)
+  }
+
+  galaxy = try sky.galaxy_along(ray)
+  footprints(sky, galaxy).min_by(found => found.distance_to(ray))?.image
+}
+
+// The image at a point, or else about the nearest within `tolerance`, since an arc can be thinner
+// than a fingertip.
+pub fn image_near(sky: Sky, point: Point, tolerance: F64) -> Image? {
+  if image_along(sky, point) is some(image) { return image }
+  for ring in 1..=6 {
+    for step in 0..ring * 6 {
+      offset = Point.heading(tau * F64(step) / F64(ring * 6)) * (tolerance * F64(ring) / 6.0)
+      if image_along(sky, point + offset) is some(image) { return image }
+    }
+  }
+
+  none
+}
