@@ -1,0 +1,33 @@
+import ../sky/galaxy { Galaxy }
+import ../sky/samples { at, far_galaxy, sky_of }
+import ./image { images_of }
+
+fn family_sizes(galaxies: [Galaxy]) -> List<Size>? {
+  challenge = try Challenge.of(sky_of(galaxies), 0, List.filled_by(galaxies.size, id => id))
+  challenge.families.map(family => family.images.size)
+}
+
+test "a patch with two clear images is a challenge" {
+  expect family_sizes([far_galaxy(4.0, 0.0)]) == some([2])
+}
+
+test "a patch isn't a challenge if the second image is a speck" {
+  galaxy = far_galaxy(7.0, 0.0)
+  expect images_of(sky_of([galaxy]), 0).size == 2
+  expect family_sizes([galaxy]) is none
+}
+
+test "a patch isn't a challenge if the second image is hidden" {
+  veil = Galaxy { center: at(-5.683, 0.0), depth: :foreground, radius: 12.0, brightness: 50.0 }
+  expect family_sizes([far_galaxy(4.0, 0.0), veil]) is none
+}
+
+test "large images of two different galaxies don't make a challenge" {
+  expect family_sizes([far_galaxy(15.0, 0.0), far_galaxy(-15.0, 0.0)]) is none
+  expect family_sizes([]) is none
+}
+
+test "a challenge asks only for the galaxies that can be recognized twice" {
+  galaxies = [far_galaxy(4.0, 0.0), far_galaxy(0.0, 7.0), far_galaxy(0.0, -3.0)]
+  expect family_sizes(galaxies) == some([2, 2])
+}
