@@ -1,0 +1,76 @@
+// The links that the stargazer has made, and what they've solved.
+import ../sky/lens { Lens }
+import ./challenge { Challenge }
+import ./image { Image, ImageId }
+
+pub data Link { first: Image, second: Image }
+
+pub type Verdict = twins | different_galaxies | same_image
+
+pub fn Link.verdict(self) -> Verdict {
+  if @first.id.galaxy != @second.id.galaxy { return :different_galaxies }
+  if @first.id.number == @second.id.number { :same_image } else { :twins }
+}
+
+pub type Logbook { pub readonly links: List<Link> }
+  // Whatever the page does, the book never holds a false link.
+  claim every link in @links {
+    link.first.id.galaxy == link.second.id.galaxy and link.first.id != link.second.id
+  }
+
+pub fn Logbook.new() -> Logbook { Logbook { links: [] } }
+
+pub fn Logbook.is_linked(self, id: ImageId) -> Bool {
+  @links.any(link => link.first.id == id or link.second.id == id)
+}
+
+// Enters a link if it's true, unless both of its images are there already.
+pub fn Logbook.enter(edit self, link: Link) -> ignorable Verdict {
+  spec first = link.first.id
+  spec second = link.second.id
+  claim (result == :twins) == (first.galaxy == second.galaxy and first != second)
+  claim if result != :twins { identical(self, old self) }
+
+  // Just those two images become linked, and no earlier work is lost.
+  claim every id: ImageId {
+    @is_linked(id) == (old @is_linked(id) or (result == :twins and (id == first or id == second)))
+  }
+
+  verdict = link.verdict()
+  if verdict == :twins and not (@is_linked(link.first.id) and @is_linked(link.second.id)) {
+    @links.push(link)
+  }
+
+  verdict
+}
+
+pub fn Logbook.has_solved(self, challenge: Challenge) -> Bool {
+  claim result == every family in challenge.families {
+    every image in family.images { @is_linked(image.id) }
+  }
+
+  claim if result { not @links.is_empty() }
+
+  challenge.families.all(family => family.images.all(image => @is_linked(image.id)))
+}
+
+pub fn Logbook.missing(self, challenge: Challenge) -> List<Image> {
+  challenge.images().filter(image => not @is_linked(image.id))
+}
+
+// The lens with a share of a patch's mass taken away, which is only allowed once it's solved.
+pub fn Logbook.unbend(self, lens: Lens, challenge: Challenge, share: F64) -> Lens? {
+  claim (result is not none) == @has_solved(challenge)
+
+  if not @has_solved(challenge) { return none }
+  lens.lightened(challenge.clump, share)
+}
+
+// No challenge is a dead end: each image that it asks for has a twin there that would be accepted.
+pub proof fn can_be_solved(challenge: Challenge) {
+  claim every family in challenge.families {
+    every first in family.images {
+      any second in family.images { Link { first, second }.verdict() == :twins }
+    }
+  }
+}
