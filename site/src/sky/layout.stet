@@ -1,0 +1,134 @@
+// Lays out a field from its number: where the masses are, and what lies behind each clump of them.
+// It only puts things in their true places. What they then look like is up to the rays.
+import math { tau }
+import random { Rng }
+import ./galaxy { Galaxy, Tint }
+import ./geometry { Point }
+import ./lens { Clump, Lens, Mass }
+import ./population { between, direction }
+import ./sky { GalaxyId, Sky }
+
+// `offset` is how far out of line the galaxies behind are, as a share of the strength.
+table Recipe | strength: F64 | flattening: F64 | offset: F64 | satellites: Size | sources: Size {
+  horseshoe  | 11.0          | 0.01            | 0.14        | 0                | 1
+  twins      | 10.0          | 0.04            | 0.33        | 0                | 1
+  cross      | 10.0          | 0.17            | 0.05        | 0                | 1
+  giant_arc  | 13.0          | 0.14            | 0.27        | 0                | 1
+  group      | 12.0          | 0.1             | 0.2         | 1                | 2
+  cluster    | 16.0          | 0.14            | 0.22        | 3                | 3
+  wisp       | 3.0           | 0.1             | 1.2         | 0                | 1
+}
+
+// The first is where the telescope starts. The wisps are too light to show a galaxy twice.
+const recipes: List<Recipe> = [
+  :horseshoe, :cross, :giant_arc, :twins, :group, :cluster,
+  :horseshoe, :cross, :giant_arc, :twins, :group, :cluster,
+  :wisp, :wisp, :wisp,
+]
+
+// This many clumps have a bright galaxy at the center to give them away. The rest are wholly dark.
+const lit_clumps = 6
+
+const source_tints: List<Tint> = [:blue, :teal, :violet, :rose, :red]
+
+// `sources` has, for each clump, the large galaxies that were put behind it.
+pub data Layout { sky: Sky, sources: List<List<GalaxyId>> }
+
+pub fn Layout.of(field_number: Int) -> Layout {
+  var rng = random.new(field_number)
+  var clumps = List<Clump>()
+  for recipe in recipes {
+    clumps.push(clump(edit rng, recipe, open_place(edit rng, clumps)))
+  }
+
+  var galaxies = population.scatter(edit rng).filter(galaxy => not crowds(galaxy, clumps))
+  var sources = List<List<GalaxyId>>()
+  for i, recipe in recipes {
+    behind = galaxies_behind(edit rng, recipe, clumps[i])
+    sources.push(List.filled_by(behind.size, n => galaxies.size + n))
+    galaxies.extend(behind)
+    if i < lit_clumps { galaxies.extend(lanterns(clumps[i])) }
+    if i > 0 { galaxies.push(lookalike(edit rng, behind[0], clumps[i])) }
+  }
+
+  Layout { sky: Sky(Lens { clumps }, galaxies), sources }
+}
+
+// The emptiest of some random places. The first clump goes in the middle of the field.
+fn open_place(edit rng: Rng, clumps: [Clump]) -> Point {
+  if clumps.is_empty() { return Point { x: sky.width / 2.0, y: sky.height / 2.0 } }
+
+  places = List.filled_by(30, _ => population.somewhere(edit rng, margin: 70.0))
+  places.max_by(place => clumps.map(clump => clump.center.distance_to(place)).min() else 0.0)
+    else panic("there are places to choose from")
+}
+
+fn clump(edit rng: Rng, recipe: Recipe, center: Point) -> Clump {
+  strength = recipe.strength * between(edit rng, 0.9, 1.1)
+  axis = direction(edit rng)
+  var masses: List<Mass> = [
+    Mass { center, strength, core: strength * 0.2, flattening: recipe.flattening, axis },
+  ]
+  for _ in 0..recipe.satellites {
+    masses.push(Mass {
+      center: center + direction(edit rng) * (strength * between(edit rng, 0.55, 1.3)),
+      strength: between(edit rng, 2.0, 3.5),
+      core: 1.2,
+    })
+  }
+
+  Clump(center, masses)
+}
+
+// A large galaxy at the heart of a patch would hide its images, or be mistaken for one.
+fn crowds(galaxy: Galaxy, clumps: [Clump]) -> Bool {
+  galaxy.radius > 1.2
+    and clumps.any(
+      clump => clump.center.distance_to(galaxy.center) < clump.strength() * 1.3 + galaxy.radius
+    )
+}
+
+// They're spread evenly around the line of sight, and each has a tint of its own.
+fn galaxies_behind(edit rng: Rng, recipe: Recipe, clump: Clump) -> List<Galaxy> {
+  main = clump.masses[0]
+  var galaxies = List<Galaxy>()
+  for i, tint in rng.sample(source_tints, recipe.sources) {
+    angle = tau * F64(i) / F64(recipe.sources) + between(edit rng, -0.3, 0.3)
+    galaxies.push(Galaxy {
+      center: main.center
+        + Point.heading(angle).out_of_frame(main.axis) * (main.strength * recipe.offset),
+      depth: if i == 1 { :middle } else { :far },
+      radius: between(edit rng, 1.9, 2.4),
+      roundness: between(edit rng, 0.7, 1.0),
+      axis: direction(edit rng),
+      shape: if rng.chance(0.75) { :spiral } else { :irregular },
+      tint,
+      seed: u32.wrap(rng.next()),
+    })
+  }
+
+  galaxies
+}
+
+// The old galaxies that sit in the middle of a clump's masses.
+fn lanterns(clump: Clump) -> List<Galaxy> {
+  clump.masses.map(mass => Galaxy {
+    center: mass.center,
+    depth: :foreground,
+    radius: 1.2 + mass.strength * 0.25,
+    roundness: 1.0 - mass.flattening * 1.5,
+    axis: mass.axis,
+    brightness: 1.3,
+  })
+}
+
+// A stranger of the same color, so that color alone doesn't settle which images are twins.
+fn lookalike(edit rng: Rng, source: Galaxy, clump: Clump) -> Galaxy {
+  Galaxy {
+    ..source,
+    center: clump.center + direction(edit rng) * (clump.strength() * between(edit rng, 1.4, 1.9)),
+    roundness: between(edit rng, 0.4, 0.8),
+    axis: direction(edit rng),
+    seed: u32.wrap(rng.next()),
+  }
+}
