@@ -1,0 +1,18 @@
+import ../sky/galaxy { Galaxy }
+import ../sky/samples { far_galaxy, middle, sky_of }
+
+// Draws a picture in text, with a mark for each pixel that's clearly blue.
+fn sketch(sky: Sky, lens: Lens) -> List<Text> {
+  pixels = Exposure.around(middle, 33.0, 11).develop(sky, lens)
+  marks =
+    pixels.chunks(4).map(pixel => if pixel[2] > 100 and pixel[0] < pixel[2] { "#" } else { "." })
+  marks.chunks(11).map(row => row.join(""))
+}
+
+test "a picture has the two images where the rays put them, and one when it's unbent" {
+  // Pixels are 3 across. The galaxy is one pixel to the right, and its images are at 11.7 and -6.6.
+  sky = sky_of([Galaxy { ..far_galaxy(3.0, 0.0), tint: :blue }])
+  empty = List<Text>.filled(5, "...........")
+  expect sketch(sky, sky.lens) == empty + ["...#.....#."] + empty
+  expect sketch(sky, sky.lens.lightened(0, 1.0)) == empty + ["......#...."] + empty
+}

@@ -1,0 +1,47 @@
+// Where the telescope points, and how the sky maps to the screen.
+import ../sky/geometry { Point }
+import ../sky/sky
+
+// Scales are in screen pixels to an arcsecond.
+pub const least_scale = 0.35
+pub const most_scale = 60.0
+
+// The stargazer can't get lost, since the middle of her view is always in the field.
+pub type Aim { pub readonly center: Point, pub readonly scale: F64 }
+  claim 0.0 <= @center.x <= sky.width and 0.0 <= @center.y <= sky.height
+  claim least_scale <= @scale <= most_scale
+
+// The nearest Aim to these numbers, whatever they are.
+pub fn Aim.new(center: Point, scale: F64) -> Aim {
+  Aim {
+    center: Point { x: within(center.x, 0.0, sky.width), y: within(center.y, 0.0, sky.height) },
+    scale: within(scale, least_scale, most_scale),
+  }
+}
+
+fn within(value: F64, low: F64, high: F64) -> F64 {
+  if value > high { high } else if value >= low { value } else { low }
+}
+
+// `size` is the screen's width and height.
+pub data Telescope { aim: Aim, size: Point }
+
+pub fn Telescope.to_screen(self, point: Point) -> Point {
+  (point - @aim.center) * @aim.scale + @size / 2.0
+}
+
+pub fn Telescope.to_sky(self, pixel: Point) -> Point {
+  (pixel - @size / 2.0) / @aim.scale + @aim.center
+}
+
+// The aim that brings what's at one pixel to another, and magnifies it there.
+pub fn Telescope.dragged(self, from: Point, to: Point, zoom: F64) -> Aim {
+  scale = within(@aim.scale * zoom, @widest().scale, most_scale)
+  Aim(@to_sky(from) - (to - @size / 2.0) / scale, scale)
+}
+
+// The aim that shows the whole field.
+pub fn Telescope.widest(self) -> Aim {
+  middle = Point { x: sky.width, y: sky.height } / 2.0
+  Aim(middle, 0.95 * min(@size.x / sky.width, @size.y / sky.height))
+}

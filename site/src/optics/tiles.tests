@@ -1,0 +1,23 @@
+import ./telescope { Aim }
+
+fn aimed_at(x: F64, y: F64, scale: F64) -> Telescope {
+  Telescope { aim: Aim(Point { x, y }, scale), size: Point { x: 400.0, y: 200.0 } }
+}
+
+test "the tiles in view come nearest first" {
+  // The view runs from 50 to 150 across and from 5 to 55 down, and these tiles are 64 wide.
+  tiles = in_view(aimed_at(100.0, 30.0, 4.0), 2)
+  expect tiles.map(tile => (tile.column, tile.row)) == [(1, 0), (2, 0), (0, 0)]
+  expect tiles[1].exposure().corner == Point { x: 128.0 }
+  expect tiles[1].exposure().far_corner() == Point { x: 192.0, y: 64.0 }
+}
+
+test "there are no tiles beyond the field" {
+  expect in_view(aimed_at(960.0, 640.0, 4.0), 2) == [Tile { level: 2, column: 14, row: 9 }]
+}
+
+test "a sharper screen gets finer tiles" {
+  expect level_for(aimed_at(0.0, 0.0, 8.0), 1.0) == 3
+  expect level_for(aimed_at(0.0, 0.0, 8.0), 2.0) == 4
+  expect level_for(aimed_at(0.0, 0.0, 0.5), 1.0) == 1
+}
