@@ -41,6 +41,6 @@ pub fn Exposure.develop(self, sky: Sky, lens: Lens) -> List<u8> {
 
 // Lifts faint light and holds back bright light, as astronomers' pictures do. All three colors are
 // scaled alike, so that twins keep the same tint.
-fn stretch(light: Light) -> Light { light * (1.25 / (0.24 + light.total() / 3.0)) }
+fn stretch(light: Light) -> Light { light * (1.2 / (0.22 + light.total() / 3.0)) }
 
 fn byte(level: F64) -> u8 { u8((level * 255.0).to_int_clamped(0, 255)) }

@@ -24,14 +24,14 @@ pub table Shape | noun: Str {
 }
 
 pub table Tint | light: Light {
-  blue         | Light { red: 0.22, green: 0.48, blue: 1.0 }
-  teal         | Light { red: 0.16, green: 0.85, blue: 0.78 }
-  violet       | Light { red: 0.6, green: 0.36, blue: 1.0 }
-  rose         | Light { red: 1.0, green: 0.32, blue: 0.58 }
-  red          | Light { red: 1.0, green: 0.24, blue: 0.12 }
-  amber        | Light { red: 1.0, green: 0.5, blue: 0.16 }
-  golden       | Light { red: 1.0, green: 0.72, blue: 0.4 }
-  white        | Light { red: 0.78, green: 0.84, blue: 1.0 }
+  blue         | Light { red: 0.3, green: 0.54, blue: 1.0 }
+  teal         | Light { red: 0.3, green: 0.8, blue: 0.78 }
+  violet       | Light { red: 0.66, green: 0.46, blue: 1.0 }
+  rose         | Light { red: 1.0, green: 0.44, blue: 0.62 }
+  red          | Light { red: 1.0, green: 0.33, blue: 0.2 }
+  amber        | Light { red: 1.0, green: 0.58, blue: 0.28 }
+  golden       | Light { red: 1.0, green: 0.76, blue: 0.48 }
+  white        | Light { red: 0.8, green: 0.84, blue: 1.0 }
 }
 
 // A galaxy's faint outskirts end at this many times its radius.

@@ -98,11 +98,12 @@ fn galaxies_behind(edit rng: Rng, recipe: Recipe, clump: Clump) -> List<Galaxy> 
       center: main.center
         + Point.heading(angle).out_of_frame(main.axis) * (main.strength * recipe.offset),
       depth: if i == 1 { :middle } else { :far },
-      radius: between(edit rng, 1.9, 2.4),
+      radius: between(edit rng, 1.6, 2.0),
       roundness: between(edit rng, 0.7, 1.0),
       axis: direction(edit rng),
       shape: if rng.chance(0.75) { :spiral } else { :irregular },
       tint,
+      brightness: 0.7,
       seed: u32.wrap(rng.next()),
     })
   }
@@ -115,7 +116,7 @@ fn lanterns(clump: Clump) -> List<Galaxy> {
   clump.masses.map(mass => Galaxy {
     center: mass.center,
     depth: :foreground,
-    radius: 1.2 + mass.strength * 0.25,
+    radius: 1.5 + mass.strength * 0.3,
     roundness: 1.0 - mass.flattening * 1.5,
     axis: mass.axis,
     brightness: 1.3,

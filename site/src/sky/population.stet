@@ -5,7 +5,7 @@ import ./galaxy { Depth, Galaxy, Shape, Tint }
 import ./geometry { Point }
 import ./sky
 
-const galaxy_count = 11000
+const galaxy_count = 18000
 const star_count = 70
 
 // A tint is listed more than once to make it more common.
@@ -50,7 +50,7 @@ fn any_galaxy(edit rng: Rng) -> Galaxy {
     axis: direction(edit rng),
     shape,
     tint: one_of(edit rng, if shape == :elliptical { old_tints } else { young_tints }),
-    brightness: between(edit rng, 0.3, 1.0) * min(radius * 0.4, 1.0),
+    brightness: between(edit rng, 0.35, 1.0) * min(radius * 0.5, 1.0),
     seed: u32.wrap(rng.next()),
   }
 }

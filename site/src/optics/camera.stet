@@ -1,0 +1,13 @@
+// The ray tracing, which is built as Wasm for speed. A Camera keeps its own copy of a field's sky,
+// so that the galaxies needn't be sent with each picture.
+import ../sky/layout { Layout }
+import ../sky/sky { Sky }
+import ./exposure { Exposure }
+
+pub unique type Camera { sky: Sky }
+
+export fn load(field_number: Int) -> Camera { Camera { sky: Layout.of(field_number).sky } }
+
+export fn shoot(camera: Camera, exposure: Exposure) -> List<u8> {
+  exposure.develop(camera.sky, camera.sky.lens)
+}

@@ -1,0 +1,48 @@
+// The canvas that shows the sky, and takes the stargazer's gestures.
+import browser
+import extra/gestures
+import ../sky/geometry { Point }
+import ./darkroom
+import ./painter { Scene }
+import ./pointing
+
+live scene = Scene {
+  telescope: pointing.telescope,
+  pixel_ratio: pointing.pixel_ratio,
+  plates: darkroom.in_view,
+}
+
+fn measure(canvas: HTMLCanvasElement) {
+  size = Point { x: F64(max(canvas.client_width, 1)), y: F64(max(canvas.client_height, 1)) }
+  pointing.resize(size, window.device_pixel_ratio)
+}
+
+// Paints whenever the scene changes, but at most once a frame.
+fn keep_painted(canvas: HTMLCanvasElement) {
+  pen = canvas.get_context("2d", alpha: false) else return
+  measure(canvas)
+  ResizeObserver(_ => measure(canvas)).observe(canvas)
+  loop {
+    painted = @scene
+    painter.paint(pen, painted)
+    _ = await Window.next_frame()
+    await until @scene != painted
+  }
+}
+
+pub view Eyepiece() {
+  var pointers = gestures.Pointers.new()
+
+  <canvas
+    id="sky"
+    role="img"
+    aria-label="The sky"
+    aria-busy={darkroom.is_busy}
+    on.mount={await keep_painted(element)}
+    on.pointerdown={if event.button == 0 { @pointers.press(event) }}
+    on.pointermove={if @pointers.move(event) is some(motion) { pointing.follow(motion) }}
+    on.pointerup={@pointers.lift(event)}
+    on.pointercancel={@pointers.cancel(event)}
+    on.wheel.prevent={pointing.follow(gestures.wheel(event, always_zooms: true))}
+  ></canvas>
+}
