@@ -2,6 +2,7 @@
 import site
 import extra/zoomable/buttons
 import ./optics/telescope { most_scale }
+import ./page/chart { Chart }
 import ./page/eyepiece { Eyepiece }
 import ./page/pointing
 
@@ -19,5 +20,11 @@ view Page() {
         on.zoom={pointing.zoom(value)}
       />
     </main>
+    <aside>
+      <header>
+        <h1>"Galaxies Bent by Gravity"</h1>
+      </header>
+      <Chart/>
+    </aside>
   </div>
 }

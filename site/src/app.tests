@@ -1,6 +1,8 @@
 // Looking around the sky.
-import test_tabs { BrowserTab }
-import ./page/stargazer { brightness_at, middle_of_view, open_page, settle, sky_canvas }
+import test_tabs { BrowserTab, css, wait }
+import ./page/stargazer {
+  brightness_at, middle_of_view, open_page, settle, sky_canvas, telescope_of, travel_to,
+}
 import ./sky/geometry { Point }
 
 with test_tabs
@@ -50,4 +52,38 @@ test "a pinch zooms, and an interrupted touch leaves no finger behind" {
   tab.finger_up(finger: 3)
   settle(tab)
   expect is_lantern(tab, middle + Point { x: 128.0, y: -72.0 })
+}
+
+test "the chart shows where the telescope is, and a click on it goes there" {
+  tab = open_page()
+  expect telescope_of(tab).aim.center.distance_to(Point { x: 466.0, y: 326.0 }) < 0.01
+
+  travel_to(tab, Point { x: 450.0, y: 340.0 })
+  telescope = telescope_of(tab)
+  expect telescope.aim.center.distance_to(Point { x: 450.0, y: 340.0 }) < 4.0
+  expect is_lantern(tab, telescope.to_screen(Point { x: 480.0, y: 320.0 }))
+}
+
+test "the wheel stops a flight, and zooms about the pointer" {
+  tab = open_page()
+  tab.point_at(css(".chart"), 100.0, 100.0)
+  tab.pointer_down()
+  tab.pointer_up()
+  wait(400ms)
+  before = telescope_of(tab).aim
+  tab.scroll_by(sky_canvas(), 0.0, -100.0)
+  settle(tab)
+  after = telescope_of(tab).aim
+  expect after.scale > before.scale and after.center.distance_to(before.center) < 1.0
+}
+
+test "the arrow keys move the telescope, by less while Shift is held" {
+  tab = open_page()
+  tab.press_in(sky_canvas(), "right")
+  tab.press("shift+up")
+  settle(tab)
+  expect is_lantern(tab, first_lantern(tab) + Point { x: -40.0, y: 10.0 })
+  tab.press("0")
+  settle(tab)
+  expect tab.is_disabled("Zoom out")
 }

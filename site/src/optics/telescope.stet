@@ -1,5 +1,6 @@
 // Where the telescope points, and how the sky maps to the screen.
 import ../sky/geometry { Point }
+import ../sky/noise { ease, mix }
 import ../sky/sky
 
 // Scales are in screen pixels to an arcsecond.
@@ -44,4 +45,18 @@ pub fn Telescope.dragged(self, from: Point, to: Point, zoom: F64) -> Aim {
 pub fn Telescope.widest(self) -> Aim {
   middle = Point { x: sky.width, y: sky.height } / 2.0
   Aim(middle, 0.95 * min(@size.x / sky.width, @size.y / sky.height))
+}
+
+// The aim that fits a circle on the screen.
+pub fn Telescope.framing(self, center: Point, radius: F64) -> Aim {
+  Aim(center, min(@size.x, @size.y) / (2.0 * radius))
+}
+
+// The aim at a share of the way to another. A long flight draws back in the middle, so that the
+// stargazer can see where she's being taken.
+pub fn Telescope.on_the_way(self, to: Aim, share: F64) -> Aim {
+  eased = ease(share)
+  detour = 4.0 * eased * (1.0 - eased) * @aim.center.distance_to(to.center) / @size.length()
+  pixel = mix(1.0 / @aim.scale, 1.0 / to.scale, eased) + detour
+  Aim(@aim.center + (to.center - @aim.center) * eased, 1.0 / pixel)
 }

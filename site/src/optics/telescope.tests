@@ -20,3 +20,9 @@ test "a long drag stops at the edge of the field" {
   expect telescope.dragged(Point {}, Point { x: 9000.0, y: -9000.0 }, 1.0).center
     == Point { y: 640.0 }
 }
+
+test "a flight draws back on the way, and ends where it was going" {
+  to = Aim(Point { x: 800.0, y: 200.0 }, 4.0)
+  expect telescope.on_the_way(to, 0.0) == telescope.aim and telescope.on_the_way(to, 1.0) == to
+  expect telescope.on_the_way(to, 0.5) == Aim(Point { x: 550.0, y: 200.0 }, 1.0 / 0.75)
+}

@@ -35,14 +35,16 @@ pub view Eyepiece() {
 
   <canvas
     id="sky"
-    role="img"
+    role="application"
+    tabindex="0"
     aria-label="The sky"
-    aria-busy={darkroom.is_busy}
+    aria-busy={darkroom.is_busy or pointing.fly_to.running}
     on.mount={await keep_painted(element)}
     on.pointerdown={if event.button == 0 { @pointers.press(event) }}
     on.pointermove={if @pointers.move(event) is some(motion) { pointing.follow(motion) }}
     on.pointerup={@pointers.lift(event)}
     on.pointercancel={@pointers.cancel(event)}
+    on.keydown={pointing.steer(event)}
     on.wheel.prevent={pointing.follow(gestures.wheel(event, always_zooms: true))}
   ></canvas>
 }

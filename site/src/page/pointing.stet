@@ -3,6 +3,7 @@ import extra/gestures { Motion }
 import ../optics/telescope { Aim, Telescope }
 import ../sky/geometry { Point }
 import ../sky/sky
+import ./animation
 
 // The first view is a little to one side of a ring, so that there's something to notice.
 const first_aim = Aim(Point { x: sky.width / 2.0 - 14.0, y: sky.height / 2.0 + 6.0 }, 6.0)
@@ -18,11 +19,35 @@ pub fn resize(new_size: Point, device_ratio: F64) {
   @pixel_ratio = min(device_ratio, 2.0)  // More would cost many rays, and show nothing new.
 }
 
+// A gesture takes over from any flight.
 pub fn follow(motion: Motion) {
+  fly_to.stop()
   to = Point { x: motion.x, y: motion.y }
   @aim = @telescope.dragged(to - Point { x: motion.dx, y: motion.dy }, to, motion.scale)
 }
 
+// A factor of 0 shows the whole field.
 pub fn zoom(factor: F64) {
-  follow(Motion { x: @size.x / 2.0, y: @size.y / 2.0, scale: factor })
+  middle = @size / 2.0
+  fly_to(
+    if factor == 0.0 { @telescope.widest() } else { @telescope.dragged(middle, middle, factor) },
+    time: 300ms,
+  )
+}
+
+pub action fly_to(destination: Aim, time: Duration = 1100ms) {
+  restart if running
+
+  start = @telescope
+  await animation.play(time, share => @aim = start.on_the_way(destination, share))
+}
+
+// The arrows take shorter steps than they would on a map, since they have to land on an arc.
+pub fn steer(event: KeyEvent) {
+  motion = gestures.key(event, @size.x, @size.y) else return
+  event.prevent_default()
+  if motion.scale != 1.0 { return zoom(motion.scale) }
+
+  step = if event.shift { 10.0 } else { 40.0 }
+  follow(Motion { ..motion, dx: motion.dx.sign() * step, dy: motion.dy.sign() * step })
 }

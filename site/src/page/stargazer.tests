@@ -1,5 +1,6 @@
 // What the page tests share.
 import test_tabs { BrowserTab, becomes_true, css, open_blank_tab }
+import ../optics/telescope { Aim, Telescope }
 import ../sky/geometry { Point }
 
 pub fn sky_canvas() -> Text { css("#sky") }
@@ -7,6 +8,7 @@ pub fn sky_canvas() -> Text { css("#sky") }
 pub fn open_page(address: Str = "/") -> BrowserTab {
   tab = open_blank_tab()
   tab.resize(1000, 700)
+  tab.set_frame_rate(10)
   tab.visit(address)
   settle(tab)
   tab
@@ -15,7 +17,7 @@ pub fn open_page(address: Str = "/") -> BrowserTab {
 // Waits until the telescope has stopped, and the picture is sharp.
 pub fn settle(tab: BrowserTab) {
   expect becomes_true(10s, () => tab.attribute(sky_canvas(), "aria-busy") == "false")
-  test_tabs.wait(50ms)
+  test_tabs.wait(200ms)
 }
 
 // The canvas's red, green and blue at a pixel, added up.
@@ -27,4 +29,23 @@ pub fn brightness_at(tab: BrowserTab, pixel: Point) -> Int {
 pub fn middle_of_view(tab: BrowserTab) -> Point {
   box = tab.bounding_box(sky_canvas())
   Point { x: box.width, y: box.height } / 2.0
+}
+
+// Where the telescope points, as the chart shows it.
+pub fn telescope_of(tab: BrowserTab) -> Telescope {
+  size = middle_of_view(tab) * 2.0
+  corner = Point { x: number_at(tab, ".chart .view", "x"), y: number_at(tab, ".chart .view", "y") }
+  scale = size.x / number_at(tab, ".chart .view", "width")
+  Telescope { aim: Aim(corner + size / (2.0 * scale), scale), size }
+}
+
+pub fn number_at(tab: BrowserTab, selector: Str, attribute: Str) -> F64 {
+  tab.attribute(css(selector), attribute)?.to_float() else panic("{selector} has no {attribute}")
+}
+
+pub fn travel_to(tab: BrowserTab, place: Point) {
+  tab.point_at(css(".chart"), place.x, place.y)
+  tab.pointer_down()
+  tab.pointer_up()
+  settle(tab)
 }
