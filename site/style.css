@@ -32,3 +32,17 @@ h1 { margin: 0; font-size: 1.35rem; font-weight: 400; letter-spacing: 0 }
 
 #sky { position: absolute; inset: 0; width: 100%; height: 100%; touch-action: none; cursor: crosshair }
 #sky:focus-visible { outline-offset: -2px }
+
+/* This shows where Enter will mark, to someone who's steering by the keys. */
+#sky:focus-visible + .crosshair {
+  position: absolute;
+  inset: 0;
+  width: 48px;
+  height: 48px;
+  margin: auto;
+  border: 1px dashed white;
+  border-radius: 50%;
+  pointer-events: none;
+}
+
+.zoom { position: absolute; top: 0; right: 0; width: 9rem; height: 3rem }

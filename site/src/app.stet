@@ -4,6 +4,7 @@ import extra/zoomable/buttons
 import ./optics/telescope { most_scale }
 import ./page/chart { Chart }
 import ./page/eyepiece { Eyepiece }
+import ./page/notice { Notice }
 import ./page/pointing
 
 const config = site.Config { base: "./", wasm: ["site/src/optics/camera"] }
@@ -14,11 +15,14 @@ view Page() {
   <div class="observatory dark">
     <main>
       <Eyepiece/>
-      <buttons.Buttons
-        can_zoom_in={@scale < most_scale}
-        can_zoom_out={@scale > pointing.telescope.widest().scale}
-        on.zoom={pointing.zoom(value)}
-      />
+      <Notice/>
+      <div class="zoom">
+        <buttons.Buttons
+          can_zoom_in={@scale < most_scale}
+          can_zoom_out={@scale > pointing.telescope.widest().scale}
+          on.zoom={pointing.zoom(value)}
+        />
+      </div>
     </main>
     <aside>
       <header>

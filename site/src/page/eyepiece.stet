@@ -3,6 +3,9 @@ import browser
 import extra/gestures
 import ../sky/geometry { Point }
 import ./darkroom
+import ./marking
+import ./marks { Marks }
+import ./night
 import ./painter { Scene }
 import ./pointing
 
@@ -10,6 +13,22 @@ live scene = Scene {
   telescope: pointing.telescope,
   pixel_ratio: pointing.pixel_ratio,
   plates: darkroom.in_view,
+  marks: Marks {
+    links: night.logbook.links,
+    refused: if marking.outcome is :strangers(link) { some(link) } else { none },
+    held: marking.held,
+  },
+}
+
+// How many pixels each way of pointing may miss by.
+const mouse_tolerance = 12.0
+const finger_tolerance = 24.0
+
+fn tap(event: PointerEvent) {
+  marking.mark(
+    Point { x: event.x, y: event.y },
+    if event.touch { finger_tolerance } else { mouse_tolerance },
+  )
 }
 
 fn measure(canvas: HTMLCanvasElement) {
@@ -42,9 +61,11 @@ pub view Eyepiece() {
     on.mount={await keep_painted(element)}
     on.pointerdown={if event.button == 0 { @pointers.press(event) }}
     on.pointermove={if @pointers.move(event) is some(motion) { pointing.follow(motion) }}
-    on.pointerup={@pointers.lift(event)}
+    on.pointerup={if @pointers.lift(event) { tap(event) }}
     on.pointercancel={@pointers.cancel(event)}
     on.keydown={pointing.steer(event)}
+    on.keydown.enter={marking.mark(pointing.telescope.size / 2.0, finger_tolerance)}
     on.wheel.prevent={pointing.follow(gestures.wheel(event, always_zooms: true))}
   ></canvas>
+  <div class="crosshair"></div>
 }

@@ -4,9 +4,10 @@ import ../optics/telescope { Telescope }
 import ../sky/geometry { Point }
 import ../sky/sky
 import ./darkroom { Plate }
+import ./marks { Marks }
 
 // Everything that the picture depends on.
-pub data Scene { telescope: Telescope, pixel_ratio: F64, plates: List<Plate> }
+pub data Scene { telescope: Telescope, pixel_ratio: F64, plates: List<Plate>, marks: Marks }
 
 pub fn paint(pen: CanvasRenderingContext2D, scene: Scene) {
   fit(pen.canvas, scene.telescope.size * scene.pixel_ratio)
@@ -21,6 +22,8 @@ pub fn paint(pen: CanvasRenderingContext2D, scene: Scene) {
   pen.clip()
   for plate in scene.plates { paint_plate(pen, scene, plate) }
   pen.restore()
+
+  marks.paint(pen, scene.telescope, scene.marks)
 }
 
 // Setting a canvas's size is slow, even to what it already is.

@@ -1,5 +1,6 @@
 // What the page tests share.
 import test_tabs { BrowserTab, becomes_true, css, open_blank_tab }
+import ../hunt/field { Field }
 import ../optics/telescope { Aim, Telescope }
 import ../sky/geometry { Point }
 
@@ -48,4 +49,33 @@ pub fn travel_to(tab: BrowserTab, place: Point) {
   tab.pointer_down()
   tab.pointer_up()
   settle(tab)
+}
+
+pub fn click_on(tab: BrowserTab, place: Point) {
+  pixel = telescope_of(tab).to_screen(place)
+  tab.point_at(sky_canvas(), pixel.x, pixel.y)
+  tab.pointer_down()
+  tab.pointer_up()
+  test_tabs.wait(200ms)
+}
+
+pub fn link(tab: BrowserTab, first: Point, second: Point) {
+  click_on(tab, first)
+  click_on(tab, second)
+}
+
+// The two images of the ring in the first view.
+pub fn ring_images() -> (Point, Point) {
+  [first, second] = Field.of(1).challenges[0].images() else panic("the ring has two images")
+  (first.heart, second.heart)
+}
+
+pub fn headline(tab: BrowserTab) -> Text { tab.texts(css(".notice h2")).join(" ") }
+
+// Whether a thin line of gold passes within a pixel of a point.
+pub fn is_gold(tab: BrowserTab, pixel: Point) -> Bool {
+  [-1.0, 0.0, 1.0].any(down => {
+    color = tab.color_at(sky_canvas(), pixel.x, pixel.y + down)
+    color.r > 200 and 160 < color.g < 220 and 90 < color.b < 135
+  })
 }

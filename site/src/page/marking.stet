@@ -1,0 +1,53 @@
+// Picking out images on the sky, and offering them in pairs as links.
+import ../hunt/image { Image, image_near }
+import ../hunt/logbook { Link }
+import ../sky/geometry { Point }
+import ./night
+import ./pointing
+
+// What came of the stargazer's last move.
+pub type Outcome =
+  | nothing_yet
+  | dark_sky
+  | star
+  | picked
+  | same_image
+  | strangers(Link)
+  | twins(Link)
+
+// The image that's waiting for a twin.
+pub var held: Image? = none
+pub var outcome = Outcome.nothing_yet
+
+// `tolerance` is how many pixels she may miss by.
+pub fn mark(pixel: Point, tolerance: F64) {
+  (sky, telescope) = (night.field.sky, pointing.telescope)
+  image = image_near(sky, telescope.to_sky(pixel), tolerance / telescope.aim.scale) else {
+    @outcome = :dark_sky
+    return
+  }
+
+  if sky.galaxies[image.id.galaxy].shape == :star {
+    @outcome = :star
+  } else if @held is some(first) {
+    offer(Link { first, second: image })
+  } else {
+    @held = image
+    @outcome = :picked
+  }
+}
+
+fn offer(link: Link) {
+  @outcome = match night.enter(link) {
+    :twins => :twins(link)
+    :different_galaxies => :strangers(link)
+    :same_image => :same_image
+  }
+
+  @held = none
+}
+
+pub fn let_go() {
+  @held = none
+  @outcome = :nothing_yet
+}

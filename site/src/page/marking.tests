@@ -1,0 +1,90 @@
+import test_tabs { css, role }
+import ../hunt/field { Field }
+import ./stargazer {
+  click_on, headline, link, open_page, is_gold, ring_images, sky_canvas, telescope_of, travel_to,
+}
+
+with test_tabs
+
+fn spectra(tab: test_tabs.BrowserTab) -> (Text?, Text?) {
+  (
+    tab.attribute(css(".specimen:first-child rect:first-child"), "x"),
+    tab.attribute(css(".specimen:last-child rect:first-child"), "x"),
+  )
+}
+
+// The galaxy in the middle of the first ring, which is in front of it.
+const lantern = Point { x: 480.0, y: 320.0 }
+
+test "two images of one galaxy are accepted, and each gets a gold ring" {
+  tab = open_page()
+  (first, second) = ring_images()
+  click_on(tab, first)
+  expect headline(tab) == "Now find its twin"
+  click_on(tab, second)
+  expect headline(tab) == "One galaxy, seen twice"
+  expect spectra(tab).0 == spectra(tab).1
+
+  // At this zoom the rings have a radius of 10.2 pixels.
+  for heart in [first, second] {
+    expect is_gold(tab, telescope_of(tab).to_screen(heart) + Point { y: 10.2 })
+  }
+}
+
+test "images of two galaxies are refused, and leave no gold" {
+  tab = open_page()
+  (first, _) = ring_images()
+  link(tab, first, lantern)
+  expect headline(tab) == "Two different galaxies"
+  expect spectra(tab).0 != spectra(tab).1
+  expect not is_gold(tab, telescope_of(tab).to_screen(first) + Point { y: 10.2 })
+
+  click_on(tab, first)
+  expect headline(tab) == "Now find its twin"
+}
+
+test "an image can't be linked to itself" {
+  tab = open_page()
+  (first, _) = ring_images()
+  link(tab, first, first + Point { y: 1.0 })
+  expect headline(tab) == "That’s the same image" and not tab.is_visible("Let go")
+}
+
+test "a held image outlasts a miss and a drag, until it's let go" {
+  tab = open_page()
+  (first, second) = ring_images()
+  click_on(tab, first)
+  click_on(tab, Point { x: 450.0, y: 330.0 })
+  expect headline(tab) == "Only dark sky there"
+
+  start = telescope_of(tab).to_screen(second)
+  tab.point_at(sky_canvas(), start.x, start.y)
+  tab.pointer_down()
+  tab.point_at(sky_canvas(), start.x - 60.0, start.y)
+  tab.pointer_up()
+  expect headline(tab) == "Only dark sky there"
+
+  tab.click(role(:button, "Let go"))
+  click_on(tab, second)
+  expect headline(tab) == "Now find its twin"
+}
+
+test "a star can't be picked" {
+  star = Field.of(1).sky.galaxies.filter(it => it.shape == :star).max_by(it => it.radius)
+    else panic("there are stars")
+  tab = open_page()
+  travel_to(tab, star.center)
+  click_on(tab, star.center)
+  expect headline(tab) == "That’s a star" and not tab.is_visible("Let go")
+}
+
+test "Enter marks what's in the middle of the view" {
+  tab = open_page()
+  (first, second) = ring_images()
+  for heart in [first, second] {
+    travel_to(tab, heart)
+    tab.press_in(sky_canvas(), "enter")
+  }
+
+  expect headline(tab) == "One galaxy, seen twice"
+}

@@ -1,0 +1,41 @@
+// Small pictures of one part of the sky.
+import browser
+import ../hunt/image { Image }
+import ../optics/exposure { Exposure }
+import ../sky/geometry { Point }
+import ../sky/noise { speckle }
+import ./darkroom { Plate }
+import ./night
+
+const side = 112
+
+fn print(canvas: HTMLCanvasElement, exposure: Exposure) {
+  pen = canvas.get_context("2d") else return
+  sky = night.field.sky
+  pen.draw_image(Plate.of(exposure, exposure.develop(sky, sky.lens)).picture, 0, 0)
+}
+
+pub view Photo(center: Point, span: F64) {
+  <canvas
+    class="photo"
+    key={"{center.x} {center.y} {span}"}
+    width={side}
+    height={side}
+    aria-hidden="true"
+    on.mount={print(element, Exposure.around(center, span, side))}
+  ></canvas>
+}
+
+// An image, above the lines of its galaxy's spectrum. Gravity bends all colors alike, so twins have
+// the same lines, which is how astronomers tell.
+pub view Specimen(image: Image) {
+  <figure class="specimen">
+    <Photo center={image.heart} span={3.0 + 2.0 * image.area.sqrt()}/>
+    <svg class="spectrum" viewBox="0 0 64 12" aria-hidden="true">
+      for line in 0..6 {
+        x = 2.0 + 10.0 * (F64(line) + speckle(u32.wrap(image.id.galaxy), line, 0))
+        <rect x={x} width="1.6" height="12" fill="hsl({280.0 - x * 4.5} 95% 66%)"/>
+      }
+    </svg>
+  </figure>
+}
