@@ -1,4 +1,5 @@
 // One night's field: its sky, and the patches of it that turned out to be challenges.
+import ../sky/geometry { Point }
 import ../sky/layout { Layout }
 import ../sky/sky { Sky }
 import ./challenge { Challenge }
@@ -13,4 +14,11 @@ pub fn Field.of(number: Int) -> Field {
   }
 
   Field { sky, challenges }
+}
+
+// The position in the lens of the clump whose center is nearest to a place.
+pub fn Field.clump_nearest(self, place: Point) -> Size {
+  clumps = @sky.lens.clumps
+  List.filled_by(clumps.size, i => i).min_by(i => clumps[i].center.distance_to(place))
+    else panic("a field has clumps")
 }

@@ -24,6 +24,18 @@ pub fn Logbook.is_linked(self, id: ImageId) -> Bool {
   @links.any(link => link.first.id == id or link.second.id == id)
 }
 
+// Each linked image once, in the order that they were found.
+pub fn Logbook.images(self) -> List<Image> {
+  var images = List<Image>()
+  for link in @links {
+    for image in [link.first, link.second] {
+      if not images.any(known => known.id == image.id) { images.push(image) }
+    }
+  }
+
+  images
+}
+
 // Enters a link if it's true, unless both of its images are there already.
 pub fn Logbook.enter(edit self, link: Link) -> ignorable Verdict {
   spec first = link.first.id

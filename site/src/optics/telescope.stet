@@ -35,6 +35,12 @@ pub fn Telescope.to_sky(self, pixel: Point) -> Point {
   (pixel - @size / 2.0) / @aim.scale + @aim.center
 }
 
+// Whether a square that reaches this far from a point is at least partly on the screen.
+pub fn Telescope.can_see(self, point: Point, reach: F64 = 0.0) -> Bool {
+  (offset, half) = (point - @aim.center, @size / (2.0 * @aim.scale))
+  offset.x.abs() < half.x + reach and offset.y.abs() < half.y + reach
+}
+
 // The aim that brings what's at one pixel to another, and magnifies it there.
 pub fn Telescope.dragged(self, from: Point, to: Point, zoom: F64) -> Aim {
   scale = within(@aim.scale * zoom, @widest().scale, most_scale)

@@ -1,4 +1,5 @@
-// A small chart of the whole field, which shows where the telescope is and takes it elsewhere.
+// A small chart of the whole field, which shows where the telescope is and takes it elsewhere. It's
+// only a shortcut for a pointer, since the keys can steer anywhere.
 import ../optics/telescope { Aim }
 import ../sky/geometry { Point }
 import ../sky/sky
@@ -16,8 +17,7 @@ pub view Chart() {
   <svg
     class="chart"
     viewBox="0 0 {sky.width} {sky.height}"
-    role="img"
-    aria-label="Chart of the field"
+    role="presentation"
     on.click={go_to(event)}
   >
     <path

@@ -5,6 +5,7 @@ import ../sky/geometry { Point }
 import ./darkroom
 import ./marking
 import ./marks { Marks }
+import ./mass_map
 import ./night
 import ./painter { Scene }
 import ./pointing
@@ -13,6 +14,7 @@ live scene = Scene {
   telescope: pointing.telescope,
   pixel_ratio: pointing.pixel_ratio,
   plates: darkroom.in_view,
+  clearings: mass_map.shown,
   marks: Marks {
     links: night.logbook.links,
     refused: if marking.outcome is :strangers(link) { some(link) } else { none },

@@ -1,13 +1,21 @@
 // Paints the view through the telescope.
 import browser
+import ../hunt/clearing { Clearing }
 import ../optics/telescope { Telescope }
 import ../sky/geometry { Point }
 import ../sky/sky
 import ./darkroom { Plate }
 import ./marks { Marks }
+import ./mass_map
 
 // Everything that the picture depends on.
-pub data Scene { telescope: Telescope, pixel_ratio: F64, plates: List<Plate>, marks: Marks }
+pub data Scene {
+  telescope: Telescope,
+  pixel_ratio: F64,
+  plates: List<Plate>,
+  clearings: List<Clearing>,
+  marks: Marks,
+}
 
 pub fn paint(pen: CanvasRenderingContext2D, scene: Scene) {
   fit(pen.canvas, scene.telescope.size * scene.pixel_ratio)
@@ -23,6 +31,7 @@ pub fn paint(pen: CanvasRenderingContext2D, scene: Scene) {
   for plate in scene.plates { paint_plate(pen, scene, plate) }
   pen.restore()
 
+  mass_map.paint(pen, scene.telescope, scene.clearings)
   marks.paint(pen, scene.telescope, scene.marks)
 }
 

@@ -67,8 +67,8 @@ pub fn Galaxy.light(self, at: Point) -> Light {
   out = spot.length()
   (body, core) = match @shape {
     :elliptical => (0.05 / (0.012 + out * out) / (1.0 + 3.0 * out), bulge(out, 0.07))
-    :spiral => (spiral_arms(spot, out, @seed), 1.3 * bulge(out, 0.15))
-    :irregular => (knots(spot, out, @seed), 0.5 * bulge(out, 0.16))
+    :spiral => (spiral_arms(spot, out, @seed), 2.2 * bulge(out, 0.15))
+    :irregular => (knots(spot, out, @seed), 1.2 * bulge(out, 0.15))
     :star => (0.004 / (0.0003 + out * out) / (1.0 + 9.0 * out) + spikes(spot, out), 0.0)
   }
 

@@ -77,6 +77,16 @@ fn clump(edit rng: Rng, recipe: Recipe, center: Point) -> Clump {
     })
   }
 
+  // A few crumbs on the outskirts give each clump's contours a shape of their own.
+  for _ in 0..3 {
+    place = center + direction(edit rng) * (strength * between(edit rng, 1.25, 1.7))
+    masses.push(Mass {
+      center: place,
+      strength: strength * between(edit rng, 0.09, 0.15),
+      core: 2.2,
+    })
+  }
+
   Clump(center, masses)
 }
 
@@ -84,7 +94,7 @@ fn clump(edit rng: Rng, recipe: Recipe, center: Point) -> Clump {
 fn crowds(galaxy: Galaxy, clumps: [Clump]) -> Bool {
   galaxy.radius > 1.2
     and clumps.any(
-      clump => clump.center.distance_to(galaxy.center) < clump.strength() * 1.3 + galaxy.radius
+      clump => clump.center.distance_to(galaxy.center) < clump.strength() * 1.4 + galaxy.radius
     )
 }
 
@@ -111,9 +121,9 @@ fn galaxies_behind(edit rng: Rng, recipe: Recipe, clump: Clump) -> List<Galaxy> 
   galaxies
 }
 
-// The old galaxies that sit in the middle of a clump's masses.
+// The old galaxies that sit in the middle of a clump's denser masses.
 fn lanterns(clump: Clump) -> List<Galaxy> {
-  clump.masses.map(mass => Galaxy {
+  clump.masses.filter(mass => mass.strength > mass.core * 1.5).map(mass => Galaxy {
     center: mass.center,
     depth: :foreground,
     radius: 1.5 + mass.strength * 0.3,
@@ -127,7 +137,7 @@ fn lanterns(clump: Clump) -> List<Galaxy> {
 fn lookalike(edit rng: Rng, source: Galaxy, clump: Clump) -> Galaxy {
   Galaxy {
     ..source,
-    center: clump.center + direction(edit rng) * (clump.strength() * between(edit rng, 1.4, 1.9)),
+    center: clump.center + direction(edit rng) * (clump.strength() * between(edit rng, 1.5, 2.1)),
     roundness: between(edit rng, 0.4, 0.8),
     axis: direction(edit rng),
     seed: u32.wrap(rng.next()),

@@ -43,7 +43,8 @@ pub fn Clump.new(center: Point, take masses: List<Mass>) -> Clump {
   Clump { center, masses, reach }
 }
 
-pub fn Clump.strength(self) -> F64 { @masses.sum(mass => mass.strength) }
+// The strength of its heaviest mass, which sets the size of its patch.
+pub fn Clump.strength(self) -> F64 { @masses.map(mass => mass.strength).max() else 0.0 }
 
 pub data Lens { clumps: List<Clump> = [] }
 
