@@ -4,6 +4,7 @@ import extra/zoomable/buttons
 import ./optics/telescope { most_scale }
 import ./page/chart { Chart }
 import ./page/eyepiece { Eyepiece }
+import ./page/findings { Findings, Progress }
 import ./page/notice { Notice }
 import ./page/pointing
 
@@ -29,6 +30,8 @@ view Page() {
         <h1>"Galaxies Bent by Gravity"</h1>
       </header>
       <Chart/>
+      <Progress/>
+      <Findings/>
     </aside>
   </div>
 }

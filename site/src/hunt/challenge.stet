@@ -36,3 +36,8 @@ pub fn Challenge.of(sky: Sky, clump: Size, behind: [GalaxyId]) -> Challenge? {
 }
 
 pub fn Challenge.images(self) -> List<Image> { @families.flat_map(family => family.images) }
+
+// The family that an image belongs to, even if it's too small to be asked for.
+pub fn Challenge.family_of(self, image: Image) -> Family? {
+  @families.first_where(family => family.galaxy == image.id.galaxy)
+}

@@ -3,6 +3,7 @@ import ../sky/geometry { Point }
 import ../sky/layout { Layout }
 import ../sky/sky { Sky }
 import ./challenge { Challenge }
+import ./image { Image }
 
 pub data Field { sky: Sky, challenges: List<Challenge> }
 
@@ -21,4 +22,8 @@ pub fn Field.clump_nearest(self, place: Point) -> Size {
   clumps = @sky.lens.clumps
   List.filled_by(clumps.size, i => i).min_by(i => clumps[i].center.distance_to(place))
     else panic("a field has clumps")
+}
+
+pub fn Field.challenge_with(self, image: Image) -> Challenge? {
+  @challenges.first_where(challenge => challenge.family_of(image) is not none)
 }

@@ -66,6 +66,10 @@ pub fn Logbook.has_solved(self, challenge: Challenge) -> Bool {
   challenge.families.all(family => family.images.all(image => @is_linked(image.id)))
 }
 
+pub fn Logbook.has_found(self, challenge: Challenge) -> Bool {
+  challenge.images().any(image => @is_linked(image.id))
+}
+
 pub fn Logbook.missing(self, challenge: Challenge) -> List<Image> {
   challenge.images().filter(image => not @is_linked(image.id))
 }

@@ -3,6 +3,7 @@
 import ../optics/telescope { Aim }
 import ../sky/geometry { Point }
 import ../sky/sky
+import ./night
 import ./pointing
 
 fn go_to(event: PointerEvent) {
@@ -24,6 +25,11 @@ pub view Chart() {
       class="graticule"
       d="M160 0V640M320 0V640M480 0V640M640 0V640M800 0V640M0 160H960M0 320H960M0 480H960"
     />
+    for challenge in night.found key challenge.clump {
+      center = night.field.sky.lens.clumps[challenge.clump].center
+      status: HtmlName = if night.logbook.has_solved(challenge) { "solved" } else { "found" }
+      <circle class={status} cx={center.x} cy={center.y} r="14"/>
+    }
     <rect class="view" x={@corner.x} y={@corner.y} width={@extent.x} height={@extent.y}/>
   </svg>
 }

@@ -44,7 +44,9 @@ fn offer(link: Link) {
     :same_image => :same_image
   }
 
-  @held = none
+  // While the galaxy has more images to find, one click on each is enough.
+  has_more = @outcome is :twins(_) and night.twins_left(link.second) > 0
+  @held = if has_more { some(link.second) } else { none }
 }
 
 pub fn let_go() {

@@ -22,7 +22,7 @@ test "two images of one galaxy are accepted, and each gets a gold ring" {
   click_on(tab, first)
   expect headline(tab) == "Now find its twin"
   click_on(tab, second)
-  expect headline(tab) == "One galaxy, seen twice"
+  expect headline(tab) == "The Horseshoe is solved"
   expect spectra(tab).0 == spectra(tab).1
 
   // At this zoom the rings have a radius of 10.2 pixels.
@@ -86,5 +86,5 @@ test "Enter marks what's in the middle of the view" {
     tab.press_in(sky_canvas(), "enter")
   }
 
-  expect headline(tab) == "One galaxy, seen twice"
+  expect headline(tab) == "The Horseshoe is solved"
 }

@@ -16,5 +16,5 @@
 .notice > :not(.words) { flex: none }
 .pair { display: flex; gap: 0.5rem }
 
-h2 { margin: 0 0 0.15rem; font-size: 1.15rem; font-weight: 400; letter-spacing: 0; color: var(--gold) }
+h2 { margin: 0 0 0.15rem; font: 1.2rem var(--font-heading); letter-spacing: 0; color: var(--gold) }
 p { margin: 0; font-size: 0.9rem; line-height: 1.4; color: #c3cadb }

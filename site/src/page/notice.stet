@@ -1,6 +1,8 @@
 // The line under the sky, which says what just happened and what to do next.
 import ../hunt/logbook { Link }
+import ../sky/layout
 import ./marking
+import ./night
 import ./photo { Specimen }
 
 pub view Notice() {
@@ -22,8 +24,11 @@ view Pair(link: Link) {
 
 view Words() {
   match marking.outcome {
+    :nothing_yet if night.logbook.links.is_empty() => <Say title="Find a galaxy that appears twice">
+      "A ring is one galaxy, seen on both sides of a mass. Click each of its bright arcs."
+    </Say>
     :nothing_yet => <Say title="Find a galaxy that appears twice">
-      "Look for arcs and twins of one color. Click one image, and then another."
+      "Drag and zoom to look for arcs and twins of one color."
     </Say>
     :dark_sky => <Say title="Only dark sky there">"Zoom in, and click right on the light."</Say>
     :star => <Say title="That’s a star">"It’s in our own galaxy, far in front of the masses."</Say>
@@ -36,7 +41,28 @@ view Words() {
     :strangers(_) => <Say title="Two different galaxies">
       "The lines in their spectra don’t match. Start again from any image."
     </Say>
-    :twins(_) => <Say title="One galaxy, seen twice">"The lines in their spectra match."</Say>
+    :twins(link) => <Success link={link}/>
+  }
+}
+
+view Success(link: Link) {
+  challenge = night.field.challenge_with(link.second)
+  name = challenge.map(it => layout.patch_name(it.clump)) else ""
+  left = night.twins_left(link.second)
+
+  if challenge is some(patch) and night.logbook.has_solved(patch) {
+    <Say title="{name} is solved">"The violet lines map the mass that’s bending the light."</Say>
+  } else {
+    <Say title="The same galaxy">
+      "Their spectra match. "
+      if challenge is none {
+        "No patch asked for this pair, but it traces the mass as well as any."
+      } else if left > 0 {
+        "Click another of its images: {left} {if left == 1 { "is" } else { "are" }} left."
+      } else {
+        "{name} shows another galaxy more than once."
+      }
+    </Say>
   }
 }
 

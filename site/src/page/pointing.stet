@@ -2,6 +2,7 @@
 import extra/gestures { Motion }
 import ../optics/telescope { Aim, Telescope }
 import ../sky/geometry { Point }
+import ../sky/lens { Clump }
 import ../sky/sky
 import ./animation
 
@@ -33,6 +34,10 @@ pub fn zoom(factor: F64) {
     if factor == 0.0 { @telescope.widest() } else { @telescope.dragged(middle, middle, factor) },
     time: 300ms,
   )
+}
+
+pub fn visit(clump: Clump) {
+  fly_to(@telescope.framing(clump.center, 2.7 * clump.strength()))
 }
 
 pub action fly_to(destination: Aim, time: Duration = 1100ms) {

@@ -64,10 +64,15 @@ pub fn link(tab: BrowserTab, first: Point, second: Point) {
   click_on(tab, second)
 }
 
+// Where to click for each image of one family of a patch, in the first field.
+pub fn hearts_of(challenge: Size, family: Size) -> List<Point> {
+  Field.of(1).challenges[challenge].families[family].images.map(image => image.heart)
+}
+
 // The two images of the ring in the first view.
 pub fn ring_images() -> (Point, Point) {
-  [first, second] = Field.of(1).challenges[0].images() else panic("the ring has two images")
-  (first.heart, second.heart)
+  [first, second] = hearts_of(0, 0) else panic("the ring has two images")
+  (first, second)
 }
 
 pub fn headline(tab: BrowserTab) -> Text { tab.texts(css(".notice h2")).join(" ") }

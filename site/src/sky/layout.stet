@@ -12,7 +12,7 @@ import ./sky { GalaxyId, Sky }
 table Recipe | strength: F64 | flattening: F64 | offset: F64 | satellites: Size | sources: Size {
   horseshoe  | 11.0          | 0.01            | 0.14        | 0                | 1
   twins      | 10.0          | 0.04            | 0.33        | 0                | 1
-  cross      | 10.0          | 0.17            | 0.05        | 0                | 1
+  cross      | 10.0          | 0.24            | 0.05        | 0                | 1
   giant_arc  | 13.0          | 0.14            | 0.27        | 0                | 1
   group      | 12.0          | 0.1             | 0.2         | 1                | 2
   cluster    | 16.0          | 0.14            | 0.22        | 3                | 3
@@ -20,11 +20,25 @@ table Recipe | strength: F64 | flattening: F64 | offset: F64 | satellites: Size 
 }
 
 // The first is where the telescope starts. The wisps are too light to show a galaxy twice.
-const recipes: List<Recipe> = [
-  :horseshoe, :cross, :giant_arc, :twins, :group, :cluster,
-  :horseshoe, :cross, :giant_arc, :twins, :group, :cluster,
-  :wisp, :wisp, :wisp,
-]
+table Patch  | title: Str       | recipe: Recipe {
+  horseshoe  | "The Horseshoe"  | :horseshoe
+  cloverleaf | "The Cloverleaf" | :cross
+  scythe     | "The Scythe"     | :giant_arc
+  twins      | "The Twins"      | :twins
+  tangle     | "The Tangle"     | :group
+  whirlpool  | "The Whirlpool"  | :cluster
+  halo       | "The Halo"       | :horseshoe
+  compass    | "The Compass"    | :cross
+  eyelash    | "The Eyelash"    | :giant_arc
+  echo       | "The Echo"       | :twins
+  knot       | "The Knot"       | :group
+  crown      | "The Crown"      | :cluster
+  wisp       | "The Wisp"       | :wisp
+  breath     | "The Breath"     | :wisp
+  ripple     | "The Ripple"     | :wisp
+}
+
+pub fn patch_name(clump: Size) -> Str { Patch.all[clump].title }
 
 // This many clumps have a bright galaxy at the center to give them away. The rest are wholly dark.
 const lit_clumps = 6
@@ -36,6 +50,7 @@ pub data Layout { sky: Sky, sources: List<List<GalaxyId>> }
 
 pub fn Layout.of(field_number: Int) -> Layout {
   var rng = random.new(field_number)
+  recipes = Patch.all.map(patch => patch.recipe)
   var clumps = List<Clump>()
   for recipe in recipes {
     clumps.push(clump(edit rng, recipe, open_place(edit rng, clumps)))

@@ -1,0 +1,15 @@
+.progress { display: grid; gap: 0.4rem }
+.progress p { margin: 0; font-size: 0.9rem }
+progress { width: 100%; height: 4px }
+
+.findings { --photo-size: 2.75rem }
+.lead { margin: 0; font-size: 0.9rem; line-height: 1.55; color: var(--muted-foreground) }
+
+ul { display: grid; gap: 0.5rem; margin: 0; padding: 0; list-style: none }
+li { display: flex; align-items: center; gap: 0.5rem; margin: 0 }
+li > .plain { display: flex; flex: 1; align-items: center; gap: 0.75rem; min-width: 0; text-align: start }
+li > .plain:hover strong { text-decoration: underline }
+
+strong { display: block; font: 1.05rem var(--font-heading) }
+small { color: var(--muted-foreground) }
+.solved strong { color: var(--gold) }

@@ -1,0 +1,45 @@
+// The logbook's list of the patches that the stargazer has come upon.
+import ../hunt/challenge { Challenge }
+import ../sky/layout
+import ./night
+import ./photo { Photo }
+import ./pointing
+
+pub view Progress() {
+  live total = night.field.challenges.size
+
+  <div class="progress">
+    <p>"{night.solved_count} of {@total} patches solved"</p>
+    <progress aria-label="Patches solved" max={@total} value={night.solved_count}></progress>
+  </div>
+}
+
+pub view Findings() {
+  <section class="findings" aria-label="Logbook">
+    if night.found.is_empty() {
+      <p class="lead">
+        "Heavy things bend passing light, so one distant galaxy can show up in several places. "
+        "Link its images, and the invisible mass in front of it comes to light."
+      </p>
+    }
+    <ul>
+      for challenge in night.found key challenge.clump { <Finding challenge={challenge}/> }
+    </ul>
+  </section>
+}
+
+view Finding(challenge: Challenge) {
+  live clump = night.field.sky.lens.clumps[challenge.clump]
+  live total = challenge.images().size
+  live linked = @total - night.logbook.missing(challenge).size
+
+  <li class.solved={night.logbook.has_solved(challenge)}>
+    <button class="plain" on.click={pointing.visit(@clump)}>
+      <Photo center={@clump.center} span={3.6 * @clump.strength()}/>
+      <span>
+        <strong>{layout.patch_name(challenge.clump)}</strong>
+        <small>"{@linked} of {@total} images linked"</small>
+      </span>
+    </button>
+  </li>
+}

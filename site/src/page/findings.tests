@@ -1,0 +1,71 @@
+import test_tabs { BrowserTab, css }
+import ../hunt/field { Field }
+import ../hunt/image { images_of }
+import ../sky/layout { Layout }
+import ../sky/geometry { Point }
+import ./stargazer {
+  click_on, headline, hearts_of, link, number_at, open_page, ring_images, settle, telescope_of,
+  travel_to,
+}
+
+with test_tabs
+
+fn entries(tab: BrowserTab) -> List<Text> { tab.texts(css(".findings li .plain")) }
+
+fn progress(tab: BrowserTab) -> List<Text> { tab.texts(css(".progress p")) }
+
+test "a cross is solved by clicking its four images in turn" {
+  tab = open_page()
+  expect entries(tab).is_empty() and progress(tab) == ["0 of 12 patches solved"]
+
+  hearts = hearts_of(1, 0)
+  center = Field.of(1).sky.lens.clumps[1].center
+  travel_to(tab, center)
+  link(tab, hearts[0], hearts[1])
+  expect entries(tab) == ["The Cloverleaf 2 of 4 images linked"]
+  expect tab.has_text(css(".notice"), "Click another of its images: 2 are left.")
+  expect number_at(tab, ".chart .found", "cx") == center.x
+
+  click_on(tab, hearts[0])
+  expect entries(tab) == ["The Cloverleaf 2 of 4 images linked"]
+  click_on(tab, hearts[2])
+  expect tab.has_text(css(".notice"), "1 is left") and progress(tab) == ["0 of 12 patches solved"]
+
+  click_on(tab, hearts[3])
+  expect headline(tab) == "The Cloverleaf is solved" and not tab.is_visible("Let go")
+  expect progress(tab) == ["1 of 12 patches solved"]
+  expect number_at(tab, ".chart .solved", "cy") == center.y
+}
+
+test "a patch with two galaxies behind it needs the images of both" {
+  tab = open_page()
+  travel_to(tab, Field.of(1).sky.lens.clumps[10].center)
+  for heart in hearts_of(10, 0) { click_on(tab, heart) }
+  expect tab.has_text(css(".notice"), "The Knot shows another galaxy more than once.")
+  expect progress(tab) == ["0 of 12 patches solved"]
+
+  for heart in hearts_of(10, 1) { click_on(tab, heart) }
+  expect headline(tab) == "The Knot is solved"
+}
+
+test "an entry in the logbook leads back to its patch" {
+  tab = open_page()
+  (first, second) = ring_images()
+  link(tab, first, second)
+  travel_to(tab, Point { x: 100.0, y: 100.0 })
+  tab.click(css(".findings li .plain"))
+  settle(tab)
+  expect telescope_of(tab).aim.center.distance_to(Point { x: 480.0, y: 320.0 }) < 5.0
+}
+
+test "a true pair is accepted even if one image is too small for a challenge" {
+  layout = Layout.of(1)
+  images = images_of(layout.sky, layout.sources[4][0]).sorted_by(image => -image.area)
+  expect images[0].is_recognizable() and not images[1].is_recognizable()
+
+  tab = open_page()
+  travel_to(tab, layout.sky.lens.clumps[4].center)
+  link(tab, images[0].heart, images[1].heart)
+  expect headline(tab) == "The same galaxy" and tab.has_text(css(".notice"), "No patch asked")
+  expect entries(tab).is_empty()
+}
