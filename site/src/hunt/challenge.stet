@@ -1,6 +1,7 @@
 // Which patches of sky are set as challenges.
+import ../sky/galaxy { Galaxy }
 import ../sky/sky { GalaxyId, Sky }
-import ./image { Image, images_of }
+import ./image { Image, images_of, true_area }
 
 // All the images of one galaxy that are large enough to recognize.
 pub type Family { pub readonly galaxy: GalaxyId, pub readonly images: List<Image> }
@@ -16,6 +17,11 @@ fn Family.of(sky: Sky, galaxy: GalaxyId) -> Family? {
   images = images_of(sky, galaxy).filter(image => image.is_recognizable())
   if images.size < 2 { return none }
   Family { galaxy, images }
+}
+
+// Bending doesn't change how bright a surface looks, so the light gained is just the area gained.
+pub fn Family.magnification(self, source: Galaxy) -> F64 {
+  @images.sum(it => it.area) / true_area(source)
 }
 
 spec fn has_clear_twins(sky: Sky, galaxy: GalaxyId) -> Bool {

@@ -31,3 +31,10 @@ test "a challenge asks only for the galaxies that can be recognized twice" {
   galaxies = [far_galaxy(4.0, 0.0), far_galaxy(0.0, 7.0), far_galaxy(0.0, -3.0)]
   expect family_sizes(galaxies) == some([2, 2])
 }
+
+test "a family's magnification is that of its images together" {
+  // The lens equation gives 1.28 and 2.55.
+  galaxy = far_galaxy(4.0, 0.0)
+  family = Family.of(sky_of([galaxy]), 0) else panic("it has two clear images")
+  expect family.magnification(galaxy).is_near(3.83, 0.15)
+}

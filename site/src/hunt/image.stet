@@ -1,5 +1,6 @@
 // An image is one appearance of a galaxy on the sky: a twin, an arc, or just the galaxy itself.
-import math { tau }
+import math { pi, tau }
+import ../sky/galaxy { Galaxy }
 import ../sky/geometry { Point }
 import ../sky/sky { GalaxyId, Sky }
 import ./basins
@@ -24,12 +25,20 @@ pub type Image {
 
 pub fn Image.is_recognizable(self) -> Bool { @area >= recognizable_area }
 
+// The area that a galaxy's bright part would have with nothing to bend its light.
+pub fn true_area(galaxy: Galaxy) -> F64 {
+  pi * (bright_part * galaxy.radius).powi(2) * galaxy.roundness
+}
+
 // An image, with the rays along which it's seen.
 type Footprint { image: Image, hits: List<Hit> }
 
 fn Footprint.distance_to(self, ray: Point) -> F64 {
   @hits.map(hit => hit.ray.distance_to(ray)).min() else F64.infinity()
 }
+
+// A ray near the edge counts in part, or the area would depend on how the grid happens to fall.
+fn share_in_bright_part(hit: Hit) -> F64 { (0.5 + (bright_part - hit.out) / 0.2).clamp(0.0, 1.0) }
 
 fn footprints(sky: Sky, galaxy: GalaxyId) -> List<Footprint> {
   claim every number, found in result { found.image.id == ImageId { galaxy, number } }
@@ -40,7 +49,7 @@ fn footprints(sky: Sky, galaxy: GalaxyId) -> List<Footprint> {
   for basin in basins.separate(rays.hits_on(sky, galaxy)) {
     hits = basin.filter(hit => sky.galaxy_along(hit.ray) == galaxy)
     best = hits.first() else continue
-    area = F64(hits.count(hit => hit.out < bright_part)) * spacing * spacing
+    area = hits.sum(share_in_bright_part) * spacing * spacing
     image = Image { id: ImageId { galaxy, number: all.size }, heart: best.ray, area }
     all.push(Footprint { image, hits })
   }

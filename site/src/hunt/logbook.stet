@@ -1,5 +1,5 @@
 // The links that the stargazer has made, and what they've solved.
-import ../sky/lens { Lens }
+import ../sky/lens { Unbent }
 import ./challenge { Challenge }
 import ./image { Image, ImageId }
 
@@ -74,12 +74,13 @@ pub fn Logbook.missing(self, challenge: Challenge) -> List<Image> {
   challenge.images().filter(image => not @is_linked(image.id))
 }
 
-// The lens with a share of a patch's mass taken away, which is only allowed once it's solved.
-pub fn Logbook.unbend(self, lens: Lens, challenge: Challenge, share: F64) -> Lens? {
+// Takes a share of a patch's mass away, which is only allowed once it's solved.
+pub fn Logbook.unbend(self, challenge: Challenge, share: F64) -> Unbent? {
   claim (result is not none) == @has_solved(challenge)
+  claim if result is some(unbent) { unbent.clump == challenge.clump }
 
   if not @has_solved(challenge) { return none }
-  lens.lightened(challenge.clump, share)
+  Unbent { clump: challenge.clump, thousandths: (share * 1000.0).round().to_int_clamped(0, 1000) }
 }
 
 // No challenge is a dead end: each image that it asks for has a twin there that would be accepted.

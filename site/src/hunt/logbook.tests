@@ -43,9 +43,9 @@ test "a patch is solved, and can be unbent, once every family is linked" {
 
   book.enter(link_between(right, left))
   expect book.missing(challenge).map(image => image.id.galaxy) == [1, 1]
-  expect not book.has_solved(challenge) and book.unbend(field.lens, challenge, 1.0) is none
+  expect not book.has_solved(challenge) and book.unbend(challenge, 1.0) is none
 
   book.enter(link_between(above, below))
   expect book.has_solved(challenge)
-  expect book.unbend(field.lens, challenge, 1.0)?.bend(right) == Point {}
+  expect field.lens.after(book.unbend(challenge, 1.0)).bend(right) == Point {}
 }

@@ -1,6 +1,7 @@
 // The ray tracing, which is built as Wasm for speed. A Camera keeps its own copy of a field's sky,
 // so that the galaxies needn't be sent with each picture.
 import ../sky/layout { Layout }
+import ../sky/lens { Unbent }
 import ../sky/sky { Sky }
 import ./exposure { Exposure }
 
@@ -8,6 +9,6 @@ pub unique type Camera { sky: Sky }
 
 export fn load(field_number: Int) -> Camera { Camera { sky: Layout.of(field_number).sky } }
 
-export fn shoot(camera: Camera, exposure: Exposure) -> List<u8> {
-  exposure.develop(camera.sky, camera.sky.lens)
+export fn shoot(camera: Camera, exposure: Exposure, unbent: Unbent?) -> List<u8> {
+  exposure.develop(camera.sky, camera.sky.lens.after(unbent))
 }

@@ -1,10 +1,14 @@
 // The sky is developed in square tiles, like a map's, so that panning can reuse them.
 import ../sky/geometry { Point }
+import ../sky/lens { Clump }
 import ../sky/sky
 import ./exposure { Exposure }
 import ./telescope { Telescope }
 
 const side = 256
+
+// A worker can trace this many rays in about a twentieth of a second.
+const draft_pixels = 180000.0
 
 // At level 0 a pixel is an arcsecond across, and each level above has twice the detail.
 pub data Tile { level: Int, column: Int, row: Int }
@@ -14,6 +18,13 @@ fn span(level: Int) -> F64 { F64(side).ldexp(-level) }
 pub fn Tile.exposure(self) -> Exposure {
   corner = Point { x: F64(@column), y: F64(@row) } * span(@level)
   Exposure { corner, pixel: span(@level) / F64(side), columns: side, rows: side }
+}
+
+// Whether a clump might bend any of its rays.
+pub fn Tile.touches(self, clump: Clump) -> Bool {
+  middle = Point { x: F64(@column) + 0.5, y: F64(@row) + 0.5 } * span(@level)
+  offset = clump.center - middle
+  max(offset.x.abs(), offset.y.abs()) < clump.reach + span(@level) / 2.0
 }
 
 // The level whose pixels are about the size of the screen's. Level 0 is only ever a stand-in, since
@@ -48,4 +59,18 @@ pub fn layers(telescope: Telescope, level: Int) -> List<Tile> {
 // The tiles to develop, in order. A few coarse ones come first, so that the view fills quickly.
 pub fn wanted(telescope: Telescope, level: Int) -> List<Tile> {
   in_view(telescope, max(level - 2, 0)) + in_view(telescope, level)
+}
+
+// One quick picture of as much of a clump's reach as is in view.
+pub fn draft_of(clump: Clump, telescope: Telescope) -> Exposure? {
+  (first, last) = (telescope.to_sky(Point {}), telescope.to_sky(telescope.size))
+  (center, reach) = (clump.center, clump.reach)
+  corner = Point { x: max(first.x, center.x - reach), y: max(first.y, center.y - reach) }
+  size = Point { x: min(last.x, center.x + reach), y: min(last.y, center.y + reach) } - corner
+  if size.x <= 0.0 or size.y <= 0.0 { return none }
+
+  pixel = max((size.x * size.y / draft_pixels).sqrt(), 1.0 / telescope.aim.scale)
+  columns = (size.x / pixel).ceil().to_int_clamped(1, 9999)
+  rows = (size.y / pixel).ceil().to_int_clamped(1, 9999)
+  Exposure { corner, pixel, columns, rows }
 }

@@ -1,3 +1,4 @@
+import ../sky/samples { sky_of }
 import ./telescope { Aim }
 
 fn aimed_at(x: F64, y: F64, scale: F64) -> Telescope {
@@ -20,4 +21,15 @@ test "a sharper screen gets finer tiles" {
   expect level_for(aimed_at(0.0, 0.0, 8.0), 1.0) == 3
   expect level_for(aimed_at(0.0, 0.0, 8.0), 2.0) == 4
   expect level_for(aimed_at(0.0, 0.0, 0.5), 1.0) == 1
+}
+
+test "a draft covers what's in view of a clump, and so do the tiles that touch it" {
+  // This clump reaches from 55 to 145 each way, and the view from 100 to 200 and from 75 to 125.
+  clump = sky_of([]).lens.clumps[0]
+  telescope = aimed_at(150.0, 100.0, 4.0)
+  expect draft_of(clump, telescope)
+    == Exposure { corner: Point { x: 100.0, y: 75.0 }, pixel: 0.25, columns: 180, rows: 200 }
+  expect in_view(telescope, 2).filter(tile => tile.touches(clump)).map(tile => tile.column).sorted()
+    == [1, 2]
+  expect draft_of(clump, aimed_at(200.0, 100.0, 4.0)) is none
 }

@@ -26,7 +26,7 @@ pub view Chart() {
       d="M160 0V640M320 0V640M480 0V640M640 0V640M800 0V640M0 160H960M0 320H960M0 480H960"
     />
     for challenge in night.found key challenge.clump {
-      center = night.field.sky.lens.clumps[challenge.clump].center
+      center = night.clump_of(challenge).center
       status: HtmlName = if night.logbook.has_solved(challenge) { "solved" } else { "found" }
       <circle class={status} cx={center.x} cy={center.y} r="14"/>
     }

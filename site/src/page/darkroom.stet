@@ -1,40 +1,81 @@
-// Develops the tiles that are in view, in workers, and keeps them for a while.
-import browser
+// Develops the pictures that the view needs, in workers, and keeps them for a while.
+//
+// The sky comes in tiles. While a patch is being unbent they'd arrive at different moments and tear
+// it, so it's covered by one rough draft, and gets tiles of its own once it has come to rest.
 import worker
-import ../optics/camera
+import ../optics/camera { Camera }
 import ../optics/exposure { Exposure }
 import ../optics/tiles { Tile }
+import ../sky/lens { Unbent }
 import ./night
+import ./plate { Plate }
 import ./pointing
+import ./unbending
 
 // Each takes a quarter of a megabyte.
 const most_plates = 400
 
-// A developed picture, and the part of the sky that it shows.
-pub data Plate { exposure: Exposure, picture: OffscreenCanvas }
+// A tile as it is, or with a share of one clump's mass taken away.
+data Order { tile: Tile, unbent: Unbent? = none }
 
-var plates = Map<Tile, Plate>()
-var in_progress = Set<Tile>()
+// What a draft is to show.
+data Sketch { exposure: Exposure, unbent: Unbent }
+
+var plates = Map<Order, Plate>()
+var in_progress = Set<Order>()
+
+var draft: Plate? = none
+var last_sketch: Sketch? = none
+var drafts_begun = 0
+var newest_draft = 0
+
+// The unbending, once it has stayed the same for a moment.
+var at_rest: Unbent? = none
 
 live level = tiles.level_for(pointing.telescope, pointing.pixel_ratio)
-live wanted = tiles.wanted(pointing.telescope, @level)
+live needed = tiles.wanted(pointing.telescope, @level)
 live layers = tiles.layers(pointing.telescope, @level)
-live next_tile = @wanted.first_where(tile => not @plates.has(tile) and not @in_progress.has(tile))
+
+live wanted = unbent_orders(@needed) + plain_orders(@needed)
+live next_order = @wanted.first_where(it => not @plates.has(it) and not @in_progress.has(it))
+live sketch = sketch_of_patch()
 
 // What there is to draw, from the bottom up.
-pub live in_view = @layers.filter_map(tile => @plates.get(tile))
-pub live is_busy = @wanted.any(tile => not @plates.has(tile))
+pub live in_view = developed(plain_orders(@layers))
+  + [@draft].filter_map(it => it)
+  + developed(unbent_orders(@layers))
 
-pub fn Plate.of(exposure: Exposure, pixels: [u8]) -> Plate {
-  picture = OffscreenCanvas(exposure.columns, exposure.rows)
-  pen = picture.get_context("2d") else panic("a new canvas has a 2D context")
-  image = pen.create_image_data(exposure.columns, exposure.rows)
-  image.data.update((edit bytes) => bytes.copy_from(pixels))
-  pen.put_image_data(image, 0, 0)
-  Plate { exposure, picture }
+pub live is_busy = @wanted.any(it => not @plates.has(it)) or (@at_rest != unbending.unbent)
+
+fn developed(orders: [Order]) -> List<Plate> { orders.filter_map(order => @plates.get(order)) }
+
+fn plain_orders(some_tiles: [Tile]) -> List<Order> { some_tiles.map(tile => Order { tile }) }
+
+fn unbent_orders(some_tiles: [Tile]) -> List<Order> {
+  clump = unbending.clump else return []
+  if @at_rest is none { return [] }
+  some_tiles.filter(tile => tile.touches(clump)).map(tile => Order { tile, unbent: @at_rest })
 }
 
-task develop_tiles {
+fn sketch_of_patch() -> Sketch? {
+  exposure = try tiles.draft_of(try unbending.clump, pointing.telescope)
+  Sketch { exposure, unbent: try unbending.unbent }
+}
+
+task await_rest {
+  restart on unbending.unbent
+
+  @at_rest = none
+  if unbending.unbent is none {
+    (@draft, @last_sketch, @newest_draft) = (none, none, @drafts_begun)
+    return
+  }
+
+  await sleep(150ms)
+  @at_rest = unbending.unbent
+}
+
+task develop {
   restart on night.field_number
 
   @plates = Map()
@@ -46,21 +87,38 @@ fn work() {
   number = night.field_number
   var helper = await worker.keep(() => camera.load(number)) else return
   loop {
-    await until @next_tile is not none
-    tile = @next_tile else continue
-    @in_progress.add(tile)
-    exposure = tile.exposure()
-    pixels = await helper.run(loaded => camera.shoot(loaded, exposure))
-    @in_progress.swap_remove(tile)
-    keep(tile, Plate.of(exposure, pixels))
+    await until @next_order is not none or (@sketch is not none and @sketch != @last_sketch)
+    if @sketch is some(sketch) and @sketch != @last_sketch {
+      await develop_draft(edit helper, sketch)
+    } else if @next_order is some(order) {
+      await develop_tile(edit helper, order)
+    }
   }
 }
 
-fn keep(tile: Tile, take plate: Plate) {
+fn shoot(edit helper: worker.Kept<Camera>, exposure: Exposure, unbent: Unbent?) -> Plate {
+  Plate.of(exposure, await helper.run(loaded => camera.shoot(loaded, exposure, unbent)))
+}
+
+fn develop_draft(edit helper: worker.Kept<Camera>, sketch: Sketch) {
+  @last_sketch = sketch
+  @drafts_begun += 1
+  number = @drafts_begun
+  plate = await shoot(edit helper, sketch.exposure, sketch.unbent)
+
+  // Another worker may have overtaken this one.
+  if number > @newest_draft { (@draft, @newest_draft) = (plate, number) }
+}
+
+fn develop_tile(edit helper: worker.Kept<Camera>, order: Order) {
+  @in_progress.add(order)
+  plate = await shoot(edit helper, order.tile.exposure(), order.unbent)
+  @in_progress.swap_remove(order)
+
   if @plates.size >= most_plates {
-    shown = Set.of(@layers)
+    shown = Set.of(plain_orders(@layers) + unbent_orders(@layers))
     @plates.retain((other, _) => shown.has(other))
   }
 
-  @plates[tile] = plate
+  @plates[order] = plate
 }

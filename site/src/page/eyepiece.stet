@@ -9,6 +9,7 @@ import ./mass_map
 import ./night
 import ./painter { Scene }
 import ./pointing
+import ./unbending
 
 live scene = Scene {
   telescope: pointing.telescope,
@@ -20,6 +21,7 @@ live scene = Scene {
     refused: if marking.outcome is :strangers(link) { some(link) } else { none },
     held: marking.held,
   },
+  ink: max(1.0 - 4.0 * unbending.share, 0.0),
 }
 
 // How many pixels each way of pointing may miss by.
@@ -59,7 +61,7 @@ pub view Eyepiece() {
     role="application"
     tabindex="0"
     aria-label="The sky"
-    aria-busy={darkroom.is_busy or pointing.fly_to.running}
+    aria-busy={darkroom.is_busy or pointing.fly_to.running or unbending.is_moving}
     on.mount={await keep_painted(element)}
     on.pointerdown={if event.button == 0 { @pointers.press(event) }}
     on.pointermove={if @pointers.move(event) is some(motion) { pointing.follow(motion) }}

@@ -1,6 +1,6 @@
 // The logbook's list of the patches that the stargazer has come upon.
 import ../hunt/challenge { Challenge }
-import ../sky/layout
+import ./marking
 import ./night
 import ./photo { Photo }
 import ./pointing
@@ -29,7 +29,7 @@ pub view Findings() {
 }
 
 view Finding(challenge: Challenge) {
-  live clump = night.field.sky.lens.clumps[challenge.clump]
+  live clump = night.clump_of(challenge)
   live total = challenge.images().size
   live linked = @total - night.logbook.missing(challenge).size
 
@@ -37,9 +37,18 @@ view Finding(challenge: Challenge) {
     <button class="plain" on.click={pointing.visit(@clump)}>
       <Photo center={@clump.center} span={3.6 * @clump.strength()}/>
       <span>
-        <strong>{layout.patch_name(challenge.clump)}</strong>
+        <strong>{night.name_of(challenge)}</strong>
         <small>"{@linked} of {@total} images linked"</small>
       </span>
     </button>
+    if night.logbook.has_solved(challenge) {
+      <button
+        class="small ghost"
+        aria-label="Unbend {night.name_of(challenge)}"
+        on.click={marking.unbend(challenge)}
+      >
+        "Unbend"
+      </button>
+    }
   </li>
 }

@@ -58,14 +58,24 @@ test "an entry in the logbook leads back to its patch" {
   expect telescope_of(tab).aim.center.distance_to(Point { x: 480.0, y: 320.0 }) < 5.0
 }
 
-test "a true pair is accepted even if one image is too small for a challenge" {
-  layout = Layout.of(1)
-  images = images_of(layout.sky, layout.sources[4][0]).sorted_by(image => -image.area)
-  expect images[0].is_recognizable() and not images[1].is_recognizable()
+// Two images of one of the small galaxies that just happen to lie behind a clump.
+fn stray_pair(field: Field) -> (Point, Point) {
+  for id, galaxy in field.sky.galaxies {
+    if not field.sky.lens.clumps.any(it => it.center.distance_to(galaxy.center) < 4.0) { continue }
+    images = images_of(field.sky, id).filter(image => 1.0 < image.area < 3.0)
+    if images is [first, second, ..] and field.challenge_with(first) is none {
+      return (first.heart, second.heart)
+    }
+  }
 
+  panic("the field has no stray pair")
+}
+
+test "a true pair is accepted even if it's too small for a challenge" {
+  (first, second) = stray_pair(Field.of(1))
   tab = open_page()
-  travel_to(tab, layout.sky.lens.clumps[4].center)
-  link(tab, images[0].heart, images[1].heart)
+  travel_to(tab, first)
+  link(tab, first, second)
   expect headline(tab) == "The same galaxy" and tab.has_text(css(".notice"), "No patch asked")
   expect entries(tab).is_empty()
 }

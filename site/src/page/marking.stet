@@ -1,9 +1,11 @@
 // Picking out images on the sky, and offering them in pairs as links.
+import ../hunt/challenge { Challenge }
 import ../hunt/image { Image, image_near }
 import ../hunt/logbook { Link }
 import ../sky/geometry { Point }
 import ./night
 import ./pointing
+import ./unbending
 
 // What came of the stargazer's last move.
 pub type Outcome =
@@ -19,10 +21,25 @@ pub type Outcome =
 pub var held: Image? = none
 pub var outcome = Outcome.nothing_yet
 
+// The challenge that the latest link belongs to, if that's now solved.
+pub live just_solved = solved_by(@outcome)
+
+fn solved_by(latest: Outcome) -> Challenge? {
+  :twins(link) = latest else return none
+  challenge = try night.field.challenge_with(link.second)
+  if night.logbook.has_solved(challenge) { challenge } else { none }
+}
+
 // `tolerance` is how many pixels she may miss by.
 pub fn mark(pixel: Point, tolerance: F64) {
   (sky, telescope) = (night.field.sky, pointing.telescope)
-  image = image_near(sky, telescope.to_sky(pixel), tolerance / telescope.aim.scale) else {
+  place = telescope.to_sky(pixel)
+
+  // The images there aren't where she sees them, so they have to come back first.
+  if unbending.alters(place) { return unbending.bend_back() }
+  unbending.cancel()
+
+  image = image_near(sky, place, tolerance / telescope.aim.scale) else {
     @outcome = :dark_sky
     return
   }
@@ -52,4 +69,9 @@ fn offer(link: Link) {
 pub fn let_go() {
   @held = none
   @outcome = :nothing_yet
+}
+
+pub fn unbend(challenge: Challenge) {
+  let_go()
+  unbending.begin(challenge)
 }

@@ -1,21 +1,28 @@
 // The line under the sky, which says what just happened and what to do next.
 import ../hunt/logbook { Link }
-import ../sky/layout
 import ./marking
 import ./night
 import ./photo { Specimen }
+import ./true_face { TrueFace }
+import ./unbending
 
 pub view Notice() {
   <div class="notice">
-    match marking.outcome {
-      :strangers(link) | :twins(link) => <Pair link={link}/>
-      else => if marking.held is some(image) { <Specimen image={image}/> }
-    }
-    <div class="words" role="status"><Words/></div>
-    if marking.held is not none {
-      <button class="small" on.click={marking.let_go()}>"Let go"</button>
-    }
+    if unbending.patch is some(challenge) { <TrueFace challenge={challenge}/> } else { <Report/> }
   </div>
+}
+
+view Report() {
+  match marking.outcome {
+    :strangers(link) | :twins(link) => <Pair link={link}/>
+    else => if marking.held is some(image) { <Specimen image={image}/> }
+  }
+  <div class="words" role="status"><Words/></div>
+  if marking.held is not none {
+    <button class="small" on.click={marking.let_go()}>"Let go"</button>
+  } else if marking.just_solved is some(challenge) {
+    <button class="primary" on.click={marking.unbend(challenge)}>"Unbend the light"</button>
+  }
 }
 
 view Pair(link: Link) {
@@ -46,21 +53,20 @@ view Words() {
 }
 
 view Success(link: Link) {
-  challenge = night.field.challenge_with(link.second)
-  name = challenge.map(it => layout.patch_name(it.clump)) else ""
-  left = night.twins_left(link.second)
+  live left = night.twins_left(link.second)
 
-  if challenge is some(patch) and night.logbook.has_solved(patch) {
-    <Say title="{name} is solved">"The violet lines map the mass that’s bending the light."</Say>
+  if marking.just_solved is some(challenge) {
+    <Say title="{night.name_of(challenge)} is solved">
+      "The violet lines map the mass that’s bending the light."
+    </Say>
   } else {
     <Say title="The same galaxy">
       "Their spectra match. "
-      if challenge is none {
-        "No patch asked for this pair, but it traces the mass as well as any."
-      } else if left > 0 {
-        "Click another of its images: {left} {if left == 1 { "is" } else { "are" }} left."
-      } else {
-        "{name} shows another galaxy more than once."
+      match night.field.challenge_with(link.second) {
+        none => "No patch asked for this pair, but it traces the mass as well as any."
+        some(_) if @left == 1 => "Click another of its images: 1 is left."
+        some(_) if @left > 1 => "Click another of its images: {@left} are left."
+        some(challenge) => "{night.name_of(challenge)} shows another galaxy more than once."
       }
     </Say>
   }

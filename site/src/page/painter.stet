@@ -4,9 +4,9 @@ import ../hunt/clearing { Clearing }
 import ../optics/telescope { Telescope }
 import ../sky/geometry { Point }
 import ../sky/sky
-import ./darkroom { Plate }
 import ./marks { Marks }
 import ./mass_map
+import ./plate { Plate }
 
 // Everything that the picture depends on.
 pub data Scene {
@@ -15,6 +15,7 @@ pub data Scene {
   plates: List<Plate>,
   clearings: List<Clearing>,
   marks: Marks,
+  ink: F64,  // How strongly the contours and the marks show, from 0 to 1.
 }
 
 pub fn paint(pen: CanvasRenderingContext2D, scene: Scene) {
@@ -31,8 +32,10 @@ pub fn paint(pen: CanvasRenderingContext2D, scene: Scene) {
   for plate in scene.plates { paint_plate(pen, scene, plate) }
   pen.restore()
 
+  pen.global_alpha = scene.ink
   mass_map.paint(pen, scene.telescope, scene.clearings)
   marks.paint(pen, scene.telescope, scene.marks)
+  pen.global_alpha = 1
 }
 
 // Setting a canvas's size is slow, even to what it already is.

@@ -3,26 +3,27 @@ import browser
 import ../hunt/image { Image }
 import ../optics/exposure { Exposure }
 import ../sky/geometry { Point }
+import ../sky/lens { Unbent }
 import ../sky/noise { speckle }
-import ./darkroom { Plate }
 import ./night
+import ./plate { Plate }
 
 const side = 112
 
-fn print(canvas: HTMLCanvasElement, exposure: Exposure) {
+fn print(canvas: HTMLCanvasElement, exposure: Exposure, unbent: Unbent?) {
   pen = canvas.get_context("2d") else return
   sky = night.field.sky
-  pen.draw_image(Plate.of(exposure, exposure.develop(sky, sky.lens)).picture, 0, 0)
+  pen.draw_image(Plate.of(exposure, exposure.develop(sky, sky.lens.after(unbent))).picture, 0, 0)
 }
 
-pub view Photo(center: Point, span: F64) {
+pub view Photo(center: Point, span: F64, unbent: Unbent? = none) {
   <canvas
     class="photo"
-    key={"{center.x} {center.y} {span}"}
+    key="{night.field_number} {center.x} {center.y} {span}"
     width={side}
     height={side}
     aria-hidden="true"
-    on.mount={print(element, Exposure.around(center, span, side))}
+    on.mount={print(element, Exposure.around(center, span, side), unbent)}
   ></canvas>
 }
 

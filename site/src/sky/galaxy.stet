@@ -49,6 +49,8 @@ pub data Galaxy {
   tint: Tint = :golden,
   brightness: F64 = 1.0,
   seed: u32 = 0,  // This decides its arms and its knots of young stars.
+  // The clump that it's part of, if any, with which it fades when that's unbent.
+  host: Size? = none,
 }
 
 // Where a point of its sheet is on its face, which is a disk of radius 1.

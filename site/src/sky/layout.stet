@@ -62,7 +62,7 @@ pub fn Layout.of(field_number: Int) -> Layout {
     behind = galaxies_behind(edit rng, recipe, clumps[i])
     sources.push(List.filled_by(behind.size, n => galaxies.size + n))
     galaxies.extend(behind)
-    if i < lit_clumps { galaxies.extend(lanterns(clumps[i])) }
+    if i < lit_clumps { galaxies.extend(lanterns(clumps[i], i)) }
     if i > 0 { galaxies.push(lookalike(edit rng, behind[0], clumps[i])) }
   }
 
@@ -126,7 +126,7 @@ fn galaxies_behind(edit rng: Rng, recipe: Recipe, clump: Clump) -> List<Galaxy> 
       radius: between(edit rng, 1.6, 2.0),
       roundness: between(edit rng, 0.7, 1.0),
       axis: direction(edit rng),
-      shape: if rng.chance(0.75) { :spiral } else { :irregular },
+      shape: if rng.chance(0.75) or recipe == :horseshoe { :spiral } else { :irregular },
       tint,
       brightness: 0.7,
       seed: u32.wrap(rng.next()),
@@ -137,7 +137,7 @@ fn galaxies_behind(edit rng: Rng, recipe: Recipe, clump: Clump) -> List<Galaxy> 
 }
 
 // The old galaxies that sit in the middle of a clump's denser masses.
-fn lanterns(clump: Clump) -> List<Galaxy> {
+fn lanterns(clump: Clump, host: Size) -> List<Galaxy> {
   clump.masses.filter(mass => mass.strength > mass.core * 1.5).map(mass => Galaxy {
     center: mass.center,
     depth: :foreground,
@@ -145,6 +145,7 @@ fn lanterns(clump: Clump) -> List<Galaxy> {
     roundness: 1.0 - mass.flattening * 1.5,
     axis: mass.axis,
     brightness: 1.3,
+    host,
   })
 }
 

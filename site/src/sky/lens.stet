@@ -34,8 +34,8 @@ fn Mass.reach(self) -> F64 { @strength * reach_per_strength / (1.0 - @flattening
 pub type Clump {
   pub readonly center: Point,
   pub readonly masses: List<Mass>,
-  pub readonly reach: F64,  // No ray farther than this from the center is bent.
-  weight: F64 = 1.0,        // This falls to 0 as the patch is unbent.
+  pub readonly reach: F64,         // No ray farther than this from the center is bent.
+  pub readonly weight: F64 = 1.0,  // This falls to 0 as the patch is unbent.
 }
 
 pub fn Clump.new(center: Point, take masses: List<Mass>) -> Clump {
@@ -76,4 +76,12 @@ pub fn Lens.lightened(self, clump: Size, share: F64) -> Lens {
   var lens = self
   lens.clumps[clump].weight = 1.0 - share
   lens
+}
+
+// How far one clump has been unbent. It's a whole number so that pictures can be filed under it.
+pub data Unbent { clump: Size, thousandths: Int }
+
+pub fn Lens.after(self, unbent: Unbent?) -> Lens {
+  change = unbent else return self
+  @lightened(change.clump, F64(change.thousandths) / 1000.0)
 }

@@ -57,7 +57,11 @@ pub fn Sky.light_along(self, ray: Point, lens: Lens) -> Light {
   var light = Light {}
   for depth in Depth.all {
     landing = ray - bend * depth.lever
-    for id in @galaxies_near(depth, landing) { light += @galaxies[id].light(landing) }
+    for id in @galaxies_near(depth, landing) {
+      galaxy = @galaxies[id]
+      light += galaxy.light(landing)
+        * (if galaxy.host is some(host) { lens.clumps[host].weight } else { 1.0 })
+    }
   }
 
   light

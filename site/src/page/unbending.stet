@@ -1,0 +1,71 @@
+// Taking a solved patch's mass away, to see what's really behind it.
+import ../hunt/challenge { Challenge }
+import ../sky/geometry { Point }
+import ../sky/noise { ease, mix }
+import ./animation
+import ./night
+import ./pointing
+
+pub var patch: Challenge? = none
+
+// How much of its mass has gone, from 0 to 1.
+pub var share = 0.0
+
+// What the picture should show. The logbook only allows it for a solved patch.
+pub live unbent = if @patch is some(patch) { night.logbook.unbend(patch, @share) } else { none }
+
+pub live clump = @patch.map(it => night.clump_of(it))
+
+pub action begin(challenge: Challenge) {
+  restart if running
+
+  end()
+  masses = night.clump_of(challenge)
+  pointing.fly_to(pointing.telescope.framing(masses.center, 2.0 * masses.strength()))
+  await until not pointing.fly_to.running
+  @patch = challenge
+  glide_to(1.0, 3s)
+}
+
+// Lets the mass back in, and then stops unbending.
+pub fn bend_back() {
+  begin.stop()
+  glide_to(0.0, 900ms)
+}
+
+action glide_to(target: F64, time: Duration) {
+  restart if running
+
+  start = @share
+  await animation.play(time, gone => @share = mix(start, target, ease(gone)))
+  if target == 0.0 { @patch = none }
+}
+
+pub live is_moving = begin.running or glide_to.running
+
+pub fn set_share(new_share: F64) {
+  glide_to.stop()
+  @share = new_share
+}
+
+// Stops at once, even if the telescope is still on its way there.
+pub fn cancel() {
+  begin.stop()
+  end()
+}
+
+fn end() {
+  set_share(0.0)
+  @patch = none
+}
+
+// Whether the sky at this place may look different for the unbending.
+pub fn alters(place: Point) -> Bool {
+  @clump is some(masses) and masses.center.distance_to(place) < masses.reach
+}
+
+task end_when_left_behind {
+  run while @clump is some(masses) and not pointing.telescope.can_see(masses.center, masses.reach)
+
+  end()
+}

@@ -1,0 +1,93 @@
+import test_tabs { BrowserTab, css, wait }
+import ../hunt/field { Field }
+import ../sky/geometry { Point }
+import ./stargazer {
+  brightness_at, click_on, headline, hearts_of, link, open_page, ring_images, settle, sky_canvas,
+  telescope_of, travel_to,
+}
+
+with test_tabs
+
+fn is_lit(tab: BrowserTab, place: Point) -> Bool {
+  brightness_at(tab, telescope_of(tab).to_screen(place)) > 400
+}
+
+// Where the first ring's galaxy really is.
+fn true_place() -> Point {
+  field = Field.of(1)
+  field.sky.galaxies[field.challenges[0].families[0].galaxy].center
+}
+
+fn solve_ring() -> BrowserTab {
+  tab = open_page()
+  (first, second) = ring_images()
+  link(tab, first, second)
+  tab
+}
+
+test "unbending turns the ring into one galaxy, and bending back restores it" {
+  set_time_limit(120s)
+  (first, second) = ring_images()
+  tab = solve_ring()
+  tab.click("Unbend the light")
+  settle(tab)
+  expect not is_lit(tab, first) and not is_lit(tab, second)
+
+  // The golden galaxy in front has gone with its mass, so what's left is blue.
+  pixel = telescope_of(tab).to_screen(true_place() + Point { x: 0.4 })
+  color = tab.color_at(sky_canvas(), pixel.x, pixel.y)
+  expect color.b > 120 and color.b > color.r
+  expect tab.value("Unbending") == "100"
+
+  // The two images cover 58 square arcseconds, and the galaxy itself would cover 4.92.
+  expect tab.texts(css(".true-face li")) == ["A blue spiral Seen 2 times Magnified 12×"]
+
+  tab.click("Bend it back")
+  settle(tab)
+  expect is_lit(tab, first)
+    and is_lit(tab, second)
+    and headline(tab) == "Find a galaxy that appears twice"
+}
+
+test "the slider takes over from the animation, and stops the light part way" {
+  set_time_limit(120s)
+  (first, _) = ring_images()
+  tab = solve_ring()
+  tab.click("Unbend The Horseshoe")
+  wait(2s)
+  tab.type("Unbending", "0")
+  settle(tab)
+  expect tab.value("Unbending") == "0" and is_lit(tab, first)
+
+  tab.type("Unbending", "50")
+  settle(tab)
+  expect not is_lit(tab, first)
+}
+
+test "a patch that's only partly linked can't be unbent" {
+  tab = solve_ring()
+  travel_to(tab, Field.of(1).sky.lens.clumps[1].center)
+  link(tab, hearts_of(1, 0)[0], hearts_of(1, 0)[1])
+  expect tab.is_visible("Unbend The Horseshoe")
+  expect not tab.is_visible("Unbend The Cloverleaf") and not tab.is_visible("Unbend the light")
+}
+
+test "a click on an unbent patch bends it back, and marks nothing that wasn't showing" {
+  set_time_limit(120s)
+  tab = solve_ring()
+  tab.click("Unbend the light")
+  settle(tab)
+  click_on(tab, ring_images().0)
+  settle(tab)
+  expect not tab.is_visible("Bend it back") and headline(tab) == "Find a galaxy that appears twice"
+}
+
+test "a patch bends back when the telescope leaves it" {
+  set_time_limit(120s)
+  tab = solve_ring()
+  tab.click("Unbend the light")
+  wait(2s)
+  expect tab.is_visible("Bend it back")
+  travel_to(tab, Point { x: 100.0, y: 100.0 })
+  expect not tab.is_visible("Bend it back")
+}
