@@ -25,5 +25,5 @@ fn around(field: Field, image: Image) -> Clearing {
 
 fn whole(field: Field, clump: Size) -> Clearing {
   masses = field.sky.lens.clumps[clump]
-  Clearing { clump, center: masses.center, radius: 1.3 * contours.extent(masses) }
+  Clearing { clump, center: masses.center, radius: 1.15 * contours.extent(masses) }
 }

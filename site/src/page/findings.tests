@@ -1,7 +1,6 @@
 import test_tabs { BrowserTab, css }
 import ../hunt/field { Field }
 import ../hunt/image { images_of }
-import ../sky/layout { Layout }
 import ../sky/geometry { Point }
 import ./stargazer {
   click_on, headline, hearts_of, link, number_at, open_page, ring_images, settle, telescope_of,

@@ -39,8 +39,8 @@ test "unbending turns the ring into one galaxy, and bending back restores it" {
   expect color.b > 120 and color.b > color.r
   expect tab.value("Unbending") == "100"
 
-  // The two images cover 58 square arcseconds, and the galaxy itself would cover 4.92.
-  expect tab.texts(css(".true-face li")) == ["A blue spiral Seen 2 times Magnified 12×"]
+  // The two images cover 69 square arcseconds, and the galaxy itself would cover 4.92.
+  expect tab.texts(css(".true-face li")) == ["A blue spiral Seen 2 times Magnified 14×"]
 
   tab.click("Bend it back")
   settle(tab)

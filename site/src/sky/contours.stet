@@ -5,14 +5,14 @@ import ./lens { Clump, Lens }
 // Each is about 1.4 times as dense as the one before.
 pub const levels: List<F64> = [0.09, 0.18, 0.28, 0.4, 0.56, 0.8, 1.1, 1.5, 2.0]
 
-const squares = 110
+const squares = 120
 
 pub data Segment { from: Point, to: Point }
 
 type Sample { at: Point, density: F64 }
 
 // Every contour lies within this distance of the clump's center.
-pub fn extent(clump: Clump) -> F64 { clump.reach * 0.5 }
+pub fn extent(clump: Clump) -> F64 { clump.reach * 0.6 }
 
 pub fn around(lens: Lens, clump: Clump) -> List<Segment> {
   grid = List.filled_by(squares + 1, row => sample_row(lens, clump, row))

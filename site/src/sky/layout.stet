@@ -94,10 +94,10 @@ fn clump(edit rng: Rng, recipe: Recipe, center: Point) -> Clump {
 
   // A few crumbs on the outskirts give each clump's contours a shape of their own.
   for _ in 0..3 {
-    place = center + direction(edit rng) * (strength * between(edit rng, 1.25, 1.7))
+    place = center + direction(edit rng) * (strength * between(edit rng, 1.35, 1.8))
     masses.push(Mass {
       center: place,
-      strength: strength * between(edit rng, 0.09, 0.15),
+      strength: strength * between(edit rng, 0.06, 0.1),
       core: 2.2,
     })
   }

@@ -2,9 +2,9 @@
 // picture, the images that can be marked and the contours of mass are all worked out from it.
 import ./geometry { Point }
 
-// A mass stops bending light at this many times its strength from its center. That's as if it had
+// A mass stops bending light at this many times its size from its center. That's as if it had
 // gathered its matter from the space around it, and it lets one patch be unbent by itself.
-const reach_per_strength = 4.5
+const reach_per_size = 4.5
 
 // A cloud of dark matter, which is an isothermal ellipsoid with a soft core.
 pub data Mass {
@@ -16,11 +16,13 @@ pub data Mass {
   axis: Point = Point { x: 1.0 },  // The direction of its length.
 }
 
+fn Mass.size(self) -> F64 { max(@strength, 2.0 * @core) }
+
 fn Mass.bend(self, ray: Point) -> Point {
   offset = (ray - @center).into_frame(@axis)
   pull = Point { x: offset.x * (1.0 - @flattening), y: offset.y * (1.0 + @flattening) }
   radius_squared = offset.x * pull.x + offset.y * pull.y
-  reach = @strength * reach_per_strength
+  reach = @size() * reach_per_size
   if radius_squared >= reach * reach { return Point {} }
 
   fade = 1.0 - radius_squared / (reach * reach)
@@ -28,7 +30,7 @@ fn Mass.bend(self, ray: Point) -> Point {
 }
 
 // The farthest from its center that it bends any ray.
-fn Mass.reach(self) -> F64 { @strength * reach_per_strength / (1.0 - @flattening).sqrt() }
+fn Mass.reach(self) -> F64 { @size() * reach_per_size / (1.0 - @flattening).sqrt() }
 
 // The masses that lie together in one patch of sky.
 pub type Clump {
