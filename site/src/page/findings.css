@@ -1,6 +1,6 @@
-.progress { display: grid; gap: 0.4rem }
+.progress { display: grid; grid-template-columns: 1fr auto; align-items: center; gap: 0.25rem }
 .progress p { margin: 0; font-size: 0.9rem }
-progress { width: 100%; height: 4px }
+progress { grid-column: 1 / -1; width: 100%; height: 4px }
 
 .findings { --photo-size: 2.75rem }
 .lead { margin: 0; font-size: 0.9rem; line-height: 1.55; color: var(--muted-foreground) }

@@ -1,5 +1,6 @@
 // The logbook's list of the patches that the stargazer has come upon.
 import ../hunt/challenge { Challenge }
+import ./fields { FieldPicker }
 import ./marking
 import ./night
 import ./photo { Photo }
@@ -10,6 +11,7 @@ pub view Progress() {
 
   <div class="progress">
     <p>"{night.solved_count} of {@total} patches solved"</p>
+    <FieldPicker/>
     <progress aria-label="Patches solved" max={@total} value={night.solved_count}></progress>
   </div>
 }

@@ -3,7 +3,7 @@ import ../hunt/field { Field }
 import ../hunt/image { images_of }
 import ../sky/geometry { Point }
 import ./stargazer {
-  click_on, headline, hearts_of, link, number_at, open_page, ring_images, settle, telescope_of,
+  click_on, headline, hearts_of, link, number_at, open_page, progress, ring_images, settle, telescope_of,
   travel_to,
 }
 
@@ -11,11 +11,9 @@ with test_tabs
 
 fn entries(tab: BrowserTab) -> List<Text> { tab.texts(css(".findings li .plain")) }
 
-fn progress(tab: BrowserTab) -> List<Text> { tab.texts(css(".progress p")) }
-
 test "a cross is solved by clicking its four images in turn" {
   tab = open_page()
-  expect entries(tab).is_empty() and progress(tab) == ["0 of 12 patches solved"]
+  expect entries(tab).is_empty() and progress(tab) == "0 of 12 patches solved"
 
   hearts = hearts_of(1, 0)
   center = Field.of(1).sky.lens.clumps[1].center
@@ -28,11 +26,11 @@ test "a cross is solved by clicking its four images in turn" {
   click_on(tab, hearts[0])
   expect entries(tab) == ["The Cloverleaf 2 of 4 images linked"]
   click_on(tab, hearts[2])
-  expect tab.has_text(css(".notice"), "1 is left") and progress(tab) == ["0 of 12 patches solved"]
+  expect tab.has_text(css(".notice"), "1 is left") and progress(tab) == "0 of 12 patches solved"
 
   click_on(tab, hearts[3])
   expect headline(tab) == "The Cloverleaf is solved" and not tab.is_visible("Let go")
-  expect progress(tab) == ["1 of 12 patches solved"]
+  expect progress(tab) == "1 of 12 patches solved"
   expect number_at(tab, ".chart .solved", "cy") == center.y
 }
 
@@ -41,7 +39,7 @@ test "a patch with two galaxies behind it needs the images of both" {
   travel_to(tab, Field.of(1).sky.lens.clumps[10].center)
   for heart in hearts_of(10, 0) { click_on(tab, heart) }
   expect tab.has_text(css(".notice"), "The Knot shows another galaxy more than once.")
-  expect progress(tab) == ["0 of 12 patches solved"]
+  expect progress(tab) == "0 of 12 patches solved"
 
   for heart in hearts_of(10, 1) { click_on(tab, heart) }
   expect headline(tab) == "The Knot is solved"

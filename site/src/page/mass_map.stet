@@ -10,33 +10,34 @@ import ./night
 
 live earned = clearings(night.field, night.logbook)
 
-// The clearings that were there before the latest link, and how far the others have grown.
+// The clearings that were there before the latest link, and those that it has opened.
 var settled = List<Clearing>()
+var growing = List<Clearing>()
 var growth = 0.0
 
-// A clearing that a larger one has replaced stays until that has grown over it.
-pub live shown = @settled + @earned
-  .filter(it => not @settled.has(it))
-  .map(it => Clearing { ..it, radius: it.radius * @growth })
-
-task spread {
-  restart on @earned
-
-  @growth = 0.0
-  if @earned.is_empty() { @settled = [] }
-  await animation.play(1400ms, share => @growth = ease(share))
-  @settled = @earned
-}
+pub live shown = @settled + @growing.map(it => Clearing { ..it, radius: it.radius * @growth })
 
 // Each clump's contours are traced the first time that they're needed.
 var paths = Map<Size, Path2D>()
 
-task start_afresh {
+task spread {
   restart on night.field_number
 
-  @paths = Map()
-  @settled = []
+  (@paths, @settled) = (Map(), [])
+  loop {
+    @growing = @earned.filter(it => not @settled.has(it))
+    @growth = 0.0
+    goal = @earned
+    await race(
+      () => await animation.play(1400ms, share => @growth = ease(share)),
+      () => await until_changed(goal),
+    )
+    (@settled, @growing) = (copy goal, [])
+    await until_changed(goal)
+  }
 }
+
+fn until_changed(goal: [Clearing]) { await until @earned != goal }
 
 fn path_of(clump: Size) -> Path2D {
   if @paths.get(clump) is some(path) { return path }

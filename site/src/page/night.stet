@@ -1,14 +1,19 @@
 // Tonight's field, and the stargazer's logbook for it.
+import router
+import storage
 import ../hunt/challenge { Challenge }
 import ../hunt/field { Field }
 import ../hunt/image { Image }
-import ../hunt/logbook { Link, Logbook, Verdict }
+import ../hunt/logbook { Link, Verdict }
+import ../hunt/records { FieldNumber, Records }
 import ../sky/layout
 import ../sky/lens { Clump }
 
-pub var field_number = 1
+live records = storage.slot("records", Records {})
+
+pub var field_number: FieldNumber = field_in_address() else @records.value.latest_field
 pub live field = Field.of(@field_number)
-pub var logbook = Logbook()
+pub live logbook = @records.value.logbook(@field_number, @field)
 
 pub live found = @field.challenges.filter(challenge => @logbook.has_found(challenge))
 pub live solved_count = @found.count(challenge => @logbook.has_solved(challenge))
@@ -23,4 +28,18 @@ pub fn twins_left(image: Image) -> Size {
   @logbook.missing(challenge).count(other => other.id.galaxy == image.id.galaxy)
 }
 
-pub fn enter(link: Link) -> Verdict { @logbook.enter(link) }
+pub fn enter(link: Link) -> Verdict {
+  var book = copy @logbook
+  verdict = book.enter(link)
+  number = @field_number
+  if book != @logbook { @records.change(it => it.add(number, link)) }
+  verdict
+}
+
+pub fn open(number: FieldNumber) {
+  @field_number = number
+  @records.change(it => it.latest_field = number)
+  router.replace("?field={number}")
+}
+
+fn field_in_address() -> FieldNumber? { FieldNumber.of(try router.query("field")?.to_int()) }

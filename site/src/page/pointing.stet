@@ -20,6 +20,11 @@ pub fn resize(new_size: Point, device_ratio: F64) {
   @pixel_ratio = min(device_ratio, 2.0)  // More would cost many rays, and show nothing new.
 }
 
+pub fn start_over() {
+  fly_to.stop()
+  @aim = first_aim
+}
+
 // A gesture takes over from any flight.
 pub fn follow(motion: Motion) {
   fly_to.stop()

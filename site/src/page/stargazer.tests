@@ -84,3 +84,5 @@ pub fn is_gold(tab: BrowserTab, pixel: Point) -> Bool {
     color.r > 200 and 160 < color.g < 220 and 90 < color.b < 135
   })
 }
+
+pub fn progress(tab: BrowserTab) -> Text { tab.texts(css(".progress p")).join(" ") }

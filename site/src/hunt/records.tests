@@ -1,0 +1,24 @@
+import ../sky/samples { at, far_galaxy, sky_of }
+
+// It has no challenges, so each place has to be traced.
+fn two_pairs() -> Field {
+  Field { sky: sky_of([far_galaxy(4.0, 0.0), far_galaxy(0.0, 4.0)]), challenges: [] }
+}
+
+test "a link is read back in its own field, and in no other" {
+  field = two_pairs()
+  first = image_along(field.sky, at(12.0, 3.0)) else panic("there's an arc")
+  second = image_along(field.sky, at(-5.7, 0.0)) else panic("there's a twin")
+  var records = Records {}
+  records.add(7, Link { first, second })
+
+  read_back = json.decode<Records>(json.encode(records))
+  expect read_back.logbook(7, field).links == [Link { first, second }]
+  expect read_back.logbook(8, field).links.is_empty()
+}
+
+test "a forged entry is ignored" {
+  (x, y) = each((100.0, 112.5), (112.5, 100.5), (130.0, 130.0), (-1e308, 1e308))
+  entry = Entry { field: 1, first: Place { x: 112.5, y: 100.0 }, second: Place { x, y } }
+  expect Records { entries: [entry] }.logbook(1, two_pairs()).links.is_empty()
+}

@@ -1,0 +1,83 @@
+import test_tabs { BrowserTab, css, wait }
+import ../hunt/field { Field }
+import ./stargazer {
+  brightness_at, click_on, headline, link, open_page, progress, ring_images, settle, telescope_of,
+}
+
+with test_tabs
+
+fn field_name(tab: BrowserTab) -> Text { tab.texts(css(".field-picker span")).join(" ") }
+
+fn solve_ring(tab: BrowserTab) {
+  (first, second) = ring_images()
+  link(tab, first, second)
+}
+
+test "links outlast a reload, and a link that's made again is saved once" {
+  set_time_limit(120s)
+  tab = open_page()
+  solve_ring(tab)
+  saved = tab.stored(:local, "records")
+  solve_ring(tab)
+  expect saved is not none and tab.stored(:local, "records") == saved
+
+  tab.reload()
+  settle(tab)
+  expect progress(tab) == "1 of 12 patches solved" and tab.is_visible("Unbend The Horseshoe")
+}
+
+test "each field has its own sky and logbook, and the latest is remembered" {
+  set_time_limit(120s)
+  tab = open_page()
+  expect tab.is_disabled("Previous field")
+  solve_ring(tab)
+  tab.click("Unbend the light")
+  wait(2s)
+  tab.click("Next field")
+  settle(tab)
+  expect tab.address() == "/?field=2" and progress(tab) == "0 of 12 patches solved"
+  expect not tab.is_visible("Bend it back")
+  for image in Field.of(2).challenges[0].images() {
+    expect brightness_at(tab, telescope_of(tab).to_screen(image.heart)) > 500
+  }
+
+  tab.visit("/")
+  expect field_name(tab) == "Field 2"
+  tab.click("Previous field")
+  expect progress(tab) == "1 of 12 patches solved"
+}
+
+test "a held image is dropped with its field" {
+  tab = open_page()
+  click_on(tab, ring_images().0)
+  expect tab.is_visible("Let go")
+  tab.click("Next field")
+  expect not tab.is_visible("Let go")
+}
+
+test "an address can name a field, and a wrong one gets the first" {
+  set_time_limit(120s)
+  tab = open_page("/?field=9999")
+  expect field_name(tab) == "Field 9999" and tab.is_disabled("Next field")
+  for address in ["/?field=0", "/?field=moon"] {
+    tab.visit(address)
+    expect field_name(tab) == "Field 1"
+  }
+}
+
+test "two tabs share a logbook, and each stays on its own field" {
+  set_time_limit(120s)
+  (one, other) = (open_page(), open_page())
+  solve_ring(one)
+  expect progress(other) == "1 of 12 patches solved"
+  other.click("Next field")
+  expect field_name(one) == "Field 1" and progress(one) == "1 of 12 patches solved"
+}
+
+test "the hunt goes on if storage is unreadable or full" {
+  tab = open_page()
+  tab.store(:local, "records", "not JSON")
+  tab.set_storage_full(true)
+  solve_ring(tab)
+  expect headline(tab) == "The Horseshoe is solved"
+}
