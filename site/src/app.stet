@@ -1,10 +1,14 @@
 // A telescope over a deep field of galaxies, some of which are bent by hidden masses.
+import icons { Icon }
 import site
 import extra/zoomable/buttons
 import ./optics/telescope { most_scale }
 import ./page/chart { Chart }
 import ./page/eyepiece { Eyepiece }
+import ./page/fields { Onward }
 import ./page/findings { Findings, Progress }
+import ./page/marking
+import ./page/night
 import ./page/notice { Notice }
 import ./page/pointing
 
@@ -17,6 +21,9 @@ view Page() {
     <main>
       <Eyepiece/>
       <Notice/>
+      <div class="tools">
+        <button disabled={night.is_complete} on.click={marking.ask_for_hint()}><Icon name={icons.lightbulb}/>"Hint"</button>
+      </div>
       <div class="zoom">
         <buttons.Buttons
           can_zoom_in={@scale < most_scale}
@@ -31,6 +38,7 @@ view Page() {
       </header>
       <Chart/>
       <Progress/>
+      <Onward/>
       <Findings/>
     </aside>
   </div>

@@ -1,5 +1,6 @@
 // Where the telescope points, and how the sky maps to the screen.
 import ../sky/geometry { Point }
+import ../sky/lens { Clump }
 import ../sky/noise { ease, mix }
 import ../sky/sky
 
@@ -56,6 +57,11 @@ pub fn Telescope.widest(self) -> Aim {
 // The aim that fits a circle on the screen.
 pub fn Telescope.framing(self, center: Point, radius: F64) -> Aim {
   Aim(center, min(@size.x, @size.y) / (2.0 * radius))
+}
+
+// The aim that shows all of a patch's images, with some sky around them.
+pub fn Telescope.framing_clump(self, clump: Clump) -> Aim {
+  @framing(clump.center, 2.7 * clump.strength())
 }
 
 // The aim at a share of the way to another. A long flight draws back in the middle, so that the

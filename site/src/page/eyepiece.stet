@@ -20,6 +20,7 @@ live scene = Scene {
     links: night.logbook.links,
     refused: if marking.outcome is :strangers(link) { some(link) } else { none },
     held: marking.held,
+    hinted: if marking.outcome is :pointed_out(image) { some(image) } else { none },
   },
   ink: max(1.0 - 4.0 * unbending.share, 0.0),
 }

@@ -7,7 +7,7 @@ import ./pointing
 import ./unbending
 
 // Whatever is under way refers to the old field's galaxies, so it all ends first.
-pub fn step(by: Int) {
+fn step(by: Int) {
   number = FieldNumber.of(night.field_number + by) else return
   marking.let_go()
   unbending.cancel()
@@ -35,4 +35,10 @@ pub view FieldPicker() {
       <Icon name={icons.chevron_right}/>
     </button>
   </nav>
+}
+
+pub view Onward() {
+  if night.is_complete and night.field_number < last_field {
+    <button class="primary" on.click={step(1)}>"Go on to field {night.field_number + 1}"</button>
+  }
 }

@@ -1,5 +1,6 @@
 // Picking out images on the sky, and offering them in pairs as links.
 import ../hunt/challenge { Challenge }
+import ../hunt/hint
 import ../hunt/image { Image, image_near }
 import ../hunt/logbook { Link }
 import ../sky/geometry { Point }
@@ -16,6 +17,8 @@ pub type Outcome =
   | same_image
   | strangers(Link)
   | twins(Link)
+  | led_to_patch
+  | pointed_out(Image)
 
 // The image that's waiting for a twin.
 pub var held: Image? = none
@@ -74,4 +77,20 @@ pub fn let_go() {
 pub fn unbend(challenge: Challenge) {
   let_go()
   unbending.begin(challenge)
+}
+
+pub fn ask_for_hint() {
+  advice = hint.next(night.field, night.logbook, pointing.telescope, @held) else return
+  unbending.cancel()
+  match advice {
+    :visit(challenge) => {
+      (@held, @outcome) = (none, :led_to_patch)
+      pointing.visit(night.clump_of(challenge))
+    }
+    :look_at(image) => {
+      if @held?.id.galaxy != image.id.galaxy { @held = none }
+      @outcome = :pointed_out(image)
+      pointing.bring_clear(image.heart)
+    }
+  }
 }

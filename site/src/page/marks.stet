@@ -9,16 +9,20 @@ import ../sky/geometry { Point }
 const gold = "#ffd27a"
 const red = "#ff7a7a"
 
-pub data Marks { links: List<Link>, refused: Link?, held: Image? }
+pub data Marks { links: List<Link>, refused: Link?, held: Image?, hinted: Image? }
 
 pub fn paint(pen: CanvasRenderingContext2D, telescope: Telescope, marks: Marks) {
   pen.save()
   pen.line_cap = :round
   for link in marks.links { paint_link(pen, telescope, link, gold) }
   if marks.held is some(image) { paint_reticle(pen, telescope, image) }
-  if marks.refused is some(link) {
-    pen.set_line_dash([3, 6])
-    paint_link(pen, telescope, link, red)
+
+  pen.set_line_dash([5, 5])
+  if marks.refused is some(link) { paint_link(pen, telescope, link, red) }
+  if marks.hinted is some(image) {
+    pen.begin_path()
+    circle(pen, telescope.to_screen(image.heart), 30.0)
+    outline(pen, "white")
   }
 
   pen.restore()

@@ -17,6 +17,7 @@ pub live logbook = @records.value.logbook(@field_number, @field)
 
 pub live found = @field.challenges.filter(challenge => @logbook.has_found(challenge))
 pub live solved_count = @found.count(challenge => @logbook.has_solved(challenge))
+pub live is_complete = @solved_count == @field.challenges.size
 
 pub fn clump_of(challenge: Challenge) -> Clump { @field.sky.lens.clumps[challenge.clump] }
 

@@ -34,6 +34,9 @@ view Words() {
     :nothing_yet if night.logbook.links.is_empty() => <Say title="Find a galaxy that appears twice">
       "A ring is one galaxy, seen on both sides of a mass. Click each of its bright arcs."
     </Say>
+    :nothing_yet if night.is_complete => <Say title="The whole field is mapped">
+      "Unbend any patch from the logbook, or go on to another field."
+    </Say>
     :nothing_yet => <Say title="Find a galaxy that appears twice">
       "Drag and zoom to look for arcs and twins of one color."
     </Say>
@@ -49,6 +52,13 @@ view Words() {
       "The lines in their spectra don’t match. Start again from any image."
     </Say>
     :twins(link) => <Success link={link}/>
+    :led_to_patch => <Say title="Something here is bending light">
+      "Look for two images of the same color, or ask for another hint."
+    </Say>
+    :pointed_out(_) if marking.held is none => <Say title="This image isn’t linked yet">
+      "Click inside the dashed circle, and then find its twin."
+    </Say>
+    :pointed_out(_) => <Say title="Here’s its twin">"Click inside the dashed circle."</Say>
   }
 }
 

@@ -41,8 +41,13 @@ pub fn zoom(factor: F64) {
   )
 }
 
-pub fn visit(clump: Clump) {
-  fly_to(@telescope.framing(clump.center, 2.7 * clump.strength()))
+pub fn visit(clump: Clump) { fly_to(@telescope.framing_clump(clump)) }
+
+// Moves to a place if it's near an edge, where the notice or a button may be over it.
+pub fn bring_clear(place: Point) {
+  if not @telescope.can_see(place, -0.25 * min(@size.x, @size.y) / @aim.scale) {
+    fly_to(Aim(place, @aim.scale), time: 500ms)
+  }
 }
 
 pub action fly_to(destination: Aim, time: Duration = 1100ms) {

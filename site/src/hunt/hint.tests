@@ -1,0 +1,24 @@
+import ../optics/telescope { Aim }
+import ../sky/geometry { Point }
+import ./logbook { Link }
+
+test "following the hints solves a whole field, on a large screen or a small one" {
+  set_time_limit(120s)
+  field = Field.of(each(1..=4))
+  size = each(Point { x: 1200.0, y: 800.0 }, Point { x: 320.0, y: 200.0 })
+  var telescope = Telescope { aim: Aim(Point {}, 1.0), size }
+  var book = Logbook(), held: Image? = none
+  for _ in 0..200 {
+    match next(field, book, telescope, held) else break {
+      :visit(challenge) =>
+        telescope.aim = telescope.framing_clump(field.sky.lens.clumps[challenge.clump])
+      :look_at(second) => if held.take() is some(first) {
+        expect book.enter(Link { first, second }) == :twins
+      } else {
+        held = second
+      }
+    }
+  }
+
+  expect field.challenges.all(challenge => book.has_solved(challenge))
+}

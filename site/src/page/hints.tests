@@ -1,0 +1,73 @@
+import json
+import test_tabs { BrowserTab, css, role }
+import ../hunt/field { Field }
+import ../hunt/logbook { Link }
+import ../hunt/records { Records }
+import ../sky/geometry { Point }
+import ./stargazer {
+  brightness_at, click_on, headline, link, open_page, progress, ring_images, settle, telescope_of,
+}
+
+with test_tabs
+
+// Whether a dashed white circle of the hint's size is drawn around a place.
+fn is_circled(tab: BrowserTab, place: Point) -> Bool {
+  center = telescope_of(tab).to_screen(place)
+  around = List.filled_by(8, step => center + Point.heading(F64(step) * 0.8) * 30.0)
+  around.count(pixel => brightness_at(tab, pixel) > 450) >= 3
+}
+
+fn ask(tab: BrowserTab) {
+  tab.click("Hint")
+  settle(tab)
+}
+
+test "hints circle one image, then its twin, and then lead to the next patch" {
+  set_time_limit(120s)
+  tab = open_page()
+  (first, second) = ring_images()
+  expect not is_circled(tab, first)
+  ask(tab)
+  expect is_circled(tab, first) and not is_circled(tab, second)
+
+  click_on(tab, first)
+  ask(tab)
+  expect is_circled(tab, second) and headline(tab) == "Here’s its twin"
+
+  click_on(tab, second)
+  ask(tab)
+  expect headline(tab) == "Something here is bending light"
+  expect Field.of(1).challenges[1..]
+    .any(it => it.images().all(image => telescope_of(tab).can_see(image.heart)))
+}
+
+test "a hint lets go of an image that has no twin there" {
+  tab = open_page()
+  click_on(tab, Point { x: 480.0, y: 320.0 })
+  expect tab.is_visible("Let go")
+  ask(tab)
+  expect not tab.is_visible("Let go") and headline(tab) == "This image isn’t linked yet"
+}
+
+// Every link of the first field but the first ring's.
+fn nearly_done() -> Records {
+  var records = Records {}
+  for family in Field.of(1).challenges[1..].flat_map(it => it.families) {
+    for second in family.images[1..] { records.add(1, Link { first: family.images[0], second }) }
+  }
+
+  records
+}
+
+test "the last link ends the hints, and offers the next field" {
+  set_time_limit(120s)
+  tab = open_page()
+  tab.store(:local, "records", json.encode(nearly_done()))
+  expect progress(tab) == "11 of 12 patches solved" and tab.count(css(".chart .solved")) == 11
+
+  (first, second) = ring_images()
+  link(tab, first, second)
+  expect progress(tab) == "12 of 12 patches solved" and tab.is_disabled("Hint")
+  tab.click(role(:button, "Go on to field 2"))
+  expect progress(tab) == "0 of 12 patches solved" and tab.is_enabled("Hint")
+}
