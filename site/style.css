@@ -44,6 +44,3 @@ h1 { margin: 0; font-size: 1.35rem; font-weight: 400; letter-spacing: 0 }
   border-radius: 50%;
   pointer-events: none;
 }
-
-.zoom { position: absolute; top: 0; right: 0; width: 9rem; height: 3rem }
-.tools { position: absolute; top: 0.5rem; left: 0.5rem; display: flex; gap: 0.25rem }

@@ -22,7 +22,7 @@ live scene = Scene {
     held: marking.held,
     hinted: if marking.outcome is :pointed_out(image) { some(image) } else { none },
   },
-  ink: max(1.0 - 4.0 * unbending.share, 0.0),
+  ink: if marking.shows_marks { max(1.0 - 4.0 * unbending.share, 0.0) } else { 0.0 },
 }
 
 // How many pixels each way of pointing may miss by.

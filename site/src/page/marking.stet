@@ -24,6 +24,11 @@ pub type Outcome =
 pub var held: Image? = none
 pub var outcome = Outcome.nothing_yet
 
+// She can hide the marks to enjoy the sky. They come back at her next move.
+pub var shows_marks = true
+
+pub fn toggle_marks() { @shows_marks = not @shows_marks }
+
 // The challenge that the latest link belongs to, if that's now solved.
 pub live just_solved = solved_by(@outcome)
 
@@ -41,6 +46,7 @@ pub fn mark(pixel: Point, tolerance: F64) {
   // The images there aren't where she sees them, so they have to come back first.
   if unbending.alters(place) { return unbending.bend_back() }
   unbending.cancel()
+  @shows_marks = true
 
   image = image_near(sky, place, tolerance / telescope.aim.scale) else {
     @outcome = :dark_sky
@@ -82,6 +88,7 @@ pub fn unbend(challenge: Challenge) {
 pub fn ask_for_hint() {
   advice = hint.next(night.field, night.logbook, pointing.telescope, @held) else return
   unbending.cancel()
+  @shows_marks = true
   match advice {
     :visit(challenge) => {
       (@held, @outcome) = (none, :led_to_patch)

@@ -1,0 +1,65 @@
+// The buttons over the sky, their keys, and the help that lists them.
+import icons { Icon }
+import extra/zoomable/buttons
+import widgets/shortcuts { Command }
+import ../optics/telescope { most_scale }
+import ./help { Help }
+import ./marking
+import ./night
+import ./pointing
+import ./unbending
+
+type Action = hint | toggle_marks | back_out | help
+
+const commands: List<Command<Action>> = [
+  Command { id: :hint, label: "Hint", keys: "h" },
+  Command { id: :toggle_marks, label: "Hide or show the marks and contours", keys: "m" },
+  Command { id: :back_out, label: "Let go, or bend the light back", keys: "escape" },
+  Command { id: :help, label: "Help", keys: "?" },
+]
+
+var listener = shortcuts.Listener()
+var shows_help = false
+
+pub fn press(event: KeyEvent) {
+  if @listener.press(event, commands) is some(command) { run(command) }
+}
+
+fn run(command: Action) {
+  match command {
+    :hint => marking.ask_for_hint()
+    :toggle_marks => marking.toggle_marks()
+    :back_out => if unbending.patch is none { marking.let_go() } else { unbending.bend_back() }
+    :help => @shows_help = true
+  }
+}
+
+pub view Tools() {
+  live scale = pointing.telescope.aim.scale
+
+  <div class="tools">
+    <button disabled={night.is_complete} on.click={run(:hint)}>
+      <Icon name={icons.lightbulb}/>
+      "Hint"
+    </button>
+    <button on.click={run(:toggle_marks)}>
+      <Icon name={if marking.shows_marks { icons.eye_off } else { icons.eye }}/>
+      <span class="label">
+        if marking.shows_marks { "Hide marks" } else { "Show marks" }
+      </span>
+    </button>
+    <button class="icon" aria-label="Help" on.click={run(:help)}>
+      <Icon name={icons.circle_question_mark}/>
+    </button>
+  </div>
+  <div class="zoom">
+    <buttons.Buttons
+      can_zoom_in={@scale < most_scale}
+      can_zoom_out={@scale > pointing.telescope.widest().scale}
+      on.zoom={pointing.zoom(value)}
+    />
+  </div>
+  if @shows_help {
+    <Help on.close={@shows_help = false}><shortcuts.Sheet commands={commands}/></Help>
+  }
+}

@@ -1,0 +1,52 @@
+import test_tabs { role, wait }
+import ../sky/geometry { Point }
+import ./stargazer {
+  click_on, headline, is_gold, link, open_page, ring_images, settle, telescope_of,
+}
+
+with test_tabs
+
+test "the marks can be hidden, and come back when she marks something" {
+  tab = open_page()
+  (first, second) = ring_images()
+  on_ring = telescope_of(tab).to_screen(first) + Point { y: 10.2 }
+  link(tab, first, second)
+  expect is_gold(tab, on_ring)
+
+  tab.press("m")
+  wait(200ms)
+  expect not is_gold(tab, on_ring) and tab.is_visible("Show marks")
+  click_on(tab, second)
+  expect is_gold(tab, on_ring) and tab.is_visible("Hide marks")
+}
+
+test "Escape lets go of an image, and bends a patch back" {
+  set_time_limit(120s)
+  tab = open_page()
+  (first, second) = ring_images()
+  click_on(tab, first)
+  tab.press("escape")
+  expect headline(tab) == "Find a galaxy that appears twice"
+
+  link(tab, first, second)
+  tab.click("Unbend the light")
+  wait(2s)
+  expect tab.is_visible("Bend it back")
+  tab.press("escape")
+  settle(tab)
+  expect not tab.is_visible("Bend it back")
+}
+
+test "the help opens by its key, keeps the keys to itself, and closes" {
+  tab = open_page()
+  click_on(tab, ring_images().0)
+  tab.press("?")
+  expect tab.is_visible(role(:dialog, "How to look"))
+  tab.press("h")
+  tab.press("escape")
+  expect not tab.is_visible(role(:dialog, "How to look"))
+  expect headline(tab) == "Now find its twin"
+
+  tab.press("h")
+  expect headline(tab) == "Here’s its twin"
+}
