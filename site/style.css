@@ -44,3 +44,28 @@ h1 { margin: 0; font-size: 1.35rem; font-weight: 400; letter-spacing: 0 }
   border-radius: 50%;
   pointer-events: none;
 }
+
+/* On a phone the logbook goes under the sky, with its chart beside the title. */
+@media (width < 44rem) and (orientation: portrait) {
+  .observatory { grid-template: 1fr 10.5rem / 1fr }
+
+  .observatory > aside {
+    display: grid;
+    grid-template-columns: 1fr 6rem;
+    grid-auto-rows: max-content;
+    gap: 0.25rem 0.9rem;
+    padding: 0.75rem;
+    border-left: 0;
+    border-top: 1px solid var(--hairline);
+  }
+
+  .observatory > aside > .chart { grid-area: 1 / 2 / 3 }
+  .observatory > aside > :is(.findings, button) { grid-column: 1 / -1; margin-top: 0.5rem }
+  h1 { font-size: 1.15rem }
+}
+
+@media (height < 30rem) and (orientation: landscape) {
+  .observatory { grid-template-columns: 1fr 18.5rem }
+  .observatory > aside { gap: 0.5rem; padding: 0.75rem }
+  h1 { font-size: 1.1rem }
+}

@@ -1,7 +1,8 @@
 // Looking around the sky.
-import test_tabs { BrowserTab, css, wait }
+import test_tabs { BrowserTab, css, open_blank_tab, wait }
 import ./page/stargazer {
-  brightness_at, middle_of_view, open_page, settle, sky_canvas, telescope_of, travel_to,
+  ring_images, headline, brightness_at, middle_of_view, open_page, settle, sky_canvas, telescope_of,
+  travel_to,
 }
 import ./sky/geometry { Point }
 
@@ -86,4 +87,30 @@ test "the arrow keys move the telescope, by less while Shift is held" {
   tab.press("0")
   settle(tab)
   expect tab.is_disabled("Zoom out")
+}
+
+test "the first ring can be solved by touch on a phone, where nothing spills over" {
+  set_time_limit(120s)
+  tab = open_blank_tab()
+  tab.add_touch_screen()
+  tab.resize(360, 740, pixel_ratio: 2.0)
+  tab.set_frame_rate(10)
+  tab.visit("/")
+  settle(tab)
+  (first, second) = ring_images()
+  for heart in [first, second] {
+    pixel = telescope_of(tab).to_screen(heart)
+    tab.finger_down(sky_canvas(), pixel.x, pixel.y)
+    tab.finger_up()
+  }
+
+  expect headline(tab) == "The Horseshoe is solved"
+  expect not tab.overflows_horizontally(css("html, aside, .notice"))
+  expect not tab.bounding_box(css(".tools")).overlaps(tab.bounding_box(css(".zoom")))
+}
+
+test "nothing that a person does at random breaks the page" {
+  set_time_limit(180s)
+  tab = open_page()
+  tab.run_random_steps(40)
 }

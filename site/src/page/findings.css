@@ -7,7 +7,7 @@ progress { grid-column: 1 / -1; width: 100%; height: 4px }
 
 ul { display: grid; gap: 0.5rem; margin: 0; padding: 0; list-style: none }
 li { display: flex; align-items: center; gap: 0.5rem; margin: 0 }
-li > .plain { display: flex; flex: 1; align-items: center; gap: 0.75rem; min-width: 0; padding: 0; text-align: start }
+li > .plain { display: flex; flex: 1; align-items: center; justify-content: start; gap: 0.75rem; min-width: 0; padding: 0; text-align: start }
 li > .plain:hover strong { text-decoration: underline }
 
 strong { display: block; font: 1.05rem var(--font-heading) }

@@ -3,8 +3,8 @@ import ../hunt/field { Field }
 import ../hunt/image { images_of }
 import ../sky/geometry { Point }
 import ./stargazer {
-  click_on, headline, hearts_of, link, number_at, open_page, progress, ring_images, settle, telescope_of,
-  travel_to,
+  click_on, headline, hearts_of, link, number_at, open_page, progress, ring_images, settle,
+  telescope_of, travel_to,
 }
 
 with test_tabs

@@ -6,18 +6,32 @@ pub view Help(children: view(), on.close) {
     <h2>"How to look"</h2>
     <Diagram/>
     <ol>
-      <li><b>"Search. "</b>"Drag to pan, and scroll or pinch to zoom. Arcs and rings curve around a hidden mass."</li>
-      <li><b>"Link. "</b>"Click two images that you think are one galaxy. A wrong guess costs nothing."</li>
-      <li><b>"Unbend. "</b>"Once all the clear images in a patch are linked, take its mass away."</li>
+      <li>
+        <b>"Search. "</b>
+        "Drag to pan, and scroll or pinch to zoom. Arcs and rings curve around a hidden mass."
+      </li>
+      <li>
+        <b>"Link. "</b>
+        "Click two images that you think are one galaxy. A wrong guess costs nothing."
+      </li>
+      <li>
+        <b>"Unbend. "</b>"Once all the clear images in a patch are linked, take its mass away."
+      </li>
     </ol>
     children()
-    <p>"With the focus on the sky, the arrows pan, + and − zoom, and Enter picks what’s in the middle."</p>
+    <p>
+      "With the focus on the sky, the arrows pan, + and − zoom, and Enter picks what’s in the middle."
+    </p>
     <footer><button class="primary" on.click={on.close()}>"Back to the sky"</button></footer>
   </dialog.Dialog>
 }
 
 view Diagram() {
-  <svg viewBox="0 0 400 110" role="img" aria-label="Light from one galaxy bends around both sides of a mass">
+  <svg
+    viewBox="0 0 400 110"
+    role="img"
+    aria-label="Light from one galaxy bends around both sides of a mass"
+  >
     <path class="sight" d="M20 55 L350 10 M20 55 L350 100"/>
     <path class="ray" d="M350 55 L225 33 Q200 29 175 33 L20 55 L175 77 Q200 81 225 77 Z"/>
     <circle class="mass" cx="200" cy="55" r="14"/>
