@@ -29,9 +29,14 @@ fn run(command: Action) {
   match command {
     :hint => marking.ask_for_hint()
     :toggle_marks => marking.toggle_marks()
-    :back_out => if unbending.patch is none { marking.let_go() } else { unbending.bend_back() }
+    :back_out => if unbending.patch is none { abandon() } else { unbending.bend_back() }
     :help => @shows_help = true
   }
+}
+
+fn abandon() {
+  marking.let_go()
+  unbending.cancel()
 }
 
 pub view Tools() {

@@ -35,6 +35,12 @@ test "Escape lets go of an image, and bends a patch back" {
   tab.press("escape")
   settle(tab)
   expect not tab.is_visible("Bend it back")
+
+  // This time the telescope is still on its way there.
+  tab.click("Unbend The Horseshoe")
+  tab.press("escape")
+  settle(tab)
+  expect not tab.is_visible("Bend it back")
 }
 
 test "the help opens by its key, keeps the keys to itself, and closes" {

@@ -24,6 +24,8 @@ data Sketch { exposure: Exposure, unbent: Unbent }
 var plates = Map<Order, Plate>()
 var in_progress = Set<Order>()
 
+pub var has_failed = false
+
 var draft: Plate? = none
 var last_sketch: Sketch? = none
 var drafts_begun = 0
@@ -80,9 +82,12 @@ task develop {
 
   @plates = Map()
   @in_progress = Set()
+  @has_failed = false
   await all(() => await work(), () => await work(), () => await work())
+  @has_failed = true
 }
 
+// This only returns if its worker couldn't be loaded.
 fn work() {
   number = night.field_number
   var helper = await worker.keep(() => camera.load(number)) else return

@@ -57,7 +57,7 @@ pub fn paint(pen: CanvasRenderingContext2D, telescope: Telescope, clearings_show
   (origin, scale) = (telescope.to_screen(Point {}), telescope.aim.scale)
   pen.save()
   pen.transform(scale, 0, 0, scale, origin.x, origin.y)
-  pen.line_width = min(1.3 / scale, 0.3)
+  pen.line_width = min(1.3 / scale, 0.8)
   for clearing in clearings_shown {
     if not telescope.can_see(clearing.center, clearing.radius) { continue }
     pen.stroke_style = fading(pen, clearing)

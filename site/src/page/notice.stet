@@ -1,5 +1,6 @@
 // The line under the sky, which says what just happened and what to do next.
 import ../hunt/logbook { Link }
+import ./darkroom
 import ./marking
 import ./night
 import ./photo { Specimen }
@@ -8,7 +9,15 @@ import ./unbending
 
 pub view Notice() {
   <div class="notice">
-    if unbending.patch is some(challenge) { <TrueFace challenge={challenge}/> } else { <Report/> }
+    if darkroom.has_failed {
+      <div role="alert">
+        <Say title="The sky didn’t load">"Check your connection, and then reload the page."</Say>
+      </div>
+    } else if unbending.patch is some(challenge) {
+      <TrueFace challenge={challenge}/>
+    } else {
+      <Report/>
+    }
   </div>
 }
 
@@ -46,7 +55,7 @@ view Words() {
       "It will have the same color, but it may be stretched or mirrored."
     </Say>
     :same_image => <Say title="That’s the same image">
-      "You’ve let it go. A twin is a separate stretch of light."
+      "You’ve let it go. Each image has a bright knot of its own."
     </Say>
     :strangers(_) => <Say title="Two different galaxies">
       "The lines in their spectra don’t match. Start again from any image."
