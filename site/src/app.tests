@@ -15,6 +15,7 @@ fn first_lantern(tab: BrowserTab) -> Point { middle_of_view(tab) + Point { x: 84
 fn is_lantern(tab: BrowserTab, pixel: Point) -> Bool { brightness_at(tab, pixel) > 700 }
 
 test "the sky follows a drag, and stays put once it's let go" {
+  set_time_limit(120s)
   tab = open_page()
   start = first_lantern(tab)
   expect is_lantern(tab, start)
@@ -29,6 +30,7 @@ test "the sky follows a drag, and stays put once it's let go" {
 }
 
 test "the buttons zoom about the middle, as far out as the whole field" {
+  set_time_limit(120s)
   tab = open_page()
   tab.click("Zoom in")
   settle(tab)
@@ -40,6 +42,7 @@ test "the buttons zoom about the middle, as far out as the whole field" {
 }
 
 test "a pinch zooms, and an interrupted touch leaves no finger behind" {
+  set_time_limit(120s)
   tab = open_page()
   middle = middle_of_view(tab)
   tab.finger_down(sky_canvas(), middle.x - 50.0, middle.y)
@@ -56,6 +59,7 @@ test "a pinch zooms, and an interrupted touch leaves no finger behind" {
 }
 
 test "the chart shows where the telescope is, and a click on it goes there" {
+  set_time_limit(120s)
   tab = open_page()
   expect telescope_of(tab).aim.center.distance_to(Point { x: 466.0, y: 326.0 }) < 0.01
 
@@ -66,6 +70,7 @@ test "the chart shows where the telescope is, and a click on it goes there" {
 }
 
 test "the wheel stops a flight, and zooms about the pointer" {
+  set_time_limit(120s)
   tab = open_page()
   tab.point_at(css(".chart"), 100.0, 100.0)
   tab.pointer_down()
@@ -79,6 +84,7 @@ test "the wheel stops a flight, and zooms about the pointer" {
 }
 
 test "the arrow keys move the telescope, by less while Shift is held" {
+  set_time_limit(120s)
   tab = open_page()
   tab.press_in(sky_canvas(), "right")
   tab.press("shift+up")

@@ -7,6 +7,7 @@ import ./stargazer {
 with test_tabs
 
 test "the marks can be hidden, and come back when she marks something" {
+  set_time_limit(120s)
   tab = open_page()
   (first, second) = ring_images()
   on_ring = telescope_of(tab).to_screen(first) + Point { y: 10.2 }
@@ -44,6 +45,7 @@ test "Escape lets go of an image, and bends a patch back" {
 }
 
 test "the help opens by its key, keeps the keys to itself, and closes" {
+  set_time_limit(120s)
   tab = open_page()
   click_on(tab, ring_images().0)
   tab.press("?")

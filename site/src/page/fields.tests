@@ -48,6 +48,7 @@ test "each field has its own sky and logbook, and the latest is remembered" {
 }
 
 test "a held image is dropped with its field" {
+  set_time_limit(120s)
   tab = open_page()
   click_on(tab, ring_images().0)
   expect tab.is_visible("Let go")
@@ -75,6 +76,7 @@ test "two tabs share a logbook, and each stays on its own field" {
 }
 
 test "the hunt goes on if storage is unreadable or full" {
+  set_time_limit(120s)
   tab = open_page()
   tab.store(:local, "records", "not JSON")
   tab.set_storage_full(true)

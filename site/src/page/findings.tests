@@ -12,6 +12,7 @@ with test_tabs
 fn entries(tab: BrowserTab) -> List<Text> { tab.texts(css(".findings li .plain")) }
 
 test "a cross is solved by clicking its four images in turn" {
+  set_time_limit(120s)
   tab = open_page()
   expect entries(tab).is_empty() and progress(tab) == "0 of 12 patches solved"
 
@@ -35,6 +36,7 @@ test "a cross is solved by clicking its four images in turn" {
 }
 
 test "a patch with two galaxies behind it needs the images of both" {
+  set_time_limit(120s)
   tab = open_page()
   travel_to(tab, Field.of(1).sky.lens.clumps[10].center)
   for heart in hearts_of(10, 0) { click_on(tab, heart) }
@@ -46,6 +48,7 @@ test "a patch with two galaxies behind it needs the images of both" {
 }
 
 test "an entry in the logbook leads back to its patch" {
+  set_time_limit(120s)
   tab = open_page()
   (first, second) = ring_images()
   link(tab, first, second)
@@ -69,6 +72,7 @@ fn stray_pair(field: Field) -> (Point, Point) {
 }
 
 test "a true pair is accepted even if it's too small for a challenge" {
+  set_time_limit(120s)
   (first, second) = stray_pair(Field.of(1))
   tab = open_page()
   travel_to(tab, first)

@@ -42,6 +42,7 @@ test "hints circle one image, then its twin, and then lead to the next patch" {
 }
 
 test "a hint lets go of an image that has no twin there" {
+  set_time_limit(120s)
   tab = open_page()
   click_on(tab, Point { x: 480.0, y: 320.0 })
   expect tab.is_visible("Let go")

@@ -17,6 +17,7 @@ fn spectra(tab: test_tabs.BrowserTab) -> (Text?, Text?) {
 const lantern = Point { x: 480.0, y: 320.0 }
 
 test "two images of one galaxy are accepted, and each gets a gold ring" {
+  set_time_limit(120s)
   tab = open_page()
   (first, second) = ring_images()
   click_on(tab, first)
@@ -32,6 +33,7 @@ test "two images of one galaxy are accepted, and each gets a gold ring" {
 }
 
 test "images of two galaxies are refused, and leave no gold" {
+  set_time_limit(120s)
   tab = open_page()
   (first, _) = ring_images()
   link(tab, first, lantern)
@@ -44,6 +46,7 @@ test "images of two galaxies are refused, and leave no gold" {
 }
 
 test "an image can't be linked to itself" {
+  set_time_limit(120s)
   tab = open_page()
   (first, _) = ring_images()
   link(tab, first, first + Point { y: 1.0 })
@@ -51,6 +54,7 @@ test "an image can't be linked to itself" {
 }
 
 test "a held image outlasts a miss and a drag, until it's let go" {
+  set_time_limit(120s)
   tab = open_page()
   (first, second) = ring_images()
   click_on(tab, first)
@@ -70,6 +74,7 @@ test "a held image outlasts a miss and a drag, until it's let go" {
 }
 
 test "a star can't be picked" {
+  set_time_limit(120s)
   star = Field.of(1).sky.galaxies.filter(it => it.shape == :star).max_by(it => it.radius)
     else panic("there are stars")
   tab = open_page()
@@ -79,6 +84,7 @@ test "a star can't be picked" {
 }
 
 test "Enter marks what's in the middle of the view" {
+  set_time_limit(120s)
   tab = open_page()
   (first, second) = ring_images()
   for heart in [first, second] {

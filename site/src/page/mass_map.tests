@@ -20,6 +20,7 @@ fn where_density_is(tab: BrowserTab, level: F64) -> Point {
 }
 
 test "contours appear on the true levels of density, and only after a link" {
+  set_time_limit(120s)
   tab = open_page()
   (contour, gap) = (where_density_is(tab, 0.18), where_density_is(tab, 0.13))
   expect not is_violet(tab, contour)

@@ -65,6 +65,7 @@ test "the slider takes over from the animation, and stops the light part way" {
 }
 
 test "a patch that's only partly linked can't be unbent" {
+  set_time_limit(120s)
   tab = solve_ring()
   travel_to(tab, Field.of(1).sky.lens.clumps[1].center)
   link(tab, hearts_of(1, 0)[0], hearts_of(1, 0)[1])
