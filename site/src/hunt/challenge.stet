@@ -36,6 +36,13 @@ pub type Challenge { pub readonly clump: Size, pub readonly families: List<Famil
 pub fn Challenge.of(sky: Sky, clump: Size, behind: [GalaxyId]) -> Challenge? {
   claim (result is not none) == any galaxy in behind { has_clear_twins(sky, galaxy) }
 
+  // It never asks for an image that the masses don't make.
+  claim if result is some(challenge) {
+    every family in challenge.families {
+      every image in family.images { sky.leads_to(image.heart, family.galaxy) }
+    }
+  }
+
   families = behind.filter_map(galaxy => Family.of(sky, galaxy))
   if families.is_empty() { return none }
   Challenge { clump, families }

@@ -66,6 +66,7 @@ pub fn images_of(sky: Sky, galaxy: GalaxyId) -> List<Image> {
 
 // The image that's seen along a ray, or none if there's only dark sky.
 pub fn image_along(sky: Sky, ray: Point) -> Image? {
+  claim if result is some(image) { sky.galaxy_along(ray) == image.id.galaxy }
   claim if result is some(image) {
     sky.leads_to(ray, image.id.galaxy) and sky.leads_to(image.heart, image.id.galaxy)
   }

@@ -1,7 +1,9 @@
 // The links that the stargazer has made, and what they've solved.
+import ../sky/geometry { Point }
 import ../sky/lens { Unbent }
+import ../sky/sky { Sky }
 import ./challenge { Challenge }
-import ./image { Image, ImageId }
+import ./image { Image, ImageId, image_along }
 
 pub data Link { first: Image, second: Image }
 
@@ -81,6 +83,18 @@ pub fn Logbook.unbend(self, challenge: Challenge, share: F64) -> Unbent? {
 
   if not @has_solved(challenge) { return none }
   Unbent { clump: challenge.clump, thousandths: (share * 1000.0).round().to_int_clamped(0, 1000) }
+}
+
+// Whatever two spots she clicks on, a link is only accepted if both rays, bent by the sky's masses,
+// land on one galaxy. And it's only refused as a mismatch if different galaxies are seen there.
+pub proof fn judges_by_the_rays(sky: Sky, one: Point, other: Point) {
+  claim if image_along(sky, one) is some(first) and image_along(sky, other) is some(second) {
+    verdict = Link { first, second }.verdict()
+    (verdict == :different_galaxies) == (sky.galaxy_along(one) != sky.galaxy_along(other))
+      and if verdict == :twins {
+        sky.leads_to(one, first.id.galaxy) and sky.leads_to(other, first.id.galaxy)
+      }
+  }
 }
 
 // No challenge is a dead end: each image that it asks for has a twin there that would be accepted.
