@@ -1,6 +1,8 @@
 import test_tabs { BrowserTab, css, wait }
 import ../hunt/field { Field }
+import ../hunt/image { images_of }
 import ../sky/geometry { Point }
+import ../sky/sky { Sky }
 import ./stargazer {
   brightness_at, click_on, headline, hearts_of, link, open_page, ring_images, settle, sky_canvas,
   telescope_of, travel_to,
@@ -16,6 +18,15 @@ fn is_lit(tab: BrowserTab, place: Point) -> Bool {
 fn true_place() -> Point {
   field = Field.of(1)
   field.sky.galaxies[field.challenges[0].families[0].galaxy].center
+}
+
+fn images_at_half_mass() -> List<Point> {
+  field = Field.of(1)
+  lighter = Sky(field.sky.lens.lightened(0, 0.5), field.sky.galaxies)
+  images =
+    images_of(lighter, field.challenges[0].families[0].galaxy).filter(it => it.is_recognizable())
+  expect images.size == 2
+  images.map(image => image.heart)
 }
 
 fn solve_ring() -> BrowserTab {
@@ -38,6 +49,10 @@ test "unbending turns the ring into one galaxy, and bending back restores it" {
   color = tab.color_at(sky_canvas(), pixel.x, pixel.y)
   expect color.b > 120 and color.b > color.r
   expect tab.value("Unbending") == "100"
+
+  // The portrait has the same galaxy in its middle, where the golden one would be if it were bent.
+  beside_core = tab.color_at(css(".true-face .photo"), 40.0, 30.0)
+  expect beside_core.b > 100 and beside_core.b > beside_core.r
 
   // The two images cover 69 square arcseconds, and the galaxy itself would cover 4.92.
   expect tab.texts(css(".true-face li")) == ["A blue spiral Seen 2 times Magnified 14×"]
@@ -62,6 +77,16 @@ test "the slider takes over from the animation, and stops the light part way" {
   tab.type("Unbending", "50")
   settle(tab)
   expect not is_lit(tab, first)
+  expect images_at_half_mass().all(heart => is_lit(tab, heart))
+}
+
+test "the light is already moving while the animation plays" {
+  set_time_limit(120s)
+  tab = solve_ring()
+  tab.click("Unbend the light")
+  wait(3s)
+  expect 30 < (tab.value("Unbending").to_int() else 0) < 90
+  expect not is_lit(tab, ring_images().0) and not is_lit(tab, ring_images().1)
 }
 
 test "a patch that's only partly linked can't be unbent" {
