@@ -39,6 +39,7 @@ It's also proved that the logbook allows a patch to be unbent just when every im
 
 - Two stretches of light are separate images if the galaxy dims between them. So a ring with two bright sides is two images, and a perfectly even ring is one.
 - An image's area is that of the galaxy's bright inner part, less whatever another galaxy outshines.
+- Most fields have 12 challenges. A patch whose images come out too small is still there to see, but is left off the list.
 - A patch asks only for the large galaxies that were put behind it. Small ones that happen to be doubled can be linked as well, and bring out contours, but don't count toward it.
 - The contours are the true mass, uncovered bit by bit. They aren't a model fitted to your links.
 - A golden galaxy at the heart of a mass fades with it when the patch is unbent.

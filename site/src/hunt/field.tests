@@ -12,7 +12,7 @@ test "a field has thousands of galaxies, and is the same each time" {
   expect field == Field.of(1) and field != Field.of(2)
 }
 
-test "every field has a dozen challenges, and its three wisps aren't among them" {
+test "the first twenty fields have a dozen challenges each, and no wisp is among them" {
   set_time_limit(120s)
   field = Field.of(each(1..=20))
   expect field.challenges.map(challenge => challenge.clump) == List.filled_by(12, i => i)
