@@ -56,9 +56,11 @@ pub fn layers(telescope: Telescope, level: Int) -> List<Tile> {
   List.filled_by(level + 1, each_level => in_view(telescope, each_level)).flat_map(tiles => tiles)
 }
 
-// The tiles to develop, in order. A few coarse ones come first, so that the view fills quickly.
+// The tiles to develop, in order. A few coarse ones come first, so that the view fills quickly, and
+// a rough picture of the whole field comes last, so that a flight never crosses blank sky.
 pub fn wanted(telescope: Telescope, level: Int) -> List<Tile> {
-  in_view(telescope, max(level - 2, 0)) + in_view(telescope, level)
+  whole_field = Telescope { ..telescope, aim: telescope.widest() }
+  in_view(telescope, max(level - 2, 0)) + in_view(telescope, level) + in_view(whole_field, 0)
 }
 
 // One quick picture of as much of a clump's reach as is in view.

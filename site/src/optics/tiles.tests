@@ -33,3 +33,8 @@ test "a draft covers what's in view of a clump, and so do the tiles that touch i
     == [1, 2]
   expect draft_of(clump, aimed_at(200.0, 100.0, 4.0)) is none
 }
+
+test "coarse tiles are wanted first, then sharp ones, and then the whole field" {
+  levels = wanted(aimed_at(100.0, 30.0, 4.0), 2).map(tile => tile.level)
+  expect levels == [0, 2, 2, 2] + List.filled(12, 0)
+}

@@ -121,8 +121,8 @@ fn develop_tile(edit helper: worker.Kept<Camera>, order: Order) {
   @in_progress.swap_remove(order)
 
   if @plates.size >= most_plates {
-    shown = Set.of(plain_orders(@layers) + unbent_orders(@layers))
-    @plates.retain((other, _) => shown.has(other))
+    in_use = Set.of(@wanted + plain_orders(@layers) + unbent_orders(@layers))
+    @plates.retain((other, _) => in_use.has(other))
   }
 
   @plates[order] = plate
