@@ -23,7 +23,7 @@ p { margin: 0; font-size: 0.9rem; line-height: 1.4; color: #c3cadb }
 @media (width < 60rem), (height < 30rem) {
   .notice { --photo-size: 2.5rem; bottom: 0.5rem; flex-wrap: wrap; gap: 0.5rem 0.75rem; padding: 0.6rem 0.75rem }
   .words { flex: 99 10rem }
-  .notice > button { flex: 1 0 auto }
+  .notice > button:last-child { flex: 1 0 auto }
   h2 { font-size: 1.05rem }
   p { font-size: 0.8rem }
 }
