@@ -84,3 +84,10 @@ test "the search for a galaxy's rays finds all that a sweep of its patch does" {
     expect rays.hits_on(layout.sky, id).count(hit => layout.sky.leads_to(hit.ray, id)) == swept
   }
 }
+
+test "a tiny knot is an image of its own, even where it barely shines through a golden galaxy" {
+  sky = Layout.of(1).sky
+  first = image_along(sky, Point { x: 83.7, y: 567.1 }) else panic("it's in The Scythe's middle")
+  second = image_along(sky, Point { x: 78.6, y: 571.6 }) else panic("it's the nearest twin")
+  expect Link { first, second }.verdict() == :twins
+}

@@ -3,13 +3,11 @@ import ../hunt/field { Field }
 import ../hunt/image { images_of }
 import ../sky/geometry { Point }
 import ./stargazer {
-  click_on, headline, hearts_of, link, number_at, open_page, progress, ring_images, settle,
+  click_on, entries, headline, hearts_of, link, number_at, open_page, progress, ring_images, settle,
   telescope_of, travel_to,
 }
 
 with test_tabs
-
-fn entries(tab: BrowserTab) -> List<Text> { tab.texts(css(".findings li .plain")) }
 
 test "a cross is solved by clicking its four images in turn" {
   set_time_limit(120s)

@@ -1,6 +1,7 @@
 import test_tabs { BrowserTab, wait }
+import ../sky/geometry { Point }
 import ../sky/layout { Layout }
-import ./stargazer { link, open_page, ring_images, sky_canvas, telescope_of }
+import ./stargazer { link, open_page, ring_images, sky_canvas, telescope_of, travel_to }
 
 with test_tabs
 
@@ -11,10 +12,12 @@ fn is_violet(tab: BrowserTab, pixel: Point) -> Bool {
   })
 }
 
-// The pixel straight above the first ring's center at which the density has fallen to a level.
-fn where_density_is(tab: BrowserTab, level: F64) -> Point {
+const first_ring = Point { x: 480.0, y: 320.0 }
+
+// The pixel straight above a place at which the density has fallen to a level.
+fn where_density_is(tab: BrowserTab, level: F64, above: Point = first_ring) -> Point {
   lens = Layout.of(1).sky.lens
-  var place = copy lens.clumps[0].center
+  var place = above
   while lens.density(place) > level { place.y -= 0.02 }
   telescope_of(tab).to_screen(place)
 }
@@ -30,4 +33,17 @@ test "contours appear on the true levels of density, and only after a link" {
   expect not is_violet(tab, contour)
   wait(2s)
   expect is_violet(tab, contour) and not is_violet(tab, gap)
+}
+
+test "a link between two knots of one arc brings out contours too" {
+  set_time_limit(120s)
+  (first, last) = (Point { x: 759.6, y: 366.7 }, Point { x: 763.4, y: 376.4 })
+  tab = open_page()
+  travel_to(tab, first)
+  contour = where_density_is(tab, 0.4, above: first + Point { x: 4.0 })
+  expect not is_violet(tab, contour)
+
+  link(tab, first, last)
+  wait(2s)
+  expect is_violet(tab, contour)
 }

@@ -86,3 +86,5 @@ pub fn is_gold(tab: BrowserTab, pixel: Point) -> Bool {
 }
 
 pub fn progress(tab: BrowserTab) -> Text { tab.texts(css(".progress p")).join(" ") }
+
+pub fn entries(tab: BrowserTab) -> List<Text> { tab.texts(css(".findings li .plain")) }
