@@ -1,0 +1,154 @@
+// Where one image ends and the next begins, against a slow model of the rule in README.md.
+import ../sky/galaxy { Galaxy, Shape }
+import ../sky/geometry { Point }
+import ../sky/layout { Layout }
+import ../sky/lens { Clump, Lens, Mass }
+import ../sky/samples { at, far_galaxy, middle, round_mass, sky_of }
+import ../sky/sky { GalaxyId, Sky }
+import ./image { image_along, images_of }
+import ./logbook { Link }
+import ./rays
+
+// How far a ray lands from the galaxy's center, and in which direction.
+fn miss(sky: Sky, galaxy: Galaxy, ray: Point) -> Point {
+  galaxy.on_face(sky.landing(ray, galaxy.depth))
+}
+
+fn cross(a: Point, b: Point) -> F64 { a.x * b.y - a.y * b.x }
+
+// The center is seen inside each small triangle of rays whose landings surround it.
+fn centers_seen(sky: Sky, id: GalaxyId) -> List<Point> {
+  galaxy = sky.galaxies[id]
+  var centers = List<Point>()
+  for hit in rays.hits_on(sky, id) {
+    for side in [rays.spacing(galaxy), -rays.spacing(galaxy)] {
+      (across, down) = (Point { x: side }, Point { y: side })
+      corner = miss(sky, galaxy, hit.ray)
+      a = miss(sky, galaxy, hit.ray + across) - corner
+      b = miss(sky, galaxy, hit.ray + down) - corner
+      (u, v) = (cross(b, corner) / cross(a, b), cross(corner, a) / cross(a, b))
+      if u >= 0.0 and v >= 0.0 and u + v <= 1.0 { centers.push(hit.ray + across * u + down * v) }
+    }
+  }
+
+  centers.filter(ray => miss(sky, galaxy, ray).length() < 0.03 and sky.galaxy_along(ray) == id)
+}
+
+// The middle of an arc is where its rays land nearer to the center than those on either side.
+fn middles_of_arcs(sky: Sky, galaxy: Galaxy, cut: [Point]) -> List<Point> {
+  outs = cut.map(ray => miss(sky, galaxy, ray).length())
+  var middles = List<Point>()
+  for i, out in outs {
+    if outs[max(i - 1, 0)..min(i + 2, outs.size)].min() == out { middles.push(cut[i]) }
+  }
+
+  middles
+}
+
+// Cuts across the way between two knots at 24 places, to find one where no arc has half their
+// light.
+fn dims_below_half(sky: Sky, galaxy: Galaxy, from: Point, to: Point) -> Bool {
+  half = galaxy.light(galaxy.center).total() / 2.0
+  sideways = Point { x: to.y - from.y, y: from.x - to.x } / 600.0
+  for step in 1..25 {
+    start = from + (to - from) * (F64(step) / 25.0)
+    middles =
+      middles_of_arcs(sky, galaxy, List.filled_by(601, i => start + sideways * F64(i - 300)))
+    if middles.all(ray => galaxy.light(sky.landing(ray, galaxy.depth)).total() < half) {
+      return true
+    }
+  }
+
+  false
+}
+
+// Knots get the same label if there's a way between them, perhaps by others, that never dims so
+// far.
+fn labels(sky: Sky, galaxy: Galaxy, centers: [Point]) -> List<Int> {
+  var found = List.filled_by(centers.size, i => i)
+  for later in 0..centers.size {
+    for earlier in 0..later {
+      if dims_below_half(sky, galaxy, centers[earlier], centers[later]) { continue }
+      found = found.map(label => if label == found[later] { found[earlier] } else { label })
+    }
+  }
+
+  found
+}
+
+fn expect_dimming_to_separate(sky: Sky, id: GalaxyId) {
+  centers = centers_seen(sky, id)
+  images = centers.map(ray => image_along(sky, ray) else panic("the center is seen there"))
+  label = labels(sky, sky.galaxies[id], centers)
+  for later, second in images {
+    for earlier, first in images[..later] {
+      if label[earlier] != label[later] { expect Link { first, second }.verdict() == :twins }
+    }
+
+    // A hint or a saved link points at an image by its heart.
+    expect image_along(sky, second.heart) == second
+  }
+}
+
+test "in whole fields, knots are twins wherever the light between them falls below half" {
+  set_time_limit(120s)
+  layout = Layout.of(each(1, 4, 13))
+  for id in layout.sources.flat_map(behind => behind) { expect_dimming_to_separate(layout.sky, id) }
+}
+
+// From -1 to 1. It's scrambled, since generated numbers lean toward the ends of their range.
+fn spread(byte: u8) -> F64 { F64(byte *% 157 +% 90) / 127.5 - 1.0 }
+
+data Looks { shape: Shape, seed: u32, turn: u8, width: u8 }
+
+fn Looks.galaxy(self, x: F64, y: F64) -> Galaxy {
+  Galaxy {
+    ..far_galaxy(x, y, radius: 1.8),
+    roundness: 0.8 + 0.2 * spread(@width),
+    axis: Point.heading(F64(@turn)),
+    shape: @shape,
+    seed: @seed,
+  }
+}
+
+test "behind any pair of masses, knots are twins if the light between them falls below half" (
+  looks: Looks,
+  x: u8,
+  y: u8,
+  flattening: u8,
+  bearing: u8,
+) {
+  set_time_limit(120s)
+  oval = Mass { ..round_mass, core: 2.0, flattening: 0.12 + 0.12 * spread(flattening) }
+  satellite = Mass { center: middle + Point.heading(F64(bearing)) * 10.0, strength: 2.5, core: 1.2 }
+  galaxy = looks.galaxy(3.0 * spread(x), 3.0 * spread(y))
+  expect_dimming_to_separate(Sky(Lens { clumps: [Clump(middle, [oval, satellite])] }, [galaxy]), 0)
+}
+
+test "a ring is two images if it dims below half between its knots, and one if it keeps 60%" {
+  // Halfway around a round mass's ring, the rays pass the galaxy's center by as much as the galaxy
+  // is out of line. So the light there is what the galaxy has in line with the mass.
+  galaxy = far_galaxy(F64(each(0..25)) * 0.02, 0.0)
+  share = galaxy.light(middle).total() / galaxy.light(galaxy.center).total()
+  count = images_of(sky_of([galaxy]), 0).size
+  if share < 0.5 { expect count == 2 }
+  if share > 0.6 { expect count == 1 }
+}
+
+test "a galaxy that's stretched but seen once is one image, whatever its arms and clumps" (
+  looks: Looks,
+  x: u8,
+  y: u8,
+) {
+  set_time_limit(120s)
+
+  // A mass can only show a galaxy twice if its strength is about as great as its core.
+  gentle = Mass { center: middle, strength: 8.0, core: 12.0, flattening: 0.15 }
+  sky = sky_of([looks.galaxy(6.0 * spread(x), 6.0 * spread(y))], mass: gentle)
+  expect images_of(sky, 0).size == 1
+}
+
+test "a galaxy that's seen twice is two images, whatever its arms and clumps" (looks: Looks) {
+  set_time_limit(120s)
+  expect images_of(sky_of([looks.galaxy(4.0, 0.0)]), 0).size == 2
+}
