@@ -27,7 +27,7 @@ A proof here covers the calls that return. No claim covers what the page draws.
 
 **Linked images are accepted exactly when they come from the same galaxy.**
 - Proved: a link is accepted if and only if it joins two different images of one galaxy, and it's refused as a mismatch just when different galaxies are seen along its two rays. The logbook never holds a false link, even one from storage. A new link loses no earlier one, and a refused one changes nothing.
-- Only tested: turning a click into a ray, picking the brightest of overlapping galaxies, and telling where one image ends and the next begins.
+- Only tested: turning a click into a ray, picking the brightest of overlapping galaxies, and telling where one image ends and the next begins. The last is compared with a slow model of the rule below, and a galaxy that's seen once is tried with many shapes of arms and clumps.
 
 **A patch is a challenge only if at least two of its images are large enough to recognize.**
 - Proved: a patch is a challenge just when a galaxy put behind it has two images whose measured area is at least 3 square arcseconds, and it asks for no smaller image. Each image that it asks for has a twin that would be accepted.
@@ -35,9 +35,17 @@ A proof here covers the calls that return. No claim covers what the page draws.
 
 It's also proved that the logbook allows a patch to be unbent just when every image that it asks for is linked, that no contours are earned before the first link, and that the telescope's aim stays inside the field. That the page obeys those answers is tested.
 
+## What counts as one image
+
+A knot is a place where a galaxy's center is seen. **Two knots are separate images if the galaxy's own light, along the middle of the arc between them, falls below half of that at its center.** The page draws the line at 55%, so that it never misses such a dip. So an arc with three clear knots is three images, and a perfectly even ring is one.
+
+- The center is the innermost twentieth of the galaxy's radius. Its arms and clumps of young stars never make a knot, however bright they are.
+- The masses can also repeat just the outer part of a galaxy. That second view has no knot, and is an image only if it stands well apart: the way to any other has to lead 0.3 of a radius farther out on the galaxy.
+- Verdicts, hints and what a patch asks for all go by these images, and the size rule applies to each. "Seen 4 times" counts the ones that are large enough.
+- A saved link is two places on the sky, and is judged again at each visit. A patch is unsolved while any image that it asks for is unlinked, whatever it was when the links were saved.
+
 ## What the brief left open
 
-- Two stretches of light are separate images if the galaxy dims between them. So a ring with two bright sides is two images, and a perfectly even ring is one.
 - An image's area is that of the galaxy's bright inner part, less whatever another galaxy outshines.
 - Most fields have 12 challenges. A patch whose images come out too small is still there to see, but is left off the list.
 - A patch asks only for the large galaxies that were put behind it. Small ones that happen to be doubled can be linked as well, and bring out contours, but don't count toward it.

@@ -1,9 +1,10 @@
-// Sorts the rays that lead to a galaxy into its separate images.
+// Sorts the rays that lead to a galaxy into basins, each of which is one image or more.
 //
 // Touching isn't enough to make two stretches of light one image, since the arcs of a ring run into
 // each other. So this works as a flood does. It takes the rays from the galaxy's center outward,
-// and each new bright spot starts a basin. Two basins that meet stay apart if the light dims
-// between them.
+// and each new bright spot starts a basin. Two basins that meet stay apart if the way between them
+// leads well out from the center. knots.stet then divides any basin that has several knots.
+import ../sky/geometry { Point }
 import ./rays { Hit }
 
 // How much farther out on the galaxy the meeting has to be than the fainter basin's best ray.
@@ -61,4 +62,18 @@ fn outlet(basins: [Basin], basin: Size) -> Size {
   var at = basin
   while basins[at].drains_to is some(next) { at = next }
   at
+}
+
+// For each hit, the ray that it comes to by stepping to its best neighbor until none is better.
+pub fn bottoms(hits: [Hit]) -> List<Point> {
+  var found = hits.map(hit => hit.ray), flooded = Map<(Int, Int), Size>()
+  for i in List.filled_by(hits.size, it => it).sorted_by(it => hits[it].out) {
+    if neighbors(flooded, hits[i]).min_by(it => hits[it].out) is some(best) {
+      found[i] = found[best]
+    }
+
+    flooded[(hits[i].column, hits[i].row)] = i
+  }
+
+  found
 }

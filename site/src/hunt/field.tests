@@ -3,7 +3,7 @@ import ../sky/galaxy { Light }
 import ../sky/geometry { Point }
 import ../sky/sky { GalaxyId }
 import ./image { image_along }
-import ./logbook { Link, Logbook }
+import ./logbook { Link, Logbook, Verdict }
 import ./rays
 
 test "a field has thousands of galaxies, and is the same each time" {
@@ -90,4 +90,18 @@ test "a tiny knot is an image of its own, even where it barely shines through a 
   first = image_along(sky, Point { x: 83.7, y: 567.1 }) else panic("it's in The Scythe's middle")
   second = image_along(sky, Point { x: 78.6, y: 571.6 }) else panic("it's the nearest twin")
   expect Link { first, second }.verdict() == :twins
+}
+
+test "a knot that all but shows the center is an image, and a bright clump in an arm isn't" {
+  // The first's rays turn back 0.03 of a radius short of the center. The second's stay 0.2 away,
+  // though it has three quarters of the center's light, and the arc dims to a fifth on the way.
+  (field, one, other, verdict) = each(
+    (16, Point { x: 490.3, y: 325.5 }, Point { x: 488.9, y: 313.2 }, Verdict.twins),
+    (1, Point { x: 778.5, y: 375.9 }, Point { x: 780.4, y: 366.4 }, Verdict.same_image),
+  )
+
+  sky = Layout.of(field).sky
+  first = image_along(sky, one) else panic("there's a knot")
+  second = image_along(sky, other) else panic("there's a bright spot on the same arc")
+  expect Link { first, second }.verdict() == verdict
 }

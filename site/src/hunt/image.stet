@@ -4,6 +4,7 @@ import ../sky/galaxy { Galaxy }
 import ../sky/geometry { Point }
 import ../sky/sky { GalaxyId, Sky }
 import ./basins
+import ./knots
 import ./rays { Hit }
 
 // An image can be recognized if its bright part covers this many square arcseconds, which is a spot
@@ -19,7 +20,7 @@ pub data ImageId { galaxy: GalaxyId, number: Size }
 // Only this file can make one, so every Image was found by following rays.
 pub type Image {
   pub readonly id: ImageId,
-  pub readonly heart: Point,  // The ray that lands nearest to the galaxy's center.
+  pub readonly heart: Point,  // Its ray on the grid that's nearest the center, or else its knot.
   pub readonly area: F64,     // Of its bright part, leaving out whatever another galaxy outshines.
 }
 
@@ -31,10 +32,10 @@ pub fn true_area(galaxy: Galaxy) -> F64 {
 }
 
 // An image, with the rays along which it's seen.
-type Footprint { image: Image, hits: List<Hit> }
+type Footprint { image: Image, seen: List<Point> }
 
 fn Footprint.distance_to(self, ray: Point) -> F64 {
-  @hits.map(hit => hit.ray.distance_to(ray)).min() else F64.infinity()
+  @seen.map(other => other.distance_to(ray)).min() else F64.infinity()
 }
 
 // A ray near the edge counts in part, or the area would depend on how the grid happens to fall.
@@ -46,12 +47,17 @@ fn footprints(sky: Sky, galaxy: GalaxyId) -> List<Footprint> {
 
   spacing = rays.spacing(sky.galaxies[galaxy])
   var all = List<Footprint>()
-  for basin in basins.separate(rays.hits_on(sky, galaxy)) {
-    hits = basin.filter(hit => sky.galaxy_along(hit.ray) == galaxy)
-    best = hits.first() else continue
-    area = hits.sum(share_in_bright_part) * spacing * spacing
-    image = Image { id: ImageId { galaxy, number: all.size }, heart: best.ray, area }
-    all.push(Footprint { image, hits })
+  for basin in take basins.separate(rays.hits_on(sky, galaxy)) {
+    for stretch in knots.divide(sky, galaxy, basin) {
+      hits = stretch.hits.filter(hit => sky.galaxy_along(hit.ray) == galaxy)
+
+      // A tiny knot can shine through a nearer galaxy that hides all the rays of the grid.
+      seen = hits.map(hit => hit.ray) + stretch.knot
+      heart = seen.first() else continue
+      area = hits.sum(share_in_bright_part) * spacing * spacing
+      image = Image { id: ImageId { galaxy, number: all.size }, heart, area }
+      all.push(Footprint { image, seen })
+    }
   }
 
   all

@@ -25,6 +25,11 @@ pub data Hit {
 
 pub fn spacing(galaxy: Galaxy) -> F64 { galaxy.radius * galaxy.roundness / rays_per_radius }
 
+// Where a ray lands on the galaxy's face.
+pub fn spot(sky: Sky, galaxy: Galaxy, ray: Point) -> Point {
+  galaxy.on_face(sky.landing(ray, galaxy.depth))
+}
+
 pub fn hits_on(sky: Sky, id: GalaxyId) -> List<Hit> {
   var hits = List<Hit>()
   search(sky, sky.galaxies[id], -grid_side / 2, -grid_side / 2, grid_side, edit hits)
@@ -35,7 +40,7 @@ pub fn hits_on(sky: Sky, id: GalaxyId) -> List<Hit> {
 fn search(sky: Sky, galaxy: Galaxy, column: Int, row: Int, side: Int, edit hits: List<Hit>) {
   half = F64(side - 1) / 2.0
   ray = galaxy.center + Point { x: F64(column) + half, y: F64(row) + half } * spacing(galaxy)
-  out = galaxy.on_face(sky.landing(ray, galaxy.depth)).length()
+  out = spot(sky, galaxy, ray).length()
   to_corner = half * (2.0).sqrt() / rays_per_radius
   if out > margin + to_corner * greatest_spread { return }
 
@@ -49,4 +54,36 @@ fn search(sky: Sky, galaxy: Galaxy, column: Int, row: Int, side: Int, edit hits:
       search(sky, galaxy, column + across, row + down, side / 2, edit hits)
     }
   }
+}
+
+// A galaxy's center can slip between the rays of the grid. So if a hit's square may have a ray that
+// lands `within` that far of the center, this moves it to the square's best ray.
+pub fn sharpened(sky: Sky, galaxy: Galaxy, hit: Hit, within: F64) -> Hit {
+  to_corner = (0.5).sqrt() / rays_per_radius
+  if hit.out > within + to_corner * greatest_spread { return hit }
+
+  var best = hit
+  for _ in 0..4 {
+    aim = (best.ray - hit.ray) / spacing(galaxy) + newton_step(sky, galaxy, best.ray)
+    if aim.length() > 2.0 { break }  // The center is in some other square.
+
+    ray = hit.ray + Point { x: aim.x.clamp(-0.5, 0.5), y: aim.y.clamp(-0.5, 0.5) } * spacing(galaxy)
+    out = spot(sky, galaxy, ray).length()
+    if not (out < best.out) { break }
+    best = Hit { ..hit, ray, out }
+  }
+
+  best
+}
+
+// How many squares to move a ray by, for it to land on the center if the lens were the same all
+// around. The damping keeps the step short along an arc, where moving makes little difference.
+fn newton_step(sky: Sky, galaxy: Galaxy, ray: Point) -> Point {
+  (nudge, damping) = (0.001, 0.001)
+  miss = spot(sky, galaxy, ray)
+  across = (spot(sky, galaxy, ray + Point { x: nudge * spacing(galaxy) }) - miss) / nudge
+  down = (spot(sky, galaxy, ray + Point { y: nudge * spacing(galaxy) }) - miss) / nudge
+  (xx, xy, yy) = (across.dot(across) + damping, across.dot(down), down.dot(down) + damping)
+  (x, y) = (across.dot(miss), down.dot(miss))
+  Point { x: xy * y - yy * x, y: xy * x - xx * y } / (xx * yy - xy * xy)
 }

@@ -6,6 +6,7 @@ pub Point is vector
 // The point at length 1 from the origin, in the direction of an angle in radians.
 pub fn Point.heading(angle: F64) -> Point { Point { x: angle.cos(), y: angle.sin() } }
 
+pub fn Point.dot(self, other: Point) -> F64 { @x * other.x + @y * other.y }
 pub fn Point.length_squared(self) -> F64 { @x * @x + @y * @y }
 pub fn Point.length(self) -> F64 { @length_squared().sqrt() }
 pub fn Point.distance_to(self, other: Point) -> F64 { (self - other).length() }
