@@ -65,7 +65,7 @@ pub fn sharpened(sky: Sky, galaxy: Galaxy, hit: Hit, within: F64) -> Hit {
   var best = hit
   for _ in 0..4 {
     aim = (best.ray - hit.ray) / spacing(galaxy) + newton_step(sky, galaxy, best.ray)
-    if aim.length() > 2.0 { break }  // The center is in some other square.
+    if aim.length() > 1.25 { break }  // The center is in some other square.
 
     ray = hit.ray + Point { x: aim.x.clamp(-0.5, 0.5), y: aim.y.clamp(-0.5, 0.5) } * spacing(galaxy)
     out = spot(sky, galaxy, ray).length()

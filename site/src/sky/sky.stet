@@ -76,9 +76,10 @@ pub fn Sky.leads_to(self, ray: Point, id: GalaxyId) -> Bool {
 pub fn Sky.galaxy_along(self, ray: Point) -> GalaxyId? {
   claim if result is some(id) { @leads_to(ray, id) }
 
+  bend = @lens.bend(ray)
   var seen: GalaxyId? = none, brightest = 0.0
   for depth in Depth.all {
-    landing = @landing(ray, depth)
+    landing = ray - bend * depth.lever
     for id in @galaxies_near(depth, landing) {
       brightness = @galaxies[id].light(landing).total()
       if brightness > brightest and @leads_to(ray, id) {
