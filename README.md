@@ -41,6 +41,7 @@ A knot is a place where a galaxy's center is seen. **Two knots are separate imag
 
 - The center is the innermost twentieth of the galaxy's radius. Its arms and clumps of young stars never make a knot, however bright they are.
 - The masses can also repeat just the outer part of a galaxy. That second view has no knot, and is an image only if it stands well apart: the way to any other has to lead 0.3 of a radius farther out on the galaxy.
+- An image that a brighter galaxy all but hides is still an image, and can be linked wherever it shines through.
 - Verdicts, hints and what a patch asks for all go by these images, and the size rule applies to each. "Seen 4 times" counts the ones that are large enough.
 - A saved link is two places on the sky, and is judged again at each visit. A patch is unsolved while any image that it asks for is unlinked, whatever it was when the links were saved.
 

@@ -20,8 +20,9 @@ pub data ImageId { galaxy: GalaxyId, number: Size }
 // Only this file can make one, so every Image was found by following rays.
 pub type Image {
   pub readonly id: ImageId,
-  pub readonly heart: Point,  // Its ray on the grid that's nearest the center, or else its knot.
-  pub readonly area: F64,     // Of its bright part, leaving out whatever another galaxy outshines.
+  // Its ray on the grid that's nearest the center, or else its knot, or else where it was glimpsed.
+  pub readonly heart: Point,
+  pub readonly area: F64,  // Of its bright part, leaving out whatever another galaxy outshines.
 }
 
 pub fn Image.is_recognizable(self) -> Bool { @area >= recognizable_area }
@@ -31,43 +32,51 @@ pub fn true_area(galaxy: Galaxy) -> F64 {
   pi * (bright_part * galaxy.radius).powi(2) * galaxy.roundness
 }
 
-// An image, with the rays along which it's seen.
-type Footprint { image: Image, seen: List<Point> }
+// The rays that stand for one image when a click is matched to it.
+type Footprint = List<Point>
 
-fn Footprint.distance_to(self, ray: Point) -> F64 {
-  @seen.map(other => other.distance_to(ray)).min() else F64.infinity()
+// The footprints of `images` come first, in the same order. The rest are of images that brighter
+// galaxies hide from every ray of the grid, though a click may still catch a glimpse of one.
+type Survey { images: List<Image>, footprints: List<Footprint> }
+
+fn gap(footprint: Footprint, ray: Point) -> F64 {
+  footprint.map(other => other.distance_to(ray)).min() else F64.infinity()
 }
 
 // A ray near the edge counts in part, or the area would depend on how the grid happens to fall.
 fn share_in_bright_part(hit: Hit) -> F64 { (0.5 + (bright_part - hit.out) / 0.2).clamp(0.0, 1.0) }
 
-fn footprints(sky: Sky, galaxy: GalaxyId) -> List<Footprint> {
-  claim every number, found in result { found.image.id == ImageId { galaxy, number } }
-  claim every found in result { sky.leads_to(found.image.heart, galaxy) }
+fn Survey.of(sky: Sky, galaxy: GalaxyId) -> Survey {
+  claim every number, image in result.images { image.id == ImageId { galaxy, number } }
+  claim every image in result.images { sky.leads_to(image.heart, galaxy) }
 
   spacing = rays.spacing(sky.galaxies[galaxy])
-  var all = List<Footprint>()
+  var images = List<Image>(), clear = List<Footprint>(), hidden = List<Footprint>()
   for basin in take basins.separate(rays.hits_on(sky, galaxy)) {
     for stretch in knots.divide(sky, galaxy, basin) {
       hits = stretch.hits.filter(hit => sky.galaxy_along(hit.ray) == galaxy)
 
       // A tiny knot can shine through a nearer galaxy that hides all the rays of the grid.
       seen = hits.map(hit => hit.ray) + stretch.knot
-      heart = seen.first() else continue
+      heart = seen.first() else {
+        hidden.push(stretch.hits.map(hit => hit.ray))
+        continue
+      }
+
       area = hits.sum(share_in_bright_part) * spacing * spacing
-      image = Image { id: ImageId { galaxy, number: all.size }, heart, area }
-      all.push(Footprint { image, seen })
+      images.push(Image { id: ImageId { galaxy, number: images.size }, heart, area })
+      clear.push(seen)
     }
   }
 
-  all
+  Survey { images, footprints: clear + hidden }
 }
 
 pub fn images_of(sky: Sky, galaxy: GalaxyId) -> List<Image> {
   claim every number, image in result { image.id == ImageId { galaxy, number } }
   claim every image in result { sky.leads_to(image.heart, galaxy) }
 
-  footprints(sky, galaxy).map(found => found.image)
+  Survey.of(sky, galaxy).images
 }
 
 // The image that's seen along a ray, or none if there's only dark sky.
@@ -78,7 +87,9 @@ pub fn image_along(sky: Sky, ray: Point) -> Image? {
   }
 
   galaxy = try sky.galaxy_along(ray)
-  footprints(sky, galaxy).min_by(found => found.distance_to(ray))?.image
+  survey = Survey.of(sky, galaxy)
+  number = survey.footprints.find_min_by(footprint => gap(footprint, ray)) else 0
+  survey.images.get(number) else Image { id: ImageId { galaxy, number }, heart: ray, area: 0.0 }
 }
 
 // The image at a point, or else about the nearest within `tolerance`, since an arc can be thinner
