@@ -59,7 +59,20 @@ pub fn Galaxy.on_face(self, at: Point) -> Point {
   Point { x: offset.x / @radius, y: offset.y / (@radius * @roundness) }
 }
 
-pub fn Galaxy.covers(self, at: Point) -> Bool { @on_face(at).length_squared() < 1.0 }
+// The first and last corners of an upright square that holds all of its light.
+pub fn Galaxy.bounds(self) -> (Point, Point) {
+  reach = Point { x: @radius * halo, y: @radius * halo }
+  (@center - reach, @center + reach)
+}
+
+pub fn Galaxy.is_near(self, at: Point) -> Bool {
+  (first, last) = @bounds()
+  first.x <= at.x <= last.x and first.y <= at.y <= last.y
+}
+
+pub fn Galaxy.covers(self, at: Point) -> Bool {
+  @is_near(at) and @on_face(at).length_squared() < 1.0
+}
 
 // The light that leaves a point of its sheet.
 pub fn Galaxy.light(self, at: Point) -> Light {

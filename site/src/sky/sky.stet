@@ -1,70 +1,100 @@
 // A field of galaxies behind a lens. Each galaxy is listed once, at its true place, and the only
 // way to see one is to follow a ray to it. So every arc and twin is the lens's doing.
-import ./galaxy { Depth, Galaxy, Light, halo }
+import ./galaxy { Depth, Galaxy, Light }
 import ./geometry { Point }
 import ./lens { Lens }
+import ./squares { Squares }
+
+part proofs/sky
 
 pub const width = 960.0
 pub const height = 640.0
 
-// Each sheet is divided into squares, so that a ray only has to try the galaxies near its landing.
-const square = 8.0
-const columns = 120
-const rows = 80
-
 // A galaxy's position in `Sky.galaxies`.
 pub type GalaxyId = Size
 
-pub type Sky {
-  pub readonly lens: Lens,
-  pub readonly galaxies: List<Galaxy>,
-  squares: List<List<GalaxyId>>,
-}
+pub type Sky { pub readonly lens: Lens, pub readonly galaxies: List<Galaxy>, squares: Squares }
+  claim squares.is_index(@squares, @galaxies)
 
 pub fn Sky.new(take lens: Lens, take galaxies: List<Galaxy>) -> Sky {
-  var squares = List.filled(Depth.all.size * rows * columns, List<GalaxyId>())
-  for id, galaxy in galaxies {
-    (center, reach) = (galaxy.center, galaxy.radius * halo)
-    for row in row_of(center.y - reach)..=row_of(center.y + reach) {
-      for column in column_of(center.x - reach)..=column_of(center.x + reach) {
-        squares[square_index(galaxy.depth, column, row)].push(id)
-      }
-    }
-  }
+  claim identical(result.lens, lens) and identical(result.galaxies, galaxies)
 
-  Sky { lens, galaxies, squares }
-}
-
-// The squares along the edges also stand for everything beyond them.
-fn column_of(x: F64) -> Int { (x / square).to_int_clamped(0, columns - 1) }
-fn row_of(y: F64) -> Int { (y / square).to_int_clamped(0, rows - 1) }
-
-fn square_index(depth: Depth, column: Int, row: Int) -> Int {
-  (Int(depth) * rows + row) * columns + column
+  Sky { lens, squares: squares.sort_into(galaxies), galaxies }
 }
 
 fn Sky.galaxies_near(self, depth: Depth, at: Point) -> [GalaxyId] {
-  @squares[square_index(depth, column_of(at.x), row_of(at.y))]
+  claim result == squares.overlapping(@galaxies, squares.index_at(depth, at))
+  claim every id in result { id < @galaxies.size and @galaxies[id].depth == depth }
+  claim every id, galaxy in @galaxies {
+    if galaxy.depth == depth and galaxy.is_near(at) { result.has(id) }
+  }
+
+  prove every galaxy in @galaxies { squares.is_filed_for(galaxy, depth, at) } by {
+    squares.misses_nothing(galaxy, depth, at)
+  }
+
+  @squares[squares.index_at(depth, at)]
 }
 
+// Where a ray meets a sheet, for the picture and for picking alike. It takes the ray's bend, since
+// that's slow to work out and is the same for every sheet.
+fn landing_after(ray: Point, bend: Point, depth: Depth) -> Point { ray - bend * depth.lever }
+
 // Where a ray meets a sheet of galaxies.
-pub fn Sky.landing(self, ray: Point, depth: Depth) -> Point { ray - @lens.bend(ray) * depth.lever }
+pub fn Sky.landing(self, ray: Point, depth: Depth) -> Point {
+  claim identical(result, ray - @lens.bend(ray) * depth.lever)
+
+  landing_after(ray, @lens.bend(ray), depth)
+}
 
 // All the light that comes back along a ray. `lens` is the sky's own, unless a patch is being
 // unbent.
 pub fn Sky.light_along(self, ray: Point, lens: Lens) -> Light {
+  claim identical(result, light_of_sheets(@galaxies, ray, lens, Depth.all.size))
+
   bend = lens.bend(ray)
   var light = Light {}
-  for depth in Depth.all {
-    landing = ray - bend * depth.lever
-    for id in @galaxies_near(depth, landing) {
+  for sheet, depth in Depth.all {
+    invariant identical(light, light_of_sheets(@galaxies, ray, lens, sheet))
+
+    landing = landing_after(ray, bend, depth)
+    near = @galaxies_near(depth, landing)
+    spec start = light
+    for i, id in near {
+      invariant identical(light, plus_listed(start, @galaxies, near[..i], landing, lens))
+
       galaxy = @galaxies[id]
+      if not galaxy.is_near(landing) { continue }
       light += galaxy.light(landing)
         * (if galaxy.host is some(host) { lens.clumps[host].weight } else { 1.0 })
     }
+
+    proof square_is_enough(start, @galaxies, @galaxies.size, depth, landing, lens)
   }
 
   light
+}
+
+// What a ray gathers from the nearest `count` sheets, if it tries every galaxy in the sky.
+pub spec fn light_of_sheets(galaxies: [Galaxy], ray: Point, lens: Lens, count: Int) -> Light {
+  if not (1 <= count <= Depth.all.size) { return Light {} }
+  depth = Depth.all[count - 1]
+  landing = ray - lens.bend(ray) * depth.lever
+  plus_sheet(light_of_sheets(galaxies, ray, lens, count - 1), galaxies, depth, landing, lens)
+}
+
+spec fn plus_sheet(start: Light, galaxies: [Galaxy], depth: Depth, at: Point, lens: Lens) -> Light {
+  last = galaxies.last() else return start
+  earlier = plus_sheet(start, galaxies[..galaxies.size - 1], depth, at, lens)
+  if last.depth == depth { plus_galaxy(earlier, last, at, lens) } else { earlier }
+}
+
+// A galaxy that's part of a clump fades with it.
+spec fn plus_galaxy(start: Light, galaxy: Galaxy, at: Point, lens: Lens) -> Light {
+  if not galaxy.is_near(at) { return start }
+  start
+    + galaxy.light(at)
+      * (if galaxy.host is some(host) { lens.clumps.get(host)?.weight else 1.0 } else { 1.0 })
 }
 
 // Whether a ray, once the masses have bent it, lands on this galaxy.
@@ -72,20 +102,42 @@ pub fn Sky.leads_to(self, ray: Point, id: GalaxyId) -> Bool {
   id < @galaxies.size and @galaxies[id].covers(@landing(ray, @galaxies[id].depth))
 }
 
+// How much light a galaxy sends back along a ray that lands on it, and otherwise 0.
+pub spec fn Sky.brightness(self, ray: Point, id: GalaxyId) -> F64 {
+  if not @leads_to(ray, id) { return 0.0 }
+  @galaxies[id].light(@landing(ray, @galaxies[id].depth)).total()
+}
+
 // The galaxy that someone sees along a ray. Where several overlap, that's the brightest.
 pub fn Sky.galaxy_along(self, ray: Point) -> GalaxyId? {
-  claim if result is some(id) { @leads_to(ray, id) }
+  claim if result is some(id) { @leads_to(ray, id) and @brightness(ray, id) > 0.0 }
+
+  // No galaxy in the whole sky is passed over, for a fainter one or for none.
+  claim every other in 0..@galaxies.size {
+    not (@brightness(ray, other) > if result is some(id) { @brightness(ray, id) } else { 0.0 })
+  }
 
   bend = @lens.bend(ray)
   var seen: GalaxyId? = none, brightest = 0.0
-  for depth in Depth.all {
-    landing = ray - bend * depth.lever
-    for id in @galaxies_near(depth, landing) {
-      brightness = @galaxies[id].light(landing).total()
-      if brightness > brightest and @leads_to(ray, id) {
-        seen = id
-        brightest = brightness
+  for sheet, depth in Depth.all {
+    invariant @is_lit_by(ray, seen, brightest)
+    invariant every other, galaxy in @galaxies {
+      if Int(galaxy.depth) < sheet { not (@brightness(ray, other) > brightest) }
+    }
+
+    landing = landing_after(ray, bend, depth)
+    near = @galaxies_near(depth, landing)
+    for i, id in near {
+      invariant @is_lit_by(ray, seen, brightest)
+      invariant every other, galaxy in @galaxies {
+        if Int(galaxy.depth) < sheet or near[..i].has(other) {
+          not (@brightness(ray, other) > brightest)
+        }
       }
+
+      if not @galaxies[id].covers(landing) { continue }
+      brightness = @galaxies[id].light(landing).total()
+      if brightness > brightest { (seen, brightest) = (id, brightness) }
     }
   }
 

@@ -1,5 +1,6 @@
 import ./galaxy { Galaxy, Light }
 import ./geometry { Point }
+import ./layout { Layout }
 import ./samples { at, far_galaxy, middle, sky_of }
 
 test "a galaxy right behind a round mass is seen as a ring" {
@@ -42,5 +43,38 @@ test "of two galaxies in line, the brighter is the one that's seen" {
   for (brightness, seen) in [(0.5, 0), (2.0, 1)] {
     sky = sky_of([far_galaxy(4.0, 0.0), Galaxy { ..veil, brightness }])
     expect sky.galaxy_along(veil.center) == seen
+  }
+}
+
+// The proofs take a galaxy to end at its bounds, and say nothing of one that gives no light.
+test "a galaxy gives light all over its face, and none beyond its bounds" {
+  set_time_limit(120s)
+  for galaxy in Layout.of(each(1, 9999)).sky.galaxies {
+    (first, last) = galaxy.bounds()
+    for step in 0..8 {
+      spot = Point.heading(F64(step) * 0.8) * (0.99 - F64(step % 4) * 0.33)
+      offset = Point { x: spot.x, y: spot.y * galaxy.roundness }.out_of_frame(galaxy.axis)
+      place = galaxy.center + offset * galaxy.radius
+      expect galaxy.covers(place) and galaxy.light(place).total() > 0.0
+
+      along = first + (last - first) * (F64(step) / 8.0)
+      for edge in [first, last] {
+        expect galaxy.light(Point { ..edge, x: along.x }).total() < 1e-12
+        expect galaxy.light(Point { ..edge, y: along.y }).total() < 1e-12
+      }
+    }
+  }
+}
+
+test "a galaxy over the edge of the field is seen on both sides of it" {
+  (center, outward) = each(
+    (Point {}, Point { x: -0.5, y: -0.5 }),
+    (Point { x: width, y: height }, Point { x: 0.5, y: 0.5 }),
+  )
+
+  galaxy = Galaxy { center, depth: :far, radius: 2.0 }
+  sky = sky_of([galaxy])
+  for ray in [center + outward, center - outward] {
+    expect sky.galaxy_along(ray) == 0 and sky.light_along(ray, sky.lens) == galaxy.light(ray)
   }
 }

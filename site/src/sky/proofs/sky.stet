@@ -1,0 +1,36 @@
+part of sky
+
+spec fn plus_listed(start: Light, galaxies: [Galaxy], ids: [Int], at: Point, lens: Lens) -> Light {
+  id = ids.last() else return start
+  earlier = plus_listed(start, galaxies, ids[..ids.size - 1], at, lens)
+  if galaxies.get(id) is some(galaxy) { plus_galaxy(earlier, galaxy, at, lens) } else { earlier }
+}
+
+// Adding up the galaxies of one square gives the same light as adding up the whole sheet.
+proof fn square_is_enough(
+  start: Light,
+  galaxies: [Galaxy],
+  count: Int,
+  depth: Depth,
+  at: Point,
+  lens: Lens,
+) {
+  require 0 <= count <= galaxies.size
+
+  spec listed = squares.overlapping(galaxies[..count], squares.index_at(depth, at))
+  claim identical(
+    plus_listed(start, galaxies, listed, at, lens),
+    plus_sheet(start, galaxies[..count], depth, at, lens),
+  )
+
+  if count > 0 {
+    square_is_enough(start, galaxies, count - 1, depth, at, lens)
+    squares.misses_nothing(galaxies[count - 1], depth, at)
+  }
+}
+
+// `brightest` is the light of the galaxy that's been seen so far, if any.
+spec fn Sky.is_lit_by(self, ray: Point, seen: GalaxyId?, brightest: F64) -> Bool {
+  id = seen else return brightest == 0.0
+  brightest > 0.0 and @brightness(ray, id) == brightest
+}
