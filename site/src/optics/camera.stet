@@ -7,8 +7,15 @@ import ./exposure { Exposure }
 
 pub unique type Camera { sky: Sky }
 
-export fn load(field_number: Int) -> Camera { Camera { sky: Layout.of(field_number).sky } }
+export fn load(field_number: Int) -> Camera {
+  claim identical(result.sky, Layout.of(field_number).sky)
+
+  Camera { sky: Layout.of(field_number).sky }
+}
 
 export fn shoot(camera: Camera, exposure: Exposure, unbent: Unbent?) -> List<u8> {
+  spec lens = if unbent is none { camera.sky.lens } else { camera.sky.lens.after(unbent) }
+  claim exposure.is_developed(camera.sky, lens, result, exposure.columns * exposure.rows)
+
   exposure.develop(camera.sky, camera.sky.lens.after(unbent))
 }

@@ -3,7 +3,7 @@ import ../sky/galaxy { Light }
 import ../sky/geometry { Point }
 import ../sky/lens { Lens }
 import ../sky/noise { speckle }
-import ../sky/sky { Sky }
+import ../sky/sky { Sky, light_of_sheets }
 
 const night = Light { red: 0.012, green: 0.016, blue: 0.034 }
 const grain = 0.022
@@ -23,20 +23,43 @@ pub fn Exposure.far_corner(self) -> Point {
 
 // Four bytes for each pixel, a row at a time, as a canvas takes them.
 pub fn Exposure.develop(self, sky: Sky, lens: Lens) -> List<u8> {
+  claim result.size == @columns * @rows * 4
+  claim @is_developed(sky, lens, result, @columns * @rows)
+
   var pixels = List.filled(@columns * @rows * 4, u8(255))
   for row in 0..@rows {
+    invariant @is_developed(sky, lens, pixels, row * @columns)
+
     for column in 0..@columns {
+      invariant @is_developed(sky, lens, pixels, row * @columns + column)
+
       ray = @corner + Point { x: F64(column) + 0.5, y: F64(row) + 0.5 } * @pixel
-      color = stretch(sky.light_along(ray, lens)) + night
       at = (row * @columns + column) * 4
-      noise = grain * speckle(0, column, row)
-      pixels[at] = byte(color.red + noise)
-      pixels[at + 1] = byte(color.green + noise)
-      pixels[at + 2] = byte(color.blue + noise)
+      (pixels[at], pixels[at + 1], pixels[at + 2]) = color(sky.light_along(ray, lens), column, row)
     }
   }
 
   pixels
+}
+
+// Each of the first `count` pixels shows the light along the ray through its middle.
+pub spec fn Exposure.is_developed(self, sky: Sky, lens: Lens, pixels: [u8], count: Int) -> Bool {
+  count * 4 <= pixels.size and every index in 0..count {
+    @shows(sky, lens, index, (pixels[index * 4], pixels[index * 4 + 1], pixels[index * 4 + 2]))
+  }
+}
+
+spec fn Exposure.shows(self, sky: Sky, lens: Lens, index: Int, bytes: (u8, u8, u8)) -> Bool {
+  if @columns == 0 or not (0 <= index < 1 << 56) { return false }
+  (column, row) = (index % @columns, index / @columns)
+  ray = @corner + Point { x: F64(column) + 0.5, y: F64(row) + 0.5 } * @pixel
+  bytes == color(light_of_sheets(sky.galaxies, ray, lens, 3), column, row)
+}
+
+fn color(light: Light, column: Int, row: Int) -> (u8, u8, u8) {
+  shade = stretch(light) + night
+  noise = grain * speckle(0, column, row)
+  (byte(shade.red + noise), byte(shade.green + noise), byte(shade.blue + noise))
 }
 
 // Lifts faint light and holds back bright light, as astronomers' pictures do. All three colors are

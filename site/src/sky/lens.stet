@@ -75,6 +75,15 @@ pub fn Lens.density(self, at: Point) -> F64 {
 pub fn Lens.lightened(self, clump: Size, share: F64) -> Lens {
   require clump < @clumps.size
 
+  // Nothing else changes, in that clump or any other.
+  claim result.clumps.size == @clumps.size
+  claim every i, before in @clumps {
+    identical(
+      result.clumps[i],
+      if i == clump { Clump { ..before, weight: 1.0 - share } } else { before },
+    )
+  }
+
   var lens = self
   lens.clumps[clump].weight = 1.0 - share
   lens
