@@ -38,6 +38,21 @@ type Footprint = List<Point>
 // The footprints of `images` come first, in the same order. The rest are of images that brighter
 // galaxies hide from every ray of the grid, though a click may still catch a glimpse of one.
 type Survey { images: List<Image>, footprints: List<Footprint> }
+  claim @images.size <= @footprints.size
+  claim have_own_hearts(@images)
+
+spec fn have_own_hearts(images: [Image]) -> Bool {
+  every later in 0..images.size {
+    every earlier in 0..later { not identical(images[earlier].heart, images[later].heart) }
+  }
+}
+
+// They're numbered in order, and the galaxy is what's seen at each one's heart.
+spec fn all_show(images: [Image], sky: Sky, galaxy: GalaxyId) -> Bool {
+  every number, image in images {
+    image.id == ImageId { galaxy, number } and sky.galaxy_along(image.heart) == galaxy
+  }
+}
 
 fn gap(footprint: Footprint, ray: Point) -> F64 {
   footprint.map(other => other.distance_to(ray)).min() else F64.infinity()
@@ -47,18 +62,28 @@ fn gap(footprint: Footprint, ray: Point) -> F64 {
 fn share_in_bright_part(hit: Hit) -> F64 { (0.5 + (bright_part - hit.out) / 0.2).clamp(0.0, 1.0) }
 
 fn Survey.of(sky: Sky, galaxy: GalaxyId) -> Survey {
-  claim every number, image in result.images { image.id == ImageId { galaxy, number } }
-  claim every image in result.images { sky.leads_to(image.heart, galaxy) }
+  claim all_show(result.images, sky, galaxy)
 
   spacing = rays.spacing(sky.galaxies[galaxy])
   var images = List<Image>(), clear = List<Footprint>(), hidden = List<Footprint>()
   for basin in take basins.separate(rays.hits_on(sky, galaxy)) {
+    invariant images.size == clear.size
+      and have_own_hearts(images)
+      and all_show(images, sky, galaxy)
+
     for stretch in knots.divide(sky, galaxy, basin) {
+      invariant images.size == clear.size
+        and have_own_hearts(images)
+        and all_show(images, sky, galaxy)
+
       hits = stretch.hits.filter(hit => sky.galaxy_along(hit.ray) == galaxy)
 
       // A tiny knot can shine through a nearer galaxy that hides all the rays of the grid.
       seen = hits.map(hit => hit.ray) + stretch.knot
-      heart = seen.first() else {
+      prove every ray in seen { sky.galaxy_along(ray) == galaxy }
+
+      // Neighboring squares share an edge, but two images mustn't share a heart.
+      heart = seen.first_where(ray => not images.any(it => it.heart.is_exactly(ray))) else {
         hidden.push(stretch.hits.map(hit => hit.ray))
         continue
       }
@@ -72,29 +97,73 @@ fn Survey.of(sky: Sky, galaxy: GalaxyId) -> Survey {
   Survey { images, footprints: clear + hidden }
 }
 
+// A ray belongs to the image whose heart it is, or else to the one with the nearest footprint.
+fn Survey.number_at(self, ray: Point) -> Size {
+  claim every number, image in @images {
+    if identical(image.heart, ray) { result == number }
+  }
+
+  claim if not @images.any(image => image.heart.is_exactly(ray)) {
+    every other in @footprints {
+      result < @footprints.size and not (gap(other, ray) < gap(@footprints[result], ray))
+    }
+  }
+
+  if @images.find_where(image => image.heart.is_exactly(ray)) is some(number) { return number }
+  @footprints.find_min_by(footprint => gap(footprint, ray)) else 0
+}
+
 pub fn images_of(sky: Sky, galaxy: GalaxyId) -> List<Image> {
   claim every number, image in result { image.id == ImageId { galaxy, number } }
   claim every image in result { sky.leads_to(image.heart, galaxy) }
 
+  // Hints and saved links point at an image by its heart, and a click there picks that very image.
+  claim every image in result { is_picked_at_heart(sky, image) }
+
   Survey.of(sky, galaxy).images
+}
+
+pub spec fn is_picked_at_heart(sky: Sky, image: Image) -> Bool {
+  identical(image_along(sky, image.heart), some(image))
 }
 
 // The image that's seen along a ray, or none if there's only dark sky.
 pub fn image_along(sky: Sky, ray: Point) -> Image? {
-  claim if result is some(image) { sky.galaxy_along(ray) == image.id.galaxy }
+  claim result?.id.galaxy == sky.galaxy_along(ray)
   claim if result is some(image) {
     sky.leads_to(ray, image.id.galaxy) and sky.leads_to(image.heart, image.id.galaxy)
   }
 
+  // It's one of the galaxy's clear images, or else a glimpse that counts for nothing.
+  claim if result is some(image) {
+    survey = Survey.of(sky, image.id.galaxy)
+    image.id.number == survey.number_at(ray)
+      and if survey.images.get(image.id.number) is some(clear) {
+        identical(image, clear)
+      } else {
+        image.area == 0.0 and identical(image.heart, ray)
+      }
+  }
+
   galaxy = try sky.galaxy_along(ray)
   survey = Survey.of(sky, galaxy)
-  number = survey.footprints.find_min_by(footprint => gap(footprint, ray)) else 0
+  number = survey.number_at(ray)
   survey.images.get(number) else Image { id: ImageId { galaxy, number }, heart: ray, area: 0.0 }
+}
+
+// Whatever a click picks can be picked again at its heart, which is how a link is saved.
+pub proof fn is_picked_again(sky: Sky, ray: Point) {
+  claim if image_along(sky, ray) is some(image) { is_picked_at_heart(sky, image) }
 }
 
 // The image at a point, or else about the nearest within `tolerance`, since an arc can be thinner
 // than a fingertip.
 pub fn image_near(sky: Sky, point: Point, tolerance: F64) -> Image? {
+  claim if sky.galaxy_along(point) is not none { identical(result, image_along(sky, point)) }
+  claim if result is some(image) {
+    any ray: Point { identical(image_along(sky, ray), some(image)) }
+  }
+
   if image_along(sky, point) is some(image) { return image }
   for ring in 1..=6 {
     for step in 0..ring * 6 {

@@ -1,9 +1,9 @@
 // The links that the stargazer has made, and what they've solved.
 import ../sky/geometry { Point }
 import ../sky/lens { Unbent }
-import ../sky/sky { Sky }
+import ../sky/sky { GalaxyId, Sky }
 import ./challenge { Challenge }
-import ./image { Image, ImageId, image_along }
+import ./image { Image, ImageId, image_along, images_of }
 
 pub data Link { first: Image, second: Image }
 
@@ -94,6 +94,23 @@ pub proof fn judges_by_the_rays(sky: Sky, one: Point, other: Point) {
       and if verdict == :twins {
         sky.leads_to(one, first.id.galaxy) and sky.leads_to(other, first.id.galaxy)
       }
+  }
+}
+
+// What's said of a link between two clicks, or none if either is on dark sky.
+pub spec fn verdict_on(sky: Sky, one: Point, other: Point) -> Verdict? {
+  Link { first: try image_along(sky, one), second: try image_along(sky, other) }.verdict()
+}
+
+// Clicks on the hearts of two of a galaxy's images are always accepted.
+pub proof fn accepts_twins(sky: Sky, galaxy: GalaxyId) {
+  require galaxy < sky.galaxies.size
+
+  spec images = images_of(sky, galaxy)
+  claim every i, first in images {
+    every j, second in images {
+      verdict_on(sky, first.heart, second.heart) == if i == j { Verdict.same_image } else { :twins }
+    }
   }
 }
 

@@ -11,6 +11,13 @@ pub fn Point.length_squared(self) -> F64 { @x * @x + @y * @y }
 pub fn Point.length(self) -> F64 { @length_squared().sqrt() }
 pub fn Point.distance_to(self, other: Point) -> F64 { (self - other).length() }
 
+// Unlike `==`, this tells 0 from -0, so that whatever is true of one point is true of the other.
+pub fn Point.is_exactly(self, other: Point) -> Bool {
+  claim result == identical(self, other)
+
+  @x.bits() == other.x.bits() and @y.bits() == other.y.bits()
+}
+
 // This point's coordinates in a frame whose x axis is `axis`, which has length 1.
 pub fn Point.into_frame(self, axis: Point) -> Point {
   Point { x: @x * axis.x + @y * axis.y, y: @y * axis.x - @x * axis.y }
