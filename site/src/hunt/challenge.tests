@@ -38,3 +38,32 @@ test "a family's magnification is that of its images together" {
   family = Family.of(sky_of([galaxy]), 0) else panic("it has two clear images")
   expect family.magnification(galaxy).is_near(3.83, 0.15)
 }
+
+// The area of a galaxy's bright part on one side of the round mass, counted ray by ray.
+fn swept_area(galaxy: Galaxy, side: F64) -> F64 {
+  sky = sky_of([galaxy])
+  var count = 0
+  for row in -200..200 {
+    for column in 0..400 {
+      ray = at(side * (F64(column) + 0.5) * 0.05, (F64(row) + 0.5) * 0.05)
+      if (ray - sky.lens.bend(ray)).distance_to(galaxy.center) < 0.7 * galaxy.radius { count += 1 }
+    }
+  }
+
+  F64(count) * 0.05 * 0.05
+}
+
+test "as a galaxy moves out of line, its patch is a challenge until a sweep finds too little" {
+  set_time_limit(120s)
+  var kept = 0, dropped = 0
+  for step in 0..12 {
+    galaxy = far_galaxy(4.0 + F64(step) * 0.2, 0.0)
+    smaller = min(swept_area(galaxy, -1.0), swept_area(galaxy, 1.0))
+    if smaller.is_near(3.0, 0.1) { continue }
+
+    expect family_sizes([galaxy]) == if smaller > 3.0 { some([2]) } else { none }
+    if smaller > 3.0 { kept += 1 } else { dropped += 1 }
+  }
+
+  expect kept >= 4 and dropped >= 4
+}

@@ -1,20 +1,82 @@
 // One night's field: its sky, and the patches of it that turned out to be challenges.
 import ../sky/geometry { Point }
 import ../sky/layout { Layout }
-import ../sky/sky { Sky }
-import ./challenge { Challenge }
+import ../sky/sky { GalaxyId, Sky }
+import ./challenge { Challenge, Family, has_clear_twins }
 import ./image { Image }
+import ./logbook { verdict_on }
 
-pub data Field { sky: Sky, challenges: List<Challenge> }
+pub type Field { pub readonly sky: Sky, pub readonly challenges: List<Challenge> }
+  claim are_in_order(@challenges, @sky.lens.clumps.size)
+  claim every challenge in @challenges {
+    every family in challenge.families { family.is_seen_in(@sky) }
+  }
+
+// Each is for one of the first `count` clumps, and no clump has two.
+spec fn are_in_order(challenges: [Challenge], count: Int) -> Bool {
+  every later, challenge in challenges {
+    challenge.clump < count
+      and every earlier in 0..later { challenges[earlier].clump < challenge.clump }
+  }
+}
 
 pub fn Field.of(number: Int) -> Field {
-  Layout { sky, sources } = take Layout.of(number)
+  // The camera loads this same sky.
+  spec layout = Layout.of(number)
+  claim identical(result.sky, layout.sky)
+  claim are_challenges_of(result.challenges, layout.sky, layout.sources)
+
+  Field(Layout.of(number))
+}
+
+pub fn Field.new(take layout: Layout) -> Field {
+  claim identical(result.sky, layout.sky)
+  claim are_challenges_of(result.challenges, layout.sky, layout.sources)
+
+  Layout { sky, sources } = take layout
   var challenges = List<Challenge>()
   for clump, behind in sources {
+    invariant are_in_order(challenges, clump)
+      and are_challenges_of(challenges, sky, sources[..clump])
+
     if Challenge.of(sky, clump, behind) is some(challenge) { challenges.push(challenge) }
   }
 
   Field { sky, challenges }
+}
+
+// A patch is listed just when a galaxy behind it has clear twins, and asks for what's seen of
+// those.
+spec fn are_challenges_of(challenges: [Challenge], sky: Sky, sources: [List<GalaxyId>]) -> Bool {
+  (every challenge in challenges {
+    challenge.clump < sources.size and challenge.asks_for(sky, sources[challenge.clump])
+  })
+    and every clump, behind in sources {
+      (any challenge in challenges { challenge.clump == clump })
+        == any galaxy in behind { has_clear_twins(sky, galaxy) }
+    }
+}
+
+// No field is a dead end: clicks on any two images that it asks for of one galaxy are accepted.
+pub proof fn accepts_what_it_asks_for(field: Field) {
+  claim every challenge in field.challenges {
+    every family in challenge.families { are_all_twins(field.sky, family.images) }
+  } by {
+    accepts_family(field.sky, family)
+  }
+}
+
+spec fn are_all_twins(sky: Sky, images: [Image]) -> Bool {
+  every i, first in images {
+    every j, second in images {
+      i == j or verdict_on(sky, first.heart, second.heart) == :twins
+    }
+  }
+}
+
+proof fn accepts_family(sky: Sky, family: Family) {
+  require family.is_seen_in(sky)
+  claim are_all_twins(sky, family.images)
 }
 
 // The position in the lens of the clump whose center is nearest to a place.

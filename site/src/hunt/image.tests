@@ -1,5 +1,6 @@
 import ../sky/galaxy { Galaxy }
 import ../sky/geometry { Point }
+import ../sky/layout { Layout }
 import ../sky/lens { Mass }
 import ../sky/samples { at, far_galaxy, middle, round_mass, sky_of }
 
@@ -63,4 +64,27 @@ test "a near miss finds the image, and a wide one finds nothing" {
   expect image_near(sky, at(14.5, 0.0), 0.0) is none
   expect image_near(sky, at(14.5, 0.0), 1.0) == image_along(sky, at(12.5, 0.0))
   expect image_near(sky, at(17.0, 0.0), 1.0) is none
+}
+
+test "in whole fields, an image has the area that a finer sweep finds for it" {
+  set_time_limit(120s)
+  Layout { sky, sources } = take Layout.of(each(1, 13))
+  for id in sources.flat_map(behind => behind) {
+    (galaxy, survey) = (sky.galaxies[id], Survey.of(sky, id))
+    var areas = List.filled(survey.footprints.size, 0.0)
+    for row in -300..300 {
+      for column in -300..300 {
+        ray = galaxy.center + Point { x: F64(column), y: F64(row) } * 0.11
+        out = galaxy.on_face(sky.landing(ray, galaxy.depth)).length()
+        if out >= 0.8 or sky.galaxy_along(ray) != id { continue }
+
+        // The bright part fades out between 0.6 and 0.8 of the radius.
+        areas[survey.number_at(ray)] += 0.11 * 0.11 * min((0.8 - out) / 0.2, 1.0)
+      }
+    }
+
+    for number, swept in areas {
+      expect swept.is_near(survey.images.get(number)?.area else 0.0, 0.3 + swept * 0.02)
+    }
+  }
 }

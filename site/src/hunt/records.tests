@@ -1,8 +1,9 @@
+import ../sky/layout { Layout }
 import ../sky/samples { at, far_galaxy, sky_of }
 
 // It has no challenges, so each place has to be traced.
 fn two_pairs() -> Field {
-  Field { sky: sky_of([far_galaxy(4.0, 0.0), far_galaxy(0.0, 4.0)]), challenges: [] }
+  Field(Layout { sky: sky_of([far_galaxy(4.0, 0.0), far_galaxy(0.0, 4.0)]), sources: [[]] })
 }
 
 test "a link is read back in its own field, and in no other" {

@@ -47,6 +47,7 @@ const source_tints: List<Tint> = [:blue, :teal, :violet, :rose, :red]
 
 // `sources` has, for each clump, the large galaxies that were put behind it.
 pub data Layout { sky: Sky, sources: List<List<GalaxyId>> }
+  where sources.size == sky.lens.clumps.size
 
 pub fn Layout.of(field_number: Int) -> Layout {
   var rng = random.new(field_number)
