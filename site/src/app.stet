@@ -5,9 +5,13 @@ import ./page/commands { Tools }
 import ./page/eyepiece { Eyepiece }
 import ./page/fields { Onward }
 import ./page/findings { Findings, Progress }
+import ./page/night
 import ./page/notice { Notice }
 
 const config = site.Config { base: "./", wasm: ["site/src/optics/camera"] }
+
+// Nothing else on the page can write over the saved links.
+claim never uses Storage.set except [night.enter, night.open]
 
 view Page() {
   <div class="observatory dark" on.keydown={commands.press(event)}>

@@ -45,7 +45,11 @@ pub fn Logbook.enter(edit self, link: Link) -> ignorable Verdict {
   claim (result == :twins) == (first.galaxy == second.galaxy and first != second)
   claim if result != :twins { identical(self, old self) }
 
-  // Just those two images become linked, and no earlier work is lost.
+  // No earlier link is lost, changed or moved, and nothing but this one is added.
+  claim identical(@links, after_offer(old @links, link))
+  claim @links.size >= old @links.size and identical(@links[..old @links.size], old @links)
+
+  // Just those two images become linked.
   claim every id: ImageId {
     @is_linked(id) == (old @is_linked(id) or (result == :twins and (id == first or id == second)))
   }
@@ -56,6 +60,20 @@ pub fn Logbook.enter(edit self, link: Link) -> ignorable Verdict {
   }
 
   verdict
+}
+
+pub spec fn after_offer(links: [Link], link: Link) -> [Link] {
+  (first, second) = (link.first.id, link.second.id)
+  is_true = first.galaxy == second.galaxy and first != second
+  if is_true and not (joins(links, first) and joins(links, second)) {
+    links + [link]
+  } else {
+    links
+  }
+}
+
+pub spec fn joins(links: [Link], id: ImageId) -> Bool {
+  any link in links { link.first.id == id or link.second.id == id }
 }
 
 pub fn Logbook.has_solved(self, challenge: Challenge) -> Bool {

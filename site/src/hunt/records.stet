@@ -2,9 +2,10 @@
 // read back, so nothing in storage can put a false link in the logbook.
 import json { Json }
 import ../sky/geometry { Point }
+import ../sky/sky { Sky }
 import ./field { Field }
-import ./image { Image, image_along }
-import ./logbook { Link, Logbook }
+import ./image { Image, image_along, is_picked_at_heart }
+import ./logbook { Link, Logbook, after_offer }
 
 pub const last_field = 9999
 pub type FieldNumber = Int where 1 <= it <= last_field
@@ -19,28 +20,83 @@ pub data Records { latest_field: FieldNumber = 1, entries: List<Entry> = [] }
 pub Records is Json
 
 pub fn Records.add(edit self, field: FieldNumber, link: Link) {
-  @entries.push(Entry { field, first: place_of(link.first), second: place_of(link.second) })
+  claim identical(@entries, old @entries + [entry_for(field, link)])
+
+  @entries.push(entry_for(field, link))
   @latest_field = field
+}
+
+fn entry_for(field: FieldNumber, link: Link) -> Entry {
+  Entry { field, first: place_of(link.first), second: place_of(link.second) }
 }
 
 fn place_of(image: Image) -> Place { Place { x: image.heart.x, y: image.heart.y } }
 
+fn Place.point(self) -> Point { Point { x: @x, y: @y } }
+
 pub fn Records.logbook(self, number: FieldNumber, field: Field) -> Logbook {
+  claim identical(result.links, replayed(@entries, number, field.sky))
+
   asked_for = field.challenges.flat_map(challenge => challenge.images())
   var book = Logbook()
-  for entry in @entries {
+  for i, entry in @entries {
+    invariant identical(book.links, replayed(@entries[..i], number, field.sky))
+
     if entry.field != number { continue }
-    first = image_at(field, asked_for, entry.first) else continue
-    second = image_at(field, asked_for, entry.second) else continue
+    first = image_at(field.sky, asked_for, entry.first) else continue
+    second = image_at(field.sky, asked_for, entry.second) else continue
     book.enter(Link { first, second })
   }
 
   book
 }
 
+// The links that she'd have if she clicked on the places of one field's entries again, in order.
+pub spec fn replayed(entries: [Entry], number: FieldNumber, sky: Sky) -> [Link] {
+  entry = entries.last() else return []
+  earlier = replayed(entries[..entries.size - 1], number, sky)
+  if entry.field != number { return earlier }
+  first = image_along(sky, entry.first.point()) else return earlier
+  second = image_along(sky, entry.second.point()) else return earlier
+  after_offer(earlier, Link { first, second })
+}
+
 // Most links are between images that are already known, which saves tracing them again.
-fn image_at(field: Field, known: [Image], place: Place) -> Image? {
-  point = Point { x: place.x, y: place.y }
-  if known.first_where(image => image.heart == point) is some(image) { return image }
-  image_along(field.sky, point)
+fn image_at(sky: Sky, known: [Image], place: Place) -> Image? {
+  proved require every image in known { is_picked_at_heart(sky, image) }
+  claim identical(result, image_along(sky, place.point()))
+
+  point = place.point()
+  if known.first_where(image => image.heart.is_exactly(point)) is some(image) { return image }
+  image_along(sky, point)
+}
+
+// The page's logbook is always read from its records. Saving a link between two picked images does
+// to that just what entering it would, and leaves the other fields' logbooks alone.
+pub proof fn saving_enters(
+  records: Records,
+  field: FieldNumber,
+  link: Link,
+  number: FieldNumber,
+  sky: Sky,
+) {
+  spec before = replayed(records.entries, number, sky)
+  spec after = replayed(records.entries + [entry_for(field, link)], number, sky)
+  claim if number != field { identical(after, before) }
+  claim if number == field
+      and is_picked_at_heart(sky, link.first)
+      and is_picked_at_heart(sky, link.second) {
+    identical(after, after_offer(before, link))
+  }
+}
+
+// Whatever is saved later, by this tab or another, the earlier links are still there.
+pub proof fn keeps_earlier_links(entries: [Entry], later: [Entry], number: FieldNumber, sky: Sky) {
+  spec before = replayed(entries, number, sky)
+  spec after = replayed(entries + later, number, sky)
+  claim before.size <= after.size and identical(after[..before.size], before)
+
+  if later.size > 0 {
+    keeps_earlier_links(entries, later[..later.size - 1], number, sky)
+  }
 }

@@ -23,3 +23,26 @@ test "a forged entry is ignored" {
   entry = Entry { field: 1, first: Place { x: 112.5, y: 100.0 }, second: Place { x, y } }
   expect Records { entries: [entry] }.logbook(1, two_pairs()).links.is_empty()
 }
+
+test "every link of a whole field comes back from JSON just as it was made" {
+  set_time_limit(120s)
+  field = Field.of(1)
+  var records = Records {}, made = List<Link>()
+  for family in field.challenges.flat_map(challenge => challenge.families) {
+    for second in family.images[1..] { made.push(Link { first: family.images[0], second }) }
+  }
+
+  for link in made { records.add(1, link) }
+  expect made.size > 30
+  expect json.decode<Records>(json.encode(records)).logbook(1, field).links == made
+}
+
+test "a link to a glimpse is read back" {
+  field = Field.of(34)
+  first = image_along(field.sky, Point { x: 291.25, y: 318.18 }) else panic("there's a glimpse")
+  second = image_along(field.sky, Point { x: 303.4, y: 341.1 }) else panic("there's a clear image")
+  var records = Records {}
+  records.add(34, Link { first, second })
+  expect json.decode<Records>(json.encode(records)).logbook(34, field).links
+    == [Link { first, second }]
+}

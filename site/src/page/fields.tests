@@ -1,7 +1,8 @@
 import test_tabs { BrowserTab, css, wait }
 import ../hunt/field { Field }
 import ./stargazer {
-  brightness_at, click_on, headline, link, open_page, progress, ring_images, settle, telescope_of,
+  brightness_at, click_on, entries, headline, hearts_of, link, travel_to, open_page, progress,
+  ring_images, settle, telescope_of,
 }
 
 with test_tabs
@@ -73,6 +74,24 @@ test "two tabs share a logbook, and each stays on its own field" {
   expect progress(other) == "1 of 12 patches solved"
   other.click("Next field")
   expect field_name(one) == "Field 1" and progress(one) == "1 of 12 patches solved"
+}
+
+test "two tabs that are linking at the same time keep each other's links" {
+  set_time_limit(120s)
+  (one, other) = (open_page(), open_page())
+  (ring, cross) = (hearts_of(0, 0), hearts_of(1, 0))
+  travel_to(other, cross[0])
+  click_on(one, ring[0])
+  link(other, cross[0], cross[1])
+  click_on(one, ring[1])
+  click_on(other, cross[2])
+
+  one.reload()
+  settle(one)
+  for tab in [one, other] {
+    expect entries(tab)
+      == ["The Horseshoe 2 of 2 images linked", "The Cloverleaf 3 of 4 images linked"]
+  }
 }
 
 test "the hunt goes on if storage is unreadable or full" {
