@@ -81,9 +81,17 @@ proof fn accepts_family(sky: Sky, family: Family) {
 
 // The position in the lens of the clump whose center is nearest to a place.
 pub fn Field.clump_nearest(self, place: Point) -> Size {
-  clumps = @sky.lens.clumps
-  List.filled_by(clumps.size, i => i).min_by(i => clumps[i].center.distance_to(place))
+  claim @is_nearest(result, place)
+
+  @sky.lens.clumps.find_min_by(clump => clump.center.distance_to(place))
     else panic("a field has clumps")
+}
+
+pub spec fn Field.is_nearest(self, clump: Size, place: Point) -> Bool {
+  clumps = @sky.lens.clumps
+  clump < clumps.size and every other in clumps {
+    not (other.center.distance_to(place) < clumps[clump].center.distance_to(place))
+  }
 }
 
 pub fn Field.challenge_with(self, image: Image) -> Challenge? {

@@ -28,14 +28,37 @@ pub fn Logbook.is_linked(self, id: ImageId) -> Bool {
 
 // Each linked image once, in the order that they were found.
 pub fn Logbook.images(self) -> List<Image> {
+  claim every image in result { @has_end(image) }
+  claim every link in @links {
+    lists(result, link.first.id) and lists(result, link.second.id)
+  }
+
   var images = List<Image>()
-  for link in @links {
-    for image in [link.first, link.second] {
-      if not images.any(known => known.id == image.id) { images.push(image) }
+  for i, link in @links {
+    invariant every image in images { @has_end(image) }
+    invariant every done in @links[..i] {
+      lists(images, done.first.id) and lists(images, done.second.id)
     }
+
+    add_if_new(edit images, link.first)
+    add_if_new(edit images, link.second)
   }
 
   images
+}
+
+fn add_if_new(edit images: List<Image>, image: Image) {
+  if not images.any(known => known.id == image.id) { images.push(image) }
+}
+
+pub spec fn Logbook.has_end(self, image: Image) -> Bool {
+  any link in @links {
+    identical(link.first, image) or identical(link.second, image)
+  }
+}
+
+pub spec fn lists(images: [Image], id: ImageId) -> Bool {
+  any image in images { image.id == id }
 }
 
 // Enters a link if it's true, unless both of its images are there already.

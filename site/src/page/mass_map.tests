@@ -1,7 +1,9 @@
 import test_tabs { BrowserTab, wait }
 import ../sky/geometry { Point }
 import ../sky/layout { Layout }
-import ./stargazer { link, open_page, ring_images, sky_canvas, telescope_of, travel_to }
+import ./stargazer {
+  hearts_of, link, open_page, ring_images, settle, sky_canvas, telescope_of, travel_to,
+}
 
 with test_tabs
 
@@ -15,8 +17,13 @@ fn is_violet(tab: BrowserTab, pixel: Point) -> Bool {
 const first_ring = Point { x: 480.0, y: 320.0 }
 
 // The pixel straight above a place at which the density has fallen to a level.
-fn where_density_is(tab: BrowserTab, level: F64, above: Point = first_ring) -> Point {
-  lens = Layout.of(1).sky.lens
+fn where_density_is(
+  tab: BrowserTab,
+  level: F64,
+  above: Point = first_ring,
+  field: Int = 1,
+) -> Point {
+  lens = Layout.of(field).sky.lens
   var place = above
   while lens.density(place) > level { place.y -= 0.02 }
   telescope_of(tab).to_screen(place)
@@ -46,4 +53,42 @@ test "a link between two knots of one arc brings out contours too" {
   link(tab, first, last)
   wait(2s)
   expect is_violet(tab, contour)
+}
+
+test "a solved patch uncovers no other, and a half-linked one keeps its outskirts hidden" {
+  set_time_limit(120s)
+  tab = open_page()
+  link(tab, ring_images().0, ring_images().1)
+  (center, hearts) = (Layout.of(1).sky.lens.clumps[1].center, hearts_of(1, 0))
+  travel_to(tab, center)
+  wait(2s)
+  (inner, outer) =
+    (where_density_is(tab, 0.28, above: center), where_density_is(tab, 0.09, above: center))
+  expect not is_violet(tab, inner) and not is_violet(tab, outer)
+
+  // These two are on the lower side, and the contours are looked for on the upper.
+  [a, b, c, d] = hearts.sorted_by(heart => -heart.y) else panic("the cross has four images")
+  link(tab, a, b)
+  wait(2s)
+  expect not is_violet(tab, outer)
+
+  link(tab, c, d)
+  wait(2s)
+  expect is_violet(tab, inner) and is_violet(tab, outer)
+}
+
+test "one field's contours don't show on the next, and come back with it" {
+  set_time_limit(120s)
+  tab = open_page()
+  link(tab, ring_images().0, ring_images().1)
+  wait(2s)
+  (here, there) = (where_density_is(tab, 0.18), where_density_is(tab, 0.18, field: 2))
+  tab.click("Next field")
+  wait(200ms)
+  expect not is_violet(tab, here) and not is_violet(tab, there)
+
+  tab.click("Previous field")
+  settle(tab)
+  wait(2s)
+  expect is_violet(tab, here)
 }

@@ -52,11 +52,7 @@ pub data Layout { sky: Sky, sources: List<List<GalaxyId>> }
 pub fn Layout.of(field_number: Int) -> Layout {
   var rng = random.new(field_number)
   recipes = Patch.all.map(patch => patch.recipe)
-  var clumps = List<Clump>()
-  for recipe in recipes {
-    clumps.push(clump(edit rng, recipe, open_place(edit rng, clumps)))
-  }
-
+  clumps = scatter_clumps(edit rng)
   var galaxies = population.scatter(edit rng).filter(galaxy => not crowds(galaxy, clumps))
   var sources = List<List<GalaxyId>>()
   for i, recipe in recipes {
@@ -68,6 +64,16 @@ pub fn Layout.of(field_number: Int) -> Layout {
   }
 
   Layout { sky: Sky(Lens { clumps }, galaxies), sources }
+}
+
+// These are drawn first, so a test can have a field's masses without waiting for its galaxies.
+pub fn scatter_clumps(edit rng: Rng) -> List<Clump> {
+  var clumps = List<Clump>()
+  for patch in Patch.all {
+    clumps.push(clump(edit rng, patch.recipe, open_place(edit rng, clumps)))
+  }
+
+  clumps
 }
 
 // The emptiest of some random places. The first clump goes in the middle of the field.

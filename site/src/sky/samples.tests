@@ -1,6 +1,8 @@
 // Small skies for tests, whose images can be worked out by hand.
+import random
 import ./galaxy { Galaxy }
 import ./geometry { Point }
+import ./layout { Layout }
 import ./lens { Clump, Lens, Mass }
 import ./sky { Sky }
 
@@ -18,3 +20,11 @@ pub fn far_galaxy(x: F64, y: F64, radius: F64 = 1.5) -> Galaxy {
 pub fn sky_of(galaxies: [Galaxy], mass: Mass = round_mass) -> Sky {
   Sky(Lens { clumps: [Clump(middle, [mass])] }, galaxies)
 }
+
+// A real field's masses, which are quick enough to try for every field.
+pub fn lens_of_field(number: Int) -> Lens {
+  var rng = random.new(number)
+  Lens { clumps: layout.scatter_clumps(edit rng) }
+}
+
+expect [1, 1059, 9999].all(number => lens_of_field(number) == Layout.of(number).sky.lens)
