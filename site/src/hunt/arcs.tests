@@ -7,7 +7,6 @@ import ../sky/samples { at, far_galaxy, middle, round_mass, sky_of }
 import ../sky/sky { GalaxyId, Sky }
 import ./image { image_along, images_of }
 import ./logbook { Link }
-import ./rays
 
 // How far a ray lands from the galaxy's center, and in which direction.
 fn miss(sky: Sky, galaxy: Galaxy, ray: Point) -> Point {
@@ -16,18 +15,27 @@ fn miss(sky: Sky, galaxy: Galaxy, ray: Point) -> Point {
 
 fn cross(a: Point, b: Point) -> F64 { a.x * b.y - a.y * b.x }
 
-// The center is seen inside each small triangle of rays whose landings surround it.
+// The center is seen inside each small triangle of rays whose landings surround it. This sweeps the
+// whole patch on a grid of its own, so it doesn't rest on the search that it checks.
 fn centers_seen(sky: Sky, id: GalaxyId) -> List<Point> {
   galaxy = sky.galaxies[id]
+  (count, step) = (280, 0.23)
+  start = galaxy.center - Point { x: 1.0, y: 1.0 } * (F64(count) * step / 2.0 + 0.07)
+  grid = List.filled_by(
+    count * count,
+    i => start + Point { x: F64(i % count), y: F64(i / count) } * step,
+  )
+  misses = grid.map(ray => miss(sky, galaxy, ray))
   var centers = List<Point>()
-  for hit in rays.hits_on(sky, id) {
-    for side in [rays.spacing(galaxy), -rays.spacing(galaxy)] {
-      (across, down) = (Point { x: side }, Point { y: side })
-      corner = miss(sky, galaxy, hit.ray)
-      a = miss(sky, galaxy, hit.ray + across) - corner
-      b = miss(sky, galaxy, hit.ray + down) - corner
+  for i in count..grid.size - count {
+    if i % count == 0 or i % count == count - 1 { continue }
+    for side in [1, -1] {
+      corner = misses[i]
+      (a, b) = (misses[i + side] - corner, misses[i + side * count] - corner)
       (u, v) = (cross(b, corner) / cross(a, b), cross(corner, a) / cross(a, b))
-      if u >= 0.0 and v >= 0.0 and u + v <= 1.0 { centers.push(hit.ray + across * u + down * v) }
+      if u >= 0.0 and v >= 0.0 and u + v <= 1.0 {
+        centers.push(grid[i] + Point { x: u, y: v } * (F64(side) * step))
+      }
     }
   }
 
@@ -92,7 +100,8 @@ fn expect_dimming_to_separate(sky: Sky, id: GalaxyId) {
 
 test "in whole fields, knots are twins wherever the light between them falls below half" {
   set_time_limit(120s)
-  layout = Layout.of(each(1, 4, 13))
+  layout = Layout.of(each(1, 4, 13, 1059, 8350))
+  expect layout.sources.flat_map(behind => behind).sum(id => centers_seen(layout.sky, id).size) > 50
   for id in layout.sources.flat_map(behind => behind) { expect_dimming_to_separate(layout.sky, id) }
 }
 

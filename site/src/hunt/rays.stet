@@ -9,8 +9,9 @@ const rays_per_radius = 6.0
 // The search starts from a square of this many rays a side, with the galaxy in its middle.
 const grid_side = 8192
 
-// Two rays never land more than this many times as far apart as they set out. The limit is reached
-// in the core of a mass, where it's about the mass's strength over its core.
+// Two rays never land more than this many times as far apart as they set out. In the core of a
+// mass it's about the mass's strength over its core, and where cores overlap those add up. The
+// layout doesn't prevent that, so rays.tests checks this limit for every field.
 const greatest_spread = 7.0
 
 // Rays that just miss the galaxy are kept too, since they join up the thin ends of an arc.
