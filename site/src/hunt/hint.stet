@@ -2,7 +2,7 @@
 import ../optics/telescope { Telescope }
 import ./challenge { Challenge }
 import ./field { Field }
-import ./image { Image }
+import ./image { Image, is_picked_at_heart }
 import ./logbook { Logbook }
 
 // A hint first shows her a patch, and only points out an image if she asks again.
@@ -10,6 +10,12 @@ pub type Hint = visit(Challenge) | look_at(Image)
 
 // Returns none once the field is solved.
 pub fn next(field: Field, book: Logbook, telescope: Telescope, held: Image?) -> Hint? {
+  claim (result is none) == every challenge in field.challenges { book.has_solved(challenge) }
+  claim if result is some(:visit(patch)) { not book.has_solved(patch) }
+
+  // It never circles an image that can't be picked.
+  claim if result is some(:look_at(image)) { is_picked_at_heart(field.sky, image) }
+
   clumps = field.sky.lens.clumps
   unsolved = field.challenges.filter(it => not book.has_solved(it))
   challenge = try unsolved.min_by(it => clumps[it.clump].center.distance_to(telescope.aim.center))
