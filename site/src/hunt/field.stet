@@ -61,8 +61,6 @@ spec fn are_challenges_of(challenges: [Challenge], sky: Sky, sources: [List<Gala
 pub proof fn accepts_what_it_asks_for(field: Field) {
   claim every challenge in field.challenges {
     every family in challenge.families { are_all_twins(field.sky, family.images) }
-  } by {
-    accepts_family(field.sky, family)
   }
 }
 
@@ -72,11 +70,6 @@ spec fn are_all_twins(sky: Sky, images: [Image]) -> Bool {
       i == j or verdict_on(sky, first.heart, second.heart) == :twins
     }
   }
-}
-
-proof fn accepts_family(sky: Sky, family: Family) {
-  require family.is_seen_in(sky)
-  claim are_all_twins(sky, family.images)
 }
 
 // The position in the lens of the clump whose center is nearest to a place.

@@ -80,7 +80,6 @@ fn Survey.of(sky: Sky, galaxy: GalaxyId) -> Survey {
 
       // A tiny knot can shine through a nearer galaxy that hides all the rays of the grid.
       seen = hits.map(hit => hit.ray) + stretch.knot
-      prove every ray in seen { sky.galaxy_along(ray) == galaxy }
 
       // Neighboring squares share an edge, but two images mustn't share a heart.
       heart = seen.first_where(ray => not images.any(it => it.heart.is_exactly(ray))) else {

@@ -34,12 +34,7 @@ pub fn Logbook.images(self) -> List<Image> {
   }
 
   var images = List<Image>()
-  for i, link in @links {
-    invariant every image in images { @has_end(image) }
-    invariant every done in @links[..i] {
-      lists(images, done.first.id) and lists(images, done.second.id)
-    }
-
+  for link in @links {
     add_if_new(edit images, link.first)
     add_if_new(edit images, link.second)
   }

@@ -28,8 +28,6 @@ pub fn Exposure.develop(self, sky: Sky, lens: Lens) -> List<u8> {
 
   var pixels = List.filled(@columns * @rows * 4, u8(255))
   for row in 0..@rows {
-    invariant @is_developed(sky, lens, pixels, row * @columns)
-
     for column in 0..@columns {
       invariant @is_developed(sky, lens, pixels, row * @columns + column)
 

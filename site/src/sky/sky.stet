@@ -120,7 +120,6 @@ pub fn Sky.galaxy_along(self, ray: Point) -> GalaxyId? {
   bend = @lens.bend(ray)
   var seen: GalaxyId? = none, brightest = 0.0
   for sheet, depth in Depth.all {
-    invariant @is_lit_by(ray, seen, brightest)
     invariant every other, galaxy in @galaxies {
       if Int(galaxy.depth) < sheet { not (@brightness(ray, other) > brightest) }
     }

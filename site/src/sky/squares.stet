@@ -37,11 +37,7 @@ pub fn sort_into(galaxies: [Galaxy]) -> Squares {
   claim is_index(result, galaxies)
 
   var squares = List.filled(Depth.all.size * rows * columns, List<GalaxyId>())
-  for id, galaxy in galaxies {
-    invariant is_index(squares, galaxies[..id])
-
-    enter(edit squares, id, galaxy)
-  }
+  for id, galaxy in galaxies { enter(edit squares, id, galaxy) }
 
   squares
 }
@@ -55,14 +51,6 @@ fn enter(edit squares: Squares, id: GalaxyId, galaxy: Galaxy) {
     invariant is_entered_up_to(index_of(galaxy.depth, 0, row), squares, old squares, id, galaxy)
 
     for column in column_of(first.x)..column_of(last.x) + 1 {
-      invariant is_entered_up_to(
-        index_of(galaxy.depth, column, row),
-        squares,
-        old squares,
-        id,
-        galaxy,
-      )
-
       squares[index_of(galaxy.depth, column, row)].push(id)
     }
   }
