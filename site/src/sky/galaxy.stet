@@ -65,9 +65,10 @@ pub fn Galaxy.bounds(self) -> (Point, Point) {
   (@center - reach, @center + reach)
 }
 
+// Whether a point is within its bounds. It doesn't build them, since it's asked for every ray.
 pub fn Galaxy.is_near(self, at: Point) -> Bool {
-  (first, last) = @bounds()
-  first.x <= at.x <= last.x and first.y <= at.y <= last.y
+  reach = @radius * halo
+  @center.x - reach <= at.x <= @center.x + reach and @center.y - reach <= at.y <= @center.y + reach
 }
 
 pub fn Galaxy.covers(self, at: Point) -> Bool {
