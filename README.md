@@ -19,21 +19,31 @@ It's a web page written in Stet. Stet's pages are experimental, and this one has
 
 ## The rules, and how they're checked
 
-A proof here covers the calls that return. No claim covers what the page draws.
+A proof here covers the calls that return, so it doesn't rule out a panic. The proofs stop at the page: turning a click into a ray, putting pictures and contours on the canvas, and obeying the answers below are only tested, in Chromium.
 
 **Every arc and duplicate is made by bending rays through the same masses.** Each galaxy is listed once, at its true place. One function, `Lens.bend`, turns the rays for the picture, for picking and for the contours.
-- Proved: if a galaxy is picked along a ray, the bent ray lands on it. Each image that a challenge asks for is on such a ray too.
-- Only tested: the bending itself, against rings, image positions and magnifications worked out by hand; the picture and the contours; and that the fast searches miss nothing that a slow sweep finds.
+- Proved: each pixel's color comes from the light of every galaxy at the place where its bent ray lands. A click picks the brightest galaxy that its bent ray lands on, and finds nothing only if none gives light there. The picture and the picking have the same sky and the same landings, unless a patch is being unbent, which changes the weight of that one clump alone.
+- Only tested: the bending itself, against rings, image positions and magnifications worked out by hand; what a galaxy looks like, and that it fits in the square where the proofs take it to end; turning light into color; and tracing the contours.
 
 **Linked images are accepted exactly when they come from the same galaxy.**
-- Proved: a link is accepted if and only if it joins two different images of one galaxy, and it's refused as a mismatch just when different galaxies are seen along its two rays. The logbook never holds a false link, even one from storage. A new link loses no earlier one, and a refused one changes nothing.
-- Only tested: turning a click into a ray, picking the brightest of overlapping galaxies, and telling where one image ends and the next begins. The last is compared with a slow model of the rule below, and a galaxy that's seen once is tried with many shapes of arms and clumps.
+- Proved: a click on a galaxy always picks an image of that galaxy. A link is accepted if and only if it joins two different images of one galaxy, and it's refused as a mismatch just when different galaxies are seen along its two rays. Each image that's found has a *heart*, which is the spot that a hint circles and a link saves. A click there picks that very image, so the hearts of two images of one galaxy are always accepted. Any other click goes to the image whose rays come nearest.
+- Only tested: finding a galaxy's rays and dividing them into images, so the proofs alone would let two twins be taken for one image. That's compared with slow sweeps that don't use the search: one for the rule below, and one for views with dark sky between them. A galaxy that's seen once is tried with many shapes of arms and clumps. Forgiving a near miss is only tested too.
+- The search takes it that the masses never spread rays more than 7 times. That isn't proved, but a test checks it over the whole sky of all 9,999 fields. The most is 6.4, in field 1059.
 
 **A patch is a challenge only if at least two of its images are large enough to recognize.**
-- Proved: a patch is a challenge just when a galaxy put behind it has two images whose measured area is at least 3 square arcseconds, and it asks for no smaller image. Each image that it asks for has a twin that would be accepted.
-- Only tested: measuring those areas, and that a field can be finished by following its hints.
+- Proved: a field lists a patch, once, just when two clicks can pick different images of a galaxy put behind it, each with a measured area of at least 3 square arcseconds. It asks for all such images of those galaxies, and for no others. A link between the hearts of any two that show one galaxy is accepted. Hints run out just when the field is solved, and only circle a spot that picks its image.
+- Only tested: measuring the areas, against a finer sweep, and that following the hints finishes a field. The gate tries four fields, and slow/every_field.stet tries them all.
 
-It's also proved that the logbook allows a patch to be unbent just when every image that it asks for is linked, that no contours are earned before the first link, and that the telescope's aim stays inside the field. That the page obeys those answers is tested.
+**No link is false, and none is lost.**
+- Proved: the logbook never holds a false link, even one from storage. A true link is added at the end, unless both of its images are linked already, and a refused one changes nothing. The logbook that's read from the records is what clicking on the saved places again would give. Saving a link does to it just what entering the link would, keeps every earlier link, and leaves the other fields alone.
+- Checked by the compiler: only making a link and opening a field write to storage.
+- Only tested: that those two write the right thing, the trip through JSON and storage, and two tabs linking at once.
+
+**The mass is only uncovered, or taken away, as it's earned.**
+- Proved: contours are earned over a whole patch just when it's solved. Otherwise they're earned only in a circle around each linked image, and only for the clump that's nearest to it. The logbook allows a patch to be unbent just when every image that it asks for is linked.
+- Only tested: that those circles are small, and that no patch's contours reach a neighbor's in any field.
+
+It's also proved that the telescope's aim stays inside the field. That a layout has a list of galaxies for each clump is checked at run time.
 
 ## What counts as one image
 
@@ -47,9 +57,10 @@ A knot is a place where a galaxy's center is seen. **Two knots are separate imag
 
 ## What the brief left open
 
-- An image's area is that of the galaxy's bright inner part, less whatever another galaxy outshines.
-- Most fields have 12 challenges. A patch whose images come out too small is still there to see, but is left off the list.
+- An image's area is that of the galaxy's bright inner part, which fades out from 0.6 to 0.8 of its radius, less whatever another galaxy outshines.
+- Most fields have 12 challenges, and 92 have 11. A patch whose images come out too small is still there to see, but is left off the list.
 - A patch asks only for the large galaxies that were put behind it. Small ones that happen to be doubled can be linked as well, and bring out contours, but don't count toward it.
+- Where galaxies overlap, a click goes to the brighter one, even inside a hint's circle. So in about one field in 200, the pixel at the very middle of a hint shows another galaxy, and the hinted image begins a pixel away.
 - The contours are the true mass, uncovered bit by bit. They aren't a model fitted to your links.
 - A golden galaxy at the heart of a mass fades with it when the patch is unbent.
 - The physics is a thin lens with galaxies on three sheets, and each mass's pull fades to nothing at a distance. The tints and the spectra are made up, and the rings are larger than most real ones.
