@@ -93,6 +93,13 @@ pub fn Lens.lightened(self, clump: Size, share: F64) -> Lens {
 pub data Unbent { clump: Size, thousandths: Int }
 
 pub fn Lens.after(self, unbent: Unbent?) -> Lens {
+  claim result.clumps.size == @clumps.size
+  claim every i, before in @clumps { unbent?.clump == i or identical(result.clumps[i], before) }
+
+  claim if unbent is some(it) {
+    identical(result, @lightened(it.clump, F64(it.thousandths) / 1000.0))
+  }
+
   change = unbent else return self
   @lightened(change.clump, F64(change.thousandths) / 1000.0)
 }
