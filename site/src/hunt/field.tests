@@ -6,6 +6,10 @@ import ./image { image_along }
 import ./logbook { Link, Logbook, Verdict }
 import ./rays
 
+fn verdict_between(sky: Sky, one: Point, other: Point) -> Verdict? {
+  Link { first: try image_along(sky, one), second: try image_along(sky, other) }.verdict()
+}
+
 test "a field has thousands of galaxies, and is the same each time" {
   field = Field.of(1)
   expect field.sky.galaxies.size > 10000
@@ -104,4 +108,21 @@ test "a knot that all but shows the center is an image, and a bright clump in an
   first = image_along(sky, one) else panic("there's a knot")
   second = image_along(sky, other) else panic("there's a bright spot on the same arc")
   expect Link { first, second }.verdict() == verdict
+}
+
+test "the light just beside a knot is that knot's image, and not its twin's along the arc" {
+  (field, beside, knot, twin) = each(
+    (8, Point { x: 340.09, y: 562.08 }, Point { x: 340.0, y: 563.3 }, Point { x: 334.7, y: 553.2 }),
+    (
+      62,
+      Point { x: 839.17, y: 556.16 },
+      Point { x: 839.9, y: 556.6 },
+      Point { x: 839.1, y: 550.3 },
+    ),
+    (86, Point { x: 697.4, y: 460.05 }, Point { x: 698.3, y: 459.5 }, Point { x: 695.6, y: 468.9 }),
+  )
+
+  sky = Layout.of(field).sky
+  expect verdict_between(sky, beside, twin) == :twins
+  expect verdict_between(sky, beside, knot) == :same_image
 }
