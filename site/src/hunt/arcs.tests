@@ -161,3 +161,63 @@ test "a galaxy that's seen twice is two images, whatever its arms and clumps" (l
   set_time_limit(120s)
   expect images_of(sky_of([looks.galaxy(4.0, 0.0)]), 0).size == 2
 }
+
+// The rays straight across the arc from a knot, on both sides, as far as the galaxy's edge. It
+// stops short where the rays turn back toward the center, since another knot lies that way.
+fn flanks(sky: Sky, galaxy: Galaxy, knot: Point) -> List<Point> {
+  across = List
+      .filled_by(32, turn => Point.heading(F64(turn) * 0.098) * 0.05)
+      .max_by(step => miss(sky, galaxy, knot + step).length())
+    else panic("there are directions")
+  var found = List<Point>()
+  for step in [across, across * -1.0] {
+    var ray = knot
+    for level in [0.6, 0.95] {
+      while miss(sky, galaxy, ray).length() + 0.01
+          < miss(sky, galaxy, ray + step).length()
+          < level {
+        ray += step
+      }
+
+      found.push(ray)
+    }
+  }
+
+  found
+}
+
+// A ray that's less than twice as far from some other knot could fairly go with either.
+fn expect_flanks_to_go_with_knots(sky: Sky, id: GalaxyId) {
+  knots = centers_seen(sky, id)
+  for knot in knots {
+    image = image_along(sky, knot) else panic("the center is seen there")
+    if not image.is_recognizable() { continue }
+    for ray in flanks(sky, sky.galaxies[id], knot) {
+      if knots.any(it => it != knot and it.distance_to(ray) < 2.0 * knot.distance_to(ray)) {
+        continue
+      }
+
+      if sky.galaxy_along(ray) == id { expect image_along(sky, ray) == image }
+    }
+  }
+}
+
+test "in whole fields, the whole width of an arc at a knot is that knot's image" {
+  set_time_limit(120s)
+  layout = Layout.of(each(1, 3, 11, 15))
+  for id in layout.sources.flat_map(behind => behind) {
+    expect_flanks_to_go_with_knots(layout.sky, id)
+  }
+}
+
+test "behind any oval mass, the whole width of an arc at a knot is that knot's image" (
+  looks: Looks,
+  x: u8,
+  y: u8,
+  flattening: u8,
+) {
+  set_time_limit(120s)
+  oval = Mass { ..round_mass, core: 2.0, flattening: 0.12 + 0.12 * spread(flattening) }
+  galaxy = looks.galaxy(3.0 * spread(x), 3.0 * spread(y))
+  expect_flanks_to_go_with_knots(sky_of([galaxy], mass: oval), 0)
+}
