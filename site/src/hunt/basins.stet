@@ -16,32 +16,35 @@ type Basin { best: F64, drains_to: Size? = none }
 pub fn separate(take hits: List<Hit>) -> List<List<Hit>> {
   hits.sort_by(hit => hit.out)
 
-  var basins = List<Basin>(), owners = Map<(Int, Int), Size>()
-  for hit in hits {
-    owners[(hit.column, hit.row)] = flood(edit basins, neighbors(owners, hit), hit.out)
+  var basins = List<Basin>(), owners = List<Size>(), flooded = Map<(Int, Int), Size>()
+  for i, hit in hits {
+    touched = neighbors(flooded, hit).sorted().map(neighbor => owners[neighbor])
+    owners.push(flood(edit basins, touched, hit.out))
+    flooded[(hit.column, hit.row)] = i
   }
 
   var groups = Map<Size, List<Hit>>()
-  for hit in hits {
-    owner = owners.get((hit.column, hit.row)) else panic("every ray was given a basin")
-    groups.get_or_insert(outlet(basins, owner), []).push(hit)
+  for i, hit in hits {
+    groups.get_or_insert(outlet(basins, owners[i]), []).push(hit)
   }
 
   groups.values()
 }
 
-fn neighbors(owners: Map<(Int, Int), Size>, hit: Hit) -> List<Size> {
+// The positions in the list of hits of those around this one that have been flooded.
+fn neighbors(flooded: Map<(Int, Int), Size>, hit: Hit) -> List<Size> {
   var found = List<Size>()
   for row in hit.row - 1..=hit.row + 1 {
     for column in hit.column - 1..=hit.column + 1 {
-      if owners.get((column, row)) is some(owner) { found.push(owner) }
+      if flooded.get((column, row)) is some(neighbor) { found.push(neighbor) }
     }
   }
 
   found
 }
 
-// Returns the basin for a ray at this level, which touches those others. The oldest is the deepest.
+// Returns the basin for a ray at this level. `touched` has its neighbors' basins, beginning with
+// the best neighbor's, which it joins. Shallow ones drain to the deepest, which is the oldest.
 fn flood(edit basins: List<Basin>, touched: [Size], level: F64) -> Size {
   outlets = touched.map(basin => outlet(basins, basin))
   deepest = outlets.min() else {
@@ -55,7 +58,7 @@ fn flood(edit basins: List<Basin>, touched: [Size], level: F64) -> Size {
     }
   }
 
-  deepest
+  outlets[0]
 }
 
 fn outlet(basins: [Basin], basin: Size) -> Size {
