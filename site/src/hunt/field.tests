@@ -126,3 +126,13 @@ test "the light just beside a knot is that knot's image, and not its twin's alon
   expect verdict_between(sky, beside, twin) == :twins
   expect verdict_between(sky, beside, knot) == :same_image
 }
+
+test "an arc's outer arm is part of the arc, and not dark sky or a fainter galaxy" {
+  (arm, twin) = each(
+    (Point { x: 488.1, y: 315.14 }, Point { x: 483.2, y: 327.8 }),
+    (Point { x: 470.55, y: 323.24 }, Point { x: 474.0, y: 310.0 }),
+    (Point { x: 746.88, y: 463.0 }, Point { x: 729.3, y: 477.4 }),
+  )
+
+  expect verdict_between(Layout.of(3).sky, arm, twin) == :twins
+}
