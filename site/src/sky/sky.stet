@@ -102,10 +102,17 @@ pub fn Sky.leads_to(self, ray: Point, id: GalaxyId) -> Bool {
   id < @galaxies.size and @galaxies[id].covers(@landing(ray, @galaxies[id].depth))
 }
 
-// How much light a galaxy sends back along a ray that lands on it, and otherwise 0.
-pub spec fn Sky.brightness(self, ray: Point, id: GalaxyId) -> F64 {
-  if not @leads_to(ray, id) { return 0.0 }
-  @galaxies[id].light(@landing(ray, @galaxies[id].depth)).total()
+// How much of the picture's light along a ray comes from one galaxy.
+spec fn Sky.brightness(self, ray: Point, id: GalaxyId) -> F64 {
+  galaxy = @galaxies.get(id) else return 0.0
+  landing = @landing(ray, galaxy.depth)
+  if galaxy.is_near(landing) { galaxy.light(landing).total() } else { 0.0 }
+}
+
+// A galaxy counts if the ray lands on it, and also wherever the picture shows enough of its light
+// to see. That limit is from README.md.
+spec fn Sky.outshines(self, ray: Point, id: GalaxyId, level: F64) -> Bool {
+  (@leads_to(ray, id) or @brightness(ray, id) >= 0.04) and @brightness(ray, id) > level
 }
 
 // The galaxy that someone sees along a ray. Where several overlap, that's the brightest.
@@ -114,14 +121,14 @@ pub fn Sky.galaxy_along(self, ray: Point) -> GalaxyId? {
 
   // No galaxy in the whole sky is passed over, for a fainter one or for none.
   claim every other in 0..@galaxies.size {
-    not (@brightness(ray, other) > if result is some(id) { @brightness(ray, id) } else { 0.0 })
+    not @outshines(ray, other, if result is some(id) { @brightness(ray, id) } else { 0.0 })
   }
 
   bend = @lens.bend(ray)
   var seen: GalaxyId? = none, brightest = 0.0
   for sheet, depth in Depth.all {
     invariant every other, galaxy in @galaxies {
-      if Int(galaxy.depth) < sheet { not (@brightness(ray, other) > brightest) }
+      if Int(galaxy.depth) < sheet { not @outshines(ray, other, brightest) }
     }
 
     landing = landing_after(ray, bend, depth)
@@ -130,7 +137,7 @@ pub fn Sky.galaxy_along(self, ray: Point) -> GalaxyId? {
       invariant @is_lit_by(ray, seen, brightest)
       invariant every other, galaxy in @galaxies {
         if Int(galaxy.depth) < sheet or near[..i].has(other) {
-          not (@brightness(ray, other) > brightest)
+          not @outshines(ray, other, brightest)
         }
       }
 

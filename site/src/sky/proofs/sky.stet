@@ -32,5 +32,5 @@ proof fn square_is_enough(
 // `brightest` is the light of the galaxy that's been seen so far, if any.
 spec fn Sky.is_lit_by(self, ray: Point, seen: GalaxyId?, brightest: F64) -> Bool {
   id = seen else return brightest == 0.0
-  brightest > 0.0 and @brightness(ray, id) == brightest
+  brightest > 0.0 and @leads_to(ray, id) and @brightness(ray, id) == brightest
 }
