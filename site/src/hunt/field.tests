@@ -39,7 +39,7 @@ test "every challenge can be solved by pointing at its images" {
   }
 }
 
-// Tries every galaxy in the sky, and returns their light and the brightest that the ray lands on.
+// Tries every galaxy in the sky, and returns their light and the brightest that's seen there.
 fn look_slowly(sky: Sky, ray: Point) -> (Light, GalaxyId?) {
   bend = sky.lens.bend(ray)
   var total = Light {}, seen: GalaxyId? = none, brightest = 0.0
@@ -47,9 +47,8 @@ fn look_slowly(sky: Sky, ray: Point) -> (Light, GalaxyId?) {
     landing = ray - bend * galaxy.depth.lever
     light = galaxy.light(landing)
     total += light
-    if galaxy.covers(landing) and light.total() > brightest {
-      (seen, brightest) = (id, light.total())
-    }
+    counts = galaxy.on_face(landing).length() < 1.0 or light.total() >= 0.04
+    if counts and light.total() > brightest { (seen, brightest) = (id, light.total()) }
   }
 
   (total, seen)
@@ -129,7 +128,7 @@ test "the light just beside a knot is that knot's image, and not its twin's alon
 
 test "an arc's outer arm is part of the arc, and not dark sky or a fainter galaxy" {
   (arm, twin) = each(
-    (Point { x: 488.1, y: 315.14 }, Point { x: 483.2, y: 327.8 }),
+    (Point { x: 488.1, y: 315.14 }, Point { x: 474.0, y: 310.0 }),
     (Point { x: 470.55, y: 323.24 }, Point { x: 474.0, y: 310.0 }),
     (Point { x: 746.88, y: 463.0 }, Point { x: 729.3, y: 477.4 }),
   )

@@ -14,8 +14,9 @@ const grid_side = 8192
 // layout doesn't prevent that, so rays.tests checks this limit for every field.
 const greatest_spread = 7.0
 
-// Rays that just miss the galaxy are kept too, since they join up the thin ends of an arc.
-const margin = 1.25
+// A galaxy's outskirts can show out to 1.35 of its radius. Rays that just miss those are kept too,
+// since they join up the thin ends of an arc.
+const margin = 1.5
 
 pub data Hit {
   column: Int,

@@ -112,3 +112,14 @@ test "no galaxy is wider than it's long, or too small for the search to cross it
     expect spacing(galaxy) * F64(grid_side / 2) > 2.0 * (farthest + galaxy.radius)
   }
 }
+
+test "no galaxy can be clicked on near the edge of the search's margin" {
+  set_time_limit(120s)
+  for galaxy in Layout.of(each(1, 9999)).sky.galaxies {
+    for step in 0..40 {
+      spot = Point.heading(F64(step) * 0.157) * (margin - 0.15)
+      offset = Point { x: spot.x, y: spot.y * galaxy.roundness }.out_of_frame(galaxy.axis)
+      expect not galaxy.covers(galaxy.center + offset * galaxy.radius)
+    }
+  }
+}

@@ -37,6 +37,9 @@ pub table Tint | light: Light {
 // A galaxy's faint outskirts end at this many times its radius.
 pub const halo = 1.6
 
+// Less light than this, in all three colors together, is hard to tell from the night.
+const faintest_seen = 0.04
+
 const old_stars = Light { red: 1.0, green: 0.82, blue: 0.6 }
 
 pub data Galaxy {
@@ -71,8 +74,9 @@ pub fn Galaxy.is_near(self, at: Point) -> Bool {
   @center.x - reach <= at.x <= @center.x + reach and @center.y - reach <= at.y <= @center.y + reach
 }
 
+// Whether a point counts as part of it. Its whole face does, and so do any outskirts that show.
 pub fn Galaxy.covers(self, at: Point) -> Bool {
-  @is_near(at) and @on_face(at).length_squared() < 1.0
+  @is_near(at) and (@on_face(at).length_squared() < 1.0 or @light(at).total() >= faintest_seen)
 }
 
 // The light that leaves a point of its sheet.
