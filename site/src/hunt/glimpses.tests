@@ -20,6 +20,13 @@ test "a glimpse of a galaxy from behind a brighter one is a twin of its clear im
   expect not first.is_recognizable() and image_along(sky, first.heart) == first
 }
 
+test "a glimpse of an image's hidden end isn't taken for a neighbor that's in plain view" {
+  sky = Layout.of(1).sky
+  first = image_along(sky, Point { x: 121.3702, y: 234.3484 }) else panic("an arc's end shows")
+  second = image_along(sky, Point { x: 124.2117, y: 236.6825 }) else panic("so does its twin")
+  expect Link { first, second }.verdict() == :twins
+}
+
 test "a galaxy that's only ever glimpsed isn't taken for dark sky" {
   expect image_along(Layout.of(24).sky, Point { x: 836.37, y: 117.92 })?.id.galaxy == 4637
 }
