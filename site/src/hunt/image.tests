@@ -88,3 +88,31 @@ test "in whole fields, an image has the area that a finer sweep finds for it" {
     }
   }
 }
+
+// The rays between those of the grid are the ones that can slip past a galaxy in front.
+test "in whole fields, other galaxies don't change which image a ray belongs to" {
+  set_time_limit(120s)
+  Layout { sky, sources } = take Layout.of(each(1, 8, 41, 53))
+  var compared = 0
+  for id in sources.flat_map(behind => behind) {
+    galaxy = sky.galaxies[id]
+    (survey, alone) = (Survey.of(sky, id), Survey.of(Sky(sky.lens, [galaxy]), 0))
+
+    // A knot that's hidden altogether no longer divides its arc.
+    if survey.footprints.size != alone.footprints.size { continue }
+
+    for hit in rays.hits_on(sky, id).filter(it => sky.galaxy_along(it.ray) != id) {
+      for step in 0..9 {
+        offset = Point { x: F64(step % 3 - 1), y: F64(step / 3 - 1) } * (rays.spacing(galaxy) / 3.0)
+        ray = hit.ray + offset
+        if sky.galaxy_along(ray) != id { continue }
+
+        image = survey.images.get(survey.number_at(ray)) else continue
+        expect alone.number_at(ray) == alone.number_at(image.heart)
+        compared += 1
+      }
+    }
+  }
+
+  expect compared > 1000
+}
