@@ -32,7 +32,7 @@ pub fn true_area(galaxy: Galaxy) -> F64 {
   pi * (bright_part * galaxy.radius).powi(2) * galaxy.roundness
 }
 
-// The rays that stand for one image when a click is matched to it.
+// The rays that stand for one image when a click is matched to it, whether or not they're outshone.
 type Footprint = List<Point>
 
 // The footprints of `images` come first, in the same order. The rest are of images that brighter
@@ -76,6 +76,7 @@ fn Survey.of(sky: Sky, galaxy: GalaxyId) -> Survey {
         and have_own_hearts(images)
         and all_show(images, sky, galaxy)
 
+      footprint = stretch.hits.map(hit => hit.ray) + stretch.knot
       hits = stretch.hits.filter(hit => sky.galaxy_along(hit.ray) == galaxy)
 
       // A tiny knot can shine through a nearer galaxy that hides all the rays of the grid.
@@ -83,13 +84,13 @@ fn Survey.of(sky: Sky, galaxy: GalaxyId) -> Survey {
 
       // Neighboring squares share an edge, but two images mustn't share a heart.
       heart = seen.first_where(ray => not images.any(it => it.heart.is_exactly(ray))) else {
-        hidden.push(stretch.hits.map(hit => hit.ray))
+        hidden.push(footprint)
         continue
       }
 
       area = hits.sum(share_in_bright_part) * spacing * spacing
       images.push(Image { id: ImageId { galaxy, number: images.size }, heart, area })
-      clear.push(seen)
+      clear.push(footprint)
     }
   }
 
