@@ -1,5 +1,6 @@
 import ../optics/telescope { Aim }
 import ../sky/geometry { Point }
+import ./image { image_along }
 import ./logbook { Link }
 
 test "following the hints solves a whole field, on a large screen or a small one" {
@@ -21,4 +22,18 @@ test "following the hints solves a whole field, on a large screen or a small one
   }
 
   expect field.challenges.all(challenge => book.has_solved(challenge))
+}
+
+test "the pixel in the middle of a hint's circle shows the image that's meant" {
+  set_time_limit(120s)
+  field = Field.of(each(271, 309))
+  var telescope = Telescope { aim: Aim(Point {}, 1.0), size: Point { x: 1200.0, y: 800.0 } }
+  for challenge in field.challenges {
+    telescope.aim = telescope.framing_clump(field.sky.lens.clumps[challenge.clump])
+    for image in challenge.images() {
+      middle = telescope.to_screen(image.heart)
+      pixel = Point { x: middle.x.round(), y: middle.y.round() }
+      expect image_along(field.sky, telescope.to_sky(pixel)) == image
+    }
+  }
 }
