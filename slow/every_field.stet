@@ -13,19 +13,10 @@ import /site/src/sky/geometry { Point }
 
 data Outcome { number: Int, challenges: Size, starts_at_a_challenge: Bool, is_solved: Bool }
 
-// A stargazer clicks on a whole pixel. In a few fields, another galaxy is brighter at the one
-// that's nearest to a hint's middle, so this takes a pixel next to that.
-fn click_near(field: Field, telescope: Telescope, hinted: Image) -> Image? {
+// A stargazer clicks on a whole pixel.
+fn click_on(field: Field, telescope: Telescope, hinted: Image) -> Image? {
   middle = telescope.to_screen(hinted.heart)
-  pixels = List.filled_by(9, i => Point {
-    x: middle.x.round() + F64(i % 3 - 1),
-    y: middle.y.round() + F64(i / 3 - 1),
-  })
-
-  pixel = try pixels
-    .filter(it => field.sky.galaxy_along(telescope.to_sky(it)) == hinted.id.galaxy)
-    .min_by(it => it.distance_to(middle))
-  image_along(field.sky, telescope.to_sky(pixel))
+  image_along(field.sky, telescope.to_sky(Point { x: middle.x.round(), y: middle.y.round() }))
 }
 
 fn play(number: Int) -> Outcome {
@@ -37,8 +28,12 @@ fn play(number: Int) -> Outcome {
       :visit(challenge) =>
         telescope.aim = telescope.framing_clump(field.sky.lens.clumps[challenge.clump])
       :look_at(image) => {
-        second = click_near(field, telescope, image) else break
-        if held.take() is some(first) { book.enter(Link { first, second }) } else { held = second }
+        if click_on(field, telescope, image) != image { break }
+        if held.take() is some(first) {
+          book.enter(Link { first, second: image })
+        } else {
+          held = image
+        }
       }
     }
   }

@@ -37,3 +37,16 @@ test "the pixel in the middle of a hint's circle shows the image that's meant" {
     }
   }
 }
+
+// That's half a pixel on a small phone, with the widest patch in view.
+test "a click that's within 0.2 of what a hint circles picks that image" {
+  set_time_limit(120s)
+  field = Field.of(each(1, 11, 84, 91, 336, 395))
+  for image in field.challenges.flat_map(challenge => challenge.images()) {
+    for step in 1..=40 {
+      ray = image.heart + Point.heading(F64(step) * 2.4) * (F64(step) * 0.005)
+      expect field.sky.galaxy_along(ray) == image.id.galaxy
+      if step == 40 { expect image_along(field.sky, ray) == image }
+    }
+  }
+}
