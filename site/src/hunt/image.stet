@@ -20,7 +20,8 @@ pub data ImageId { galaxy: GalaxyId, number: Size }
 // Only this file can make one, so every Image was found by following rays.
 pub type Image {
   pub readonly id: ImageId,
-  // Its ray on the grid that's nearest the center, or else its knot, or else where it was glimpsed.
+  // Its ray on the grid that's nearest the center, of those with room to click if it has any. Or
+  // else it's its knot, or where it was glimpsed.
   pub readonly heart: Point,
   pub readonly area: F64,  // Of its bright part, leaving out whatever another galaxy outshines.
 }
@@ -61,6 +62,31 @@ fn gap(footprint: Footprint, ray: Point) -> F64 {
 // A ray near the edge counts in part, or the area would depend on how the grid happens to fall.
 fn share_in_bright_part(hit: Hit) -> F64 { (0.5 + (bright_part - hit.out) / 0.2).clamp(0.0, 1.0) }
 
+// Whether the galaxy is seen for a quarter of an arcsecond on each side of a ray, so that a pointer
+// can hit it there. The steps are fine enough to meet the nucleus of a small galaxy in front.
+fn has_room(sky: Sky, galaxy: GalaxyId, ray: Point) -> Bool {
+  for row in -5..=5 {
+    for column in -5..=5 {
+      nearby = ray + Point { x: F64(column), y: F64(row) } * 0.05
+      if sky.galaxy_along(nearby) != galaxy { return false }
+    }
+  }
+
+  true
+}
+
+// Neighboring squares share an edge, but two images mustn't share a heart.
+fn choose_heart(sky: Sky, galaxy: GalaxyId, seen: [Point], earlier: [Image]) -> Point? {
+  claim if result is some(heart) {
+    (any ray in seen { identical(ray, heart) })
+      and every image in earlier { not identical(image.heart, heart) }
+  }
+
+  free = seen.filter(ray => not earlier.any(image => image.heart.is_exactly(ray)))
+  if free.first_where(ray => has_room(sky, galaxy, ray)) is some(roomy) { return roomy }
+  free.first()
+}
+
 fn Survey.of(sky: Sky, galaxy: GalaxyId) -> Survey {
   claim all_show(result.images, sky, galaxy)
 
@@ -82,8 +108,7 @@ fn Survey.of(sky: Sky, galaxy: GalaxyId) -> Survey {
       // A tiny knot can shine through a nearer galaxy that hides all the rays of the grid.
       seen = hits.map(hit => hit.ray) + stretch.knot
 
-      // Neighboring squares share an edge, but two images mustn't share a heart.
-      heart = seen.first_where(ray => not images.any(it => it.heart.is_exactly(ray))) else {
+      heart = choose_heart(sky, galaxy, seen, images) else {
         hidden.push(footprint)
         continue
       }

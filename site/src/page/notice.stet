@@ -65,9 +65,9 @@ view Words() {
       "Look for two images of the same color, or ask for another hint."
     </Say>
     :pointed_out(_) if marking.held is none => <Say title="This image isn’t linked yet">
-      "Click inside the dashed circle, and then find its twin."
+      "Click the middle of the dashed circle, and then find its twin."
     </Say>
-    :pointed_out(_) => <Say title="Here’s its twin">"Click inside the dashed circle."</Say>
+    :pointed_out(_) => <Say title="Here’s its twin">"Click the middle of the dashed circle."</Say>
   }
 }
 
