@@ -1,7 +1,7 @@
 import test_tabs { role, wait }
 import ../sky/geometry { Point }
 import ./stargazer {
-  click_on, headline, is_gold, link, open_page, ring_images, settle, telescope_of,
+  click_on, headline, is_gold, link, open_on_phone, open_page, ring_images, settle, telescope_of,
 }
 
 with test_tabs
@@ -57,4 +57,12 @@ test "the help opens by its key, keeps the keys to itself, and closes" {
 
   tab.press("h")
   expect headline(tab) == "Here’s its twin"
+}
+
+test "the help can be opened on a small phone that's turned on its side" {
+  set_time_limit(120s)
+  tab = open_on_phone(640, 320)
+  tab.finger_down("Help", 22.0, 22.0)
+  tab.finger_up()
+  expect tab.is_visible(role(:dialog, "How to look"))
 }

@@ -15,6 +15,16 @@ pub fn open_page(address: Str = "/") -> BrowserTab {
   tab
 }
 
+pub fn open_on_phone(width: Int, height: Int) -> BrowserTab {
+  tab = open_blank_tab()
+  tab.add_touch_screen()
+  tab.resize(width, height)
+  tab.set_frame_rate(10)
+  tab.visit("/")
+  settle(tab)
+  tab
+}
+
 // Waits until the telescope has stopped, and the picture is sharp.
 pub fn settle(tab: BrowserTab) {
   expect becomes_true(10s, () => tab.attribute(sky_canvas(), "aria-busy") == "false")
