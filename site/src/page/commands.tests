@@ -1,7 +1,8 @@
-import test_tabs { role, wait }
+import test_tabs { css, role, wait }
 import ../sky/geometry { Point }
 import ./stargazer {
-  click_on, headline, is_gold, link, open_on_phone, open_page, ring_images, settle, telescope_of,
+  click_on, headline, is_gold, link, open_on_phone, open_page, ring_images, settle, sky_canvas,
+  telescope_of,
 }
 
 with test_tabs
@@ -65,4 +66,21 @@ test "the help can be opened on a small phone that's turned on its side" {
   tab.finger_down("Help", 22.0, 22.0)
   tab.finger_up()
   expect tab.is_visible(role(:dialog, "How to look"))
+}
+
+test "at any size of window, each button over the sky is inside it, and clear of the others" {
+  set_time_limit(120s)
+  tab = if each(true, false) { open_on_phone(360, 640) } else { open_page() }
+  for width in 320..=800 by 40 {
+    for height in [320, 500, 900].filter(it => width >= 560 or it > width) {
+      tab.resize(width, height)
+      sky = tab.bounding_box(sky_canvas())
+      buttons = tab.bounding_boxes(css(".tools button, .zoom button"))
+      expect buttons.size == 6
+      for later, button in buttons {
+        expect sky.x <= button.x and button.x + button.width <= sky.x + sky.width
+        expect not buttons[..later].any(other => other.overlaps(button))
+      }
+    }
+  }
 }
