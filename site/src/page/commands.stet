@@ -42,27 +42,29 @@ fn abandon() {
 pub view Tools() {
   live scale = pointing.telescope.aim.scale
 
-  <div class="tools">
-    <button disabled={night.is_complete} on.click={run(:hint)}>
-      <Icon name={icons.lightbulb}/>
-      "Hint"
-    </button>
-    <button on.click={run(:toggle_marks)}>
-      <Icon name={if marking.shows_marks { icons.eye_off } else { icons.eye }}/>
-      <span class="label">
-        if marking.shows_marks { "Hide marks" } else { "Show marks" }
-      </span>
-    </button>
-    <button class="icon" aria-label="Help" on.click={run(:help)}>
-      <Icon name={icons.circle_question_mark}/>
-    </button>
-  </div>
-  <div class="zoom">
-    <buttons.Buttons
-      can_zoom_in={@scale < most_scale}
-      can_zoom_out={@scale > pointing.telescope.widest().scale}
-      on.zoom={pointing.zoom(value)}
-    />
+  <div class="bar">
+    <div class="tools">
+      <button disabled={night.is_complete} on.click={run(:hint)}>
+        <Icon name={icons.lightbulb}/>
+        "Hint"
+      </button>
+      <button on.click={run(:toggle_marks)}>
+        <Icon name={if marking.shows_marks { icons.eye_off } else { icons.eye }}/>
+        <span class="label">
+          if marking.shows_marks { "Hide marks" } else { "Show marks" }
+        </span>
+      </button>
+      <button class="icon" aria-label="Help" on.click={run(:help)}>
+        <Icon name={icons.circle_question_mark}/>
+      </button>
+    </div>
+    <div class="zoom">
+      <buttons.Buttons
+        can_zoom_in={@scale < most_scale}
+        can_zoom_out={@scale > pointing.telescope.widest().scale}
+        on.zoom={pointing.zoom(value)}
+      />
+    </div>
   </div>
   if @shows_help {
     <Help on.close={@shows_help = false}><shortcuts.Sheet commands={commands}/></Help>
