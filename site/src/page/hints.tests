@@ -5,7 +5,8 @@ import ../hunt/logbook { Link }
 import ../hunt/records { Records }
 import ../sky/geometry { Point }
 import ./stargazer {
-  brightness_at, click_on, headline, link, open_page, progress, ring_images, settle, telescope_of,
+  brightness_at, click_on, headline, link, open_on_phone, open_page, sky_canvas, progress,
+  ring_images, settle, telescope_of,
 }
 
 with test_tabs
@@ -71,4 +72,26 @@ test "the last link ends the hints, and offers the next field" {
   expect progress(tab) == "12 of 12 patches solved" and tab.is_disabled("Hint")
   tab.click(role(:button, "Go on to field 2"))
   expect progress(tab) == "0 of 12 patches solved" and tab.is_enabled("Hint")
+}
+
+// Drags the sky until a place is this far down it.
+fn drag_to_height(tab: BrowserTab, place: Point, height: F64) {
+  start = Point { x: 20.0, y: 120.0 }
+  tab.point_at(sky_canvas(), start.x, start.y)
+  tab.pointer_down()
+  tab.point_at(sky_canvas(), start.x + 30.0, start.y)
+  tab.point_at(sky_canvas(), start.x, start.y + height - telescope_of(tab).to_screen(place).y)
+  tab.pointer_up()
+}
+
+test "on a small phone, a hint can be followed to a twin that was under the notice" {
+  set_time_limit(120s)
+  tab = open_on_phone(320, 568)
+  (first, second) = ring_images()
+  click_on(tab, first)
+  drag_to_height(tab, second, 300.0)
+  ask(tab)
+  expect headline(tab) == "Here’s its twin"
+  click_on(tab, second)
+  expect headline(tab) == "The Horseshoe is solved"
 }
