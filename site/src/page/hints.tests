@@ -1,5 +1,5 @@
 import json
-import test_tabs { BrowserTab, css, role }
+import test_tabs { BoundingBox, BrowserTab, css, role }
 import ../hunt/field { Field }
 import ../hunt/logbook { Link }
 import ../hunt/records { Records }
@@ -76,7 +76,7 @@ test "the last link ends the hints, and offers the next field" {
 
 // Drags the sky until a place is this far down it.
 fn drag_to_height(tab: BrowserTab, place: Point, height: F64) {
-  start = Point { x: 20.0, y: 120.0 }
+  start = Point { x: 5.0, y: telescope_of(tab).size.y / 2.0 }
   tab.point_at(sky_canvas(), start.x, start.y)
   tab.pointer_down()
   tab.point_at(sky_canvas(), start.x + 30.0, start.y)
@@ -94,4 +94,24 @@ test "on a small phone, a hint can be followed to a twin that was under the noti
   expect headline(tab) == "Here’s its twin"
   click_on(tab, second)
   expect headline(tab) == "The Horseshoe is solved"
+}
+
+test "wherever an image was, on any screen, nothing covers the middle of its hint's circle" {
+  set_time_limit(120s)
+  (width, height) = each((320, 568), (568, 320), (640, 320), (1000, 700))
+  tab = open_on_phone(width, height)
+  (first, second) = ring_images()
+  ask(tab)
+  ask(tab)
+  click_on(tab, first)
+  for step in 1..8 {
+    drag_to_height(tab, second, telescope_of(tab).size.y * F64(step) / 8.0)
+    ask(tab)
+    expect headline(tab) == "Here’s its twin"
+
+    middle = telescope_of(tab).to_screen(second)
+    fingertip = BoundingBox { x: middle.x - 12.0, y: middle.y - 12.0, width: 24.0, height: 24.0 }
+    expect not tab.bounding_boxes(css("main :is(.notice, button)"))
+      .any(it => it.overlaps(fingertip))
+  }
 }
