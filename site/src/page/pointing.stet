@@ -9,6 +9,9 @@ import ./animation
 // The first view is a little to one side of a ring, so that there's something to notice.
 const first_aim = Aim(Point { x: sky.width / 2.0 - 14.0, y: sky.height / 2.0 + 6.0 }, 6.0)
 
+// On the smallest phones, the notice and a hint's circle take up this many pixels.
+const least_margin = 160.0
+
 var aim = first_aim
 var size = Point { x: 1.0, y: 1.0 }
 pub var pixel_ratio = 1.0
@@ -45,7 +48,8 @@ pub fn visit(clump: Clump) { fly_to(@telescope.framing_clump(clump)) }
 
 // Moves to a place if it's near an edge, where the notice or a button may be over it.
 pub fn bring_clear(place: Point) {
-  if not @telescope.can_see(place, -0.25 * min(@size.x, @size.y) / @aim.scale) {
+  margin = max(0.25 * min(@size.x, @size.y), least_margin)
+  if not @telescope.can_see(place, -margin / @aim.scale) {
     fly_to(Aim(place, @aim.scale), time: 500ms)
   }
 }
