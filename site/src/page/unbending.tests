@@ -36,6 +36,13 @@ fn solve_ring() -> BrowserTab {
   tab
 }
 
+fn zoom_out(tab: BrowserTab, times: Int) {
+  for _ in 0..times {
+    tab.click("Zoom out")
+    settle(tab)
+  }
+}
+
 test "unbending turns the ring into one galaxy, and bending back restores it" {
   set_time_limit(120s)
   (first, second) = ring_images()
@@ -116,4 +123,22 @@ test "a patch bends back when the telescope leaves it" {
   expect tab.is_visible("Bend it back")
   travel_to(tab, Point { x: 100.0, y: 100.0 })
   expect not tab.is_visible("Bend it back")
+}
+
+test "a star that's far from an unbent patch keeps its spikes" {
+  set_time_limit(120s)
+  tab = solve_ring()
+  tab.click("Unbend the light")
+  settle(tab)
+  zoom_out(tab, 2)
+  star = Field.of(1).sky.galaxies
+      .filter(it => it.shape == :star)
+      .min_by(it => it.center.distance_to(Point { x: 552.0, y: 407.0 }))
+    else panic("there are stars")
+  spike = telescope_of(tab).to_screen(star.center + star.axis * (star.radius / 2.0))
+  while_unbent = brightness_at(tab, spike)
+
+  tab.click("Bend it back")
+  settle(tab)
+  expect while_unbent == brightness_at(tab, spike) and while_unbent > 150
 }
