@@ -142,3 +142,33 @@ test "a star that's far from an unbent patch keeps its spikes" {
   settle(tab)
   expect while_unbent == brightness_at(tab, spike) and while_unbent > 150
 }
+
+// Pixels all over the view, of those that are too far from the first ring for it to bend.
+fn beyond_reach(tab: BrowserTab) -> List<Point> {
+  (telescope, ring) = (telescope_of(tab), Field.of(1).sky.lens.clumps[0])
+  List
+    .filled_by(100, i => Point { x: F64(i % 10) * 66.0 + 30.0, y: F64(i / 10) * 68.0 + 30.0 })
+    .filter(pixel => telescope.to_sky(pixel).distance_to(ring.center) > ring.reach + 2.0)
+}
+
+test "however far a patch is unbent, and from wherever it's seen, the rest of the sky is as it was" {
+  set_time_limit(120s)
+  (times, place, percent) = each(
+    (1, Point { x: 525.0, y: 370.0 }, "100"),
+    (2, Point { x: 430.0, y: 270.0 }, "50"),
+    (3, Point { x: 480.0, y: 320.0 }, "0"),
+  )
+
+  tab = solve_ring()
+  tab.click("Unbend the light")
+  settle(tab)
+  tab.type("Unbending", percent)
+  zoom_out(tab, times)
+  travel_to(tab, place)
+  pixels = beyond_reach(tab)
+  while_unbent = pixels.map(pixel => brightness_at(tab, pixel))
+
+  tab.click("Bend it back")
+  settle(tab)
+  expect pixels.size > 30 and while_unbent == pixels.map(pixel => brightness_at(tab, pixel))
+}
