@@ -53,10 +53,12 @@ fn developed(orders: [Order]) -> List<Plate> { orders.filter_map(order => @plate
 
 fn plain_orders(some_tiles: [Tile]) -> List<Order> { some_tiles.map(tile => Order { tile }) }
 
+// These cover the whole view, since a coarse tile that touches the patch reaches far beyond it, and
+// sharper ones have to go over it there too.
 fn unbent_orders(some_tiles: [Tile]) -> List<Order> {
   clump = unbending.clump else return []
   if @at_rest is none { return [] }
-  some_tiles.filter(tile => tile.touches(clump)).map(tile => Order { tile, unbent: @at_rest })
+  some_tiles.map(tile => Order { tile, unbent: if tile.touches(clump) { @at_rest } else { none } })
 }
 
 fn sketch_of_patch() -> Sketch? {
