@@ -120,3 +120,17 @@ test "nothing that a person does at random breaks the page" {
   tab = open_page()
   tab.run_random_steps(40)
 }
+
+test "holding + down zooms in" {
+  set_time_limit(120s)
+  tab = open_page()
+  tab.focus(sky_canvas())
+  tab.set_frame_rate(60)
+  tab.key_down("+")
+  for _ in 0..10 {
+    wait(30ms)
+    tab.key_repeat("+")
+  }
+
+  expect telescope_of(tab).aim.scale > 24.0
+}
