@@ -134,3 +134,25 @@ test "holding + down zooms in" {
 
   expect telescope_of(tab).aim.scale > 24.0
 }
+
+test "each press of a zoom key or button counts in full, however soon it follows the last" {
+  set_time_limit(120s)
+  tab = open_page()
+  for gap in [0ms, 100ms, 250ms, 600ms] {
+    for _ in 0..2 {
+      tab.press_in(sky_canvas(), "+")
+      wait(gap)
+    }
+
+    settle(tab)
+    expect telescope_of(tab).aim.scale.is_near(24.0, 1e-3)
+
+    for _ in 0..2 {
+      tab.click("Zoom out")
+      wait(gap)
+    }
+
+    settle(tab)
+    expect telescope_of(tab).aim.scale.is_near(6.0, 1e-3)
+  }
+}
