@@ -16,6 +16,9 @@ var aim = first_aim
 var size = Point { x: 1.0, y: 1.0 }
 pub var pixel_ratio = 1.0
 
+// Where the latest flight ends, if it's a zoom.
+var zooming_to: Aim? = none
+
 pub live telescope = Telescope { aim: @aim, size: @size }
 
 pub fn resize(new_size: Point, device_ratio: F64) {
@@ -35,13 +38,15 @@ pub fn follow(motion: Motion) {
   @aim = @telescope.dragged(to - Point { x: motion.dx, y: motion.dy }, to, motion.scale)
 }
 
-// A factor of 0 shows the whole field.
+// A factor of 0 shows the whole field. A zoom that's under way is finished first, or a held key
+// would keep starting over.
 pub fn zoom(factor: F64) {
+  if fly_to.running and @zooming_to is some(unfinished) { @aim = unfinished }
+
   middle = @size / 2.0
-  fly_to(
-    if factor == 0.0 { @telescope.widest() } else { @telescope.dragged(middle, middle, factor) },
-    time: 300ms,
-  )
+  goal = if factor == 0.0 { @telescope.widest() } else { @telescope.dragged(middle, middle, factor) }
+  fly_to(goal, time: 300ms)
+  @zooming_to = goal
 }
 
 pub fn visit(clump: Clump) { fly_to(@telescope.framing_clump(clump)) }
@@ -57,6 +62,7 @@ pub fn bring_clear(place: Point) {
 pub action fly_to(destination: Aim, time: Duration = 1100ms) {
   restart if running
 
+  @zooming_to = none
   start = @telescope
   await animation.play(time, share => @aim = start.on_the_way(destination, share))
 }
