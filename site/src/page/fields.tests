@@ -27,6 +27,19 @@ test "links outlast a reload, and a link that's made again is saved once" {
   expect progress(tab) == "1 of 12 patches solved" and tab.is_visible("Unbend The Horseshoe")
 }
 
+// A test can't kill the browser, so this takes away what a crash can. That's the area `:local`,
+// which goes to disk up to a minute late.
+test "links outlast a crash" {
+  set_time_limit(120s)
+  tab = open_page()
+  solve_ring(tab)
+  for key in tab.stored_keys(:local) { tab.store(:local, key, none, is_heard: false) }
+
+  tab.reload()
+  settle(tab)
+  expect progress(tab) == "1 of 12 patches solved"
+}
+
 test "each field has its own sky and logbook, and the latest is remembered" {
   set_time_limit(120s)
   tab = open_page()
