@@ -1,5 +1,8 @@
+import json
 import test_tabs { BrowserTab, css, wait }
 import ../hunt/field { Field }
+import ../hunt/logbook { Link }
+import ../hunt/records { Records }
 import ./stargazer {
   brightness_at, click_on, entries, headline, hearts_of, link, travel_to, open_page, progress,
   ring_images, settle, telescope_of,
@@ -18,9 +21,9 @@ test "links outlast a reload, and a link that's made again is saved once" {
   set_time_limit(120s)
   tab = open_page()
   solve_ring(tab)
-  saved = tab.stored(:local, "records")
+  saved = tab.stored(:unsent, "logbook")
   solve_ring(tab)
-  expect saved is not none and tab.stored(:local, "records") == saved
+  expect saved is not none and tab.stored(:unsent, "logbook") == saved
 
   tab.reload()
   settle(tab)
@@ -38,6 +41,25 @@ test "links outlast a crash" {
   tab.reload()
   settle(tab)
   expect progress(tab) == "1 of 12 patches solved"
+}
+
+test "what an earlier version saved is carried on, along with the new links" {
+  set_time_limit(120s)
+  cross = Field.of(1).challenges[1].images()
+  var older = Records {}
+  older.add(1, Link { first: cross[0], second: cross[1] })
+  older.latest_field = 2
+  tab = open_page()
+  tab.store(:local, "records", json.encode(older))
+  tab.reload()
+  expect field_name(tab) == "Field 2"
+
+  tab.click("Previous field")
+  settle(tab)
+  solve_ring(tab)
+  tab.visit("/")
+  expect entries(tab)
+    == ["The Horseshoe 2 of 2 images linked", "The Cloverleaf 2 of 4 images linked"]
 }
 
 test "each field has its own sky and logbook, and the latest is remembered" {
@@ -111,6 +133,7 @@ test "the hunt goes on if storage is unreadable or full" {
   set_time_limit(120s)
   tab = open_page()
   tab.store(:local, "records", "not JSON")
+  tab.store(:unsent, "logbook", "not JSON")
   tab.set_storage_full(true)
   solve_ring(tab)
   expect headline(tab) == "The Horseshoe is solved"

@@ -9,11 +9,17 @@ import ../hunt/records { FieldNumber, Records }
 import ../sky/layout
 import ../sky/lens { Clump }
 
-live records = storage.slot("records", Records {})
+// Earlier versions of the page saved here, where a crash can take the last minute. It's only read.
+live older = storage.slot("records", Records {})
+
+// This area outlasts a crash.
+live records =
+  storage.slot("logbook", Records { latest_field: @older.value.latest_field }, area: :unsent)
 
 pub var field_number: FieldNumber = field_in_address() else @records.value.latest_field
 pub live field = Field.of(@field_number)
-pub live logbook = @records.value.logbook(@field_number, @field)
+pub live logbook =
+  Records { entries: @older.value.entries + @records.value.entries }.logbook(@field_number, @field)
 
 pub live found = @field.challenges.filter(challenge => @logbook.has_found(challenge))
 pub live solved_count = @found.count(challenge => @logbook.has_solved(challenge))
