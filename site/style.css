@@ -33,15 +33,18 @@ h1 { margin: 0; font-size: 1.35rem; font-weight: 400; letter-spacing: 0 }
 #sky { position: absolute; inset: 0; width: 100%; height: 100%; touch-action: none; cursor: crosshair }
 #sky:focus-visible { outline-offset: -2px }
 
-/* This shows where Enter will mark, to someone who's steering by the keys. */
+/* This shows where Enter will mark, to someone who's steering by the keys. It's the four corners of
+   a square, so that it isn't taken for a hint's circle. */
 #sky:focus-visible + .crosshair {
   position: absolute;
   inset: 0;
   width: 48px;
   height: 48px;
   margin: auto;
-  border: 1px dashed white;
-  border-radius: 50%;
+  border: 1px solid white;
+  mask: linear-gradient(black 25%, transparent 0 75%, black 0),
+    linear-gradient(to right, black 25%, transparent 0 75%, black 0);
+  mask-composite: intersect;
   pointer-events: none;
 }
 
