@@ -3,7 +3,7 @@ import ../optics/telescope { Telescope }
 import ./challenge { Challenge }
 import ./field { Field }
 import ./image { Image, is_picked_at_heart }
-import ./logbook { Logbook }
+import ./logbook { Link, Logbook }
 
 // A hint first shows her a patch, and only points out an image if she asks again.
 pub type Hint = visit(Challenge) | look_at(Image)
@@ -15,6 +15,14 @@ pub fn next(field: Field, book: Logbook, telescope: Telescope, held: Image?) -> 
 
   // It never circles an image that can't be picked.
   claim if result is some(:look_at(image)) { is_picked_at_heart(field.sky, image) }
+
+  // It's never wasted. The image is unlinked, or else it's a twin of a held one that is.
+  claim if result is some(:look_at(image)) {
+    not book.is_linked(image.id)
+      or (held is some(first)
+        and not book.is_linked(first.id)
+        and Link { first, second: image }.verdict() == :twins)
+  }
 
   clumps = field.sky.lens.clumps
   unsolved = field.challenges.filter(it => not book.has_solved(it))
