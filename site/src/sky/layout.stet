@@ -19,7 +19,7 @@ table Recipe | strength: F64 | flattening: F64 | offset: F64 | satellites: Size 
   wisp       | 3.0           | 0.1             | 1.2         | 0                | 1
 }
 
-// The first is where the telescope starts. The wisps are too light to show a galaxy twice.
+// The first is where the telescope starts. The wisps are too light to make a challenge.
 table Patch  | title: Str       | recipe: Recipe {
   horseshoe  | "The Horseshoe"  | :horseshoe
   cloverleaf | "The Cloverleaf" | :cross

@@ -1,4 +1,6 @@
+import ../hunt/records { last_field }
 import ./geometry { Point }
+import ./samples { lens_of_field }
 
 const round_mass = Mass { center: Point {}, strength: 10.0, core: 0.0 }
 
@@ -57,4 +59,18 @@ test "lightening a clump straightens its rays, and leaves the other clumps alone
   expect lens.lightened(0, 0.25).bend(near_ray).x.is_near(6.912, 1e-9)
   expect lens.lightened(0, 1.0).bend(near_ray) == Point {}
   expect lens.lightened(0, 1.0).bend(far + near_ray) == lens.bend(far + near_ray)
+}
+
+// Unbending takes away one clump alone, so a neighbor that reached this far would still distort
+// what's shown "as it really is". A patch's galaxies end within its strength of its center.
+test "in every field, no clump bends the rays to the galaxies behind another" {
+  set_time_limit(120s)
+  for number in 1..=last_field {
+    clumps = lens_of_field(number).clumps
+    for i, patch in clumps {
+      for j, other in clumps {
+        expect i == j or patch.center.distance_to(other.center) - other.reach > patch.strength()
+      }
+    }
+  }
 }
