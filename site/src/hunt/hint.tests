@@ -26,7 +26,7 @@ test "following the hints solves a whole field, on a large screen or a small one
 
 test "the pixel in the middle of a hint's circle shows the image that's meant" {
   set_time_limit(120s)
-  field = Field.of(each(271, 309))
+  field = Field.of(each(271, 309, 9932))
   var telescope = Telescope { aim: Aim(Point {}, 1.0), size: Point { x: 1200.0, y: 800.0 } }
   for challenge in field.challenges {
     telescope.aim = telescope.framing_clump(field.sky.lens.clumps[challenge.clump])
