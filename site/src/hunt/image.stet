@@ -65,6 +65,11 @@ fn share_in_bright_part(hit: Hit) -> F64 { (0.5 + (bright_part - hit.out) / 0.2)
 // Whether the galaxy is seen for a quarter of an arcsecond on each side of a ray, so that a pointer
 // can hit it there. The steps are fine enough to meet the nucleus of a small galaxy in front.
 fn has_room(sky: Sky, galaxy: GalaxyId, ray: Point) -> Bool {
+  // Where another galaxy is nearly as bright, it can win in a sliver between the steps.
+  source = sky.galaxies[galaxy]
+  light = source.light(sky.landing(ray, source.depth))
+  if light.total() < 0.6 * sky.light_along(ray, sky.lens).total() { return false }
+
   for row in -5..=5 {
     for column in -5..=5 {
       nearby = ray + Point { x: F64(column), y: F64(row) } * 0.05
