@@ -18,6 +18,7 @@ live records =
 
 pub var field_number: FieldNumber = field_in_address() else @records.value.latest_field
 pub live field = Field.of(@field_number)
+
 pub live logbook =
   Records { entries: @older.value.entries + @records.value.entries }.logbook(@field_number, @field)
 

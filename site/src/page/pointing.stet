@@ -44,7 +44,12 @@ pub fn zoom(factor: F64) {
   if fly_to.running and @zooming_to is some(unfinished) { @aim = unfinished }
 
   middle = @size / 2.0
-  goal = if factor == 0.0 { @telescope.widest() } else { @telescope.dragged(middle, middle, factor) }
+  goal = if factor == 0.0 {
+    @telescope.widest()
+  } else {
+    @telescope.dragged(middle, middle, factor)
+  }
+
   fly_to(goal, time: 300ms)
   @zooming_to = goal
 }
