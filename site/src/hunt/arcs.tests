@@ -120,6 +120,13 @@ fn Looks.galaxy(self, x: F64, y: F64) -> Galaxy {
   }
 }
 
+fn behind_two_masses(looks: Looks, x: u8, y: u8, flattening: u8, bearing: u8) -> Sky {
+  oval = Mass { ..round_mass, core: 2.0, flattening: 0.12 + 0.12 * spread(flattening) }
+  satellite = Mass { center: middle + Point.heading(F64(bearing)) * 10.0, strength: 2.5, core: 1.2 }
+  galaxy = looks.galaxy(3.0 * spread(x), 3.0 * spread(y))
+  Sky(Lens { clumps: [Clump(middle, [oval, satellite])] }, [galaxy])
+}
+
 test "behind any pair of masses, knots are twins if the light between them falls below half" (
   looks: Looks,
   x: u8,
@@ -128,10 +135,12 @@ test "behind any pair of masses, knots are twins if the light between them falls
   bearing: u8,
 ) {
   set_time_limit(120s)
-  oval = Mass { ..round_mass, core: 2.0, flattening: 0.12 + 0.12 * spread(flattening) }
-  satellite = Mass { center: middle + Point.heading(F64(bearing)) * 10.0, strength: 2.5, core: 1.2 }
-  galaxy = looks.galaxy(3.0 * spread(x), 3.0 * spread(y))
-  expect_dimming_to_separate(Sky(Lens { clumps: [Clump(middle, [oval, satellite])] }, [galaxy]), 0)
+  expect_dimming_to_separate(behind_two_masses(looks, x, y, flattening, bearing), 0)
+}
+
+test "knots are twins where a thin arc only just dims below half" {
+  looks = Looks { shape: :spiral, seed: 602, turn: 56, width: 69 }
+  expect_dimming_to_separate(behind_two_masses(looks, 150, 245, 119, 59), 0)
 }
 
 test "a ring is two images if it dims below half between its knots, and one if it keeps 60%" {
