@@ -92,11 +92,19 @@ fn stays_bright(sky: Sky, galaxy: Galaxy, from: Point, to: Point) -> Bool {
 
   sideways = Point { x: to.y - from.y, y: from.x - to.x } / steps
   reach = (steps / 2.0).to_int() else panic("both rays are on the grid")
-  cut = List.filled_by(2 * reach + 1, i => (from + to) / 2.0 + sideways * F64(i - reach))
-  middle = cut.min_by(ray => rays.spot(sky, galaxy, ray).length()) else panic("a cut has rays")
+  rough = middle_of_cut(sky, galaxy, (from + to) / 2.0, sideways, reach)
+
+  // Across a thin arc, the light changes a good deal within one of those steps.
+  middle = middle_of_cut(sky, galaxy, rough, sideways / 8.0, 4)
   is_bright(sky, galaxy, middle)
     and stays_bright(sky, galaxy, from, middle)
     and stays_bright(sky, galaxy, middle, to)
+}
+
+// Of the rays up to `reach` steps from a place, the one that lands nearest to the galaxy's center.
+fn middle_of_cut(sky: Sky, galaxy: Galaxy, place: Point, step: Point, reach: Int) -> Point {
+  cut = List.filled_by(2 * reach + 1, i => place + step * F64(i - reach))
+  cut.min_by(ray => rays.spot(sky, galaxy, ray).length()) else panic("a cut has rays")
 }
 
 fn is_bright(sky: Sky, galaxy: Galaxy, ray: Point) -> Bool {
