@@ -13,6 +13,7 @@ It's a web page written in Stet. Stet's pages are experimental, and this one has
 
 - **Should a patch's images have to be joined up?** A patch is solved once each image has some link. So a cross can be solved as two separate pairs, and a later link between the pairs is accepted, but isn't drawn or saved. The alternative is to ask for one chain, which would unsolve some saved patches.
 - **Should a patch ask for every galaxy that it shows clearly twice?** It asks only for those that were put behind it. A field has one or two others, on average, with two images over the size limit, such as the pair at (869, 70) and (875, 82) in field 1. They can be linked, and bring out contours, but don't count toward the patch.
+- **Should a knot that another galaxy hides still divide its arc?** It doesn't, so that stretch is one image with its neighbor, even where a sliver of the knot shows, as at (414.1, 571.9) in field 78. The alternative would ask for images that have no knot to be seen.
 - **Should any click inside a hint's circle pick the hinted image?** It picks what's under the pointer, as it does everywhere, so the notice says to click the middle. The alternative is easier on a phone, but would accept a click on a different galaxy.
 
 ## How to use it
