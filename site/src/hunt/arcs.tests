@@ -135,7 +135,15 @@ test "behind any pair of masses, knots are twins if the light between them falls
   bearing: u8,
 ) {
   set_time_limit(120s)
+
+  // A star is sharp enough to dim between two knots in one square of the grid, but none is bent.
+  if looks.shape == :star { return }
   expect_dimming_to_separate(behind_two_masses(looks, x, y, flattening, bearing), 0)
+}
+
+test "every star is in front of the masses" {
+  stars = Layout.of(each(1, 9999)).sky.galaxies.filter(it => it.shape == :star)
+  expect stars.size > 50 and stars.all(star => star.depth == :foreground)
 }
 
 test "knots are twins where a thin arc only just dims below half" {
