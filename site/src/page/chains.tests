@@ -1,0 +1,75 @@
+// Images that are linked in separate groups, which have to be joined into one chain.
+import json
+import test_tabs { BrowserTab }
+
+import ../hunt/image { image_along }
+import ../hunt/records { Records }
+import ../sky/geometry { Point }
+import ../sky/layout { Layout }
+import ../sky/sky { Sky }
+import ./stargazer { click_on, headline, is_gold, link, open_page, settle, telescope_of, travel_to }
+
+with test_tabs
+
+fn at(x: F64, y: F64) -> Point { Point { x, y } }
+
+// The Cloverleaf, in the first field.
+const a = at(870.2, 67.1)
+const b = at(868.3, 80.0)
+const c = at(881.2, 83.6)
+const d = at(881.8, 71.3)
+const cloverleaf = at(875.5, 75.5)
+
+fn open_at(place: Point) -> BrowserTab {
+  tab = open_page()
+  travel_to(tab, place)
+  tab
+}
+
+fn link_two_pairs(tab: BrowserTab) {
+  link(tab, a, b)
+  tab.press("escape")
+  link(tab, c, d)
+}
+
+fn saved_links(tab: BrowserTab) -> Size {
+  json.decode<Records>(tab.stored(:unsent, "logbook") else return 0).entries.size
+}
+
+// A thread bows to one side, so that its middle is an eighth of its length off the straight line,
+// and a little more for the rings at its ends.
+fn has_thread(tab: BrowserTab, sky: Sky, first: Point, second: Point) -> Bool {
+  [from, to] = [first, second].filter_map(it => image_along(sky, it)).map(it => it.heart)
+    else panic("there are images at both ends")
+  bow = Point { x: to.y - from.y, y: from.x - to.x }
+  middle = telescope_of(tab).to_screen((from + to) / 2.0 + bow / 8.0)
+  [1.5, 2.25, 3.0].any(more => is_gold(tab, middle + bow * (more / bow.length())))
+}
+
+// Which of the threads that the tests below could draw on The Cloverleaf are there.
+fn threads(tab: BrowserTab) -> List<Str> {
+  sky = Layout.of(1).sky
+  [("AB", a, b), ("CD", c, d), ("DB", d, b), ("AC", a, c)]
+    .filter(((_, first, second)) => has_thread(tab, sky, first, second))
+    .map(it => it.0)
+}
+
+test "a link between two pairs is drawn and saved, and one within a chain adds nothing" {
+  set_time_limit(120s)
+  tab = open_at(cloverleaf)
+  link_two_pairs(tab)
+  expect threads(tab) == ["AB", "CD"] and saved_links(tab) == 2
+
+  tab.press("escape")
+  link(tab, d, b)
+  expect threads(tab) == ["AB", "CD", "DB"] and saved_links(tab) == 3
+
+  tab.reload()
+  settle(tab)
+  travel_to(tab, cloverleaf)
+  expect threads(tab) == ["AB", "CD", "DB"]
+
+  link(tab, a, c)
+  expect headline(tab) == "The Cloverleaf is solved"
+  expect threads(tab) == ["AB", "CD", "DB"] and saved_links(tab) == 3
+}
