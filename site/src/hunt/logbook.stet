@@ -2,6 +2,7 @@
 import ../sky/geometry { Point }
 import ../sky/lens { Unbent }
 import ../sky/sky { GalaxyId, Sky }
+import ./chain { are_joined }
 import ./challenge { Challenge }
 import ./image { Image, ImageId, image_along, images_of }
 
@@ -62,6 +63,12 @@ pub fn Logbook.enter(edit self, link: Link) -> ignorable Verdict {
   spec second = link.second.id
   claim (result == :twins) == (first.galaxy == second.galaxy and first != second)
   claim if result != :twins { identical(self, old self) }
+
+  // Two images are joined once their link is accepted, and whatever was joined stays so.
+  claim if result == :twins { are_joined(@links, first, second) }
+  claim every one: ImageId, other: ImageId {
+    if are_joined(old @links, one, other) { are_joined(@links, one, other) }
+  }
 
   // No earlier link is lost, changed or moved, and nothing but this one is added.
   claim identical(@links, after_offer(old @links, link))

@@ -3,6 +3,7 @@
 import json { Json }
 import ../sky/geometry { Point }
 import ../sky/sky { Sky }
+import ./chain { are_joined }
 import ./field { Field }
 import ./image { Image, image_along, is_picked_at_heart }
 import ./logbook { Link, Logbook, after_offer }
@@ -98,5 +99,24 @@ pub proof fn keeps_earlier_links(entries: [Entry], later: [Entry], number: Field
 
   if later.size > 0 {
     keeps_earlier_links(entries, later[..later.size - 1], number, sky)
+  }
+}
+
+// Two images whose link was accepted and saved are joined at every later visit.
+pub proof fn stays_joined(
+  entries: [Entry],
+  link: Link,
+  later: [Entry],
+  number: FieldNumber,
+  sky: Sky,
+) {
+  require is_picked_at_heart(sky, link.first) and is_picked_at_heart(sky, link.second)
+  require link.verdict() == :twins
+
+  spec links = replayed(entries + [entry_for(number, link)] + later, number, sky)
+  claim are_joined(links, link.first.id, link.second.id)
+
+  if later.size > 0 {
+    stays_joined(entries, link, later[..later.size - 1], number, sky)
   }
 }
