@@ -5,6 +5,8 @@ import ./logbook { Link }
 // Whether links lead from one image to the other. They can be followed either way, and by way of
 // any images at all. An image is joined to itself.
 pub spec fn are_joined(links: [Link], one: ImageId, other: ImageId) -> Bool {
+  claim if result and one != other { has_link(links, one) and has_link(links, other) }
+
   last = links.last() else return one == other
   (earlier, first, second) = (links[..links.size - 1], last.first.id, last.second.id)
   are_joined(earlier, one, other)
@@ -12,7 +14,11 @@ pub spec fn are_joined(links: [Link], one: ImageId, other: ImageId) -> Bool {
     or (are_joined(earlier, one, second) and are_joined(earlier, first, other))
 }
 
-// The same thing said the plain way: she could walk from one to the other along the threads.
+pub spec fn has_link(links: [Link], id: ImageId) -> Bool {
+  any link in links { link.first.id == id or link.second.id == id }
+}
+
+// Two images are joined just when she could walk from one to the other along the threads.
 pub proof fn is_joined_by_a_walk(links: [Link], one: ImageId, other: ImageId) {
   claim are_joined(links, one, other) == any walk: Walk { walk.leads(links, one, other) }
 
@@ -41,7 +47,7 @@ spec fn has_thread(links: [Link], one: ImageId, other: ImageId) -> Bool {
   }
 }
 
-proof fn is_equivalence(links: [Link]) {
+pub proof fn is_equivalence(links: [Link]) {
   claim every a: ImageId { are_joined(links, a, a) }
   claim every a: ImageId, b: ImageId { are_joined(links, a, b) == are_joined(links, b, a) }
   claim every a: ImageId, b: ImageId, c: ImageId {

@@ -15,13 +15,29 @@ pub fn Link.verdict(self) -> Verdict {
   if @first.id.number == @second.id.number { :same_image } else { :twins }
 }
 
-pub type Logbook { pub readonly links: List<Link> }
+pub type Logbook {
+  pub readonly links: List<Link>,
+  // Images that are joined make a group, which one of them leads. This has each other one's leader.
+  leaders: Map<ImageId, ImageId> = Map(),
+}
   // Whatever the page does, the book never holds a false link.
   claim every link in @links {
     link.first.id.galaxy == link.second.id.galaxy and link.first.id != link.second.id
   }
+  claim every _, leader in @leaders { not @leaders.has(leader) }
+  claim every one: ImageId, other: ImageId {
+    (leader_in(@leaders, one) == leader_in(@leaders, other)) == are_joined(@links, one, other)
+  }
 
 pub fn Logbook.new() -> Logbook { Logbook { links: [] } }
+
+fn leader_in(leaders: Map<ImageId, ImageId>, id: ImageId) -> ImageId { leaders.get(id) else id }
+
+pub fn Logbook.joins(self, one: ImageId, other: ImageId) -> Bool {
+  claim result == are_joined(@links, one, other)
+
+  leader_in(@leaders, one) == leader_in(@leaders, other)
+}
 
 pub fn Logbook.is_linked(self, id: ImageId) -> Bool {
   @links.any(link => link.first.id == id or link.second.id == id)
@@ -57,7 +73,7 @@ pub spec fn lists(images: [Image], id: ImageId) -> Bool {
   any image in images { image.id == id }
 }
 
-// Enters a link if it's true, unless both of its images are there already.
+// Enters a link if it's true, unless its images are joined already.
 pub fn Logbook.enter(edit self, link: Link) -> ignorable Verdict {
   spec first = link.first.id
   spec second = link.second.id
@@ -80,7 +96,13 @@ pub fn Logbook.enter(edit self, link: Link) -> ignorable Verdict {
   }
 
   verdict = link.verdict()
-  if verdict == :twins and not (@is_linked(link.first.id) and @is_linked(link.second.id)) {
+  if verdict == :twins and not @joins(link.first.id, link.second.id) {
+    (kept, merged) = (leader_in(@leaders, link.first.id), leader_in(@leaders, link.second.id))
+    for _, edit leader in @leaders {
+      if leader == merged { leader = kept }
+    }
+
+    @leaders[merged] = kept
     @links.push(link)
   }
 
@@ -90,15 +112,7 @@ pub fn Logbook.enter(edit self, link: Link) -> ignorable Verdict {
 pub spec fn after_offer(links: [Link], link: Link) -> [Link] {
   (first, second) = (link.first.id, link.second.id)
   is_true = first.galaxy == second.galaxy and first != second
-  if is_true and not (joins(links, first) and joins(links, second)) {
-    links + [link]
-  } else {
-    links
-  }
-}
-
-pub spec fn joins(links: [Link], id: ImageId) -> Bool {
-  any link in links { link.first.id == id or link.second.id == id }
+  if is_true and not are_joined(links, first, second) { links + [link] } else { links }
 }
 
 pub fn Logbook.has_solved(self, challenge: Challenge) -> Bool {

@@ -5,7 +5,7 @@ import ../sky/geometry { Point }
 import ../sky/sky { Sky }
 import ./chain { are_joined }
 import ./field { Field }
-import ./image { Image, image_along, is_picked_at_heart }
+import ./image { Image, ImageId, image_along, is_picked_at_heart }
 import ./logbook { Link, Logbook, after_offer }
 
 pub const last_field = 9999
@@ -91,11 +91,15 @@ pub proof fn saving_enters(
   }
 }
 
-// Whatever is saved later, by this tab or another, the earlier links are still there.
+// Whatever is saved later, by this tab or another, the earlier links are still there, and still
+// join what they did.
 pub proof fn keeps_earlier_links(entries: [Entry], later: [Entry], number: FieldNumber, sky: Sky) {
   spec before = replayed(entries, number, sky)
   spec after = replayed(entries + later, number, sky)
   claim before.size <= after.size and identical(after[..before.size], before)
+  claim every one: ImageId, other: ImageId {
+    if are_joined(before, one, other) { are_joined(after, one, other) }
+  }
 
   if later.size > 0 {
     keeps_earlier_links(entries, later[..later.size - 1], number, sky)
@@ -118,5 +122,8 @@ pub proof fn stays_joined(
 
   if later.size > 0 {
     stays_joined(entries, link, later[..later.size - 1], number, sky)
+  } else {
+    saving_enters(Records { entries }, number, link, number, sky)
+    chain.is_equivalence(replayed(entries, number, sky))
   }
 }
