@@ -7,7 +7,9 @@ import ../hunt/records { Records }
 import ../sky/geometry { Point }
 import ../sky/layout { Layout }
 import ../sky/sky { Sky }
-import ./stargazer { click_on, headline, is_gold, link, open_page, settle, telescope_of, travel_to }
+import ./stargazer {
+  click_on, headline, is_gold, link, open_page, progress, settle, telescope_of, travel_to,
+}
 
 with test_tabs
 
@@ -72,4 +74,18 @@ test "a link between two pairs is drawn and saved, and one within a chain adds n
   link(tab, a, c)
   expect headline(tab) == "The Cloverleaf is solved"
   expect threads(tab) == ["AB", "CD", "DB"] and saved_links(tab) == 3
+}
+
+test "two separate pairs don't solve a cross, and one more click does" {
+  set_time_limit(120s)
+  tab = open_at(cloverleaf)
+  link_two_pairs(tab)
+  expect progress(tab) == "0 of 12 patches solved" and headline(tab) == "The same galaxy"
+  expect not tab.is_visible("Unbend The Cloverleaf") and not tab.is_visible("Unbend the light")
+  expect tab.is_visible("Let go")
+
+  click_on(tab, b)
+  expect progress(tab) == "1 of 12 patches solved" and headline(tab) == "The Cloverleaf is solved"
+  expect tab.is_visible("Unbend The Cloverleaf") and tab.is_visible("Unbend the light")
+  expect not tab.is_visible("Let go") and threads(tab) == ["AB", "CD", "DB"]
 }
