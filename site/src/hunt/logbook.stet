@@ -117,7 +117,9 @@ pub spec fn after_offer(links: [Link], link: Link) -> [Link] {
 
 pub fn Logbook.has_solved(self, challenge: Challenge) -> Bool {
   claim result == every family in challenge.families {
-    every image in family.images { @is_linked(image.id) }
+    every one in family.images {
+      every other in family.images { are_joined(@links, one.id, other.id) }
+    }
   }
 
   claim if result { not @links.is_empty() }
