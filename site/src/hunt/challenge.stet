@@ -97,6 +97,12 @@ pub spec fn Challenge.asks_for(self, sky: Sky, behind: [GalaxyId]) -> Bool {
 
 pub fn Challenge.images(self) -> List<Image> { @families.flat_map(family => family.images) }
 
+pub spec fn Challenge.has(self, image: Image) -> Bool {
+  any family in @families {
+    any it in family.images { identical(it, image) }
+  }
+}
+
 // The family that an image belongs to, even if it's too small to be asked for.
 pub fn Challenge.family_of(self, image: Image) -> Family? {
   @families.first_where(family => family.galaxy == image.id.galaxy)

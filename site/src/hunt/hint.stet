@@ -16,12 +16,16 @@ pub fn next(field: Field, book: Logbook, telescope: Telescope, held: Image?) -> 
   // It never circles an image that can't be picked.
   claim if result is some(:look_at(image)) { is_picked_at_heart(field.sky, image) }
 
-  // It's never wasted. The image is unlinked, or else it's a twin of a held one that is.
+  // A twin that's circled is never joined to the held image already.
+  claim if result is some(:look_at(image)) and held is some(first) {
+    not book.joins(first.id, image.id)
+  }
+
+  // It's never wasted. The image is a twin of the held one, or has a twin that's still to be
+  // joined.
   claim if result is some(:look_at(image)) {
-    not book.is_linked(image.id)
-      or (held is some(first)
-        and not book.is_linked(first.id)
-        and Link { first, second: image }.verdict() == :twins)
+    (held is some(first) and Link { first, second: image }.verdict() == :twins)
+      or any challenge in field.challenges { not book.apart_from(image, challenge).is_empty() }
   }
 
   clumps = field.sky.lens.clumps
@@ -31,13 +35,32 @@ pub fn next(field: Field, book: Logbook, telescope: Telescope, held: Image?) -> 
   is_close = telescope.aim.scale > 0.4 * telescope.framing_clump(clumps[challenge.clump]).scale
   if not (is_in_view and is_close) { return :visit(challenge) }
 
-  :look_at(twin_for(held, challenge, book) else book.missing(challenge)[0])
+  :look_at(twin_for(held, challenge, book) else loose_end(challenge, book))
 }
 
-// A twin of the held image, if linking the two would get her further.
+// A twin of the held image that isn't joined to it. One with no link comes first.
 fn twin_for(held: Image?, challenge: Challenge, book: Logbook) -> Image? {
-  image = try held
-  twins = (try challenge.family_of(image)).images.filter(other => other.id != image.id)
+  claim (result is none)
+    == (held is none or (held is some(image) and book.apart_from(image, challenge).is_empty()))
+  claim if result is some(twin) {
+    challenge.has(twin)
+      and held is some(image)
+      and twin.id.galaxy == image.id.galaxy
+      and not book.joins(image.id, twin.id)
+  }
+
+  twins = book.apart_from(try held, challenge)
   if twins.first_where(twin => not book.is_linked(twin.id)) is some(twin) { return twin }
-  if book.is_linked(image.id) { none } else { twins.first() }
+  twins.first()
+}
+
+// An image with no link, or else one of a galaxy whose images are in separate groups.
+fn loose_end(challenge: Challenge, book: Logbook) -> Image {
+  claim challenge.has(result) and not book.apart_from(result, challenge).is_empty()
+
+  proof logbook.can_be_solved(challenge)
+  if book.missing(challenge).first() is some(image) { return image }
+  family = challenge.families.first_where(it => not book.has_joined(it))
+    else panic("the patch is unsolved")
+  family.images[0]
 }

@@ -1,26 +1,61 @@
+import random
 import ../optics/telescope { Aim }
 import ../sky/geometry { Point }
-import ./image { image_along }
+import ./image { image_along, images_of }
 import ./logbook { Link }
 
-test "following the hints solves a whole field, on a large screen or a small one" {
-  set_time_limit(120s)
-  field = Field.of(each(1..=4))
-  size = each(Point { x: 1200.0, y: 800.0 }, Point { x: 320.0, y: 200.0 })
-  var telescope = Telescope { aim: Aim(Point {}, 1.0), size }
-  var book = Logbook(), held: Image? = none
+// Clicks on each image that's circled, and holds and lets go of them as the page does.
+fn follow_hints(field: Field, edit book: Logbook, size: Point, at_first: Image? = none) {
+  var telescope = Telescope { aim: Aim(at_first?.heart else Point {}, 6.0), size }
+  var held = at_first
   for _ in 0..200 {
     match next(field, book, telescope, held) else break {
-      :visit(challenge) =>
+      :visit(challenge) => {
+        held = none
         telescope.aim = telescope.framing_clump(field.sky.lens.clumps[challenge.clump])
-      :look_at(second) => if held.take() is some(first) {
-        expect book.enter(Link { first, second }) == :twins
-      } else {
+      }
+      :look_at(second) => {
+        if held is some(first) and first.id.galaxy == second.id.galaxy {
+          count = book.links.size
+          expect book.enter(Link { first, second }) == :twins and book.links.size == count + 1
+          if field.challenges.all(it => book.apart_from(second, it).is_empty()) {
+            held = none
+            continue
+          }
+        }
+
         held = second
       }
     }
   }
+}
 
+test "following the hints solves a whole field, on a large screen or a small one" {
+  set_time_limit(120s)
+  field = Field.of(each(1..=4))
+  var book = Logbook()
+  follow_hints(field, edit book, each(Point { x: 1200.0, y: 800.0 }, Point { x: 320.0, y: 200.0 }))
+  expect field.challenges.all(challenge => book.has_solved(challenge))
+}
+
+test "following the hints solves a field, whatever was linked or held before" (seed: u32) {
+  set_time_limit(120s)
+  field = Field.of(1)
+  families = field.challenges.flat_map(it => it.families)
+
+  // These have the images that are too small to be asked for too.
+  galaxies = families.map(family => images_of(field.sky, family.galaxy))
+  var rng = random.new(seed)
+  var book = Logbook()
+  for images in galaxies {
+    for _ in 0..rng.below(images.size + 1) {
+      pair = rng.sample(images, 2)
+      book.enter(Link { first: pair[0], second: pair[1] })
+    }
+  }
+
+  held = rng.sample(galaxies.flat_map(it => it), 1).first()
+  follow_hints(field, edit book, Point { x: 1200.0, y: 800.0 }, at_first: held)
   expect field.challenges.all(challenge => book.has_solved(challenge))
 }
 

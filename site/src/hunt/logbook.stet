@@ -3,7 +3,7 @@ import ../sky/geometry { Point }
 import ../sky/lens { Unbent }
 import ../sky/sky { GalaxyId, Sky }
 import ./chain { are_joined }
-import ./challenge { Challenge }
+import ./challenge { Challenge, Family }
 import ./image { Image, ImageId, image_along, images_of }
 
 pub data Link { first: Image, second: Image }
@@ -24,7 +24,7 @@ pub type Logbook {
   claim every link in @links {
     link.first.id.galaxy == link.second.id.galaxy and link.first.id != link.second.id
   }
-  claim every _, leader in @leaders { not @leaders.has(leader) }
+  claim every id, leader in @leaders { leader.galaxy == id.galaxy and not @leaders.has(leader) }
   claim every one: ImageId, other: ImageId {
     (leader_in(@leaders, one) == leader_in(@leaders, other)) == are_joined(@links, one, other)
   }
@@ -35,6 +35,7 @@ fn leader_in(leaders: Map<ImageId, ImageId>, id: ImageId) -> ImageId { leaders.g
 
 pub fn Logbook.joins(self, one: ImageId, other: ImageId) -> Bool {
   claim result == are_joined(@links, one, other)
+  claim if result { one.galaxy == other.galaxy }
 
   leader_in(@leaders, one) == leader_in(@leaders, other)
 }
@@ -124,7 +125,24 @@ pub fn Logbook.has_solved(self, challenge: Challenge) -> Bool {
 
   claim if result { not @links.is_empty() }
 
-  challenge.families.all(family => family.images.all(image => @is_linked(image.id)))
+  challenge.families.all(family => @has_joined(family))
+}
+
+pub fn Logbook.has_joined(self, family: Family) -> Bool {
+  family.images.all(image => @joins(family.images[0].id, image.id))
+}
+
+// The images of this one's galaxy that a patch asks for, and that aren't joined to it.
+pub fn Logbook.apart_from(self, image: Image, challenge: Challenge) -> List<Image> {
+  claim every twin in result {
+    challenge.has(twin) and twin.id.galaxy == image.id.galaxy and not @joins(image.id, twin.id)
+  }
+
+  claim result.is_empty() == every family in challenge.families {
+    family.galaxy != image.id.galaxy or every twin in family.images { @joins(image.id, twin.id) }
+  }
+
+  challenge.images().filter(it => it.id.galaxy == image.id.galaxy and not @joins(image.id, it.id))
 }
 
 pub fn Logbook.has_found(self, challenge: Challenge) -> Bool {
@@ -132,6 +150,8 @@ pub fn Logbook.has_found(self, challenge: Challenge) -> Bool {
 }
 
 pub fn Logbook.missing(self, challenge: Challenge) -> List<Image> {
+  claim every image in result { challenge.has(image) and not @is_linked(image.id) }
+
   challenge.images().filter(image => not @is_linked(image.id))
 }
 

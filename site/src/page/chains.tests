@@ -1,6 +1,6 @@
 // Images that are linked in separate groups, which have to be joined into one chain.
 import json
-import test_tabs { BrowserTab }
+import test_tabs { BrowserTab, css }
 
 import ../hunt/image { image_along }
 import ../hunt/records { Records }
@@ -8,7 +8,8 @@ import ../sky/geometry { Point }
 import ../sky/layout { Layout }
 import ../sky/sky { Sky }
 import ./stargazer {
-  click_on, headline, is_gold, link, open_page, progress, settle, telescope_of, travel_to,
+  ask, click_on, headline, is_circled, is_gold, link, open_page, progress, settle, telescope_of,
+  travel_to,
 }
 
 with test_tabs
@@ -82,10 +83,42 @@ test "two separate pairs don't solve a cross, and one more click does" {
   link_two_pairs(tab)
   expect progress(tab) == "0 of 12 patches solved" and headline(tab) == "The same galaxy"
   expect not tab.is_visible("Unbend The Cloverleaf") and not tab.is_visible("Unbend the light")
-  expect tab.is_visible("Let go")
+  expect tab.is_visible("Let go") and tab.has_text(css(".notice"), "groups still have to be joined")
 
   click_on(tab, b)
   expect progress(tab) == "1 of 12 patches solved" and headline(tab) == "The Cloverleaf is solved"
   expect tab.is_visible("Unbend The Cloverleaf") and tab.is_visible("Unbend the light")
   expect not tab.is_visible("Let go") and threads(tab) == ["AB", "CD", "DB"]
+}
+
+// As the page saved it when these two links solved The Cloverleaf.
+const older_pairs = `{"latest_field":1,"entries":[`
+  + `{"field":1,"first":{"x":870.2181795571362,"y":67.11808417000388},`
+  + `"second":{"x":868.2814154047082,"y":80.02984518619047}},`
+  + `{"field":1,"first":{"x":881.1931764208948,"y":83.58057946564179},`
+  + `"second":{"x":881.838764471704,"y":71.31440650026452}}]}`
+
+fn circled(tab: BrowserTab) -> Point {
+  [place] = [a, b, c, d].filter(it => is_circled(tab, it)) else panic("just one image is circled")
+  place
+}
+
+test "an older logbook keeps its separate pairs, and hints lead on until they're joined" {
+  set_time_limit(120s)
+  tab = open_page()
+  tab.store(:unsent, "logbook", older_pairs)
+  tab.reload()
+  settle(tab)
+  travel_to(tab, cloverleaf)
+  expect threads(tab) == ["AB", "CD"] and progress(tab) == "0 of 12 patches solved"
+
+  ask(tab)
+  first = circled(tab)
+  expect headline(tab) == "This group stands apart"
+  click_on(tab, first)
+  ask(tab)
+  second = circled(tab)
+  expect headline(tab) == "Here’s its twin" and [a, b].has(first) != [a, b].has(second)
+  click_on(tab, second)
+  expect headline(tab) == "The Cloverleaf is solved"
 }

@@ -5,23 +5,11 @@ import ../hunt/logbook { Link }
 import ../hunt/records { Records }
 import ../sky/geometry { Point }
 import ./stargazer {
-  brightness_at, click_on, headline, link, open_on_phone, open_page, sky_canvas, progress,
-  ring_images, settle, telescope_of,
+  ask, click_on, headline, is_circled, link, open_on_phone, open_page, sky_canvas, progress,
+  ring_images, telescope_of,
 }
 
 with test_tabs
-
-// Whether a dashed white circle of the hint's size is drawn around a place.
-fn is_circled(tab: BrowserTab, place: Point) -> Bool {
-  center = telescope_of(tab).to_screen(place)
-  around = List.filled_by(8, step => center + Point.heading(F64(step) * 0.8) * 30.0)
-  around.count(pixel => brightness_at(tab, pixel) > 450) >= 3
-}
-
-fn ask(tab: BrowserTab) {
-  tab.click("Hint")
-  settle(tab)
-}
 
 test "hints circle one image, then its twin, and then lead to the next patch" {
   set_time_limit(120s)

@@ -29,13 +29,14 @@ pub var shows_marks = true
 
 pub fn toggle_marks() { @shows_marks = not @shows_marks }
 
-// The challenge that the latest link belongs to, if that's now solved.
+// The challenge that the latest link belongs to, if that's now solved and there's no more to join.
 pub live just_solved = solved_by(@outcome)
 
 fn solved_by(latest: Outcome) -> Challenge? {
   :twins(link) = latest else return none
   challenge = try night.field.challenge_with(link.second)
-  if night.logbook.has_solved(challenge) { challenge } else { none }
+  is_done = night.logbook.has_solved(challenge) and night.twins_left(link.second).is_empty()
+  if is_done { challenge } else { none }
 }
 
 // `tolerance` is how many pixels she may miss by.
@@ -70,8 +71,8 @@ fn offer(link: Link) {
     :same_image => :same_image
   }
 
-  // While the galaxy has more images to find, one click on each is enough.
-  has_more = @outcome is :twins(_) and night.twins_left(link.second) > 0
+  // While the galaxy has more images to join, one click on each is enough.
+  has_more = @outcome is :twins(_) and not night.twins_left(link.second).is_empty()
   @held = if has_more { some(link.second) } else { none }
 }
 

@@ -30,10 +30,10 @@ pub fn clump_of(challenge: Challenge) -> Clump { @field.sky.lens.clumps[challeng
 
 pub fn name_of(challenge: Challenge) -> Str { layout.patch_name(challenge.clump) }
 
-// How many more images of this one's galaxy its challenge asks for.
-pub fn twins_left(image: Image) -> Size {
-  challenge = @field.challenge_with(image) else return 0
-  @logbook.missing(challenge).count(other => other.id.galaxy == image.id.galaxy)
+// The asked images of this one's galaxy that aren't joined to it.
+pub fn twins_left(image: Image) -> List<Image> {
+  challenge = @field.challenge_with(image) else return []
+  @logbook.apart_from(image, challenge)
 }
 
 pub fn enter(link: Link) -> Verdict {

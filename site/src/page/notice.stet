@@ -64,15 +64,22 @@ view Words() {
     :led_to_patch => <Say title="Something here is bending light">
       "Look for two images of the same color, or ask for another hint."
     </Say>
-    :pointed_out(_) if marking.held is none => <Say title="This image isn’t linked yet">
+    :pointed_out(_) if marking.held is not none => <Say title="Here’s its twin">
+      "Click the middle of the dashed circle."
+    </Say>
+    :pointed_out(image)
+      if night.logbook.is_linked(image.id) => <Say title="This group stands apart">
+        "Click the middle of the dashed circle, and then a twin in another group."
+      </Say>
+    :pointed_out(_) => <Say title="This image isn’t linked yet">
       "Click the middle of the dashed circle, and then find its twin."
     </Say>
-    :pointed_out(_) => <Say title="Here’s its twin">"Click the middle of the dashed circle."</Say>
   }
 }
 
 view Success(link: Link) {
   live left = night.twins_left(link.second)
+  live unlinked = @left.count(twin => not night.logbook.is_linked(twin.id))
 
   if marking.just_solved is some(challenge) {
     <Say title="{night.name_of(challenge)} is solved">
@@ -83,8 +90,10 @@ view Success(link: Link) {
       "Their spectra match. "
       match night.field.challenge_with(link.second) {
         none => "No patch asked for this pair, but it traces the mass as well as any."
-        some(_) if @left == 1 => "Click another of its images: 1 is left."
-        some(_) if @left > 1 => "Click another of its images: {@left} are left."
+        some(_) if @unlinked == 1 => "Click another of its images: 1 is left."
+        some(_) if @unlinked > 1 => "Click another of its images: {@unlinked} are left."
+        some(_)
+          if not @left.is_empty() => "The groups still have to be joined: click one of its images in another group."
         some(challenge) => "{night.name_of(challenge)} shows another galaxy more than once."
       }
     </Say>

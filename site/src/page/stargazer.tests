@@ -95,6 +95,18 @@ pub fn is_gold(tab: BrowserTab, pixel: Point) -> Bool {
   })
 }
 
+// Whether a dashed white circle of the hint's size is drawn around a place.
+pub fn is_circled(tab: BrowserTab, place: Point) -> Bool {
+  center = telescope_of(tab).to_screen(place)
+  around = List.filled_by(8, step => center + Point.heading(F64(step) * 0.8) * 30.0)
+  around.count(pixel => brightness_at(tab, pixel) > 450) >= 3
+}
+
+pub fn ask(tab: BrowserTab) {
+  tab.click("Hint")
+  settle(tab)
+}
+
 pub fn progress(tab: BrowserTab) -> Text { tab.texts(css(".progress p")).join(" ") }
 
 pub fn entries(tab: BrowserTab) -> List<Text> { tab.texts(css(".findings li .plain")) }
