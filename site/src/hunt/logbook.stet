@@ -132,6 +132,13 @@ pub fn Logbook.has_joined(self, family: Family) -> Bool {
   family.images.all(image => @joins(family.images[0].id, image.id))
 }
 
+// The fewest links that would solve a patch. Each can make one group out of two.
+pub fn Logbook.links_to_go(self, challenge: Challenge) -> Int {
+  challenge.families.sum(
+    family => Set.of(family.images.map(image => leader_in(@leaders, image.id))).size - 1
+  )
+}
+
 // The images of this one's galaxy that a patch asks for, and that aren't joined to it.
 pub fn Logbook.apart_from(self, image: Image, challenge: Challenge) -> List<Image> {
   claim every twin in result {

@@ -1,8 +1,10 @@
+import random
 import ../sky/geometry { Point }
 import ../sky/samples { at, far_galaxy, sky_of }
 import ../sky/sky { Sky }
 import ./challenge { Challenge }
-import ./image { image_along }
+import ./field { Field }
+import ./image { image_along, images_of }
 
 // These two galaxies look exactly alike, and each has two images.
 fn two_pairs() -> Sky { sky_of([far_galaxy(4.0, 0.0), far_galaxy(0.0, 4.0)]) }
@@ -48,4 +50,53 @@ test "a patch is solved, and can be unbent, once every family is linked" {
   book.enter(link_between(above, below))
   expect book.has_solved(challenge)
   expect field.lens.after(book.unbend(challenge, 1.0)).bend(right) == Point {}
+}
+
+// The ticket's words, followed slowly: all that links lead to from one image.
+fn reached_from(links: [Link], start: ImageId) -> Set<ImageId> {
+  var reached = Set.of([start])
+  for _ in links {
+    for link in links {
+      if reached.has(link.first.id) or reached.has(link.second.id) {
+        reached.add(link.first.id)
+        reached.add(link.second.id)
+      }
+    }
+  }
+
+  reached
+}
+
+// How many links it takes to join each galaxy's first image to its others.
+fn links_needed(accepted: [Link], challenge: Challenge) -> Int {
+  var links = accepted.map(link => link)
+  for family in challenge.families {
+    first = family.images[0]
+    for second in family.images {
+      if not reached_from(links, first.id).has(second.id) { links.push(Link { first, second }) }
+    }
+  }
+
+  links.size - accepted.size
+}
+
+test "whatever is offered in The Crown, the logbook agrees with all the accepted links" (
+  seed: u32,
+) {
+  set_time_limit(120s)
+  field = Field.of(1)
+  crown = field.challenges[11]
+  images = crown.families.flat_map(family => images_of(field.sky, family.galaxy))
+  var rng = random.new(seed), book = Logbook(), accepted = List<Link>()
+  for _ in 0..80 {
+    link = Link { first: images[rng.below(images.size)], second: images[rng.below(images.size)] }
+    is_new = not reached_from(accepted, link.first.id).has(link.second.id)
+    count = book.links.size
+    is_accepted = book.enter(link) == :twins
+    if is_accepted { accepted.push(link) }
+    expect book.links.size == count + Int(is_accepted and is_new)
+
+    needed = links_needed(accepted, crown)
+    expect book.links_to_go(crown) == needed and book.has_solved(crown) == (needed == 0)
+  }
 }

@@ -8,8 +8,8 @@ import ../sky/geometry { Point }
 import ../sky/layout { Layout }
 import ../sky/sky { Sky }
 import ./stargazer {
-  ask, click_on, headline, is_circled, is_gold, link, open_page, progress, settle, telescope_of,
-  travel_to,
+  ask, click_on, entries, headline, is_circled, is_gold, link, open_page, progress, settle,
+  telescope_of, travel_to,
 }
 
 with test_tabs
@@ -82,11 +82,13 @@ test "two separate pairs don't solve a cross, and one more click does" {
   tab = open_at(cloverleaf)
   link_two_pairs(tab)
   expect progress(tab) == "0 of 12 patches solved" and headline(tab) == "The same galaxy"
+  expect entries(tab) == ["The Cloverleaf 4 of 4 images linked, 1 link to go"]
   expect not tab.is_visible("Unbend The Cloverleaf") and not tab.is_visible("Unbend the light")
   expect tab.is_visible("Let go") and tab.has_text(css(".notice"), "groups still have to be joined")
 
   click_on(tab, b)
   expect progress(tab) == "1 of 12 patches solved" and headline(tab) == "The Cloverleaf is solved"
+  expect entries(tab) == ["The Cloverleaf 4 of 4 images linked"]
   expect tab.is_visible("Unbend The Cloverleaf") and tab.is_visible("Unbend the light")
   expect not tab.is_visible("Let go") and threads(tab) == ["AB", "CD", "DB"]
 }
@@ -111,6 +113,7 @@ test "an older logbook keeps its separate pairs, and hints lead on until they're
   settle(tab)
   travel_to(tab, cloverleaf)
   expect threads(tab) == ["AB", "CD"] and progress(tab) == "0 of 12 patches solved"
+  expect entries(tab) == ["The Cloverleaf 4 of 4 images linked, 1 link to go"]
 
   ask(tab)
   first = circled(tab)
@@ -121,4 +124,62 @@ test "an older logbook keeps its separate pairs, and hints lead on until they're
   expect headline(tab) == "Here’s its twin" and [a, b].has(first) != [a, b].has(second)
   click_on(tab, second)
   expect headline(tab) == "The Cloverleaf is solved"
+}
+
+// The Crown, in the first field. Two of its violet images are too small to be asked for.
+const rose = [at(672.3, 203.3), at(679.8, 188.0), at(655.1, 186.9)]
+
+const red = [
+  at(671.7, 196.0), at(651.3, 194.9), at(648.4, 191.2), at(651.3, 191.4), at(664.5, 171.7),
+]
+
+const violet = [at(669.3, 187.9), at(653.8, 197.4)]
+const small_violet = [at(665.4, 188.4), at(652.9, 185.4)]
+
+// Clicks on some images in turn, and lets go.
+fn chain(tab: BrowserTab, places: [Point]) {
+  for place in places { click_on(tab, place) }
+  tab.press("escape")
+}
+
+test "a chain can lead by way of images that are too small to be asked for" {
+  set_time_limit(120s)
+  tab = open_at(violet[0])
+  chain(tab, rose)
+  chain(tab, red)
+  chain(tab, [violet[0], small_violet[0]])
+  expect entries(tab) == ["The Crown 9 of 10 images linked"]
+  chain(tab, [violet[1], small_violet[1]])
+  expect entries(tab) == ["The Crown 10 of 10 images linked, 1 link to go"]
+  expect progress(tab) == "0 of 12 patches solved"
+
+  link(tab, small_violet[0], small_violet[1])
+  expect headline(tab) == "The Crown is solved" and progress(tab) == "1 of 12 patches solved"
+}
+
+test "the links to go are added up over a patch's galaxies" {
+  set_time_limit(120s)
+  tab = open_at(violet[0])
+  chain(tab, rose)
+  for i, small in small_violet { chain(tab, [violet[i], small]) }
+  chain(tab, red[..2])
+  link(tab, red[2], red[3])
+  expect tab.has_text(css(".notice"), "Click another of its images: 1 is left.")
+  click_on(tab, red[4])
+  expect tab.has_text(css(".notice"), "groups still have to be joined")
+  expect entries(tab) == ["The Crown 10 of 10 images linked, 2 links to go"]
+}
+
+test "a small image stays held while it's apart from the asked ones, even in a solved patch" {
+  set_time_limit(120s)
+  tab = open_at(violet[0])
+  chain(tab, rose)
+  chain(tab, red)
+  chain(tab, violet)
+  link(tab, small_violet[0], small_violet[1])
+  expect tab.is_visible("Let go") and tab.has_text(css(".notice"), "groups still have to be joined")
+  expect entries(tab) == ["The Crown 10 of 10 images linked"] and tab.is_visible("Unbend The Crown")
+
+  click_on(tab, violet[0])
+  expect headline(tab) == "The Crown is solved" and not tab.is_visible("Let go")
 }

@@ -34,13 +34,17 @@ view Finding(challenge: Challenge) {
   live clump = night.clump_of(challenge)
   live total = challenge.images().size
   live linked = @total - night.logbook.missing(challenge).size
+  live to_go = night.logbook.links_to_go(challenge)
 
   <li class.solved={night.logbook.has_solved(challenge)}>
     <button class="plain" on.click={pointing.visit(@clump)}>
       <Photo center={@clump.center} span={3.6 * @clump.strength()}/>
       <span>
         <strong>{night.name_of(challenge)}</strong>
-        <small>"{@linked} of {@total} images linked"</small>
+        <small>
+          "{@linked} of {@total} images linked"
+          if @linked == @total and @to_go > 0 { ", {@to_go.with_noun("link", "links")} to go" }
+        </small>
       </span>
     </button>
     if night.logbook.has_solved(challenge) {

@@ -29,6 +29,7 @@ test "a cross is solved by clicking its four images in turn" {
 
   click_on(tab, hearts[3])
   expect headline(tab) == "The Cloverleaf is solved" and not tab.is_visible("Let go")
+  expect entries(tab) == ["The Cloverleaf 4 of 4 images linked"]
   expect progress(tab) == "1 of 12 patches solved"
   expect number_at(tab, "progress", "value") == 1.0 and number_at(tab, "progress", "max") == 12.0
   expect number_at(tab, ".chart .solved", "cy") == center.y
