@@ -1,11 +1,11 @@
 import json
-import test_tabs { BoundingBox, BrowserTab, css }
+import test_tabs { BoundingBox, BrowserTab, css, wait }
 import ../hunt/field { Field }
 import ../hunt/logbook { Link }
 import ../hunt/records { Records }
 import ../sky/galaxy { Galaxy }
 import ../sky/layout
-import ./stargazer { open_on_phone, settle, telescope_of }
+import ./stargazer { open_on_phone, open_page, settle, telescope_of }
 
 with test_tabs
 
@@ -77,4 +77,26 @@ test "The Whirlpool's panel fits a phone, upright or on its side" {
   portraits = expect_panel_fits(tab, unbend(tab, whirlpool))
   expect portraits == 3 or height < 844
   expect not tab.bounding_box(css(".notice")).overlaps(tab.bounding_box(css("aside")))
+}
+
+// Phones and tablets both ways up, and windows on either side of each change of layout.
+const windows = [
+  (960, 480), (1000, 700), (320, 480), (320, 568), (568, 320), (360, 640), (640, 360), (375, 667),
+  (390, 664), (844, 390), (430, 932), (480, 320), (400, 300), (500, 490), (610, 480), (610, 600),
+  (703, 900), (704, 900), (959, 500), (1024, 768), (320, 900),
+]
+
+test "in any window, the panel holds all its parts and leaves the unbent galaxies in sight" {
+  set_time_limit(120s)
+
+  // These have one, two and three galaxies behind them.
+  patch = each(1, 4, 11)
+  tab = if patch == 4 { open_page() } else { open_on_phone(960, 480) }
+  galaxies = unbend(tab, patch)
+  for (width, height) in windows {
+    tab.resize(width, height)
+    wait(1s)
+    portraits = expect_panel_fits(tab, galaxies)
+    expect portraits == galaxies.size or height < 600
+  }
 }
