@@ -27,3 +27,8 @@ p { margin: 0; font-size: 0.9rem; line-height: 1.4; color: #c3cadb }
   h2 { font-size: 1.05rem }
   p { font-size: 0.8rem }
 }
+
+/* Here the sky beside the logbook is too narrow for the "Behind…" panel, so it uses the whole window. */
+@media (orientation: landscape) and ((width < 35rem) or ((width < 40rem) and (height >= 30rem))) {
+  .notice:has(> :global(.true-face)) { position: fixed; z-index: 1; background: var(--panel) }
+}

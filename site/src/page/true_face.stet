@@ -1,13 +1,21 @@
 // What the notice shows while a patch is unbent.
+import browser
 import ../hunt/challenge { Challenge, Family }
 import ./night
 import ./photo { Photo }
 import ./unbending
 
+// In pixels. This is the notice's padding, and some dark sky.
+const clearance = 24.0
+
+fn keep_clear(panel: HTMLElement, challenge: Challenge) {
+  await unbending.keep_above(challenge, () => panel.get_bounding_client_rect().top - clearance)
+}
+
 pub view TrueFace(challenge: Challenge) {
   live percent = (unbending.share * 100.0).round().to_int_clamped(0, 100)
 
-  <div class="true-face">
+  <div class="true-face" key={challenge.clump} on.mount={await keep_clear(element, challenge)}>
     <header>
       <h2 role="status">"Behind {night.name_of(challenge)}"</h2>
       <button class="small" autofocus on.click={unbending.bend_back()}>"Bend it back"</button>

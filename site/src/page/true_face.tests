@@ -39,7 +39,7 @@ fn expect_panel_fits(tab: BrowserTab, galaxies: [Galaxy]) -> Int {
   expect is_inside(panel, tab.bounding_box(css(".observatory")))
 
   // A portrait has a photo and three lines of words, and there are five other parts.
-  portraits = tab.count(css(".true-face li"))
+  portraits = if tab.is_visible(css(".true-face ul")) { tab.count(css(".true-face li")) } else { 0 }
   parts = tab.bounding_boxes(css(".true-face :is(h2, button, .photo, strong, small, span, input)"))
   expect parts.size == 5 + 4 * portraits and (portraits == 0 or portraits == galaxies.size)
   for later, part in parts {

@@ -1,5 +1,6 @@
 // Taking a solved patch's mass away, to see what's really behind it.
 import ../hunt/challenge { Challenge }
+import ../optics/telescope { Aim }
 import ../sky/geometry { Point }
 import ../sky/noise { ease, mix }
 import ./animation
@@ -20,11 +21,39 @@ pub action begin(challenge: Challenge) {
   restart if running
 
   end()
-  masses = night.clump_of(challenge)
-  pointing.fly_to(pointing.telescope.framing(masses.center, 2.0 * masses.strength()))
+  pointing.fly_to(framing(challenge))
   await until not pointing.fly_to.running
   @patch = challenge
   glide_to(1.0, 3s)
+}
+
+fn framing(challenge: Challenge) -> Aim {
+  masses = night.clump_of(challenge)
+  pointing.telescope.framing(masses.center, 2.0 * masses.strength())
+}
+
+// The usual framing, moved if need be so that the true galaxies are above a row of the screen.
+fn framing_above(challenge: Challenge, row: F64) -> Aim {
+  usual = framing(challenge)
+  room = (row - pointing.telescope.size.y / 2.0) / usual.scale
+  var center = copy usual.center
+  for family in challenge.families {
+    galaxy = night.field.sky.galaxies[family.galaxy]
+    center.y = max(center.y, galaxy.center.y + galaxy.radius - room)
+  }
+
+  Aim(center, usual.scale)
+}
+
+// Keeps the true galaxies above a panel as it opens, and whenever the window changes size.
+pub fn keep_above(challenge: Challenge, top_row: fn() -> F64) {
+  lifted = framing_above(challenge, top_row())
+  if lifted != framing(challenge) { pointing.fly_to(lifted, time: 500ms) }
+  loop {
+    size = pointing.telescope.size
+    await until pointing.telescope.size != size
+    pointing.fly_to(framing_above(challenge, top_row()), time: 500ms)
+  }
 }
 
 // Lets the mass back in, and then stops unbending.
