@@ -4,8 +4,8 @@ import ../hunt/image { images_of }
 import ../sky/geometry { Point }
 import ../sky/sky { Sky }
 import ./stargazer {
-  brightness_at, click_on, headline, hearts_of, link, open_page, ring_images, settle, sky_canvas,
-  telescope_of, travel_to,
+  brightness_at, click_on, headline, hearts_of, link, open_page, progress, ring_images, settle,
+  sky_canvas, telescope_of, travel_to,
 }
 
 with test_tabs
@@ -123,6 +123,28 @@ test "a patch bends back when the telescope leaves it" {
   expect tab.is_visible("Bend it back")
   travel_to(tab, Point { x: 100.0, y: 100.0 })
   expect not tab.is_visible("Bend it back")
+}
+
+// As another tab does when it clears the site's storage.
+fn clear_storage(tab: BrowserTab) {
+  for area in [test_tabs.TabStorageArea.local, :unsent] {
+    for key in tab.stored_keys(area) { tab.store(area, key, none) }
+  }
+}
+
+test "the panel closes, and the ring is back, when another tab clears the site's storage" {
+  set_time_limit(120s)
+  (first, second) = (Point { x: 488.7, y: 319.8 }, Point { x: 469.2, y: 324.2 })
+  tab = open_page()
+  link(tab, first, second)
+  tab.click("Unbend the light")
+  settle(tab)
+  expect headline(tab) == "Behind The Horseshoe" and not is_lit(tab, first)
+
+  clear_storage(tab)
+  settle(tab)
+  expect headline(tab) == "Find a galaxy that appears twice" and not tab.is_visible("Bend it back")
+  expect is_lit(tab, first) and is_lit(tab, second) and progress(tab) == "0 of 12 patches solved"
 }
 
 test "a star that's far from an unbent patch keeps its spikes" {
