@@ -1,6 +1,9 @@
+import json
 import test_tabs { BrowserTab, css, wait }
 import ../hunt/field { Field }
 import ../hunt/image { images_of }
+import ../hunt/logbook { Link }
+import ../hunt/records { Records }
 import ../sky/geometry { Point }
 import ../sky/sky { Sky }
 import ./stargazer {
@@ -145,6 +148,47 @@ test "the panel closes, and the ring is back, when another tab clears the site's
   settle(tab)
   expect headline(tab) == "Find a galaxy that appears twice" and not tab.is_visible("Bend it back")
   expect is_lit(tab, first) and is_lit(tab, second) and progress(tab) == "0 of 12 patches solved"
+}
+
+// A logbook with links between some of The Cloverleaf's four images.
+fn cloverleaf_links(pairs: [(Int, Int)]) -> Text {
+  images = Field.of(1).challenges[1].images()
+  var records = Records {}
+  for (first, second) in pairs {
+    records.add(1, Link { first: images[first], second: images[second] })
+  }
+
+  json.encode(records)
+}
+
+test "however and whenever the logbook changes, the panel is only open for a solved patch" {
+  set_time_limit(120s)
+
+  // The telescope is on its way, the light is moving, or it has come to rest.
+  delay = each(300ms, 2s, 5s)
+  chain = cloverleaf_links([(0, 1), (1, 2), (2, 3)])
+  tab = open_page()
+  for unsolved in [cloverleaf_links([(0, 1), (2, 3)]), "not JSON"] {
+    tab.store(:unsent, "logbook", chain)
+    expect not tab.is_visible("Bend it back")
+    tab.click("Unbend The Cloverleaf")
+    wait(delay)
+    always(
+      () => tab.is_visible("Unbend The Cloverleaf") or not tab.is_visible("Bend it back"),
+      () => {
+        tab.store(:unsent, "logbook", unsolved)
+        wait(2s)
+      },
+    )
+  }
+
+  // Other links that solve it leave the panel open.
+  tab.store(:unsent, "logbook", chain)
+  tab.click("Unbend The Cloverleaf")
+  wait(delay)
+  tab.store(:unsent, "logbook", cloverleaf_links([(0, 1), (0, 2), (0, 3)]))
+  wait(2s)
+  expect tab.is_visible("Bend it back")
 }
 
 test "a star that's far from an unbent patch keeps its spikes" {
