@@ -98,3 +98,10 @@ task end_when_left_behind {
 
   end()
 }
+
+// The logbook can lose links, as when the site's storage is cleared.
+task end_when_unsolved {
+  run while @patch is some(challenge) and not night.logbook.has_solved(challenge)
+
+  end()
+}
