@@ -60,6 +60,14 @@ test "the help opens by its key, keeps the keys to itself, and closes" {
   expect headline(tab) == "Here’s its twin"
 }
 
+test "the help says what it takes to solve a patch" {
+  set_time_limit(120s)
+  tab = open_page()
+  tab.click("Help")
+  expect tab.has_text(css(".help ol"), "A patch asks for the larger images of certain galaxies.")
+  expect tab.has_text(css(".help ol"), "Join each galaxy’s into one chain")
+}
+
 test "the help can be opened on a small phone that's turned on its side" {
   set_time_limit(120s)
   tab = open_on_phone(640, 320)

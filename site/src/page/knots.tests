@@ -76,6 +76,15 @@ test "a knot and its tail are one image, so The Horseshoe has just two" {
   expect entries(tab) == ["The Horseshoe 2 of 2 images linked"]
 }
 
+test "two clicks on an arc that has no knot are one image, and no knot is spoken of" {
+  set_time_limit(120s)
+  tab = open_at(1, at(540.7, 70.1))
+  link(tab, at(540.7, 70.1), at(540.9, 70.5))
+  expect headline(tab) == "That’s the same image"
+  expect tab.texts(css(".notice p"))
+    == ["You’ve let it go. Both clicks were on one view of the galaxy."]
+}
+
 test "a spiral's center and its arm are one image" {
   set_time_limit(120s)
   tab = open_page()
