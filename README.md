@@ -20,7 +20,7 @@ It's a web page written in Stet. Stet's pages are experimental, and this one has
 
 1. **Search.** Drag to pan, and scroll or pinch to zoom. With the focus on the sky, the arrows pan, + and - zoom, and Enter picks what's in the middle.
 2. **Link.** Click two images that you think are one galaxy. If they are, contours of the hidden mass spread around them. A wrong guess costs nothing.
-3. **Unbend.** Once all the clear images in a patch are linked, take its mass away and watch the arcs slide together into the galaxy as it really is.
+3. **Unbend.** A patch asks for the larger images of the galaxies that were put behind it. Join each galaxy's into one chain, and you can take the patch's mass away and watch the arcs slide together into the galaxy as it really is.
 
 **Hint** leads to the nearest unsolved patch, and after that circles an image. Links are saved in the browser. There are 9,999 fields, and `?field=7` is the same sky for everyone.
 

@@ -15,7 +15,9 @@ pub view Help(children: view(), on.close) {
         "Click two images that you think are one galaxy. A wrong guess costs nothing."
       </li>
       <li>
-        <b>"Unbend. "</b>"Once all the clear images in a patch are linked, take its mass away."
+        <b>"Unbend. "</b>
+        "A patch asks for the larger images of certain galaxies. "
+        "Join each galaxy’s into one chain, and you can take the patch’s mass away."
       </li>
     </ol>
     children()

@@ -55,7 +55,7 @@ view Words() {
       "It will have the same color, but it may be stretched or mirrored."
     </Say>
     :same_image => <Say title="That’s the same image">
-      "You’ve let it go. Each image has a bright knot of its own."
+      "You’ve let it go. Both clicks were on one view of the galaxy."
     </Say>
     :strangers(_) => <Say title="Two different galaxies">
       "The lines in their spectra don’t match. Start again from any image."
