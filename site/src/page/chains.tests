@@ -1,6 +1,6 @@
 // Images that are linked in separate groups, which have to be joined into one chain.
 import json
-import test_tabs { BrowserTab, css }
+import test_tabs { BrowserTab, css, wait }
 
 import ../hunt/image { image_along }
 import ../hunt/records { Records }
@@ -8,8 +8,8 @@ import ../sky/geometry { Point }
 import ../sky/layout { Layout }
 import ../sky/sky { Sky }
 import ./stargazer {
-  ask, click_on, entries, headline, is_circled, is_gold, link, open_page, progress, settle,
-  telescope_of, travel_to,
+  ask, click_on, entries, headline, is_circled, is_gold, is_violet, link, open_page, progress,
+  settle, telescope_of, travel_to,
 }
 
 with test_tabs
@@ -182,4 +182,21 @@ test "a small image stays held while it's apart from the asked ones, even in a s
 
   click_on(tab, violet[0])
   expect headline(tab) == "The Crown is solved" and not tab.is_visible("Let go")
+}
+
+test "twins that no patch asks for get a thread and contours, and don't count" {
+  set_time_limit(120s)
+  (first, second, sky) = (at(846.1, 99.7), at(830.5, 97.5), Layout.of(4).sky)
+  tab = open_page("/?field=4")
+  travel_to(tab, first)
+  start = telescope_of(tab).to_screen(second)
+  nearby = List.filled_by(30, step => start + at(-12.0 - F64(step), 0.0))
+  before = nearby.count(pixel => is_violet(tab, pixel))
+
+  link(tab, first, second)
+  wait(2s)
+  expect headline(tab) == "The same galaxy" and not tab.is_visible("Let go")
+  expect has_thread(tab, sky, first, second) and saved_links(tab) == 1
+  expect nearby.count(pixel => is_violet(tab, pixel)) > before
+  expect entries(tab).is_empty() and progress(tab) == "0 of 12 patches solved"
 }

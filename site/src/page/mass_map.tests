@@ -2,17 +2,10 @@ import test_tabs { BrowserTab, wait }
 import ../sky/geometry { Point }
 import ../sky/layout { Layout }
 import ./stargazer {
-  hearts_of, link, open_page, ring_images, settle, sky_canvas, telescope_of, travel_to,
+  hearts_of, is_violet, link, open_page, ring_images, settle, telescope_of, travel_to,
 }
 
 with test_tabs
-
-fn is_violet(tab: BrowserTab, pixel: Point) -> Bool {
-  [-1.0, 0.0, 1.0].any(down => {
-    color = tab.color_at(sky_canvas(), pixel.x, pixel.y + down)
-    color.b > 70 and color.b > color.r + 20 and color.r > color.g
-  })
-}
 
 const first_ring = Point { x: 480.0, y: 320.0 }
 

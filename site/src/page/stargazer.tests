@@ -95,6 +95,13 @@ pub fn is_gold(tab: BrowserTab, pixel: Point) -> Bool {
   })
 }
 
+pub fn is_violet(tab: BrowserTab, pixel: Point) -> Bool {
+  [-1.0, 0.0, 1.0].any(down => {
+    color = tab.color_at(sky_canvas(), pixel.x, pixel.y + down)
+    color.b > 70 and color.b > color.r + 20 and color.r > color.g
+  })
+}
+
 // Whether a dashed white circle of the hint's size is drawn around a place.
 pub fn is_circled(tab: BrowserTab, place: Point) -> Bool {
   center = telescope_of(tab).to_screen(place)
