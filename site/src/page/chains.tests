@@ -200,3 +200,15 @@ test "twins that no patch asks for get a thread and contours, and don't count" {
   expect nearby.count(pixel => is_violet(tab, pixel)) > before
   expect entries(tab).is_empty() and progress(tab) == "0 of 12 patches solved"
 }
+
+test "a twin is no longer circled once another tab has joined it to the held image" {
+  set_time_limit(120s)
+  (tab, other) = (open_at(cloverleaf), open_at(cloverleaf))
+  link_two_pairs(tab)
+  ask(tab)
+  twin = circled(tab)
+
+  link(other, a, c)
+  wait(200ms)
+  expect not is_circled(tab, twin) and not tab.is_visible("Let go")
+}
