@@ -9,13 +9,6 @@ It's a web page written in Stet. Stet's pages are experimental, and this one has
     stet prove
     stet release        # writes the site to site/dist
 
-## Questions for the owner
-
-- **Should a patch's images have to be joined up?** A patch is solved once each image has some link. So a cross can be solved as two separate pairs, and a later link between the pairs is accepted, but isn't drawn or saved. The alternative is to ask for one chain, which would unsolve some saved patches.
-- **Should a patch ask for every galaxy that it shows clearly twice?** It asks only for those that were put behind it. A field has one or two others, on average, with two images over the size limit, such as the pair at (869, 70) and (875, 82) in field 1. They can be linked, and bring out contours, but don't count toward the patch.
-- **Should a knot that another galaxy hides still divide its arc?** It doesn't, so that stretch is one image with its neighbor, even where a sliver of the knot shows, as at (414.1, 571.9) in field 78. The alternative would ask for images that have no knot to be seen.
-- **Should any click inside a hint's circle pick the hinted image?** It picks what's under the pointer, as it does everywhere, so the notice says to click the middle. The alternative is easier on a phone, but would accept a click on a different galaxy.
-
 ## How to use it
 
 1. **Search.** Drag to pan, and scroll or pinch to zoom. With the focus on the sky, the arrows pan, + and - zoom, and Enter picks what's in the middle.
@@ -23,6 +16,29 @@ It's a web page written in Stet. Stet's pages are experimental, and this one has
 3. **Unbend.** A patch asks for the larger images of the galaxies that were put behind it. Join each galaxy's into one chain, and you can take the patch's mass away and watch the arcs slide together into the galaxy as it really is.
 
 **Hint** leads to the nearest unsolved patch, and after that circles an image. Links are saved in the browser. There are 9,999 fields, and `?field=7` is the same sky for everyone.
+
+## One chain
+
+Two images are *joined* if links lead from one to the other, directly or by way of any others, even those too small to be asked for.
+
+- A true link is drawn and saved unless its two images are already joined. Then it's still accepted, and adds nothing.
+- A patch is solved when, for each galaxy that it asks for, all the asked images are joined. Only then does it count, show all its contours, or unbend.
+- A patch asks only for the galaxies that were put behind it. Other twins can be linked, and bring out contours, but don't count.
+- After a link, the image stays held while some asked image of its galaxy isn't joined to it. The notice counts those that have no link, and if they all have one, it says that the groups still have to be joined. That goes for two small images in a solved patch too, which stays solved.
+- If every asked image has a link but the patch is unsolved, its entry adds the fewest links that would solve it: "4 of 4 images linked, 1 link to go".
+- Hints lead on until the chain is whole, and circle images with no link first. A twin that's circled is never one that's already joined to the held image. If another tab joins the two, the hint ends and the image is let go.
+- A click inside a hint's circle picks what's under the pointer, as it does everywhere, so the notice says to click the middle.
+- Saved links are all kept. A patch that an earlier version solved by separate groups is unsolved until they're joined.
+- Two tabs saving within a few milliseconds may lose a link.
+
+## The "Behind…" panel
+
+- It closes once its patch is no longer solved, as when the site's storage is cleared.
+- From 320 pixels wide, everything stays inside it, with no scrolling. The portraits are left out of a window that's under 480 pixels high, or under 560 if it's upright.
+- It doesn't cover the unbent galaxies. The telescope moves them above it as it opens, and frames them again whenever the window changes size.
+- In a small window on its side, where the sky is too narrow to hold it, it lies across the logbook too. That's under 560 pixels wide, or under 640 if there are portraits.
+
+These are only tested, in some twenty sizes of window.
 
 ## The rules, and how they're checked
 
@@ -38,31 +54,32 @@ A proof here covers the calls that return, so it doesn't rule out a panic. The p
 - The search takes it that the masses never spread rays more than 7 times. That isn't proved, but a test checks it over the whole sky of all 9,999 fields. The most is 6.4, in field 1059.
 
 **A patch is a challenge only if at least two of its images are large enough to recognize.**
-- Proved: a field lists a patch, once, just when two clicks can pick different images of a galaxy put behind it, each with a measured area of at least 3 square arcseconds. It asks for all such images of those galaxies, and for no others. A link between the hearts of any two that show one galaxy is accepted. Hints run out just when the field is solved. They only circle a spot that picks its image, and that image is unlinked, or is the twin of a held one that is.
-- Only tested: measuring the areas, against a finer sweep; that there's room to click around a hint's spot, and that nothing on the page covers it; and that following the hints finishes a field. The gate tries a few fields, and slow/every_field.stet plays them all, by the middle pixel of each hint.
+- Proved: a field lists a patch, once, just when two clicks can pick different images of a galaxy put behind it, each with a measured area of at least 3 square arcseconds. It asks for all such images of those galaxies, and for no others. A link between the hearts of any two that show one galaxy is accepted. Hints run out just when the field is solved. They only circle a spot that picks its image. That image isn't joined to the held one, and is either its twin or has an asked twin that it isn't joined to.
+- Only tested: measuring the areas, against a finer sweep; that there's room to click around a hint's spot, and that nothing on the page covers it; and that following the hints finishes a field. The gate tries a few fields, and one of them after random links. slow/every_field.stet plays them all, once by the middle pixel of each hint, and once starting from separate pairs.
 
 **No link is false, and none is lost.**
-- Proved: the logbook never holds a false link, even one from storage. A true link is added at the end, unless both of its images are linked already, and a refused one changes nothing. The logbook that's read from the records is what clicking on the saved places again would give. Saving a link does to it just what entering the link would, keeps every earlier link, and leaves the other fields alone.
+- Proved: the logbook never holds a false link, even one from storage. A true link is added at the end, unless its images are joined already, and a refused one changes nothing. Two images whose link was accepted are joined from then on, whatever is saved later, and the logbook calls two images joined just when links lead from one to the other. The logbook that's read from the records is what clicking on the saved places again would give. Saving a link does to it just what entering the link would, keeps every earlier link, and leaves the other fields alone.
 - Checked by the compiler: only making a link and opening a field write to storage.
-- Only tested: that those two write the right thing, the trip through JSON and storage, reading an earlier version's links, and two tabs linking in turn. Two saves within a few milliseconds could lose one.
+- Only tested: that those two write the right thing, the trip through JSON and storage, reading an earlier version's links, and two tabs linking in turn.
 - Links are kept where they outlast a crash of the browser. A test checks the place, but a real crash was only tried by hand.
 
 **The mass is only uncovered, or taken away, as it's earned.**
-- Proved: contours are earned over a whole patch just when it's solved. Otherwise they're earned only in a circle around each linked image, and only for the clump that's nearest to it. The logbook allows a patch to be unbent just when every image that it asks for is linked.
-- Only tested: that those circles are small, and that no patch's contours reach a neighbor's in any field.
+- Proved: a patch is solved exactly when the asked images of each of its galaxies are joined. Contours are earned over a whole patch just when it's solved. Otherwise they're earned only in a circle around each linked image, and only for the clump that's nearest to it. The logbook allows a patch to be unbent just when it's solved.
+- Only tested: that those circles are small; that no patch's contours reach a neighbor's in any field; and the number of links to go, against a slow model.
 
 It's also proved that the telescope's aim stays inside the field. That a layout has a list of galaxies for each clump is checked at run time.
 
 ## What counts as one image
 
-A knot is a place where a galaxy's center is seen. **Two knots are separate images if the galaxy's own light, along the middle of the arc between them, falls below half of that at its center.** The page draws the line at 55%, so that it never misses such a dip. So an arc with three clear knots is three images, and a perfectly even ring is one.
+A knot is a place where a galaxy's center is seen. **Two knots are separate images if the galaxy's own light, along the middle of the arc between them, falls below half of that at its center.** The page draws the line at 55%, so that it never misses such a dip. So an arc with three clear knots is three images, and a perfectly even ring is one. Knots that a bright arc joins by way of other knots are one image.
 
 - The center is the innermost twentieth of the galaxy's radius. Its arms and clumps of young stars never make a knot, however bright they are.
-- The masses can also repeat just the outer part of a galaxy. That second view has no knot, and is an image only if it stands well apart: the way to any other has to lead 0.3 of a radius farther out on the galaxy.
+- The masses can also repeat just the outer part of a galaxy. That second view has no knot, and is an image of its own if it stands well apart: the way to any other has to lead 0.3 of a radius farther out on the galaxy.
+- A knot that another galaxy hides doesn't divide its arc, even where a sliver of it shows, as at (414.1, 571.9) in field 78.
 - Where two images run into each other, they meet in a cut across the arc, and a click goes to the knot on its own side.
 - An image that a brighter galaxy all but hides is still an image, and can be linked wherever it shines through.
 - Verdicts, hints and what a patch asks for all go by these images, and the size rule applies to each. "Seen 4 times" counts the ones that are large enough.
-- A saved link is two places on the sky, and is judged again at each visit. A patch is unsolved while any image that it asks for is unlinked, whatever it was when the links were saved.
+- A saved link is two places on the sky, and is judged again at each visit. So is whether a patch is solved, whatever it was when the links were saved.
 
 ## What the brief left open
 
