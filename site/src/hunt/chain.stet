@@ -14,7 +14,7 @@ pub spec fn are_joined(links: [Link], one: ImageId, other: ImageId) -> Bool {
     or (are_joined(earlier, one, second) and are_joined(earlier, first, other))
 }
 
-pub spec fn has_link(links: [Link], id: ImageId) -> Bool {
+spec fn has_link(links: [Link], id: ImageId) -> Bool {
   any link in links { link.first.id == id or link.second.id == id }
 }
 
@@ -47,6 +47,7 @@ spec fn has_thread(links: [Link], one: ImageId, other: ImageId) -> Bool {
   }
 }
 
+// Being joined sorts the images into groups, and a link's ends are in the same one.
 pub proof fn is_equivalence(links: [Link]) {
   claim every a: ImageId { are_joined(links, a, a) }
   claim every a: ImageId, b: ImageId { are_joined(links, a, b) == are_joined(links, b, a) }

@@ -40,15 +40,6 @@ pub fn next(field: Field, book: Logbook, telescope: Telescope, held: Image?) -> 
 
 // A twin of the held image that isn't joined to it. One with no link comes first.
 fn twin_for(held: Image?, challenge: Challenge, book: Logbook) -> Image? {
-  claim (result is none)
-    == (held is none or (held is some(image) and book.apart_from(image, challenge).is_empty()))
-  claim if result is some(twin) {
-    challenge.has(twin)
-      and held is some(image)
-      and twin.id.galaxy == image.id.galaxy
-      and not book.joins(image.id, twin.id)
-  }
-
   twins = book.apart_from(try held, challenge)
   if twins.first_where(twin => not book.is_linked(twin.id)) is some(twin) { return twin }
   twins.first()

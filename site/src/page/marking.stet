@@ -105,7 +105,9 @@ pub fn ask_for_hint() {
 
 // Another tab can make the link that a hint was leading to.
 task drop_spent_hint {
-  run while @outcome is :pointed_out(twin) and @held is some(image) and night.logbook.joins(image.id, twin.id)
+  run while @outcome is :pointed_out(twin)
+    and @held is some(image)
+    and night.logbook.joins(image.id, twin.id)
 
   let_go()
 }
