@@ -123,7 +123,6 @@ pub proof fn stays_joined(
   if later.size > 0 {
     stays_joined(entries, link, later[..later.size - 1], number, sky)
   } else {
-    saving_enters(Records { entries }, number, link, number, sky)
     chain.is_equivalence(replayed(entries, number, sky))
   }
 }
