@@ -93,7 +93,7 @@ view Success(link: Link) {
         some(_) if @unlinked == 1 => "Click another of its images: 1 is left."
         some(_) if @unlinked > 1 => "Click another of its images: {@unlinked} are left."
         some(_)
-          if not @left.is_empty() => "The groups still have to be joined: click one of its images in another group."
+          if not @left.is_empty() => "The groups still have to be joined: click a twin in another."
         some(challenge) => "{night.name_of(challenge)} shows another galaxy more than once."
       }
     </Say>
