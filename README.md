@@ -14,8 +14,9 @@ It's a web page written in Stet. Stet's pages are experimental, and this one has
 1. **Search.** Drag to pan, and scroll or pinch to zoom. With the focus on the sky, the arrows pan, + and - zoom, and Enter picks what's in the middle.
 2. **Link.** Click two images that you think are one galaxy. If they are, contours of the hidden mass spread around them. A wrong guess costs nothing.
 3. **Unbend.** A patch asks for the larger images of the galaxies that were put behind it. Join each galaxy's into one chain, and you can take the patch's mass away and watch the arcs slide together into the galaxy as it really is.
+4. **Weigh.** In a solved patch, shape a trial mass until it traces each galaxy's images back to one place, and record what it weighs.
 
-**Hint** leads to the nearest unsolved patch, and after that circles an image. Links are saved in the browser. There are 9,999 fields, and `?field=7` is the same sky for everyone.
+**Hint** leads to the nearest unsolved patch, and after that circles an image. Links and recorded trials are saved in the browser. There are 9,999 fields, and `?field=7` is the same sky for everyone.
 
 ## One chain
 
@@ -24,7 +25,7 @@ Two images are *joined* if links lead from one to the other, directly or by way 
 - A true link is drawn and saved unless its two images are already joined. Then it's still accepted, and adds nothing.
 - A patch is solved when, for each galaxy that it asks for, all the asked images are joined. Only then does it count, show all its contours, or unbend.
 - A patch asks only for the galaxies that were put behind it. Other twins can be linked, and bring out contours, but don't count.
-- After a link, the image stays held while some asked image of its galaxy isn't joined to it. The notice counts those that have no link, and if they all have one, it says that the groups still have to be joined. That goes for two small images in a solved patch too, which stays solved.
+- After a link, the image stays held while some asked image of its galaxy isn't joined to it. The notice counts those that have no link, and if they all have one, it says that the groups still have to be joined. The exception is a link in a solved patch, which leaves nothing held and says nothing of groups.
 - If every asked image has a link but the patch is unsolved, its entry adds the fewest links that would solve it: "4 of 4 images linked, 1 link to go".
 - Hints lead on until the chain is whole, and circle images with no link first. A twin that's circled is never one that's already joined to the held image. If another tab joins the two, the hint ends and the image is let go.
 - A click inside a hint's circle picks what's under the pointer, as it does everywhere, so the notice says to click the middle.
@@ -39,6 +40,30 @@ Two images are *joined* if links lead from one to the other, directly or by way 
 - In a small window on its side, where the sky is too narrow to hold it, it lies across the logbook too. That's under 560 pixels wide, or under 640 if there are portraits.
 
 These are only tested, in some twenty sizes of window.
+
+## Weighing
+
+All of a galaxy's images come from one place, so the right mass traces them back to one place. Two images leave the weight less certain than four: a mass that's off center, or of the wrong shape, can bring two dots together at the wrong strength, but can seldom do it for four. Lengths are in arcseconds.
+
+**Opening.** A solved patch offers "Weigh" beside "Unbend", in the logbook and the notice. It frames the patch and opens a panel, which fits the same windows as the "Behind…" panel and leaves the images uncovered. Clicks pick nothing meanwhile. Weighing and unbending each end the other. Close, Escape, changing field or the patch becoming unsolved ends it too, and drops an unrecorded trial.
+
+**The trial mass** stands in for the patch's heaviest mass, and the smaller ones are given. It bends rays by the same law, with a core of a fifth of its strength. Drag it or type its settings. A number goes to the nearest allowed value, and anything else is ignored.
+
+| Setting | Allowed | Starts at |
+|-|-|-|
+| Center, x and y | anywhere in the field, in steps of 0.1 | the mean of the asked images' hearts |
+| Strength | 2 to 25, in steps of 0.1 | 4 |
+| Flattening | 0 to 0.30, in steps of 0.01 | 0 |
+| Direction | 0 to 179 whole degrees, clockwise from rightward | 0 |
+
+**The dots** replace the threads. Each asked image's heart is traced back through those masses to its galaxy's distance. A heart that doesn't show the galaxy's very center is allowed for, so the true mass would put every dot exactly on the center.
+- The *miss* is the greatest distance between two dots of one galaxy, and is shown rounded up to a tenth.
+- The *weight* is the strength squared, over 4, in trillions of suns, and is shown to the nearest tenth.
+- The trial *fits* if the miss is at most 1 and its center is within 2 of the true one. If only the center is wrong, the panel says that the contours put the mass elsewhere.
+
+**Record** works only when the trial fits. It saves the trial in place of the patch's earlier one, and reveals the true weight and outline. Weighing again starts from the saved trial. Saved trials are judged again at each visit: a patch counts as weighed only while it's solved and its saved trial fits, and its true weight is never shown otherwise.
+
+**Hint** works while weighing, even in a finished field. If the trial fits, it says to record. Otherwise it corrects the first of center, flattening and direction that isn't the allowed value nearest the truth. Once those are right, it only says "heavier" or "lighter".
 
 ## The rules, and how they're checked
 
