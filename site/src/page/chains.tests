@@ -170,18 +170,30 @@ test "the links to go are added up over a patch's galaxies" {
   expect entries(tab) == ["The Crown 10 of 10 images linked, 2 links to go"]
 }
 
-test "a small image stays held while it's apart from the asked ones, even in a solved patch" {
+test "a small image stays held while it's apart from the asked ones, in an unsolved patch" {
+  set_time_limit(120s)
+  tab = open_at(violet[0])
+  chain(tab, rose)
+  chain(tab, violet)
+  link(tab, small_violet[0], small_violet[1])
+  expect tab.is_visible("Let go") and tab.has_text(css(".notice"), "groups still have to be joined")
+
+  click_on(tab, violet[0])
+  expect headline(tab) == "The same galaxy" and not tab.is_visible("Let go")
+}
+
+test "a link in a solved patch is saved, leaves nothing held, and says nothing of groups" {
   set_time_limit(120s)
   tab = open_at(violet[0])
   chain(tab, rose)
   chain(tab, red)
   chain(tab, violet)
-  link(tab, small_violet[0], small_violet[1])
-  expect tab.is_visible("Let go") and tab.has_text(css(".notice"), "groups still have to be joined")
-  expect entries(tab) == ["The Crown 10 of 10 images linked"] and tab.is_visible("Unbend The Crown")
+  expect progress(tab) == "1 of 12 patches solved" and saved_links(tab) == 7
 
-  click_on(tab, violet[0])
-  expect headline(tab) == "The Crown is solved" and not tab.is_visible("Let go")
+  link(tab, small_violet[0], small_violet[1])
+  expect headline(tab) == "The Crown is solved" and saved_links(tab) == 8
+  expect not tab.is_visible("Let go") and not tab.has_text(css(".notice"), "group")
+  expect entries(tab) == ["The Crown 10 of 10 images linked"] and tab.is_visible("Unbend The Crown")
 }
 
 test "twins that no patch asks for get a thread and contours, and don't count" {

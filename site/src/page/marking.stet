@@ -29,14 +29,13 @@ pub var shows_marks = true
 
 pub fn toggle_marks() { @shows_marks = not @shows_marks }
 
-// The challenge that the latest link belongs to, if that's now solved and there's no more to join.
+// The challenge that the latest link belongs to, if that's now solved.
 pub live just_solved = solved_by(@outcome)
 
 fn solved_by(latest: Outcome) -> Challenge? {
   :twins(link) = latest else return none
   challenge = try night.field.challenge_with(link.second)
-  is_done = night.logbook.has_solved(challenge) and night.twins_left(link.second).is_empty()
-  if is_done { challenge } else { none }
+  if night.logbook.has_solved(challenge) { challenge } else { none }
 }
 
 // `tolerance` is how many pixels she may miss by.

@@ -30,9 +30,10 @@ pub fn clump_of(challenge: Challenge) -> Clump { @field.sky.lens.clumps[challeng
 
 pub fn name_of(challenge: Challenge) -> Str { layout.patch_name(challenge.clump) }
 
-// The asked images of this one's galaxy that aren't joined to it.
+// The asked images of this one's galaxy that are still to be joined to it. A solved patch has none.
 pub fn twins_left(image: Image) -> List<Image> {
   challenge = @field.challenge_with(image) else return []
+  if @logbook.has_solved(challenge) { return [] }
   @logbook.apart_from(image, challenge)
 }
 
