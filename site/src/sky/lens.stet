@@ -48,6 +48,12 @@ pub fn Clump.new(center: Point, take masses: List<Mass>) -> Clump {
 // The strength of its heaviest mass, which sets the size of its patch.
 pub fn Clump.strength(self) -> F64 { @masses.map(mass => mass.strength).max() else 0.0 }
 
+pub fn Clump.heaviest(self) -> Mass { @masses[@heaviest_at()] }
+
+fn Clump.heaviest_at(self) -> Size {
+  @masses.find_max_by(mass => mass.strength) else panic("a clump has masses")
+}
+
 pub data Lens { clumps: List<Clump> = [] }
 
 // How far the masses move a ray that leaves the telescope toward `ray`. By the time that it gets to
@@ -86,6 +92,14 @@ pub fn Lens.lightened(self, clump: Size, share: F64) -> Lens {
 
   var lens = self
   lens.clumps[clump].weight = 1.0 - share
+  lens
+}
+
+// The same lens, with another mass in place of one clump's heaviest.
+pub fn Lens.with_stand_in(self, clump: Size, mass: Mass) -> Lens {
+  var masses = copy @clumps[clump].masses, lens = self
+  masses[@clumps[clump].heaviest_at()] = mass
+  lens.clumps[clump] = Clump(@clumps[clump].center, masses)
   lens
 }
 
