@@ -1,8 +1,9 @@
-// Plays all 9,999 fields by their hints, which takes some eight minutes on four cores. Run it after
-// a change to the layout, or to how images are found:
+// Solves and weighs all 9,999 fields by their hints, which takes some eight minutes on four cores.
+// Run it after a change to the layout, or to how images are found or trials are judged:
 //
 //     stet build slow/every_field.stet -o tmp/fields && tmp/fields
 import parallel
+import /site/src/hunt/challenge { Challenge }
 import /site/src/hunt/field { Field }
 import /site/src/hunt/hint
 import /site/src/hunt/image { Image, image_along }
@@ -10,8 +11,18 @@ import /site/src/hunt/logbook { Link, Logbook }
 import /site/src/hunt/records { last_field }
 import /site/src/optics/telescope { Aim, Telescope }
 import /site/src/sky/geometry { Point }
+import /site/src/weigh/advice { advise }
+import /site/src/weigh/fit
+import /site/src/weigh/trial { Trial }
 
-data Outcome { number: Int, challenges: Size, starts_at_a_challenge: Bool, is_solved: Bool }
+data Outcome {
+  number: Int,
+  challenges: Size,
+  starts_at_a_challenge: Bool,
+  is_solved: Bool,
+  is_weighed: Bool,
+  worst_miss: F64,
+}
 
 // A stargazer clicks on a whole pixel.
 fn click_on(field: Field, telescope: Telescope, hinted: Image) -> Image? {
@@ -47,6 +58,25 @@ fn finishes_from_pairs(field: Field) -> Bool {
   false
 }
 
+fn is_weighed_by_hints(field: Field, patch: Challenge) -> Bool {
+  var trial = fit.first_trial(patch)
+  for _ in 0..250 {
+    match advise(field.sky, patch, edit trial) {
+      :record => return true
+      :heavier => trial.set(:strength, trial.value(:strength) + 0.1)
+      :lighter => trial.set(:strength, trial.value(:strength) - 0.1)
+      :center | :flattening | :direction => {}
+    }
+  }
+
+  false
+}
+
+// From any start, hints lead to the trial that's nearest the truth, so that one has to fit.
+fn best_trial(field: Field, patch: Challenge) -> Trial {
+  Trial.nearest_to(fit.true_mass(field.sky, patch))
+}
+
 fn play(number: Int) -> Outcome {
   field = Field.of(number)
   var telescope = Telescope { aim: Aim(Point {}, 1.0), size: Point { x: 1200.0, y: 800.0 } }
@@ -72,6 +102,14 @@ fn play(number: Int) -> Outcome {
     starts_at_a_challenge: field.challenges.first()?.clump == 0,
     is_solved: field.challenges.all(challenge => book.has_solved(challenge))
       and finishes_from_pairs(field),
+    is_weighed: field.challenges.all(
+      patch => is_weighed_by_hints(field, patch)
+        and fit.judge(field.sky, patch, best_trial(field, patch)) == :fits
+    ),
+    worst_miss: field.challenges
+        .map(patch => fit.miss(fit.dots(field.sky, patch, best_trial(field, patch).mass())))
+        .max()
+      else 0.0,
   }
 }
 
@@ -82,10 +120,16 @@ fn main() -> u8 {
     if count > 0 { Console.print("{count} fields have {size} challenges") }
   }
 
-  failed = outcomes.filter(it => not (it.is_solved and it.starts_at_a_challenge))
+  if outcomes.max_by(it => it.worst_miss) is some(it) {
+    Console.print(
+      "the best trials miss by at most {it.worst_miss.to_fixed(2)}, in field {it.number}"
+    )
+  }
+
+  failed = outcomes.filter(it => not (it.is_solved and it.is_weighed and it.starts_at_a_challenge))
   for it in failed {
     Console.print(
-      "field {it.number}: solved {it.is_solved}, first ring set {it.starts_at_a_challenge}"
+      "field {it.number}: solved {it.is_solved}, weighed {it.is_weighed}, first ring set {it.starts_at_a_challenge}"
     )
   }
 

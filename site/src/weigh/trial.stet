@@ -64,11 +64,14 @@ pub fn Trial.value(self, setting: Setting) -> F64 { F64(@steps(setting)) / setti
 
 pub fn Trial.text(self, setting: Setting) -> Text { @value(setting).to_fixed(setting.places) }
 
-pub fn Trial.set(edit self, setting: Setting, value: F64) {
-  claim @steps(setting) == setting.nearest(value)
+pub fn Trial.set(edit self, setting: Setting, value: F64) { @set_steps(setting, setting.nearest(value)) }
+
+pub fn Trial.set_steps(edit self, setting: Setting, steps: Int) {
+  require setting.least <= steps <= setting.most
+
+  claim @steps(setting) == steps
   claim every other: Setting { other == setting or @steps(other) == old @steps(other) }
 
-  steps = setting.nearest(value)
   match setting {
     :x => @x = steps
     :y => @y = steps
