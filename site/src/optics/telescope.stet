@@ -59,6 +59,12 @@ pub fn Telescope.framing(self, center: Point, radius: F64) -> Aim {
   Aim(center, min(@size.x, @size.y) / (2.0 * radius))
 }
 
+// The aim that fits a circle between two rows of the screen.
+pub fn Telescope.framing_between(self, center: Point, radius: F64, top: F64, bottom: F64) -> Aim {
+  scale = within(min(@size.x, bottom - top) / (2.0 * radius), least_scale, most_scale)
+  Aim(center + Point { y: (@size.y - top - bottom) / (2.0 * scale) }, scale)
+}
+
 // The aim that shows all of a patch's images, with some sky around them.
 pub fn Telescope.framing_clump(self, clump: Clump) -> Aim {
   @framing(clump.center, 2.7 * clump.strength())

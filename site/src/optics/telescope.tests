@@ -21,6 +21,16 @@ test "a long drag stops at the edge of the field" {
     == Point { y: 640.0 }
 }
 
+test "a circle is framed between two rows, and within the screen's width" {
+  center = Point { x: 100.0, y: 100.0 }
+  aim = telescope.framing_between(center, 10.0, 50.0, 250.0)
+  expect aim.scale == 10.0
+  expect Telescope { ..telescope, aim }.to_screen(center) == Point { x: 400.0, y: 150.0 }
+
+  narrow = Telescope { ..telescope, size: Point { x: 100.0, y: 600.0 } }
+  expect narrow.framing_between(center, 10.0, 50.0, 250.0).scale == 5.0
+}
+
 test "a flight draws back on the way, and ends where it was going" {
   to = Aim(Point { x: 800.0, y: 200.0 }, 4.0)
   expect telescope.on_the_way(to, 0.0) == telescope.aim and telescope.on_the_way(to, 1.0) == to

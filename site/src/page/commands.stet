@@ -8,13 +8,14 @@ import ./marking
 import ./night
 import ./pointing
 import ./unbending
+import ./weighing
 
 type Action = hint | toggle_marks | back_out | help
 
 const commands: List<Command<Action>> = [
   Command { id: :hint, label: "Hint", keys: "h" },
   Command { id: :toggle_marks, label: "Hide or show the marks and contours", keys: "m" },
-  Command { id: :back_out, label: "Let go, or bend the light back", keys: "escape" },
+  Command { id: :back_out, label: "Let go, bend the light back, or stop weighing", keys: "escape" },
   Command { id: :help, label: "Help", keys: "?" },
 ]
 
@@ -37,6 +38,7 @@ fn run(command: Action) {
 fn abandon() {
   marking.let_go()
   unbending.cancel()
+  weighing.end()
 }
 
 pub view Tools() {

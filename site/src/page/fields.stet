@@ -5,12 +5,14 @@ import ./marking
 import ./night
 import ./pointing
 import ./unbending
+import ./weighing
 
 // Whatever is under way refers to the old field's galaxies, so it all ends first.
 fn step(by: Int) {
   number = FieldNumber.of(night.field_number + by) else return
   marking.let_go()
   unbending.cancel()
+  weighing.end()
   pointing.start_over()
   night.open(number)
 }

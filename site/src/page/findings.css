@@ -9,6 +9,8 @@ ul { display: grid; gap: 0.5rem; margin: 0; padding: 0; list-style: none }
 li { display: flex; align-items: center; gap: 0.5rem; margin: 0 }
 li > .plain { display: flex; flex: 1; align-items: center; justify-content: start; gap: 0.75rem; min-width: 0; padding: 0; text-align: start }
 li > .plain:hover strong { text-decoration: underline }
+.offers { display: flex }
+.offers > button { padding-inline: 0.35rem }
 
 strong { display: block; font: 1.05rem var(--font-heading) }
 small { color: var(--muted-foreground) }

@@ -48,13 +48,22 @@ view Finding(challenge: Challenge) {
       </span>
     </button>
     if night.logbook.has_solved(challenge) {
-      <button
-        class="small ghost"
-        aria-label="Unbend {night.name_of(challenge)}"
-        on.click={marking.unbend(challenge)}
-      >
-        "Unbend"
-      </button>
+      <div class="offers">
+        <button
+          class="small ghost"
+          aria-label="Unbend {night.name_of(challenge)}"
+          on.click={marking.unbend(challenge)}
+        >
+          "Unbend"
+        </button>
+        <button
+          class="small ghost"
+          aria-label="Weigh {night.name_of(challenge)}"
+          on.click={marking.weigh(challenge)}
+        >
+          "Weigh"
+        </button>
+      </div>
     }
   </li>
 }

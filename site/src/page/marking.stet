@@ -7,6 +7,7 @@ import ../sky/geometry { Point }
 import ./night
 import ./pointing
 import ./unbending
+import ./weighing
 
 // What came of the stargazer's last move.
 pub type Outcome =
@@ -40,6 +41,8 @@ fn solved_by(latest: Outcome) -> Challenge? {
 
 // `tolerance` is how many pixels she may miss by.
 pub fn mark(pixel: Point, tolerance: F64) {
+  if weighing.session is not none { return }
+
   (sky, telescope) = (night.field.sky, pointing.telescope)
   place = telescope.to_sky(pixel)
 
@@ -82,7 +85,15 @@ pub fn let_go() {
 
 pub fn unbend(challenge: Challenge) {
   let_go()
+  weighing.end()
   unbending.begin(challenge)
+}
+
+pub fn weigh(challenge: Challenge) {
+  let_go()
+  unbending.cancel()
+  @shows_marks = true
+  weighing.begin(challenge)
 }
 
 pub fn ask_for_hint() {

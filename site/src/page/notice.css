@@ -15,7 +15,7 @@
 
 .notice > :not(.words) { flex: none }
 .words { flex: 1 }
-.pair { display: flex; gap: 0.5rem }
+.pair, .offers { display: flex; gap: 0.5rem }
 
 h2 { margin: 0 0 0.15rem; font: 1.2rem var(--font-heading); letter-spacing: 0; color: var(--gold) }
 p { margin: 0; font-size: 0.9rem; line-height: 1.4; color: #c3cadb }
@@ -23,7 +23,8 @@ p { margin: 0; font-size: 0.9rem; line-height: 1.4; color: #c3cadb }
 @media (width < 60rem), (height < 30rem) {
   .notice { --photo-size: 2.5rem; bottom: 0.5rem; flex-wrap: wrap; gap: 0.5rem 0.75rem; padding: 0.6rem 0.75rem }
   .words { flex: 99 10rem }
-  .notice > button:last-child { flex: 1 0 auto }
+  .notice > button:last-child, .offers > button { flex: 1 0 auto }
+  .notice > .offers { flex: 1 1 auto; flex-wrap: wrap }
   h2 { font-size: 1.05rem }
   p { font-size: 0.8rem }
 }

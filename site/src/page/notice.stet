@@ -1,11 +1,13 @@
 // The line under the sky, which says what just happened and what to do next.
 import ../hunt/logbook { Link }
+import ./balance { Balance }
 import ./darkroom
 import ./marking
 import ./night
 import ./photo { Specimen }
 import ./true_face { TrueFace }
 import ./unbending
+import ./weighing
 
 pub view Notice() {
   <div class="notice">
@@ -15,6 +17,8 @@ pub view Notice() {
       </div>
     } else if unbending.patch is some(challenge) {
       <TrueFace challenge={challenge}/>
+    } else if weighing.session is some(session) {
+      <Balance session={session}/>
     } else {
       <Report/>
     }
@@ -30,7 +34,10 @@ view Report() {
   if marking.held is not none {
     <button class="small" on.click={marking.let_go()}>"Let go"</button>
   } else if marking.just_solved is some(challenge) {
-    <button class="primary" on.click={marking.unbend(challenge)}>"Unbend the light"</button>
+    <div class="offers">
+      <button class="primary" on.click={marking.unbend(challenge)}>"Unbend the light"</button>
+      <button on.click={marking.weigh(challenge)}>"Weigh"</button>
+    </div>
   }
 }
 
@@ -44,7 +51,7 @@ view Words() {
       "A ring is one galaxy, seen on both sides of a mass. Click each of its bright arcs."
     </Say>
     :nothing_yet if night.is_complete => <Say title="The whole field is mapped">
-      "Unbend any patch from the logbook, or go on to another field."
+      "Unbend or weigh any patch from the logbook, or go on to another field."
     </Say>
     :nothing_yet => <Say title="Find a galaxy that appears twice">
       "Drag and zoom to look for arcs and twins of one color."

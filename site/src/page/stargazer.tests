@@ -1,6 +1,10 @@
 // What the page tests share.
+import json
 import test_tabs { BrowserTab, becomes_true, css, open_blank_tab }
+import ../hunt/challenge { Challenge }
 import ../hunt/field { Field }
+import ../hunt/logbook { Link }
+import ../hunt/records { Records }
 import ../optics/telescope { Aim, Telescope }
 import ../sky/geometry { Point }
 
@@ -117,3 +121,20 @@ pub fn ask(tab: BrowserTab) {
 pub fn progress(tab: BrowserTab) -> Text { tab.texts(css(".progress p")).join(" ") }
 
 pub fn entries(tab: BrowserTab) -> List<Text> { tab.texts(css(".findings li .plain")) }
+
+// Saves a logbook that solves just these patches of the first field.
+pub fn solve(tab: BrowserTab, patches: [Challenge]) {
+  var records = Records {}
+  for family in patches.flat_map(patch => patch.families) {
+    for second in family.images[1..] { records.add(1, Link { first: family.images[0], second }) }
+  }
+
+  tab.store(:unsent, "logbook", json.encode(records))
+}
+
+// As another tab does when it clears the site's storage.
+pub fn clear_storage(tab: BrowserTab) {
+  for area in [test_tabs.TabStorageArea.local, :unsent] {
+    for key in tab.stored_keys(area) { tab.store(area, key, none) }
+  }
+}

@@ -1,11 +1,8 @@
-import json
 import test_tabs { BoundingBox, BrowserTab, css, wait }
 import ../hunt/field { Field }
-import ../hunt/logbook { Link }
-import ../hunt/records { Records }
 import ../sky/galaxy { Galaxy }
 import ../sky/layout
-import ./stargazer { open_on_phone, open_page, settle, telescope_of }
+import ./stargazer { open_on_phone, open_page, settle, solve, telescope_of }
 
 with test_tabs
 
@@ -14,16 +11,10 @@ const whirlpool = 5
 // Solves a patch of the first field and unbends it. Returns the galaxies that are behind it.
 fn unbend(tab: BrowserTab, patch: Size) -> List<Galaxy> {
   field = Field.of(1)
-  families = field.challenges[patch].families
-  var records = Records {}
-  for family in families {
-    for second in family.images[1..] { records.add(1, Link { first: family.images[0], second }) }
-  }
-
-  tab.store(:unsent, "logbook", json.encode(records))
+  solve(tab, [field.challenges[patch]])
   tab.click("Unbend {layout.patch_name(patch)}")
   settle(tab)
-  families.map(family => field.sky.galaxies[family.galaxy])
+  field.challenges[patch].families.map(family => field.sky.galaxies[family.galaxy])
 }
 
 fn is_inside(inner: BoundingBox, outer: BoundingBox) -> Bool {

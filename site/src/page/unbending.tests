@@ -7,8 +7,8 @@ import ../hunt/records { Records }
 import ../sky/geometry { Point }
 import ../sky/sky { Sky }
 import ./stargazer {
-  brightness_at, click_on, headline, hearts_of, link, open_page, progress, ring_images, settle,
-  sky_canvas, telescope_of, travel_to,
+  brightness_at, clear_storage, click_on, headline, hearts_of, link, open_page, progress,
+  ring_images, settle, sky_canvas, telescope_of, travel_to,
 }
 
 with test_tabs
@@ -126,13 +126,6 @@ test "a patch bends back when the telescope leaves it" {
   expect tab.is_visible("Bend it back")
   travel_to(tab, Point { x: 100.0, y: 100.0 })
   expect not tab.is_visible("Bend it back")
-}
-
-// As another tab does when it clears the site's storage.
-fn clear_storage(tab: BrowserTab) {
-  for area in [test_tabs.TabStorageArea.local, :unsent] {
-    for key in tab.stored_keys(area) { tab.store(area, key, none) }
-  }
 }
 
 test "the panel closes, and the ring is back, when another tab clears the site's storage" {

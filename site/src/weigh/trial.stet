@@ -64,7 +64,9 @@ pub fn Trial.value(self, setting: Setting) -> F64 { F64(@steps(setting)) / setti
 
 pub fn Trial.text(self, setting: Setting) -> Text { @value(setting).to_fixed(setting.places) }
 
-pub fn Trial.set(edit self, setting: Setting, value: F64) { @set_steps(setting, setting.nearest(value)) }
+pub fn Trial.set(edit self, setting: Setting, value: F64) {
+  @set_steps(setting, setting.nearest(value))
+}
 
 pub fn Trial.set_steps(edit self, setting: Setting, steps: Int) {
   require setting.least <= steps <= setting.most

@@ -1,0 +1,44 @@
+// What the notice shows while a patch is being weighed.
+import ../weigh/fit
+import ../weigh/trial { Setting, weight_of }
+import ./night
+import ./weighing { Session }
+
+pub view Balance(session: Session) {
+  live mass = session.trial.mass()
+  live dots = fit.dots(night.field.sky, session.patch, @mass)
+  live verdict = fit.judge(night.field.sky, session.patch, session.trial)
+
+  <section class="balance" key={session.patch.clump} aria-labelledby="balance-title">
+    <header>
+      <h2 id="balance-title">"Weighing {night.name_of(session.patch)}"</h2>
+      <button class="small" autofocus on.click={weighing.end()}>"Close"</button>
+    </header>
+    <div class="settings">
+      for setting in Setting.all {
+        <label>
+          {setting.label}
+          <input
+            inputmode="decimal"
+            autocomplete="off"
+            value={session.trial.text(setting)}
+            on.change={weighing.enter(setting, value)}
+          />
+        </label>
+      }
+    </div>
+    <p class="readings">
+      <span>"Miss " <b>{fit.miss_text(@dots)}</b></span>
+      <span>"Weight " <b>{weight_of(@mass).to_fixed(1)}</b> " trillion suns"</span>
+    </p>
+    <footer>
+      <p role="status">
+        match @verdict {
+          :fits => "The trial fits."
+          :misplaced => "The dots meet, but the contours put the mass elsewhere."
+          :misses => "Shape the mass until the dots of each color meet."
+        }
+      </p>
+    </footer>
+  </section>
+}

@@ -1,0 +1,64 @@
+// Shaping a trial mass until it accounts for a solved patch's images.
+import page
+import ../hunt/challenge { Challenge }
+import ../optics/telescope { Aim }
+import ../weigh/fit
+import ../weigh/trial { Setting, Trial }
+import ./night
+import ./pointing
+
+pub data Session { patch: Challenge, trial: Trial }
+
+pub var session: Session? = none
+
+// In arcseconds. No arc reaches farther out from its mass than this beyond its heart.
+const arc_margin = 3.0
+
+pub fn begin(patch: Challenge) {
+  if @session?.patch != patch { @session = Session { patch, trial: fit.first_trial(patch) } }
+  keep_framed(patch)
+}
+
+pub fn end() {
+  keep_framed.stop()
+  @session = none
+}
+
+pub fn enter(setting: Setting, typed: Str) {
+  if edit @session is some(it) { it.trial.enter(setting, typed) }
+}
+
+// Frames the patch once the panel is drawn, and again whenever the window changes size.
+action keep_framed(patch: Challenge) {
+  restart if running
+
+  await next_draw()
+  loop {
+    size = pointing.telescope.size
+    pointing.fly_to(framing(patch))
+    await until pointing.telescope.size != size
+  }
+}
+
+// The images go below the buttons, and above the panel unless that's beside the sky.
+fn framing(patch: Challenge) -> Aim {
+  (telescope, clump) = (pointing.telescope, night.clump_of(patch))
+  bar = page.rect(".bar") else panic("the buttons are always drawn")
+  panel = page.rect(".notice") else panic("the notice is always drawn")
+  bottom = if panel.x < telescope.size.x {
+    min(panel.y, telescope.size.y)
+  } else {
+    telescope.size.y
+  }
+
+  farthest = patch.images().map(image => image.heart.distance_to(clump.center)).max()
+    else panic("a patch has images")
+  telescope.framing_between(clump.center, farthest + arc_margin, bar.y + bar.height, bottom)
+}
+
+// The logbook can lose links, as when the site's storage is cleared.
+task end_when_unsolved {
+  run while @session is some(it) and not night.logbook.has_solved(it.patch)
+
+  end()
+}
