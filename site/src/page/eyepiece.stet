@@ -10,6 +10,7 @@ import ./night
 import ./painter { Scene }
 import ./pointing
 import ./unbending
+import ./weighing
 
 live scene = Scene {
   telescope: pointing.telescope,
@@ -22,6 +23,7 @@ live scene = Scene {
     held: marking.held,
     hinted: if marking.outcome is :pointed_out(image) { some(image) } else { none },
   },
+  trial: weighing.marks,
   ink: if marking.shows_marks { max(1.0 - 4.0 * unbending.share, 0.0) } else { 0.0 },
 }
 

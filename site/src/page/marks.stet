@@ -6,7 +6,7 @@ import ../hunt/logbook { Link }
 import ../optics/telescope { Telescope }
 import ../sky/geometry { Point }
 
-const gold = "#ffd27a"
+pub const gold = "#ffd27a"
 const red = "#ff7a7a"
 
 pub data Marks { links: List<Link>, refused: Link?, held: Image?, hinted: Image? }
@@ -67,17 +67,17 @@ fn toward(from: Point, to: Point, distance: F64) -> Point {
   from + (to - from) * (distance / from.distance_to(to))
 }
 
-fn circle(pen: CanvasRenderingContext2D, center: Point, radius: F64) {
+pub fn circle(pen: CanvasRenderingContext2D, center: Point, radius: F64) {
   pen.move_to(center.x + radius, center.y)
   pen.arc(center.x, center.y, radius, 0, tau)
 }
 
 // A dark edge keeps a line readable where it crosses a bright arc.
-fn outline(pen: CanvasRenderingContext2D, color: Str) {
+pub fn outline(pen: CanvasRenderingContext2D, color: Str, width: F64 = 1.6) {
   pen.stroke_style = "rgb(0 0 0 / 0.45)"
-  pen.line_width = 4
+  pen.line_width = 2.5 * width
   pen.stroke()
   pen.stroke_style = color
-  pen.line_width = 1.6
+  pen.line_width = width
   pen.stroke()
 }

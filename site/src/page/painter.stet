@@ -7,6 +7,7 @@ import ../sky/sky
 import ./marks { Marks }
 import ./mass_map
 import ./plate { Plate }
+import ./trial_marks { TrialMarks }
 
 // Everything that the picture depends on.
 pub data Scene {
@@ -15,6 +16,7 @@ pub data Scene {
   plates: List<Plate>,
   clearings: List<Clearing>,
   marks: Marks,
+  trial: TrialMarks?,  // While there's a trial, it takes the place of the other marks.
   ink: F64,  // How strongly the contours and the marks show, from 0 to 1.
 }
 
@@ -34,7 +36,11 @@ pub fn paint(pen: CanvasRenderingContext2D, scene: Scene) {
 
   pen.global_alpha = scene.ink
   mass_map.paint(pen, scene.telescope, scene.clearings)
-  marks.paint(pen, scene.telescope, scene.marks)
+  match scene.trial {
+    some(trial) => trial_marks.paint(pen, scene.telescope, trial)
+    none => marks.paint(pen, scene.telescope, scene.marks)
+  }
+
   pen.global_alpha = 1
 }
 

@@ -1,8 +1,10 @@
 // What the page tests of weighing share.
 import test_tabs { BrowserTab, css }
 import ../hunt/field { Field }
+import ../sky/galaxy { Tint }
+import ../sky/geometry { Point }
 import ../sky/layout
-import ./stargazer { open_page, settle, solve }
+import ./stargazer { open_page, settle, sky_canvas, solve, telescope_of }
 
 // Patches of the first field.
 pub const horseshoe = 0
@@ -45,3 +47,11 @@ pub fn readings(tab: BrowserTab) -> Text { tab.texts(css(".balance .readings spa
 pub fn miss_of(tab: BrowserTab) -> Text { tab.texts(css(".balance .readings b"))[0] }
 
 pub fn status(tab: BrowserTab) -> Text { tab.texts(css(".balance [role=status]")).join(" ") }
+
+pub fn at(x: F64, y: F64) -> Point { Point { x, y } }
+
+pub fn has_dot(tab: BrowserTab, place: Point, tint: Tint) -> Bool {
+  (pixel, light) = (telescope_of(tab).to_screen(place), tint.light * 255.0)
+  color = tab.color_at(sky_canvas(), pixel.x, pixel.y)
+  F64(color.r).is_near(light.red, 2.0) and F64(color.g).is_near(light.green, 2.0) and F64(color.b).is_near(light.blue, 2.0)
+}

@@ -6,10 +6,19 @@ import ../weigh/fit
 import ../weigh/trial { Setting, Trial }
 import ./night
 import ./pointing
+import ./trial_marks { TrialMarks }
 
 pub data Session { patch: Challenge, trial: Trial }
 
 pub var session: Session? = none
+
+pub live marks = @session.map(it => marks_of(it))
+
+fn marks_of(it: Session) -> TrialMarks {
+  (sky, mass) = (night.field.sky, it.trial.mass())
+  dots = fit.dots(sky, it.patch, mass).map(dot => (dot, sky.galaxies[dot.galaxy].tint))
+  TrialMarks { mass, dots }
+}
 
 // In arcseconds. No arc reaches farther out from its mass than this beyond its heart.
 const arc_margin = 3.0
