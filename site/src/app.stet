@@ -10,8 +10,8 @@ import ./page/notice { Notice }
 
 const config = site.Config { base: "./", wasm: ["site/src/optics/camera"] }
 
-// Nothing else on the page can write over the saved links.
-claim never uses Storage.set except [night.enter, night.open]
+// Nothing else on the page can write over the saved links or trials.
+claim never uses Storage.set except [night.enter, night.open, night.record]
 
 view Page() {
   <div class="observatory dark" on.keydown={commands.press(event)}>

@@ -8,6 +8,7 @@ pub view Balance(session: Session) {
   live mass = session.trial.mass()
   live dots = fit.dots(night.field.sky, session.patch, @mass)
   live verdict = fit.judge(night.field.sky, session.patch, session.trial)
+  live weighed = night.weighed(session.patch)
 
   <section class="balance" key={session.patch.clump} aria-labelledby="balance-title">
     <header>
@@ -29,16 +30,26 @@ pub view Balance(session: Session) {
     </div>
     <p class="readings">
       <span>"Miss " <b>{fit.miss_text(@dots)}</b></span>
-      <span>"Weight " <b>{weight_of(@mass).to_fixed(1)}</b> " trillion suns"</span>
+      <span>
+        "Weight " <b>{weight_of(@mass).to_fixed(1)}</b> " trillion suns"
+        if @weighed is some(it) { " (truly {weight_of(it.truth).to_fixed(1)})" }
+      </span>
     </p>
     <footer>
       <p role="status">
         match @verdict {
+          :fits
+            if @weighed?.trial == session.trial => "Recorded. The dashed outline is the true mass."
           :fits => "The trial fits."
           :misplaced => "The dots meet, but the contours put the mass elsewhere."
           :misses => "Shape the mass until the dots of each color meet."
         }
       </p>
+      // It isn't `disabled`, since the Tab or the click that enters the last setting has to reach
+      // it.
+      <button class="primary" aria-disabled={@verdict != :fits} on.click={weighing.record()}>
+        "Record"
+      </button>
     </footer>
   </section>
 }

@@ -1,5 +1,6 @@
 // The logbook's list of the patches that the stargazer has come upon.
 import ../hunt/challenge { Challenge }
+import ../weigh/trial { weight_of }
 import ./fields { FieldPicker }
 import ./marking
 import ./night
@@ -10,7 +11,10 @@ pub view Progress() {
   live total = night.field.challenges.size
 
   <div class="progress">
-    <p>"{night.solved_count} of {@total} patches solved"</p>
+    <p>
+      "{night.solved_count} of {@total} patches solved"
+      if night.weighed_count > 0 { ", " <span>"{night.weighed_count} weighed"</span> }
+    </p>
     <FieldPicker/>
     <progress aria-label="Patches solved" max={@total} value={night.solved_count}></progress>
   </div>
@@ -45,6 +49,12 @@ view Finding(challenge: Challenge) {
           "{@linked} of {@total} images linked"
           if @linked == @total and @to_go > 0 { ", {@to_go.with_noun("link", "links")} to go" }
         </small>
+        if night.weighed(challenge) is some(it) {
+          <small>
+            "Weighed {weight_of(it.trial.mass()).to_fixed(1)} trillion suns "
+            "(truly {weight_of(it.truth).to_fixed(1)})"
+          </small>
+        }
       </span>
     </button>
     if night.logbook.has_solved(challenge) {

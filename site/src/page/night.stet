@@ -8,6 +8,8 @@ import ../hunt/logbook { Link, Verdict }
 import ../hunt/records { FieldNumber, Records }
 import ../sky/layout
 import ../sky/lens { Clump }
+import ../weigh/trial { Trial }
+import ../weigh/weighings { Weighed, Weighings }
 
 // Earlier versions of the page saved here, where a crash can take the last minute. It's only read.
 live older = storage.slot("records", Records {})
@@ -15,6 +17,9 @@ live older = storage.slot("records", Records {})
 // This area outlasts a crash.
 live records =
   storage.slot("logbook", Records { latest_field: @older.value.latest_field }, area: :unsent)
+
+// Trials are kept apart, so that neither saving one nor a damaged one can cost any links.
+live weighings = storage.slot("weighings", Weighings {}, area: :unsent)
 
 pub var field_number: FieldNumber = field_in_address() else @records.value.latest_field
 pub live field = Field.of(@field_number)
@@ -24,6 +29,7 @@ pub live logbook =
 
 pub live found = @field.challenges.filter(challenge => @logbook.has_found(challenge))
 pub live solved_count = @found.count(challenge => @logbook.has_solved(challenge))
+pub live weighed_count = @found.count(challenge => weighed(challenge) is not none)
 pub live is_complete = @solved_count == @field.challenges.size
 
 pub fn clump_of(challenge: Challenge) -> Clump { @field.sky.lens.clumps[challenge.clump] }
@@ -43,6 +49,19 @@ pub fn enter(link: Link) -> Verdict {
   number = @field_number
   if book != @logbook { @records.change(it => it.add(number, link)) }
   verdict
+}
+
+pub fn saved_trial(challenge: Challenge) -> Trial? {
+  @weighings.value.trial_for(@field_number, challenge.clump)
+}
+
+pub fn weighed(challenge: Challenge) -> Weighed? {
+  @weighings.value.weighed(@field_number, @field.sky, @logbook, challenge)
+}
+
+pub fn record(challenge: Challenge, trial: Trial) {
+  (number, sky) = (@field_number, @field.sky)
+  @weighings.change(it => it.record(number, sky, challenge, trial))
 }
 
 pub fn open(number: FieldNumber) {

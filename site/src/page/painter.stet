@@ -17,7 +17,7 @@ pub data Scene {
   clearings: List<Clearing>,
   marks: Marks,
   trial: TrialMarks?,  // While there's a trial, it takes the place of the other marks.
-  ink: F64,  // How strongly the contours and the marks show, from 0 to 1.
+  ink: F64,            // How strongly the contours and the marks show, from 0 to 1.
 }
 
 pub fn paint(pen: CanvasRenderingContext2D, scene: Scene) {

@@ -8,10 +8,17 @@ import ../weigh/fit { Dot }
 import ../weigh/outline
 import ./marks { circle, gold }
 
-pub data TrialMarks { mass: Mass, dots: List<(Dot, Tint)> }
+pub data TrialMarks { mass: Mass, dots: List<(Dot, Tint)>, truth: Mass? }
 
 pub fn paint(pen: CanvasRenderingContext2D, telescope: Telescope, shown: TrialMarks) {
   paint_outline(pen, telescope, shown.mass, gold)
+  if shown.truth is some(truth) {
+    pen.save()
+    pen.set_line_dash([6, 6])
+    paint_outline(pen, telescope, truth, "white")
+    pen.restore()
+  }
+
   for (dot, tint) in shown.dots {
     (from, to) = (telescope.to_screen(dot.heart), telescope.to_screen(dot.place))
     pen.begin_path()

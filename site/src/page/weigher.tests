@@ -53,5 +53,7 @@ pub fn at(x: F64, y: F64) -> Point { Point { x, y } }
 pub fn has_dot(tab: BrowserTab, place: Point, tint: Tint) -> Bool {
   (pixel, light) = (telescope_of(tab).to_screen(place), tint.light * 255.0)
   color = tab.color_at(sky_canvas(), pixel.x, pixel.y)
-  F64(color.r).is_near(light.red, 2.0) and F64(color.g).is_near(light.green, 2.0) and F64(color.b).is_near(light.blue, 2.0)
+  F64(color.r).is_near(light.red, 2.0)
+    and F64(color.g).is_near(light.green, 2.0)
+    and F64(color.b).is_near(light.blue, 2.0)
 }

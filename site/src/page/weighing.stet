@@ -17,14 +17,17 @@ pub live marks = @session.map(it => marks_of(it))
 fn marks_of(it: Session) -> TrialMarks {
   (sky, mass) = (night.field.sky, it.trial.mass())
   dots = fit.dots(sky, it.patch, mass).map(dot => (dot, sky.galaxies[dot.galaxy].tint))
-  TrialMarks { mass, dots }
+  TrialMarks { mass, dots, truth: night.weighed(it.patch)?.truth }
 }
 
 // In arcseconds. No arc reaches farther out from its mass than this beyond its heart.
 const arc_margin = 3.0
 
 pub fn begin(patch: Challenge) {
-  if @session?.patch != patch { @session = Session { patch, trial: fit.first_trial(patch) } }
+  if @session?.patch != patch {
+    @session = Session { patch, trial: night.saved_trial(patch) else fit.first_trial(patch) }
+  }
+
   keep_framed(patch)
 }
 
@@ -35,6 +38,11 @@ pub fn end() {
 
 pub fn enter(setting: Setting, typed: Str) {
   if edit @session is some(it) { it.trial.enter(setting, typed) }
+}
+
+pub fn record() {
+  it = @session else return
+  if fit.judge(night.field.sky, it.patch, it.trial) == :fits { night.record(it.patch, it.trial) }
 }
 
 // Frames the patch once the panel is drawn, and again whenever the window changes size.
