@@ -1,8 +1,22 @@
 // What the notice shows while a patch is being weighed.
-import ../weigh/fit
+import ../weigh/advice { Advice }
+import ../weigh/fit { Fit }
 import ../weigh/trial { Setting, weight_of }
 import ./night
 import ./weighing { Session }
+
+table words_for(advice: Advice?, verdict: Fit, is_recorded: Bool) -> Str {
+  some(:record)     | _          | _     => "It fits, so record it."
+  some(:center)     | _          | _     => "The hint has moved the center."
+  some(:flattening) | _          | _     => "The hint has set the flattening."
+  some(:direction)  | _          | _     => "The hint has set the direction."
+  some(:heavier)    | _          | _     => "Make it heavier."
+  some(:lighter)    | _          | _     => "Make it lighter."
+  none              | :fits      | true  => "Recorded. The dashed outline is the true mass."
+  none              | :fits      | false => "The trial fits."
+  none              | :misplaced | _     => "The dots meet, but the contours put the mass elsewhere."
+  none              | :misses    | _     => "Shape the mass until the dots of each color meet."
+}
 
 pub view Balance(session: Session) {
   live mass = session.trial.mass()
@@ -36,15 +50,7 @@ pub view Balance(session: Session) {
       </span>
     </p>
     <footer>
-      <p role="status">
-        match @verdict {
-          :fits
-            if @weighed?.trial == session.trial => "Recorded. The dashed outline is the true mass."
-          :fits => "The trial fits."
-          :misplaced => "The dots meet, but the contours put the mass elsewhere."
-          :misses => "Shape the mass until the dots of each color meet."
-        }
-      </p>
+      <p role="status">{words_for(session.advice, @verdict, @weighed?.trial == session.trial)}</p>
       // It isn't `disabled`, since the Tab or the click that enters the last setting has to reach
       // it.
       <button class="primary" aria-disabled={@verdict != :fits} on.click={weighing.record()}>

@@ -46,7 +46,7 @@ pub view Tools() {
 
   <div class="bar">
     <div class="tools">
-      <button disabled={night.is_complete} on.click={run(:hint)}>
+      <button disabled={night.is_complete and weighing.session is none} on.click={run(:hint)}>
         <Icon name={icons.lightbulb}/>
         "Hint"
       </button>

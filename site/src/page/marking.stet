@@ -97,6 +97,11 @@ pub fn weigh(challenge: Challenge) {
 }
 
 pub fn ask_for_hint() {
+  if weighing.session is not none {
+    @shows_marks = true
+    return weighing.ask_for_hint()
+  }
+
   advice = hint.next(night.field, night.logbook, pointing.telescope, @held) else return
   unbending.cancel()
   @shows_marks = true

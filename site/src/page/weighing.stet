@@ -2,13 +2,15 @@
 import page
 import ../hunt/challenge { Challenge }
 import ../optics/telescope { Aim }
+import ../weigh/advice { Advice, advise }
 import ../weigh/fit
 import ../weigh/trial { Setting, Trial }
 import ./night
 import ./pointing
 import ./trial_marks { TrialMarks }
 
-pub data Session { patch: Challenge, trial: Trial }
+// `advice` is the latest hint, until she changes or records the trial.
+pub data Session { patch: Challenge, trial: Trial, advice: Advice? = none }
 
 pub var session: Session? = none
 
@@ -37,12 +39,21 @@ pub fn end() {
 }
 
 pub fn enter(setting: Setting, typed: Str) {
-  if edit @session is some(it) { it.trial.enter(setting, typed) }
+  if edit @session is some(it) {
+    it.trial.enter(setting, typed)
+    it.advice = none
+  }
+}
+
+pub fn ask_for_hint() {
+  if edit @session is some(it) { it.advice = advise(night.field.sky, it.patch, edit it.trial) }
 }
 
 pub fn record() {
   it = @session else return
-  if fit.judge(night.field.sky, it.patch, it.trial) == :fits { night.record(it.patch, it.trial) }
+  if fit.judge(night.field.sky, it.patch, it.trial) != :fits { return }
+  night.record(it.patch, it.trial)
+  @session = Session { ..it, advice: none }
 }
 
 // Frames the patch once the panel is drawn, and again whenever the window changes size.

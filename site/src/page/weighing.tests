@@ -1,5 +1,5 @@
 // Opening the panel, typing in it, and the ways that weighing ends.
-import test_tabs { wait }
+import test_tabs { BrowserTab, css, wait }
 import ../hunt/field { Field }
 import ../sky/geometry { Point }
 import ./stargazer {
@@ -7,8 +7,8 @@ import ./stargazer {
   solve, telescope_of,
 }
 import ./weigher {
-  cloverleaf, horseshoe, is_weighing, open_weighing, readings, set, set_trial, status, trial_of,
-  weigh, whirlpool,
+  cloverleaf, horseshoe, is_weighing, miss_of, open_weighing, readings, set, set_trial, status,
+  trial_of, weigh, whirlpool,
 }
 
 with test_tabs
@@ -20,7 +20,7 @@ test "a solved patch is weighed from the notice, and its settings can be typed" 
   tab = open_page()
   expect not tab.is_visible("Weigh")
   link(tab, Point { x: 488.7, y: 319.8 }, Point { x: 469.2, y: 324.2 })
-  tab.click(test_tabs.css(".notice button", text: "Weigh"))
+  tab.click(css(".notice button", text: "Weigh"))
   expect headline(tab) == "Weighing The Horseshoe" and trial_of(tab) == first_trial
   expect readings(tab) == "Miss 16.4, Weight 4.0 trillion suns"
 
@@ -77,6 +77,10 @@ test "weighing an unbent patch brings its arcs back, and a click on one picks no
 
   weigh(tab, whirlpool)
   expect headline(tab) == "Weighing The Whirlpool" and not tab.is_visible("Bend it back")
+
+  // A dot's line starts on the arc.
+  tab.click("Hide marks")
+  settle(tab)
   expect brightness_at(tab, telescope_of(tab).to_screen(arc)) > 400
 
   click_on(tab, arc)
@@ -99,4 +103,64 @@ test "weighing lets go of a held image, and stops an unbending that's on its way
   tab.click("Weigh The Horseshoe")
   wait(3s)
   expect is_weighing(tab) and not tab.is_visible("Bend it back")
+}
+
+test "hints lead to a weight, even in a finished field" {
+  set_time_limit(120s)
+  tab = open_page()
+  solve(tab, Field.of(1).challenges)
+  expect tab.is_disabled("Hint")
+  tab.click("Weigh The Whirlpool")
+  expect trial_of(tab) == "529.2 75.9 4.0 0.00 0" and miss_of(tab) == "26.9"
+
+  steps = [
+    ("530.9 77.0 4.0 0.00 0", "The hint has moved the center."),
+    ("530.9 77.0 4.0 0.14 0", "The hint has set the flattening."),
+    ("530.9 77.0 4.0 0.14 28", "The hint has set the direction."),
+    ("530.9 77.0 4.0 0.14 28", "Make it heavier."),
+  ]
+  for (trial, words) in steps {
+    tab.click("Hint")
+    expect trial_of(tab) == trial and status(tab) == words
+  }
+
+  for (strength, words) in [("16.0", "Make it lighter."), ("15.3", "It fits, so record it.")] {
+    set(tab, "Strength", strength)
+    expect not status(tab).starts_with("Make it")
+    tab.click("Hint")
+    expect trial_of(tab) == "530.9 77.0 {strength} 0.14 28" and status(tab) == words
+  }
+
+  expect not tab.screen().contains("58.8")
+  tab.click("Record")
+  expect readings(tab) == "Miss 0.2, Weight 58.5 trillion suns (truly 58.8)"
+  expect status(tab).starts_with("Recorded.")
+  tab.click("Close")
+  expect tab.is_disabled("Hint")
+}
+
+fn tab_to(tab: BrowserTab, target: Str) {
+  for _ in 0..20 {
+    if not tab.is_focused(target) { tab.press("tab") }
+  }
+
+  expect tab.is_focused(target)
+}
+
+test "the keyboard alone can weigh a patch" {
+  set_time_limit(120s)
+  tab = open_page()
+  solve(tab, [Field.of(1).challenges[whirlpool]])
+  tab_to(tab, "Weigh The Whirlpool")
+  tab.press("enter")
+  expect tab.is_focused("Close")
+  for _ in 0..3 { tab.press("h") }
+
+  tab_to(tab, "Strength")
+  for key in ["1", "5", ".", "3"] { tab.press(key) }
+  tab_to(tab, "Record")
+  tab.press("enter")
+  expect readings(tab) == "Miss 0.2, Weight 58.5 trillion suns (truly 58.8)"
+  tab.press("escape")
+  expect not is_weighing(tab)
 }
