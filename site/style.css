@@ -31,11 +31,12 @@ html, body { height: 100%; margin: 0; overflow: hidden; background: #020308 }
 h1 { margin: 0; font-size: 1.35rem; font-weight: 400; letter-spacing: 0 }
 
 #sky { position: absolute; inset: 0; width: 100%; height: 100%; touch-action: none; cursor: crosshair }
+#sky.weighing { cursor: grab }
 #sky:focus-visible { outline-offset: -2px }
 
 /* This shows where Enter will mark, to someone who's steering by the keys. It's the four corners of
    a square, so that it isn't taken for a hint's circle. */
-#sky:focus-visible + .crosshair {
+#sky:focus-visible:not(.weighing) + .crosshair {
   position: absolute;
   inset: 0;
   width: 48px;

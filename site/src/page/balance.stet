@@ -15,7 +15,7 @@ table words_for(advice: Advice?, verdict: Fit, is_recorded: Bool) -> Str {
   none              | :fits      | true  => "Recorded. The dashed outline is the true mass."
   none              | :fits      | false => "The trial fits."
   none              | :misplaced | _     => "The dots meet, but the contours put the mass elsewhere."
-  none              | :misses    | _     => "Shape the mass until the dots of each color meet."
+  none              | :misses    | _     => "Drag the mass and its knobs until each color’s dots meet."
 }
 
 pub view Balance(session: Session) {

@@ -31,11 +31,10 @@ live scene = Scene {
 const mouse_tolerance = 12.0
 const finger_tolerance = 24.0
 
-fn tap(event: PointerEvent) {
-  marking.mark(
-    Point { x: event.x, y: event.y },
-    if event.touch { finger_tolerance } else { mouse_tolerance },
-  )
+fn pixel_of(event: PointerEvent) -> Point { Point { x: event.x, y: event.y } }
+
+fn tolerance_of(event: PointerEvent) -> F64 {
+  if event.touch { finger_tolerance } else { mouse_tolerance }
 }
 
 fn measure(canvas: HTMLCanvasElement) {
@@ -59,17 +58,48 @@ fn keep_painted(canvas: HTMLCanvasElement) {
 pub view Eyepiece() {
   var pointers = gestures.Pointers.new()
 
+  // A second finger makes a pinch, even if the first came down on the trial.
+  fn press(event: PointerEvent) {
+    @pointers.press(event)
+    if @pointers.count() > 1 {
+      weighing.undo_drag()
+    } else if marking.shows_marks {
+      weighing.grab(pixel_of(event), tolerance_of(event))
+    }
+  }
+
+  // The trial follows from the first pixel, where the sky waits to be sure that it isn't a tap.
+  fn move(event: PointerEvent) {
+    motion = @pointers.move(event)
+    if weighing.session?.grip is not none {
+      weighing.drag_to(pixel_of(event))
+    } else if motion is some(it) {
+      pointing.follow(it)
+    }
+  }
+
+  fn lift(event: PointerEvent) {
+    weighing.release()
+    if @pointers.lift(event) { marking.mark(pixel_of(event), tolerance_of(event)) }
+  }
+
+  fn cancel(event: PointerEvent) {
+    weighing.release()
+    @pointers.cancel(event)
+  }
+
   <canvas
     id="sky"
+    class.weighing={weighing.session is not none}
     role="application"
     tabindex="0"
     aria-label="The sky"
     aria-busy={darkroom.is_busy or pointing.fly_to.running or unbending.is_moving}
     on.mount={await keep_painted(element)}
-    on.pointerdown={if event.button == 0 { @pointers.press(event) }}
-    on.pointermove={if @pointers.move(event) is some(motion) { pointing.follow(motion) }}
-    on.pointerup={if @pointers.lift(event) { tap(event) }}
-    on.pointercancel={@pointers.cancel(event)}
+    on.pointerdown={if event.button == 0 { press(event) }}
+    on.pointermove={move(event)}
+    on.pointerup={lift(event)}
+    on.pointercancel={cancel(event)}
     on.keydown={pointing.steer(event)}
     on.keydown.enter={marking.mark(pointing.telescope.size / 2.0, finger_tolerance)}
     on.wheel.prevent={pointing.follow(gestures.wheel(event, always_zooms: true))}

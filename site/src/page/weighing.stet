@@ -2,15 +2,17 @@
 import page
 import ../hunt/challenge { Challenge }
 import ../optics/telescope { Aim }
+import ../sky/geometry { Point }
 import ../weigh/advice { Advice, advise }
 import ../weigh/fit
+import ../weigh/outline { Grip }
 import ../weigh/trial { Setting, Trial }
 import ./night
 import ./pointing
 import ./trial_marks { TrialMarks }
 
 // `advice` is the latest hint, until she changes or records the trial.
-pub data Session { patch: Challenge, trial: Trial, advice: Advice? = none }
+pub data Session { patch: Challenge, trial: Trial, advice: Advice? = none, grip: Grip? = none }
 
 pub var session: Session? = none
 
@@ -43,6 +45,32 @@ pub fn enter(setting: Setting, typed: Str) {
     it.trial.enter(setting, typed)
     it.advice = none
   }
+}
+
+// Takes hold of whichever part of the trial is at a pixel, if any is.
+pub fn grab(pixel: Point, tolerance: F64) {
+  (from, scale) = (pointing.telescope.to_sky(pixel), pointing.telescope.aim.scale)
+  if edit @session is some(it)
+      and outline.part_at(it.trial.mass(), from, scale, tolerance) is some(part) {
+    it.grip = Grip { part, from, start: it.trial }
+  }
+}
+
+pub fn drag_to(pixel: Point) {
+  telescope = pointing.telescope
+  if edit @session is some(it) and it.grip is some(grip) {
+    grip.drag(edit it.trial, telescope.to_sky(pixel), telescope.aim.scale)
+    it.advice = none
+  }
+}
+
+pub fn release() {
+  if edit @session is some(it) { it.grip = none }
+}
+
+// Lets go, and puts the trial back as it was before the drag.
+pub fn undo_drag() {
+  if edit @session is some(it) and it.grip.take() is some(grip) { it.trial = grip.start }
 }
 
 pub fn ask_for_hint() {
