@@ -9,11 +9,12 @@
   --mass: #b79cff;
   --panel: #0b0e18;
   --hairline: #232a3d;
+  --logbook-width: 20rem;
 }
 
 html, body { height: 100%; margin: 0; overflow: hidden; background: #020308 }
 
-.observatory { display: grid; grid-template-columns: 1fr 20rem; height: 100dvh; color: var(--foreground) }
+.observatory { display: grid; grid-template-columns: 1fr var(--logbook-width); height: 100dvh; color: var(--foreground) }
 .observatory > main { position: relative; min-width: 0; min-height: 0 }
 
 .observatory > aside {
@@ -69,7 +70,7 @@ h1 { margin: 0; font-size: 1.35rem; font-weight: 400; letter-spacing: 0 }
 }
 
 @media (height < 30rem) and (orientation: landscape) {
-  .observatory { grid-template-columns: 1fr 18.5rem }
+  :root { --logbook-width: 18.5rem }
   .observatory > aside { gap: 0.5rem; padding: 0.75rem }
   h1 { font-size: 1.1rem }
 }

@@ -8,11 +8,13 @@ import /site/src/hunt/field { Field }
 import /site/src/hunt/hint
 import /site/src/hunt/image { Image, image_along }
 import /site/src/hunt/logbook { Link, Logbook }
+import /site/src/hunt/rays
 import /site/src/hunt/records { last_field }
 import /site/src/optics/telescope { Aim, Telescope }
 import /site/src/sky/geometry { Point }
 import /site/src/weigh/advice { advise }
 import /site/src/weigh/fit
+import /site/src/weigh/outline
 import /site/src/weigh/trial { Trial }
 
 data Outcome {
@@ -77,6 +79,13 @@ fn best_trial(field: Field, patch: Challenge) -> Trial {
   Trial.nearest_to(fit.true_mass(field.sky, patch))
 }
 
+// Whether the faces of its galaxies are only seen in the circle that's kept clear of the panel.
+fn is_framed(field: Field, patch: Challenge) -> Bool {
+  (center, room) = (field.sky.lens.clumps[patch.clump].center, outline.room_for(field.sky, patch))
+  hits = patch.families.flat_map(family => rays.hits_on(field.sky, family.galaxy))
+  hits.all(hit => hit.out >= 1.0 or hit.ray.distance_to(center) < room)
+}
+
 fn play(number: Int) -> Outcome {
   field = Field.of(number)
   var telescope = Telescope { aim: Aim(Point {}, 1.0), size: Point { x: 1200.0, y: 800.0 } }
@@ -104,6 +113,7 @@ fn play(number: Int) -> Outcome {
       and finishes_from_pairs(field),
     is_weighed: field.challenges.all(
       patch => is_weighed_by_hints(field, patch)
+        and is_framed(field, patch)
         and fit.judge(field.sky, patch, best_trial(field, patch)) == :fits
     ),
     worst_miss: field.challenges

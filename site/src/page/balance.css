@@ -8,7 +8,17 @@ button { flex: none }
 
 .settings { display: grid; grid-template-columns: repeat(5, minmax(0, 1fr)); gap: 0.25rem }
 label { gap: 0.1rem; font-size: 0.8rem; font-weight: 400; white-space: nowrap; color: var(--muted-foreground) }
-input { width: 100%; min-width: 0; padding-inline: 0; text-align: center; font-variant-numeric: tabular-nums }
+input { width: 100%; min-width: 0; padding-inline: 0; font-size: 1rem; text-align: center; font-variant-numeric: tabular-nums }
 
 /* There's always room for two lines, so that the panel doesn't grow over the images. */
 footer { min-height: 2.25rem }
+
+@media (width < 60rem), (height < 30rem) {
+  .balance { gap: 0.25rem }
+  h2 { font-size: 1.05rem }
+  p { font-size: 0.8rem }
+  .readings { font-size: 0.75rem }
+  label { font-size: 0.7rem }
+  button, input { min-height: 2rem; height: 2rem; padding-block: 0 }
+  footer { min-height: 2rem }
+}

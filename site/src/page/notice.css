@@ -33,3 +33,14 @@ p { margin: 0; font-size: 0.9rem; line-height: 1.4; color: #c3cadb }
 @media (orientation: landscape) and ((width < 35rem) or ((width < 40rem) and (height >= 30rem))) {
   .notice:has(> :global(.true-face)) { position: fixed; z-index: 1; background: var(--panel) }
 }
+
+/* Where the sky is too small to share, the weighing panel takes room from the logbook instead. It
+   has the logbook's place on a short upright phone, and goes under it in a window on its side. */
+@media (orientation: portrait) and (width < 44rem) and (height < 35rem) {
+  .notice:has(> :global(.balance)) { position: fixed; inset: auto 0 0; z-index: 1; justify-content: center; width: auto; max-width: none; min-height: 10.5rem; border-width: 1px 0 0; border-radius: 0; background: var(--panel) }
+}
+
+@media (orientation: landscape) and ((height < 30rem) or (width < 40rem)) {
+  .notice:has(> :global(.balance)) { position: fixed; inset: auto 0 0 auto; z-index: 1; width: var(--logbook-width); max-width: 100%; height: 10.5rem; padding-inline: 0.5rem; border-width: 1px 0 0 1px; border-radius: 0; background: var(--panel) }
+  :global(.observatory:has(.balance) > aside) { margin-bottom: 10.5rem }
+}

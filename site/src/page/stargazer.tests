@@ -1,6 +1,6 @@
 // What the page tests share.
 import json
-import test_tabs { BrowserTab, becomes_true, css, open_blank_tab }
+import test_tabs { BoundingBox, BrowserTab, becomes_true, css, open_blank_tab }
 import ../hunt/challenge { Challenge }
 import ../hunt/field { Field }
 import ../hunt/logbook { Link }
@@ -138,3 +138,17 @@ pub fn clear_storage(tab: BrowserTab) {
     for key in tab.stored_keys(area) { tab.store(area, key, none) }
   }
 }
+
+pub fn is_inside(inner: BoundingBox, outer: BoundingBox) -> Bool {
+  outer.x <= inner.x
+    and outer.y <= inner.y
+    and inner.x + inner.width <= outer.x + outer.width
+    and inner.y + inner.height <= outer.y + outer.height
+}
+
+// Phones and tablets both ways up, and windows on either side of each change of layout.
+pub const windows = [
+  (960, 480), (1000, 700), (320, 480), (320, 568), (568, 320), (360, 640), (640, 360), (375, 667),
+  (390, 664), (844, 390), (430, 932), (480, 320), (400, 300), (500, 490), (610, 480), (610, 600),
+  (703, 900), (704, 900), (959, 500), (1024, 768), (320, 900),
+]

@@ -2,7 +2,7 @@ import test_tabs { BoundingBox, BrowserTab, css, wait }
 import ../hunt/field { Field }
 import ../sky/galaxy { Galaxy }
 import ../sky/layout
-import ./stargazer { open_on_phone, open_page, settle, solve, telescope_of }
+import ./stargazer { is_inside, open_on_phone, open_page, settle, solve, telescope_of, windows }
 
 with test_tabs
 
@@ -15,13 +15,6 @@ fn unbend(tab: BrowserTab, patch: Size) -> List<Galaxy> {
   tab.click("Unbend {layout.patch_name(patch)}")
   settle(tab)
   field.challenges[patch].families.map(family => field.sky.galaxies[family.galaxy])
-}
-
-fn is_inside(inner: BoundingBox, outer: BoundingBox) -> Bool {
-  outer.x <= inner.x
-    and outer.y <= inner.y
-    and inner.x + inner.width <= outer.x + outer.width
-    and inner.y + inner.height <= outer.y + outer.height
 }
 
 // Returns how many portraits are shown.
@@ -69,13 +62,6 @@ test "The Whirlpool's panel fits a phone, upright or on its side" {
   expect portraits == 3 or height < 844
   expect not tab.bounding_box(css(".notice")).overlaps(tab.bounding_box(css("aside")))
 }
-
-// Phones and tablets both ways up, and windows on either side of each change of layout.
-const windows = [
-  (960, 480), (1000, 700), (320, 480), (320, 568), (568, 320), (360, 640), (640, 360), (375, 667),
-  (390, 664), (844, 390), (430, 932), (480, 320), (400, 300), (500, 490), (610, 480), (610, 600),
-  (703, 900), (704, 900), (959, 500), (1024, 768), (320, 900),
-]
 
 test "in any window, the panel holds all its parts and leaves the unbent galaxies in sight" {
   set_time_limit(120s)

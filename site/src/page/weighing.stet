@@ -24,9 +24,6 @@ fn marks_of(it: Session) -> TrialMarks {
   TrialMarks { mass, dots, truth: night.weighed(it.patch)?.truth }
 }
 
-// In arcseconds. No arc reaches farther out from its mass than this beyond its heart.
-const arc_margin = 3.0
-
 pub fn begin(patch: Challenge) {
   if @session?.patch != patch {
     @session = Session { patch, trial: night.saved_trial(patch) else fit.first_trial(patch) }
@@ -107,9 +104,12 @@ fn framing(patch: Challenge) -> Aim {
     telescope.size.y
   }
 
-  farthest = patch.images().map(image => image.heart.distance_to(clump.center)).max()
-    else panic("a patch has images")
-  telescope.framing_between(clump.center, farthest + arc_margin, bar.y + bar.height, bottom)
+  telescope.framing_between(
+    clump.center,
+    outline.room_for(night.field.sky, patch),
+    bar.y + bar.height,
+    bottom,
+  )
 }
 
 // The logbook can lose links, as when the site's storage is cleared.

@@ -1,7 +1,10 @@
 // The ellipse that a mass is drawn as, and how dragging it shapes a trial. A `scale` is in pixels
 // to an arcsecond.
+import ../hunt/challenge { Challenge }
 import ../sky/geometry { Point }
 import ../sky/lens { Mass }
+import ../sky/sky { Sky }
+import ./fit
 import ./trial { Trial, direction_of }
 
 // With this, an outline has about the shape of the mass's own contours.
@@ -20,6 +23,15 @@ pub fn half_length(mass: Mass) -> F64 {
 
 pub fn half_width(mass: Mass) -> F64 {
   mass.strength * (1.0 - stretch_per_flattening * mass.flattening)
+}
+
+// The radius around a patch's center that has to be in sight while it's weighed. That holds its
+// arcs, which reach a little beyond their hearts, and the knobs of a trial that's about right.
+pub fn room_for(sky: Sky, patch: Challenge) -> F64 {
+  center = sky.lens.clumps[patch.clump].center
+  farthest = patch.images().map(image => image.heart.distance_to(center)).max()
+    else panic("a patch has images")
+  max(farthest + 3.0, half_length(fit.true_mass(sky, patch)) + 5.0)
 }
 
 // The strength at which the outline would pass through a place.
