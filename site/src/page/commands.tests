@@ -68,6 +68,14 @@ test "the help says what it takes to solve a patch" {
   expect tab.has_text(css(".help ol"), "Join each galaxy’s into one chain")
 }
 
+test "the help explains weighing" {
+  set_time_limit(120s)
+  tab = open_page()
+  tab.click("Help")
+  expect tab.has_text(css(".help ol"), "a trial mass traces each image back to a dot")
+  expect tab.has_text(css(".help ol"), "Two images leave the weight less certain than four")
+}
+
 test "the help can be opened on a small phone that's turned on its side" {
   set_time_limit(120s)
   tab = open_on_phone(640, 320)

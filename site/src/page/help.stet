@@ -19,6 +19,14 @@ pub view Help(children: view(), on.close) {
         "A patch asks for the larger images of certain galaxies. "
         "Join each galaxy’s into one chain, and you can take the patch’s mass away."
       </li>
+      <li>
+        <b>"Weigh. "</b>
+        "In a solved patch, a trial mass traces each image back to a dot. "
+        "Drag its middle to move it, a square knob for its strength, and a round one to flatten "
+        "and turn it, or type its settings. Record it once each color’s dots miss by at most 1 "
+        "arcsecond, with the mass where the contours put it. "
+        "Two images leave the weight less certain than four, since more masses can fit them."
+      </li>
     </ol>
     children()
     <p>
