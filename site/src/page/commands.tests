@@ -68,10 +68,11 @@ test "the help says what it takes to solve a patch" {
   expect tab.has_text(css(".help ol"), "Join each galaxy’s into one chain")
 }
 
-test "the help explains weighing" {
+test "the help opens at its top, and explains weighing" {
   set_time_limit(120s)
   tab = open_page()
   tab.click("Help")
+  expect tab.bounding_box(css(".help h2")).y > tab.bounding_box(css(".help")).y
   expect tab.has_text(css(".help ol"), "a trial mass traces each image back to a dot")
   expect tab.has_text(css(".help ol"), "Two images leave the weight less certain than four")
 }

@@ -1,5 +1,5 @@
 .help { background: var(--panel); color: var(--foreground) }
-h2 { font: 1.35rem var(--font-heading) }
+h2 { font: 1.35rem var(--font-heading); outline: none }
 ol { display: grid; gap: 0.4rem; padding-left: 1.25rem }
 b { color: var(--gold); font-weight: 500 }
 p { font-size: 0.85rem; color: var(--muted-foreground) }

@@ -3,7 +3,8 @@ import widgets/dialog
 // `children` is the list of shortcuts.
 pub view Help(children: view(), on.close) {
   <dialog.Dialog class="help" aria-label="How to look" on.close={on.close()}>
-    <h2>"How to look"</h2>
+    // With the focus on its button, it would open scrolled to the bottom.
+    <h2 tabindex="-1" autofocus>"How to look"</h2>
     <Diagram/>
     <ol>
       <li>
