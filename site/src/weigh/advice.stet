@@ -13,6 +13,10 @@ pub fn advise(sky: Sky, patch: Challenge, edit trial: Trial) -> Advice {
   claim if result == :record { trial == old trial }
   claim trial.strength == old trial.strength
 
+  // Doing as it says always gets nearer to the best trial, so the hints never go round in circles.
+  spec best = Trial.nearest_to(true_mass(sky, patch))
+  claim result == :record or old trial == best or gets_nearer(result, old trial, trial, best)
+
   if judge(sky, patch, trial) == :fits { return :record }
   lead_toward(Trial.nearest_to(true_mass(sky, patch)), edit trial)
 }
@@ -35,4 +39,23 @@ fn lead_toward(best: Trial, edit trial: Trial) -> Advice {
   }
 
   if trial.strength < best.strength { :heavier } else { :lighter }
+}
+
+// It corrects just the first setting that's wrong, or else says which way the strength lies.
+spec fn gets_nearer(advice: Advice, before: Trial, after: Trial, best: Trial) -> Bool {
+  is_centered = before.x == best.x and before.y == best.y
+  is_flattened = is_centered and before.flattening == best.flattening
+  is_shaped = is_flattened and before.direction == best.direction
+  shape = (after.x, after.y, after.flattening, after.direction)
+  match advice {
+    :record => false
+    :center => not is_centered and shape == (best.x, best.y, before.flattening, before.direction)
+    :flattening => is_centered
+      and not is_flattened
+      and shape == (best.x, best.y, best.flattening, before.direction)
+    :direction =>
+      is_flattened and not is_shaped and shape == (best.x, best.y, best.flattening, best.direction)
+    :heavier => is_shaped and after == before and before.strength < best.strength
+    :lighter => is_shaped and after == before and before.strength > best.strength
+  }
 }

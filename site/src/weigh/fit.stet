@@ -21,6 +21,12 @@ pub data Dot { galaxy: GalaxyId, heart: Point, place: Point }
 
 // A dot for each asked image, with `mass` standing in for the patch's heaviest.
 pub fn dots(sky: Sky, patch: Challenge, mass: Mass) -> List<Dot> {
+  spec images = patch.images()
+  claim result.size == images.size
+  claim every i, dot in result {
+    dot.galaxy == images[i].id.galaxy and identical(dot.heart, images[i].heart)
+  }
+
   lens = sky.lens.with_stand_in(patch.clump, mass)
   patch.images().map(image => trace_back(sky, lens, image.id.galaxy, image.heart))
 }
@@ -35,9 +41,17 @@ fn trace_back(sky: Sky, lens: Lens, galaxy: GalaxyId, heart: Point) -> Dot {
 
 // The greatest distance between two dots of one galaxy.
 pub fn miss(all: [Dot]) -> F64 {
+  claim (result <= 1.0) == do_meet(all)
+
   var greatest = 0.0
-  for one in all {
-    for other in all {
+  for i, one in all {
+    invariant (greatest <= 1.0) == every it in all[..i] { is_near_its_twins(it, all) }
+
+    for j, other in all {
+      invariant (greatest <= 1.0)
+        == ((every it in all[..i] { is_near_its_twins(it, all) })
+          and is_near_its_twins(one, all[..j]))
+
       if one.galaxy == other.galaxy { greatest = max(greatest, one.place.distance_to(other.place)) }
     }
   }
@@ -67,9 +81,11 @@ pub spec fn is_fit(sky: Sky, patch: Challenge, trial: Trial) -> Bool {
 }
 
 spec fn do_meet(all: [Dot]) -> Bool {
-  every one in all {
-    every other in all {
-      one.galaxy != other.galaxy or one.place.distance_to(other.place) <= 1.0
-    }
+  every one in all { is_near_its_twins(one, all) }
+}
+
+spec fn is_near_its_twins(one: Dot, all: [Dot]) -> Bool {
+  every other in all {
+    one.galaxy != other.galaxy or one.place.distance_to(other.place) <= 1.0
   }
 }

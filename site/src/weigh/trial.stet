@@ -60,7 +60,11 @@ pub fn Trial.steps(self, setting: Setting) -> Int {
   }
 }
 
-pub fn Trial.value(self, setting: Setting) -> F64 { F64(@steps(setting)) / setting.per_unit }
+pub fn Trial.value(self, setting: Setting) -> F64 {
+  claim setting.nearest(result) == @steps(setting)
+
+  F64(@steps(setting)) / setting.per_unit
+}
 
 pub fn Trial.text(self, setting: Setting) -> Text { @value(setting).to_fixed(setting.places) }
 

@@ -36,6 +36,8 @@ fn Settings.trial(self) -> Trial? {
   if settings_of(nearest) == self { nearest } else { none }
 }
 
+proof fn reads_back(trial: Trial) { claim settings_of(trial).trial() == trial }
+
 fn Weighing.is_of(self, field: Int, clump: Int) -> Bool { @field == field and @clump == clump }
 
 // A patch's saved trial, whether or not it fits.
@@ -45,7 +47,17 @@ pub fn Weighings.trial_for(self, field: FieldNumber, clump: Size) -> Trial? {
 
 // Saves a trial in place of the patch's earlier one, unless it doesn't fit.
 pub fn Weighings.record(edit self, field: FieldNumber, sky: Sky, patch: Challenge, trial: Trial) {
+  claim if not is_fit(sky, patch, trial) { identical(self, old self) }
+  claim if is_fit(sky, patch, trial) { @trial_for(field, patch.clump) == trial }
+
+  // No other patch's trial is lost or changed, in any field.
+  claim identical(
+    @entries.filter(it => not it.is_of(field, patch.clump)),
+    (old @entries).filter(it => not it.is_of(field, patch.clump)),
+  )
+
   if judge(sky, patch, trial) != :fits { return }
+  proof reads_back(trial)
   @entries.retain(it => not it.is_of(field, patch.clump))
   @entries.push(Weighing { field, clump: patch.clump, trial: settings_of(trial) })
 }
