@@ -43,7 +43,7 @@ These are only tested, in some twenty sizes of window.
 
 ## Weighing
 
-All of a galaxy's images come from one place, so the right mass traces them back to one place. Two images leave the weight less certain than four: a mass that's off center, or of the wrong shape, can bring two dots together at the wrong strength, but can seldom do it for four. Lengths are in arcseconds.
+All of a galaxy's images come from one place, so the right mass traces them back to one place. Two images leave the weight less certain than four: a mass that's off center, or of the wrong shape, can bring two dots together at the wrong strength, and each further dot rules out more such masses. Lengths are in arcseconds.
 
 **Opening.** A solved patch offers "Weigh" beside "Unbend", in the logbook and the notice. It frames the patch and opens a panel, which fits the same windows as the "Behind…" panel and leaves the images uncovered. Clicks pick nothing meanwhile. Weighing and unbending each end the other. Close, Escape, changing field or the patch becoming unsolved ends it too, and drops an unrecorded trial.
 
@@ -65,6 +65,16 @@ All of a galaxy's images come from one place, so the right mass traces them back
 
 **Hint** works while weighing, even in a finished field. If the trial fits, it says to record. Otherwise it corrects the first of center, flattening and direction that isn't the allowed value nearest the truth. Once those are right, it only says "heavier" or "lighter".
 
+**Smaller rules**
+- Dragging the cross or the inside of the outline moves the trial. The outline and its square knobs set the strength, and the round knobs flatten and turn it. Dragging elsewhere pans, and a pinch only zooms, even if it starts on the trial.
+- "Hide marks" hides the trial and its dots too, and then every drag pans. Weigh and Hint bring them back.
+- A typed setting is taken at Enter, or when the focus leaves it. A comma counts as a decimal point. A typed direction stops at 0 and 179, but a dragged or hinted one comes round, so a true direction of 179.7 is hinted as 0.
+- Panning away doesn't end the weighing. Choosing "Weigh" again for the same patch frames it again and keeps the trial. The patch is also framed again whenever the window changes size.
+- In a window on its side that's under 480 pixels high or 640 wide, the panel goes under the logbook. On an upright phone that's under 560 high, it takes the logbook's place.
+- A saved trial that doesn't fit is still where weighing starts. One with a value that isn't allowed is ignored.
+- A saved trial outlasts its links, and counts again once its patch is solved again.
+- Trials are saved apart from links, so a damaged one costs no links. If their text can't be read at all, no patch is weighed. Two tabs recording within a few milliseconds may lose a trial.
+
 ## The rules, and how they're checked
 
 A proof here covers the calls that return, so it doesn't rule out a panic. The proofs stop at the page: turning a click into a ray, putting pictures and contours on the canvas, and obeying the answers below are only tested, in Chromium.
@@ -84,13 +94,23 @@ A proof here covers the calls that return, so it doesn't rule out a panic. The p
 
 **No link is false, and none is lost.**
 - Proved: the logbook never holds a false link, even one from storage. A true link is added at the end, unless its images are joined already, and a refused one changes nothing. Two images whose link was accepted are joined from then on, whatever is saved later, and the logbook calls two images joined just when links lead from one to the other. The logbook that's read from the records is what clicking on the saved places again would give. Saving a link does to it just what entering the link would, keeps every earlier link, and leaves the other fields alone.
-- Checked by the compiler: only making a link and opening a field write to storage.
-- Only tested: that those two write the right thing, the trip through JSON and storage, reading an earlier version's links, and two tabs linking in turn.
+- Checked by the compiler: only making a link, opening a field and recording a trial write to storage.
+- Only tested: that those three write the right thing, the trip through JSON and storage, reading an earlier version's links, and two tabs linking in turn.
 - Links are kept where they outlast a crash of the browser. A test checks the place, but a real crash was only tried by hand.
 
 **The mass is only uncovered, or taken away, as it's earned.**
 - Proved: a patch is solved exactly when the asked images of each of its galaxies are joined. Contours are earned over a whole patch just when it's solved. Otherwise they're earned only in a circle around each linked image, and only for the clump that's nearest to it. The logbook allows a patch to be unbent just when it's solved.
 - Only tested: that those circles are small; that no patch's contours reach a neighbor's in any field; and the number of links to go, against a slow model.
+
+**A patch counts as weighed only while it's solved and its saved trial fits.**
+- Proved: whatever is saved, a patch is weighed just when it's solved and the trial that's read for it fits. A trial fits just when no two dots of one galaxy are more than 1 apart and its center is within 2 of the true one, and there's a dot for each asked image. A trial only ever has allowed values. Recording one that fits makes it the patch's saved trial and leaves the other patches' alone, and recording any other changes nothing.
+- Only tested: where the dots fall, against a slow tracing and the owner's figures; that the true mass is the heaviest, and puts the dots on their centers; the miss and the weights that are shown; which allowed value is nearest; ignoring forged values; the trip through JSON and storage; and that the page shows the truth only for a weighed patch.
+
+**Every solved patch can be weighed by following the hints.**
+- Proved: a hint says to record just when the trial fits, and never changes the strength. Otherwise it leads toward one best trial, unless it's there already: it corrects the first wrong one of center, flattening and direction, or else says which way the strength lies.
+- Only tested: that the best trial is the one nearest the truth, and that it fits. The gate tries five fields. slow/every_field.stet tries all 9,999, where its miss is at most 0.23.
+
+**Weighing never changes the sky's picture, the links or what's solved.** That's only tested, as are dragging, the ways that weighing ends, and the panel's fit, in the same windows as the "Behind…" panel. slow/every_field.stet checks that the circle that's framed holds every patch's arcs.
 
 It's also proved that the telescope's aim stays inside the field. That a layout has a list of galaxies for each clump is checked at run time.
 
@@ -122,11 +142,13 @@ A knot is a place where a galaxy's center is seen. **Two knots are separate imag
 |-|-|
 | sky/ | The masses, the galaxies, and how a field is laid out |
 | hunt/ | Images, challenges, the logbook, hints and what's saved |
+| weigh/ | The trial mass, its dots and outline, hints for it, and the saved trials |
 | optics/ | The telescope's aim, and turning rays into tiles of pixels, which runs as Wasm in workers |
 | page/ | The state and the views. Only this folder and app.stet know about the browser |
 
 It uses Stet's look, icons, dialog, shortcuts, extra/gestures and extra/zoomable's buttons. These were left:
 - extra/zoomable's frame enlarges a finished picture, but the sky has to be traced again at each zoom.
 - Toasts go away, but a verdict has photos to study and says what to do next.
+- A dialog would block the sky, which has to be dragged while the weighing panel is open.
 - Tooltips aren't needed, since the few buttons have words or familiar icons.
 - extra/panes would let the logbook be resized, but nothing in it gains from more width.
