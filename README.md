@@ -66,7 +66,7 @@ All of a galaxy's images come from one place, so the right mass traces them back
 **Hint** works while weighing, even in a finished field. If the trial fits, it says to record. Otherwise it corrects the first of center, flattening and direction that isn't the allowed value nearest the truth. Once those are right, it only says "heavier" or "lighter".
 
 **Smaller rules**
-- Dragging the cross or the inside of the outline moves the trial. The outline and its square knobs set the strength, and the round knobs flatten and turn it. Dragging elsewhere pans, and a pinch only zooms, even if it starts on the trial.
+- Dragging the cross or the inside of the outline moves the trial. The outline and its square knobs set the strength, and the round knobs flatten and turn it. Dragging elsewhere pans, and a pinch leaves the trial alone, even if it starts on it.
 - "Hide marks" hides the trial and its dots too, and then every drag pans. Weigh and Hint bring them back.
 - A typed setting is taken at Enter, or when the focus leaves it. A comma counts as a decimal point. A typed direction stops at 0 and 179, but a dragged or hinted one comes round, so a true direction of 179.7 is hinted as 0.
 - Panning away doesn't end the weighing. Choosing "Weigh" again for the same patch frames it again and keeps the trial. The patch is also framed again whenever the window changes size.
