@@ -75,6 +75,16 @@ All of a galaxy's images come from one place, so the right mass traces them back
 - A saved trial outlasts its links, and counts again once its patch is solved again.
 - Trials are saved apart from links, so a damaged one costs no links. If their text can't be read at all, no patch is weighed. Two tabs recording within a few milliseconds may lose a trial.
 
+## Hiding the glare
+
+The golden galaxies that sit on masses drown out whatever is behind them. **Hide glare**, or G, takes away all their light, across the whole field and in the small photos. They're the ones that fade when a patch is unbent, and other galaxies and stars stay, even golden ones.
+
+- It takes away only light, never mass, so every arc stays exactly where it was. "Show glare" gives exactly the picture that there was before.
+- Switching doesn't move the telescope, let go of a held image, or end a hint, an unbending or a trial.
+- It's independent of "Hide marks". It lasts until it's switched back, also in another field, but each visit starts with the glare shown.
+- A click picks what's seen. So a hidden golden galaxy can't be picked, and an image that it drowned out can. A link to that image is kept like any other, and still counts when the glare is back.
+- Patches ask for the same images either way, and a galaxy's light is divided into the same images.
+
 ## The rules, and how they're checked
 
 A proof here covers the calls that return, so it doesn't rule out a panic. The proofs stop at the page: turning a click into a ray, putting pictures and contours on the canvas, and obeying the answers below are only tested, in Chromium.
