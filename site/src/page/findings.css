@@ -1,6 +1,6 @@
 .progress { display: grid; grid-template-columns: 1fr auto; align-items: center; gap: 0.25rem }
 .progress p { margin: 0; font-size: 0.9rem }
-.progress span { white-space: nowrap }
+.progress span, .truth { white-space: nowrap }
 progress { grid-column: 1 / -1; width: 100%; height: 4px }
 
 .findings { --photo-size: 2.75rem }

@@ -52,7 +52,7 @@ view Finding(challenge: Challenge) {
         if night.weighed(challenge) is some(it) {
           <small>
             "Weighed {weight_of(it.trial.mass()).to_fixed(1)} trillion suns "
-            "(truly {weight_of(it.truth).to_fixed(1)})"
+            <span class="truth">"(truly {weight_of(it.truth).to_fixed(1)})"</span>
           </small>
         }
       </span>

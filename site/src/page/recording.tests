@@ -5,7 +5,7 @@ import ../sky/geometry { Point }
 import ../sky/samples
 import ./stargazer {
   brightness_at, clear_storage, click_on, entries, hearts_of, link, open_page, progress, settle,
-  solve, telescope_of, travel_to,
+  solve, telescope_of, travel_to, windows,
 }
 import ./weigher {
   at, cloverleaf, horseshoe, is_weighing, miss_of, open_weighing, readings, set, set_trial, status,
@@ -63,6 +63,19 @@ test "only a trial that fits is recorded, and that reveals the truth" {
 
   tab.click("Next field")
   expect progress(tab) == "0 of 12 patches solved"
+}
+
+test "an entry keeps the true weight on one line, however wide the logbook is" {
+  set_time_limit(120s)
+  tab = open_weighing(horseshoe)
+  record_ring(tab)
+  tab.click("Close")
+  expect tab.texts(css(".findings .truth")) == ["(truly 32.8)"]
+  for (width, height) in windows[..] + [(1280, 800)] {
+    tab.resize(width, height)
+    one_line = tab.bounding_boxes(css(".findings small"))[0].height
+    expect tab.bounding_box(css(".findings .truth")).height < 1.5 * one_line
+  }
 }
 
 test "weighing again starts from the saved trial, and only recording replaces it" {
