@@ -1,5 +1,6 @@
 // The ray tracing, which is built as Wasm for speed. A Camera keeps its own copy of a field's sky,
 // so that the galaxies needn't be sent with each picture.
+import ../sky/galaxy { Glare }
 import ../sky/layout { Layout }
 import ../sky/lens { Unbent }
 import ../sky/sky { Sky }
@@ -13,9 +14,9 @@ export fn load(field_number: Int) -> Camera {
   Camera { sky: Layout.of(field_number).sky }
 }
 
-export fn shoot(camera: Camera, exposure: Exposure, unbent: Unbent?) -> List<u8> {
+export fn shoot(camera: Camera, exposure: Exposure, unbent: Unbent?, glare: Glare) -> List<u8> {
   spec lens = if unbent is none { camera.sky.lens } else { camera.sky.lens.after(unbent) }
-  claim exposure.is_developed(camera.sky, lens, result, exposure.columns * exposure.rows)
+  claim exposure.is_developed(camera.sky, lens, glare, result, exposure.columns * exposure.rows)
 
-  exposure.develop(camera.sky, camera.sky.lens.after(unbent))
+  exposure.develop(camera.sky, camera.sky.lens.after(unbent), glare)
 }

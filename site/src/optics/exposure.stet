@@ -1,5 +1,5 @@
 // Turns part of the sky into pixels, with one ray for each.
-import ../sky/galaxy { Light }
+import ../sky/galaxy { Glare, Light }
 import ../sky/geometry { Point }
 import ../sky/lens { Lens }
 import ../sky/noise { speckle }
@@ -22,18 +22,19 @@ pub fn Exposure.far_corner(self) -> Point {
 }
 
 // Four bytes for each pixel, a row at a time, as a canvas takes them.
-pub fn Exposure.develop(self, sky: Sky, lens: Lens) -> List<u8> {
+pub fn Exposure.develop(self, sky: Sky, lens: Lens, glare: Glare = :shown) -> List<u8> {
   claim result.size == @columns * @rows * 4
-  claim @is_developed(sky, lens, result, @columns * @rows)
+  claim @is_developed(sky, lens, glare, result, @columns * @rows)
 
   var pixels = List.filled(@columns * @rows * 4, u8(255))
   for row in 0..@rows {
     for column in 0..@columns {
-      invariant @is_developed(sky, lens, pixels, row * @columns + column)
+      invariant @is_developed(sky, lens, glare, pixels, row * @columns + column)
 
       ray = @corner + Point { x: F64(column) + 0.5, y: F64(row) + 0.5 } * @pixel
       at = (row * @columns + column) * 4
-      (pixels[at], pixels[at + 1], pixels[at + 2]) = color(sky.light_along(ray, lens), column, row)
+      light = sky.light_along(ray, lens, glare)
+      (pixels[at], pixels[at + 1], pixels[at + 2]) = color(light, column, row)
     }
   }
 
@@ -41,17 +42,37 @@ pub fn Exposure.develop(self, sky: Sky, lens: Lens) -> List<u8> {
 }
 
 // Each of the first `count` pixels shows the light along the ray through its middle.
-pub spec fn Exposure.is_developed(self, sky: Sky, lens: Lens, pixels: [u8], count: Int) -> Bool {
+pub spec fn Exposure.is_developed(
+  self,
+  sky: Sky,
+  lens: Lens,
+  glare: Glare,
+  pixels: [u8],
+  count: Int,
+) -> Bool {
   count * 4 <= pixels.size and every index in 0..count {
-    @shows(sky, lens, index, (pixels[index * 4], pixels[index * 4 + 1], pixels[index * 4 + 2]))
+    @shows(
+      sky,
+      lens,
+      glare,
+      index,
+      (pixels[index * 4], pixels[index * 4 + 1], pixels[index * 4 + 2]),
+    )
   }
 }
 
-spec fn Exposure.shows(self, sky: Sky, lens: Lens, index: Int, bytes: (u8, u8, u8)) -> Bool {
+spec fn Exposure.shows(
+  self,
+  sky: Sky,
+  lens: Lens,
+  glare: Glare,
+  index: Int,
+  bytes: (u8, u8, u8),
+) -> Bool {
   if @columns == 0 or not (0 <= index < 1 << 56) { return false }
   (column, row) = (index % @columns, index / @columns)
   ray = @corner + Point { x: F64(column) + 0.5, y: F64(row) + 0.5 } * @pixel
-  bytes == color(light_of_sheets(sky.galaxies, ray, lens, 3), column, row)
+  bytes == color(light_of_sheets(sky.galaxies, ray, lens, glare, 3), column, row)
 }
 
 fn color(light: Light, column: Int, row: Int) -> (u8, u8, u8) {

@@ -104,7 +104,7 @@ fn work() {
 }
 
 fn shoot(edit helper: worker.Kept<Camera>, exposure: Exposure, unbent: Unbent?) -> Plate {
-  Plate.of(exposure, await helper.run(loaded => camera.shoot(loaded, exposure, unbent)))
+  Plate.of(exposure, await helper.run(loaded => camera.shoot(loaded, exposure, unbent, :shown)))
 }
 
 fn develop_draft(edit helper: worker.Kept<Camera>, sketch: Sketch) {

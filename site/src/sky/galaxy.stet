@@ -56,6 +56,11 @@ pub data Galaxy {
   host: Size? = none,
 }
 
+// The light of the golden galaxies that sit on masses, which drowns out what's behind them.
+pub type Glare = shown | hidden
+
+pub fn Galaxy.shines(self, glare: Glare) -> Bool { glare == :shown or @host is none }
+
 // Where a point of its sheet is on its face, which is a disk of radius 1.
 pub fn Galaxy.on_face(self, at: Point) -> Point {
   offset = (at - @center).into_frame(@axis)

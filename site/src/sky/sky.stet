@@ -1,6 +1,6 @@
 // A field of galaxies behind a lens. Each galaxy is listed once, at its true place, and the only
 // way to see one is to follow a ray to it. So every arc and twin is the lens's doing.
-import ./galaxy { Depth, Galaxy, Light }
+import ./galaxy { Depth, Galaxy, Glare, Light }
 import ./geometry { Point }
 import ./lens { Lens }
 import ./squares { Squares }
@@ -49,49 +49,63 @@ pub fn Sky.landing(self, ray: Point, depth: Depth) -> Point {
 
 // All the light that comes back along a ray. `lens` is the sky's own, unless a patch is being
 // unbent.
-pub fn Sky.light_along(self, ray: Point, lens: Lens) -> Light {
-  claim identical(result, light_of_sheets(@galaxies, ray, lens, Depth.all.size))
+pub fn Sky.light_along(self, ray: Point, lens: Lens, glare: Glare = :shown) -> Light {
+  claim identical(result, light_of_sheets(@galaxies, ray, lens, glare, Depth.all.size))
 
   bend = lens.bend(ray)
   var light = Light {}
   for sheet, depth in Depth.all {
-    invariant identical(light, light_of_sheets(@galaxies, ray, lens, sheet))
+    invariant identical(light, light_of_sheets(@galaxies, ray, lens, glare, sheet))
 
     landing = landing_after(ray, bend, depth)
     near = @galaxies_near(depth, landing)
     spec start = light
     for i, id in near {
-      invariant identical(light, plus_listed(start, @galaxies, near[..i], landing, lens))
+      invariant identical(light, plus_listed(start, @galaxies, near[..i], landing, lens, glare))
 
       galaxy = @galaxies[id]
-      if not galaxy.is_near(landing) { continue }
+      if not (galaxy.is_near(landing) and galaxy.shines(glare)) { continue }
       light += galaxy.light(landing)
         * (if galaxy.host is some(host) { lens.clumps[host].weight } else { 1.0 })
     }
 
-    proof square_is_enough(start, @galaxies, @galaxies.size, depth, landing, lens)
+    proof square_is_enough(start, @galaxies, @galaxies.size, depth, landing, lens, glare)
   }
 
   light
 }
 
 // What a ray gathers from the nearest `count` sheets, if it tries every galaxy in the sky.
-pub spec fn light_of_sheets(galaxies: [Galaxy], ray: Point, lens: Lens, count: Int) -> Light {
+pub spec fn light_of_sheets(
+  galaxies: [Galaxy],
+  ray: Point,
+  lens: Lens,
+  glare: Glare,
+  count: Int,
+) -> Light {
   if not (1 <= count <= Depth.all.size) { return Light {} }
   depth = Depth.all[count - 1]
   landing = ray - lens.bend(ray) * depth.lever
-  plus_sheet(light_of_sheets(galaxies, ray, lens, count - 1), galaxies, depth, landing, lens)
+  nearer = light_of_sheets(galaxies, ray, lens, glare, count - 1)
+  plus_sheet(nearer, galaxies, depth, landing, lens, glare)
 }
 
-spec fn plus_sheet(start: Light, galaxies: [Galaxy], depth: Depth, at: Point, lens: Lens) -> Light {
+spec fn plus_sheet(
+  start: Light,
+  galaxies: [Galaxy],
+  depth: Depth,
+  at: Point,
+  lens: Lens,
+  glare: Glare,
+) -> Light {
   last = galaxies.last() else return start
-  earlier = plus_sheet(start, galaxies[..galaxies.size - 1], depth, at, lens)
-  if last.depth == depth { plus_galaxy(earlier, last, at, lens) } else { earlier }
+  earlier = plus_sheet(start, galaxies[..galaxies.size - 1], depth, at, lens, glare)
+  if last.depth == depth { plus_galaxy(earlier, last, at, lens, glare) } else { earlier }
 }
 
-// A galaxy that's part of a clump fades with it.
-spec fn plus_galaxy(start: Light, galaxy: Galaxy, at: Point, lens: Lens) -> Light {
-  if not galaxy.is_near(at) { return start }
+// A galaxy that's part of a clump fades with it, and gives nothing while the glare is hidden.
+spec fn plus_galaxy(start: Light, galaxy: Galaxy, at: Point, lens: Lens, glare: Glare) -> Light {
+  if not galaxy.is_near(at) or (glare == :hidden and galaxy.host is not none) { return start }
   start
     + galaxy.light(at)
       * (if galaxy.host is some(host) { lens.clumps.get(host)?.weight else 1.0 } else { 1.0 })

@@ -46,6 +46,18 @@ test "of two galaxies in line, the brighter is the one that's seen" {
   }
 }
 
+test "hiding the glare takes away the galaxy on a mass, and leaves its arcs and other golden ones" {
+  lantern = Galaxy { center: middle, depth: :foreground, radius: 3.0, host: 0 }
+  bystander = Galaxy { ..lantern, center: at(0.0, 20.0), host: none }
+  sky = sky_of([far_galaxy(4.0, 0.0), lantern, bystander])
+  expect sky.light_along(at(0.0, 1.0), sky.lens).red > 0.1
+  expect sky.light_along(at(0.0, 1.0), sky.lens, :hidden) == Light {}
+  for ray in [at(12.513, 0.0), at(-5.683, 0.0), bystander.center] {
+    light = sky.light_along(ray, sky.lens, :hidden)
+    expect light.red > 1.0 and light == sky.light_along(ray, sky.lens)
+  }
+}
+
 // The proofs take a galaxy to end at its bounds, and say nothing of one that gives no light.
 test "a galaxy gives light all over its face, and none beyond its bounds" {
   set_time_limit(120s)

@@ -1,9 +1,20 @@
 part of sky
 
-spec fn plus_listed(start: Light, galaxies: [Galaxy], ids: [Int], at: Point, lens: Lens) -> Light {
+spec fn plus_listed(
+  start: Light,
+  galaxies: [Galaxy],
+  ids: [Int],
+  at: Point,
+  lens: Lens,
+  glare: Glare,
+) -> Light {
   id = ids.last() else return start
-  earlier = plus_listed(start, galaxies, ids[..ids.size - 1], at, lens)
-  if galaxies.get(id) is some(galaxy) { plus_galaxy(earlier, galaxy, at, lens) } else { earlier }
+  earlier = plus_listed(start, galaxies, ids[..ids.size - 1], at, lens, glare)
+  if galaxies.get(id) is some(galaxy) {
+    plus_galaxy(earlier, galaxy, at, lens, glare)
+  } else {
+    earlier
+  }
 }
 
 // Adding up the galaxies of one square gives the same light as adding up the whole sheet.
@@ -14,17 +25,18 @@ proof fn square_is_enough(
   depth: Depth,
   at: Point,
   lens: Lens,
+  glare: Glare,
 ) {
   require 0 <= count <= galaxies.size
 
   spec listed = squares.overlapping(galaxies[..count], squares.index_at(depth, at))
   claim identical(
-    plus_listed(start, galaxies, listed, at, lens),
-    plus_sheet(start, galaxies[..count], depth, at, lens),
+    plus_listed(start, galaxies, listed, at, lens, glare),
+    plus_sheet(start, galaxies[..count], depth, at, lens, glare),
   )
 
   if count > 0 {
-    square_is_enough(start, galaxies, count - 1, depth, at, lens)
+    square_is_enough(start, galaxies, count - 1, depth, at, lens, glare)
     squares.misses_nothing(galaxies[count - 1], depth, at)
   }
 }
