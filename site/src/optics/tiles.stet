@@ -1,4 +1,5 @@
 // The sky is developed in square tiles, like a map's, so that panning can reuse them.
+import ../sky/galaxy { Galaxy, halo }
 import ../sky/geometry { Point }
 import ../sky/lens { Clump }
 import ../sky/sky
@@ -21,10 +22,17 @@ pub fn Tile.exposure(self) -> Exposure {
 }
 
 // Whether a clump might bend any of its rays.
-pub fn Tile.touches(self, clump: Clump) -> Bool {
+pub fn Tile.touches(self, clump: Clump) -> Bool { @is_near(clump.center, clump.reach) }
+
+// Whether it might have any light of a galaxy that's in front of the masses.
+pub fn Tile.is_lit_by(self, galaxy: Galaxy) -> Bool {
+  @is_near(galaxy.center, galaxy.radius * halo)
+}
+
+fn Tile.is_near(self, place: Point, reach: F64) -> Bool {
   middle = Point { x: F64(@column) + 0.5, y: F64(@row) + 0.5 } * span(@level)
-  offset = clump.center - middle
-  max(offset.x.abs(), offset.y.abs()) < clump.reach + span(@level) / 2.0
+  offset = place - middle
+  max(offset.x.abs(), offset.y.abs()) < reach + span(@level) / 2.0
 }
 
 // The level whose pixels are about the size of the screen's. Level 0 is only ever a stand-in, since

@@ -1,3 +1,4 @@
+import ../sky/layout { Layout }
 import ../sky/samples { sky_of }
 import ./telescope { Aim }
 
@@ -37,4 +38,18 @@ test "a draft covers what's in view of a clump, and so do the tiles that touch i
 test "coarse tiles are wanted first, then sharp ones, and then the whole field" {
   levels = wanted(aimed_at(100.0, 30.0, 4.0), 2).map(tile => tile.level)
   expect levels == [0, 2, 2, 2] + List.filled(12, 0)
+}
+
+test "a tile that no golden galaxy lights is the same with the glare and without" {
+  set_time_limit(120s)
+  sky = Layout.of(1).sky
+  lanterns = sky.galaxies.filter(galaxy => galaxy.host is not none)
+  aim = Aim(sky.lens.clumps[each(0, 5)].center, 20.0)
+  tiles = in_view(Telescope { aim, size: Point { x: 800.0, y: 800.0 } }, 6)
+  unlit = tiles.filter(tile => not lanterns.any(galaxy => tile.is_lit_by(galaxy)))
+  expect 20 < unlit.size < tiles.size
+  for tile in unlit {
+    rough = Exposure { ..tile.exposure(), pixel: span(6) / 32.0, columns: 32, rows: 32 }
+    expect rough.develop(sky, sky.lens, :hidden) == rough.develop(sky, sky.lens)
+  }
 }

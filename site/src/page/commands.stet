@@ -10,11 +10,12 @@ import ./pointing
 import ./unbending
 import ./weighing
 
-type Action = hint | toggle_marks | back_out | help
+type Action = hint | toggle_marks | toggle_glare | back_out | help
 
 const commands: List<Command<Action>> = [
   Command { id: :hint, label: "Hint", keys: "h" },
   Command { id: :toggle_marks, label: "Hide or show the marks and contours", keys: "m" },
+  Command { id: :toggle_glare, label: "Hide or show the golden galaxies’ glare", keys: "g" },
   Command { id: :back_out, label: "Let go, bend the light back, or stop weighing", keys: "escape" },
   Command { id: :help, label: "Help", keys: "?" },
 ]
@@ -30,6 +31,7 @@ fn run(command: Action) {
   match command {
     :hint => marking.ask_for_hint()
     :toggle_marks => marking.toggle_marks()
+    :toggle_glare => marking.toggle_glare()
     :back_out => if unbending.patch is none { abandon() } else { unbending.bend_back() }
     :help => @shows_help = true
   }
@@ -54,6 +56,12 @@ pub view Tools() {
         <Icon name={if marking.shows_marks { icons.eye_off } else { icons.eye }}/>
         <span class="label">
           if marking.shows_marks { "Hide marks" } else { "Show marks" }
+        </span>
+      </button>
+      <button on.click={run(:toggle_glare)}>
+        <Icon name={if marking.glare == :shown { icons.sun_dim } else { icons.sun }}/>
+        <span class="label">
+          if marking.glare == :shown { "Hide glare" } else { "Show glare" }
         </span>
       </button>
       <button class="icon" aria-label="Help" on.click={run(:help)}>

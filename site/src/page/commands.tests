@@ -93,7 +93,7 @@ test "at any size of window, each button over the sky is inside it, and clear of
       tab.resize(width, height)
       sky = tab.bounding_box(sky_canvas())
       buttons = tab.bounding_boxes(css(".tools button, .zoom button"))
-      expect buttons.size == 6
+      expect buttons.size == 7
       for later, button in buttons {
         expect sky.x <= button.x and button.x + button.width <= sky.x + sky.width
         expect not buttons[..later].any(other => other.overlaps(button))

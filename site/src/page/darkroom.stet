@@ -6,7 +6,9 @@ import worker
 import ../optics/camera { Camera }
 import ../optics/exposure { Exposure }
 import ../optics/tiles { Tile }
+import ../sky/galaxy { Glare }
 import ../sky/lens { Unbent }
+import ./marking
 import ./night
 import ./plate { Plate }
 import ./pointing
@@ -15,11 +17,11 @@ import ./unbending
 // Each takes a quarter of a megabyte.
 const most_plates = 400
 
-// A tile as it is, or with a share of one clump's mass taken away.
-data Order { tile: Tile, unbent: Unbent? = none }
+// A tile as it is, or with a share of one clump's mass taken away, or without its glare.
+data Order { tile: Tile, unbent: Unbent? = none, glare: Glare }
 
 // What a draft is to show.
-data Sketch { exposure: Exposure, unbent: Unbent }
+data Sketch { exposure: Exposure, unbent: Unbent, glare: Glare }
 
 var plates = Map<Order, Plate>()
 var in_progress = Set<Order>()
@@ -34,6 +36,8 @@ var newest_draft = 0
 // The unbending, once it has stayed the same for a moment.
 var at_rest: Unbent? = none
 
+live lanterns = night.field.sky.galaxies.filter(galaxy => galaxy.host is not none)
+
 live level = tiles.level_for(pointing.telescope, pointing.pixel_ratio)
 live needed = tiles.wanted(pointing.telescope, @level)
 live layers = tiles.layers(pointing.telescope, @level)
@@ -43,7 +47,8 @@ live next_order = @wanted.first_where(it => not @plates.has(it) and not @in_prog
 live sketch = sketch_of_patch()
 
 // What there is to draw, from the bottom up.
-pub live in_view = developed(plain_orders(@layers))
+pub live in_view = developed(stand_ins(@layers))
+  + developed(plain_orders(@layers))
   + [@draft].filter_map(it => it)
   + developed(unbent_orders(@layers))
 
@@ -51,19 +56,33 @@ pub live is_busy = @wanted.any(it => not @plates.has(it)) or (@at_rest != unbend
 
 fn developed(orders: [Order]) -> List<Plate> { orders.filter_map(order => @plates.get(order)) }
 
-fn plain_orders(some_tiles: [Tile]) -> List<Order> { some_tiles.map(tile => Order { tile }) }
+fn has_glare(tile: Tile) -> Bool { @lanterns.any(galaxy => tile.is_lit_by(galaxy)) }
+
+// Most tiles have no glare to hide, so one plate does for both ways.
+fn order_for(tile: Tile, unbent: Unbent? = none) -> Order {
+  Order { tile, unbent, glare: if has_glare(tile) { marking.glare } else { :shown } }
+}
+
+fn plain_orders(some_tiles: [Tile]) -> List<Order> { some_tiles.map(tile => order_for(tile)) }
+
+// The tiles from before the glare was switched, so that there are no holes until the new ones come.
+fn stand_ins(some_tiles: [Tile]) -> List<Order> {
+  some_tiles
+    .filter(tile => has_glare(tile))
+    .map(tile => Order { tile, glare: marking.glare.opposite() })
+}
 
 // These cover the whole view, since a coarse tile that touches the patch reaches far beyond it, and
 // sharper ones have to go over it there too.
 fn unbent_orders(some_tiles: [Tile]) -> List<Order> {
   clump = unbending.clump else return []
   if @at_rest is none { return [] }
-  some_tiles.map(tile => Order { tile, unbent: if tile.touches(clump) { @at_rest } else { none } })
+  some_tiles.map(tile => order_for(tile, unbent: if tile.touches(clump) { @at_rest } else { none }))
 }
 
 fn sketch_of_patch() -> Sketch? {
   exposure = try tiles.draft_of(try unbending.clump, pointing.telescope)
-  Sketch { exposure, unbent: try unbending.unbent }
+  Sketch { exposure, unbent: try unbending.unbent, glare: marking.glare }
 }
 
 task await_rest {
@@ -103,15 +122,20 @@ fn work() {
   }
 }
 
-fn shoot(edit helper: worker.Kept<Camera>, exposure: Exposure, unbent: Unbent?) -> Plate {
-  Plate.of(exposure, await helper.run(loaded => camera.shoot(loaded, exposure, unbent, :shown)))
+fn shoot(
+  edit helper: worker.Kept<Camera>,
+  exposure: Exposure,
+  unbent: Unbent?,
+  glare: Glare,
+) -> Plate {
+  Plate.of(exposure, await helper.run(loaded => camera.shoot(loaded, exposure, unbent, glare)))
 }
 
 fn develop_draft(edit helper: worker.Kept<Camera>, sketch: Sketch) {
   @last_sketch = sketch
   @drafts_begun += 1
   number = @drafts_begun
-  plate = await shoot(edit helper, sketch.exposure, sketch.unbent)
+  plate = await shoot(edit helper, sketch.exposure, sketch.unbent, sketch.glare)
 
   // Another worker may have overtaken this one.
   if number > @newest_draft { (@draft, @newest_draft) = (plate, number) }
@@ -119,7 +143,7 @@ fn develop_draft(edit helper: worker.Kept<Camera>, sketch: Sketch) {
 
 fn develop_tile(edit helper: worker.Kept<Camera>, order: Order) {
   @in_progress.add(order)
-  plate = await shoot(edit helper, order.tile.exposure(), order.unbent)
+  plate = await shoot(edit helper, order.tile.exposure(), order.unbent, order.glare)
   @in_progress.swap_remove(order)
 
   if @plates.size >= most_plates {

@@ -3,6 +3,7 @@ import ../hunt/challenge { Challenge }
 import ../hunt/hint
 import ../hunt/image { Image, image_near }
 import ../hunt/logbook { Link }
+import ../sky/galaxy { Glare }
 import ../sky/geometry { Point }
 import ./night
 import ./pointing
@@ -29,6 +30,11 @@ pub var outcome = Outcome.nothing_yet
 pub var shows_marks = true
 
 pub fn toggle_marks() { @shows_marks = not @shows_marks }
+
+// Unlike the marks, this stays as she leaves it.
+pub var glare = Glare.shown
+
+pub fn toggle_glare() { @glare = @glare.opposite() }
 
 // The challenge that the latest link belongs to, if that's now solved.
 pub live just_solved = solved_by(@outcome)

@@ -5,6 +5,7 @@ import ../optics/exposure { Exposure }
 import ../sky/geometry { Point }
 import ../sky/lens { Unbent }
 import ../sky/noise { speckle }
+import ./marking
 import ./night
 import ./plate { Plate }
 
@@ -13,13 +14,14 @@ const side = 112
 fn print(canvas: HTMLCanvasElement, exposure: Exposure, unbent: Unbent?) {
   pen = canvas.get_context("2d") else return
   sky = night.field.sky
-  pen.draw_image(Plate.of(exposure, exposure.develop(sky, sky.lens.after(unbent))).picture, 0, 0)
+  pixels = exposure.develop(sky, sky.lens.after(unbent), marking.glare)
+  pen.draw_image(Plate.of(exposure, pixels).picture, 0, 0)
 }
 
 pub view Photo(center: Point, span: F64, unbent: Unbent? = none) {
   <canvas
     class="photo"
-    key="{night.field_number} {center.x} {center.y} {span}"
+    key="{night.field_number} {center.x} {center.y} {span} {marking.glare.name}"
     width={side}
     height={side}
     aria-hidden="true"

@@ -59,6 +59,10 @@ pub data Galaxy {
 // The light of the golden galaxies that sit on masses, which drowns out what's behind them.
 pub type Glare = shown | hidden
 
+pub fn Glare.opposite(self) -> Glare {
+  if self == :shown { :hidden } else { :shown }
+}
+
 pub fn Galaxy.shines(self, glare: Glare) -> Bool { glare == :shown or @host is none }
 
 // Where a point of its sheet is on its face, which is a disk of radius 1.
