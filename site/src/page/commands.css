@@ -15,6 +15,17 @@
 .tools { display: flex; gap: 0.25rem }
 .zoom > :global(div) { position: static }
 
-@container (width < 29rem) {
+@container (width < 33rem) {
   .label { position: absolute; width: 1px; height: 1px; overflow: hidden; clip-path: inset(50%) }
+}
+
+/* A second row would take sky from the panels, so Hint gives up its icon to keep them all in one. */
+@container (width < 21rem) {
+  .hint { min-width: 2.75rem; padding-inline: 0.25rem }
+  .hint > :global(svg) { display: none }
+}
+
+/* In a small window on its side, any gaps would push Help over the logbook. */
+@container (width < 12rem) {
+  .tools { gap: 0 }
 }

@@ -48,7 +48,11 @@ pub view Tools() {
 
   <div class="bar">
     <div class="tools">
-      <button disabled={night.is_complete and weighing.session is none} on.click={run(:hint)}>
+      <button
+        class="hint"
+        disabled={night.is_complete and weighing.session is none}
+        on.click={run(:hint)}
+      >
         <Icon name={icons.lightbulb}/>
         "Hint"
       </button>

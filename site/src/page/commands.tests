@@ -1,8 +1,8 @@
 import test_tabs { css, role, wait }
 import ../sky/geometry { Point }
 import ./stargazer {
-  click_on, headline, is_gold, link, open_on_phone, open_page, ring_images, settle, sky_canvas,
-  telescope_of,
+  click_on, headline, is_gold, is_inside, link, open_on_phone, open_page, ring_images, settle,
+  sky_canvas, telescope_of,
 }
 
 with test_tabs
@@ -83,6 +83,35 @@ test "the help can be opened on a small phone that's turned on its side" {
   tab.finger_down("Help", 22.0, 22.0)
   tab.finger_up()
   expect tab.is_visible(role(:dialog, "How to look"))
+}
+
+test "on a phone, the buttons keep to one row, and a tap switches the glare" {
+  set_time_limit(120s)
+  (width, height) = each((390, 844), (320, 568), (640, 320))
+  tab = open_on_phone(width, height)
+  for (label, next) in [("Hide glare", "Show glare"), ("Show glare", "Hide glare")] {
+    button = tab.bounding_box(label)
+    expect is_inside(button, tab.bounding_box(sky_canvas()))
+    expect button.width == tab.bounding_box("Hide marks").width
+    expect tab.bounding_box(css(".bar")).height == button.height
+    tab.tap(label)
+    wait(1s)  // A button shrinks for a moment as it's pressed.
+    expect tab.is_visible(next)
+  }
+}
+
+test "the buttons lose their words before they'd need a second row" {
+  set_time_limit(120s)
+  tab = open_on_phone(360, 900)
+  tab.tap("Hide marks")
+  tab.tap("Hide glare")
+  wait(1s)
+  for width in 320..=600 by 4 {
+    tab.resize(width, 900)
+    expect tab.bounding_box(css(".bar")).height == tab.bounding_box("Show glare").height
+  }
+
+  expect tab.bounding_box("Show glare").width > 100.0
 }
 
 test "at any size of window, each button over the sky is inside it, and clear of the others" {
