@@ -1,5 +1,5 @@
 // Clicks anywhere on a patch, against a slow model that knows nothing of the grid of rays.
-import ../sky/galaxy { Galaxy }
+import ../sky/galaxy { Galaxy, Glare }
 import ../sky/geometry { Point }
 import ../sky/layout { Layout }
 import ../sky/sky { GalaxyId, Sky }
@@ -29,6 +29,26 @@ test "a glimpse of an image's hidden end isn't taken for a neighbor that's in pl
 
 test "a galaxy that's only ever glimpsed isn't taken for dark sky" {
   expect image_along(Layout.of(24).sky, Point { x: 836.37, y: 117.92 })?.id.galaxy == 4637
+}
+
+test "hiding the glare changes a click only where it would have picked a golden galaxy" {
+  set_time_limit(120s)
+  sky = Layout.of(1).sky
+  center = sky.lens.clumps[each(0, 4, 5)].center
+  var uncovered = 0
+  for index in 0..400 {
+    ray = center + Point.heading(F64(index)) * (F64(index) * 0.03)
+    (shown, hidden) = (image_along(sky, ray), image_along(sky, ray, :hidden))
+    if shown is none or (shown is some(image) and sky.galaxies[image.id.galaxy].host is none) {
+      expect hidden == shown
+    } else if hidden is some(image) {
+      expect sky.galaxies[image.id.galaxy].host is none
+      expect image_along(sky, image.heart, image.glare) == image
+      uncovered += 1
+    }
+  }
+
+  expect uncovered > 0
 }
 
 // The model tries a square of this many rays a side, a tenth of an arcsecond apart.
@@ -67,23 +87,24 @@ fn is_cut_off(island: [Point], center: Point) -> Bool {
 }
 
 // A ray on each island where the galaxy can be seen at all.
-fn clicks_on(sky: Sky, id: GalaxyId, center: Point, bends: [Point]) -> List<Point> {
+fn clicks_on(sky: Sky, id: GalaxyId, center: Point, bends: [Point], glare: Glare) -> List<Point> {
   islands(sky.galaxies[id], center, bends)
     .filter(island => not is_cut_off(island, center))
-    .filter_map(island => island.first_where(ray => sky.galaxy_along(ray) == id))
+    .filter_map(island => island.first_where(ray => sky.galaxy_along(ray, glare) == id))
 }
 
 test "two views of a galaxy with dark sky between them are twins, however little shows" {
   set_time_limit(120s)
   (field, clump) = each((1, 4), (1, 5), (34, 11), (44, 5), (11, 14), (90, 12))
+  glare = each(Glare.shown, :hidden)
   sky = Layout.of(field).sky
   center = sky.lens.clumps[clump].center
   bends = List.filled_by(side * side, index => sky.lens.bend(ray_at(center, index)))
   var pairs = 0
   for id, galaxy in sky.galaxies {
     if galaxy.depth == :foreground or galaxy.center.distance_to(center) > 14.0 { continue }
-    images = clicks_on(sky, id, center, bends)
-      .map(ray => image_along(sky, ray) else panic("the galaxy is seen there"))
+    images = clicks_on(sky, id, center, bends, glare)
+      .map(ray => image_along(sky, ray, glare) else panic("the galaxy is seen there"))
     for later, second in images {
       for first in images[..later] { expect Link { first, second }.verdict() == :twins }
       pairs += later

@@ -1,6 +1,6 @@
 // An image is one appearance of a galaxy on the sky: a twin, an arc, or just the galaxy itself.
 import math { pi, tau }
-import ../sky/galaxy { Galaxy }
+import ../sky/galaxy { Galaxy, Glare }
 import ../sky/geometry { Point }
 import ../sky/sky { GalaxyId, Sky }
 import ./basins
@@ -24,6 +24,8 @@ pub type Image {
   // else it's its knot, or where it was glimpsed.
   pub readonly heart: Point,
   pub readonly area: F64,  // Of its bright part, leaving out whatever another galaxy outshines.
+  // This is :hidden for a glimpse that the glare drowns out, which can only be picked without it.
+  pub readonly glare: Glare = :shown,
 }
 
 pub fn Image.is_recognizable(self) -> Bool { @area >= recognizable_area }
@@ -51,7 +53,9 @@ spec fn have_own_hearts(images: [Image]) -> Bool {
 // They're numbered in order, and the galaxy is what's seen at each one's heart.
 spec fn all_show(images: [Image], sky: Sky, galaxy: GalaxyId) -> Bool {
   every number, image in images {
-    image.id == ImageId { galaxy, number } and sky.galaxy_along(image.heart) == galaxy
+    image.id == ImageId { galaxy, number }
+      and image.glare == :shown
+      and sky.galaxy_along(image.heart) == galaxy
   }
 }
 
@@ -154,12 +158,14 @@ pub fn images_of(sky: Sky, galaxy: GalaxyId) -> List<Image> {
 }
 
 pub spec fn is_picked_at_heart(sky: Sky, image: Image) -> Bool {
-  identical(image_along(sky, image.heart), some(image))
+  identical(image_along(sky, image.heart, image.glare), some(image))
 }
 
-// The image that's seen along a ray, or none if there's only dark sky.
-pub fn image_along(sky: Sky, ray: Point) -> Image? {
-  claim result?.id.galaxy == sky.galaxy_along(ray)
+// The image that's seen along a ray, or none if there's only dark sky. The glare decides which
+// galaxy is seen there, but not how that's divided into images, so links and challenges hold either
+// way.
+pub fn image_along(sky: Sky, ray: Point, glare: Glare = :shown) -> Image? {
+  claim result?.id.galaxy == sky.galaxy_along(ray, glare)
   claim if result is some(image) {
     sky.leads_to(ray, image.id.galaxy) and sky.leads_to(image.heart, image.id.galaxy)
   }
@@ -175,30 +181,38 @@ pub fn image_along(sky: Sky, ray: Point) -> Image? {
       }
   }
 
-  galaxy = try sky.galaxy_along(ray)
+  galaxy = try sky.galaxy_along(ray, glare)
   survey = Survey.of(sky, galaxy)
   number = survey.number_at(ray)
-  survey.images.get(number) else Image { id: ImageId { galaxy, number }, heart: ray, area: 0.0 }
+  survey.images.get(number) else Image {
+    id: ImageId { galaxy, number },
+    heart: ray,
+    area: 0.0,
+    glare: if sky.galaxy_along(ray) == galaxy { :shown } else { :hidden },
+  }
 }
 
 // Whatever a click picks can be picked again at its heart, which is how a link is saved.
-pub proof fn is_picked_again(sky: Sky, ray: Point) {
-  claim if image_along(sky, ray) is some(image) { is_picked_at_heart(sky, image) }
+pub proof fn is_picked_again(sky: Sky, ray: Point, glare: Glare) {
+  claim if image_along(sky, ray, glare) is some(image) { is_picked_at_heart(sky, image) }
 }
 
 // The image at a point, or else about the nearest within `tolerance`, since an arc can be thinner
 // than a fingertip.
-pub fn image_near(sky: Sky, point: Point, tolerance: F64) -> Image? {
-  claim if sky.galaxy_along(point) is not none { identical(result, image_along(sky, point)) }
-  claim if result is some(image) {
-    any ray: Point { identical(image_along(sky, ray), some(image)) }
+pub fn image_near(sky: Sky, point: Point, tolerance: F64, glare: Glare = :shown) -> Image? {
+  claim if sky.galaxy_along(point, glare) is not none {
+    identical(result, image_along(sky, point, glare))
   }
 
-  if image_along(sky, point) is some(image) { return image }
+  claim if result is some(image) {
+    any ray: Point { identical(image_along(sky, ray, glare), some(image)) }
+  }
+
+  if image_along(sky, point, glare) is some(image) { return image }
   for ring in 1..=6 {
     for step in 0..ring * 6 {
       offset = Point.heading(tau * F64(step) / F64(ring * 6)) * (tolerance * F64(ring) / 6.0)
-      if image_along(sky, point + offset) is some(image) { return image }
+      if image_along(sky, point + offset, glare) is some(image) { return image }
     }
   }
 

@@ -1,6 +1,7 @@
 // What's kept between visits. A link is saved as two places on the sky, and is judged again as it's
 // read back, so nothing in storage can put a false link in the logbook.
 import json { Json }
+import ../sky/galaxy { Glare }
 import ../sky/geometry { Point }
 import ../sky/sky { Sky }
 import ./chain { are_joined }
@@ -11,8 +12,9 @@ import ./logbook { Link, Logbook, after_offer }
 pub const last_field = 9999
 pub type FieldNumber = Int where 1 <= it <= last_field
 
-pub data Place { x: F64, y: F64 }
-Place is Json
+// A place that the glare drowns out says so, or reading it back would pick the golden galaxy.
+pub data Place { x: F64, y: F64, glare: Glare = :shown }
+Place is Json { omits_defaults = true }
 
 pub data Entry { field: FieldNumber, first: Place, second: Place }
 Entry is Json
@@ -31,7 +33,9 @@ fn entry_for(field: FieldNumber, link: Link) -> Entry {
   Entry { field, first: place_of(link.first), second: place_of(link.second) }
 }
 
-fn place_of(image: Image) -> Place { Place { x: image.heart.x, y: image.heart.y } }
+fn place_of(image: Image) -> Place {
+  Place { x: image.heart.x, y: image.heart.y, glare: image.glare }
+}
 
 fn Place.point(self) -> Point { Point { x: @x, y: @y } }
 
@@ -57,19 +61,21 @@ pub spec fn replayed(entries: [Entry], number: FieldNumber, sky: Sky) -> [Link] 
   entry = entries.last() else return []
   earlier = replayed(entries[..entries.size - 1], number, sky)
   if entry.field != number { return earlier }
-  first = image_along(sky, entry.first.point()) else return earlier
-  second = image_along(sky, entry.second.point()) else return earlier
+  first = image_along(sky, entry.first.point(), entry.first.glare) else return earlier
+  second = image_along(sky, entry.second.point(), entry.second.glare) else return earlier
   after_offer(earlier, Link { first, second })
 }
 
 // Most links are between images that are already known, which saves tracing them again.
 fn image_at(sky: Sky, known: [Image], place: Place) -> Image? {
   proved require every image in known { is_picked_at_heart(sky, image) }
-  claim identical(result, image_along(sky, place.point()))
+  claim identical(result, image_along(sky, place.point(), place.glare))
 
   point = place.point()
-  if known.first_where(image => image.heart.is_exactly(point)) is some(image) { return image }
-  image_along(sky, point)
+  match known.first_where(image => image.heart.is_exactly(point) and image.glare == place.glare) {
+    some(image) => image
+    none => image_along(sky, point, place.glare)
+  }
 }
 
 // The page's logbook is always read from its records. Saving a link between two picked images does

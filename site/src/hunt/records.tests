@@ -46,3 +46,17 @@ test "a link to a glimpse is read back" {
   expect json.decode<Records>(json.encode(records)).logbook(34, field).links
     == [Link { first, second }]
 }
+
+test "a link to an image that the glare drowns out is read back, and only that place says so" {
+  field = Field.of(1)
+  first = image_along(field.sky, Point { x: 480.4, y: 320.0 }, :hidden) else panic("there's a spot")
+  second =
+    image_along(field.sky, Point { x: 488.7, y: 319.8 }, :hidden) else panic("there's a ring")
+  var records = Records {}
+  records.add(1, Link { first, second })
+
+  text = json.encode(records)
+  expect text.contains(`"first":{"x":480.4,"y":320,"glare":"hidden"}`)
+  expect not json.encode(records.entries[0].second).contains("glare")
+  expect json.decode<Records>(text).logbook(1, field).links == [Link { first, second }]
+}

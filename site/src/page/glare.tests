@@ -3,8 +3,8 @@ import test_tabs { BrowserTab, TestColor, css, wait }
 import ../hunt/field { Field }
 import ../sky/geometry { Point }
 import ./stargazer {
-  ask, brightness_at, click_on, entries, headline, is_circled, link, open_page, settle, sky_canvas,
-  solve, telescope_of, travel_to,
+  ask, brightness_at, click_on, entries, headline, is_circled, link, open_page, progress, settle,
+  sky_canvas, solve, telescope_of, travel_to,
 }
 import ./weigher { at, horseshoe, miss_of, open_weighing, set_trial, trial_of }
 
@@ -117,6 +117,36 @@ test "a golden galaxy stays held as it's hidden, and goes from the notice's phot
   expect is_golden(tab.color_at(css(".notice .photo"), 24.0, 30.0))
   switch(tab, "Hide glare")
   expect is_dark(tab.color_at(css(".notice .photo"), 24.0, 30.0)) and tab.is_visible("Let go")
+}
+
+test "a click where a hidden golden galaxy would be finds only dark sky" {
+  set_time_limit(120s)
+  tab = open_page()
+  zoom_in_on(tab, lantern)
+  switch(tab, "Hide glare")
+  click_on(tab, glow[1])
+  expect headline(tab) == "Only dark sky there"
+
+  switch(tab, "Show glare")
+  link(tab, blue_spot, ring[0])
+  expect headline(tab) == "Two different galaxies"
+}
+
+test "the blue spot joins the ring's images, and its links outlast the switch and a reload" {
+  set_time_limit(120s)
+  tab = open_page()
+  switch(tab, "Hide glare")
+  link(tab, ring[0], blue_spot)
+  expect headline(tab) == "The same galaxy"
+    and entries(tab) == ["The Horseshoe 1 of 2 images linked"]
+
+  // The spot is still held.
+  switch(tab, "Show glare")
+  click_on(tab, ring[1])
+  expect headline(tab) == "The Horseshoe is solved"
+  tab.reload()
+  expect entries(tab) == ["The Horseshoe 2 of 2 images linked"]
+  expect progress(tab) == "1 of 12 patches solved"
 }
 
 test "a hint outlasts a switch, and the next leaves the glare hidden" {

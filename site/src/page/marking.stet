@@ -57,7 +57,7 @@ pub fn mark(pixel: Point, tolerance: F64) {
   unbending.cancel()
   @shows_marks = true
 
-  image = image_near(sky, place, tolerance / telescope.aim.scale) else {
+  image = image_near(sky, place, tolerance / telescope.aim.scale, @glare) else {
     @outcome = :dark_sky
     return
   }

@@ -1,4 +1,5 @@
 // What a galaxy really looks like. Nothing here knows about gravity.
+import json { Json }
 import ./geometry { Point }
 import ./noise { clouds }
 
@@ -58,6 +59,7 @@ pub data Galaxy {
 
 // The light of the golden galaxies that sit on masses, which drowns out what's behind them.
 pub type Glare = shown | hidden
+pub Glare is Json
 
 pub fn Glare.opposite(self) -> Glare {
   if self == :shown { :hidden } else { :shown }

@@ -123,39 +123,47 @@ spec fn Sky.brightness(self, ray: Point, id: GalaxyId) -> F64 {
   if galaxy.is_near(landing) { galaxy.light(landing).total() } else { 0.0 }
 }
 
+// Hiding the glare takes away just the galaxies that are part of a clump.
+pub spec fn Sky.is_in_picture(self, id: GalaxyId, glare: Glare) -> Bool {
+  id < @galaxies.size and not (glare == :hidden and @galaxies[id].host is not none)
+}
+
 // A galaxy counts if the ray lands on it, and also wherever the picture shows enough of its light
 // to see. That limit is from README.md.
-spec fn Sky.outshines(self, ray: Point, id: GalaxyId, level: F64) -> Bool {
-  (@leads_to(ray, id) or @brightness(ray, id) >= 0.04) and @brightness(ray, id) > level
+spec fn Sky.outshines(self, ray: Point, id: GalaxyId, level: F64, glare: Glare) -> Bool {
+  @is_in_picture(id, glare)
+    and (@leads_to(ray, id) or @brightness(ray, id) >= 0.04)
+    and @brightness(ray, id) > level
 }
 
 // The galaxy that someone sees along a ray. Where several overlap, that's the brightest.
-pub fn Sky.galaxy_along(self, ray: Point) -> GalaxyId? {
+pub fn Sky.galaxy_along(self, ray: Point, glare: Glare = :shown) -> GalaxyId? {
   claim if result is some(id) { @leads_to(ray, id) and @brightness(ray, id) > 0.0 }
+  claim if result is some(id) { @is_in_picture(id, glare) }
 
   // No galaxy in the whole sky is passed over, for a fainter one or for none.
   claim every other in 0..@galaxies.size {
-    not @outshines(ray, other, if result is some(id) { @brightness(ray, id) } else { 0.0 })
+    not @outshines(ray, other, if result is some(id) { @brightness(ray, id) } else { 0.0 }, glare)
   }
 
   bend = @lens.bend(ray)
   var seen: GalaxyId? = none, brightest = 0.0
   for sheet, depth in Depth.all {
     invariant every other, galaxy in @galaxies {
-      if Int(galaxy.depth) < sheet { not @outshines(ray, other, brightest) }
+      if Int(galaxy.depth) < sheet { not @outshines(ray, other, brightest, glare) }
     }
 
     landing = landing_after(ray, bend, depth)
     near = @galaxies_near(depth, landing)
     for i, id in near {
-      invariant @is_lit_by(ray, seen, brightest)
+      invariant @is_lit_by(ray, seen, brightest, glare)
       invariant every other, galaxy in @galaxies {
         if Int(galaxy.depth) < sheet or near[..i].has(other) {
-          not @outshines(ray, other, brightest)
+          not @outshines(ray, other, brightest, glare)
         }
       }
 
-      if not @galaxies[id].covers(landing) { continue }
+      if not (@galaxies[id].covers(landing) and @galaxies[id].shines(glare)) { continue }
       brightness = @galaxies[id].light(landing).total()
       if brightness > brightest { (seen, brightest) = (id, brightness) }
     }

@@ -42,7 +42,10 @@ proof fn square_is_enough(
 }
 
 // `brightest` is the light of the galaxy that's been seen so far, if any.
-spec fn Sky.is_lit_by(self, ray: Point, seen: GalaxyId?, brightest: F64) -> Bool {
+spec fn Sky.is_lit_by(self, ray: Point, seen: GalaxyId?, brightest: F64, glare: Glare) -> Bool {
   id = seen else return brightest == 0.0
-  brightest > 0.0 and @leads_to(ray, id) and @brightness(ray, id) == brightest
+  @is_in_picture(id, glare)
+    and brightest > 0.0
+    and @leads_to(ray, id)
+    and @brightness(ray, id) == brightest
 }
