@@ -77,6 +77,15 @@ test "the help opens at its top, and explains weighing" {
   expect tab.has_text(css(".help ol"), "Two images leave the weight less certain than four")
 }
 
+test "the help explains hiding the glare, and lists its key" {
+  set_time_limit(120s)
+  tab = open_page()
+  tab.click("Help")
+  expect tab.has_text(css(".help .glare"), "Hide glare takes away the light of the golden galaxies")
+  expect tab.texts(css(".help dt"))[2] == "Hide or show the golden galaxies’ glare"
+  expect tab.texts(css(".help dd"))[2] == "G"
+}
+
 test "the help can be opened on a small phone that's turned on its side" {
   set_time_limit(120s)
   tab = open_on_phone(640, 320)

@@ -29,6 +29,11 @@ pub view Help(children: view(), on.close) {
         "Two images leave the weight less certain than four, since more masses can fit them."
       </li>
     </ol>
+    <p class="glare">
+      <b>"Hide glare"</b>
+      " takes away the light of the golden galaxies that sit on masses, to show what’s behind "
+      "them. Their mass stays, so no arc moves, and you can link whatever you uncover."
+    </p>
     children()
     <p>
       "With the focus on the sky, the arrows pan, + and − zoom, and Enter picks what’s in the middle."
