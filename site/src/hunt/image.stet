@@ -158,6 +158,11 @@ pub fn images_of(sky: Sky, galaxy: GalaxyId) -> List<Image> {
 }
 
 pub spec fn is_picked_at_heart(sky: Sky, image: Image) -> Bool {
+  identical(image_along(sky, image.heart), some(image))
+}
+
+// The same, but with the glare hidden if the image needs that.
+pub spec fn can_be_picked_again(sky: Sky, image: Image) -> Bool {
   identical(image_along(sky, image.heart, image.glare), some(image))
 }
 
@@ -194,7 +199,17 @@ pub fn image_along(sky: Sky, ray: Point, glare: Glare = :shown) -> Image? {
 
 // Whatever a click picks can be picked again at its heart, which is how a link is saved.
 pub proof fn is_picked_again(sky: Sky, ray: Point, glare: Glare) {
-  claim if image_along(sky, ray, glare) is some(image) { is_picked_at_heart(sky, image) }
+  claim if image_along(sky, ray, glare) is some(image) { can_be_picked_again(sky, image) }
+}
+
+// Hiding the glare only changes a click that would have picked one of its galaxies. So a hint's
+// spot still picks its image.
+pub proof fn is_picked_without_glare(sky: Sky, ray: Point) {
+  spec shown = image_along(sky, ray)
+  claim if sky.galaxy_along(ray) is none { sky.galaxy_along(ray, :hidden) is none }
+  claim if shown is some(image) and sky.is_in_picture(image.id.galaxy, :hidden) {
+    identical(image_along(sky, ray, :hidden), shown)
+  }
 }
 
 // The image at a point, or else about the nearest within `tolerance`, since an arc can be thinner

@@ -1,4 +1,5 @@
 // The links that the stargazer has made, and what they've solved.
+import ../sky/galaxy { Glare }
 import ../sky/geometry { Point }
 import ../sky/lens { Unbent }
 import ../sky/sky { GalaxyId, Sky }
@@ -173,10 +174,13 @@ pub fn Logbook.unbend(self, challenge: Challenge, share: F64) -> Unbent? {
 
 // Whatever two spots she clicks on, a link is only accepted if both rays, bent by the sky's masses,
 // land on one galaxy. And it's only refused as a mismatch if different galaxies are seen there.
-pub proof fn judges_by_the_rays(sky: Sky, one: Point, other: Point) {
-  claim if image_along(sky, one) is some(first) and image_along(sky, other) is some(second) {
+// She may switch the glare between the clicks.
+pub proof fn judges_by_the_rays(sky: Sky, one: Point, earlier: Glare, other: Point, later: Glare) {
+  claim if image_along(sky, one, earlier) is some(first)
+      and image_along(sky, other, later) is some(second) {
     verdict = Link { first, second }.verdict()
-    (verdict == :different_galaxies) == (sky.galaxy_along(one) != sky.galaxy_along(other))
+    (verdict == :different_galaxies)
+        == (sky.galaxy_along(one, earlier) != sky.galaxy_along(other, later))
       and if verdict == :twins {
         sky.leads_to(one, first.id.galaxy) and sky.leads_to(other, first.id.galaxy)
       }

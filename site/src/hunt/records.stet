@@ -6,7 +6,7 @@ import ../sky/geometry { Point }
 import ../sky/sky { Sky }
 import ./chain { are_joined }
 import ./field { Field }
-import ./image { Image, ImageId, image_along, is_picked_at_heart }
+import ./image { Image, ImageId, can_be_picked_again, image_along, is_picked_at_heart }
 import ./logbook { Link, Logbook, after_offer }
 
 pub const last_field = 9999
@@ -91,8 +91,8 @@ pub proof fn saving_enters(
   spec after = replayed(records.entries + [entry_for(field, link)], number, sky)
   claim if number != field { identical(after, before) }
   claim if number == field
-      and is_picked_at_heart(sky, link.first)
-      and is_picked_at_heart(sky, link.second) {
+      and can_be_picked_again(sky, link.first)
+      and can_be_picked_again(sky, link.second) {
     identical(after, after_offer(before, link))
   }
 }
@@ -120,7 +120,7 @@ pub proof fn stays_joined(
   number: FieldNumber,
   sky: Sky,
 ) {
-  require is_picked_at_heart(sky, link.first) and is_picked_at_heart(sky, link.second)
+  require can_be_picked_again(sky, link.first) and can_be_picked_again(sky, link.second)
   require link.verdict() == :twins
 
   spec links = replayed(entries + [entry_for(number, link)] + later, number, sky)

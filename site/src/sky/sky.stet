@@ -24,6 +24,10 @@ pub fn Sky.new(take lens: Lens, take galaxies: List<Galaxy>) -> Sky {
 
 fn Sky.galaxies_near(self, depth: Depth, at: Point) -> [GalaxyId] {
   claim result == squares.overlapping(@galaxies, squares.index_at(depth, at))
+  claim every later in 0..result.size {
+    every earlier in 0..later { result[earlier] < result[later] }
+  }
+
   claim every id in result { id < @galaxies.size and @galaxies[id].depth == depth }
   claim every id, galaxy in @galaxies {
     if galaxy.depth == depth and galaxy.is_near(at) { result.has(id) }
@@ -111,6 +115,22 @@ spec fn plus_galaxy(start: Light, galaxy: Galaxy, at: Point, lens: Lens, glare: 
       * (if galaxy.host is some(host) { lens.clumps.get(host)?.weight else 1.0 } else { 1.0 })
 }
 
+// Hiding the glare takes away only light. The same masses bend each ray, which gathers just what it
+// would if the clumps had never had galaxies of their own.
+pub proof fn hides_only_light(galaxies: [Galaxy], ray: Point, lens: Lens, count: Int) {
+  claim identical(
+    light_of_sheets(galaxies, ray, lens, :hidden, count),
+    light_of_sheets(galaxies.filter(it => it.host is none), ray, lens, :shown, count),
+  )
+
+  if 1 <= count <= Depth.all.size {
+    hides_only_light(galaxies, ray, lens, count - 1)
+    depth = Depth.all[count - 1]
+    nearer = light_of_sheets(galaxies, ray, lens, :hidden, count - 1)
+    sheet_is_bare(nearer, galaxies, depth, ray - lens.bend(ray) * depth.lever, lens)
+  }
+}
+
 // Whether a ray, once the masses have bent it, lands on this galaxy.
 pub fn Sky.leads_to(self, ray: Point, id: GalaxyId) -> Bool {
   id < @galaxies.size and @galaxies[id].covers(@landing(ray, @galaxies[id].depth))
@@ -136,6 +156,18 @@ spec fn Sky.outshines(self, ray: Point, id: GalaxyId, level: F64, glare: Glare) 
     and @brightness(ray, id) > level
 }
 
+// Any other that's just as bright is on a farther sheet, or later in the list.
+spec fn Sky.wins_ties(self, ray: Point, id: GalaxyId, glare: Glare) -> Bool {
+  id < @galaxies.size and every other, galaxy in @galaxies {
+    if @is_in_picture(other, glare)
+        and @leads_to(ray, other)
+        and @brightness(ray, other) == @brightness(ray, id) {
+      Int(@galaxies[id].depth) < Int(galaxy.depth)
+        or (@galaxies[id].depth == galaxy.depth and id <= other)
+    }
+  }
+}
+
 // The galaxy that someone sees along a ray. Where several overlap, that's the brightest.
 pub fn Sky.galaxy_along(self, ray: Point, glare: Glare = :shown) -> GalaxyId? {
   claim if result is some(id) { @leads_to(ray, id) and @brightness(ray, id) > 0.0 }
@@ -145,6 +177,9 @@ pub fn Sky.galaxy_along(self, ray: Point, glare: Glare = :shown) -> GalaxyId? {
   claim every other in 0..@galaxies.size {
     not @outshines(ray, other, if result is some(id) { @brightness(ray, id) } else { 0.0 }, glare)
   }
+
+  // A tie is settled the same way whatever the glare.
+  claim if result is some(id) { @wins_ties(ray, id, glare) }
 
   bend = @lens.bend(ray)
   var seen: GalaxyId? = none, brightest = 0.0
@@ -157,6 +192,7 @@ pub fn Sky.galaxy_along(self, ray: Point, glare: Glare = :shown) -> GalaxyId? {
     near = @galaxies_near(depth, landing)
     for i, id in near {
       invariant @is_lit_by(ray, seen, brightest, glare)
+      invariant if seen is some(best) { @wins_ties(ray, best, glare) }
       invariant every other, galaxy in @galaxies {
         if Int(galaxy.depth) < sheet or near[..i].has(other) {
           not @outshines(ray, other, brightest, glare)

@@ -17,6 +17,10 @@ pub spec fn is_index(squares: Squares, galaxies: [Galaxy]) -> Bool {
 
 pub spec fn overlapping(galaxies: [Galaxy], index: Int) -> [Int] {
   claim every id in result { 0 <= id < galaxies.size and overlaps(galaxies[id], index) }
+  claim every later in 0..result.size {
+    every earlier in 0..later { result[earlier] < result[later] }
+  }
+
   claim every id, galaxy in galaxies {
     if overlaps(galaxy, index) { result.has(id) }
   }

@@ -41,6 +41,17 @@ proof fn square_is_enough(
   }
 }
 
+proof fn sheet_is_bare(start: Light, galaxies: [Galaxy], depth: Depth, at: Point, lens: Lens) {
+  claim identical(
+    plus_sheet(start, galaxies, depth, at, lens, :hidden),
+    plus_sheet(start, galaxies.filter(it => it.host is none), depth, at, lens, :shown),
+  )
+
+  if galaxies.size > 0 {
+    sheet_is_bare(start, galaxies[..galaxies.size - 1], depth, at, lens)
+  }
+}
+
 // `brightest` is the light of the galaxy that's been seen so far, if any.
 spec fn Sky.is_lit_by(self, ray: Point, seen: GalaxyId?, brightest: F64, glare: Glare) -> Bool {
   id = seen else return brightest == 0.0
