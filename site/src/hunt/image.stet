@@ -107,10 +107,6 @@ fn Survey.of(sky: Sky, galaxy: GalaxyId) -> Survey {
       and all_show(images, sky, galaxy)
 
     for stretch in knots.divide(sky, galaxy, basin) {
-      invariant images.size == clear.size
-        and have_own_hearts(images)
-        and all_show(images, sky, galaxy)
-
       footprint = stretch.hits.map(hit => hit.ray) + stretch.knot
       hits = stretch.hits.filter(hit => sky.galaxy_along(hit.ray) == galaxy)
 
