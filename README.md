@@ -16,7 +16,7 @@ It's a web page written in Stet. Stet's pages are experimental, and this one has
 3. **Unbend.** A patch asks for the larger images of the galaxies that were put behind it. Join each galaxy's into one chain, and you can take the patch's mass away and watch the arcs slide together into the galaxy as it really is.
 4. **Weigh.** In a solved patch, shape a trial mass until it traces each galaxy's images back to one place, and record what it weighs.
 
-**Hint** leads to the nearest unsolved patch, and after that circles an image. Links and recorded trials are saved in the browser. There are 9,999 fields, and `?field=7` is the same sky for everyone.
+**Hint** leads to the nearest unsolved patch, and after that circles an image. **Hide glare** takes away the golden galaxies that sit on masses, for a clean look behind them. Links and recorded trials are saved in the browser. There are 9,999 fields, and `?field=7` is the same sky for everyone.
 
 ## One chain
 
@@ -83,14 +83,16 @@ The golden galaxies that sit on masses drown out whatever is behind them. **Hide
 - Switching doesn't move the telescope, let go of a held image, or end a hint, an unbending or a trial.
 - It's independent of "Hide marks". It lasts until it's switched back, also in another field, but each visit starts with the glare shown.
 - A click picks what's seen. So a hidden golden galaxy can't be picked, and an image that it drowned out can. A link to that image is kept like any other, and still counts when the glare is back.
-- Patches ask for the same images either way, and a galaxy's light is divided into the same images.
+- A golden galaxy that's held stays held as it's hidden, though its photo goes dark.
+- Patches ask for the same images either way, since images are always divided and measured with the glare shown. So a knot that's uncovered doesn't divide its arc.
+- "Hide marks" and "Hide glare" shrink to icons where the sky is under 544 pixels wide. Under 352, Hint loses its icon, so that a phone's buttons keep to one row.
 
 ## The rules, and how they're checked
 
 A proof here covers the calls that return, so it doesn't rule out a panic. The proofs stop at the page: turning a click into a ray, putting pictures and contours on the canvas, and obeying the answers below are only tested, in Chromium.
 
 **Every arc and duplicate is made by bending rays through the same masses.** Each galaxy is listed once, at its true place. One function, `Lens.bend`, turns the rays for the picture, for picking and for the contours.
-- Proved: each pixel's color comes from the light of every galaxy at the place where its bent ray lands. A click picks the brightest galaxy that its bent ray lands on, and finds nothing only if none gives light enough to see there. The picture and the picking have the same sky and the same landings, unless a patch is being unbent, which changes the weight of that one clump alone.
+- Proved: each pixel's color comes from the light of every galaxy at the place where its bent ray lands. A click picks the brightest galaxy that its bent ray lands on, and finds nothing only if none gives light enough to see there. The picture and the picking have the same sky and the same landings, unless a patch is being unbent, which changes the weight of that one clump alone. While the glare is hidden, both leave out its galaxies.
 - Only tested: the bending itself, against rings, image positions and magnifications worked out by hand; what a galaxy looks like, and that it fits in the square where the proofs take it to end; turning light into color; tracing the contours; that no neighbor bends an unbent patch's galaxies, in any field; and that the sky beyond that patch is painted as it was.
 
 **Linked images are accepted exactly when they come from the same galaxy.**
@@ -122,6 +124,10 @@ A proof here covers the calls that return, so it doesn't rule out a panic. The p
 
 **Weighing never changes the sky's picture, the links or what's solved.** That's only tested, as are dragging, the ways that weighing ends, and the panel's fit, in the same windows as the "Behind…" panel. slow/every_field.stet checks that the circle that's framed holds every patch's arcs.
 
+**Hiding the glare takes away only light, and showing it gives back the picture.**
+- Proved: without the glare, each pixel is just what the same masses would give if their golden galaxies had never been put there. A click then never picks one of those, and any click that picked something else still picks the same image. The proofs above that a link is judged rightly and never lost hold whichever way the glare is at each click.
+- Only tested: which galaxies sit on masses; that the page shows the right tiles and photos after a switch, and so the same picture as before; that a switch ends nothing and isn't saved; and the button's fit.
+
 It's also proved that the telescope's aim stays inside the field. That a layout has a list of galaxies for each clump is checked at run time.
 
 ## What counts as one image
@@ -132,9 +138,9 @@ A knot is a place where a galaxy's center is seen. **Two knots are separate imag
 - The masses can also repeat just the outer part of a galaxy. That second view has no knot, and is an image of its own if it stands well apart: the way to any other has to lead 0.3 of a radius farther out on the galaxy.
 - A knot that another galaxy hides doesn't divide its arc, even where a sliver of it shows, as at (414.1, 571.9) in field 78.
 - Where two images run into each other, they meet in a cut across the arc, and a click goes to the knot on its own side.
-- An image that a brighter galaxy all but hides is still an image, and can be linked wherever it shines through.
+- An image that a brighter galaxy all but hides is still an image, and can be linked wherever it shines through. One that a golden galaxy on a mass hides altogether can be linked while the glare is hidden.
 - Verdicts, hints and what a patch asks for all go by these images, and the size rule applies to each. "Seen 4 times" counts the ones that are large enough.
-- A saved link is two places on the sky, and is judged again at each visit. So is whether a patch is solved, whatever it was when the links were saved.
+- A saved link is two places on the sky, and is judged again at each visit. So is whether a patch is solved, whatever it was when the links were saved. A place that's only seen without the glare is saved with a mark, and is always judged without it.
 
 ## What the brief left open
 
