@@ -89,46 +89,52 @@ The golden galaxies that sit on masses drown out whatever is behind them. **Hide
 
 ## The rules, and how they're checked
 
-A proof here covers the calls that return, so it doesn't rule out a panic. The proofs stop at the page: turning a click into a ray, putting pictures and contours on the canvas, and obeying the answers below are only tested, in Chromium.
+The proofs share three limits:
+- They don't rule out a panic.
+- They stop at the page. Turning a click into a ray, forgiving a near miss, drawing on the canvas, and acting on the answers below are only tested, in Chromium.
+- They take it that whatever is saved is read back. A link or a trial is still lost if storage is full, and the page then says so. One can be lost with no warning if two tabs save at the same instant. One unreadable link in storage hides all the links, also with no warning, and the same goes for trials.
 
 **Every arc and duplicate is made by bending rays through the same masses.** Each galaxy is listed once, at its true place. One function, `Lens.bend`, turns the rays for the picture, for picking and for the contours.
-- Proved: each pixel's color comes from the light of every galaxy at the place where its bent ray lands. A click picks the brightest galaxy that its bent ray lands on, and finds nothing only if none gives light enough to see there. The picture and the picking have the same sky and the same landings, unless a patch is being unbent, which changes the weight of that one clump alone. While the glare is hidden, both leave out its galaxies.
+- Proved: each pixel's color comes from the light of every galaxy at the place where its bent ray lands. A click picks the brightest galaxy that its bent ray lands on, and finds nothing only if none gives light enough to see there. The picture and the clicks use the same galaxies and the same masses, except that unbending a patch lightens its own masses in the picture. While the glare is hidden, both leave out the golden galaxies on masses.
 - Only tested: the bending itself, against rings, image positions and magnifications worked out by hand; what a galaxy looks like, and that it fits in the square where the proofs take it to end; turning light into color; tracing the contours; that no neighbor bends an unbent patch's galaxies, in any field; and that the sky beyond that patch is painted as it was.
 
 **Linked images are accepted exactly when they come from the same galaxy.**
-- Proved: a click on a galaxy always picks an image of that galaxy. A link is accepted if and only if it joins two different images of one galaxy, and it's refused as a mismatch just when different galaxies are seen along its two rays. Each image that's found has a *heart*, which is the spot that a hint circles and a link saves. A click there picks that very image, so the hearts of two images of one galaxy are always accepted. Any other click goes to the image whose rays come nearest.
-- Only tested: finding a galaxy's rays and dividing them into images, so the proofs alone would let two twins be taken for one image. That's compared with slow sweeps that don't use the search: one for the rule below, one for the whole width of an arc at each knot, and one for views with dark sky between them. It's also compared with the same galaxy in an empty sky. A galaxy that's seen once is tried with many shapes of arms and clumps. Forgiving a near miss is only tested too.
+- Proved: a link is refused as "Two different galaxies" just when different galaxies are seen at its two clicks. Otherwise it's accepted, unless the page counts both clicks as one image.
+- Proved: each image has a *heart*, which is the spot that a hint circles and a link saves. A click there picks that very image, and any other click on its galaxy picks the nearest of that galaxy's images.
+- Only tested: where one image ends and the next begins, so the proofs alone would let two twins be refused as "the same image". That does happen to a few knots that are only seen without the glare, as at (383.0, 93.5) in field 18. The tests compare it with slow sweeps that don't use the search: one for "What counts as one image" with the glare shown, one for the whole width of an arc at each knot, and one for views with dark sky between them. It's also compared with the same galaxy in an empty sky. A galaxy that's seen once is tried with many shapes of arms and clumps.
 - The search takes it that the masses never spread rays more than 7 times. That isn't proved, but a test checks it over the whole sky of all 9,999 fields. The most is 6.4, in field 1059.
 
 **A patch is a challenge only if at least two of its images are large enough to recognize.**
-- Proved: a field lists a patch, once, just when two clicks can pick different images of a galaxy put behind it, each with a measured area of at least 3 square arcseconds. It asks for all such images of those galaxies, and for no others. A link between the hearts of any two that show one galaxy is accepted. Hints run out just when the field is solved. They only circle a spot that picks its image. That image isn't joined to the held one, and is either its twin or has an asked twin that it isn't joined to.
-- Only tested: measuring the areas, against a finer sweep; that there's room to click around a hint's spot, and that nothing on the page covers it; and that following the hints finishes a field. The gate tries a few fields, and one of them after random links. slow/every_field.stet plays them all, once by the middle pixel of each hint, and once starting from separate pairs.
+- Proved: a patch is listed, once, just when a galaxy put behind it has two images that can be clicked and that each measure at least 3 square arcseconds, with the glare shown. It asks for all such images of those galaxies, and for no others. A link between the hearts of two asked twins is always accepted.
+- Proved: hints run out just when the field is solved. A click on the very middle of a hint's circle picks the circled image. That image is never joined to the held one, and always has a link left to make: to the held image, or to an asked twin.
+- Only tested: measuring the areas, against a finer sweep; that there's room to click around a hint's spot, and that nothing on the page covers it, in four sizes of window (it fails in smaller ones: see REVIEWS.md); and that following the hints finishes a field. The gate tries a few fields, and one of them after random links. slow/every_field.stet plays them all, once by the middle pixel of each hint, and once starting from separate pairs.
 
 **No link is false, and none is lost.**
-- Proved: the logbook never holds a false link, even one from storage. A true link is added at the end, unless its images are joined already, and a refused one changes nothing. Two images whose link was accepted are joined from then on, whatever is saved later, and the logbook calls two images joined just when links lead from one to the other. The logbook that's read from the records is what clicking on the saved places again would give. Saving a link does to it just what entering the link would, keeps every earlier link, and leaves the other fields alone.
+- Proved: the logbook never holds a false link, even one from storage. A true link is added unless its images are joined already, and a refused one changes nothing. Two images count as joined just when links lead from one to the other.
+- Proved: saved links are read back as if their places were clicked again. Two images whose link was accepted stay joined, whatever links are added later. Adding a link keeps every earlier one, and leaves the other fields alone.
 - Checked by the compiler: only making a link, opening a field and recording a trial write to storage.
 - Only tested: that those three write the right thing, the trip through JSON and storage, reading an earlier version's links, and two tabs linking in turn.
 - Links are kept where they outlast a crash of the browser. A test checks the place, but a real crash was only tried by hand.
 
 **The mass is only uncovered, or taken away, as it's earned.**
-- Proved: a patch is solved exactly when the asked images of each of its galaxies are joined. Contours are earned over a whole patch just when it's solved. Otherwise they're earned only in a circle around each linked image, and only for the clump that's nearest to it. The logbook allows a patch to be unbent just when it's solved.
+- Proved: a patch is solved exactly when the asked images of each of its galaxies are joined. Then, and only then, it can be unbent and shows all its contours. Until then, contours show only in a circle around each linked image, and only those of the nearest patch.
 - Only tested: that those circles are small; that no patch's contours reach a neighbor's in any field; and the number of links to go, against a slow model.
 
 **A patch counts as weighed only while it's solved and its saved trial fits.**
-- Proved: whatever is saved, a patch is weighed just when it's solved and the trial that's read for it fits. A trial fits just when no two dots of one galaxy are more than 1 apart and its center is within 2 of the true one, and there's a dot for each asked image. A trial only ever has allowed values. Recording one that fits makes it the patch's saved trial and leaves the other patches' alone, and recording any other changes nothing.
+- Proved: whatever is saved, a patch is weighed just when it's solved and its saved trial fits. Each asked image has a dot, and a trial fits just when no two dots of one galaxy are more than 1 apart and its center is within 2 of the true one. A trial only ever has allowed values. Recording one that fits replaces that patch's saved trial and no other's, and recording one that doesn't fit changes nothing.
 - Only tested: where the dots fall, against a slow tracing and the owner's figures; that the true mass is the heaviest, and puts the dots on their centers; the miss and the weights that are shown; which allowed value is nearest; ignoring forged values; the trip through JSON and storage; and that the page shows the truth only for a weighed patch.
 
 **Every solved patch can be weighed by following the hints.**
-- Proved: a hint says to record just when the trial fits, and never changes the strength. Otherwise it leads toward one best trial, unless it's there already: it corrects the first wrong one of center, flattening and direction, or else says which way the strength lies.
+- Proved: a hint says to record just when the trial fits, and never changes the strength. Until then, each hint leads toward the patch's *best trial*, so long as the trial differs from that. It corrects the first wrong one of center, flattening and direction, or else says which way the strength lies.
 - Only tested: that the best trial is the one nearest the truth, and that it fits. The gate tries five fields. slow/every_field.stet tries all 9,999, where its miss is at most 0.23.
 
 **Weighing never changes the sky's picture, the links or what's solved.** That's only tested, as are dragging, the ways that weighing ends, and the panel's fit, in the same windows as the "Behind…" panel. slow/every_field.stet checks that the circle that's framed holds every patch's arcs.
 
 **Hiding the glare takes away only light, and showing it gives back the picture.**
-- Proved: without the glare, each pixel is just what the same masses would give if their golden galaxies had never been put there. A click then never picks one of those, and any click that picked something else still picks the same image. The proofs above that a link is judged rightly and never lost hold whichever way the glare is at each click.
+- Proved: without the glare, each pixel is just what the same masses would give if their golden galaxies had never been put there. A click then never picks one of those, and any click that picked something else still picks the same image. What's proved above of judging and keeping links holds whichever way the glare is at each click.
 - Only tested: which galaxies sit on masses; that the page shows the right tiles and photos after a switch, and so the same picture as before; that a switch ends nothing and isn't saved; and the button's fit.
 
-It's also proved that the telescope's aim stays inside the field. That a layout has a list of galaxies for each clump is checked at run time.
+It's also proved that the middle of the view stays inside the field. That each patch has its list of the galaxies put behind it is checked at run time.
 
 ## What counts as one image
 
