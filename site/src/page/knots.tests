@@ -2,7 +2,7 @@
 import test_tabs { BrowserTab, css }
 import ../sky/geometry { Point }
 import ./stargazer {
-  click_on, entries, headline, is_gold, link, open_page, progress, settle, telescope_of, travel_to,
+  click_on, entries, headline, is_gold, link, open_at, open_page, progress, settle, telescope_of,
 }
 
 with test_tabs
@@ -13,12 +13,6 @@ fn at(x: F64, y: F64) -> Point { Point { x, y } }
 const red_knots = [at(759.6, 366.7), at(760.7, 371.5), at(763.4, 376.4)]
 const red_twin = at(772.7, 367.5)
 const violet_twins = [at(761.9, 369.9), at(778.4, 376.1)]
-
-fn open_at(field: Int, place: Point) -> BrowserTab {
-  tab = open_page("/?field={field}")
-  travel_to(tab, place)
-  tab
-}
 
 // The rings have a radius of 10.2 pixels, and are centered on a ray that's close to the knot.
 fn has_gold_ring(tab: BrowserTab, knot: Point) -> Bool {

@@ -19,6 +19,12 @@ pub fn open_page(address: Str = "/") -> BrowserTab {
   tab
 }
 
+pub fn open_at(field: Int, place: Point) -> BrowserTab {
+  tab = open_page("/?field={field}")
+  travel_to(tab, place)
+  tab
+}
+
 pub fn open_on_phone(width: Int, height: Int) -> BrowserTab {
   tab = open_blank_tab()
   tab.add_touch_screen()

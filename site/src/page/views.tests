@@ -1,0 +1,51 @@
+// Views of a galaxy that no patch asks for, and that have to be told from the ones that it does.
+import test_tabs { BrowserTab }
+import ../sky/geometry { Point }
+import ./stargazer {
+  brightness_at, click_on, entries, headline, link, open_at, settle, telescope_of,
+}
+import ./weigher { at }
+
+with test_tabs
+
+// Whether the four white ticks of the held image's mark are around a place.
+fn is_marked(tab: BrowserTab, place: Point) -> Bool {
+  telescope = telescope_of(tab)
+  far = min(telescope.aim.scale * 1.7, 22.0) + 9.0
+  [at(far, 0.0), at(0.0, far), at(-far, 0.0), at(0.0, -far)].all(
+    offset => brightness_at(tab, telescope.to_screen(place) + offset) > 500
+  )
+}
+
+// The Whirlpool, in field 447.
+const faint_arc = at(541.6, 563.5)
+const spiral = at(561.9, 547.2)
+
+test "a faint arc is marked where it is, and links to the spiral across dark sky from it" {
+  set_time_limit(120s)
+  tab = open_at(447, faint_arc)
+  click_on(tab, faint_arc)
+  expect is_marked(tab, faint_arc)
+  click_on(tab, spiral)
+  expect headline(tab) == "The same galaxy"
+  for _ in 0..2 {
+    expect entries(tab) == ["The Whirlpool 1 of 6 images linked"]
+    tab.reload()
+  }
+}
+
+test "a view of nothing but a galaxy's outskirts links to its twin" {
+  set_time_limit(120s)
+  tab = open_at(18, at(112.2, 407.1))
+  link(tab, at(112.2, 407.1), at(103.3, 402.6))
+  expect headline(tab) == "The same galaxy"
+}
+
+test "the faint arc is one image, and so is the spiral with its tail" {
+  set_time_limit(120s)
+  tab = open_at(447, faint_arc)
+  for (first, second) in [(faint_arc, at(546.0, 564.3)), (spiral, at(561.9, 550.5))] {
+    link(tab, first, second)
+    expect headline(tab) == "That’s the same image"
+  }
+}
