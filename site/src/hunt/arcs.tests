@@ -9,11 +9,11 @@ import ./image { image_along, images_of }
 import ./logbook { Link }
 
 // How far a ray lands from the galaxy's center, and in which direction.
-fn miss(sky: Sky, galaxy: Galaxy, ray: Point) -> Point {
+pub fn miss(sky: Sky, galaxy: Galaxy, ray: Point) -> Point {
   galaxy.on_face(sky.landing(ray, galaxy.depth))
 }
 
-fn cross(a: Point, b: Point) -> F64 { a.x * b.y - a.y * b.x }
+pub fn cross(a: Point, b: Point) -> F64 { a.x * b.y - a.y * b.x }
 
 // The center is seen inside each small triangle of rays whose landings surround it. This sweeps the
 // whole patch on a grid of its own, so it doesn't rest on the search that it checks.
@@ -106,11 +106,11 @@ test "in whole fields, knots are twins wherever the light between them falls bel
 }
 
 // From -1 to 1. It's scrambled, since generated numbers lean toward the ends of their range.
-fn spread(byte: u8) -> F64 { F64(byte *% 157 +% 90) / 127.5 - 1.0 }
+pub fn spread(byte: u8) -> F64 { F64(byte *% 157 +% 90) / 127.5 - 1.0 }
 
-data Looks { shape: Shape, seed: u32, turn: u8, width: u8 }
+pub data Looks { shape: Shape, seed: u32, turn: u8, width: u8 }
 
-fn Looks.galaxy(self, x: F64, y: F64) -> Galaxy {
+pub fn Looks.galaxy(self, x: F64, y: F64) -> Galaxy {
   Galaxy {
     ..far_galaxy(x, y, radius: 1.8),
     roundness: 0.8 + 0.2 * spread(@width),

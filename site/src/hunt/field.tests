@@ -22,6 +22,22 @@ test "the first twenty fields have a dozen challenges each, and no wisp is among
   expect field.challenges.map(challenge => challenge.clump) == List.filled_by(12, i => i)
 }
 
+// Saved links and trials rest on these. The sums are from before any view was set apart.
+test "fields ask for the images that they always have" {
+  set_time_limit(120s)
+  (number, count, places, area) = each(
+    (1, 51, 54239.0205, 765.0284),
+    (18, 49, 49191.1371, 672.9865),
+    (349, 52, 52545.4481, 650.4104),
+    (447, 46, 56302.1589, 658.1377),
+    (1650, 46, 46457.5994, 761.3845),
+  )
+
+  images = Field.of(number).challenges.flat_map(challenge => challenge.images())
+  expect images.size == count and images.sum(it => it.area).is_near(area, 1e-4)
+  expect images.sum(it => it.heart.x + 2.0 * it.heart.y).is_near(places, 1e-4)
+}
+
 test "every challenge can be solved by pointing at its images" {
   set_time_limit(120s)
   field = Field.of(each(1..=5))

@@ -1,0 +1,181 @@
+// Views that dark sky parts, against a slow model that sweeps a whole patch on a grid of its own.
+import ../sky/galaxy { Galaxy }
+import ../sky/geometry { Point }
+import ../sky/layout { Layout }
+import ../sky/lens { Mass }
+import ../sky/samples { middle, round_mass, sky_of }
+import ../sky/sky { GalaxyId, Sky }
+import ./arcs { Looks, cross, spread }
+import ./image { Image, image_along }
+import ./logbook { Link }
+
+// The sweep has this many rays a side, a tenth of an arcsecond apart.
+const side = 601
+
+// README.md's limits, in rays of the sweep.
+const speck = 25
+const hairline = 5
+
+data Sweep { center: Point, bends: List<Point> }
+
+fn ray_at(center: Point, index: Int) -> Point {
+  center + Point { x: F64(index % side - side / 2), y: F64(index / side - side / 2) } * 0.1
+}
+
+fn Sweep.of(sky: Sky, center: Point) -> Sweep {
+  Sweep { center, bends: List.filled_by(side * side, i => sky.lens.bend(ray_at(center, i))) }
+}
+
+fn Sweep.ray(self, index: Int) -> Point { ray_at(@center, index) }
+
+fn Sweep.landing(self, galaxy: Galaxy, index: Int) -> Point {
+  @ray(index) - @bends[index] * galaxy.depth.lever
+}
+
+// The rays that land within `edge` of the galaxy's center or have that much light, in groups that
+// are more than `reach` rays apart.
+fn Sweep.groups(self, galaxy: Galaxy, edge: F64, light: F64, reach: Int) -> List<List<Int>> {
+  var is_left = List.filled_by(side * side, index => {
+    landing = @landing(galaxy, index)
+    galaxy.is_near(landing)
+      and (galaxy.on_face(landing).length() < edge or galaxy.light(landing).total() >= light)
+  })
+
+  var found = List<List<Int>>()
+  for start in 0..side * side {
+    if not replace(edit is_left[start], false) { continue }
+    var group: List<Int> = [start], done = 0
+    while group.get(done) is some(index) {
+      done += 1
+      for down in -reach..=reach {
+        for next in index + down * side - reach..=index + down * side + reach {
+          if is_left.get(next) != true { continue }
+          is_left[next] = false
+          group.push(next)
+        }
+      }
+    }
+
+    found.push(group)
+  }
+
+  // One that runs off the sweep might join another out there.
+  found.filter(group => group.all(i => 0 < i % side < side - 1 and 0 < i / side < side - 1))
+}
+
+fn Sweep.islands(self, galaxy: Galaxy) -> List<List<Int>> { @groups(galaxy, 1.0, 0.04, 1) }
+
+// Whether some ray between this one and its neighbors lands at a place.
+fn Sweep.shows(self, galaxy: Galaxy, index: Int, place: Point) -> Bool {
+  corner = @landing(galaxy, index)
+  [1, -1].any(way => {
+    (a, b) = (@landing(galaxy, index + way) - corner, @landing(galaxy, index + way * side) - corner)
+    (u, v) = (cross(place - corner, b) / cross(a, b), cross(a, place - corner) / cross(a, b))
+    u >= 0.0 and v >= 0.0 and u + v <= 1.0
+  })
+}
+
+// Two clicks on the same spot of the galaxy, for each two islands with plain dark sky between them.
+fn Sweep.parted_views(self, sky: Sky, id: GalaxyId) -> List<(Point, Point)> {
+  galaxy = sky.galaxies[id]
+  islands = @islands(galaxy).filter(island => island.size >= speck).sorted_by(it => it.size)
+
+  // These are a little wider than what can be clicked, so that no thread of light is missed.
+  glows = @groups(galaxy, 1.03, 0.035, hairline)
+  glow_of = islands.map(island => glows.find_where(glow => glow.has(island[0])))
+  seen = islands.map(island => island.filter(i => sky.galaxy_along(@ray(i), :hidden) == id))
+  var found = List<(Point, Point)>()
+  for later, large in seen {
+    for earlier, small in seen[..later] {
+      if glow_of[earlier] == glow_of[later] { continue }
+      for tried in small.chunks(small.size / 8 + 1).map(chunk => chunk[chunk.size / 2]) {
+        twin = large.first_where(i => @shows(galaxy, i, @landing(galaxy, tried))) else continue
+        found.push((@ray(tried), @ray(twin)))
+        break
+      }
+    }
+  }
+
+  found
+}
+
+fn picked(sky: Sky, ray: Point) -> Image {
+  image_along(sky, ray, :hidden) else panic("the galaxy is seen there")
+}
+
+fn expect_parted_views_to_link(sky: Sky, sweep: Sweep, id: GalaxyId) -> ignorable Size {
+  pairs = sweep.parted_views(sky, id)
+  for (one, other) in pairs {
+    expect Link { first: picked(sky, one), second: picked(sky, other) }.verdict() == :twins
+  }
+
+  pairs.size
+}
+
+test "in whole fields, two views of the same spot are twins if dark sky parts them" {
+  set_time_limit(120s)
+  Layout { sky, sources } = take Layout.of(each(1, 4, 44, 73, 146))
+  var pairs = 0
+  for clump, behind in sources {
+    sweep = Sweep.of(sky, sky.lens.clumps[clump].center)
+    for id in behind { pairs += expect_parted_views_to_link(sky, sweep, id) }
+  }
+
+  expect pairs > 30
+}
+
+// Where the rays fold over, on a line in toward the mass. The sky beside their landing is seen
+// twice more, so that's where a galaxy's edge makes faint arcs.
+fn caustic(mass: Mass, bearing: F64) -> Point {
+  sky = sky_of([], mass: mass)
+  ray = List
+      .filled_by(400, i => middle + Point.heading(bearing) * (20.0 - 0.05 * F64(i)))
+      .first_where(it => {
+        [here, right, below] = [Point {}, Point { x: 0.01 }, Point { y: 0.01 }].map(
+          nudge => sky.landing(it + nudge, :far)
+        ) else return false
+        cross(right - here, below - here) < 0.0
+      })
+    else panic("the mass is strong enough to fold rays")
+  sky.landing(ray, :far)
+}
+
+test "wherever a galaxy's edge is repeated, its views are twins if dark sky parts them" (
+  looks: Looks,
+  flattening: u8,
+  bearing: u8,
+  distance: u8,
+) {
+  set_time_limit(120s)
+  oval = Mass { ..round_mass, core: 2.0, flattening: 0.18 + 0.06 * spread(flattening) }
+  fold = caustic(oval, F64(bearing)) - middle
+  place = fold * (1.0 + (1.7 + 0.4 * spread(distance)) / fold.length())
+  sky = sky_of([looks.galaxy(place.x, place.y)], mass: oval)
+  expect_parted_views_to_link(sky, Sweep.of(sky, middle), 0)
+}
+
+test "a galaxy that's seen once is one image, outlying clumps and all" (
+  looks: Looks,
+  x: u8,
+  y: u8,
+) {
+  set_time_limit(120s)
+  gentle = Mass { center: middle, strength: 8.0, core: 12.0, flattening: 0.15 }
+  sky = sky_of([looks.galaxy(6.0 * spread(x), 6.0 * spread(y))], mass: gentle)
+  sweep = Sweep.of(sky, middle)
+  islands = sweep.islands(sky.galaxies[0]).sorted_by(it => -it.size)
+  for island in islands[..min(islands.size, 6)] {
+    expect picked(sky, sweep.ray(island[0])).id.number == 0
+  }
+}
+
+test "the clumps that hug an arc are its own, however often a ring or a fold repeats them" {
+  (field, clump, arc) = each(
+    (176, Point { x: 292.0, y: 485.7 }, Point { x: 289.3, y: 480.5 }),
+    (84, Point { x: 475.4, y: 310.5 }, Point { x: 486.6, y: 310.6 }),
+    (52, Point { x: 835.8, y: 74.6 }, Point { x: 838.1, y: 77.7 }),
+  )
+
+  sky = Layout.of(field).sky
+  expect picked(sky, clump) == picked(sky, arc)
+}
