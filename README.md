@@ -142,10 +142,13 @@ A knot is a place where a galaxy's center is seen. **Two knots are separate imag
 
 - The center is the innermost twentieth of the galaxy's radius. Its arms and clumps of young stars never make a knot, however bright they are.
 - The masses can also repeat just the outer part of a galaxy. That second view has no knot, and is an image of its own if it stands well apart: the way to any other has to lead 0.3 of a radius farther out on the galaxy.
+- **Two views of the same part of a galaxy are separate images if dark sky parts them, however faint either is.** Dark means that this galaxy, taken alone, couldn't be clicked there. A speck of under a quarter of a square arcsecond may go either way, and so may a gap of under half an arcsecond, or a thread of light that's too thin to see.
+- An outlying clump stays with its image, and a galaxy that's seen once is one image. But where a clump is a second view of something that its image shows already, the rule above sets it apart.
 - A knot that another galaxy hides doesn't divide its arc, even where a sliver of it shows, as at (414.1, 571.9) in field 78.
 - Where two images run into each other, they meet in a cut across the arc, and a click goes to the knot on its own side.
 - An image that a brighter galaxy all but hides is still an image, and can be linked wherever it shines through. One that a golden galaxy on a mass hides altogether can be linked while the glare is hidden.
-- Verdicts, hints and what a patch asks for all go by these images, and the size rule applies to each. "Seen 4 times" counts the ones that are large enough.
+- An image that only dark sky sets apart is never asked for, whatever its size. It's marked where it's clicked, and a link to it is kept like any other. Patches measure their images as if it weren't set apart, and the one that's asked for is the part that has the heart.
+- Otherwise, verdicts, hints and what a patch asks for all go by these images, and the size rule applies to each. "Seen 4 times" counts the ones that are large enough.
 - A saved link is two places on the sky, and is judged again at each visit. So is whether a patch is solved, whatever it was when the links were saved. A place that's only seen without the glare is saved with a mark, and is always judged without it.
 
 ## What the brief left open

@@ -5,7 +5,8 @@ import ../sky/geometry { Point }
 import ../sky/sky { GalaxyId, Sky }
 import ./basins
 import ./knots
-import ./rays { Hit }
+import ./rays { Hit, gap }
+import ./views { Views }
 
 // An image can be recognized if its bright part covers this many square arcseconds, which is a spot
 // about 20 pixels across when its whole patch is in view.
@@ -21,7 +22,7 @@ pub data ImageId { galaxy: GalaxyId, number: Size }
 pub type Image {
   pub readonly id: ImageId,
   // Its ray on the grid that's nearest the center, of those with room to click if it has any. Or
-  // else it's its knot, or where it was glimpsed.
+  // else it's its knot. For a glimpse, or a view that's set apart, it's where that was clicked.
   pub readonly heart: Point,
   pub readonly area: F64,  // Of its bright part, leaving out whatever another galaxy outshines.
   // This is :hidden for a glimpse that the glare drowns out, which can only be picked without it.
@@ -57,10 +58,6 @@ spec fn all_show(images: [Image], sky: Sky, galaxy: GalaxyId) -> Bool {
       and image.glare == :shown
       and sky.galaxy_along(image.heart) == galaxy
   }
-}
-
-fn gap(footprint: Footprint, ray: Point) -> F64 {
-  footprint.map(other => other.distance_to(ray)).min() else F64.infinity()
 }
 
 // A ray near the edge counts in part, or the area would depend on how the grid happens to fall.
@@ -143,6 +140,27 @@ fn Survey.number_at(self, ray: Point) -> Size {
   @footprints.find_min_by(footprint => gap(footprint, ray)) else 0
 }
 
+// The view that each footprint's image lies in, which is the one at its heart or its best ray.
+fn Survey.views_taken(self, views: Views) -> List<Size> {
+  anchors = @images.map(image => image.heart) + @footprints[@images.size..].map(it => it[0])
+  anchors.map(anchor => views.number_at(anchor))
+}
+
+// A ray keeps the survey's number if that image lies in its view. Otherwise it goes to one that
+// does, or else its view is set apart, with a number beyond the survey's.
+fn Survey.number_among(self, views: Views, ray: Point) -> Size {
+  claim every number, image in @images {
+    if identical(image.heart, ray) { result == number }
+  }
+
+  // A number belongs to one view.
+  claim (@views_taken(views).get(result) else result - @footprints.size) == views.number_at(ray)
+
+  (surveyed, view, taken) = (@number_at(ray), views.number_at(ray), @views_taken(views))
+  if taken.get(surveyed) == view { return surveyed }
+  taken.find(view) else taken.size + view
+}
+
 pub fn images_of(sky: Sky, galaxy: GalaxyId) -> List<Image> {
   claim every number, image in result { image.id == ImageId { galaxy, number } }
   claim every image in result { sky.leads_to(image.heart, galaxy) }
@@ -171,10 +189,11 @@ pub fn image_along(sky: Sky, ray: Point, glare: Glare = :shown) -> Image? {
     sky.leads_to(ray, image.id.galaxy) and sky.leads_to(image.heart, image.id.galaxy)
   }
 
-  // It's one of the galaxy's clear images, or else a glimpse that counts for nothing.
+  // It's one of the galaxy's clear images, or else a glimpse or a view that's set apart, which is
+  // never asked for.
   claim if result is some(image) {
     survey = Survey.of(sky, image.id.galaxy)
-    image.id.number == survey.number_at(ray)
+    image.id.number == survey.number_among(Views.of(sky, image.id.galaxy), ray)
       and if survey.images.get(image.id.number) is some(clear) {
         identical(image, clear)
       } else {
@@ -184,7 +203,7 @@ pub fn image_along(sky: Sky, ray: Point, glare: Glare = :shown) -> Image? {
 
   galaxy = try sky.galaxy_along(ray, glare)
   survey = Survey.of(sky, galaxy)
-  number = survey.number_at(ray)
+  number = survey.number_among(Views.of(sky, galaxy), ray)
   survey.images.get(number) else Image {
     id: ImageId { galaxy, number },
     heart: ray,

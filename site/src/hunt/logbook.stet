@@ -6,6 +6,7 @@ import ../sky/sky { GalaxyId, Sky }
 import ./chain { are_joined }
 import ./challenge { Challenge, Family }
 import ./image { Image, ImageId, image_along, images_of }
+import ./views { Views }
 
 pub data Link { first: Image, second: Image }
 
@@ -184,6 +185,16 @@ pub proof fn judges_by_the_rays(sky: Sky, one: Point, earlier: Glare, other: Poi
       and if verdict == :twins {
         sky.leads_to(one, first.id.galaxy) and sky.leads_to(other, first.id.galaxy)
       }
+  }
+}
+
+// Two clicks on different views of one galaxy are always accepted, whatever the glare at each.
+pub proof fn accepts_views(sky: Sky, one: Point, earlier: Glare, other: Point, later: Glare) {
+  claim if image_along(sky, one, earlier) is some(first)
+      and image_along(sky, other, later) is some(second)
+      and first.id.galaxy == second.id.galaxy {
+    views = Views.of(sky, first.id.galaxy)
+    views.number_at(one) == views.number_at(other) or Link { first, second }.verdict() == :twins
   }
 }
 

@@ -18,6 +18,9 @@ const greatest_spread = 7.0
 // since they join up the thin ends of an arc.
 const margin = 1.5
 
+// No ray of a square lands farther than this from where its middle one does, where 1 is the radius.
+pub const square_reach = (0.5).sqrt() / rays_per_radius * greatest_spread
+
 pub data Hit {
   column: Int,
   row: Int,
@@ -30,6 +33,11 @@ pub fn spacing(galaxy: Galaxy) -> F64 { galaxy.radius * galaxy.roundness / rays_
 // Where a ray lands on the galaxy's face.
 pub fn spot(sky: Sky, galaxy: Galaxy, ray: Point) -> Point {
   galaxy.on_face(sky.landing(ray, galaxy.depth))
+}
+
+// How far a ray is from the nearest of some others.
+pub fn gap(others: [Point], ray: Point) -> F64 {
+  others.map(other => other.distance_to(ray)).min() else F64.infinity()
 }
 
 pub fn hits_on(sky: Sky, id: GalaxyId) -> List<Hit> {
@@ -61,8 +69,7 @@ fn search(sky: Sky, galaxy: Galaxy, column: Int, row: Int, side: Int, edit hits:
 // A galaxy's center can slip between the rays of the grid. So if a hit's square may have a ray that
 // lands `within` that far of the center, this moves it to the square's best ray.
 pub fn sharpened(sky: Sky, galaxy: Galaxy, hit: Hit, within: F64) -> Hit {
-  to_corner = (0.5).sqrt() / rays_per_radius
-  if hit.out > within + to_corner * greatest_spread { return hit }
+  if hit.out > within + square_reach { return hit }
 
   var best = hit
   for _ in 0..4 {
