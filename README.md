@@ -149,7 +149,7 @@ A knot is a place where a galaxy's center is seen. **Two knots are separate imag
 - An image that a brighter galaxy all but hides is still an image, and can be linked wherever it shines through. One that a golden galaxy on a mass hides altogether can be linked while the glare is hidden.
 - An image that only dark sky sets apart is never asked for, whatever its size. It's marked where it's clicked, and a link to it is kept like any other. Patches measure their images as if it weren't set apart, and the one that's asked for is the part that has the heart.
 - Otherwise, verdicts, hints and what a patch asks for all go by these images, and the size rule applies to each. "Seen 4 times" counts the ones that are large enough.
-- A saved link is two places on the sky, and is judged again at each visit. So is whether a patch is solved, whatever it was when the links were saved. A place that's only seen without the glare is saved with a mark, and is always judged without it.
+- A saved link is two places on the sky, and is judged again at each visit. So is whether a patch is solved, whatever it was when the links were saved. A place that's only seen without the glare is saved with a mark, and is always judged without it. A place in an image that's set apart has a mark of its own. One with no such mark is judged as if nothing were set apart, so an older link joins just what it did.
 
 ## What the brief left open
 

@@ -27,6 +27,8 @@ pub type Image {
   pub readonly area: F64,  // Of its bright part, leaving out whatever another galaxy outshines.
   // This is :hidden for a glimpse that the glare drowns out, which can only be picked without it.
   pub readonly glare: Glare = :shown,
+  // Whether the survey alone would take its heart for some other image.
+  pub readonly is_set_apart: Bool = false,
 }
 
 pub fn Image.is_recognizable(self) -> Bool { @area >= recognizable_area }
@@ -56,6 +58,7 @@ spec fn all_show(images: [Image], sky: Sky, galaxy: GalaxyId) -> Bool {
   every number, image in images {
     image.id == ImageId { galaxy, number }
       and image.glare == :shown
+      and not image.is_set_apart
       and sky.galaxy_along(image.heart) == galaxy
   }
 }
@@ -149,16 +152,18 @@ fn Survey.views_taken(self, views: Views) -> List<Size> {
 // A ray keeps the survey's number if that image lies in its view. Otherwise it goes to one that
 // does, or else its view is set apart, with a number beyond the survey's.
 fn Survey.number_among(self, views: Views, ray: Point) -> Size {
-  claim every number, image in @images {
-    if identical(image.heart, ray) { result == number }
-  }
-
   // A number belongs to one view.
   claim (@views_taken(views).get(result) else result - @footprints.size) == views.number_at(ray)
 
   (surveyed, view, taken) = (@number_at(ray), views.number_at(ray), @views_taken(views))
   if taken.get(surveyed) == view { return surveyed }
   taken.find(view) else taken.size + view
+}
+
+// A heart always keeps its number, so there's no need to chart the views for one.
+fn Survey.number_picked(self, sky: Sky, galaxy: GalaxyId, ray: Point) -> Size {
+  if @images.any(image => image.heart.is_exactly(ray)) { return @number_at(ray) }
+  @number_among(Views.of(sky, galaxy), ray)
 }
 
 pub fn images_of(sky: Sky, galaxy: GalaxyId) -> List<Image> {
@@ -172,18 +177,18 @@ pub fn images_of(sky: Sky, galaxy: GalaxyId) -> List<Image> {
 }
 
 pub spec fn is_picked_at_heart(sky: Sky, image: Image) -> Bool {
-  identical(image_along(sky, image.heart), some(image))
+  identical(image_along(sky, image.heart), some(image)) and can_be_picked_again(sky, image)
 }
 
-// The same, but with the glare hidden if the image needs that.
+// This is how a saved link finds it, with the glare hidden or views set apart if it needs that.
 pub spec fn can_be_picked_again(sky: Sky, image: Image) -> Bool {
-  identical(image_along(sky, image.heart, image.glare), some(image))
+  identical(image_along(sky, image.heart, image.glare, image.is_set_apart), some(image))
 }
 
 // The image that's seen along a ray, or none if there's only dark sky. The glare decides which
 // galaxy is seen there, but not how that's divided into images, so links and challenges hold either
-// way.
-pub fn image_along(sky: Sky, ray: Point, glare: Glare = :shown) -> Image? {
+// way. Without `sets_apart`, it goes by the survey alone, as it did when older links were saved.
+pub fn image_along(sky: Sky, ray: Point, glare: Glare = :shown, sets_apart: Bool = true) -> Image? {
   claim result?.id.galaxy == sky.galaxy_along(ray, glare)
   claim if result is some(image) {
     sky.leads_to(ray, image.id.galaxy) and sky.leads_to(image.heart, image.id.galaxy)
@@ -193,7 +198,12 @@ pub fn image_along(sky: Sky, ray: Point, glare: Glare = :shown) -> Image? {
   // never asked for.
   claim if result is some(image) {
     survey = Survey.of(sky, image.id.galaxy)
-    image.id.number == survey.number_among(Views.of(sky, image.id.galaxy), ray)
+    image.id.number
+        == (if sets_apart {
+          survey.number_picked(sky, image.id.galaxy, ray)
+        } else {
+          survey.number_at(ray)
+        })
       and if survey.images.get(image.id.number) is some(clear) {
         identical(image, clear)
       } else {
@@ -203,12 +213,14 @@ pub fn image_along(sky: Sky, ray: Point, glare: Glare = :shown) -> Image? {
 
   galaxy = try sky.galaxy_along(ray, glare)
   survey = Survey.of(sky, galaxy)
-  number = survey.number_among(Views.of(sky, galaxy), ray)
+  surveyed = survey.number_at(ray)
+  number = if sets_apart { survey.number_picked(sky, galaxy, ray) } else { surveyed }
   survey.images.get(number) else Image {
     id: ImageId { galaxy, number },
     heart: ray,
     area: 0.0,
     glare: if sky.galaxy_along(ray) == galaxy { :shown } else { :hidden },
+    is_set_apart: number != surveyed,
   }
 }
 

@@ -12,8 +12,10 @@ import ./logbook { Link, Logbook, after_offer }
 pub const last_field = 9999
 pub type FieldNumber = Int where 1 <= it <= last_field
 
-// A place that the glare drowns out says so, or reading it back would pick the golden galaxy.
-pub data Place { x: F64, y: F64, glare: Glare = :shown }
+// A place that the glare drowns out says so, or reading it back would pick the golden galaxy. So
+// does one in a view that's set apart, since a place that was saved before there were such views
+// has to go on meaning the image that it did.
+pub data Place { x: F64, y: F64, glare: Glare = :shown, is_set_apart: Bool = false }
 Place is Json { omits_defaults = true }
 
 pub data Entry { field: FieldNumber, first: Place, second: Place }
@@ -34,10 +36,12 @@ fn entry_for(field: FieldNumber, link: Link) -> Entry {
 }
 
 fn place_of(image: Image) -> Place {
-  Place { x: image.heart.x, y: image.heart.y, glare: image.glare }
+  Place { x: image.heart.x, y: image.heart.y, glare: image.glare, is_set_apart: image.is_set_apart }
 }
 
 fn Place.point(self) -> Point { Point { x: @x, y: @y } }
+
+fn Place.image(self, sky: Sky) -> Image? { image_along(sky, @point(), @glare, @is_set_apart) }
 
 pub fn Records.logbook(self, number: FieldNumber, field: Field) -> Logbook {
   claim identical(result.links, replayed(@entries, number, field.sky))
@@ -61,20 +65,21 @@ pub spec fn replayed(entries: [Entry], number: FieldNumber, sky: Sky) -> [Link] 
   entry = entries.last() else return []
   earlier = replayed(entries[..entries.size - 1], number, sky)
   if entry.field != number { return earlier }
-  first = image_along(sky, entry.first.point(), entry.first.glare) else return earlier
-  second = image_along(sky, entry.second.point(), entry.second.glare) else return earlier
+  first = entry.first.image(sky) else return earlier
+  second = entry.second.image(sky) else return earlier
   after_offer(earlier, Link { first, second })
 }
 
 // Most links are between images that are already known, which saves tracing them again.
 fn image_at(sky: Sky, known: [Image], place: Place) -> Image? {
   proved require every image in known { is_picked_at_heart(sky, image) }
-  claim identical(result, image_along(sky, place.point(), place.glare))
+  claim identical(result, place.image(sky))
 
-  point = place.point()
-  match known.first_where(image => image.heart.is_exactly(point) and image.glare == place.glare) {
+  match known.first_where(
+    image => image.heart.is_exactly(place.point()) and place_of(image) == place
+  ) {
     some(image) => image
-    none => image_along(sky, point, place.glare)
+    none => place.image(sky)
   }
 }
 

@@ -60,3 +60,30 @@ test "a link to an image that the glare drowns out is read back, and only that p
   expect not json.encode(records.entries[0].second).contains("glare")
   expect json.decode<Records>(text).logbook(1, field).links == [Link { first, second }]
 }
+
+// Field 1283 has a glimpse behind its glare, and the second place was counted as part of that. It's
+// really the tip of an arc, which dark sky parts from the glimpse.
+test "links that were saved before a view was set apart join what they did" {
+  field = Field.of(1283)
+  text = `{"entries":[`
+    + `{"field":1283,"first":{"x":230.9,"y":75.7},"second":{"x":212.4,"y":90.5,"glare":"hidden"}},`
+    + `{"field":1283,"first":{"x":213.7,"y":90.1,"glare":"hidden"},"second":{"x":218.9,"y":91.1}}]}`
+  [one, other] = json.decode<Records>(text).logbook(1283, field).links else {
+    panic("both links are true")
+  }
+
+  expect one.second.id == other.first.id
+}
+
+test "a link to a view that's set apart is read back, and only that place says so" {
+  field = Field.of(447)
+  first = image_along(field.sky, Point { x: 541.6, y: 563.5 }) else panic("there's a faint arc")
+  second = image_along(field.sky, Point { x: 561.9, y: 547.2 }) else panic("there's a spiral")
+  var records = Records {}
+  records.add(447, Link { first, second })
+
+  text = json.encode(records)
+  expect text.contains(`"first":{"x":541.6,"y":563.5,"is_set_apart":true}`)
+  expect not json.encode(records.entries[0].second).contains("apart")
+  expect json.decode<Records>(text).logbook(447, field).links == [Link { first, second }]
+}
