@@ -49,3 +49,38 @@ test "the faint arc is one image, and so is the spiral with its tail" {
     expect headline(tab) == "That’s the same image"
   }
 }
+
+// The Whirlpool, in field 18. A golden galaxy drowns out the first.
+const rose_knots = [at(383.0, 93.5), at(384.6, 94.5)]
+
+fn open_without_glare(field: Int, place: Point) -> BrowserTab {
+  tab = open_at(field, place)
+  for button in ["Hide glare", "Zoom in", "Zoom in"] { tab.click(button) }
+  settle(tab)
+  tab
+}
+
+test "an uncovered knot is marked where it is, and its link counts with the glare either way" {
+  set_time_limit(120s)
+  tab = open_without_glare(18, rose_knots[0])
+  link(tab, rose_knots[1], at(385.0, 94.1))
+  expect headline(tab) == "That’s the same image"
+
+  click_on(tab, rose_knots[0])
+  expect is_marked(tab, rose_knots[0])
+  click_on(tab, rose_knots[1])
+  expect headline(tab) == "The same galaxy"
+  expect entries(tab) == ["The Whirlpool 1 of 10 images linked"]
+  tab.click("Show glare")
+  for _ in 0..2 {
+    expect entries(tab) == ["The Whirlpool 1 of 10 images linked"]
+    tab.reload()
+  }
+}
+
+test "an uncovered knot between two others links to its neighbor" {
+  set_time_limit(120s)
+  tab = open_without_glare(349, at(777.6, 89.1))
+  link(tab, at(777.6, 89.1), at(778.6, 91.1))
+  expect headline(tab) == "The same galaxy"
+}
