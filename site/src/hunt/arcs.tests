@@ -6,7 +6,7 @@ import ../sky/lens { Clump, Lens, Mass }
 import ../sky/samples { at, far_galaxy, middle, round_mass, sky_of }
 import ../sky/sky { GalaxyId, Sky }
 import ./image { image_along, images_of }
-import ./logbook { Link }
+import ./logbook { Link, Verdict }
 
 // How far a ray lands from the galaxy's center, and in which direction.
 pub fn miss(sky: Sky, galaxy: Galaxy, ray: Point) -> Point {
@@ -16,7 +16,8 @@ pub fn miss(sky: Sky, galaxy: Galaxy, ray: Point) -> Point {
 pub fn cross(a: Point, b: Point) -> F64 { a.x * b.y - a.y * b.x }
 
 // The center is seen inside each small triangle of rays whose landings surround it. This sweeps the
-// whole patch on a grid of its own, so it doesn't rest on the search that it checks.
+// whole patch on a grid of its own, so it doesn't rest on the search that it checks. It counts
+// the knots that are only seen without the glare.
 fn centers_seen(sky: Sky, id: GalaxyId) -> List<Point> {
   galaxy = sky.galaxies[id]
   (count, step) = (280, 0.23)
@@ -39,7 +40,9 @@ fn centers_seen(sky: Sky, id: GalaxyId) -> List<Point> {
     }
   }
 
-  centers.filter(ray => miss(sky, galaxy, ray).length() < 0.03 and sky.galaxy_along(ray) == id)
+  centers.filter(
+    ray => miss(sky, galaxy, ray).length() < 0.03 and sky.galaxy_along(ray, :hidden) == id
+  )
 }
 
 // The middle of an arc is where its rays land nearer to the center than those on either side.
@@ -86,7 +89,7 @@ fn labels(sky: Sky, galaxy: Galaxy, centers: [Point]) -> List<Int> {
 
 fn expect_dimming_to_separate(sky: Sky, id: GalaxyId) {
   centers = centers_seen(sky, id)
-  images = centers.map(ray => image_along(sky, ray) else panic("the center is seen there"))
+  images = centers.map(ray => image_along(sky, ray, :hidden) else panic("the center is seen there"))
   label = labels(sky, sky.galaxies[id], centers)
   for later, second in images {
     for earlier, first in images[..later] {
@@ -94,13 +97,13 @@ fn expect_dimming_to_separate(sky: Sky, id: GalaxyId) {
     }
 
     // A hint or a saved link points at an image by its heart.
-    expect image_along(sky, second.heart) == second
+    expect image_along(sky, second.heart, second.glare) == second
   }
 }
 
 test "in whole fields, knots are twins wherever the light between them falls below half" {
   set_time_limit(120s)
-  layout = Layout.of(each(1, 4, 13, 1059, 8350))
+  layout = Layout.of(each(1, 4, 13, 78, 135, 1059, 8350))
   expect layout.sources.flat_map(behind => behind).sum(id => centers_seen(layout.sky, id).size) > 50
   for id in layout.sources.flat_map(behind => behind) { expect_dimming_to_separate(layout.sky, id) }
 }
@@ -139,6 +142,38 @@ test "behind any pair of masses, knots are twins if the light between them falls
   // A star is sharp enough to dim between two knots in one square of the grid, but none is bent.
   if looks.shape == :star { return }
   expect_dimming_to_separate(behind_two_masses(looks, x, y, flattening, bearing), 0)
+}
+
+// A bright galaxy in front of the masses, right over one of the knots.
+fn with_knot_covered(sky: Sky, choice: u8, host: Size?, radius: F64 = 1.0) -> Sky {
+  knots = centers_seen(sky, 0)
+  center = knots[Int(choice) % knots.size]
+  cover = Galaxy { center, depth: :foreground, radius, brightness: 1000.0, host }
+  Sky(sky.lens, sky.galaxies + [cover])
+}
+
+test "whichever knot the glare drowns out, knots are twins if the light falls below half" (
+  looks: Looks,
+  x: u8,
+  y: u8,
+  flattening: u8,
+  bearing: u8,
+  choice: u8,
+) {
+  set_time_limit(120s)
+  if looks.shape == :star { return }
+  sky = behind_two_masses(looks, x, y, flattening, bearing)
+  expect_dimming_to_separate(with_knot_covered(sky, choice, host: 0), 0)
+}
+
+test "a covered knot divides a ring that dims, but only if it's the glare that covers it" {
+  (offset, host, verdict) =
+    each<(F64, Size?, Verdict)>((0.3, 0, :twins), (0.05, 0, :same_image), (0.3, none, :same_image))
+
+  sky = with_knot_covered(sky_of([far_galaxy(offset, 0.0)]), 0, host, radius: 4.0)
+  first = image_along(sky, at(6.5, 6.5)) else panic("the ring passes there")
+  second = image_along(sky, at(-6.5, 6.5)) else panic("the ring passes there")
+  expect Link { first, second }.verdict() == verdict
 }
 
 test "every star is in front of the masses" {
@@ -207,7 +242,7 @@ fn flanks(sky: Sky, galaxy: Galaxy, knot: Point) -> List<Point> {
 fn expect_flanks_to_go_with_knots(sky: Sky, id: GalaxyId) {
   knots = centers_seen(sky, id)
   for knot in knots {
-    image = image_along(sky, knot) else panic("the center is seen there")
+    image = image_along(sky, knot, :hidden) else panic("the center is seen there")
     if not image.is_recognizable() { continue }
     for ray in flanks(sky, sky.galaxies[id], knot) {
       if knots.any(it => it != knot and it.distance_to(ray) < 2.0 * knot.distance_to(ray)) {
