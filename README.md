@@ -84,7 +84,7 @@ The golden galaxies that sit on masses drown out whatever is behind them. **Hide
 - It's independent of "Hide marks". It lasts until it's switched back, also in another field, but each visit starts with the glare shown.
 - A click picks what's seen. So a hidden golden galaxy can't be picked, and an image that it drowned out can. A link to that image is kept like any other, and still counts when the glare is back.
 - A golden galaxy that's held stays held as it's hidden, though its photo goes dark.
-- Patches ask for the same images either way, since images are always divided and measured with the glare shown. So a knot that's uncovered doesn't divide its arc.
+- Patches ask for the same images either way, since those are always divided and measured with the glare shown. A knot that's uncovered can be linked like any other, but is never asked for.
 - "Hide marks" and "Hide glare" shrink to icons where the sky is under 544 pixels wide. Under 352, Hint loses its icon, so that a phone's buttons keep to one row.
 
 ## The rules, and how they're checked
@@ -100,8 +100,8 @@ The proofs share three limits:
 
 **Linked images are accepted exactly when they come from the same galaxy.**
 - Proved: a link is refused as "Two different galaxies" just when different galaxies are seen at its two clicks. Otherwise it's accepted, unless the page counts both clicks as one image.
-- Proved: each image has a *heart*, which is the spot that a hint circles and a link saves. A click there picks that very image, and any other click on its galaxy picks the nearest of that galaxy's images.
-- Only tested: where one image ends and the next begins, so the proofs alone would let two twins be refused as "the same image". That does happen to a few knots that are only seen without the glare, as at (383.0, 93.5) in field 18. The tests compare it with slow sweeps that don't use the search: one for "What counts as one image" with the glare shown, one for the whole width of an arc at each knot, and one for views with dark sky between them. It's also compared with the same galaxy in an empty sky. A galaxy that's seen once is tried with many shapes of arms and clumps.
+- Proved: each image has a *heart*, which is the spot that a hint circles and a link saves. A click there picks that very image. Two clicks on one galaxy are accepted whenever the page puts them in different views of it, whichever way the glare is at each. An image that's set apart is never asked for.
+- Only tested: where one image ends and the next begins, so the proofs alone would let two twins be refused as "the same image". The tests compare it with slow sweeps that don't use the search: one for the knots, including those behind the glare, one for the whole width of an arc at each knot, and two for views with dark sky between them, down to the limits in "What counts as one image". It's also compared with the same galaxy in an empty sky. A galaxy that's seen once is tried with many shapes of arms and clumps.
 - The search takes it that the masses never spread rays more than 7 times. That isn't proved, but a test checks it over the whole sky of all 9,999 fields. The most is 6.4, in field 1059.
 
 **A patch is a challenge only if at least two of its images are large enough to recognize.**
@@ -144,10 +144,10 @@ A knot is a place where a galaxy's center is seen. **Two knots are separate imag
 - The masses can also repeat just the outer part of a galaxy. That second view has no knot, and is an image of its own if it stands well apart: the way to any other has to lead 0.3 of a radius farther out on the galaxy.
 - **Two views of the same part of a galaxy are separate images if dark sky parts them, however faint either is.** Dark means that this galaxy, taken alone, couldn't be clicked there. A speck of under a quarter of a square arcsecond may go either way, and so may a gap of under half an arcsecond, or a thread of light that's too thin to see.
 - An outlying clump stays with its image, and a galaxy that's seen once is one image. But where a clump is a second view of something that its image shows already, the rule above sets it apart.
-- A knot that another galaxy hides doesn't divide its arc, even where a sliver of it shows, as at (414.1, 571.9) in field 78.
+- A knot that hiding the glare uncovers follows the same rule, and divides its arc whether the glare is shown or hidden. One that any other galaxy hides doesn't divide its arc, even where a sliver of it shows.
 - Where two images run into each other, they meet in a cut across the arc, and a click goes to the knot on its own side.
 - An image that a brighter galaxy all but hides is still an image, and can be linked wherever it shines through. One that a golden galaxy on a mass hides altogether can be linked while the glare is hidden.
-- An image that only dark sky sets apart is never asked for, whatever its size. It's marked where it's clicked, and a link to it is kept like any other. Patches measure their images as if it weren't set apart, and the one that's asked for is the part that has the heart.
+- An image that only dark sky or an uncovered knot *sets apart* is never asked for, whatever its size. It's marked where it's clicked, and a link to it is kept like any other, and counts with the glare either way. Patches measure their images as if it weren't set apart, and the one that's asked for is the part that has the heart.
 - Otherwise, verdicts, hints and what a patch asks for all go by these images, and the size rule applies to each. "Seen 4 times" counts the ones that are large enough.
 - A saved link is two places on the sky, and is judged again at each visit. So is whether a patch is solved, whatever it was when the links were saved. A place that's only seen without the glare is saved with a mark, and is always judged without it. A place in an image that's set apart has a mark of its own. One with no such mark is judged as if nothing were set apart, so an older link joins just what it did.
 

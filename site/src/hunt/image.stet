@@ -106,7 +106,7 @@ fn Survey.of(sky: Sky, galaxy: GalaxyId) -> Survey {
       and have_own_hearts(images)
       and all_show(images, sky, galaxy)
 
-    for stretch in knots.divide(sky, galaxy, basin) {
+    for stretch in knots.divide(sky, galaxy, basin, :shown) {
       footprint = stretch.hits.map(hit => hit.ray) + stretch.knot
       hits = stretch.hits.filter(hit => sky.galaxy_along(hit.ray) == galaxy)
 

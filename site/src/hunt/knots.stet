@@ -2,7 +2,7 @@
 //
 // The galaxy's light only decides which knots run together. So an arm or a clump of young stars
 // never makes a knot, however bright it is.
-import ../sky/galaxy { Galaxy }
+import ../sky/galaxy { Galaxy, Glare }
 import ../sky/geometry { Point }
 import ../sky/sky { GalaxyId, Sky }
 import ./basins
@@ -25,10 +25,11 @@ type Knot = List<Point>
 // One image's share of a basin. `knot` is empty if the center isn't seen there.
 pub data Stretch { hits: List<Hit>, knot: List<Point> }
 
-// The hits of each stretch stay in the order that they were given.
-pub fn divide(sky: Sky, id: GalaxyId, take basin: List<Hit>) -> List<Stretch> {
+// Only a knot that's seen with this glare counts. The hits of each stretch stay in the order that
+// they were given.
+pub fn divide(sky: Sky, id: GalaxyId, take basin: List<Hit>, glare: Glare) -> List<Stretch> {
   claim every stretch in result {
-    every ray in stretch.knot { sky.galaxy_along(ray) == id }
+    every ray in stretch.knot { sky.galaxy_along(ray, glare) == id }
   }
 
   galaxy = sky.galaxies[id]
@@ -36,7 +37,7 @@ pub fn divide(sky: Sky, id: GalaxyId, take basin: List<Hit>) -> List<Stretch> {
   centers = sharp.filter(
     hit => hit.out < center_size
       and is_bright(sky, galaxy, hit.ray)
-      and sky.galaxy_along(hit.ray) == id
+      and sky.galaxy_along(hit.ray, glare) == id
   )
   knots = gather(sky, galaxy, centers.sorted_by(hit => hit.out).map(hit => hit.ray))
   if knots.size < 2 {

@@ -1,5 +1,5 @@
 // Tells apart every view of a galaxy that can be linked. That's finer than the survey of the images
-// that can be asked for, since it goes by dark sky too.
+// that can be asked for, since it goes by dark sky too, and by the knots that the glare drowns out.
 import ../sky/geometry { Point }
 import ../sky/sky { GalaxyId, Sky }
 import ./basins
@@ -13,7 +13,7 @@ pub type Views { footprints: List<List<Point>>, homes: List<Size?>, islands: Lis
 pub fn Views.of(sky: Sky, galaxy: GalaxyId) -> Views {
   var stretches = List<Stretch>()
   for basin in take basins.separate(rays.hits_on(sky, galaxy)) {
-    stretches.append(knots.divide(sky, galaxy, basin))
+    stretches.append(knots.divide(sky, galaxy, basin, :hidden))
   }
 
   footprints = stretches.map(it => it.knot + it.hits.map(hit => hit.ray))
