@@ -1,9 +1,11 @@
 // A finger on the sky, where the notice is about to grow.
-import test_tabs { BrowserTab, css, wait }
+import test_tabs { BoundingBox, BrowserTab, css, wait }
 import ../hunt/field { Field }
 import ../sky/geometry { Point }
-import ./stargazer { headline, open_on_phone, settle, sky_canvas, solve, telescope_of }
-import ./weigher { at, horseshoe, is_weighing }
+import ./stargazer {
+  clear_storage, click_on, headline, open_on_phone, settle, sky_canvas, solve, telescope_of,
+}
+import ./weigher { at, horseshoe, is_weighing, readings, weigh }
 
 with test_tabs
 
@@ -45,4 +47,54 @@ test "a tap that solves a patch doesn't open the weighing" {
   bring(tab, ring[1], at(663.0, 701.0))
   tap_at(tab, at(663.0, 701.0))
   expect headline(tab) == "The Horseshoe is solved" and not is_weighing(tab)
+}
+
+// Starts over, so that the next pick holds the ring's first image or else links its second.
+fn prepare(tab: BrowserTab, is_linking: Bool) -> Point {
+  clear_storage(tab)
+  if not is_linking { solve(tab, [Field.of(1).challenges[horseshoe]]) }
+  tab.reload()
+  settle(tab)
+  if not is_linking { return ring[0] }
+  click_on(tab, ring[0])
+  ring[1]
+}
+
+fn state_of(tab: BrowserTab) -> (Text, Bool, Bool) {
+  (tab.screen(), tab.is_focused(sky_canvas()), tab.is_visible(css(".crosshair")))
+}
+
+test "under every button that a pick brings up, a tap does just what a click does" {
+  set_time_limit(180s)
+  (width, height) = each((1180, 820), (820, 1180), (932, 430))
+  tab = open_on_phone(width, height)
+  var tried = 0
+  for is_linking in [false, true] {
+    place = prepare(tab, is_linking)
+    notice = tab.bounding_box(css(".notice"))
+    click_on(tab, place)
+    clicked = state_of(tab)
+    for button in tab.bounding_boxes(css(".notice button")) {
+      pixel = at(button.x + button.width - 8.0, button.y + button.height / 2.0)
+      fingertip = BoundingBox { x: pixel.x - 12.0, y: pixel.y - 12.0, width: 24.0, height: 24.0 }
+      if fingertip.overlaps(notice) { continue }
+
+      bring(tab, prepare(tab, is_linking), pixel)
+      tap_at(tab, pixel)
+      expect state_of(tab) == clicked
+      tried += 1
+    }
+  }
+
+  expect tried > 0
+}
+
+test "a tap on the sky takes the focus from a setting, as a click does" {
+  set_time_limit(120s)
+  tab = open_on_phone(1024, 768)
+  solve(tab, [Field.of(1).challenges[horseshoe]])
+  weigh(tab, horseshoe)
+  tab.type("Strength", "10")
+  tap_at(tab, at(30.0, 200.0))
+  expect tab.is_focused(sky_canvas()) and readings(tab).ends_with("Weight 25.0 trillion suns")
 }
