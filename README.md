@@ -11,7 +11,7 @@ It's a web page written in Stet. Stet's pages are experimental, and this one has
 
 ## How to use it
 
-1. **Search.** Drag to pan, and scroll or pinch to zoom. With the focus on the sky, the arrows pan, + and - zoom, and Enter picks what's in the middle.
+1. **Search.** Drag to pan, and scroll or pinch to zoom. A tap on the sky does just what a click does. With the focus on the sky, the arrows pan, + and - zoom, and Enter picks what's in the middle.
 2. **Link.** Click two images that you think are one galaxy. If they are, contours of the hidden mass spread around them. A wrong guess costs nothing.
 3. **Unbend.** A patch asks for the larger images of the galaxies that were put behind it. Join each galaxy's into one chain, and you can take the patch's mass away and watch the arcs slide together into the galaxy as it really is.
 4. **Weigh.** In a solved patch, shape a trial mass until it traces each galaxy's images back to one place, and record what it weighs.

@@ -78,9 +78,13 @@ pub view Eyepiece() {
     }
   }
 
+  // A browser follows a tap with a click on whatever is there by then, which may be a new button. So
+  // `on.touchend` prevents that, and this moves the focus as the click would have.
   fn lift(event: PointerEvent) {
     weighing.release()
-    if @pointers.lift(event) { marking.mark(pixel_of(event), tolerance_of(event)) }
+    if not @pointers.lift(event) { return }
+    document.element("canvas#sky").focus(focus_visible: false)
+    marking.mark(pixel_of(event), tolerance_of(event))
   }
 
   fn cancel(event: PointerEvent) {
@@ -99,6 +103,7 @@ pub view Eyepiece() {
     on.pointerdown={if event.button == 0 { press(event) }}
     on.pointermove={move(event)}
     on.pointerup={lift(event)}
+    on.touchend.prevent={}
     on.pointercancel={cancel(event)}
     on.keydown={pointing.steer(event)}
     on.keydown.enter={marking.mark(pointing.telescope.size / 2.0, finger_tolerance)}
