@@ -103,9 +103,37 @@ def expect_to_come_back(tab, headline):
 
 def check(tab):
     tab.open()
-    for place in RING:
-        tab.click_on(place)
+    tab.click_on(RING[0])
+    tab.press("Hint")
+    expect_to_come_back(tab, "Here’s its twin")
+
+    # What was developed for another view has to come back too.
+    def look_around():
+        tab.drag(500, 200)
+        tab.press("Zoom in")
+        picture = tab.settle()
+        tab.press("Zoom out")
+        tab.drag(200, 500)
+        return picture
+
+    tab.click_on(RING[1])
+    elsewhere = look_around()
     expect_to_come_back(tab, "The Horseshoe is solved")
+    assert look_around() == elsewhere, "the sky is as it was after a drag and a zoom"
+
+    tab.press("Hide glare")
+    tab.press("Unbend the light")
+    expect_to_come_back(tab, "Behind The Horseshoe")
+
+    tab.press("Weigh The Horseshoe")
+    tab.press("Hint")
+    expect_to_come_back(tab, "Weighing The Horseshoe")
+
+    # This tells the browser not to restore the canvas.
+    tab.run("sky.addEventListener('contextlost', event => event.preventDefault())")
+    tab.reset_graphics()
+    alert = "document.querySelector('.notice [role=alert]')?.textContent ?? ''"
+    expect_soon(lambda: "Reload" in tab.run(alert), "the page says to reload")
 
 
 def main():
