@@ -18,6 +18,8 @@ It's a web page written in Stet. Stet's pages are experimental, and this one has
 
 **Hint** leads to the nearest unsolved patch, and after that circles an image. **Hide glare** takes away the golden galaxies that sit on masses, for a clean look behind them. Links and recorded trials are saved in the browser. There are 9,999 fields, and `?field=7` is the same sky for everyone.
 
+If the browser resets its graphics, the sky and the small photos come back by themselves, and nothing that's under way ends. If the browser hasn't given the sky's canvas back within three seconds, the page says to reload.
+
 ## One chain
 
 Two images are *joined* if links lead from one to the other, directly or by way of any others, even those too small to be asked for.

@@ -37,12 +37,23 @@ class Tab:
                 return reply["result"]
 
     def run(self, script):
-        result = self.call("Runtime.evaluate", expression=script, returnByValue=True)
+        result = self.call("Runtime.evaluate", expression=script, returnByValue=True, awaitPromise=True)
         assert "exceptionDetails" not in result, result
         return result["result"].get("value")
 
     def picture(self):
         return self.call("Page.captureScreenshot")["data"]
+
+    # A tile that's left over from another zoom can show through a seam, by one level in 255.
+    def are_alike(self, *pictures):
+        return self.run(f"""Promise.all({json.dumps(pictures)}.map(async text => {{
+            const bytes = Uint8Array.from(atob(text), letter => letter.charCodeAt(0))
+            const bitmap = await createImageBitmap(new Blob([bytes]))
+            const pen = new OffscreenCanvas(bitmap.width, bitmap.height)
+                .getContext('2d', {{willReadFrequently: true}})
+            pen.drawImage(bitmap, 0, 0)
+            return pen.getImageData(0, 0, bitmap.width, bitmap.height).data
+        }})).then(([one, other]) => one.every((level, i) => Math.abs(level - other[i]) <= 1))""")
 
     def headline(self):
         return self.run("document.querySelector('.notice h2').textContent")
@@ -98,7 +109,8 @@ def expect_to_come_back(tab, headline):
     before = tab.settle()
     assert tab.headline() == headline, tab.headline()
     tab.reset_graphics()
-    expect_soon(lambda: tab.picture() == before, f'the window comes back as it was at "{headline}"')
+    expect_soon(lambda: tab.run("!sky.getContext('2d').isContextLost()"), "the canvas is restored")
+    expect_soon(lambda: tab.are_alike(tab.picture(), before), f'the window comes back as it was at "{headline}"')
 
 
 def check(tab):
@@ -119,7 +131,7 @@ def check(tab):
     tab.click_on(RING[1])
     elsewhere = look_around()
     expect_to_come_back(tab, "The Horseshoe is solved")
-    assert look_around() == elsewhere, "the sky is as it was after a drag and a zoom"
+    assert tab.are_alike(look_around(), elsewhere), "the sky is as it was after a drag and a zoom"
 
     tab.press("Hide glare")
     tab.press("Unbend the light")

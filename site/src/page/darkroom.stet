@@ -8,6 +8,7 @@ import ../optics/exposure { Exposure }
 import ../optics/tiles { Tile }
 import ../sky/galaxy { Glare }
 import ../sky/lens { Unbent }
+import ./graphics
 import ./marking
 import ./night
 import ./plate { Plate }
@@ -96,6 +97,12 @@ task await_rest {
 
   await sleep(150ms)
   @at_rest = unbending.unbent
+}
+
+task discard_wiped {
+  restart on graphics.resets
+
+  (@plates, @draft, @last_sketch) = (Map(), none, none)
 }
 
 task develop {

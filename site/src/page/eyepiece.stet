@@ -3,6 +3,7 @@ import browser
 import extra/gestures
 import ../sky/geometry { Point }
 import ./darkroom
+import ./graphics
 import ./marking
 import ./marks { Marks }
 import ./mass_map
@@ -47,6 +48,7 @@ fn keep_painted(canvas: HTMLCanvasElement) {
   pen = canvas.get_context("2d", alpha: false) else return
   measure(canvas)
   ResizeObserver(_ => measure(canvas)).observe(canvas)
+  graphics.watch(canvas)
   loop {
     painted = @scene
     painter.paint(pen, painted)
@@ -78,8 +80,8 @@ pub view Eyepiece() {
     }
   }
 
-  // A browser follows a tap with a click on whatever is there by then, which may be a new button. So
-  // `on.touchend` prevents that, and this moves the focus as the click would have.
+  // A browser follows a tap with a click on whatever is there by then, which may be a new button.
+  // So `on.touchend` prevents that, and this moves the focus as the click would have.
   fn lift(event: PointerEvent) {
     weighing.release()
     if not @pointers.lift(event) { return }

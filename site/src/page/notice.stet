@@ -2,6 +2,7 @@
 import ../hunt/logbook { Link }
 import ./balance { Balance }
 import ./darkroom
+import ./graphics
 import ./marking
 import ./night
 import ./photo { Specimen }
@@ -14,6 +15,10 @@ pub view Notice() {
     if darkroom.has_failed {
       <div role="alert">
         <Say title="The sky didn’t load">"Check your connection, and then reload the page."</Say>
+      </div>
+    } else if graphics.has_failed {
+      <div role="alert">
+        <Say title="The sky can’t be drawn">"The browser’s graphics stopped. Reload the page."</Say>
       </div>
     } else if unbending.patch is some(challenge) {
       <TrueFace challenge={challenge}/>

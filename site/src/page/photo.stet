@@ -5,6 +5,7 @@ import ../optics/exposure { Exposure }
 import ../sky/geometry { Point }
 import ../sky/lens { Unbent }
 import ../sky/noise { speckle }
+import ./graphics
 import ./marking
 import ./night
 import ./plate { Plate }
@@ -21,7 +22,7 @@ fn print(canvas: HTMLCanvasElement, exposure: Exposure, unbent: Unbent?) {
 pub view Photo(center: Point, span: F64, unbent: Unbent? = none) {
   <canvas
     class="photo"
-    key="{night.field_number} {center.x} {center.y} {span} {marking.glare.name}"
+    key="{night.field_number} {center.x} {center.y} {span} {marking.glare.name} {graphics.resets}"
     width={side}
     height={side}
     aria-hidden="true"
