@@ -1,5 +1,11 @@
 // Saved work that can't all be read.
-import test_tabs { BrowserTab, css }
+import json
+import test_tabs { BrowserTab, TabStorageArea }
+import ../hunt/logbook { Link }
+import ../hunt/records { Records }
+import ../weigh/fit
+import ../weigh/trial { Trial }
+import ../weigh/weighings { Weighings }
 import ../hunt/field { Field }
 import ./stargazer { entries, headline, link, open_page, progress, settle, solve, travel_to }
 import ./weigher { at, horseshoe, set_trial, twins, weigh }
@@ -71,4 +77,75 @@ test "an unreadable trial costs only itself, and the rest outlast the next one" 
   tab.click("Record")
   tab.reload()
   expect progress(tab) == "2 of 12 patches solved, 2 weighed"
+}
+
+// Every way that we can think of to spoil an entry, while the text stays JSON.
+fn spoiled(entry: Str) -> List<Text> {
+  var found: List<Text> = ["7", "null", `"a"`, "[]", `{}`, "[".repeat(200) + "]".repeat(200)]
+  for name in ["field", "first", "second", "clump", "trial", "x", "y", "strength", "direction"] {
+    label = "\"{name}\":"
+    if not entry.contains(label) { continue }
+    found.push(entry.replace(label, `"lost":`))
+    found.push(entry.replace(label, "{label}1,{label}"))
+    for value in ["null", "true", `"a"`, `"\ud800"`, "[1]", "1e999"] {
+      found.push(entry.replace(label, "{label}{value},\"was\":"))
+    }
+  }
+
+  found
+}
+
+// The same text, with spoiled copies of an entry before and after each one.
+fn riddled(text: Str) -> Text {
+  sound = json.parse(text).at("entries").list(f: it => it.json())
+  damage = spoiled(sound[0]).join(",")
+  `{"entries":[` + "{damage},{sound.join(",{damage},")},{damage}" + `]}`
+}
+
+test "wherever it's saved, no damage to other entries costs a link or a trial" {
+  set_time_limit(120s)
+  (area, key) =
+    each((TabStorageArea.local, "records"), (:unsent, "logbook"), (:unsent, "weighings"))
+  field = Field.of(1)
+  var records = Records {}, weighings = Weighings {}
+  for patch in field.challenges[1..4] {
+    weighings.record(1, field.sky, patch, Trial.nearest_to(fit.true_mass(field.sky, patch)))
+    images = patch.images()
+    for second in images[1..] { records.add(1, Link { first: images[0], second }) }
+  }
+
+  tab = open_page()
+  tab.store(area, if key == "records" { key } else { "logbook" }, json.encode(records))
+  tab.store(:unsent, "weighings", json.encode(weighings))
+  tab.store(area, key, riddled(tab.stored(area, key) else panic("it was just stored")))
+  tab.reload()
+  settle(tab)
+  expect progress(tab) == "3 of 12 patches solved, 3 weighed" and warns(tab)
+
+  // These are all the ways that the page saves.
+  solve_ring(tab)
+  weigh(tab, horseshoe)
+  set_trial(tab, "480 320 11.2")
+  for button in ["Record", "Next field", "Previous field"] { tab.click(button) }
+  tab.reload()
+  expect progress(tab) == "4 of 12 patches solved, 4 weighed"
+}
+
+test "a false link, a trial that isn't allowed and a damaged field number get no warning" {
+  set_time_limit(120s)
+  tab = open_page()
+  tab.store(
+    :unsent,
+    "weighings",
+    `{"entries":[{"field":1,"clump":0,`
+      + `"trial":{"x":480,"y":320,"strength":99,"flattening":0,"direction":0}}]}`,
+  )
+  reload_with(
+    tab,
+    "logbook",
+    `{"latest_field":"a","entries":[`
+      + `{"field":1,"first":{"x":488.7,"y":319.8},"second":{"x":480,"y":320}},`
+      + `{"field":1,"first":{"x":488.7,"y":319.8},"second":{"x":469.2,"y":324.2}}]}`,
+  )
+  expect progress(tab) == "1 of 12 patches solved" and not warns(tab)
 }
