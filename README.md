@@ -75,7 +75,7 @@ All of a galaxy's images come from one place, so the right mass traces them back
 - In a window on its side that's under 480 pixels high or 640 wide, the panel goes under the logbook. On an upright phone that's under 560 high, it takes the logbook's place.
 - A saved trial that doesn't fit is still where weighing starts. One with a value that isn't allowed is ignored.
 - A saved trial outlasts its links, and counts again once its patch is solved again.
-- Trials are saved apart from links, so a damaged one costs no links. If their text can't be read at all, no patch is weighed. Two tabs recording within a few milliseconds may lose a trial.
+- Trials are saved apart from links, so a damaged one costs no links. Two tabs recording within a few milliseconds may lose a trial.
 
 ## Hiding the glare
 
@@ -89,12 +89,20 @@ The golden galaxies that sit on masses drown out whatever is behind them. **Hide
 - Patches ask for the same images either way, since those are always divided and measured with the glare shown. A knot that's uncovered can be linked like any other, but is never asked for.
 - "Hide marks" and "Hide glare" shrink to icons where the sky is under 544 pixels wide. Under 352, Hint loses its icon, so that a phone's buttons keep to one row.
 
+## Damaged storage
+
+- A saved link or trial that can't be read costs only itself. The rest still count, and outlast later saves.
+- If the text of the links, or of the trials, can't be read at all, none of those count, and new ones are saved as usual.
+- Either way, the logbook says "Some saved work couldn't be read" for the rest of that visit. So it does if only the number of the latest field is damaged.
+- The next save leaves out what couldn't be read, so later visits aren't warned. The exception is the text that the first versions saved, which is never written again.
+- An entry that's readable but is judged false is ignored, with no warning.
+
 ## The rules, and how they're checked
 
 The proofs share three limits:
 - They don't rule out a panic.
 - They stop at the page. Turning a click into a ray, forgiving a near miss, drawing on the canvas, and acting on the answers below are only tested, in Chromium.
-- They take it that whatever is saved is read back. A link or a trial is still lost if storage is full, and the page then says so. One can be lost with no warning if two tabs save at the same instant. One unreadable link in storage hides all the links, also with no warning, and the same goes for trials.
+- They take it that whatever is saved is read back. A link or a trial is still lost if storage is full, and the page then says so. One can be lost with no warning if two tabs save at the same instant. Reading around a damaged entry is only tested.
 
 **Every arc and duplicate is made by bending rays through the same masses.** Each galaxy is listed once, at its true place. One function, `Lens.bend`, turns the rays for the picture, for picking and for the contours.
 - Proved: each pixel's color comes from the light of every galaxy at the place where its bent ray lands. A click picks the brightest galaxy that its bent ray lands on, and finds nothing only if none gives light enough to see there. The picture and the clicks use the same galaxies and the same masses, except that unbending a patch lightens its own masses in the picture. While the glare is hidden, both leave out the golden galaxies on masses.
@@ -115,7 +123,7 @@ The proofs share three limits:
 - Proved: the logbook never holds a false link, even one from storage. A true link is added unless its images are joined already, and a refused one changes nothing. Two images count as joined just when links lead from one to the other.
 - Proved: saved links are read back as if their places were clicked again. Two images whose link was accepted stay joined, whatever links are added later. Adding a link keeps every earlier one, and leaves the other fields alone.
 - Checked by the compiler: only making a link, opening a field and recording a trial write to storage.
-- Only tested: that those three write the right thing, the trip through JSON and storage, reading an earlier version's links, and two tabs linking in turn.
+- Only tested: that those three write the right thing, the trip through JSON and storage, reading an earlier version's links, keeping the sound ones among damaged entries, and two tabs linking in turn.
 - Links are kept where they outlast a crash of the browser. A test checks the place, but a real crash was only tried by hand.
 
 **The mass is only uncovered, or taken away, as it's earned.**

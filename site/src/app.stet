@@ -4,7 +4,7 @@ import ./page/chart { Chart }
 import ./page/commands { Tools }
 import ./page/eyepiece { Eyepiece }
 import ./page/fields { Onward }
-import ./page/findings { Findings, Progress }
+import ./page/findings { Damage, Findings, Progress }
 import ./page/night
 import ./page/notice { Notice }
 
@@ -22,6 +22,7 @@ view Page() {
     </main>
     <aside>
       <h1>"Galaxies Bent by Gravity"</h1>
+      <Damage/>
       <Chart/>
       <Progress/>
       <Onward/>

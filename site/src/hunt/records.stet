@@ -8,6 +8,7 @@ import ./chain { are_joined }
 import ./field { Field }
 import ./image { Image, ImageId, can_be_picked_again, image_along, is_picked_at_heart }
 import ./logbook { Link, Logbook, after_offer }
+import ./salvage
 
 pub const last_field = 9999
 pub type FieldNumber = Int where 1 <= it <= last_field
@@ -21,8 +22,22 @@ Place is Json { omits_defaults = true }
 pub data Entry { field: FieldNumber, first: Place, second: Place }
 Entry is Json
 
-pub data Records { latest_field: FieldNumber = 1, entries: List<Entry> = [] }
-pub Records is Json
+pub data Records {
+  latest_field: FieldNumber = 1,
+  entries: List<Entry> = [],
+  is_damaged: Bool = false,  // Whether some of its text couldn't be read.
+}
+
+pub Records is Json {
+  is_saved = true
+  skip is_damaged
+}
+
+pub fn Records.from_text(text: Str) -> Records? {
+  if json.try_decode<Records>(text) is some(sound) { return sound }
+  latest_field = salvage.member<FieldNumber>(text, "latest_field") else 1
+  Records { latest_field, entries: try salvage.entries<Entry>(text), is_damaged: true }
+}
 
 pub fn Records.add(edit self, field: FieldNumber, link: Link) {
   claim identical(@entries, old @entries + [entry_for(field, link)])

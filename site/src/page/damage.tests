@@ -1,13 +1,15 @@
 // Saved work that can't all be read.
 import json
-import test_tabs { BrowserTab, TabStorageArea }
+import test_tabs { BoundingBox, BrowserTab, TabStorageArea, css }
 import ../hunt/logbook { Link }
 import ../hunt/records { Records }
 import ../weigh/fit
 import ../weigh/trial { Trial }
 import ../weigh/weighings { Weighings }
 import ../hunt/field { Field }
-import ./stargazer { entries, headline, link, open_page, progress, settle, solve, travel_to }
+import ./stargazer {
+  entries, headline, is_inside, link, open_page, progress, settle, solve, travel_to, windows,
+}
 import ./weigher { at, horseshoe, set_trial, twins, weigh }
 
 with test_tabs
@@ -99,7 +101,7 @@ fn spoiled(entry: Str) -> List<Text> {
 fn riddled(text: Str) -> Text {
   sound = json.parse(text).at("entries").list(f: it => it.json())
   damage = spoiled(sound[0]).join(",")
-  `{"entries":[` + "{damage},{sound.join(",{damage},")},{damage}" + `]}`
+  `{"latest_field":"a","entries":[` + "{damage},{sound.join(",{damage},")},{damage}" + `]}`
 }
 
 test "wherever it's saved, no damage to other entries costs a link or a trial" {
@@ -131,7 +133,7 @@ test "wherever it's saved, no damage to other entries costs a link or a trial" {
   expect progress(tab) == "4 of 12 patches solved, 4 weighed"
 }
 
-test "a false link, a trial that isn't allowed and a damaged field number get no warning" {
+test "a false link and a trial that isn't allowed get no warning" {
   set_time_limit(120s)
   tab = open_page()
   tab.store(
@@ -143,9 +145,20 @@ test "a false link, a trial that isn't allowed and a damaged field number get no
   reload_with(
     tab,
     "logbook",
-    `{"latest_field":"a","entries":[`
+    `{"entries":[`
       + `{"field":1,"first":{"x":488.7,"y":319.8},"second":{"x":480,"y":320}},`
       + `{"field":1,"first":{"x":488.7,"y":319.8},"second":{"x":469.2,"y":324.2}}]}`,
   )
   expect progress(tab) == "1 of 12 patches solved" and not warns(tab)
+}
+
+test "damage that another tab saves is warned of at once, in view in any window" {
+  set_time_limit(120s)
+  tab = open_page()
+  tab.store(:unsent, "weighings", "not JSON")
+  for (width, height) in windows {
+    tab.resize(width, height)
+    whole = BoundingBox { x: 0.0, y: 0.0, width: F64(width), height: F64(height) }
+    expect warns(tab) and is_inside(tab.bounding_box(css(".damage")), whole)
+  }
 }

@@ -3,6 +3,8 @@
 .progress span, .truth { white-space: nowrap }
 progress { grid-column: 1 / -1; width: 100%; height: 4px }
 
+.damage { margin: 0; font-size: 0.9rem; color: #ff9d8a }
+
 .findings { --photo-size: 2.75rem }
 .lead { margin: 0; font-size: 0.9rem; line-height: 1.55; color: var(--muted-foreground) }
 

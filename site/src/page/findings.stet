@@ -7,6 +7,12 @@ import ./night
 import ./photo { Photo }
 import ./pointing
 
+pub view Damage() {
+  if night.has_found_damage {
+    <p class="damage" role="alert">"Some saved work couldn’t be read"</p>
+  }
+}
+
 pub view Progress() {
   live total = night.field.challenges.size
 

@@ -12,14 +12,32 @@ import ../weigh/trial { Trial }
 import ../weigh/weighings { Weighed, Weighings }
 
 // Earlier versions of the page saved here, where a crash can take the last minute. It's only read.
-live older = storage.slot("records", Records {})
+live older = storage.slot("records", Records {}, from_text: Records.from_text)
 
 // This area outlasts a crash.
-live records =
-  storage.slot("logbook", Records { latest_field: @older.value.latest_field }, area: :unsent)
+live records = storage.slot(
+  "logbook",
+  Records { latest_field: @older.value.latest_field },
+  from_text: Records.from_text,
+  area: :unsent,
+)
 
 // Trials are kept apart, so that neither saving one nor a damaged one can cost any links.
-live weighings = storage.slot("weighings", Weighings {}, area: :unsent)
+live weighings =
+  storage.slot("weighings", Weighings {}, from_text: Weighings.from_text, area: :unsent)
+
+// This lasts for the visit, though the next save leaves out what couldn't be read.
+pub var has_found_damage = false
+
+task watch_for_damage {
+  await until @older.is_unreadable
+    or @older.value.is_damaged
+    or @records.is_unreadable
+    or @records.value.is_damaged
+    or @weighings.is_unreadable
+    or @weighings.value.is_damaged
+  @has_found_damage = true
+}
 
 pub var field_number: FieldNumber = field_in_address() else @records.value.latest_field
 pub live field = Field.of(@field_number)

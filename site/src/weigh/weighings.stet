@@ -4,21 +4,34 @@ import json { Json }
 import ../hunt/challenge { Challenge }
 import ../hunt/logbook { Logbook }
 import ../hunt/records { FieldNumber }
+import ../hunt/salvage
 import ../sky/geometry { Point }
 import ../sky/lens { Mass }
 import ../sky/sky { Sky }
 import ./fit { is_fit, judge, true_mass }
 import ./trial { Trial }
 
-// These have no limits, so that one value that's out of range doesn't make the rest unreadable.
+// These have no limits, so a value that's out of range is judged false, and isn't taken for damage.
 pub data Settings { x: F64, y: F64, strength: F64, flattening: F64, direction: F64 }
 Settings is Json
 
 pub data Weighing { field: Int, clump: Int, trial: Settings }
 Weighing is Json
 
-pub data Weighings { entries: List<Weighing> = [] }
-pub Weighings is Json
+pub data Weighings {
+  entries: List<Weighing> = [],
+  is_damaged: Bool = false,  // Whether some of its text couldn't be read.
+}
+
+pub Weighings is Json {
+  is_saved = true
+  skip is_damaged
+}
+
+pub fn Weighings.from_text(text: Str) -> Weighings? {
+  if json.try_decode<Weighings>(text) is some(sound) { return sound }
+  Weighings { entries: try salvage.entries<Weighing>(text), is_damaged: true }
+}
 
 fn settings_of(trial: Trial) -> Settings {
   Settings {
