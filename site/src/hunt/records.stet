@@ -8,7 +8,7 @@ import ./chain { are_joined }
 import ./field { Field }
 import ./image { Image, ImageId, can_be_picked_again, image_along, is_picked_at_heart }
 import ./logbook { Link, Logbook, after_offer }
-import ./salvage
+import ./salvage { Pieces }
 
 pub const last_field = 9999
 pub type FieldNumber = Int where 1 <= it <= last_field
@@ -35,8 +35,9 @@ pub Records is Json {
 
 pub fn Records.from_text(text: Str) -> Records? {
   if json.try_decode<Records>(text) is some(sound) { return sound }
-  latest_field = salvage.member<FieldNumber>(text, "latest_field") else 1
-  Records { latest_field, entries: try salvage.entries<Entry>(text), is_damaged: true }
+  pieces = try json.try_decode<Pieces>(text)
+  latest_field = json.try_decode<FieldNumber>(pieces.latest_field?.text() else "") else 1
+  Records { latest_field, entries: pieces.readable<Entry>(), is_damaged: true }
 }
 
 pub fn Records.add(edit self, field: FieldNumber, link: Link) {

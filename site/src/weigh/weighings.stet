@@ -4,7 +4,7 @@ import json { Json }
 import ../hunt/challenge { Challenge }
 import ../hunt/logbook { Logbook }
 import ../hunt/records { FieldNumber }
-import ../hunt/salvage
+import ../hunt/salvage { Pieces }
 import ../sky/geometry { Point }
 import ../sky/lens { Mass }
 import ../sky/sky { Sky }
@@ -30,7 +30,8 @@ pub Weighings is Json {
 
 pub fn Weighings.from_text(text: Str) -> Weighings? {
   if json.try_decode<Weighings>(text) is some(sound) { return sound }
-  Weighings { entries: try salvage.entries<Weighing>(text), is_damaged: true }
+  pieces = try json.try_decode<Pieces>(text)
+  Weighings { entries: pieces.readable<Weighing>(), is_damaged: true }
 }
 
 fn settings_of(trial: Trial) -> Settings {
