@@ -5,7 +5,7 @@ Pan a telescope across a deep field of some 18,000 galaxies, and find the arcs, 
 It's a web page written in Stet. Stet's pages are experimental, and this one has only been tried in Chromium.
 
     stet run --watch    # serves it at http://127.0.0.1:8080 (needs Node 22.15 or later)
-    stet test           # the page's tests need Chromium
+    stet test           # the page's tests need Chromium, and --scripts needs Python too
     stet prove
     stet release        # writes the site to site/dist
 
@@ -32,7 +32,6 @@ Two images are *joined* if links lead from one to the other, directly or by way 
 - Hints lead on until the chain is whole, and circle images with no link first. A twin that's circled is never one that's already joined to the held image. If another tab joins the two, the hint ends and the image is let go.
 - A click inside a hint's circle picks what's under the pointer, as it does everywhere, so the notice says to click the middle.
 - Saved links are all kept. A patch that an earlier version solved by separate groups is unsolved until they're joined.
-- Two tabs saving within a few milliseconds may lose a link.
 
 ## The "Behind…" panel
 
@@ -75,7 +74,7 @@ All of a galaxy's images come from one place, so the right mass traces them back
 - In a window on its side that's under 480 pixels high or 640 wide, the panel goes under the logbook. On an upright phone that's under 560 high, it takes the logbook's place.
 - A saved trial that doesn't fit is still where weighing starts. One with a value that isn't allowed is ignored.
 - A saved trial outlasts its links, and counts again once its patch is solved again.
-- Trials are saved apart from links, so a damaged one costs no links. Two tabs recording within a few milliseconds may lose a trial.
+- Trials are saved apart from links, so a damaged one costs no links.
 
 ## Hiding the glare
 
@@ -97,6 +96,11 @@ The golden galaxies that sit on masses drown out whatever is behind them. **Hide
 - The next save leaves out what couldn't be read, so later visits aren't warned. The exception is the text that the first versions saved, which is never written again.
 - An entry that's readable but is judged false is ignored, with no warning.
 
+## Two limits
+
+- Tabs don't take turns at storage. So if two of them save within a few milliseconds of each other, one's link or trial may be lost, with no warning.
+- In a very small window on its side, such as 480 by 320, the notice can lie over the spot that a hint circles. Drag the sky to bring the spot out.
+
 ## The rules, and how they're checked
 
 The proofs share three limits:
@@ -110,18 +114,18 @@ The proofs share three limits:
 
 **Linked images are accepted exactly when they come from the same galaxy.**
 - Proved: a link is refused as "Two different galaxies" just when different galaxies are seen at its two clicks. Otherwise it's accepted, unless the page counts both clicks as one image.
-- Proved: each image has a *heart*, which is the spot that a hint circles and a link saves. A click there picks that very image. Two clicks on one galaxy are accepted whenever the page puts them in different views of it, whichever way the glare is at each. An image that's set apart is never asked for.
-- Only tested: where one image ends and the next begins, so the proofs alone would let two twins be refused as "the same image". The tests compare it with slow sweeps that don't use the search: one for the knots, including those behind the glare, one for the whole width of an arc at each knot, and two for views with dark sky between them, down to the limits in "What counts as one image". It's also compared with the same galaxy in an empty sky. A galaxy that's seen once is tried with many shapes of arms and clumps.
+- Proved: each image has a *heart*, which is the spot that a hint circles and a link saves. A click there picks that very image. Any other click picks the nearest of its galaxy's images, unless the page puts that one in another view. Two clicks on one galaxy are accepted whenever the page puts them in different views of it, whichever way the glare is at each. An image that's set apart is never asked for.
+- Only tested: where one image ends and the next begins, so the proofs alone would let two twins be refused as "the same image". The tests compare it with slow sweeps that don't use the search: one for the knots, including those behind the glare, one for the whole width of an arc at each knot, and two for views with dark sky between them, down to the limits in "What counts as one image". With nothing set apart, it's also compared with the same galaxy in an empty sky. A galaxy that's seen once is tried with many shapes of arms and clumps.
 - The search takes it that the masses never spread rays more than 7 times. That isn't proved, but a test checks it over the whole sky of all 9,999 fields. The most is 6.4, in field 1059.
 
 **A patch is a challenge only if at least two of its images are large enough to recognize.**
-- Proved: a patch is listed, once, just when a galaxy put behind it has two images that can be clicked and that each measure at least 3 square arcseconds, with the glare shown. It asks for all such images of those galaxies, and for no others. A link between the hearts of two asked twins is always accepted.
+- Proved: a patch is listed, once, just when a galaxy put behind it has two images that can be clicked and that each measure at least 3 square arcseconds, with the glare shown and nothing set apart. It asks for all such images of those galaxies, and for no others. A link between the hearts of two asked twins is always accepted.
 - Proved: hints run out just when the field is solved. A click on the very middle of a hint's circle picks the circled image. That image is never joined to the held one, and always has a link left to make: to the held image, or to an asked twin.
-- Only tested: measuring the areas, against a finer sweep; that there's room to click around a hint's spot, and that nothing on the page covers it, in four sizes of window (it fails in smaller ones: see REVIEWS.md); and that following the hints finishes a field. The gate tries a few fields, and one of them after random links. slow/every_field.stet plays them all, once by the middle pixel of each hint, and once starting from separate pairs.
+- Only tested: measuring the areas, against a finer sweep; that there's room to click around a hint's spot, and that nothing on the page covers it, in four sizes of window (for smaller ones, see "Two limits"); that five fields ask for just what they did before any image was set apart; and that following the hints finishes a field. The gate tries a few fields, and one of them after random links. slow/every_field.stet plays them all, once by the middle pixel of each hint, and once starting from separate pairs.
 
 **No link is false, and none is lost.**
 - Proved: the logbook never holds a false link, even one from storage. A true link is added unless its images are joined already, and a refused one changes nothing. Two images count as joined just when links lead from one to the other.
-- Proved: saved links are read back as if their places were clicked again. Two images whose link was accepted stay joined, whatever links are added later. Adding a link keeps every earlier one, and leaves the other fields alone.
+- Proved: saved links are read back as if their places were clicked again, with nothing set apart unless a place is marked so. Two images whose link was accepted stay joined, whatever links are added later. Adding a link keeps every earlier one, and leaves the other fields alone.
 - Checked by the compiler: only making a link, opening a field and recording a trial write to storage.
 - Only tested: that those three write the right thing, the trip through JSON and storage, reading an earlier version's links, keeping the sound ones among damaged entries, and two tabs linking in turn.
 - Links are kept where they outlast a crash of the browser. A test checks the place, but a real crash was only tried by hand.
@@ -144,6 +148,8 @@ The proofs share three limits:
 - Proved: without the glare, each pixel is just what the same masses would give if their golden galaxies had never been put there. A click then never picks one of those, and any click that picked something else still picks the same image. What's proved above of judging and keeping links holds whichever way the glare is at each click.
 - Only tested: which galaxies sit on masses; that the page shows the right tiles and photos after a switch, and so the same picture as before; that a switch ends nothing and isn't saved; and the button's fit.
 
+**A tap does what a click does, and the picture outlasts a reset of the graphics.** Both are only tested, and on no real device. Taps are tried with emulated touch, under each button that a pick brings up, in four sizes of window. test/graphics_reset.py restarts Chromium's graphics process, with a GPU that's drawn in software, and compares the whole window before and after.
+
 It's also proved that the middle of the view stays inside the field. That each patch has its list of the galaxies put behind it is checked at run time.
 
 ## What counts as one image
@@ -152,7 +158,7 @@ A knot is a place where a galaxy's center is seen. **Two knots are separate imag
 
 - The center is the innermost twentieth of the galaxy's radius. Its arms and clumps of young stars never make a knot, however bright they are.
 - The masses can also repeat just the outer part of a galaxy. That second view has no knot, and is an image of its own if it stands well apart: the way to any other has to lead 0.3 of a radius farther out on the galaxy.
-- **Two views of the same part of a galaxy are separate images if dark sky parts them, however faint either is.** Dark means that this galaxy, taken alone, couldn't be clicked there. A speck of under a quarter of a square arcsecond may go either way, and so may a gap of under half an arcsecond, or a thread of light that's too thin to see.
+- **Two views of the same part of a galaxy are separate images if dark sky parts them, however faint either is.** Dark means that this galaxy, taken alone, couldn't be clicked there. A speck of under a quarter of a square arcsecond may go either way, and so may a gap of under half an arcsecond, or a thread of light that's under a fifth of one wide.
 - An outlying clump stays with its image, and a galaxy that's seen once is one image. But where a clump is a second view of something that its image shows already, the rule above sets it apart.
 - A knot that hiding the glare uncovers follows the same rule, and divides its arc whether the glare is shown or hidden. One that any other galaxy hides doesn't divide its arc, even where a sliver of it shows.
 - Where two images run into each other, they meet in a cut across the arc, and a click goes to the knot on its own side.

@@ -155,6 +155,11 @@ fn Survey.number_among(self, views: Views, ray: Point) -> Size {
   // A number belongs to one view.
   claim (@views_taken(views).get(result) else result - @footprints.size) == views.number_at(ray)
 
+  // Nothing changes for a ray that's in the same view as its nearest image.
+  claim if @views_taken(views).get(@number_at(ray)) == views.number_at(ray) {
+    result == @number_at(ray)
+  }
+
   (surveyed, view, taken) = (@number_at(ray), views.number_at(ray), @views_taken(views))
   if taken.get(surveyed) == view { return surveyed }
   taken.find(view) else taken.size + view
