@@ -1,4 +1,4 @@
-// Solves and weighs all 9,999 fields by their hints, which takes some eight minutes on four cores.
+// Solves and weighs all 9,999 fields by their hints, which takes some 20 minutes on four cores.
 // Run it after a change to the layout, or to how images are found or trials are judged:
 //
 //     stet build slow/every_field.stet -o tmp/fields && tmp/fields
