@@ -1,8 +1,8 @@
 // Looking around the sky.
 import test_tabs { BrowserTab, css, open_blank_tab, wait }
+import ./hunt/first_field { ring_center, ring_hearts }
 import ./page/stargazer {
-  ring_images, headline, brightness_at, middle_of_view, open_page, settle, sky_canvas, telescope_of,
-  travel_to,
+  brightness_at, headline, middle_of_view, open_page, settle, sky_canvas, telescope_of, travel_to,
 }
 import ./sky/geometry { Point }
 
@@ -66,7 +66,7 @@ test "the chart shows where the telescope is, and a click on it goes there" {
   travel_to(tab, Point { x: 450.0, y: 340.0 })
   telescope = telescope_of(tab)
   expect telescope.aim.center.distance_to(Point { x: 450.0, y: 340.0 }) < 4.0
-  expect is_lantern(tab, telescope.to_screen(Point { x: 480.0, y: 320.0 }))
+  expect is_lantern(tab, telescope.to_screen(ring_center))
 }
 
 test "the wheel stops a flight, and zooms about the pointer" {
@@ -103,7 +103,7 @@ test "the first ring can be solved by touch on a phone, where nothing spills ove
   tab.set_frame_rate(10)
   tab.visit("/")
   settle(tab)
-  (first, second) = ring_images()
+  (first, second) = ring_hearts()
   for heart in [first, second] {
     pixel = telescope_of(tab).to_screen(heart)
     tab.finger_down(sky_canvas(), pixel.x, pixel.y)

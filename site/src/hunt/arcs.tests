@@ -3,7 +3,7 @@ import ../sky/galaxy { Galaxy, Shape }
 import ../sky/geometry { Point }
 import ../sky/layout { Layout }
 import ../sky/lens { Clump, Lens, Mass }
-import ../sky/samples { at, far_galaxy, middle, round_mass, sky_of }
+import ../sky/samples { far_galaxy, from_middle, middle, round_mass, sky_of }
 import ../sky/sky { GalaxyId, Sky }
 import ./image { image_along, images_of }
 import ./logbook { Link, Verdict }
@@ -171,8 +171,8 @@ test "a covered knot divides a ring that dims, but only if it's the glare that c
     each<(F64, Size?, Verdict)>((0.3, 0, :twins), (0.05, 0, :same_image), (0.3, none, :same_image))
 
   sky = with_knot_covered(sky_of([far_galaxy(offset, 0.0)]), 0, host, radius: 4.0)
-  first = image_along(sky, at(6.5, 6.5)) else panic("the ring passes there")
-  second = image_along(sky, at(-6.5, 6.5)) else panic("the ring passes there")
+  first = image_along(sky, from_middle(6.5, 6.5)) else panic("the ring passes there")
+  second = image_along(sky, from_middle(-6.5, 6.5)) else panic("the ring passes there")
   expect Link { first, second }.verdict() == verdict
 }
 

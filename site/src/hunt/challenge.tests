@@ -1,5 +1,5 @@
 import ../sky/galaxy { Galaxy }
-import ../sky/samples { at, far_galaxy, sky_of }
+import ../sky/samples { far_galaxy, from_middle, sky_of }
 import ./image { images_of }
 
 fn family_sizes(galaxies: [Galaxy]) -> List<Size>? {
@@ -18,7 +18,13 @@ test "a patch isn't a challenge if the second image is a speck" {
 }
 
 test "a patch isn't a challenge if the second image is hidden" {
-  veil = Galaxy { center: at(-5.683, 0.0), depth: :foreground, radius: 12.0, brightness: 50.0 }
+  veil = Galaxy {
+    center: from_middle(-5.683, 0.0),
+    depth: :foreground,
+    radius: 12.0,
+    brightness: 50.0,
+  }
+
   expect family_sizes([far_galaxy(4.0, 0.0), veil]) is none
 }
 
@@ -45,7 +51,7 @@ fn swept_area(galaxy: Galaxy, side: F64) -> F64 {
   var count = 0
   for row in -200..200 {
     for column in 0..400 {
-      ray = at(side * (F64(column) + 0.5) * 0.05, (F64(row) + 0.5) * 0.05)
+      ray = from_middle(side * (F64(column) + 0.5) * 0.05, (F64(row) + 0.5) * 0.05)
       if (ray - sky.lens.bend(ray)).distance_to(galaxy.center) < 0.7 * galaxy.radius { count += 1 }
     }
   }

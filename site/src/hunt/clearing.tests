@@ -1,20 +1,21 @@
 import ../sky/samples { lens_of_field }
+import ./first_field { cloverleaf }
 import ./logbook { Link }
 import ./records { last_field }
 
 test "the contours show around each linked image, and then over the solved patch" {
   field = Field.of(1)
-  cross = field.challenges[1]
+  cross = field.challenges[cloverleaf]
   [a, b, c, d] = cross.images() else panic("the cross has four images")
   var book = Logbook()
   book.enter(Link { first: a, second: b })
   book.enter(Link { first: b, second: c })
   expect clearings(field, book).map(it => (it.clump, it.center))
-    == [(1, a.heart), (1, b.heart), (1, c.heart)]
+    == [(cloverleaf, a.heart), (cloverleaf, b.heart), (cloverleaf, c.heart)]
 
   book.enter(Link { first: d, second: a })
   expect clearings(field, book).map(it => (it.clump, it.center))
-    == [(1, field.sky.lens.clumps[1].center)]
+    == [(cloverleaf, field.sky.lens.clumps[cloverleaf].center)]
 }
 
 test "one link uncovers only its own patch, and only part of one that it doesn't solve" {

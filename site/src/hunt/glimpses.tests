@@ -3,6 +3,7 @@ import ../sky/galaxy { Galaxy, Glare }
 import ../sky/geometry { Point }
 import ../sky/layout { Layout }
 import ../sky/sky { GalaxyId, Sky }
+import ./first_field { horseshoe, tangle, whirlpool }
 import ./image { image_along }
 import ./logbook { Link }
 
@@ -34,7 +35,7 @@ test "a galaxy that's only ever glimpsed isn't taken for dark sky" {
 test "hiding the glare changes a click only where it would have picked a golden galaxy" {
   set_time_limit(120s)
   sky = Layout.of(1).sky
-  center = sky.lens.clumps[each(0, 4, 5)].center
+  center = sky.lens.clumps[each(horseshoe, tangle, whirlpool)].center
   var uncovered = 0
   for index in 0..400 {
     ray = center + Point.heading(F64(index)) * (F64(index) * 0.03)

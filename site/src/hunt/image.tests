@@ -2,9 +2,9 @@ import ../sky/galaxy { Galaxy }
 import ../sky/geometry { Point }
 import ../sky/layout { Layout }
 import ../sky/lens { Mass }
-import ../sky/samples { at, far_galaxy, middle, round_mass, sky_of }
+import ../sky/samples { far_galaxy, from_middle, round_mass, sky_of }
 
-fn is_at(image: Image, x: F64, y: F64) -> Bool { image.heart.distance_to(at(x, y)) < 0.4 }
+fn is_at(image: Image, x: F64, y: F64) -> Bool { image.heart.distance_to(from_middle(x, y)) < 0.4 }
 
 test "a galaxy to one side of a round mass has two images, and the outer is the larger" {
   [inner, outer] = images_of(sky_of([far_galaxy(4.0, 0.0)]), 0)
@@ -46,24 +46,30 @@ test "a galaxy that's far from any mass has one image, whatever its outline" (
 }
 
 test "an image that's hidden by a brighter galaxy isn't counted" {
-  veil = Galaxy { center: at(-5.683, 0.0), depth: :foreground, radius: 12.0, brightness: 50.0 }
+  veil = Galaxy {
+    center: from_middle(-5.683, 0.0),
+    depth: :foreground,
+    radius: 12.0,
+    brightness: 50.0,
+  }
+
   images = images_of(sky_of([far_galaxy(4.0, 0.0), veil]), 0)
   expect images.map(image => is_at(image, 12.513, 0.0)) == [true]
 }
 
 test "both ends of an arc are the same image, and its twin is another" {
   sky = sky_of([far_galaxy(4.0, 0.0)])
-  top = image_along(sky, at(12.0, -3.0))
-  expect top is not none and top == image_along(sky, at(12.0, 3.0))
-  expect image_along(sky, at(-5.683, 0.0))?.id.galaxy == 0
-  expect image_along(sky, at(-5.683, 0.0)) != top
+  top = image_along(sky, from_middle(12.0, -3.0))
+  expect top is not none and top == image_along(sky, from_middle(12.0, 3.0))
+  expect image_along(sky, from_middle(-5.683, 0.0))?.id.galaxy == 0
+  expect image_along(sky, from_middle(-5.683, 0.0)) != top
 }
 
 test "a near miss finds the image, and a wide one finds nothing" {
   sky = sky_of([far_galaxy(4.0, 0.0)])
-  expect image_near(sky, at(14.5, 0.0), 0.0) is none
-  expect image_near(sky, at(14.5, 0.0), 1.0) == image_along(sky, at(12.5, 0.0))
-  expect image_near(sky, at(17.0, 0.0), 1.0) is none
+  expect image_near(sky, from_middle(14.5, 0.0), 0.0) is none
+  expect image_near(sky, from_middle(14.5, 0.0), 1.0) == image_along(sky, from_middle(12.5, 0.0))
+  expect image_near(sky, from_middle(17.0, 0.0), 1.0) is none
 }
 
 test "in whole fields, an image has the area that a finer sweep finds for it" {

@@ -1,18 +1,19 @@
 import random
 import ../sky/geometry { Point }
-import ../sky/samples { at, far_galaxy, sky_of }
+import ../sky/samples { far_galaxy, from_middle, sky_of }
 import ../sky/sky { Sky }
 import ./challenge { Challenge }
 import ./field { Field }
+import ./first_field { crown }
 import ./image { image_along, images_of }
 
 // These two galaxies look exactly alike, and each has two images.
 fn two_pairs() -> Sky { sky_of([far_galaxy(4.0, 0.0), far_galaxy(0.0, 4.0)]) }
 
-const right = at(12.513, 0.0)
-const left = at(-5.683, 0.0)
-const below = at(0.0, 12.513)
-const above = at(0.0, -5.683)
+const right = from_middle(12.513, 0.0)
+const left = from_middle(-5.683, 0.0)
+const below = from_middle(0.0, 12.513)
+const above = from_middle(0.0, -5.683)
 
 fn link_between(first: Point, second: Point) -> Link {
   Link {
@@ -24,7 +25,7 @@ fn link_between(first: Point, second: Point) -> Link {
 test "twins are accepted, and lookalikes and two ends of one arc aren't" {
   var book = Logbook()
   expect book.enter(link_between(right, below)) == :different_galaxies
-  expect book.enter(link_between(at(12.0, -3.0), at(12.0, 3.0))) == :same_image
+  expect book.enter(link_between(from_middle(12.0, -3.0), from_middle(12.0, 3.0))) == :same_image
   expect book.links.is_empty()
   expect book.enter(link_between(right, left)) == :twins
   expect book.links.size == 1
@@ -85,8 +86,8 @@ test "whatever is offered in The Crown, the logbook agrees with all the accepted
 ) {
   set_time_limit(120s)
   field = Field.of(1)
-  crown = field.challenges[11]
-  images = crown.families.flat_map(family => images_of(field.sky, family.galaxy))
+  challenge = field.challenges[crown]
+  images = challenge.families.flat_map(family => images_of(field.sky, family.galaxy))
   var rng = random.new(seed), book = Logbook(), accepted = List<Link>()
   for _ in 0..80 {
     link = Link { first: images[rng.below(images.size)], second: images[rng.below(images.size)] }
@@ -96,7 +97,7 @@ test "whatever is offered in The Crown, the logbook agrees with all the accepted
     if is_accepted { accepted.push(link) }
     expect book.links.size == count + Int(is_accepted and is_new)
 
-    needed = links_needed(accepted, crown)
-    expect book.links_to_go(crown) == needed and book.has_solved(crown) == (needed == 0)
+    needed = links_needed(accepted, challenge)
+    expect book.links_to_go(challenge) == needed and book.has_solved(challenge) == (needed == 0)
   }
 }

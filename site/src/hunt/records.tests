@@ -1,5 +1,6 @@
 import ../sky/layout { Layout }
-import ../sky/samples { at, far_galaxy, sky_of }
+import ../sky/samples { far_galaxy, from_middle, sky_of }
+import ./first_field { ring }
 
 // It has no challenges, so each place has to be traced.
 fn two_pairs() -> Field {
@@ -8,8 +9,8 @@ fn two_pairs() -> Field {
 
 test "a link is read back in its own field, and in no other" {
   field = two_pairs()
-  first = image_along(field.sky, at(12.0, 3.0)) else panic("there's an arc")
-  second = image_along(field.sky, at(-5.7, 0.0)) else panic("there's a twin")
+  first = image_along(field.sky, from_middle(12.0, 3.0)) else panic("there's an arc")
+  second = image_along(field.sky, from_middle(-5.7, 0.0)) else panic("there's a twin")
   var records = Records {}
   records.add(7, Link { first, second })
 
@@ -50,8 +51,7 @@ test "a link to a glimpse is read back" {
 test "a link to an image that the glare drowns out is read back, and only that place says so" {
   field = Field.of(1)
   first = image_along(field.sky, Point { x: 480.4, y: 320.0 }, :hidden) else panic("there's a spot")
-  second =
-    image_along(field.sky, Point { x: 488.7, y: 319.8 }, :hidden) else panic("there's a ring")
+  second = image_along(field.sky, ring[0], :hidden) else panic("there's a ring")
   var records = Records {}
   records.add(1, Link { first, second })
 

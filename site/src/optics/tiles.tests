@@ -1,3 +1,4 @@
+import ../hunt/first_field { horseshoe, whirlpool }
 import ../sky/layout { Layout }
 import ../sky/samples { sky_of }
 import ./telescope { Aim }
@@ -44,7 +45,7 @@ test "a tile that no golden galaxy lights is the same with the glare and without
   set_time_limit(120s)
   sky = Layout.of(1).sky
   lanterns = sky.galaxies.filter(galaxy => galaxy.host is not none)
-  aim = Aim(sky.lens.clumps[each(0, 5)].center, 20.0)
+  aim = Aim(sky.lens.clumps[each(horseshoe, whirlpool)].center, 20.0)
   tiles = in_view(Telescope { aim, size: Point { x: 800.0, y: 800.0 } }, 6)
   unlit = tiles.filter(tile => not lanterns.any(galaxy => tile.is_lit_by(galaxy)))
   expect 20 < unlit.size < tiles.size

@@ -1,10 +1,11 @@
 // How the weighing panel fits the window.
 import test_tabs { BoundingBox, BrowserTab, css, wait }
 import ../hunt/field { Field }
+import ../hunt/first_field { cloverleaf, crown, twins, whirlpool }
 import ../hunt/rays
 import ../sky/geometry { Point }
 import ./stargazer { is_inside, open_on_phone, open_page, solve, telescope_of, windows }
-import ./weigher { cloverleaf, crown, set, set_trial, status, twins, weigh, whirlpool }
+import ./weigher { set, set_trial, status, weigh }
 
 with test_tabs
 

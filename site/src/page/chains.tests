@@ -1,33 +1,25 @@
 // Images that are linked in separate groups, which have to be joined into one chain.
 import json
 import test_tabs { BrowserTab, css, wait }
-
+import ../hunt/first_field { cloverleaf_center, leaves }
 import ../hunt/image { image_along }
 import ../hunt/records { Records }
 import ../sky/geometry { Point }
 import ../sky/layout { Layout }
+import ../sky/samples { at }
 import ../sky/sky { Sky }
 import ./stargazer {
-  ask, click_on, entries, headline, is_circled, is_gold, is_violet, link, open_page, progress,
-  settle, telescope_of, travel_to,
+  ask, click_on, entries, headline, is_circled, is_gold, is_violet, link, open_at, open_page,
+  progress, settle, telescope_of, travel_to,
 }
 
 with test_tabs
 
-fn at(x: F64, y: F64) -> Point { Point { x, y } }
-
 // The Cloverleaf, in the first field.
-const a = at(870.2, 67.1)
-const b = at(868.3, 80.0)
-const c = at(881.2, 83.6)
-const d = at(881.8, 71.3)
-const cloverleaf = at(875.5, 75.5)
-
-fn open_at(place: Point) -> BrowserTab {
-  tab = open_page()
-  travel_to(tab, place)
-  tab
-}
+const a = leaves[0]
+const b = leaves[1]
+const c = leaves[2]
+const d = leaves[3]
 
 fn link_two_pairs(tab: BrowserTab) {
   link(tab, a, b)
@@ -59,7 +51,7 @@ fn threads(tab: BrowserTab) -> List<Str> {
 
 test "a link between two pairs is drawn and saved, and one within a chain adds nothing" {
   set_time_limit(120s)
-  tab = open_at(cloverleaf)
+  tab = open_at(1, cloverleaf_center)
   link_two_pairs(tab)
   expect threads(tab) == ["AB", "CD"] and saved_links(tab) == 2
 
@@ -69,7 +61,7 @@ test "a link between two pairs is drawn and saved, and one within a chain adds n
 
   tab.reload()
   settle(tab)
-  travel_to(tab, cloverleaf)
+  travel_to(tab, cloverleaf_center)
   expect threads(tab) == ["AB", "CD", "DB"]
 
   link(tab, a, c)
@@ -79,7 +71,7 @@ test "a link between two pairs is drawn and saved, and one within a chain adds n
 
 test "two separate pairs don't solve a cross, and one more click does" {
   set_time_limit(120s)
-  tab = open_at(cloverleaf)
+  tab = open_at(1, cloverleaf_center)
   link_two_pairs(tab)
   expect progress(tab) == "0 of 12 patches solved" and headline(tab) == "The same galaxy"
   expect entries(tab) == ["The Cloverleaf 4 of 4 images linked, 1 link to go"]
@@ -111,7 +103,7 @@ test "an older logbook keeps its separate pairs, and hints lead on until they're
   tab.store(:unsent, "logbook", older_pairs)
   tab.reload()
   settle(tab)
-  travel_to(tab, cloverleaf)
+  travel_to(tab, cloverleaf_center)
   expect threads(tab) == ["AB", "CD"] and progress(tab) == "0 of 12 patches solved"
   expect entries(tab) == ["The Cloverleaf 4 of 4 images linked, 1 link to go"]
 
@@ -144,7 +136,7 @@ fn chain(tab: BrowserTab, places: [Point]) {
 
 test "a chain can lead by way of images that are too small to be asked for" {
   set_time_limit(120s)
-  tab = open_at(violet[0])
+  tab = open_at(1, violet[0])
   chain(tab, rose)
   chain(tab, red)
   chain(tab, [violet[0], small_violet[0]])
@@ -159,7 +151,7 @@ test "a chain can lead by way of images that are too small to be asked for" {
 
 test "the links to go are added up over a patch's galaxies" {
   set_time_limit(120s)
-  tab = open_at(violet[0])
+  tab = open_at(1, violet[0])
   chain(tab, rose)
   for i, small in small_violet { chain(tab, [violet[i], small]) }
   chain(tab, red[..2])
@@ -172,7 +164,7 @@ test "the links to go are added up over a patch's galaxies" {
 
 test "a small image stays held while it's apart from the asked ones, in an unsolved patch" {
   set_time_limit(120s)
-  tab = open_at(violet[0])
+  tab = open_at(1, violet[0])
   chain(tab, rose)
   chain(tab, violet)
   link(tab, small_violet[0], small_violet[1])
@@ -184,7 +176,7 @@ test "a small image stays held while it's apart from the asked ones, in an unsol
 
 test "a link in a solved patch is saved, leaves nothing held, and says nothing of groups" {
   set_time_limit(120s)
-  tab = open_at(violet[0])
+  tab = open_at(1, violet[0])
   chain(tab, rose)
   chain(tab, red)
   chain(tab, violet)
@@ -215,7 +207,7 @@ test "twins that no patch asks for get a thread and contours, and don't count" {
 
 test "a twin is no longer circled once another tab has joined it to the held image" {
   set_time_limit(120s)
-  (tab, other) = (open_at(cloverleaf), open_at(cloverleaf))
+  (tab, other) = (open_at(1, cloverleaf_center), open_at(1, cloverleaf_center))
   link_two_pairs(tab)
   ask(tab)
   twin = circled(tab)

@@ -1,8 +1,9 @@
 import test_tabs { css, role, wait }
+import ../hunt/first_field { ring_hearts }
 import ../sky/geometry { Point }
 import ./stargazer {
-  click_on, headline, is_gold, is_inside, link, open_on_phone, open_page, ring_images, settle,
-  sky_canvas, telescope_of,
+  click_on, headline, is_gold, is_inside, link, open_on_phone, open_page, settle, sky_canvas,
+  telescope_of,
 }
 
 with test_tabs
@@ -10,7 +11,7 @@ with test_tabs
 test "the marks can be hidden, and come back when she marks something" {
   set_time_limit(120s)
   tab = open_page()
-  (first, second) = ring_images()
+  (first, second) = ring_hearts()
   on_ring = telescope_of(tab).to_screen(first) + Point { y: 10.2 }
   link(tab, first, second)
   expect is_gold(tab, on_ring)
@@ -25,7 +26,7 @@ test "the marks can be hidden, and come back when she marks something" {
 test "Escape lets go of an image, and bends a patch back" {
   set_time_limit(120s)
   tab = open_page()
-  (first, second) = ring_images()
+  (first, second) = ring_hearts()
   click_on(tab, first)
   tab.press("escape")
   expect headline(tab) == "Find a galaxy that appears twice"
@@ -48,7 +49,7 @@ test "Escape lets go of an image, and bends a patch back" {
 test "the help opens by its key, keeps the keys to itself, and closes" {
   set_time_limit(120s)
   tab = open_page()
-  click_on(tab, ring_images().0)
+  click_on(tab, ring_hearts().0)
   tab.press("?")
   expect tab.is_visible(role(:dialog, "How to look"))
   tab.press("h")

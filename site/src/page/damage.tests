@@ -1,22 +1,22 @@
 // Saved work that can't all be read.
 import json
 import test_tabs { BoundingBox, BrowserTab, TabStorageArea, css }
+import ../hunt/field { Field }
+import ../hunt/first_field { horseshoe, leaves, ring_link, twins }
 import ../hunt/logbook { Link }
 import ../hunt/records { Records }
 import ../weigh/fit
 import ../weigh/trial { Trial }
 import ../weigh/weighings { Weighings }
-import ../hunt/field { Field }
 import ./stargazer {
-  entries, headline, is_inside, link, open_page, progress, settle, solve, travel_to, windows,
+  entries, headline, is_inside, link, open_page, progress, settle, solve, solve_ring, travel_to,
+  windows,
 }
-import ./weigher { at, horseshoe, set_trial, twins, weigh }
+import ./weigher { set_trial, weigh }
 
 with test_tabs
 
 fn warns(tab: BrowserTab) -> Bool { tab.is_visible("Some saved work couldn’t be read") }
-
-fn solve_ring(tab: BrowserTab) { link(tab, at(488.7, 319.8), at(469.2, 324.2)) }
 
 fn saved(tab: BrowserTab, key: Str) -> Text {
   tab.stored(:unsent, key) else panic("nothing is saved as {key}")
@@ -34,8 +34,8 @@ test "an unreadable link costs only itself, and the rest outlast a save" {
   tab = open_page()
   expect not warns(tab)
   solve_ring(tab)
-  travel_to(tab, at(870.2, 67.1))
-  link(tab, at(870.2, 67.1), at(868.3, 80.0))
+  travel_to(tab, leaves[0])
+  link(tab, leaves[0], leaves[1])
   tab.reload()
   expect entries(tab).size == 2 and not warns(tab)
 
@@ -147,7 +147,8 @@ test "a false link and a trial that isn't allowed get no warning" {
     "logbook",
     `{"entries":[`
       + `{"field":1,"first":{"x":488.7,"y":319.8},"second":{"x":480,"y":320}},`
-      + `{"field":1,"first":{"x":488.7,"y":319.8},"second":{"x":469.2,"y":324.2}}]}`,
+      + ring_link
+      + "]}",
   )
   expect progress(tab) == "1 of 12 patches solved" and not warns(tab)
 }

@@ -1,14 +1,13 @@
 // Shaping the trial with a mouse or a finger.
 import test_tabs { BrowserTab, wait }
 import ../hunt/field { Field }
+import ../hunt/first_field { horseshoe, twins, whirlpool }
 import ../sky/geometry { Point }
+import ../sky/samples { at }
 import ../weigh/fit
 import ../weigh/trial { Trial }
-import ./stargazer { is_gold, open_on_phone, settle, sky_canvas, solve, telescope_of }
-import ./weigher {
-  at, has_dot, horseshoe, miss_of, open_weighing, readings, set, set_trial, trial_of, twins, weigh,
-  whirlpool,
-}
+import ./stargazer { is_gold, open_on_phone, sky_canvas, solve, telescope_of }
+import ./weigher { has_dot, open_weighing, readings, set, trial_of, weigh }
 
 with test_tabs
 

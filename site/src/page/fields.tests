@@ -1,21 +1,17 @@
 import json
 import test_tabs { BrowserTab, css, wait }
 import ../hunt/field { Field }
+import ../hunt/first_field { cloverleaf, hearts_of, ring, ring_hearts }
 import ../hunt/logbook { Link }
 import ../hunt/records { Records }
 import ./stargazer {
-  brightness_at, click_on, entries, headline, hearts_of, link, travel_to, open_page, progress,
-  ring_images, settle, telescope_of,
+  brightness_at, click_on, entries, headline, link, open_page, progress, settle, solve_ring,
+  telescope_of, travel_to,
 }
 
 with test_tabs
 
 fn field_name(tab: BrowserTab) -> Text { tab.texts(css(".field-picker span")).join(" ") }
-
-fn solve_ring(tab: BrowserTab) {
-  (first, second) = ring_images()
-  link(tab, first, second)
-}
 
 test "links outlast a reload, and a link that's made again is saved once" {
   set_time_limit(120s)
@@ -45,7 +41,7 @@ test "links outlast a crash" {
 
 test "what an earlier version saved is carried on, along with the new links" {
   set_time_limit(120s)
-  cross = Field.of(1).challenges[1].images()
+  cross = Field.of(1).challenges[cloverleaf].images()
   var older = Records {}
   older.add(1, Link { first: cross[0], second: cross[1] })
   older.latest_field = 2
@@ -86,7 +82,7 @@ test "each field has its own sky and logbook, and the latest is remembered" {
 test "a held image is dropped with its field" {
   set_time_limit(120s)
   tab = open_page()
-  click_on(tab, ring_images().0)
+  click_on(tab, ring_hearts().0)
   expect tab.is_visible("Let go")
   tab.click("Next field")
   expect not tab.is_visible("Let go")
@@ -114,7 +110,7 @@ test "two tabs share a logbook, and each stays on its own field" {
 test "two tabs that are linking at the same time keep each other's links" {
   set_time_limit(120s)
   (one, other) = (open_page(), open_page())
-  (ring, cross) = (hearts_of(0, 0), hearts_of(1, 0))
+  cross = hearts_of(cloverleaf, 0)
   travel_to(other, cross[0])
   click_on(one, ring[0])
   link(other, cross[0], cross[1])

@@ -1,9 +1,10 @@
-import test_tabs { BrowserTab, css }
+import test_tabs { css }
 import ../hunt/field { Field }
+import ../hunt/first_field { cloverleaf, hearts_of, ring_center, the_knot }
 import ../hunt/image { images_of }
 import ../sky/geometry { Point }
 import ./stargazer {
-  click_on, entries, headline, hearts_of, link, number_at, open_page, progress, ring_images, settle,
+  click_on, entries, headline, link, number_at, open_page, progress, settle, solve_ring,
   telescope_of, travel_to,
 }
 
@@ -14,8 +15,8 @@ test "a cross is solved by clicking its four images in turn" {
   tab = open_page()
   expect entries(tab).is_empty() and progress(tab) == "0 of 12 patches solved"
 
-  hearts = hearts_of(1, 0)
-  center = Field.of(1).sky.lens.clumps[1].center
+  hearts = hearts_of(cloverleaf, 0)
+  center = Field.of(1).sky.lens.clumps[cloverleaf].center
   travel_to(tab, center)
   link(tab, hearts[0], hearts[1])
   expect entries(tab) == ["The Cloverleaf 2 of 4 images linked"]
@@ -38,24 +39,23 @@ test "a cross is solved by clicking its four images in turn" {
 test "a patch with two galaxies behind it needs the images of both" {
   set_time_limit(120s)
   tab = open_page()
-  travel_to(tab, Field.of(1).sky.lens.clumps[10].center)
-  for heart in hearts_of(10, 0) { click_on(tab, heart) }
+  travel_to(tab, Field.of(1).sky.lens.clumps[the_knot].center)
+  for heart in hearts_of(the_knot, 0) { click_on(tab, heart) }
   expect tab.has_text(css(".notice"), "The Knot shows another galaxy more than once.")
   expect progress(tab) == "0 of 12 patches solved"
 
-  for heart in hearts_of(10, 1) { click_on(tab, heart) }
+  for heart in hearts_of(the_knot, 1) { click_on(tab, heart) }
   expect headline(tab) == "The Knot is solved"
 }
 
 test "an entry in the logbook leads back to its patch" {
   set_time_limit(120s)
   tab = open_page()
-  (first, second) = ring_images()
-  link(tab, first, second)
+  solve_ring(tab)
   travel_to(tab, Point { x: 100.0, y: 100.0 })
   tab.click(css(".findings li .plain"))
   settle(tab)
-  expect telescope_of(tab).aim.center.distance_to(Point { x: 480.0, y: 320.0 }) < 5.0
+  expect telescope_of(tab).aim.center.distance_to(ring_center) < 5.0
 }
 
 // Two images of one of the small galaxies that just happen to lie behind a clump.

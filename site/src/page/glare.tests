@@ -1,18 +1,18 @@
 // Hiding the golden galaxies' glare.
 import test_tabs { BrowserTab, TestColor, css, wait }
 import ../hunt/field { Field }
+import ../hunt/first_field { horseshoe, ring, ring_center }
 import ../sky/geometry { Point }
+import ../sky/samples { at }
 import ./stargazer {
   ask, brightness_at, click_on, entries, headline, is_circled, link, open_page, progress, settle,
-  sky_canvas, solve, telescope_of, travel_to,
+  sky_canvas, solve, solve_ring, telescope_of, travel_to,
 }
-import ./weigher { at, horseshoe, miss_of, open_weighing, set_trial, trial_of }
+import ./weigher { miss_of, open_weighing, set_trial, trial_of }
 
 with test_tabs
 
-const lantern = at(480.0, 320.0)
 const blue_spot = at(480.4, 320.0)
-const ring = [at(488.7, 319.8), at(469.2, 324.2)]
 
 // These are in the golden galaxy's glow, with nothing behind them.
 const glow = [at(478.5, 320.0), at(480.0, 322.0)]
@@ -50,8 +50,8 @@ fn picture_of(tab: BrowserTab, place: Point) -> List<TestColor> {
 test "hiding the glare uncovers a blue spot and leaves the ring, and G gives back the picture" {
   set_time_limit(120s)
   tab = open_page()
-  zoom_in_on(tab, lantern)
-  (before, arcs) = (picture_of(tab, lantern), ring.map(place => color_of(tab, place)))
+  zoom_in_on(tab, ring_center)
+  (before, arcs) = (picture_of(tab, ring_center), ring.map(place => color_of(tab, place)))
   expect has_glow(tab) and arcs.all(color => not is_dark(color))
 
   switch(tab, "Hide glare")
@@ -61,7 +61,7 @@ test "hiding the glare uncovers a blue spot and leaves the ring, and G gives bac
 
   tab.press("g")
   settle(tab)
-  expect picture_of(tab, lantern) == before and tab.is_visible("Hide glare")
+  expect picture_of(tab, ring_center) == before and tab.is_visible("Hide glare")
 }
 
 test "all of The Whirlpool's golden galaxies go, but no others do, and a dark mass looks the same" {
@@ -113,7 +113,7 @@ test "a held image can be linked after the glare is hidden, and the logbook's ph
 test "a golden galaxy stays held as it's hidden, and goes from the notice's photo" {
   set_time_limit(120s)
   tab = open_page()
-  click_on(tab, lantern)
+  click_on(tab, ring_center)
   expect is_golden(tab.color_at(css(".notice .photo"), 24.0, 30.0))
   switch(tab, "Hide glare")
   expect is_dark(tab.color_at(css(".notice .photo"), 24.0, 30.0)) and tab.is_visible("Let go")
@@ -122,7 +122,7 @@ test "a golden galaxy stays held as it's hidden, and goes from the notice's phot
 test "a click where a hidden golden galaxy would be finds only dark sky" {
   set_time_limit(120s)
   tab = open_page()
-  zoom_in_on(tab, lantern)
+  zoom_in_on(tab, ring_center)
   switch(tab, "Hide glare")
   click_on(tab, glow[1])
   expect headline(tab) == "Only dark sky there"
@@ -164,7 +164,7 @@ test "a hint outlasts a switch, and the next leaves the glare hidden" {
 test "bending a patch back brings its ring, and not its golden galaxy" {
   set_time_limit(120s)
   tab = open_page()
-  link(tab, ring[0], ring[1])
+  solve_ring(tab)
   switch(tab, "Hide marks")
   switch(tab, "Hide glare")
   switch(tab, "Unbend the light")
@@ -219,9 +219,9 @@ test "the glare stays hidden when the marks are shown, and in another field, unt
 
   // All that's left there is the edge of a teal image.
   switch(tab, "Next field")
-  expect color_of(tab, lantern).r < 20 and tab.is_visible("Show glare")
+  expect color_of(tab, ring_center).r < 20 and tab.is_visible("Show glare")
   tab.reload()
   settle(tab)
-  expect brightness_at(tab, telescope_of(tab).to_screen(lantern)) > 700
+  expect brightness_at(tab, telescope_of(tab).to_screen(ring_center)) > 700
   expect tab.is_visible("Hide glare") and tab.is_visible("Field 2")
 }

@@ -1,12 +1,13 @@
 import json
 import test_tabs { BoundingBox, BrowserTab, css, role }
 import ../hunt/field { Field }
+import ../hunt/first_field { ring_center, ring_hearts }
 import ../hunt/logbook { Link }
 import ../hunt/records { Records }
 import ../sky/geometry { Point }
 import ./stargazer {
-  ask, click_on, headline, is_circled, link, open_on_phone, open_page, sky_canvas, progress,
-  ring_images, telescope_of,
+  ask, click_on, headline, is_circled, link, open_on_phone, open_page, progress, sky_canvas,
+  solve_ring, telescope_of,
 }
 
 with test_tabs
@@ -14,7 +15,7 @@ with test_tabs
 test "hints circle one image, then its twin, and then lead to the next patch" {
   set_time_limit(120s)
   tab = open_page()
-  (first, second) = ring_images()
+  (first, second) = ring_hearts()
   expect not is_circled(tab, first)
   ask(tab)
   expect is_circled(tab, first) and not is_circled(tab, second)
@@ -33,7 +34,7 @@ test "hints circle one image, then its twin, and then lead to the next patch" {
 test "a hint lets go of an image that has no twin there" {
   set_time_limit(120s)
   tab = open_page()
-  click_on(tab, Point { x: 480.0, y: 320.0 })
+  click_on(tab, ring_center)
   expect tab.is_visible("Let go")
   ask(tab)
   expect not tab.is_visible("Let go") and headline(tab) == "This image isn’t linked yet"
@@ -55,8 +56,7 @@ test "the last link ends the hints, and offers the next field" {
   tab.store(:local, "records", json.encode(nearly_done()))
   expect progress(tab) == "11 of 12 patches solved" and tab.count(css(".chart .solved")) == 11
 
-  (first, second) = ring_images()
-  link(tab, first, second)
+  solve_ring(tab)
   expect progress(tab) == "12 of 12 patches solved" and tab.is_disabled("Hint")
   tab.click(role(:button, "Go on to field 2"))
   expect progress(tab) == "0 of 12 patches solved" and tab.is_enabled("Hint")
@@ -75,7 +75,7 @@ fn drag_to_height(tab: BrowserTab, place: Point, height: F64) {
 test "on a small phone, a hint can be followed to a twin that was under the notice" {
   set_time_limit(120s)
   tab = open_on_phone(320, 568)
-  (first, second) = ring_images()
+  (first, second) = ring_hearts()
   click_on(tab, first)
   drag_to_height(tab, second, 300.0)
   ask(tab)
@@ -88,7 +88,7 @@ test "wherever an image was, on any screen, nothing covers the middle of its hin
   set_time_limit(120s)
   (width, height) = each((320, 568), (568, 320), (640, 320), (1000, 700))
   tab = open_on_phone(width, height)
-  (first, second) = ring_images()
+  (first, second) = ring_hearts()
   ask(tab)
   ask(tab)
   click_on(tab, first)

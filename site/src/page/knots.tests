@@ -1,13 +1,13 @@
 // Arcs that show a galaxy's center more than once, and things that only look like them.
 import test_tabs { BrowserTab, css }
+import ../hunt/first_field { ring }
 import ../sky/geometry { Point }
+import ../sky/samples { at }
 import ./stargazer {
   click_on, entries, headline, is_gold, link, open_at, open_page, progress, settle, telescope_of,
 }
 
 with test_tabs
-
-fn at(x: F64, y: F64) -> Point { Point { x, y } }
 
 // The Tangle, in the first field.
 const red_knots = [at(759.6, 366.7), at(760.7, 371.5), at(763.4, 376.4)]
@@ -63,9 +63,9 @@ test "the blue knots of The Scythe and The Whirlpool are accepted" {
 test "a knot and its tail are one image, so The Horseshoe has just two" {
   set_time_limit(120s)
   tab = open_page()
-  link(tab, at(469.2, 324.2), at(472.0, 328.0))
+  link(tab, ring[1], at(472.0, 328.0))
   expect headline(tab) == "That’s the same image"
-  link(tab, at(469.2, 324.2), at(488.7, 319.8))
+  link(tab, ring[1], ring[0])
   expect headline(tab) == "The Horseshoe is solved"
   expect entries(tab) == ["The Horseshoe 2 of 2 images linked"]
 }

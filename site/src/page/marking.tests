@@ -1,7 +1,8 @@
 import test_tabs { css, role }
 import ../hunt/field { Field }
+import ../hunt/first_field { ring_center, ring_hearts }
 import ./stargazer {
-  click_on, headline, link, open_page, is_gold, ring_images, sky_canvas, telescope_of, travel_to,
+  click_on, headline, is_gold, link, open_page, sky_canvas, telescope_of, travel_to,
 }
 
 with test_tabs
@@ -13,13 +14,10 @@ fn spectra(tab: test_tabs.BrowserTab) -> (Text?, Text?) {
   )
 }
 
-// The galaxy in the middle of the first ring, which is in front of it.
-const lantern = Point { x: 480.0, y: 320.0 }
-
 test "two images of one galaxy are accepted, and each gets a gold ring" {
   set_time_limit(120s)
   tab = open_page()
-  (first, second) = ring_images()
+  (first, second) = ring_hearts()
   click_on(tab, first)
   expect headline(tab) == "Now find its twin"
   click_on(tab, second)
@@ -35,8 +33,8 @@ test "two images of one galaxy are accepted, and each gets a gold ring" {
 test "images of two galaxies are refused, and leave no gold" {
   set_time_limit(120s)
   tab = open_page()
-  (first, _) = ring_images()
-  link(tab, first, lantern)
+  (first, _) = ring_hearts()
+  link(tab, first, ring_center)
   expect headline(tab) == "Two different galaxies"
   expect spectra(tab).0 != spectra(tab).1
 
@@ -53,7 +51,7 @@ test "images of two galaxies are refused, and leave no gold" {
 test "an image can't be linked to itself" {
   set_time_limit(120s)
   tab = open_page()
-  (first, _) = ring_images()
+  (first, _) = ring_hearts()
   link(tab, first, first + Point { y: 1.0 })
   expect headline(tab) == "That’s the same image" and not tab.is_visible("Let go")
 }
@@ -61,7 +59,7 @@ test "an image can't be linked to itself" {
 test "a held image outlasts a miss and a drag, until it's let go" {
   set_time_limit(120s)
   tab = open_page()
-  (first, second) = ring_images()
+  (first, second) = ring_hearts()
   click_on(tab, first)
   click_on(tab, Point { x: 450.0, y: 330.0 })
   expect headline(tab) == "Only dark sky there"
@@ -91,7 +89,7 @@ test "a star can't be picked" {
 test "Enter marks what's in the middle of the view" {
   set_time_limit(120s)
   tab = open_page()
-  (first, second) = ring_images()
+  (first, second) = ring_hearts()
   for heart in [first, second] {
     travel_to(tab, heart)
     tab.press_in(sky_canvas(), "enter")

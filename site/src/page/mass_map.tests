@@ -1,19 +1,16 @@
 import test_tabs { BrowserTab, wait }
+import ../hunt/first_field { cloverleaf, hearts_of, ring_center }
 import ../sky/geometry { Point }
 import ../sky/layout { Layout }
-import ./stargazer {
-  hearts_of, is_violet, link, open_page, ring_images, settle, telescope_of, travel_to,
-}
+import ./stargazer { is_violet, link, open_page, settle, solve_ring, telescope_of, travel_to }
 
 with test_tabs
-
-const first_ring = Point { x: 480.0, y: 320.0 }
 
 // The pixel straight above a place at which the density has fallen to a level.
 fn where_density_is(
   tab: BrowserTab,
   level: F64,
-  above: Point = first_ring,
+  above: Point = ring_center,
   field: Int = 1,
 ) -> Point {
   lens = Layout.of(field).sky.lens
@@ -28,8 +25,7 @@ test "contours appear on the true levels of density, and only after a link" {
   (contour, gap) = (where_density_is(tab, 0.18), where_density_is(tab, 0.13))
   expect not is_violet(tab, contour)
 
-  (first, second) = ring_images()
-  link(tab, first, second)
+  solve_ring(tab)
   expect not is_violet(tab, contour)
   wait(2s)
   expect is_violet(tab, contour) and not is_violet(tab, gap)
@@ -51,8 +47,8 @@ test "a link between two knots of one arc brings out contours too" {
 test "a solved patch uncovers no other, and a half-linked one keeps its outskirts hidden" {
   set_time_limit(120s)
   tab = open_page()
-  link(tab, ring_images().0, ring_images().1)
-  (center, hearts) = (Layout.of(1).sky.lens.clumps[1].center, hearts_of(1, 0))
+  solve_ring(tab)
+  (center, hearts) = (Layout.of(1).sky.lens.clumps[cloverleaf].center, hearts_of(cloverleaf, 0))
   travel_to(tab, center)
   wait(2s)
   (inner, outer) =
@@ -73,7 +69,7 @@ test "a solved patch uncovers no other, and a half-linked one keeps its outskirt
 test "one field's contours don't show on the next, and come back with it" {
   set_time_limit(120s)
   tab = open_page()
-  link(tab, ring_images().0, ring_images().1)
+  solve_ring(tab)
   wait(2s)
   (here, there) = (where_density_is(tab, 0.18), where_density_is(tab, 0.18, field: 2))
   tab.click("Next field")

@@ -1,15 +1,17 @@
 // Recording a trial, and what's then saved and shown.
 import test_tabs { BrowserTab, css, wait }
 import ../hunt/field { Field }
+import ../hunt/first_field {
+  cloverleaf, cloverleaf_center, hearts_of, horseshoe, leaves, ring_center, ring_link, twins,
+}
 import ../sky/geometry { Point }
-import ../sky/samples
+import ../sky/samples { at }
 import ./stargazer {
-  brightness_at, clear_storage, click_on, entries, hearts_of, link, open_page, progress, settle,
-  solve, telescope_of, travel_to, windows,
+  brightness_at, clear_storage, click_on, entries, link, open_page, progress, settle, solve,
+  telescope_of, travel_to, windows,
 }
 import ./weigher {
-  at, cloverleaf, horseshoe, is_weighing, miss_of, open_weighing, readings, set, set_trial, status,
-  trial_of, twins, weigh,
+  is_weighing, miss_of, open_weighing, readings, set, set_trial, status, trial_of, weigh,
 }
 
 with test_tabs
@@ -101,13 +103,13 @@ test "weighing again starts from the saved trial, and only recording replaces it
 test "a cross is weighed once its pairs are joined, and its mass has the right direction" {
   set_time_limit(120s)
   tab = open_page()
-  travel_to(tab, at(875.5, 75.5))
-  link(tab, at(870.2, 67.1), at(868.3, 80.0))
+  travel_to(tab, cloverleaf_center)
+  link(tab, leaves[0], leaves[1])
   tab.press("escape")
-  link(tab, at(881.2, 83.6), at(881.8, 71.3))
+  link(tab, leaves[2], leaves[3])
   expect not tab.screen().contains("Weigh")
 
-  click_on(tab, at(868.3, 80.0))
+  click_on(tab, leaves[1])
   weigh(tab, cloverleaf)
   set_trial(tab, "875.4 75.5 10.3 0.24 31")
   expect miss_of(tab) == "4.7"
@@ -163,7 +165,7 @@ test "a saved trial doesn't count while its patch is unsolved" {
 
 // As the page saved it before there was any weighing.
 const older_logbook = `{"latest_field":1,"entries":[`
-  + `{"field":1,"first":{"x":488.7,"y":319.8},"second":{"x":469.2,"y":324.2}},`
+  + "{ring_link},"
   + `{"field":1,"first":{"x":870.2181795571362,"y":67.11808417000388},`
   + `"second":{"x":868.2814154047082,"y":80.02984518619047}}]}`
 
@@ -190,7 +192,7 @@ fn bare_sky(tab: BrowserTab) -> List<Int> {
   tab.click("Hide marks")
   settle(tab)
   telescope = telescope_of(tab)
-  places = List.filled_by(30, i => at(480.0, 320.0) + Point.heading(F64(i)) * (7.0 + F64(i % 6)))
+  places = List.filled_by(30, i => ring_center + Point.heading(F64(i)) * (7.0 + F64(i % 6)))
   levels = places.map(place => brightness_at(tab, telescope.to_screen(place)))
   tab.click("Show marks")
   levels
@@ -204,7 +206,7 @@ test "tabs that weigh and link at the same time keep each other's work" {
   for tab in [one, other, third] { tab.reload() }
   weigh(one, horseshoe)
   weigh(other, twins)
-  travel_to(third, at(875.5, 75.5))
+  travel_to(third, cloverleaf_center)
   set_trial(other, "119.6 233.1 10.2")
   click_on(third, hearts_of(cloverleaf, 0)[0])
   record_ring(one)

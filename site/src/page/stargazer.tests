@@ -2,7 +2,7 @@
 import json
 import test_tabs { BoundingBox, BrowserTab, becomes_true, css, open_blank_tab }
 import ../hunt/challenge { Challenge }
-import ../hunt/field { Field }
+import ../hunt/first_field { ring }
 import ../hunt/logbook { Link }
 import ../hunt/records { Records }
 import ../optics/telescope { Aim, Telescope }
@@ -84,16 +84,7 @@ pub fn link(tab: BrowserTab, first: Point, second: Point) {
   click_on(tab, second)
 }
 
-// Where to click for each image of one family of a patch, in the first field.
-pub fn hearts_of(challenge: Size, family: Size) -> List<Point> {
-  Field.of(1).challenges[challenge].families[family].images.map(image => image.heart)
-}
-
-// The two images of the ring in the first view.
-pub fn ring_images() -> (Point, Point) {
-  [first, second] = hearts_of(0, 0) else panic("the ring has two images")
-  (first, second)
-}
+pub fn solve_ring(tab: BrowserTab) { link(tab, ring[0], ring[1]) }
 
 pub fn headline(tab: BrowserTab) -> Text { tab.texts(css(".notice h2")).join(" ") }
 

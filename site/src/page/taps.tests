@@ -1,15 +1,15 @@
 // A finger on the sky, where the notice is about to grow.
 import test_tabs { BoundingBox, BrowserTab, css, wait }
 import ../hunt/field { Field }
+import ../hunt/first_field { horseshoe, ring }
 import ../sky/geometry { Point }
+import ../sky/samples { at }
 import ./stargazer {
   clear_storage, click_on, headline, open_on_phone, settle, sky_canvas, solve, telescope_of,
 }
-import ./weigher { at, horseshoe, is_weighing, readings, weigh }
+import ./weigher { is_weighing, readings, weigh }
 
 with test_tabs
-
-const ring = [at(488.7, 319.8), at(469.2, 324.2)]
 
 fn tap_at(tab: BrowserTab, pixel: Point) {
   tab.finger_down(sky_canvas(), pixel.x, pixel.y)

@@ -1,9 +1,11 @@
 import test_tabs { BrowserTab, wait }
 import ../hunt/field { Field }
+import ../hunt/first_field { crown, horseshoe, ring_hearts, whirlpool }
 import ../sky/geometry { Point }
-import ./stargazer { brightness_at, is_gold, ring_images, telescope_of }
-import ./weigher { at, crown, has_dot, horseshoe, miss_of, open_weighing, set_trial, whirlpool }
+import ../sky/samples { at }
 import ../weigh/fit
+import ./stargazer { brightness_at, is_gold, telescope_of }
+import ./weigher { has_dot, miss_of, open_weighing, set_trial }
 
 with test_tabs
 
@@ -17,18 +19,18 @@ test "the dots and their lines replace the threads, and follow the trial" {
   expect has_dot(tab, at(487.0, 320.3), :blue) and has_dot(tab, at(470.9, 323.4), :blue)
 
   // A link's ring is 22 pixels from its image.
-  on_ring = ring_images().1 + at(0.0, 22.0 / telescope_of(tab).aim.scale)
+  on_ring = ring_hearts().1 + at(0.0, 22.0 / telescope_of(tab).aim.scale)
   expect not is_outlined(tab, on_ring)
 
-  galaxy = Field.of(1).sky.galaxies[Field.of(1).challenges[0].families[0].galaxy]
-  on_line = telescope_of(tab).to_screen(ring_images().1 * 0.6 + galaxy.center * 0.4)
+  galaxy = Field.of(1).sky.galaxies[Field.of(1).challenges[horseshoe].families[0].galaxy]
+  on_line = telescope_of(tab).to_screen(ring_hearts().1 * 0.6 + galaxy.center * 0.4)
   before = brightness_at(tab, on_line)
   set_trial(tab, "480 320 11.4")
   wait(200ms)
   expect not has_dot(tab, at(487.0, 320.3), :blue) and has_dot(tab, galaxy.center, :blue)
   expect brightness_at(tab, on_line) != before
 
-  on_ring_again = ring_images().1 + at(0.0, 22.0 / telescope_of(tab).aim.scale)
+  on_ring_again = ring_hearts().1 + at(0.0, 22.0 / telescope_of(tab).aim.scale)
   tab.click("Close")
   wait(200ms)
   expect is_outlined(tab, on_ring_again) and not has_dot(tab, galaxy.center, :blue)

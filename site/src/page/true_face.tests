@@ -1,12 +1,11 @@
 import test_tabs { BoundingBox, BrowserTab, css, wait }
 import ../hunt/field { Field }
+import ../hunt/first_field { cloverleaf, crown, tangle, whirlpool }
 import ../sky/galaxy { Galaxy }
 import ../sky/layout
 import ./stargazer { is_inside, open_on_phone, open_page, settle, solve, telescope_of, windows }
 
 with test_tabs
-
-const whirlpool = 5
 
 // Solves a patch of the first field and unbends it. Returns the galaxies that are behind it.
 fn unbend(tab: BrowserTab, patch: Size) -> List<Galaxy> {
@@ -67,8 +66,8 @@ test "in any window, the panel holds all its parts and leaves the unbent galaxie
   set_time_limit(120s)
 
   // These have one, two and three galaxies behind them.
-  patch = each(1, 4, 11)
-  tab = if patch == 4 { open_page() } else { open_on_phone(960, 480) }
+  patch = each(cloverleaf, tangle, crown)
+  tab = if patch == tangle { open_page() } else { open_on_phone(960, 480) }
   galaxies = unbend(tab, patch)
   for (width, height) in windows {
     tab.resize(width, height)

@@ -1,14 +1,15 @@
 import json
 import test_tabs { BrowserTab, css, wait }
 import ../hunt/field { Field }
+import ../hunt/first_field { cloverleaf, hearts_of, horseshoe, ring, ring_center, ring_hearts }
 import ../hunt/image { images_of }
 import ../hunt/logbook { Link }
 import ../hunt/records { Records }
 import ../sky/geometry { Point }
 import ../sky/sky { Sky }
 import ./stargazer {
-  brightness_at, clear_storage, click_on, headline, hearts_of, link, open_page, progress,
-  ring_images, settle, sky_canvas, telescope_of, travel_to,
+  brightness_at, clear_storage, click_on, headline, link, open_page, progress, settle, sky_canvas,
+  solve_ring, telescope_of, travel_to,
 }
 
 with test_tabs
@@ -20,23 +21,16 @@ fn is_lit(tab: BrowserTab, place: Point) -> Bool {
 // Where the first ring's galaxy really is.
 fn true_place() -> Point {
   field = Field.of(1)
-  field.sky.galaxies[field.challenges[0].families[0].galaxy].center
+  field.sky.galaxies[field.challenges[horseshoe].families[0].galaxy].center
 }
 
 fn images_at_half_mass() -> List<Point> {
   field = Field.of(1)
   lighter = Sky(field.sky.lens.lightened(0, 0.5), field.sky.galaxies)
-  images =
-    images_of(lighter, field.challenges[0].families[0].galaxy).filter(it => it.is_recognizable())
+  images = images_of(lighter, field.challenges[horseshoe].families[0].galaxy)
+    .filter(it => it.is_recognizable())
   expect images.size == 2
   images.map(image => image.heart)
-}
-
-fn solve_ring() -> BrowserTab {
-  tab = open_page()
-  (first, second) = ring_images()
-  link(tab, first, second)
-  tab
 }
 
 fn zoom_out(tab: BrowserTab, times: Int) {
@@ -48,8 +42,9 @@ fn zoom_out(tab: BrowserTab, times: Int) {
 
 test "unbending turns the ring into one galaxy, and bending back restores it" {
   set_time_limit(120s)
-  (first, second) = ring_images()
-  tab = solve_ring()
+  (first, second) = ring_hearts()
+  tab = open_page()
+  solve_ring(tab)
   tab.click("Unbend the light")
   settle(tab)
   expect not is_lit(tab, first) and not is_lit(tab, second)
@@ -76,8 +71,9 @@ test "unbending turns the ring into one galaxy, and bending back restores it" {
 
 test "the slider takes over from the animation, and stops the light part way" {
   set_time_limit(120s)
-  (first, _) = ring_images()
-  tab = solve_ring()
+  (first, _) = ring_hearts()
+  tab = open_page()
+  solve_ring(tab)
   tab.click("Unbend The Horseshoe")
   wait(2s)
   tab.type("Unbending", "0")
@@ -92,35 +88,39 @@ test "the slider takes over from the animation, and stops the light part way" {
 
 test "the light is already moving while the animation plays" {
   set_time_limit(120s)
-  tab = solve_ring()
+  tab = open_page()
+  solve_ring(tab)
   tab.click("Unbend the light")
   wait(3s)
   expect 30 < (tab.value("Unbending").to_int() else 0) < 90
-  expect not is_lit(tab, ring_images().0) and not is_lit(tab, ring_images().1)
+  expect not is_lit(tab, ring_hearts().0) and not is_lit(tab, ring_hearts().1)
 }
 
 test "a patch that's only partly linked can't be unbent" {
   set_time_limit(120s)
-  tab = solve_ring()
-  travel_to(tab, Field.of(1).sky.lens.clumps[1].center)
-  link(tab, hearts_of(1, 0)[0], hearts_of(1, 0)[1])
+  tab = open_page()
+  solve_ring(tab)
+  travel_to(tab, Field.of(1).sky.lens.clumps[cloverleaf].center)
+  link(tab, hearts_of(cloverleaf, 0)[0], hearts_of(cloverleaf, 0)[1])
   expect tab.is_visible("Unbend The Horseshoe")
   expect not tab.is_visible("Unbend The Cloverleaf") and not tab.is_visible("Unbend the light")
 }
 
 test "a click on an unbent patch bends it back, and marks nothing that wasn't showing" {
   set_time_limit(120s)
-  tab = solve_ring()
+  tab = open_page()
+  solve_ring(tab)
   tab.click("Unbend the light")
   settle(tab)
-  click_on(tab, ring_images().0)
+  click_on(tab, ring_hearts().0)
   settle(tab)
   expect not tab.is_visible("Bend it back") and headline(tab) == "Find a galaxy that appears twice"
 }
 
 test "a patch bends back when the telescope leaves it" {
   set_time_limit(120s)
-  tab = solve_ring()
+  tab = open_page()
+  solve_ring(tab)
   tab.click("Unbend the light")
   wait(2s)
   expect tab.is_visible("Bend it back")
@@ -130,9 +130,9 @@ test "a patch bends back when the telescope leaves it" {
 
 test "the panel closes, and the ring is back, when another tab clears the site's storage" {
   set_time_limit(120s)
-  (first, second) = (Point { x: 488.7, y: 319.8 }, Point { x: 469.2, y: 324.2 })
+  (first, second) = (ring[0], ring[1])
   tab = open_page()
-  link(tab, first, second)
+  solve_ring(tab)
   tab.click("Unbend the light")
   settle(tab)
   expect headline(tab) == "Behind The Horseshoe" and not is_lit(tab, first)
@@ -145,7 +145,7 @@ test "the panel closes, and the ring is back, when another tab clears the site's
 
 // A logbook with links between some of The Cloverleaf's four images.
 fn cloverleaf_links(pairs: [(Int, Int)]) -> Text {
-  images = Field.of(1).challenges[1].images()
+  images = Field.of(1).challenges[cloverleaf].images()
   var records = Records {}
   for (first, second) in pairs {
     records.add(1, Link { first: images[first], second: images[second] })
@@ -186,7 +186,8 @@ test "however and whenever the logbook changes, the panel is only open for a sol
 
 test "a star that's far from an unbent patch keeps its spikes" {
   set_time_limit(120s)
-  tab = solve_ring()
+  tab = open_page()
+  solve_ring(tab)
   tab.click("Unbend the light")
   settle(tab)
   zoom_out(tab, 2)
@@ -204,10 +205,10 @@ test "a star that's far from an unbent patch keeps its spikes" {
 
 // Pixels all over the view, of those that are too far from the first ring for it to bend.
 fn beyond_reach(tab: BrowserTab) -> List<Point> {
-  (telescope, ring) = (telescope_of(tab), Field.of(1).sky.lens.clumps[0])
+  (telescope, masses) = (telescope_of(tab), Field.of(1).sky.lens.clumps[horseshoe])
   List
     .filled_by(100, i => Point { x: F64(i % 10) * 66.0 + 30.0, y: F64(i / 10) * 68.0 + 30.0 })
-    .filter(pixel => telescope.to_sky(pixel).distance_to(ring.center) > ring.reach + 2.0)
+    .filter(pixel => telescope.to_sky(pixel).distance_to(masses.center) > masses.reach + 2.0)
 }
 
 test "however far a patch is unbent, and from wherever it's seen, the rest of the sky is as it was" {
@@ -215,10 +216,11 @@ test "however far a patch is unbent, and from wherever it's seen, the rest of th
   (times, place, percent) = each(
     (1, Point { x: 525.0, y: 370.0 }, "100"),
     (2, Point { x: 430.0, y: 270.0 }, "50"),
-    (3, Point { x: 480.0, y: 320.0 }, "0"),
+    (3, ring_center, "0"),
   )
 
-  tab = solve_ring()
+  tab = open_page()
+  solve_ring(tab)
   tab.click("Unbend the light")
   settle(tab)
   tab.type("Unbending", percent)

@@ -1,10 +1,10 @@
 // Views of a galaxy that no patch asks for, and that have to be told from the ones that it does.
 import test_tabs { BrowserTab }
 import ../sky/geometry { Point }
+import ../sky/samples { at }
 import ./stargazer {
   brightness_at, click_on, entries, headline, link, open_at, settle, telescope_of,
 }
-import ./weigher { at }
 
 with test_tabs
 

@@ -6,13 +6,6 @@ import ../sky/geometry { Point }
 import ../sky/layout
 import ./stargazer { open_page, settle, sky_canvas, solve, telescope_of }
 
-// Patches of the first field.
-pub const horseshoe = 0
-pub const cloverleaf = 1
-pub const twins = 3
-pub const whirlpool = 5
-pub const crown = 11
-
 const labels = ["Center x", "Center y", "Strength", "Flattening", "Direction"]
 
 pub fn weigh(tab: BrowserTab, patch: Size) {
@@ -47,8 +40,6 @@ pub fn readings(tab: BrowserTab) -> Text { tab.texts(css(".balance .readings spa
 pub fn miss_of(tab: BrowserTab) -> Text { tab.texts(css(".balance .readings b"))[0] }
 
 pub fn status(tab: BrowserTab) -> Text { tab.texts(css(".balance [role=status]")).join(" ") }
-
-pub fn at(x: F64, y: F64) -> Point { Point { x, y } }
 
 pub fn has_dot(tab: BrowserTab, place: Point, tint: Tint) -> Bool {
   (pixel, light) = (telescope_of(tab).to_screen(place), tint.light * 255.0)

@@ -1,14 +1,13 @@
 // Opening the panel, typing in it, and the ways that weighing ends.
 import test_tabs { BrowserTab, css, wait }
 import ../hunt/field { Field }
-import ../sky/geometry { Point }
+import ../hunt/first_field { cloverleaf, hearts_of, horseshoe, whirlpool }
 import ./stargazer {
-  brightness_at, clear_storage, click_on, headline, hearts_of, link, open_page, settle, sky_canvas,
-  solve, telescope_of,
+  brightness_at, clear_storage, click_on, headline, open_page, settle, sky_canvas, solve,
+  solve_ring, telescope_of,
 }
 import ./weigher {
-  cloverleaf, horseshoe, is_weighing, miss_of, open_weighing, readings, set, set_trial, status,
-  trial_of, weigh, whirlpool,
+  is_weighing, miss_of, open_weighing, readings, set, set_trial, status, trial_of, weigh,
 }
 
 with test_tabs
@@ -19,7 +18,7 @@ test "a solved patch is weighed from the notice, and its settings can be typed" 
   set_time_limit(120s)
   tab = open_page()
   expect not tab.is_visible("Weigh")
-  link(tab, Point { x: 488.7, y: 319.8 }, Point { x: 469.2, y: 324.2 })
+  solve_ring(tab)
   tab.click(css(".notice button", text: "Weigh"))
   expect headline(tab) == "Weighing The Horseshoe" and trial_of(tab) == first_trial
   expect readings(tab) == "Miss 16.4, Weight 4.0 trillion suns"

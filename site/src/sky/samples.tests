@@ -1,4 +1,4 @@
-// Small skies for tests, whose images can be worked out by hand.
+// Places and small skies for tests. Their images can be worked out by hand.
 import random
 import ./galaxy { Galaxy }
 import ./geometry { Point }
@@ -6,15 +6,18 @@ import ./layout { Layout }
 import ./lens { Clump, Lens, Mass }
 import ./sky { Sky }
 
+pub fn at(x: F64, y: F64) -> Point { Point { x, y } }
+
+// Where the mass of each small sky is.
 pub const middle = Point { x: 100.0, y: 100.0 }
 
 // This bends a ray at radius r by 10 (1 - (r / 45)^2)^2, so its ring is at r = 9.185.
 pub const round_mass = Mass { center: middle, strength: 10.0, core: 0.001 }
 
-pub fn at(x: F64, y: F64) -> Point { middle + Point { x, y } }
+pub fn from_middle(x: F64, y: F64) -> Point { middle + Point { x, y } }
 
 pub fn far_galaxy(x: F64, y: F64, radius: F64 = 1.5) -> Galaxy {
-  Galaxy { center: at(x, y), depth: :far, radius }
+  Galaxy { center: from_middle(x, y), depth: :far, radius }
 }
 
 pub fn sky_of(galaxies: [Galaxy], mass: Mass = round_mass) -> Sky {

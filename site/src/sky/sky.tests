@@ -1,7 +1,7 @@
 import ./galaxy { Galaxy, Light }
 import ./geometry { Point }
 import ./layout { Layout }
-import ./samples { at, far_galaxy, middle, sky_of }
+import ./samples { far_galaxy, from_middle, middle, sky_of }
 
 test "a galaxy right behind a round mass is seen as a ring" {
   sky = sky_of([far_galaxy(0.0, 0.0)])
@@ -14,32 +14,35 @@ test "a galaxy right behind a round mass is seen as a ring" {
 test "a galaxy to one side is seen twice, and not where it really is" {
   // 12.513 - 8.513 and -5.683 + 9.683 are both 4.
   sky = sky_of([far_galaxy(4.0, 0.0)])
-  expect sky.galaxy_along(at(12.513, 0.0)) == 0 and sky.galaxy_along(at(-5.683, 0.0)) == 0
-  expect sky.light_along(at(4.0, 0.0), sky.lens) == Light {}
+  expect sky.galaxy_along(from_middle(12.513, 0.0)) == 0
+    and sky.galaxy_along(from_middle(-5.683, 0.0)) == 0
+  expect sky.light_along(from_middle(4.0, 0.0), sky.lens) == Light {}
 
-  outer = sky.light_along(at(12.513, 0.0), sky.lens)
-  inner = sky.light_along(at(-5.683, 0.0), sky.lens)
+  outer = sky.light_along(from_middle(12.513, 0.0), sky.lens)
+  inner = sky.light_along(from_middle(-5.683, 0.0), sky.lens)
   expect outer.red > 1.0 and outer.red.is_near(inner.red, 0.02)
 }
 
 test "a nearer galaxy makes a smaller ring, and one in front makes none" {
   nearer = sky_of([Galaxy { ..far_galaxy(0.0, 0.0), depth: :middle }])
-  expect nearer.galaxy_along(at(6.69, 0.0)) == 0 and nearer.galaxy_along(at(9.185, 0.0)) is none
+  expect nearer.galaxy_along(from_middle(6.69, 0.0)) == 0
+    and nearer.galaxy_along(from_middle(9.185, 0.0)) is none
 
   in_front = sky_of([Galaxy { ..far_galaxy(0.0, 0.0), depth: :foreground }])
-  expect in_front.galaxy_along(at(0.5, 0.0)) == 0 and in_front.galaxy_along(at(6.69, 0.0)) is none
+  expect in_front.galaxy_along(from_middle(0.5, 0.0)) == 0
+    and in_front.galaxy_along(from_middle(6.69, 0.0)) is none
 }
 
 test "without the mass, a galaxy is seen once, where it really is" {
   galaxy = far_galaxy(4.0, 0.0)
   sky = sky_of([galaxy])
   unbent = sky.lens.lightened(0, 1.0)
-  expect sky.light_along(at(4.5, 0.5), unbent) == galaxy.light(at(4.5, 0.5))
-  expect sky.light_along(at(12.513, 0.0), unbent) == Light {}
+  expect sky.light_along(from_middle(4.5, 0.5), unbent) == galaxy.light(from_middle(4.5, 0.5))
+  expect sky.light_along(from_middle(12.513, 0.0), unbent) == Light {}
 }
 
 test "of two galaxies in line, the brighter is the one that's seen" {
-  veil = Galaxy { center: at(12.513, 0.0), depth: :foreground, radius: 1.5 }
+  veil = Galaxy { center: from_middle(12.513, 0.0), depth: :foreground, radius: 1.5 }
   for (brightness, seen) in [(0.5, 0), (2.0, 1)] {
     sky = sky_of([far_galaxy(4.0, 0.0), Galaxy { ..veil, brightness }])
     expect sky.galaxy_along(veil.center) == seen
@@ -48,11 +51,11 @@ test "of two galaxies in line, the brighter is the one that's seen" {
 
 test "hiding the glare takes away the galaxy on a mass, and leaves its arcs and other golden ones" {
   lantern = Galaxy { center: middle, depth: :foreground, radius: 3.0, host: 0 }
-  bystander = Galaxy { ..lantern, center: at(0.0, 20.0), host: none }
+  bystander = Galaxy { ..lantern, center: from_middle(0.0, 20.0), host: none }
   sky = sky_of([far_galaxy(4.0, 0.0), lantern, bystander])
-  expect sky.light_along(at(0.0, 1.0), sky.lens).red > 0.1
-  expect sky.light_along(at(0.0, 1.0), sky.lens, :hidden) == Light {}
-  for ray in [at(12.513, 0.0), at(-5.683, 0.0), bystander.center] {
+  expect sky.light_along(from_middle(0.0, 1.0), sky.lens).red > 0.1
+  expect sky.light_along(from_middle(0.0, 1.0), sky.lens, :hidden) == Light {}
+  for ray in [from_middle(12.513, 0.0), from_middle(-5.683, 0.0), bystander.center] {
     light = sky.light_along(ray, sky.lens, :hidden)
     expect light.red > 1.0 and light == sky.light_along(ray, sky.lens)
   }

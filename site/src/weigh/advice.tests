@@ -1,10 +1,11 @@
 import ../hunt/field { Field }
+import ../hunt/first_field { twins, whirlpool }
 import ../sky/geometry { Point }
 import ./fit { first_trial }
 
 test "The Whirlpool's hints correct its shape in turn, and only point toward its strength" {
   field = Field.of(1)
-  (sky, patch, center) = (field.sky, field.challenges[5], Point { x: 530.9, y: 77.0 })
+  (sky, patch, center) = (field.sky, field.challenges[whirlpool], Point { x: 530.9, y: 77.0 })
   var trial = first_trial(patch)
   expect advise(sky, patch, edit trial) == :center and trial == Trial(center, 4.0, 0.0, 0.0)
   expect advise(sky, patch, edit trial) == :flattening and trial == Trial(center, 4.0, 0.14, 0.0)
@@ -19,7 +20,7 @@ test "a trial that fits is left alone, though its shape isn't the true one" {
   field = Field.of(1)
   start = Trial(Point { x: 119.6, y: 233.1 }, 10.2, 0.0, 0.0)
   var trial = copy start
-  expect advise(field.sky, field.challenges[3], edit trial) == :record and trial == start
+  expect advise(field.sky, field.challenges[twins], edit trial) == :record and trial == start
 }
 
 // Does as the hints say, a step of strength at a time.

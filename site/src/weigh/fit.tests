@@ -1,15 +1,9 @@
 import math { pi }
 import random
 import ../hunt/field { Field }
+import ../hunt/first_field { cloverleaf, crown, horseshoe, twins, whirlpool }
 import ../sky/lens { Clump }
 import ./trial { weight_of }
-
-// Patches of the first field.
-const horseshoe = 0
-const cloverleaf = 1
-const twins = 3
-const whirlpool = 5
-const crown = 11
 
 fn trial_at(x: F64, y: F64, strength: F64, flattening: F64 = 0.0, direction: F64 = 0.0) -> Trial {
   Trial(Point { x, y }, strength, flattening, direction)

@@ -1,4 +1,4 @@
-import ../sky/samples { at }
+import ../sky/samples { from_middle }
 
 // At 10 pixels to an arcsecond.
 fn after_drag(start: Trial, from: Point, to: Point) -> Trial? {
@@ -8,22 +8,25 @@ fn after_drag(start: Trial, from: Point, to: Point) -> Trial? {
   trial
 }
 
-const round = Trial(at(0.0, 0.0), 10.0, 0.0, 0.0)
+const round = Trial(from_middle(0.0, 0.0), 10.0, 0.0, 0.0)
 
 test "the inside moves a trial, its edge resizes it, and the sky beyond is left to pan" {
-  expect after_drag(round, at(4.0, 4.0), at(6.0, 1.0)) == Trial(at(2.0, -3.0), 10.0, 0.0, 0.0)
-  expect after_drag(round, at(6.3, 8.4), at(9.0, 12.0)) == Trial(at(0.0, 0.0), 14.5, 0.0, 0.0)
-  expect after_drag(round, at(0.0, -12.6), at(0.0, -900.0)) == Trial(at(0.0, 0.0), 25.0, 0.0, 0.0)
-  expect after_drag(round, at(9.0, 9.0), at(0.0, 0.0)) is none
+  expect after_drag(round, from_middle(4.0, 4.0), from_middle(6.0, 1.0))
+    == Trial(from_middle(2.0, -3.0), 10.0, 0.0, 0.0)
+  expect after_drag(round, from_middle(6.3, 8.4), from_middle(9.0, 12.0))
+    == Trial(from_middle(0.0, 0.0), 14.5, 0.0, 0.0)
+  expect after_drag(round, from_middle(0.0, -12.6), from_middle(0.0, -900.0))
+    == Trial(from_middle(0.0, 0.0), 25.0, 0.0, 0.0)
+  expect after_drag(round, from_middle(9.0, 9.0), from_middle(0.0, 0.0)) is none
 }
 
 test "each knob stays under the pointer, whichever way the trial is turned" {
-  start = Trial(at(0.0, 0.0), 10.0, 0.1, each(0.0, 60.0, 170.0))
+  start = Trial(from_middle(0.0, 0.0), 10.0, 0.1, each(0.0, 60.0, 170.0))
   goals = [
-    (Part.shape, Trial(at(0.0, 0.0), 10.0, 0.24, 149.0)),
-    (Part.shape, Trial(at(0.0, 0.0), 10.0, 0.0, 0.0)),
-    (Part.strength, Trial(at(0.0, 0.0), 6.3, 0.1, start.value(:direction))),
-    (Part.center, Trial(at(-7.1, 2.2), 10.0, 0.1, start.value(:direction))),
+    (Part.shape, Trial(from_middle(0.0, 0.0), 10.0, 0.24, 149.0)),
+    (Part.shape, Trial(from_middle(0.0, 0.0), 10.0, 0.0, 0.0)),
+    (Part.strength, Trial(from_middle(0.0, 0.0), 6.3, 0.1, start.value(:direction))),
+    (Part.center, Trial(from_middle(-7.1, 2.2), 10.0, 0.1, start.value(:direction))),
   ]
   for (part, goal) in goals {
     for from in knobs(start.mass(), 10.0).filter(knob => knob.part == part) {
@@ -35,7 +38,7 @@ test "each knob stays under the pointer, whichever way the trial is turned" {
 }
 
 test "a finger can take each knob of the smallest trial, and taking hold changes nothing" {
-  (trial, scale) = (Trial(at(0.0, 0.0), 2.0, 0.3, 179.0), each(0.35, 3.0, 60.0))
+  (trial, scale) = (Trial(from_middle(0.0, 0.0), 2.0, 0.3, 179.0), each(0.35, 3.0, 60.0))
   for knob in knobs(trial.mass(), scale) {
     from = knob.place + Point { x: 8.0, y: -8.0 } / scale
     expect part_at(trial.mass(), from, scale, 24.0) == knob.part

@@ -1,9 +1,8 @@
 import ../hunt/field { Field }
+import ../hunt/first_field { cloverleaf, horseshoe, ring_center }
 import ../hunt/logbook { Link }
 
-const center = Point { x: 480.0, y: 320.0 }
-
-fn round_mass(strength: F64) -> Trial { Trial(center, strength, 0.0, 0.0) }
+fn round_mass(strength: F64) -> Trial { Trial(ring_center, strength, 0.0, 0.0) }
 
 fn all_solved(field: Field) -> Logbook {
   var book = Logbook()
@@ -18,11 +17,11 @@ test "a trial that fits takes the place of the earlier one, and one that doesn't
   field = Field.of(1)
   var saved = Weighings {}
   for (strength, kept) in [(11.2, 11.2), (11.8, 11.8), (10.9, 11.8)] {
-    saved.record(1, field.sky, field.challenges[0], round_mass(strength))
-    expect saved.entries.size == 1 and saved.trial_for(1, 0) == round_mass(kept)
+    saved.record(1, field.sky, field.challenges[horseshoe], round_mass(strength))
+    expect saved.entries.size == 1 and saved.trial_for(1, horseshoe) == round_mass(kept)
   }
 
-  expect saved.trial_for(2, 0) is none and saved.trial_for(1, 1) is none
+  expect saved.trial_for(2, horseshoe) is none and saved.trial_for(1, cloverleaf) is none
 }
 
 test "every patch of two fields comes back from JSON as it was weighed, while it's solved" {
@@ -54,8 +53,8 @@ test "a forged trial doesn't count" {
     Settings { ..honest, x: 1e308 }, Settings { ..honest, y: F64.nan() },
   ]
   for trial in [honest] + forgeries {
-    saved = Weighings { entries: [Weighing { field: 1, clump: 0, trial }] }
-    weighed = saved.weighed(1, field.sky, all_solved(field), field.challenges[0])
+    saved = Weighings { entries: [Weighing { field: 1, clump: horseshoe, trial }] }
+    weighed = saved.weighed(1, field.sky, all_solved(field), field.challenges[horseshoe])
     expect (weighed is not none) == (trial == honest)
   }
 }
