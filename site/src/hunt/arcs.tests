@@ -1,19 +1,17 @@
 // Where one image ends and the next begins, against a slow model of the rule in README.md.
-import ../sky/galaxy { Galaxy, Shape }
+import ../sky/galaxy { Galaxy }
 import ../sky/geometry { Point }
 import ../sky/layout { Layout }
 import ../sky/lens { Clump, Lens, Mass }
-import ../sky/samples { far_galaxy, from_middle, middle, round_mass, sky_of }
+import ../sky/samples { Looks, cross, far_galaxy, from_middle, middle, round_mass, sky_of, spread }
 import ../sky/sky { GalaxyId, Sky }
 import ./image { image_along, images_of }
 import ./logbook { Link, Verdict }
 
 // How far a ray lands from the galaxy's center, and in which direction.
-pub fn miss(sky: Sky, galaxy: Galaxy, ray: Point) -> Point {
+fn miss(sky: Sky, galaxy: Galaxy, ray: Point) -> Point {
   galaxy.on_face(sky.landing(ray, galaxy.depth))
 }
-
-pub fn cross(a: Point, b: Point) -> F64 { a.x * b.y - a.y * b.x }
 
 // The center is seen inside each small triangle of rays whose landings surround it. This sweeps the
 // whole patch on a grid of its own, so it doesn't rest on the search that it checks. It counts
@@ -106,21 +104,6 @@ test "in whole fields, knots are twins wherever the light between them falls bel
   layout = Layout.of(each(1, 4, 13, 78, 135, 1059, 8350))
   expect layout.sources.flat_map(behind => behind).sum(id => centers_seen(layout.sky, id).size) > 50
   for id in layout.sources.flat_map(behind => behind) { expect_dimming_to_separate(layout.sky, id) }
-}
-
-// From -1 to 1. It's scrambled, since generated numbers lean toward the ends of their range.
-pub fn spread(byte: u8) -> F64 { F64(byte *% 157 +% 90) / 127.5 - 1.0 }
-
-pub data Looks { shape: Shape, seed: u32, turn: u8, width: u8 }
-
-pub fn Looks.galaxy(self, x: F64, y: F64) -> Galaxy {
-  Galaxy {
-    ..far_galaxy(x, y, radius: 1.8),
-    roundness: 0.8 + 0.2 * spread(@width),
-    axis: Point.heading(F64(@turn)),
-    shape: @shape,
-    seed: @seed,
-  }
 }
 
 fn behind_two_masses(looks: Looks, x: u8, y: u8, flattening: u8, bearing: u8) -> Sky {

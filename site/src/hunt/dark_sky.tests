@@ -1,42 +1,23 @@
-// Views that dark sky parts, against a slow model that sweeps a whole patch on a grid of its own.
+// Views that dark sky parts, against a slow model that sweeps a whole patch.
 import ../sky/galaxy { Galaxy }
 import ../sky/geometry { Point }
 import ../sky/layout { Layout }
 import ../sky/lens { Mass }
-import ../sky/samples { middle, round_mass, sky_of }
+import ../sky/samples { Looks, cross, middle, round_mass, sky_of, spread }
 import ../sky/sky { GalaxyId, Sky }
-import ./arcs { Looks, cross, spread }
 import ./image { Image, image_along }
 import ./logbook { Link }
-
-// The sweep has this many rays a side, a tenth of an arcsecond apart.
-const side = 601
+import ./sweep { Sweep, is_cut_off, side }
 
 // README.md's limits, in rays of the sweep.
 const speck = 25
 const hairline = 5
 
-data Sweep { center: Point, bends: List<Point> }
-
-fn ray_at(center: Point, index: Int) -> Point {
-  center + Point { x: F64(index % side - side / 2), y: F64(index / side - side / 2) } * 0.1
-}
-
-fn Sweep.of(sky: Sky, center: Point) -> Sweep {
-  Sweep { center, bends: List.filled_by(side * side, i => sky.lens.bend(ray_at(center, i))) }
-}
-
-fn Sweep.ray(self, index: Int) -> Point { ray_at(@center, index) }
-
-fn Sweep.landing(self, galaxy: Galaxy, index: Int) -> Point {
-  @ray(index) - @bends[index] * galaxy.depth.lever
-}
-
 // The rays that land within `edge` of the galaxy's center or have that much light, in groups that
 // are more than `reach` rays apart.
-fn Sweep.groups(self, galaxy: Galaxy, edge: F64, light: F64, reach: Int) -> List<List<Int>> {
+fn groups(sweep: Sweep, galaxy: Galaxy, edge: F64, light: F64, reach: Int) -> List<List<Int>> {
   var is_left = List.filled_by(side * side, index => {
-    landing = @landing(galaxy, index)
+    landing = sweep.landing(galaxy, index)
     galaxy.is_near(landing)
       and (galaxy.on_face(landing).length() < edge or galaxy.light(landing).total() >= light)
   })
@@ -59,38 +40,44 @@ fn Sweep.groups(self, galaxy: Galaxy, edge: F64, light: F64, reach: Int) -> List
     found.push(group)
   }
 
-  // One that runs off the sweep might join another out there.
-  found.filter(group => group.all(i => 0 < i % side < side - 1 and 0 < i / side < side - 1))
+  found.filter(group => not is_cut_off(group))
 }
 
-fn Sweep.islands(self, galaxy: Galaxy) -> List<List<Int>> { @groups(galaxy, 1.0, 0.04, 1) }
+fn islands_of(sweep: Sweep, galaxy: Galaxy) -> List<List<Int>> {
+  groups(sweep, galaxy, 1.0, 0.04, 1)
+}
 
 // Whether some ray between this one and its neighbors lands at a place.
-fn Sweep.shows(self, galaxy: Galaxy, index: Int, place: Point) -> Bool {
-  corner = @landing(galaxy, index)
+fn shows(sweep: Sweep, galaxy: Galaxy, index: Int, place: Point) -> Bool {
+  corner = sweep.landing(galaxy, index)
   [1, -1].any(way => {
-    (a, b) = (@landing(galaxy, index + way) - corner, @landing(galaxy, index + way * side) - corner)
+    (a, b) = (
+      sweep.landing(galaxy, index + way) - corner,
+      sweep.landing(galaxy, index + way * side) - corner,
+    )
     (u, v) = (cross(place - corner, b) / cross(a, b), cross(a, place - corner) / cross(a, b))
     u >= 0.0 and v >= 0.0 and u + v <= 1.0
   })
 }
 
 // Two clicks on the same spot of the galaxy, for each two islands with plain dark sky between them.
-fn Sweep.parted_views(self, sky: Sky, id: GalaxyId) -> List<(Point, Point)> {
+fn parted_views(sweep: Sweep, sky: Sky, id: GalaxyId) -> List<(Point, Point)> {
   galaxy = sky.galaxies[id]
-  islands = @islands(galaxy).filter(island => island.size >= speck).sorted_by(it => it.size)
+  islands =
+    islands_of(sweep, galaxy).filter(island => island.size >= speck).sorted_by(it => it.size)
 
   // These are a little wider than what can be clicked, so that no thread of light is missed.
-  glows = @groups(galaxy, 1.03, 0.035, hairline)
+  glows = groups(sweep, galaxy, 1.03, 0.035, hairline)
   glow_of = islands.map(island => glows.find_where(glow => glow.has(island[0])))
-  seen = islands.map(island => island.filter(i => sky.galaxy_along(@ray(i), :hidden) == id))
+  seen = islands.map(island => island.filter(i => sky.galaxy_along(sweep.ray(i), :hidden) == id))
   var found = List<(Point, Point)>()
   for later, large in seen {
     for earlier, small in seen[..later] {
       if glow_of[earlier] == glow_of[later] { continue }
       for tried in small.chunks(small.size / 8 + 1).map(chunk => chunk[chunk.size / 2]) {
-        twin = large.first_where(i => @shows(galaxy, i, @landing(galaxy, tried))) else continue
-        found.push((@ray(tried), @ray(twin)))
+        twin = large.first_where(i => shows(sweep, galaxy, i, sweep.landing(galaxy, tried)))
+          else continue
+        found.push((sweep.ray(tried), sweep.ray(twin)))
         break
       }
     }
@@ -104,7 +91,7 @@ fn picked(sky: Sky, ray: Point) -> Image {
 }
 
 fn expect_parted_views_to_link(sky: Sky, sweep: Sweep, id: GalaxyId) -> ignorable Size {
-  pairs = sweep.parted_views(sky, id)
+  pairs = parted_views(sweep, sky, id)
   for (one, other) in pairs {
     expect Link { first: picked(sky, one), second: picked(sky, other) }.verdict() == :twins
   }
@@ -163,7 +150,7 @@ test "a galaxy that's seen once is one image, outlying clumps and all" (
   gentle = Mass { center: middle, strength: 8.0, core: 12.0, flattening: 0.15 }
   sky = sky_of([looks.galaxy(6.0 * spread(x), 6.0 * spread(y))], mass: gentle)
   sweep = Sweep.of(sky, middle)
-  islands = sweep.islands(sky.galaxies[0]).sorted_by(it => -it.size)
+  islands = islands_of(sweep, sky.galaxies[0]).sorted_by(it => -it.size)
   for island in islands[..min(islands.size, 6)] {
     expect picked(sky, sweep.ray(island[0])).id.number == 0
   }

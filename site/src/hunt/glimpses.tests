@@ -6,6 +6,7 @@ import ../sky/sky { GalaxyId, Sky }
 import ./first_field { horseshoe, tangle, whirlpool }
 import ./image { image_along }
 import ./logbook { Link }
+import ./sweep { Sweep, is_cut_off, side }
 
 test "a glimpse of a galaxy from behind a brighter one is a twin of its clear image" {
   (field, glimpse, clear) = each(
@@ -52,46 +53,36 @@ test "hiding the glare changes a click only where it would have picked a golden 
   expect uncovered > 0
 }
 
-// The model tries a square of this many rays a side, a tenth of an arcsecond apart.
-const side = 601
+// Groups the rays that land on or near a galaxy, with plain dark sky between the groups.
+fn glows(sweep: Sweep, galaxy: Galaxy) -> List<List<Int>> {
+  var is_left = List.filled_by(
+    side * side,
+    index => galaxy.on_face(sweep.landing(galaxy, index)).length() < 1.6,
+  )
 
-fn ray_at(center: Point, index: Int) -> Point {
-  center + Point { x: F64(index % side - side / 2), y: F64(index / side - side / 2) } * 0.1
-}
-
-// Groups the rays that land on or near a galaxy into islands, with plain dark sky between them.
-fn islands(galaxy: Galaxy, center: Point, bends: [Point]) -> List<List<Point>> {
-  var is_left = List.filled_by(bends.size, index => {
-    galaxy.on_face(ray_at(center, index) - bends[index] * galaxy.depth.lever).length() < 1.6
-  })
-
-  var found = List<List<Point>>()
-  for start in 0..bends.size {
+  var found = List<List<Int>>()
+  for start in 0..side * side {
     if not is_left[start] { continue }
-    var island = List<Point>(), waiting: List<Int> = [start]
+    var glow = List<Int>(), waiting: List<Int> = [start]
     while waiting.pop() is some(index) {
       if is_left.get(index) != true { continue }
       is_left[index] = false
-      island.push(ray_at(center, index))
+      glow.push(index)
       waiting.extend([index - 1, index + 1, index - side, index + side])
     }
 
-    found.push(island)
+    found.push(glow)
   }
 
   found
 }
 
-// Whether an island runs off the square, beyond which it might join another.
-fn is_cut_off(island: [Point], center: Point) -> Bool {
-  island.any(ray => max((ray - center).x.abs(), (ray - center).y.abs()) > 29.95)
-}
-
-// A ray on each island where the galaxy can be seen at all.
-fn clicks_on(sky: Sky, id: GalaxyId, center: Point, bends: [Point], glare: Glare) -> List<Point> {
-  islands(sky.galaxies[id], center, bends)
-    .filter(island => not is_cut_off(island, center))
-    .filter_map(island => island.first_where(ray => sky.galaxy_along(ray, glare) == id))
+// A ray in each glow where the galaxy can be seen at all.
+fn clicks_on(sky: Sky, id: GalaxyId, sweep: Sweep, glare: Glare) -> List<Point> {
+  glows(sweep, sky.galaxies[id])
+    .filter(glow => not is_cut_off(glow))
+    .filter_map(glow => glow.first_where(i => sky.galaxy_along(sweep.ray(i), glare) == id))
+    .map(index => sweep.ray(index))
 }
 
 test "two views of a galaxy with dark sky between them are twins, however little shows" {
@@ -100,11 +91,11 @@ test "two views of a galaxy with dark sky between them are twins, however little
   glare = each(Glare.shown, :hidden)
   sky = Layout.of(field).sky
   center = sky.lens.clumps[clump].center
-  bends = List.filled_by(side * side, index => sky.lens.bend(ray_at(center, index)))
+  sweep = Sweep.of(sky, center)
   var pairs = 0
   for id, galaxy in sky.galaxies {
     if galaxy.depth == :foreground or galaxy.center.distance_to(center) > 14.0 { continue }
-    images = clicks_on(sky, id, center, bends, glare)
+    images = clicks_on(sky, id, sweep, glare)
       .map(ray => image_along(sky, ray, glare) else panic("the galaxy is seen there"))
     for later, second in images {
       for first in images[..later] { expect Link { first, second }.verdict() == :twins }

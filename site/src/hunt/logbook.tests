@@ -53,7 +53,7 @@ test "a patch is solved, and can be unbent, once every family is linked" {
   expect field.lens.after(book.unbend(challenge, 1.0)).bend(right) == Point {}
 }
 
-// The ticket's words, followed slowly: all that links lead to from one image.
+// A slow model of being joined: all that links lead to from one image.
 fn reached_from(links: [Link], start: ImageId) -> Set<ImageId> {
   var reached = Set.of([start])
   for _ in links {

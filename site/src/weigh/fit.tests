@@ -77,7 +77,7 @@ test "the true mass puts every dot exactly on its galaxy's center" {
   }
 }
 
-// The ticket's words, step by step. The layout lists each clump's heaviest mass first.
+// README.md's rule for a dot, step by step. The layout lists each clump's heaviest mass first.
 fn slow_dot(sky: Sky, patch: Challenge, trial: Trial, dot: Dot) -> Point {
   (galaxy, strength) = (sky.galaxies[dot.galaxy], F64(trial.strength) / 10.0)
   stand_in = Mass {
