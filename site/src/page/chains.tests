@@ -1,16 +1,14 @@
 // Images that are linked in separate groups, which have to be joined into one chain.
-import json
 import test_tabs { BrowserTab, css, wait }
 import ../hunt/first_field { cloverleaf_center, leaves }
 import ../hunt/image { image_along }
-import ../hunt/records { Records }
 import ../sky/geometry { Point }
 import ../sky/layout { Layout }
 import ../sky/samples { at }
 import ../sky/sky { Sky }
 import ./stargazer {
   ask, click_on, entries, headline, is_circled, is_gold, is_violet, link, open_at, open_page,
-  progress, settle, telescope_of, travel_to,
+  progress, saved_links, settle, telescope_of, travel_to,
 }
 
 with test_tabs
@@ -25,10 +23,6 @@ fn link_two_pairs(tab: BrowserTab) {
   link(tab, a, b)
   tab.press("escape")
   link(tab, c, d)
-}
-
-fn saved_links(tab: BrowserTab) -> Size {
-  json.decode<Records>(tab.stored(:unsent, "logbook") else return 0).entries.size
 }
 
 // A thread bows to one side, so that its middle is an eighth of its length off the straight line,

@@ -9,23 +9,15 @@ import ../weigh/fit
 import ../weigh/trial { Trial }
 import ../weigh/weighings { Weighings }
 import ./stargazer {
-  entries, headline, is_inside, link, open_page, progress, settle, solve, solve_ring, travel_to,
-  windows,
+  entries, field_name, headline, is_inside, link, open_page, progress, reload_with, saved, settle,
+  solve, solve_ring, travel_to, warns, windows,
 }
 import ./weigher { set_trial, weigh }
 
 with test_tabs
 
-fn warns(tab: BrowserTab) -> Bool { tab.is_visible("Some saved work couldn’t be read") }
-
-fn saved(tab: BrowserTab, key: Str) -> Text {
-  tab.stored(:unsent, key) else panic("nothing is saved as {key}")
-}
-
-fn reload_with(tab: BrowserTab, key: Str, text: Str) {
-  tab.store(:unsent, key, text, is_heard: false)
-  tab.reload()
-  settle(tab)
+fn step_there_and_back(tab: BrowserTab) {
+  for button in ["Next field", "Previous field"] { tab.click(button) }
 }
 
 test "an unreadable link costs only itself, and the rest outlast a save" {
@@ -41,7 +33,7 @@ test "an unreadable link costs only itself, and the rest outlast a save" {
 
   reload_with(tab, "logbook", saved(tab, "logbook").replace(`"x":870.`, damage))
   expect progress(tab) == "1 of 12 patches solved" and warns(tab)
-  for button in ["Next field", "Previous field"] { tab.click(button) }
+  step_there_and_back(tab)
   expect warns(tab)
   tab.reload()
   expect entries(tab) == ["The Horseshoe 2 of 2 images linked"]
@@ -79,6 +71,40 @@ test "an unreadable trial costs only itself, and the rest outlast the next one" 
   tab.click("Record")
   tab.reload()
   expect progress(tab) == "2 of 12 patches solved, 2 weighed"
+}
+
+test "a damaged number for the latest field is warned of, and costs no link" {
+  set_time_limit(120s)
+  tab = open_page()
+  reload_with(tab, "logbook", `{"latest_field":0,"entries":[` + ring_link + "]}")
+  expect field_name(tab) == "Field 1" and progress(tab) == "1 of 12 patches solved" and warns(tab)
+
+  step_there_and_back(tab)
+  tab.reload()
+  expect progress(tab) == "1 of 12 patches solved" and not warns(tab)
+}
+
+test "a damaged entry doesn't cost the number of the latest field" {
+  set_time_limit(120s)
+  tab = open_page()
+  reload_with(tab, "logbook", `{"latest_field":2,"entries":[7,` + ring_link + "]}")
+  expect field_name(tab) == "Field 2" and warns(tab)
+  tab.click("Previous field")
+  expect progress(tab) == "1 of 12 patches solved"
+}
+
+test "damage to what the first versions saved is warned of at each visit, and is left as it is" {
+  set_time_limit(120s)
+  text = `{"entries":[7,` + ring_link + "]}"
+  tab = open_page()
+  tab.store(:local, "records", text, is_heard: false)
+  tab.reload()
+  expect progress(tab) == "1 of 12 patches solved" and warns(tab)
+
+  step_there_and_back(tab)
+  tab.reload()
+  expect progress(tab) == "1 of 12 patches solved" and warns(tab)
+  expect tab.stored(:local, "records") == text
 }
 
 // Every way that we can think of to spoil an entry, while the text stays JSON.

@@ -1,17 +1,15 @@
 import json
-import test_tabs { BrowserTab, css, wait }
+import test_tabs { wait }
 import ../hunt/field { Field }
 import ../hunt/first_field { cloverleaf, hearts_of, ring, ring_hearts }
 import ../hunt/logbook { Link }
 import ../hunt/records { Records }
 import ./stargazer {
-  brightness_at, click_on, entries, headline, link, open_page, progress, settle, solve_ring,
-  telescope_of, travel_to,
+  brightness_at, click_on, entries, field_name, headline, link, open_page, progress, settle,
+  solve_ring, telescope_of, travel_to,
 }
 
 with test_tabs
-
-fn field_name(tab: BrowserTab) -> Text { tab.texts(css(".field-picker span")).join(" ") }
 
 test "links outlast a reload, and a link that's made again is saved once" {
   set_time_limit(120s)

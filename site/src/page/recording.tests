@@ -2,13 +2,13 @@
 import test_tabs { BrowserTab, css, wait }
 import ../hunt/field { Field }
 import ../hunt/first_field {
-  cloverleaf, cloverleaf_center, hearts_of, horseshoe, leaves, ring_center, ring_link, twins,
+  cloverleaf, cloverleaf_center, hearts_of, horseshoe, leaves, ring, ring_center, ring_link, twins,
 }
 import ../sky/geometry { Point }
 import ../sky/samples { at }
 import ./stargazer {
-  brightness_at, clear_storage, click_on, entries, link, open_page, progress, settle, solve,
-  telescope_of, travel_to, windows,
+  brightness_at, clear_storage, click_on, entries, headline, link, open_page, progress, settle,
+  solve, solve_ring, telescope_of, travel_to, windows,
 }
 import ./weigher {
   is_weighing, miss_of, open_weighing, readings, set, set_trial, status, trial_of, weigh,
@@ -65,6 +65,34 @@ test "only a trial that fits is recorded, and that reveals the truth" {
 
   tab.click("Next field")
   expect progress(tab) == "0 of 12 patches solved"
+}
+
+test "README.md's first patch goes as it's shown" {
+  set_time_limit(120s)
+  tab = open_page("/?field=1")
+  click_on(tab, ring[0])
+  expect headline(tab) == "Now find its twin"
+  click_on(tab, ring[1])
+  expect headline(tab) == "The Horseshoe is solved"
+
+  tab.click("Unbend the light")
+  settle(tab)
+  expect headline(tab) == "Behind The Horseshoe"
+  tab.click("Bend it back")
+  settle(tab)
+
+  weigh(tab, horseshoe)
+  record_ring(tab)
+  expect entries(tab) == [weighed_ring] and progress(tab) == "1 of 12 patches solved, 1 weighed"
+}
+
+test "a patch that's just been solved is weighed and recorded from the notice" {
+  set_time_limit(120s)
+  tab = open_page("/?field=1")
+  solve_ring(tab)
+  tab.click(css(".notice button", text: "Weigh"))
+  record_ring(tab)
+  expect entries(tab) == [weighed_ring] and progress(tab) == "1 of 12 patches solved, 1 weighed"
 }
 
 test "an entry keeps the true weight on one line, however wide the logbook is" {

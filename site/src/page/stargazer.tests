@@ -119,6 +119,24 @@ pub fn progress(tab: BrowserTab) -> Text { tab.texts(css(".progress p")).join(" 
 
 pub fn entries(tab: BrowserTab) -> List<Text> { tab.texts(css(".findings li .plain")) }
 
+pub fn field_name(tab: BrowserTab) -> Text { tab.texts(css(".field-picker span")).join(" ") }
+
+pub fn warns(tab: BrowserTab) -> Bool { tab.is_visible("Some saved work couldn’t be read") }
+
+pub fn saved(tab: BrowserTab, key: Str) -> Text {
+  tab.stored(:unsent, key) else panic("nothing is saved as {key}")
+}
+
+pub fn reload_with(tab: BrowserTab, key: Str, text: Str) {
+  tab.store(:unsent, key, text, is_heard: false)
+  tab.reload()
+  settle(tab)
+}
+
+pub fn saved_links(tab: BrowserTab) -> Size {
+  json.decode<Records>(tab.stored(:unsent, "logbook") else return 0).entries.size
+}
+
 // Saves a logbook that solves just these patches of the first field.
 pub fn solve(tab: BrowserTab, patches: [Challenge]) {
   var records = Records {}

@@ -6,10 +6,11 @@ import ../hunt/image { images_of }
 import ../hunt/logbook { Link }
 import ../hunt/records { Records }
 import ../sky/geometry { Point }
+import ../sky/samples { at }
 import ../sky/sky { Sky }
 import ./stargazer {
-  brightness_at, clear_storage, click_on, headline, link, open_page, progress, settle, sky_canvas,
-  solve_ring, telescope_of, travel_to,
+  brightness_at, clear_storage, click_on, field_name, headline, link, open_page, progress, settle,
+  sky_canvas, solve_ring, telescope_of, travel_to,
 }
 
 with test_tabs
@@ -115,6 +116,47 @@ test "a click on an unbent patch bends it back, and marks nothing that wasn't sh
   click_on(tab, ring_hearts().0)
   settle(tab)
   expect not tab.is_visible("Bend it back") and headline(tab) == "Find a galaxy that appears twice"
+}
+
+test "a click beyond an unbent patch's reach ends the unbending, and picks what's there" {
+  set_time_limit(120s)
+  tab = open_page()
+  solve_ring(tab)
+  tab.click("Unbend the light")
+  settle(tab)
+  zoom_out(tab, 2)
+  expect headline(tab) == "Behind The Horseshoe" and not is_lit(tab, ring[0])
+
+  click_on(tab, at(541.9, 344.4))
+  expect headline(tab) == "Now find its twin" and not tab.is_visible("Bend it back")
+  settle(tab)
+  expect is_lit(tab, ring[0]) and is_lit(tab, ring[1])
+}
+
+test "a hint ends the unbending and brings back the marks, but not the glare" {
+  set_time_limit(120s)
+  tab = open_page()
+  solve_ring(tab)
+  for button in ["Hide glare", "Hide marks", "Unbend the light"] { tab.click(button) }
+  settle(tab)
+  expect headline(tab) == "Behind The Horseshoe" and tab.is_visible("Show marks")
+
+  tab.click("Hint")
+  expect headline(tab) == "Something here is bending light" and not tab.is_visible("Bend it back")
+  expect tab.is_visible("Hide marks") and tab.is_visible("Show glare")
+}
+
+test "changing field stops an unbending that's on its way" {
+  set_time_limit(120s)
+  tab = open_page()
+  solve_ring(tab)
+  travel_to(tab, at(100.0, 100.0))
+  tab.click("Unbend The Horseshoe")
+  wait(300ms)
+  tab.click("Next field")
+  wait(4s)
+  expect field_name(tab) == "Field 2" and not tab.is_visible("Bend it back")
+  expect telescope_of(tab).aim.center.distance_to(at(466.0, 326.0)) < 0.01
 }
 
 test "a patch bends back when the telescope leaves it" {

@@ -3,7 +3,8 @@ import test_tabs { BrowserTab }
 import ../sky/geometry { Point }
 import ../sky/samples { at }
 import ./stargazer {
-  brightness_at, click_on, entries, headline, link, open_at, settle, telescope_of,
+  brightness_at, click_on, entries, headline, link, open_at, reload_with, saved, saved_links,
+  settle, telescope_of, travel_to, warns,
 }
 
 with test_tabs
@@ -19,6 +20,7 @@ fn is_marked(tab: BrowserTab, place: Point) -> Bool {
 
 // The Whirlpool, in field 447.
 const faint_arc = at(541.6, 563.5)
+const end_of_faint_arc = at(546.0, 564.3)
 const spiral = at(561.9, 547.2)
 
 test "a faint arc is marked where it is, and links to the spiral across dark sky from it" {
@@ -44,10 +46,27 @@ test "a view of nothing but a galaxy's outskirts links to its twin" {
 test "the faint arc is one image, and so is the spiral with its tail" {
   set_time_limit(120s)
   tab = open_at(447, faint_arc)
-  for (first, second) in [(faint_arc, at(546.0, 564.3)), (spiral, at(561.9, 550.5))] {
+  for (first, second) in [(faint_arc, end_of_faint_arc), (spiral, at(561.9, 550.5))] {
     link(tab, first, second)
     expect headline(tab) == "That’s the same image"
   }
+}
+
+test "a chain can lead by way of a view that's set apart, clicked in two places" {
+  set_time_limit(120s)
+  twin = at(534.7, 540.9)
+  tab = open_at(447, faint_arc)
+  link(tab, spiral, faint_arc)
+  tab.click("Let go")
+  link(tab, end_of_faint_arc, twin)
+  for _ in 0..2 {
+    expect entries(tab) == ["The Whirlpool 2 of 6 images linked"]
+    tab.reload()
+  }
+
+  travel_to(tab, faint_arc)
+  link(tab, spiral, twin)
+  expect headline(tab) == "The same galaxy" and saved_links(tab) == 2
 }
 
 // The Whirlpool, in field 18. A golden galaxy drowns out the first.
@@ -75,6 +94,23 @@ test "an uncovered knot is marked where it is, and its link counts with the glar
   for _ in 0..2 {
     expect entries(tab) == ["The Whirlpool 1 of 10 images linked"]
     tab.reload()
+  }
+}
+
+test "an uncovered knot is saved with two marks, and its link needs them both" {
+  set_time_limit(120s)
+  (hidden, set_apart) = (`,"glare":"hidden"`, `,"is_set_apart":true`)
+  tab = open_without_glare(18, rose_knots[0])
+  link(tab, rose_knots[0], rose_knots[1])
+  text = saved(tab, "logbook")
+  (first, some(second)) = text.cut_text(`"second"`) else panic("a link has a second place")
+  for mark in [hidden, set_apart] { expect first.contains(mark) and not second.contains(mark) }
+
+  tab.reload()
+  expect entries(tab) == ["The Whirlpool 1 of 10 images linked"]
+  for marks in [hidden, set_apart, hidden + set_apart] {
+    reload_with(tab, "logbook", text.replace(marks, ""))
+    expect entries(tab).is_empty() and not warns(tab)
   }
 }
 
