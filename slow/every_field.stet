@@ -60,10 +60,10 @@ fn finishes_from_pairs(field: Field) -> Bool {
   false
 }
 
-fn is_weighed_by_hints(field: Field, patch: Challenge) -> Bool {
-  var trial = fit.first_trial(patch)
+fn is_weighed_by_hints(field: Field, challenge: Challenge) -> Bool {
+  var trial = fit.first_trial(challenge)
   for _ in 0..250 {
-    match advise(field.sky, patch, edit trial) {
+    match advise(field.sky, challenge, edit trial) {
       :record => return true
       :heavier => trial.set(:strength, trial.value(:strength) + 0.1)
       :lighter => trial.set(:strength, trial.value(:strength) - 0.1)
@@ -75,14 +75,15 @@ fn is_weighed_by_hints(field: Field, patch: Challenge) -> Bool {
 }
 
 // From any start, hints lead to the trial that's nearest the truth, so that one has to fit.
-fn best_trial(field: Field, patch: Challenge) -> Trial {
-  Trial.nearest_to(fit.true_mass(field.sky, patch))
+fn best_trial(field: Field, challenge: Challenge) -> Trial {
+  Trial.nearest_to(fit.true_mass(field.sky, challenge))
 }
 
 // Whether the faces of its galaxies are only seen in the circle that's kept clear of the panel.
-fn is_framed(field: Field, patch: Challenge) -> Bool {
-  (center, room) = (field.sky.lens.clumps[patch.clump].center, outline.room_for(field.sky, patch))
-  hits = patch.families.flat_map(family => rays.hits_on(field.sky, family.galaxy))
+fn is_framed(field: Field, challenge: Challenge) -> Bool {
+  (center, room) =
+    (field.sky.lens.clumps[challenge.clump].center, outline.room_for(field.sky, challenge))
+  hits = challenge.families.flat_map(family => rays.hits_on(field.sky, family.galaxy))
   hits.all(hit => hit.out >= 1.0 or hit.ray.distance_to(center) < room)
 }
 
@@ -112,12 +113,14 @@ fn play(number: Int) -> Outcome {
     is_solved: field.challenges.all(challenge => book.has_solved(challenge))
       and finishes_from_pairs(field),
     is_weighed: field.challenges.all(
-      patch => is_weighed_by_hints(field, patch)
-        and is_framed(field, patch)
-        and fit.judge(field.sky, patch, best_trial(field, patch)) == :fits
+      challenge => is_weighed_by_hints(field, challenge)
+        and is_framed(field, challenge)
+        and fit.judge(field.sky, challenge, best_trial(field, challenge)) == :fits
     ),
     worst_miss: field.challenges
-        .map(patch => fit.miss(fit.dots(field.sky, patch, best_trial(field, patch).mass())))
+        .map(
+          challenge => fit.miss(fit.dots(field.sky, challenge, best_trial(field, challenge).mass()))
+        )
         .max()
       else 0.0,
   }

@@ -61,7 +61,7 @@ pub spec fn Family.is_seen_in(self, sky: Sky) -> Bool {
     }
 }
 
-// `clump` is the position in the lens of the masses that make these images.
+// What a patch asks for. `clump` is the position in the lens of the masses that make these images.
 pub type Challenge { pub readonly clump: Size, pub readonly families: List<Family> }
   claim @families.size >= 1
 

@@ -11,7 +11,7 @@ pub type Hint = visit(Challenge) | look_at(Image)
 // Returns none once the field is solved.
 pub fn next(field: Field, book: Logbook, telescope: Telescope, held: Image?) -> Hint? {
   claim (result is none) == every challenge in field.challenges { book.has_solved(challenge) }
-  claim if result is some(:visit(patch)) { not book.has_solved(patch) }
+  claim if result is some(:visit(challenge)) { not book.has_solved(challenge) }
 
   // It never circles an image that can't be picked.
   claim if result is some(:look_at(image)) { is_picked_at_heart(field.sky, image) }
@@ -52,6 +52,6 @@ fn loose_end(challenge: Challenge, book: Logbook) -> Image {
   proof logbook.can_be_solved(challenge)
   if book.missing(challenge).first() is some(image) { return image }
   family = challenge.families.first_where(it => not book.has_joined(it))
-    else panic("the patch is unsolved")
+    else panic("the challenge is unsolved")
   family.images[0]
 }

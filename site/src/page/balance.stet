@@ -20,13 +20,13 @@ table words_for(advice: Advice?, verdict: Fit, is_recorded: Bool) -> Str {
 
 pub view Balance(session: Session) {
   live mass = session.trial.mass()
-  live dots = fit.dots(night.field.sky, session.patch, @mass)
-  live verdict = fit.judge(night.field.sky, session.patch, session.trial)
-  live weighed = night.weighed(session.patch)
+  live dots = fit.dots(night.field.sky, session.challenge, @mass)
+  live verdict = fit.judge(night.field.sky, session.challenge, session.trial)
+  live weighed = night.weighed(session.challenge)
 
-  <section class="balance" key={session.patch.clump} aria-labelledby="balance-title">
+  <section class="balance" key={session.challenge.clump} aria-labelledby="balance-title">
     <header>
-      <h2 id="balance-title">"Weighing {night.name_of(session.patch)}"</h2>
+      <h2 id="balance-title">"Weighing {night.name_of(session.challenge)}"</h2>
       <button class="small" autofocus on.click={weighing.end()}>"Close"</button>
     </header>
     <div class="settings">

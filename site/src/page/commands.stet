@@ -32,7 +32,7 @@ fn run(command: Action) {
     :hint => marking.ask_for_hint()
     :toggle_marks => marking.toggle_marks()
     :toggle_glare => marking.toggle_glare()
-    :back_out => if unbending.patch is none { abandon() } else { unbending.bend_back() }
+    :back_out => if unbending.challenge is none { abandon() } else { unbending.bend_back() }
     :help => @shows_help = true
   }
 }

@@ -56,8 +56,8 @@ test "a logbook that's cut off is warned of, and a new link is saved" {
 test "an unreadable trial costs only itself, and the rest outlast the next one" {
   set_time_limit(120s)
   tab = open_page()
-  patches = Field.of(1).challenges
-  solve(tab, [patches[horseshoe]])
+  challenges = Field.of(1).challenges
+  solve(tab, [challenges[horseshoe]])
   weigh(tab, horseshoe)
   set_trial(tab, "480 320 11.2")
   tab.click("Record")
@@ -65,7 +65,7 @@ test "an unreadable trial costs only itself, and the rest outlast the next one" 
   reload_with(tab, "weighings", saved(tab, "weighings").replace("]}", damaged))
   expect progress(tab) == "1 of 12 patches solved, 1 weighed" and warns(tab)
 
-  solve(tab, [patches[horseshoe], patches[twins]])
+  solve(tab, [challenges[horseshoe], challenges[twins]])
   weigh(tab, twins)
   set_trial(tab, "119.6 233.1 10.2")
   tab.click("Record")
@@ -136,9 +136,9 @@ test "wherever it's saved, no damage to other entries costs a link or a trial" {
     each((TabStorageArea.local, "records"), (:unsent, "logbook"), (:unsent, "weighings"))
   field = Field.of(1)
   var records = Records {}, weighings = Weighings {}
-  for patch in field.challenges[1..4] {
-    weighings.record(1, field.sky, patch, Trial.nearest_to(fit.true_mass(field.sky, patch)))
-    images = patch.images()
+  for challenge in field.challenges[1..4] {
+    weighings.record(1, field.sky, challenge, Trial.nearest_to(fit.true_mass(field.sky, challenge)))
+    images = challenge.images()
     for second in images[1..] { records.add(1, Link { first: images[0], second }) }
   }
 

@@ -20,7 +20,7 @@ pub view Notice() {
       <div role="alert">
         <Say title="The sky can’t be drawn">"The browser’s graphics stopped. Reload the page."</Say>
       </div>
-    } else if unbending.patch is some(challenge) {
+    } else if unbending.challenge is some(challenge) {
       <TrueFace challenge={challenge}/>
     } else if weighing.session is some(session) {
       <Balance session={session}/>

@@ -138,9 +138,9 @@ pub fn saved_links(tab: BrowserTab) -> Size {
 }
 
 // Saves a logbook that solves just these patches of the first field.
-pub fn solve(tab: BrowserTab, patches: [Challenge]) {
+pub fn solve(tab: BrowserTab, challenges: [Challenge]) {
   var records = Records {}
-  for family in patches.flat_map(patch => patch.families) {
+  for family in challenges.flat_map(it => it.families) {
     for second in family.images[1..] { records.add(1, Link { first: family.images[0], second }) }
   }
 

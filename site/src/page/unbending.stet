@@ -7,15 +7,15 @@ import ./animation
 import ./night
 import ./pointing
 
-pub var patch: Challenge? = none
+pub var challenge: Challenge? = none
 
 // How much of its mass has gone, from 0 to 1.
 pub var share = 0.0
 
 // What the picture should show. The logbook only allows it for a solved patch.
-pub live unbent = if @patch is some(patch) { night.logbook.unbend(patch, @share) } else { none }
+pub live unbent = if @challenge is some(it) { night.logbook.unbend(it, @share) } else { none }
 
-pub live clump = @patch.map(it => night.clump_of(it))
+pub live clump = @challenge.map(it => night.clump_of(it))
 
 pub action begin(challenge: Challenge) {
   restart if running
@@ -23,7 +23,7 @@ pub action begin(challenge: Challenge) {
   end()
   pointing.fly_to(framing(challenge))
   await until not pointing.fly_to.running
-  @patch = challenge
+  @challenge = challenge
   glide_to(1.0, 3s)
 }
 
@@ -67,7 +67,7 @@ action glide_to(target: F64, time: Duration) {
 
   start = @share
   await animation.play(time, gone => @share = mix(start, target, ease(gone)))
-  if target == 0.0 { @patch = none }
+  if target == 0.0 { @challenge = none }
 }
 
 pub live is_moving = begin.running or glide_to.running
@@ -85,7 +85,7 @@ pub fn cancel() {
 
 fn end() {
   set_share(0.0)
-  @patch = none
+  @challenge = none
 }
 
 // Whether the sky at this place may look different for the unbending.
@@ -101,7 +101,7 @@ task end_when_left_behind {
 
 // The logbook can lose links, as when the site's storage is cleared.
 task end_when_unsolved {
-  run while @patch is some(challenge) and not night.logbook.has_solved(challenge)
+  run while @challenge is some(it) and not night.logbook.has_solved(it)
 
   end()
 }

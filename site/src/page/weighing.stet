@@ -12,7 +12,7 @@ import ./pointing
 import ./trial_marks { TrialMarks }
 
 // `advice` is the latest hint, until she changes or records the trial.
-pub data Session { patch: Challenge, trial: Trial, advice: Advice? = none, grip: Grip? = none }
+pub data Session { challenge: Challenge, trial: Trial, advice: Advice? = none, grip: Grip? = none }
 
 pub var session: Session? = none
 
@@ -20,16 +20,19 @@ pub live marks = @session.map(it => marks_of(it))
 
 fn marks_of(it: Session) -> TrialMarks {
   (sky, mass) = (night.field.sky, it.trial.mass())
-  dots = fit.dots(sky, it.patch, mass).map(dot => (dot, sky.galaxies[dot.galaxy].tint))
-  TrialMarks { mass, dots, truth: night.weighed(it.patch)?.truth }
+  dots = fit.dots(sky, it.challenge, mass).map(dot => (dot, sky.galaxies[dot.galaxy].tint))
+  TrialMarks { mass, dots, truth: night.weighed(it.challenge)?.truth }
 }
 
-pub fn begin(patch: Challenge) {
-  if @session?.patch != patch {
-    @session = Session { patch, trial: night.saved_trial(patch) else fit.first_trial(patch) }
+pub fn begin(challenge: Challenge) {
+  if @session?.challenge != challenge {
+    @session = Session {
+      challenge,
+      trial: night.saved_trial(challenge) else fit.first_trial(challenge),
+    }
   }
 
-  keep_framed(patch)
+  keep_framed(challenge)
 }
 
 pub fn end() {
@@ -71,31 +74,33 @@ pub fn undo_drag() {
 }
 
 pub fn ask_for_hint() {
-  if edit @session is some(it) { it.advice = advise(night.field.sky, it.patch, edit it.trial) }
+  if edit @session is some(it) {
+    it.advice = advise(night.field.sky, it.challenge, edit it.trial)
+  }
 }
 
 pub fn record() {
   it = @session else return
-  if fit.judge(night.field.sky, it.patch, it.trial) != :fits { return }
-  night.record(it.patch, it.trial)
+  if fit.judge(night.field.sky, it.challenge, it.trial) != :fits { return }
+  night.record(it.challenge, it.trial)
   @session = Session { ..it, advice: none }
 }
 
 // Frames the patch once the panel is drawn, and again whenever the window changes size.
-action keep_framed(patch: Challenge) {
+action keep_framed(challenge: Challenge) {
   restart if running
 
   await next_draw()
   loop {
     size = pointing.telescope.size
-    pointing.fly_to(framing(patch))
+    pointing.fly_to(framing(challenge))
     await until pointing.telescope.size != size
   }
 }
 
 // The images go below the buttons, and above the panel unless that's beside the sky.
-fn framing(patch: Challenge) -> Aim {
-  (telescope, clump) = (pointing.telescope, night.clump_of(patch))
+fn framing(challenge: Challenge) -> Aim {
+  (telescope, clump) = (pointing.telescope, night.clump_of(challenge))
   bar = page.rect(".bar") else panic("the buttons are always drawn")
   panel = page.rect(".notice") else panic("the notice is always drawn")
   bottom = if panel.x < telescope.size.x {
@@ -106,7 +111,7 @@ fn framing(patch: Challenge) -> Aim {
 
   telescope.framing_between(
     clump.center,
-    outline.room_for(night.field.sky, patch),
+    outline.room_for(night.field.sky, challenge),
     bar.y + bar.height,
     bottom,
   )
@@ -114,7 +119,7 @@ fn framing(patch: Challenge) -> Aim {
 
 // The logbook can lose links, as when the site's storage is cleared.
 task end_when_unsolved {
-  run while @session is some(it) and not night.logbook.has_solved(it.patch)
+  run while @session is some(it) and not night.logbook.has_solved(it.challenge)
 
   end()
 }

@@ -19,8 +19,9 @@ table Recipe | strength: F64 | flattening: F64 | offset: F64 | satellites: Size 
   wisp       | 3.0           | 0.1             | 1.2         | 0                | 1
 }
 
-// The first is where the telescope starts. The wisps are too light to make a challenge.
-table Patch  | title: Str       | recipe: Recipe {
+// There's a plan for each patch of a field. The first is where the telescope starts. The wisps are
+// too light to make a challenge.
+table Plan   | title: Str       | recipe: Recipe {
   horseshoe  | "The Horseshoe"  | :horseshoe
   cloverleaf | "The Cloverleaf" | :cross
   scythe     | "The Scythe"     | :giant_arc
@@ -38,7 +39,7 @@ table Patch  | title: Str       | recipe: Recipe {
   ripple     | "The Ripple"     | :wisp
 }
 
-pub fn patch_name(clump: Size) -> Str { Patch.all[clump].title }
+pub fn patch_name(clump: Size) -> Str { Plan.all[clump].title }
 
 // This many clumps have a bright galaxy at the center to give them away. The rest are wholly dark.
 const lit_clumps = 6
@@ -51,7 +52,7 @@ pub data Layout { sky: Sky, sources: List<List<GalaxyId>> }
 
 pub fn Layout.of(field_number: Int) -> Layout {
   var rng = random.new(field_number)
-  recipes = Patch.all.map(patch => patch.recipe)
+  recipes = Plan.all.map(plan => plan.recipe)
   clumps = scatter_clumps(edit rng)
   var galaxies = population.scatter(edit rng).filter(galaxy => not crowds(galaxy, clumps))
   var sources = List<List<GalaxyId>>()
@@ -69,8 +70,8 @@ pub fn Layout.of(field_number: Int) -> Layout {
 // These are drawn first, so a test can have a field's masses without waiting for its galaxies.
 pub fn scatter_clumps(edit rng: Rng) -> List<Clump> {
   var clumps = List<Clump>()
-  for patch in Patch.all {
-    clumps.push(clump(edit rng, patch.recipe, open_place(edit rng, clumps)))
+  for plan in Plan.all {
+    clumps.push(clump(edit rng, plan.recipe, open_place(edit rng, clumps)))
   }
 
   clumps
@@ -112,7 +113,7 @@ fn clump(edit rng: Rng, recipe: Recipe, center: Point) -> Clump {
   Clump(center, masses)
 }
 
-// A large galaxy at the heart of a patch would hide its images, or be mistaken for one.
+// A large galaxy in the middle of a patch would hide its images, or be mistaken for one.
 fn crowds(galaxy: Galaxy, clumps: [Clump]) -> Bool {
   galaxy.radius > 1.2
     and clumps.any(

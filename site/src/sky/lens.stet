@@ -32,7 +32,7 @@ fn Mass.bend(self, ray: Point) -> Point {
 // The farthest from its center that it bends any ray.
 fn Mass.reach(self) -> F64 { @size() * reach_per_size / (1.0 - @flattening).sqrt() }
 
-// The masses that lie together in one patch of sky.
+// Masses that lie together. The sky that they bend is their patch.
 pub type Clump {
   pub readonly center: Point,
   pub readonly masses: List<Mass>,

@@ -67,9 +67,9 @@ test "in every field, no clump bends the rays to the galaxies behind another" {
   set_time_limit(120s)
   for number in 1..=last_field {
     clumps = lens_of_field(number).clumps
-    for i, patch in clumps {
+    for i, clump in clumps {
       for j, other in clumps {
-        expect i == j or patch.center.distance_to(other.center) - other.reach > patch.strength()
+        expect i == j or clump.center.distance_to(other.center) - other.reach > clump.strength()
       }
     }
   }

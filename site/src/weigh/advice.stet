@@ -8,17 +8,17 @@ import ./trial { Trial }
 pub type Advice = record | center | flattening | direction | heavier | lighter
 
 // Corrects one setting if need be, but never the strength, which would give the weight away.
-pub fn advise(sky: Sky, patch: Challenge, edit trial: Trial) -> Advice {
-  claim (result == :record) == is_fit(sky, patch, old trial)
+pub fn advise(sky: Sky, challenge: Challenge, edit trial: Trial) -> Advice {
+  claim (result == :record) == is_fit(sky, challenge, old trial)
   claim if result == :record { trial == old trial }
   claim trial.strength == old trial.strength
 
   // Doing as it says always gets nearer to the best trial, so the hints never go round in circles.
-  spec best = Trial.nearest_to(true_mass(sky, patch))
+  spec best = Trial.nearest_to(true_mass(sky, challenge))
   claim result == :record or old trial == best or gets_nearer(result, old trial, trial, best)
 
-  if judge(sky, patch, trial) == :fits { return :record }
-  lead_toward(Trial.nearest_to(true_mass(sky, patch)), edit trial)
+  if judge(sky, challenge, trial) == :fits { return :record }
+  lead_toward(Trial.nearest_to(true_mass(sky, challenge)), edit trial)
 }
 
 fn lead_toward(best: Trial, edit trial: Trial) -> Advice {

@@ -5,14 +5,17 @@ import ./fit { first_trial }
 
 test "The Whirlpool's hints correct its shape in turn, and only point toward its strength" {
   field = Field.of(1)
-  (sky, patch, center) = (field.sky, field.challenges[whirlpool], Point { x: 530.9, y: 77.0 })
-  var trial = first_trial(patch)
-  expect advise(sky, patch, edit trial) == :center and trial == Trial(center, 4.0, 0.0, 0.0)
-  expect advise(sky, patch, edit trial) == :flattening and trial == Trial(center, 4.0, 0.14, 0.0)
-  expect advise(sky, patch, edit trial) == :direction and trial == Trial(center, 4.0, 0.14, 28.0)
+  (sky, challenge, center) = (field.sky, field.challenges[whirlpool], Point { x: 530.9, y: 77.0 })
+  var trial = first_trial(challenge)
+  expect advise(sky, challenge, edit trial) == :center and trial == Trial(center, 4.0, 0.0, 0.0)
+  expect advise(sky, challenge, edit trial) == :flattening
+    and trial == Trial(center, 4.0, 0.14, 0.0)
+  expect advise(sky, challenge, edit trial) == :direction
+    and trial == Trial(center, 4.0, 0.14, 28.0)
   for (strength, advice) in [(4.0, Advice.heavier), (16.0, :lighter), (15.3, :record)] {
     trial.set(:strength, strength)
-    expect advise(sky, patch, edit trial) == advice and trial == Trial(center, strength, 0.14, 28.0)
+    expect advise(sky, challenge, edit trial) == advice
+      and trial == Trial(center, strength, 0.14, 28.0)
   }
 }
 
@@ -24,9 +27,9 @@ test "a trial that fits is left alone, though its shape isn't the true one" {
 }
 
 // Does as the hints say, a step of strength at a time.
-fn follow_hints(sky: Sky, patch: Challenge, edit trial: Trial) {
+fn follow_hints(sky: Sky, challenge: Challenge, edit trial: Trial) {
   for _ in 0..234 {
-    match advise(sky, patch, edit trial) {
+    match advise(sky, challenge, edit trial) {
       :record => return
       :heavier => trial.set_steps(:strength, trial.strength + 1)
       :lighter => trial.set_steps(:strength, trial.strength - 1)
@@ -39,11 +42,11 @@ test "following the hints weighs every patch, from the usual start or from eithe
   set_time_limit(120s)
   field = Field.of(each(1, 2, 34, 78, 1059))
   extremes = [Trial(Point {}, 2.0, 0.0, 0.0), Trial(Point { x: 960.0, y: 640.0 }, 25.0, 0.3, 179.0)]
-  for patch in field.challenges {
-    for start in [first_trial(patch), extremes[0], extremes[1]] {
+  for challenge in field.challenges {
+    for start in [first_trial(challenge), extremes[0], extremes[1]] {
       var trial = copy start
-      follow_hints(field.sky, patch, edit trial)
-      expect judge(field.sky, patch, trial) == :fits
+      follow_hints(field.sky, challenge, edit trial)
+      expect judge(field.sky, challenge, trial) == :fits
     }
   }
 }

@@ -8,27 +8,29 @@ import ./trial { Trial }
 const most_miss = 1.0
 const most_off_center = 2.0
 
-pub fn true_mass(sky: Sky, patch: Challenge) -> Mass { sky.lens.clumps[patch.clump].heaviest() }
+pub fn true_mass(sky: Sky, challenge: Challenge) -> Mass {
+  sky.lens.clumps[challenge.clump].heaviest()
+}
 
-pub fn first_trial(patch: Challenge) -> Trial {
+pub fn first_trial(challenge: Challenge) -> Trial {
   var total = Point {}
-  for image in patch.images() { total += image.heart }
-  Trial(total / F64(patch.images().size), 4.0, 0.0, 0.0)
+  for image in challenge.images() { total += image.heart }
+  Trial(total / F64(challenge.images().size), 4.0, 0.0, 0.0)
 }
 
 // `place` is where a mass says that the galaxy is, going by its image at `heart`.
 pub data Dot { galaxy: GalaxyId, heart: Point, place: Point }
 
 // A dot for each asked image, with `mass` standing in for the patch's heaviest.
-pub fn dots(sky: Sky, patch: Challenge, mass: Mass) -> List<Dot> {
-  spec images = patch.images()
+pub fn dots(sky: Sky, challenge: Challenge, mass: Mass) -> List<Dot> {
+  spec images = challenge.images()
   claim result.size == images.size
   claim every i, dot in result {
     dot.galaxy == images[i].id.galaxy and identical(dot.heart, images[i].heart)
   }
 
-  lens = sky.lens.with_stand_in(patch.clump, mass)
-  patch.images().map(image => trace_back(sky, lens, image.id.galaxy, image.heart))
+  lens = sky.lens.with_stand_in(challenge.clump, mass)
+  challenge.images().map(image => trace_back(sky, lens, image.id.galaxy, image.heart))
 }
 
 // A heart may show some other part of its galaxy than the center. So its dot is as far from the
@@ -65,19 +67,19 @@ pub fn miss_text(all: [Dot]) -> Text { ((miss(all) * 10.0).ceil() / 10.0).to_fix
 // A trial is `misplaced` if only its center is wrong.
 pub type Fit = fits | misplaced | misses
 
-pub fn judge(sky: Sky, patch: Challenge, trial: Trial) -> Fit {
-  claim (result == :fits) == is_fit(sky, patch, trial)
-  claim (result == :misses) == not do_meet(dots(sky, patch, trial.mass()))
+pub fn judge(sky: Sky, challenge: Challenge, trial: Trial) -> Fit {
+  claim (result == :fits) == is_fit(sky, challenge, trial)
+  claim (result == :misses) == not do_meet(dots(sky, challenge, trial.mass()))
 
-  if not (miss(dots(sky, patch, trial.mass())) <= most_miss) { return :misses }
-  off_center = trial.center().distance_to(true_mass(sky, patch).center)
+  if not (miss(dots(sky, challenge, trial.mass())) <= most_miss) { return :misses }
+  off_center = trial.center().distance_to(true_mass(sky, challenge).center)
   if off_center <= most_off_center { :fits } else { :misplaced }
 }
 
 // These take their limits from README.md.
-pub spec fn is_fit(sky: Sky, patch: Challenge, trial: Trial) -> Bool {
-  do_meet(dots(sky, patch, trial.mass()))
-    and trial.center().distance_to(true_mass(sky, patch).center) <= 2.0
+pub spec fn is_fit(sky: Sky, challenge: Challenge, trial: Trial) -> Bool {
+  do_meet(dots(sky, challenge, trial.mass()))
+    and trial.center().distance_to(true_mass(sky, challenge).center) <= 2.0
 }
 
 spec fn do_meet(all: [Dot]) -> Bool {

@@ -70,15 +70,15 @@ test "the clusters have a dot for each asked image of each galaxy" {
 
 test "the true mass puts every dot exactly on its galaxy's center" {
   field = Field.of(each(1, 34, 78, 1059))
-  for patch in field.challenges {
-    for dot in dots(field.sky, patch, true_mass(field.sky, patch)) {
+  for challenge in field.challenges {
+    for dot in dots(field.sky, challenge, true_mass(field.sky, challenge)) {
       expect dot.place == field.sky.galaxies[dot.galaxy].center
     }
   }
 }
 
 // README.md's rule for a dot, step by step. The layout lists each clump's heaviest mass first.
-fn slow_dot(sky: Sky, patch: Challenge, trial: Trial, dot: Dot) -> Point {
+fn slow_dot(sky: Sky, challenge: Challenge, trial: Trial, dot: Dot) -> Point {
   (galaxy, strength) = (sky.galaxies[dot.galaxy], F64(trial.strength) / 10.0)
   stand_in = Mass {
     center: Point { x: F64(trial.x), y: F64(trial.y) } / 10.0,
@@ -89,7 +89,7 @@ fn slow_dot(sky: Sky, patch: Challenge, trial: Trial, dot: Dot) -> Point {
   }
 
   var clumps = copy sky.lens.clumps
-  clumps[patch.clump] = Clump(stand_in.center, [stand_in] + clumps[patch.clump].masses[1..])
+  clumps[challenge.clump] = Clump(stand_in.center, [stand_in] + clumps[challenge.clump].masses[1..])
   off_center = sky.landing(dot.heart, galaxy.depth) - galaxy.center
   dot.heart - Lens { clumps }.bend(dot.heart) * galaxy.depth.lever - off_center
 }
@@ -97,13 +97,15 @@ fn slow_dot(sky: Sky, patch: Challenge, trial: Trial, dot: Dot) -> Point {
 test "the dots agree with a slow tracing, for trials of every shape, near and far" {
   field = Field.of(each(1, 2))
   var rng = random.new(7)
-  for patch in field.challenges {
+  for challenge in field.challenges {
     for distance in [0.0, 1.0, 5.0, 20.0, 60.0, 100.0, 900.0] {
-      center = true_mass(field.sky, patch).center + Point.heading(rng.float() * 7.0) * distance
+      center = true_mass(field.sky, challenge).center + Point.heading(rng.float() * 7.0) * distance
       trial = Trial(center, rng.float() * 26.0, rng.float() * 0.31, rng.float() * 180.0)
-      found = dots(field.sky, patch, trial.mass())
-      expect found.map(dot => dot.heart) == patch.images().map(image => image.heart)
-      expect found.all(dot => dot.place.distance_to(slow_dot(field.sky, patch, trial, dot)) < 1e-9)
+      found = dots(field.sky, challenge, trial.mass())
+      expect found.map(dot => dot.heart) == challenge.images().map(image => image.heart)
+      expect found.all(
+        dot => dot.place.distance_to(slow_dot(field.sky, challenge, trial, dot)) < 1e-9
+      )
     }
   }
 }

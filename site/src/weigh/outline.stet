@@ -27,11 +27,11 @@ pub fn half_width(mass: Mass) -> F64 {
 
 // The radius around a patch's center that has to be in sight while it's weighed. That holds its
 // arcs, which reach a little beyond their hearts, and the knobs of a trial that's about right.
-pub fn room_for(sky: Sky, patch: Challenge) -> F64 {
-  center = sky.lens.clumps[patch.clump].center
-  farthest = patch.images().map(image => image.heart.distance_to(center)).max()
-    else panic("a patch has images")
-  max(farthest + 3.0, half_length(fit.true_mass(sky, patch)) + 5.0)
+pub fn room_for(sky: Sky, challenge: Challenge) -> F64 {
+  center = sky.lens.clumps[challenge.clump].center
+  farthest = challenge.images().map(image => image.heart.distance_to(center)).max()
+    else panic("a challenge has images")
+  max(farthest + 3.0, half_length(fit.true_mass(sky, challenge)) + 5.0)
 }
 
 // The strength at which the outline would pass through a place.

@@ -60,20 +60,26 @@ pub fn Weighings.trial_for(self, field: FieldNumber, clump: Size) -> Trial? {
 }
 
 // Saves a trial in place of the patch's earlier one, unless it doesn't fit.
-pub fn Weighings.record(edit self, field: FieldNumber, sky: Sky, patch: Challenge, trial: Trial) {
-  claim if not is_fit(sky, patch, trial) { identical(self, old self) }
-  claim if is_fit(sky, patch, trial) { @trial_for(field, patch.clump) == trial }
+pub fn Weighings.record(
+  edit self,
+  field: FieldNumber,
+  sky: Sky,
+  challenge: Challenge,
+  trial: Trial,
+) {
+  claim if not is_fit(sky, challenge, trial) { identical(self, old self) }
+  claim if is_fit(sky, challenge, trial) { @trial_for(field, challenge.clump) == trial }
 
   // No other patch's trial is lost or changed, in any field.
   claim identical(
-    @entries.filter(it => not it.is_of(field, patch.clump)),
-    (old @entries).filter(it => not it.is_of(field, patch.clump)),
+    @entries.filter(it => not it.is_of(field, challenge.clump)),
+    (old @entries).filter(it => not it.is_of(field, challenge.clump)),
   )
 
-  if judge(sky, patch, trial) != :fits { return }
+  if judge(sky, challenge, trial) != :fits { return }
   proof reads_back(trial)
-  @entries.retain(it => not it.is_of(field, patch.clump))
-  @entries.push(Weighing { field, clump: patch.clump, trial: settings_of(trial) })
+  @entries.retain(it => not it.is_of(field, challenge.clump))
+  @entries.push(Weighing { field, clump: challenge.clump, trial: settings_of(trial) })
 }
 
 // The page shows a true weight or outline only from one of these.
@@ -84,16 +90,16 @@ pub fn Weighings.weighed(
   field: FieldNumber,
   sky: Sky,
   book: Logbook,
-  patch: Challenge,
+  challenge: Challenge,
 ) -> Weighed? {
-  spec saved = @trial_for(field, patch.clump)
+  spec saved = @trial_for(field, challenge.clump)
   claim (result is not none)
-    == (book.has_solved(patch) and saved is some(trial) and is_fit(sky, patch, trial))
+    == (book.has_solved(challenge) and saved is some(trial) and is_fit(sky, challenge, trial))
   claim if result is some(it) {
-    saved == it.trial and identical(it.truth, true_mass(sky, patch))
+    saved == it.trial and identical(it.truth, true_mass(sky, challenge))
   }
 
-  trial = try @trial_for(field, patch.clump)
-  if not book.has_solved(patch) or judge(sky, patch, trial) != :fits { return none }
-  Weighed { trial, truth: true_mass(sky, patch) }
+  trial = try @trial_for(field, challenge.clump)
+  if not book.has_solved(challenge) or judge(sky, challenge, trial) != :fits { return none }
+  Weighed { trial, truth: true_mass(sky, challenge) }
 }

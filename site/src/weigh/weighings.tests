@@ -6,7 +6,7 @@ fn round_mass(strength: F64) -> Trial { Trial(ring_center, strength, 0.0, 0.0) }
 
 fn all_solved(field: Field) -> Logbook {
   var book = Logbook()
-  for family in field.challenges.flat_map(patch => patch.families) {
+  for family in field.challenges.flat_map(challenge => challenge.families) {
     for second in family.images[1..] { book.enter(Link { first: family.images[0], second }) }
   }
 
@@ -28,18 +28,18 @@ test "every patch of two fields comes back from JSON as it was weighed, while it
   fields = [Field.of(1), Field.of(2)]
   var saved = Weighings {}
   for i, field in fields {
-    for patch in field.challenges {
-      saved.record(i + 1, field.sky, patch, Trial.nearest_to(true_mass(field.sky, patch)))
+    for challenge in field.challenges {
+      saved.record(i + 1, field.sky, challenge, Trial.nearest_to(true_mass(field.sky, challenge)))
     }
   }
 
   read_back = json.decode<Weighings>(json.encode(saved))
   for i, field in fields {
-    for patch in field.challenges {
-      truth = field.sky.lens.clumps[patch.clump].masses[0]
-      expect read_back.weighed(i + 1, field.sky, all_solved(field), patch)
+    for challenge in field.challenges {
+      truth = field.sky.lens.clumps[challenge.clump].masses[0]
+      expect read_back.weighed(i + 1, field.sky, all_solved(field), challenge)
         == Weighed { trial: Trial.nearest_to(truth), truth }
-      expect read_back.weighed(i + 1, field.sky, Logbook(), patch) is none
+      expect read_back.weighed(i + 1, field.sky, Logbook(), challenge) is none
     }
   }
 }
