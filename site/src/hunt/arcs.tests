@@ -128,10 +128,10 @@ test "behind any pair of masses, knots are twins if the light between them falls
 }
 
 // A bright galaxy in front of the masses, right over one of the knots.
-fn with_knot_covered(sky: Sky, choice: u8, host: Size?, radius: F64 = 1.0) -> Sky {
+fn with_knot_covered(sky: Sky, choice: u8, lantern_of: Size?, radius: F64 = 1.0) -> Sky {
   knots = centers_seen(sky, 0)
   center = knots[Int(choice) % knots.size]
-  cover = Galaxy { center, depth: :foreground, radius, brightness: 1000.0, host }
+  cover = Galaxy { center, depth: :foreground, radius, brightness: 1000.0, lantern_of }
   Sky(sky.lens, sky.galaxies + [cover])
 }
 
@@ -146,14 +146,14 @@ test "whichever knot the glare drowns out, knots are twins if the light falls be
   set_time_limit(120s)
   if looks.shape == :star { return }
   sky = behind_two_masses(looks, x, y, flattening, bearing)
-  expect_dimming_to_separate(with_knot_covered(sky, choice, host: 0), 0)
+  expect_dimming_to_separate(with_knot_covered(sky, choice, lantern_of: 0), 0)
 }
 
 test "a covered knot divides a ring that dims, but only if it's the glare that covers it" {
-  (offset, host, verdict) =
+  (offset, lantern_of, verdict) =
     each<(F64, Size?, Verdict)>((0.3, 0, :twins), (0.05, 0, :same_image), (0.3, none, :same_image))
 
-  sky = with_knot_covered(sky_of([far_galaxy(offset, 0.0)]), 0, host, radius: 4.0)
+  sky = with_knot_covered(sky_of([far_galaxy(offset, 0.0)]), 0, lantern_of, radius: 4.0)
   first = image_along(sky, from_middle(6.5, 6.5)) else panic("the ring passes there")
   second = image_along(sky, from_middle(-6.5, 6.5)) else panic("the ring passes there")
   expect Link { first, second }.verdict() == verdict
@@ -179,7 +179,7 @@ test "a ring is two images if it dims below half between its knots, and one if i
   if share > 0.6 { expect count == 1 }
 }
 
-test "a galaxy that's stretched but seen once is one image, whatever its arms and clumps" (
+test "a galaxy that's stretched but seen once is one image, whatever its arms and young stars" (
   looks: Looks,
   x: u8,
   y: u8,
@@ -192,7 +192,7 @@ test "a galaxy that's stretched but seen once is one image, whatever its arms an
   expect images_of(sky, 0).size == 1
 }
 
-test "a galaxy that's seen twice is two images, whatever its arms and clumps" (looks: Looks) {
+test "a galaxy that's seen twice is two images, whatever its arms and young stars" (looks: Looks) {
   set_time_limit(120s)
   expect images_of(sky_of([looks.galaxy(4.0, 0.0)]), 0).size == 2
 }

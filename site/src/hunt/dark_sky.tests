@@ -141,7 +141,7 @@ test "wherever a galaxy's edge is repeated, its views are twins if dark sky part
   expect_parted_views_to_link(sky, Sweep.of(sky, middle), 0)
 }
 
-test "a galaxy that's seen once is one image, outlying clumps and all" (
+test "a galaxy that's seen once is one image, outlying young stars and all" (
   looks: Looks,
   x: u8,
   y: u8,
@@ -156,13 +156,13 @@ test "a galaxy that's seen once is one image, outlying clumps and all" (
   }
 }
 
-test "the clumps that hug an arc are its own, however often a ring or a fold repeats them" {
-  (field, clump, arc) = each(
+test "young stars that hug an arc are its own, however often a ring or a fold repeats them" {
+  (field, young_stars, arc) = each(
     (176, Point { x: 292.0, y: 485.7 }, Point { x: 289.3, y: 480.5 }),
     (84, Point { x: 475.4, y: 310.5 }, Point { x: 486.6, y: 310.6 }),
     (52, Point { x: 835.8, y: 74.6 }, Point { x: 838.1, y: 77.7 }),
   )
 
   sky = Layout.of(field).sky
-  expect picked(sky, clump) == picked(sky, arc)
+  expect picked(sky, young_stars) == picked(sky, arc)
 }

@@ -9,14 +9,14 @@ fn verdict_between(sky: Sky, one: Point, other: Point) -> Verdict? {
   Link { first: try image_along(sky, one), second: try image_along(sky, other) }.verdict()
 }
 
-test "a tiny knot is an image of its own, even where it barely shines through a golden galaxy" {
+test "a tiny knot is an image of its own, even where it barely shines through a lantern" {
   sky = Layout.of(1).sky
   first = image_along(sky, Point { x: 83.7, y: 567.1 }) else panic("it's in The Scythe's middle")
   second = image_along(sky, Point { x: 78.6, y: 571.6 }) else panic("it's the nearest twin")
   expect Link { first, second }.verdict() == :twins
 }
 
-test "a knot that all but shows the center is an image, and a bright clump in an arm isn't" {
+test "a knot that all but shows the center is an image, and young stars in an arm aren't" {
   // The first's rays turn back 0.03 of a radius short of the center. The second's stay 0.2 away,
   // though it has three quarters of the center's light, and the arc dims to a fifth on the way.
   (field, one, other, verdict) = each(

@@ -15,7 +15,7 @@ pub const crown = 11
 // The Horseshoe is the ring in the first view. These are the brightest parts of its two arcs.
 pub const ring = [at(488.7, 319.8), at(469.2, 324.2)]
 
-// A golden galaxy sits here, in front of the ring.
+// A lantern sits here, in front of the ring.
 pub const ring_center = at(480.0, 320.0)
 
 // A link that solves The Horseshoe, as an entry of the saved logbook.

@@ -33,7 +33,7 @@ test "a galaxy that's only ever glimpsed isn't taken for dark sky" {
   expect image_along(Layout.of(24).sky, Point { x: 836.37, y: 117.92 })?.id.galaxy == 4637
 }
 
-test "hiding the glare changes a click only where it would have picked a golden galaxy" {
+test "hiding the glare changes a click only where it would have picked a lantern" {
   set_time_limit(120s)
   sky = Layout.of(1).sky
   center = sky.lens.clumps[each(horseshoe, tangle, whirlpool)].center
@@ -41,10 +41,11 @@ test "hiding the glare changes a click only where it would have picked a golden 
   for index in 0..400 {
     ray = center + Point.heading(F64(index)) * (F64(index) * 0.03)
     (shown, hidden) = (image_along(sky, ray), image_along(sky, ray, :hidden))
-    if shown is none or (shown is some(image) and sky.galaxies[image.id.galaxy].host is none) {
+    if shown is none
+        or (shown is some(image) and sky.galaxies[image.id.galaxy].lantern_of is none) {
       expect hidden == shown
     } else if hidden is some(image) {
-      expect sky.galaxies[image.id.galaxy].host is none
+      expect sky.galaxies[image.id.galaxy].lantern_of is none
       expect image_along(sky, image.heart, image.glare) == image
       uncovered += 1
     }

@@ -234,7 +234,7 @@ pub proof fn is_picked_again(sky: Sky, ray: Point, glare: Glare) {
   claim if image_along(sky, ray, glare) is some(image) { can_be_picked_again(sky, image) }
 }
 
-// Hiding the glare only changes a click that would have picked one of its galaxies. So a hint's
+// Hiding the glare only changes a click that would have picked a lantern. So a hint's
 // spot still picks its image.
 pub proof fn is_picked_without_glare(sky: Sky, ray: Point) {
   spec shown = image_along(sky, ray)

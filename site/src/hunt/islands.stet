@@ -1,7 +1,8 @@
 // Finds where dark sky parts two views of the same part of a galaxy.
 //
 // An island is a piece of sky where the galaxy, taken alone, could be clicked. Each is merged with
-// its neighbor, as an outlying clump has to be, unless the two show some part of the galaxy twice.
+// its neighbor, as outlying young stars have to be, unless the two show some part of the galaxy
+// twice.
 import ../sky/galaxy { Galaxy }
 import ../sky/geometry { Point }
 import ../sky/sky { Sky }
@@ -85,8 +86,8 @@ fn gather(take left: Map<(Int, Int), Square>) -> List<Island> {
   islands
 }
 
-// The largest island comes first. A crossing keeps to one stretch, so a clump goes with its own
-// image even if another is nearer.
+// The largest island comes first. A crossing keeps to one stretch, so young stars go with their
+// own image even if another is nearer.
 fn crossings(islands: [Island]) -> List<Crossing> {
   var found = List<Crossing>()
   for from, island in islands {
@@ -116,7 +117,7 @@ fn stands_apart(sky: Sky, galaxy: Galaxy, island: [Square], neighbor: [Square]) 
 }
 
 // Whether any of an island's rays lands where one of its neighbor's does. They have to be in the
-// same stretch, since a ring of several shows each clump once in each.
+// same stretch, since a ring of several shows the same young stars once in each.
 fn repeats(sky: Sky, galaxy: Galaxy, island: [Square], neighbor: [Square]) -> Bool {
   middle = island[0].spot
   extent = island.map(it => it.spot.distance_to(middle)).max() else panic("an island has a square")
@@ -129,8 +130,8 @@ fn repeats(sky: Sky, galaxy: Galaxy, island: [Square], neighbor: [Square]) -> Bo
   })
 }
 
-// A fold that runs through an arc shows its clumps twice, and those right beside it are still its
-// own.
+// A fold that runs through an arc shows its young stars twice, and those right beside it are still
+// its own.
 fn hugs(island: [Square], neighbor: [Square]) -> Bool {
   island.all(square => square.spot.length() >= 1.0)
     and island.any(one => neighbor.any(other => one.ray.distance_to(other.ray) < hairline))

@@ -1,7 +1,7 @@
 // Divides a basin among its knots, which are the places where the galaxy's center is seen.
 //
-// The galaxy's light only decides which knots run together. So an arm or a clump of young stars
-// never makes a knot, however bright it is.
+// The galaxy's light only decides which knots run together. So its arms and young stars never make
+// a knot, however bright they are.
 import ../sky/galaxy { Galaxy, Glare }
 import ../sky/geometry { Point }
 import ../sky/sky { GalaxyId, Sky }

@@ -13,7 +13,7 @@ import ./salvage { Pieces }
 pub const last_field = 9999
 pub type FieldNumber = Int where 1 <= it <= last_field
 
-// A place that the glare drowns out says so, or reading it back would pick the golden galaxy. So
+// A place that the glare drowns out says so, or reading it back would pick the lantern. So
 // does one in a view that's set apart, since a place that was saved before there were such views
 // has to go on meaning the image that it did.
 pub data Place { x: F64, y: F64, glare: Glare = :shown, is_set_apart: Bool = false }

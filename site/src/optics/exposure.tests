@@ -18,17 +18,17 @@ test "a picture has the two images where the rays put them, and one when it's un
   expect sketch(sky, sky.lens.lightened(0, 1.0)) == empty + ["......#...."] + empty
 }
 
-test "without the glare, a patch is just as if its golden galaxies had never been put there" {
+test "without the glare, a patch is just as if its lanterns had never been put there" {
   set_time_limit(120s)
   sky = Layout.of(each(1, 2)).sky
-  bare = Sky(sky.lens, sky.galaxies.filter(galaxy => galaxy.host is none))
+  bare = Sky(sky.lens, sky.galaxies.filter(galaxy => galaxy.lantern_of is none))
   for i, clump in sky.lens.clumps {
     exposure = Exposure.around(clump.center, 4.0 * clump.strength(), 40)
     for lens in [sky.lens, sky.lens.lightened(i, 0.4)] {
       hidden = exposure.develop(sky, lens, :hidden)
       expect hidden == exposure.develop(bare, lens)
 
-      // The first six masses have golden galaxies, and the rest are dark.
+      // The first six masses have lanterns, and the rest are dark.
       expect (hidden != exposure.develop(sky, lens)) == (i < 6)
     }
   }

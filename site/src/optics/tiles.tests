@@ -41,10 +41,10 @@ test "coarse tiles are wanted first, then sharp ones, and then the whole field" 
   expect levels == [0, 2, 2, 2] + List.filled(12, 0)
 }
 
-test "a tile that no golden galaxy lights is the same with the glare and without" {
+test "a tile that no lantern lights is the same with the glare and without" {
   set_time_limit(120s)
   sky = Layout.of(1).sky
-  lanterns = sky.galaxies.filter(galaxy => galaxy.host is not none)
+  lanterns = sky.galaxies.filter(galaxy => galaxy.lantern_of is not none)
   aim = Aim(sky.lens.clumps[each(horseshoe, whirlpool)].center, 20.0)
   tiles = in_view(Telescope { aim, size: Point { x: 800.0, y: 800.0 } }, 6)
   unlit = tiles.filter(tile => not lanterns.any(galaxy => tile.is_lit_by(galaxy)))

@@ -37,7 +37,7 @@ var newest_draft = 0
 // The unbending, once it has stayed the same for a moment.
 var at_rest: Unbent? = none
 
-live lanterns = night.field.sky.galaxies.filter(galaxy => galaxy.host is not none)
+live lanterns = night.field.sky.galaxies.filter(galaxy => galaxy.lantern_of is not none)
 
 live level = tiles.level_for(pointing.telescope, pointing.pixel_ratio)
 live needed = tiles.wanted(pointing.telescope, @level)

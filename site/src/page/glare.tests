@@ -1,4 +1,4 @@
-// Hiding the golden galaxies' glare.
+// Hiding the lanterns' glare.
 import test_tabs { BrowserTab, TestColor, css, wait }
 import ../hunt/field { Field }
 import ../hunt/first_field { horseshoe, ring, ring_center }
@@ -14,7 +14,7 @@ with test_tabs
 
 const blue_spot = at(480.4, 320.0)
 
-// These are in the golden galaxy's glow, with nothing behind them.
+// These are in the lantern's glow, with nothing behind them.
 const glow = [at(478.5, 320.0), at(480.0, 322.0)]
 
 fn color_of(tab: BrowserTab, place: Point) -> TestColor {
@@ -64,7 +64,7 @@ test "hiding the glare uncovers a blue spot and leaves the ring, and G gives bac
   expect picture_of(tab, ring_center) == before and tab.is_visible("Hide glare")
 }
 
-test "all of The Whirlpool's golden galaxies go, but no others do, and a dark mass looks the same" {
+test "all of The Whirlpool's lanterns go, but no others do, and a dark mass looks the same" {
   set_time_limit(120s)
   tab = open_page()
   switch(tab, "Hide glare")
@@ -110,7 +110,7 @@ test "a held image can be linked after the glare is hidden, and the logbook's ph
   expect is_golden(logbook_photo(tab))
 }
 
-test "a golden galaxy stays held as it's hidden, and goes from the notice's photo" {
+test "a lantern stays held as it's hidden, and goes from the notice's photo" {
   set_time_limit(120s)
   tab = open_page()
   click_on(tab, ring_center)
@@ -119,7 +119,7 @@ test "a golden galaxy stays held as it's hidden, and goes from the notice's phot
   expect is_dark(tab.color_at(css(".notice .photo"), 24.0, 30.0)) and tab.is_visible("Let go")
 }
 
-test "a click where a hidden golden galaxy would be finds only dark sky" {
+test "a click where a hidden lantern would be finds only dark sky" {
   set_time_limit(120s)
   tab = open_page()
   zoom_in_on(tab, ring_center)
@@ -161,7 +161,7 @@ test "a hint outlasts a switch, and the next leaves the glare hidden" {
   expect is_circled(tab, twin) and has_no_glow(tab)
 }
 
-test "bending a patch back brings its ring, and not its golden galaxy" {
+test "bending a patch back brings its ring, and not its lantern" {
   set_time_limit(120s)
   tab = open_page()
   solve_ring(tab)

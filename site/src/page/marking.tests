@@ -38,7 +38,7 @@ test "images of two galaxies are refused, and leave no gold" {
   expect headline(tab) == "Two different galaxies"
   expect spectra(tab).0 != spectra(tab).1
 
-  // The photos show the blue arc and then the golden galaxy.
+  // The photos show the blue arc and then the lantern.
   arc = tab.color_at(css(".specimen:first-child .photo"), 30.0, 42.0)
   golden = tab.color_at(css(".specimen:last-child .photo"), 30.0, 35.0)
   expect arc.b > max(arc.r, 120) and golden.r > max(golden.b, 120)

@@ -50,13 +50,13 @@ test "unbending turns the ring into one galaxy, and bending back restores it" {
   settle(tab)
   expect not is_lit(tab, first) and not is_lit(tab, second)
 
-  // The golden galaxy in front has gone with its mass, so what's left is blue.
+  // The lantern in front has gone with its mass, so what's left is blue.
   pixel = telescope_of(tab).to_screen(true_place() + Point { x: 0.4 })
   color = tab.color_at(sky_canvas(), pixel.x, pixel.y)
   expect color.b > 120 and color.b > color.r
   expect tab.value("Unbending") == "100"
 
-  // The portrait has the same galaxy in its middle, where the golden one would be if it were bent.
+  // The portrait has the same galaxy in its middle, where the lantern would be if it were bent.
   beside_core = tab.color_at(css(".true-face .photo"), 40.0, 30.0)
   expect beside_core.b > 100 and beside_core.b > beside_core.r
 

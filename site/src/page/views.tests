@@ -69,7 +69,7 @@ test "a chain can lead by way of a view that's set apart, clicked in two places"
   expect headline(tab) == "The same galaxy" and saved_links(tab) == 2
 }
 
-// The Whirlpool, in field 18. A golden galaxy drowns out the first.
+// The Whirlpool, in field 18. A lantern drowns out the first.
 const rose_knots = [at(383.0, 93.5), at(384.6, 94.5)]
 
 fn open_without_glare(field: Int, place: Point) -> BrowserTab {

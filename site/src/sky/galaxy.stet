@@ -52,12 +52,13 @@ pub data Galaxy {
   shape: Shape = :elliptical,
   tint: Tint = :golden,
   brightness: F64 = 1.0,
-  seed: u32 = 0,  // This decides its arms and its knots of young stars.
-  // The clump that it's part of, if any, with which it fades when that's unbent.
-  host: Size? = none,
+  seed: u32 = 0,  // This decides its arms and where its young stars are.
+  // A lantern is a golden galaxy that sits on one of a clump's masses, and fades as that's unbent.
+  // This is its clump, or none for any other galaxy, even a golden one.
+  lantern_of: Size? = none,
 }
 
-// The light of the golden galaxies that sit on masses, which drowns out what's behind them.
+// The lanterns' light, which drowns out what's behind them.
 pub type Glare = shown | hidden
 pub Glare is Json
 
@@ -65,7 +66,7 @@ pub fn Glare.opposite(self) -> Glare {
   if self == :shown { :hidden } else { :shown }
 }
 
-pub fn Galaxy.shines(self, glare: Glare) -> Bool { glare == :shown or @host is none }
+pub fn Galaxy.shines(self, glare: Glare) -> Bool { glare == :shown or @lantern_of is none }
 
 // Where a point of its sheet is on its face, which is a disk of radius 1.
 pub fn Galaxy.on_face(self, at: Point) -> Point {
@@ -99,7 +100,7 @@ pub fn Galaxy.light(self, at: Point) -> Light {
   (body, core) = match @shape {
     :elliptical => (0.05 / (0.012 + out * out) / (1.0 + 3.0 * out), bulge(out, 0.07))
     :spiral => (spiral_arms(spot, out, @seed), 2.2 * bulge(out, 0.15))
-    :irregular => (knots(spot, out, @seed), 1.2 * bulge(out, 0.15))
+    :irregular => (young_stars(spot, out, @seed), 1.2 * bulge(out, 0.15))
     :star => (0.004 / (0.0003 + out * out) / (1.0 + 9.0 * out) + spikes(spot, out), 0.0)
   }
 
@@ -116,14 +117,14 @@ fn spiral_arms(spot: Point, out: F64, seed: u32) -> F64 {
   arms = if seed % 5 == 0 { 3.0 } else { 2.0 }
   winding = (2.2 + F64(seed % 7) * 0.25) * (if seed % 2 == 0 { 1.0 } else { -1.0 })
   crest = 0.5 + 0.5 * (arms * (spot.y.atan2(spot.x) + winding * (out + 0.12).ln())).cos()
-  clusters = clouds(seed, spot * 11.0)
-  arm = crest * crest * min(out * 4.0, 1.0) * (0.55 + 1.9 * clusters * clusters * clusters)
+  cloud = clouds(seed, spot * 11.0)
+  arm = crest * crest * min(out * 4.0, 1.0) * (0.55 + 1.9 * cloud * cloud * cloud)
   (0.2 + 1.3 * arm) * bulge(out, 0.72)
 }
 
-fn knots(spot: Point, out: F64, seed: u32) -> F64 {
-  patches = 0.7 * clouds(seed, spot * 3.0) + 0.3 * clouds(seed, spot * 8.0)
-  (0.3 + 3.4 * patches * patches * patches * patches) * bulge(out, 0.72)
+fn young_stars(spot: Point, out: F64, seed: u32) -> F64 {
+  cloud = 0.7 * clouds(seed, spot * 3.0) + 0.3 * clouds(seed, spot * 8.0)
+  (0.3 + 3.4 * cloud * cloud * cloud * cloud) * bulge(out, 0.72)
 }
 
 // The struts that hold the telescope's mirror give a star four rays.

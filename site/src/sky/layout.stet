@@ -41,7 +41,7 @@ table Plan   | title: Str       | recipe: Recipe {
 
 pub fn patch_name(clump: Size) -> Str { Plan.all[clump].title }
 
-// This many clumps have a bright galaxy at the center to give them away. The rest are wholly dark.
+// This many clumps have lanterns to give them away. The rest are wholly dark.
 const lit_clumps = 6
 
 const source_tints: List<Tint> = [:blue, :teal, :violet, :rose, :red]
@@ -144,8 +144,8 @@ fn galaxies_behind(edit rng: Rng, recipe: Recipe, clump: Clump) -> List<Galaxy> 
   galaxies
 }
 
-// The old galaxies that sit in the middle of a clump's denser masses.
-fn lanterns(clump: Clump, host: Size) -> List<Galaxy> {
+// One sits in the middle of each of a clump's denser masses.
+fn lanterns(clump: Clump, number: Size) -> List<Galaxy> {
   clump.masses.filter(mass => mass.strength > mass.core * 1.5).map(mass => Galaxy {
     center: mass.center,
     depth: :foreground,
@@ -153,7 +153,7 @@ fn lanterns(clump: Clump, host: Size) -> List<Galaxy> {
     roundness: 1.0 - mass.flattening * 1.5,
     axis: mass.axis,
     brightness: 1.3,
-    host,
+    lantern_of: number,
   })
 }
 

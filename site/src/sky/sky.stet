@@ -70,7 +70,7 @@ pub fn Sky.light_along(self, ray: Point, lens: Lens, glare: Glare = :shown) -> L
       galaxy = @galaxies[id]
       if not (galaxy.is_near(landing) and galaxy.shines(glare)) { continue }
       light += galaxy.light(landing)
-        * (if galaxy.host is some(host) { lens.clumps[host].weight } else { 1.0 })
+        * (if galaxy.lantern_of is some(clump) { lens.clumps[clump].weight } else { 1.0 })
     }
 
     proof square_is_enough(start, @galaxies, @galaxies.size, depth, landing, lens, glare)
@@ -107,20 +107,19 @@ spec fn plus_sheet(
   if last.depth == depth { plus_galaxy(earlier, last, at, lens, glare) } else { earlier }
 }
 
-// A galaxy that's part of a clump fades with it, and gives nothing while the glare is hidden.
+// A lantern fades with its clump, and gives nothing while the glare is hidden.
 spec fn plus_galaxy(start: Light, galaxy: Galaxy, at: Point, lens: Lens, glare: Glare) -> Light {
-  if not galaxy.is_near(at) or (glare == :hidden and galaxy.host is not none) { return start }
-  start
-    + galaxy.light(at)
-      * (if galaxy.host is some(host) { lens.clumps.get(host)?.weight else 1.0 } else { 1.0 })
+  if not galaxy.is_near(at) or (glare == :hidden and galaxy.lantern_of is not none) { return start }
+  weight = if galaxy.lantern_of is some(clump) { lens.clumps.get(clump)?.weight } else { none }
+  start + galaxy.light(at) * (weight else 1.0)
 }
 
 // Hiding the glare takes away only light. The same masses bend each ray, which gathers just what it
-// would if the clumps had never had galaxies of their own.
+// would if there had never been any lanterns.
 pub proof fn hides_only_light(galaxies: [Galaxy], ray: Point, lens: Lens, count: Int) {
   claim identical(
     light_of_sheets(galaxies, ray, lens, :hidden, count),
-    light_of_sheets(galaxies.filter(it => it.host is none), ray, lens, :shown, count),
+    light_of_sheets(galaxies.filter(it => it.lantern_of is none), ray, lens, :shown, count),
   )
 
   if 1 <= count <= Depth.all.size {
@@ -143,9 +142,9 @@ spec fn Sky.brightness(self, ray: Point, id: GalaxyId) -> F64 {
   if galaxy.is_near(landing) { galaxy.light(landing).total() } else { 0.0 }
 }
 
-// Hiding the glare takes away just the galaxies that are part of a clump.
+// Hiding the glare takes away just the lanterns.
 pub spec fn Sky.is_in_picture(self, id: GalaxyId, glare: Glare) -> Bool {
-  id < @galaxies.size and not (glare == :hidden and @galaxies[id].host is not none)
+  id < @galaxies.size and not (glare == :hidden and @galaxies[id].lantern_of is not none)
 }
 
 // A galaxy counts if the ray lands on it, and also wherever the picture shows enough of its light

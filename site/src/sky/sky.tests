@@ -49,9 +49,9 @@ test "of two galaxies in line, the brighter is the one that's seen" {
   }
 }
 
-test "hiding the glare takes away the galaxy on a mass, and leaves its arcs and other golden ones" {
-  lantern = Galaxy { center: middle, depth: :foreground, radius: 3.0, host: 0 }
-  bystander = Galaxy { ..lantern, center: from_middle(0.0, 20.0), host: none }
+test "hiding the glare takes away a lantern, and leaves the arcs and other golden galaxies" {
+  lantern = Galaxy { center: middle, depth: :foreground, radius: 3.0, lantern_of: 0 }
+  bystander = Galaxy { ..lantern, center: from_middle(0.0, 20.0), lantern_of: none }
   sky = sky_of([far_galaxy(4.0, 0.0), lantern, bystander])
   expect sky.light_along(from_middle(0.0, 1.0), sky.lens).red > 0.1
   expect sky.light_along(from_middle(0.0, 1.0), sky.lens, :hidden) == Light {}

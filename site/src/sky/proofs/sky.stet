@@ -44,7 +44,7 @@ proof fn square_is_enough(
 proof fn sheet_is_bare(start: Light, galaxies: [Galaxy], depth: Depth, at: Point, lens: Lens) {
   claim identical(
     plus_sheet(start, galaxies, depth, at, lens, :hidden),
-    plus_sheet(start, galaxies.filter(it => it.host is none), depth, at, lens, :shown),
+    plus_sheet(start, galaxies.filter(it => it.lantern_of is none), depth, at, lens, :shown),
   )
 
   if galaxies.size > 0 {
