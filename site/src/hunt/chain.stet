@@ -1,5 +1,5 @@
 // What it means for two images to be joined. The claims go by this, and none of it is built.
-import ./image { ImageId }
+import ../images/image { ImageId }
 import ./logbook { Link }
 
 // Whether links lead from one image to the other. They can be followed either way, and by way of

@@ -1,8 +1,8 @@
 // Which patches of sky are set as challenges.
+import ../images/image { Image, image_along, images_of, is_picked_at_heart, true_area }
 import ../sky/galaxy { Galaxy }
 import ../sky/geometry { Point }
 import ../sky/sky { GalaxyId, Sky }
-import ./image { Image, image_along, images_of, is_picked_at_heart, true_area }
 
 // All the images of one galaxy that are large enough to recognize.
 pub type Family { pub readonly galaxy: GalaxyId, pub readonly images: List<Image> }

@@ -1,6 +1,6 @@
+import ../images/image { images_of }
 import ../sky/galaxy { Galaxy }
 import ../sky/samples { far_galaxy, from_middle, sky_of }
-import ./image { images_of }
 
 fn family_sizes(galaxies: [Galaxy]) -> List<Size>? {
   challenge = try Challenge.of(sky_of(galaxies), 0, List.filled_by(galaxies.size, id => id))

@@ -1,8 +1,8 @@
 // Where the hidden mass has come to light.
+import ../images/image { Image }
 import ../sky/contours
 import ../sky/geometry { Point }
 import ./field { Field }
-import ./image { Image }
 import ./logbook { Logbook }
 
 // A circle within which a clump's contours show.

@@ -1,9 +1,9 @@
 // One night's field: its sky, and the patches of it that turned out to be challenges.
+import ../images/image { Image }
 import ../sky/geometry { Point }
 import ../sky/layout { Layout }
 import ../sky/sky { GalaxyId, Sky }
 import ./challenge { Challenge, Family, has_clear_twins }
-import ./image { Image }
 import ./logbook { verdict_on }
 
 pub type Field { pub readonly sky: Sky, pub readonly challenges: List<Challenge> }

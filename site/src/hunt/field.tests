@@ -1,10 +1,10 @@
 // These try whole fields, and compare the clever searches with slow and obvious ones.
+import ../images/image { image_along }
+import ../images/rays
 import ../sky/galaxy { Light }
 import ../sky/geometry { Point }
 import ../sky/sky { GalaxyId }
-import ./image { image_along }
 import ./logbook { Link, Logbook }
-import ./rays
 
 test "a field has thousands of galaxies, and is the same each time" {
   field = Field.of(1)

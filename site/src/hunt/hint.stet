@@ -1,8 +1,8 @@
 // Help for a stargazer who's stuck.
+import ../images/image { Image, is_picked_at_heart }
 import ../optics/telescope { Telescope }
 import ./challenge { Challenge }
 import ./field { Field }
-import ./image { Image, is_picked_at_heart }
 import ./logbook { Link, Logbook }
 
 // A hint first shows her a patch, and only points out an image if she asks again.

@@ -1,7 +1,7 @@
 import random
+import ../images/image { image_along, images_of }
 import ../optics/telescope { Aim }
 import ../sky/geometry { Point }
-import ./image { image_along, images_of }
 import ./logbook { Link }
 
 // Clicks on each image that's circled, and holds and lets go of them as the page does.

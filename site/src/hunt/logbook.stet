@@ -1,12 +1,12 @@
 // The links that the stargazer has made, and what they've solved.
+import ../images/image { Image, ImageId, image_along, images_of }
+import ../images/views { Views }
 import ../sky/galaxy { Glare }
 import ../sky/geometry { Point }
 import ../sky/lens { Unbent }
 import ../sky/sky { GalaxyId, Sky }
 import ./chain { are_joined }
 import ./challenge { Challenge, Family }
-import ./image { Image, ImageId, image_along, images_of }
-import ./views { Views }
 
 pub data Link { first: Image, second: Image }
 

@@ -1,11 +1,11 @@
 import random
+import ../images/image { image_along, images_of }
 import ../sky/geometry { Point }
 import ../sky/samples { far_galaxy, from_middle, sky_of }
 import ../sky/sky { Sky }
 import ./challenge { Challenge }
 import ./field { Field }
 import ./first_field { crown }
-import ./image { image_along, images_of }
 
 // These two galaxies look exactly alike, and each has two images.
 fn two_pairs() -> Sky { sky_of([far_galaxy(4.0, 0.0), far_galaxy(0.0, 4.0)]) }

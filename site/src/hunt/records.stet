@@ -1,12 +1,12 @@
 // What's kept between visits. A link is saved as two places on the sky, and is judged again as it's
 // read back, so nothing in storage can put a false link in the logbook.
 import json { Json }
+import ../images/image { Image, ImageId, can_be_picked_again, image_along, is_picked_at_heart }
 import ../sky/galaxy { Glare }
 import ../sky/geometry { Point }
 import ../sky/sky { Sky }
 import ./chain { are_joined }
 import ./field { Field }
-import ./image { Image, ImageId, can_be_picked_again, image_along, is_picked_at_heart }
 import ./logbook { Link, Logbook, after_offer }
 import ./salvage { Pieces }
 

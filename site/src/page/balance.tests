@@ -2,7 +2,7 @@
 import test_tabs { BoundingBox, BrowserTab, css, wait }
 import ../hunt/field { Field }
 import ../hunt/first_field { cloverleaf, crown, twins, whirlpool }
-import ../hunt/rays
+import ../images/rays
 import ../sky/geometry { Point }
 import ./stargazer { is_inside, open_on_phone, open_page, solve, telescope_of, windows }
 import ./weigher { set, set_trial, status, weigh }

@@ -1,7 +1,7 @@
 import test_tabs { css }
 import ../hunt/field { Field }
 import ../hunt/first_field { cloverleaf, hearts_of, ring_center, the_knot }
-import ../hunt/image { images_of }
+import ../images/image { images_of }
 import ../sky/geometry { Point }
 import ./stargazer {
   click_on, entries, headline, link, number_at, open_page, progress, settle, solve_ring,

@@ -1,8 +1,8 @@
 // Picking out images on the sky, and offering them in pairs as links.
 import ../hunt/challenge { Challenge }
 import ../hunt/hint
-import ../hunt/image { Image, image_near }
 import ../hunt/logbook { Link }
+import ../images/image { Image, image_near }
 import ../sky/galaxy { Glare }
 import ../sky/geometry { Point }
 import ./night

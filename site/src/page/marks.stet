@@ -1,8 +1,8 @@
 // Paints the stargazer's marks over the sky.
 import browser
 import math { tau }
-import ../hunt/image { Image }
 import ../hunt/logbook { Link }
+import ../images/image { Image }
 import ../optics/telescope { Telescope }
 import ../sky/geometry { Point }
 

@@ -3,9 +3,9 @@ import router
 import storage
 import ../hunt/challenge { Challenge }
 import ../hunt/field { Field }
-import ../hunt/image { Image }
 import ../hunt/logbook { Link, Verdict }
 import ../hunt/records { FieldNumber, Records }
+import ../images/image { Image }
 import ../sky/layout
 import ../sky/lens { Clump }
 import ../weigh/trial { Trial }

@@ -1,6 +1,6 @@
 // Small pictures of one part of the sky.
 import browser
-import ../hunt/image { Image }
+import ../images/image { Image }
 import ../optics/exposure { Exposure }
 import ../sky/geometry { Point }
 import ../sky/lens { Unbent }

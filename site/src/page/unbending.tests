@@ -2,9 +2,9 @@ import json
 import test_tabs { BrowserTab, css, wait }
 import ../hunt/field { Field }
 import ../hunt/first_field { cloverleaf, hearts_of, horseshoe, ring, ring_center, ring_hearts }
-import ../hunt/image { images_of }
 import ../hunt/logbook { Link }
 import ../hunt/records { Records }
+import ../images/image { images_of }
 import ../sky/geometry { Point }
 import ../sky/samples { at }
 import ../sky/sky { Sky }

@@ -1,9 +1,9 @@
 // Places in real fields where it's hard to tell where an image ends.
+import ../hunt/logbook { Link, Verdict }
 import ../sky/geometry { Point }
 import ../sky/layout { Layout }
 import ../sky/sky { Sky }
 import ./image { image_along }
-import ./logbook { Link, Verdict }
 
 fn verdict_between(sky: Sky, one: Point, other: Point) -> Verdict? {
   Link { first: try image_along(sky, one), second: try image_along(sky, other) }.verdict()

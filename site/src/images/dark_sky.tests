@@ -1,4 +1,5 @@
 // Views that dark sky parts, against a slow model that sweeps a whole patch.
+import ../hunt/logbook { Link }
 import ../sky/galaxy { Galaxy }
 import ../sky/geometry { Point }
 import ../sky/layout { Layout }
@@ -6,7 +7,6 @@ import ../sky/lens { Mass }
 import ../sky/samples { Looks, cross, middle, round_mass, sky_of, spread }
 import ../sky/sky { GalaxyId, Sky }
 import ./image { Image, image_along }
-import ./logbook { Link }
 import ./sweep { Sweep, is_cut_off, side }
 
 // README.md's limits, in rays of the sweep.

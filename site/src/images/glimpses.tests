@@ -1,11 +1,11 @@
 // Clicks anywhere on a patch, against a slow model that knows nothing of the grid of rays.
+import ../hunt/first_field { horseshoe, tangle, whirlpool }
+import ../hunt/logbook { Link }
 import ../sky/galaxy { Galaxy, Glare }
 import ../sky/geometry { Point }
 import ../sky/layout { Layout }
 import ../sky/sky { GalaxyId, Sky }
-import ./first_field { horseshoe, tangle, whirlpool }
 import ./image { image_along }
-import ./logbook { Link }
 import ./sweep { Sweep, is_cut_off, side }
 
 test "a glimpse of a galaxy from behind a brighter one is a twin of its clear image" {

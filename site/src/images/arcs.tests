@@ -1,4 +1,5 @@
 // Where one image ends and the next begins, against a slow model of the rule in README.md.
+import ../hunt/logbook { Link, Verdict }
 import ../sky/galaxy { Galaxy }
 import ../sky/geometry { Point }
 import ../sky/layout { Layout }
@@ -6,7 +7,6 @@ import ../sky/lens { Clump, Lens, Mass }
 import ../sky/samples { Looks, cross, far_galaxy, from_middle, middle, round_mass, sky_of, spread }
 import ../sky/sky { GalaxyId, Sky }
 import ./image { image_along, images_of }
-import ./logbook { Link, Verdict }
 
 // How far a ray lands from the galaxy's center, and in which direction.
 fn miss(sky: Sky, galaxy: Galaxy, ray: Point) -> Point {

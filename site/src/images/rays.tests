@@ -1,9 +1,9 @@
 // The search skips a square of rays on the strength of `greatest_spread`, so that has to be true.
+import ../hunt/records { last_field }
 import ../sky/geometry { Point }
 import ../sky/layout { Layout }
 import ../sky/lens { Lens, Mass }
 import ../sky/samples { lens_of_field }
-import ./records { last_field }
 
 // The most that a mass can squeeze the rays that pass at least this far from its center. It's the
 // mass's pull over the distance, taken across its width.
