@@ -2,12 +2,14 @@
 // Run it after a change to the layout, or to how images are found or trials are judged:
 //
 //     stet build slow/every_field.stet -o tmp/fields && tmp/fields
+import parallel
 import /site/src/hunt/challenge { Challenge }
 import /site/src/hunt/field { Field }
 import /site/src/hunt/hint
 import /site/src/hunt/logbook { Link, Logbook }
 import /site/src/hunt/records { last_field }
-import /site/src/images/image { Image, image_along }
+import /site/src/images/image { Image }
+import /site/src/images/picking { image_along }
 import /site/src/images/rays
 import /site/src/optics/telescope { Aim, Telescope }
 import /site/src/sky/geometry { Point }
@@ -15,7 +17,6 @@ import /site/src/weigh/advice { advise }
 import /site/src/weigh/fit
 import /site/src/weigh/outline
 import /site/src/weigh/trial { Trial }
-import parallel
 
 data Outcome {
   number: Int,

@@ -1,5 +1,7 @@
 // Which patches of sky are set as challenges.
-import ../images/image { Image, image_along, images_of, is_picked_at_heart, true_area }
+import ../images/image { Image, Which }
+import ../images/picking { image_along, images_of, is_picked_at_heart }
+import ../images/survey { true_area }
 import ../sky/galaxy { Galaxy }
 import ../sky/geometry { Point }
 import ../sky/sky { GalaxyId, Sky }
@@ -9,8 +11,14 @@ pub type Family { pub readonly galaxy: GalaxyId, pub readonly images: List<Image
   claim @images.size >= 2
   claim every image in @images { image.is_recognizable() and image.id.galaxy == @galaxy }
   claim every later in 0..@images.size {
-    every earlier in 0..later { @images[earlier].id.number < @images[later].id.number }
+    every earlier in 0..later {
+      comes_before(@images[earlier].id.which, @images[later].id.which)
+    }
   }
+
+spec fn comes_before(one: Which, other: Which) -> Bool {
+  one is :clear(first) and other is :clear(second) and first < second
+}
 
 fn Family.of(sky: Sky, galaxy: GalaxyId) -> Family? {
   claim (result is not none) == has_clear_twins(sky, galaxy)
@@ -30,7 +38,7 @@ fn Family.of(sky: Sky, galaxy: GalaxyId) -> Family? {
 
 // Bending doesn't change how bright a surface looks, so the light gained is just the area gained.
 pub fn Family.magnification(self, source: Galaxy) -> F64 {
-  @images.sum(it => it.area) / true_area(source)
+  @images.filter_map(it => it.area).sum() / true_area(source)
 }
 
 // These go by what a stargazer could click on, and take their limit from README.md.
@@ -48,12 +56,14 @@ spec fn are_clear_twins(sky: Sky, galaxy: GalaxyId, one: Point, other: Point) ->
 
 spec fn clear_image_along(sky: Sky, ray: Point, galaxy: GalaxyId) -> Image? {
   image = try image_along(sky, ray)
-  if image.id.galaxy == galaxy and image.area >= 3.0 { image } else { none }
+  if image.id.galaxy == galaxy and is_large(image) { image } else { none }
 }
+
+spec fn is_large(image: Image) -> Bool { image.area is some(area) and area >= 3.0 }
 
 // Each of its images is large enough and can be clicked on, and no other such image is left out.
 pub spec fn Family.is_seen_in(self, sky: Sky) -> Bool {
-  (every image in @images { image.area >= 3.0 and is_picked_at_heart(sky, image) })
+  (every image in @images { is_large(image) and is_picked_at_heart(sky, image) })
     and every ray: Point {
       if clear_image_along(sky, ray, @galaxy) is some(image) {
         any it in @images { identical(it, image) }

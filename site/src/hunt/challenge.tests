@@ -1,4 +1,4 @@
-import ../images/image { images_of }
+import ../images/picking { images_of }
 import ../sky/galaxy { Galaxy }
 import ../sky/samples { far_galaxy, from_middle, sky_of }
 

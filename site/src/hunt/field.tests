@@ -1,5 +1,5 @@
 // These try whole fields, and compare the clever searches with slow and obvious ones.
-import ../images/image { image_along }
+import ../images/picking { image_along }
 import ../images/rays
 import ../sky/galaxy { Light }
 import ../sky/geometry { Point }
@@ -30,7 +30,7 @@ test "fields ask for the images that they always have" {
   )
 
   images = Field.of(number).challenges.flat_map(challenge => challenge.images())
-  expect images.size == count and images.sum(it => it.area).is_near(area, 1e-4)
+  expect images.size == count and images.filter_map(it => it.area).sum().is_near(area, 1e-4)
   expect images.sum(it => it.heart.x + 2.0 * it.heart.y).is_near(places, 1e-4)
 }
 

@@ -1,5 +1,6 @@
 // Help for a stargazer who's stuck.
-import ../images/image { Image, is_picked_at_heart }
+import ../images/image { Image }
+import ../images/picking { is_picked_at_heart }
 import ../optics/telescope { Telescope }
 import ./challenge { Challenge }
 import ./field { Field }
@@ -35,7 +36,15 @@ pub fn next(field: Field, book: Logbook, telescope: Telescope, held: Image?) -> 
   is_close = telescope.aim.scale > 0.4 * telescope.framing_clump(clumps[challenge.clump]).scale
   if not (is_in_view and is_close) { return :visit(challenge) }
 
-  :look_at(twin_for(held, challenge, book) else loose_end(challenge, book))
+  image = twin_for(held, challenge, book) else loose_end(challenge, book)
+  proof is_picked_if_asked(field, challenge, image)
+  :look_at(image)
+}
+
+proof fn is_picked_if_asked(field: Field, challenge: Challenge, image: Image) {
+  require any it in field.challenges { identical(it, challenge) }
+  require challenge.has(image)
+  claim is_picked_at_heart(field.sky, image)
 }
 
 // A twin of the held image that isn't joined to it. One with no link comes first.

@@ -1,5 +1,5 @@
 import random
-import ../images/image { image_along, images_of }
+import ../images/picking { image_along, images_of }
 import ../optics/telescope { Aim }
 import ../sky/geometry { Point }
 import ./logbook { Link }

@@ -1,5 +1,6 @@
 // The links that the stargazer has made, and what they've solved.
-import ../images/image { Image, ImageId, image_along, images_of }
+import ../images/image { Image, ImageId }
+import ../images/picking { image_along, images_of }
 import ../images/views { Views }
 import ../sky/galaxy { Glare }
 import ../sky/geometry { Point }
@@ -14,7 +15,7 @@ pub type Verdict = twins | different_galaxies | same_image
 
 pub fn Link.verdict(self) -> Verdict {
   if @first.id.galaxy != @second.id.galaxy { return :different_galaxies }
-  if @first.id.number == @second.id.number { :same_image } else { :twins }
+  if @first.id.which == @second.id.which { :same_image } else { :twins }
 }
 
 pub type Logbook {
@@ -194,7 +195,7 @@ pub proof fn accepts_views(sky: Sky, one: Point, earlier: Glare, other: Point, l
       and image_along(sky, other, later) is some(second)
       and first.id.galaxy == second.id.galaxy {
     views = Views.of(sky, first.id.galaxy)
-    views.number_at(one) == views.number_at(other) or Link { first, second }.verdict() == :twins
+    views.at(one) == views.at(other) or Link { first, second }.verdict() == :twins
   }
 }
 

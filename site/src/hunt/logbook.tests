@@ -1,5 +1,5 @@
 import random
-import ../images/image { image_along, images_of }
+import ../images/picking { image_along, images_of }
 import ../sky/geometry { Point }
 import ../sky/samples { far_galaxy, from_middle, sky_of }
 import ../sky/sky { Sky }

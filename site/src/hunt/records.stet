@@ -1,7 +1,10 @@
 // What's kept between visits. A link is saved as two places on the sky, and is judged again as it's
 // read back, so nothing in storage can put a false link in the logbook.
 import json { Json }
-import ../images/image { Image, ImageId, can_be_picked_again, image_along, is_picked_at_heart }
+import ../images/image { Image, ImageId }
+import ../images/picking {
+  can_be_picked_again, image_along, is_picked_at_heart, surveyed_image_along,
+}
 import ../sky/galaxy { Glare }
 import ../sky/geometry { Point }
 import ../sky/sky { Sky }
@@ -13,9 +16,8 @@ import ./salvage { Pieces }
 pub const last_field = 9999
 pub type FieldNumber = Int where 1 <= it <= last_field
 
-// A place that the glare drowns out says so, or reading it back would pick the lantern. So
-// does one in a view that's set apart, since a place that was saved before there were such views
-// has to go on meaning the image that it did.
+// A place that the glare drowns out says so, or reading it back would pick the lantern. So does one
+// that's set apart from the image that the survey would take it for.
 pub data Place { x: F64, y: F64, glare: Glare = :shown, is_set_apart: Bool = false }
 Place is Json { omits_defaults = true }
 
@@ -52,12 +54,16 @@ fn entry_for(field: FieldNumber, link: Link) -> Entry {
 }
 
 fn place_of(image: Image) -> Place {
-  Place { x: image.heart.x, y: image.heart.y, glare: image.glare, is_set_apart: image.is_set_apart }
+  Place { x: image.heart.x, y: image.heart.y, glare: image.glare, is_set_apart: image.needs_views }
 }
 
 fn Place.point(self) -> Point { Point { x: @x, y: @y } }
 
-fn Place.image(self, sky: Sky) -> Image? { image_along(sky, @point(), @glare, @is_set_apart) }
+// A place that was saved before any view was set apart has to go on meaning the image that it did.
+fn Place.image(self, sky: Sky) -> Image? {
+  if @is_set_apart { return image_along(sky, @point(), @glare) }
+  surveyed_image_along(sky, @point(), @glare)
+}
 
 pub fn Records.logbook(self, number: FieldNumber, field: Field) -> Logbook {
   claim identical(result.links, replayed(@entries, number, field.sky))

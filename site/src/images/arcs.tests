@@ -6,7 +6,7 @@ import ../sky/layout { Layout }
 import ../sky/lens { Clump, Lens, Mass }
 import ../sky/samples { Looks, cross, far_galaxy, from_middle, middle, round_mass, sky_of, spread }
 import ../sky/sky { GalaxyId, Sky }
-import ./image { image_along, images_of }
+import ./picking { image_along, images_of }
 
 // How far a ray lands from the galaxy's center, and in which direction.
 fn miss(sky: Sky, galaxy: Galaxy, ray: Point) -> Point {

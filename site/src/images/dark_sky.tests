@@ -6,7 +6,8 @@ import ../sky/layout { Layout }
 import ../sky/lens { Mass }
 import ../sky/samples { Looks, cross, middle, round_mass, sky_of, spread }
 import ../sky/sky { GalaxyId, Sky }
-import ./image { Image, image_along }
+import ./image { Image }
+import ./picking { image_along }
 import ./sweep { Sweep, is_cut_off, side }
 
 // README.md's limits, in rays of the sweep.
@@ -152,7 +153,7 @@ test "a galaxy that's seen once is one image, outlying young stars and all" (
   sweep = Sweep.of(sky, middle)
   islands = islands_of(sweep, sky.galaxies[0]).sorted_by(it => -it.size)
   for island in islands[..min(islands.size, 6)] {
-    expect picked(sky, sweep.ray(island[0])).id.number == 0
+    expect picked(sky, sweep.ray(island[0])).id.which == :clear(0)
   }
 }
 

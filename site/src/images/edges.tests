@@ -3,7 +3,7 @@ import ../hunt/logbook { Link, Verdict }
 import ../sky/geometry { Point }
 import ../sky/layout { Layout }
 import ../sky/sky { Sky }
-import ./image { image_along }
+import ./picking { image_along }
 
 fn verdict_between(sky: Sky, one: Point, other: Point) -> Verdict? {
   Link { first: try image_along(sky, one), second: try image_along(sky, other) }.verdict()

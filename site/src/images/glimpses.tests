@@ -5,7 +5,7 @@ import ../sky/galaxy { Galaxy, Glare }
 import ../sky/geometry { Point }
 import ../sky/layout { Layout }
 import ../sky/sky { GalaxyId, Sky }
-import ./image { image_along }
+import ./picking { image_along }
 import ./sweep { Sweep, is_cut_off, side }
 
 test "a glimpse of a galaxy from behind a brighter one is a twin of its clear image" {

@@ -6,7 +6,7 @@ import ../sky/galaxy { Galaxy, Glare }
 import ../sky/geometry { Point }
 import ../sky/sky { GalaxyId, Sky }
 import ./basins
-import ./rays { Hit }
+import ./rays { Hit, gap }
 
 // Knots are separate if the light between them falls below this share of the center's. The rule is
 // a half, and the rest is there so that no such dip is missed between two samples.
@@ -25,9 +25,27 @@ type Knot = List<Point>
 // One image's share of a basin. `knot` is empty if the center isn't seen there.
 pub data Stretch { hits: List<Hit>, knot: List<Point> }
 
-// Only a knot that's seen with this glare counts. The hits of each stretch stay in the order that
-// they were given.
-pub fn divide(sky: Sky, id: GalaxyId, take basin: List<Hit>, glare: Glare) -> List<Stretch> {
+// How far a ray is from the nearest of its own.
+pub fn Stretch.gap_to(self, ray: Point) -> F64 {
+  min(gap(@hits.map(hit => hit.ray), ray), gap(@knot, ray))
+}
+
+// All of a galaxy's light on the sky. Only a knot that's seen with this glare counts.
+pub fn stretches_of(sky: Sky, id: GalaxyId, glare: Glare) -> List<Stretch> {
+  claim every stretch in result {
+    every ray in stretch.knot { sky.galaxy_along(ray, glare) == id }
+  }
+
+  var stretches = List<Stretch>()
+  for basin in take basins.separate(rays.hits_on(sky, id)) {
+    stretches.append(divide(sky, id, basin, glare))
+  }
+
+  stretches
+}
+
+// The hits of each stretch stay in the order that they were given.
+fn divide(sky: Sky, id: GalaxyId, take basin: List<Hit>, glare: Glare) -> List<Stretch> {
   claim every stretch in result {
     every ray in stretch.knot { sky.galaxy_along(ray, glare) == id }
   }

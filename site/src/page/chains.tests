@@ -1,7 +1,7 @@
 // Images that are linked in separate groups, which have to be joined into one chain.
 import test_tabs { BrowserTab, css, wait }
 import ../hunt/first_field { cloverleaf_center, leaves }
-import ../images/image { image_along }
+import ../images/picking { image_along }
 import ../sky/geometry { Point }
 import ../sky/layout { Layout }
 import ../sky/samples { at }

@@ -1,7 +1,7 @@
 import test_tabs { css }
 import ../hunt/field { Field }
 import ../hunt/first_field { cloverleaf, hearts_of, ring_center, the_knot }
-import ../images/image { images_of }
+import ../images/picking { images_of }
 import ../sky/geometry { Point }
 import ./stargazer {
   click_on, entries, headline, link, number_at, open_page, progress, settle, solve_ring,
@@ -62,7 +62,7 @@ test "an entry in the logbook leads back to its patch" {
 fn stray_pair(field: Field) -> (Point, Point) {
   for id, galaxy in field.sky.galaxies {
     if not field.sky.lens.clumps.any(it => it.center.distance_to(galaxy.center) < 4.0) { continue }
-    images = images_of(field.sky, id).filter(image => 1.0 < image.area < 3.0)
+    images = images_of(field.sky, id).filter(image => image.area is some(area) and 1.0 < area < 3.0)
     if images is [first, second, ..] and field.challenge_with(first) is none {
       return (first.heart, second.heart)
     }

@@ -2,7 +2,8 @@
 import ../hunt/challenge { Challenge }
 import ../hunt/hint
 import ../hunt/logbook { Link }
-import ../images/image { Image, image_near }
+import ../images/image { Image }
+import ../images/picking { image_near }
 import ../sky/galaxy { Glare }
 import ../sky/geometry { Point }
 import ./night

@@ -30,11 +30,14 @@ pub view Photo(center: Point, span: F64, unbent: Unbent? = none) {
   ></canvas>
 }
 
+// An image that isn't measured gets the closest view.
+fn span_of(image: Image) -> F64 { 3.0 + 2.0 * (image.area else 0.0).sqrt() }
+
 // An image, above the lines of its galaxy's spectrum. Gravity bends all colors alike, so twins have
 // the same lines, which is how astronomers tell.
 pub view Specimen(image: Image) {
   <figure class="specimen">
-    <Photo center={image.heart} span={3.0 + 2.0 * image.area.sqrt()}/>
+    <Photo center={image.heart} span={span_of(image)}/>
     <svg class="spectrum" viewBox="0 0 64 12" aria-hidden="true">
       for line in 0..6 {
         x = 2.0 + 10.0 * (F64(line) + speckle(u32.wrap(image.id.galaxy), line, 0))

@@ -4,7 +4,7 @@ import ../hunt/field { Field }
 import ../hunt/first_field { cloverleaf, hearts_of, horseshoe, ring, ring_center, ring_hearts }
 import ../hunt/logbook { Link }
 import ../hunt/records { Records }
-import ../images/image { images_of }
+import ../images/picking { images_of }
 import ../sky/geometry { Point }
 import ../sky/samples { at }
 import ../sky/sky { Sky }

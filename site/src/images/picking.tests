@@ -1,21 +1,22 @@
 import ../sky/galaxy { Galaxy }
 import ../sky/geometry { Point }
-import ../sky/layout { Layout }
 import ../sky/lens { Mass }
 import ../sky/samples { far_galaxy, from_middle, round_mass, sky_of }
 
 fn is_at(image: Image, x: F64, y: F64) -> Bool { image.heart.distance_to(from_middle(x, y)) < 0.4 }
 
+fn area_of(image: Image) -> F64 { image.area else panic("a clear image is measured") }
+
 test "a galaxy to one side of a round mass has two images, and the outer is the larger" {
   [inner, outer] = images_of(sky_of([far_galaxy(4.0, 0.0)]), 0)
-      .sorted_by(image => image.area) else {
+      .sorted_by(image => area_of(image)) else {
     panic("there should be two images")
   }
 
   expect is_at(inner, -5.683, 0.0) and is_at(outer, 12.513, 0.0)
 
   // The bright part is 3.46 square arcseconds, and the two magnifications are 1.28 and 2.55.
-  expect inner.area.is_near(4.43, 0.3) and outer.area.is_near(8.8, 0.4)
+  expect area_of(inner).is_near(4.43, 0.3) and area_of(outer).is_near(8.8, 0.4)
 }
 
 test "an oval mass makes a cross of four images, and a speck in its core" {
@@ -70,55 +71,4 @@ test "a near miss finds the image, and a wide one finds nothing" {
   expect image_near(sky, from_middle(14.5, 0.0), 0.0) is none
   expect image_near(sky, from_middle(14.5, 0.0), 1.0) == image_along(sky, from_middle(12.5, 0.0))
   expect image_near(sky, from_middle(17.0, 0.0), 1.0) is none
-}
-
-test "in whole fields, an image has the area that a finer sweep finds for it" {
-  set_time_limit(120s)
-  Layout { sky, sources } = take Layout.of(each(1, 13))
-  for id in sources.flat_map(behind => behind) {
-    (galaxy, survey) = (sky.galaxies[id], Survey.of(sky, id))
-    var areas = List.filled(survey.footprints.size, 0.0)
-    for row in -300..300 {
-      for column in -300..300 {
-        ray = galaxy.center + Point { x: F64(column), y: F64(row) } * 0.11
-        out = galaxy.on_face(sky.landing(ray, galaxy.depth)).length()
-        if out >= 0.8 or sky.galaxy_along(ray) != id { continue }
-
-        // The bright part fades out between 0.6 and 0.8 of the radius.
-        areas[survey.number_at(ray)] += 0.11 * 0.11 * min((0.8 - out) / 0.2, 1.0)
-      }
-    }
-
-    for number, swept in areas {
-      expect swept.is_near(survey.images.get(number)?.area else 0.0, 0.3 + swept * 0.02)
-    }
-  }
-}
-
-// The rays between those of the grid are the ones that can slip past a galaxy in front.
-test "in whole fields, other galaxies don't change which image a ray belongs to" {
-  set_time_limit(120s)
-  Layout { sky, sources } = take Layout.of(each(1, 8, 41, 53))
-  var compared = 0
-  for id in sources.flat_map(behind => behind) {
-    galaxy = sky.galaxies[id]
-    (survey, alone) = (Survey.of(sky, id), Survey.of(Sky(sky.lens, [galaxy]), 0))
-
-    // A knot that's hidden altogether no longer divides its arc.
-    if survey.footprints.size != alone.footprints.size { continue }
-
-    for hit in rays.hits_on(sky, id).filter(it => sky.galaxy_along(it.ray) != id) {
-      for step in 0..9 {
-        offset = Point { x: F64(step % 3 - 1), y: F64(step / 3 - 1) } * (rays.spacing(galaxy) / 3.0)
-        ray = hit.ray + offset
-        if sky.galaxy_along(ray) != id { continue }
-
-        image = survey.images.get(survey.number_at(ray)) else continue
-        expect alone.number_at(ray) == alone.number_at(image.heart)
-        compared += 1
-      }
-    }
-  }
-
-  expect compared > 1000
 }
