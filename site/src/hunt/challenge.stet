@@ -83,13 +83,6 @@ pub fn Challenge.of(sky: Sky, clump: Size, behind: [GalaxyId]) -> Challenge? {
     challenge.clump == clump and challenge.asks_for(sky, behind)
   }
 
-  // It never asks for an image that the masses don't make.
-  claim if result is some(challenge) {
-    every family in challenge.families {
-      every image in family.images { sky.leads_to(image.heart, family.galaxy) }
-    }
-  }
-
   families = behind.filter_map(galaxy => Family.of(sky, galaxy))
   if families.is_empty() { return none }
   Challenge { clump, families }

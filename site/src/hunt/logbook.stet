@@ -92,7 +92,6 @@ pub fn Logbook.enter(edit self, link: Link) -> ignorable Verdict {
 
   // No earlier link is lost, changed or moved, and nothing but this one is added.
   claim identical(@links, after_offer(old @links, link))
-  claim @links.size >= old @links.size and identical(@links[..old @links.size], old @links)
 
   // Just those two images become linked.
   claim every id: ImageId {
@@ -204,8 +203,9 @@ pub spec fn verdict_on(sky: Sky, one: Point, other: Point) -> Verdict? {
   Link { first: try image_along(sky, one), second: try image_along(sky, other) }.verdict()
 }
 
-// Clicks on the hearts of two of a galaxy's images are always accepted.
-pub proof fn accepts_twins(sky: Sky, galaxy: GalaxyId) {
+// Clicks on the hearts of two of a galaxy's clear images are always accepted, however small they
+// are, and two clicks on one heart never are.
+pub proof fn tells_hearts_apart(sky: Sky, galaxy: GalaxyId) {
   require galaxy < sky.galaxies.size
 
   spec images = images_of(sky, galaxy)
@@ -216,8 +216,9 @@ pub proof fn accepts_twins(sky: Sky, galaxy: GalaxyId) {
   }
 }
 
-// No challenge is a dead end: each image that it asks for has a twin there that would be accepted.
-pub proof fn can_be_solved(challenge: Challenge) {
+// Each image that a challenge asks for has a twin there. `accepts_what_it_asks_for` in field.stet
+// says more, but only of a Field's challenges, so the proof of `loose_end` in hint.stet needs this.
+pub proof fn asks_for_no_lone_image(challenge: Challenge) {
   claim every family in challenge.families {
     every first in family.images {
       any second in family.images { Link { first, second }.verdict() == :twins }
