@@ -3,11 +3,11 @@ import icons { Icon }
 import extra/zoomable/buttons
 import widgets/shortcuts { Command }
 import ../optics/telescope { most_scale }
+import ./activities
 import ./help { Help }
-import ./marking
 import ./night
 import ./pointing
-import ./unbending
+import ./switches
 import ./weighing
 
 type Action = hint | toggle_marks | toggle_glare | back_out | help
@@ -29,18 +29,12 @@ pub fn press(event: KeyEvent) {
 
 fn run(command: Action) {
   match command {
-    :hint => marking.ask_for_hint()
-    :toggle_marks => marking.toggle_marks()
-    :toggle_glare => marking.toggle_glare()
-    :back_out => if unbending.challenge is none { abandon() } else { unbending.bend_back() }
+    :hint => activities.ask_for_hint()
+    :toggle_marks => switches.toggle_marks()
+    :toggle_glare => switches.toggle_glare()
+    :back_out => activities.back_out()
     :help => @shows_help = true
   }
-}
-
-fn abandon() {
-  marking.let_go()
-  unbending.cancel()
-  weighing.end()
 }
 
 pub view Tools() {
@@ -57,15 +51,15 @@ pub view Tools() {
         "Hint"
       </button>
       <button on.click={run(:toggle_marks)}>
-        <Icon name={if marking.shows_marks { icons.eye_off } else { icons.eye }}/>
+        <Icon name={if switches.shows_marks { icons.eye_off } else { icons.eye }}/>
         <span class="label">
-          if marking.shows_marks { "Hide marks" } else { "Show marks" }
+          if switches.shows_marks { "Hide marks" } else { "Show marks" }
         </span>
       </button>
       <button on.click={run(:toggle_glare)}>
-        <Icon name={if marking.glare == :shown { icons.sun_dim } else { icons.sun }}/>
+        <Icon name={if switches.glare == :shown { icons.sun_dim } else { icons.sun }}/>
         <span class="label">
-          if marking.glare == :shown { "Hide glare" } else { "Show glare" }
+          if switches.glare == :shown { "Hide glare" } else { "Show glare" }
         </span>
       </button>
       <button class="icon" aria-label="Help" on.click={run(:help)}>

@@ -9,10 +9,10 @@ import ../optics/tiles { Tile }
 import ../sky/galaxy { Glare }
 import ../sky/lens { Unbent }
 import ./graphics
-import ./marking
 import ./night
 import ./plate { Plate }
 import ./pointing
+import ./switches
 import ./unbending
 
 // Each takes a quarter of a megabyte.
@@ -61,7 +61,7 @@ fn has_glare(tile: Tile) -> Bool { @lanterns.any(galaxy => tile.is_lit_by(galaxy
 
 // Most tiles have no glare to hide, so one plate does for both ways.
 fn order_for(tile: Tile, unbent: Unbent? = none) -> Order {
-  Order { tile, unbent, glare: if has_glare(tile) { marking.glare } else { :shown } }
+  Order { tile, unbent, glare: if has_glare(tile) { switches.glare } else { :shown } }
 }
 
 fn plain_orders(some_tiles: [Tile]) -> List<Order> { some_tiles.map(tile => order_for(tile)) }
@@ -70,7 +70,7 @@ fn plain_orders(some_tiles: [Tile]) -> List<Order> { some_tiles.map(tile => orde
 fn stand_ins(some_tiles: [Tile]) -> List<Order> {
   some_tiles
     .filter(tile => has_glare(tile))
-    .map(tile => Order { tile, glare: marking.glare.opposite() })
+    .map(tile => Order { tile, glare: switches.glare.opposite() })
 }
 
 // These cover the whole view, since a coarse tile that touches the patch reaches far beyond it, and
@@ -83,7 +83,7 @@ fn unbent_orders(some_tiles: [Tile]) -> List<Order> {
 
 fn sketch_of_patch() -> Sketch? {
   exposure = try tiles.draft_of(try unbending.clump, pointing.telescope)
-  Sketch { exposure, unbent: try unbending.unbent, glare: marking.glare }
+  Sketch { exposure, unbent: try unbending.unbent, glare: switches.glare }
 }
 
 task await_rest {

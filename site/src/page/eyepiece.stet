@@ -2,6 +2,7 @@
 import browser
 import extra/gestures
 import ../sky/geometry { Point }
+import ./activities
 import ./darkroom
 import ./graphics
 import ./marking
@@ -10,6 +11,7 @@ import ./mass_map
 import ./night
 import ./painter { Scene }
 import ./pointing
+import ./switches
 import ./unbending
 import ./weighing
 
@@ -25,7 +27,7 @@ live scene = Scene {
     hinted: if marking.outcome is :pointed_out(image) { some(image) } else { none },
   },
   trial: weighing.marks,
-  ink: if marking.shows_marks { max(1.0 - 4.0 * unbending.share, 0.0) } else { 0.0 },
+  ink: if switches.shows_marks { max(1.0 - 4.0 * unbending.share, 0.0) } else { 0.0 },
 }
 
 // How many pixels each way of pointing may miss by.
@@ -65,7 +67,7 @@ pub view Eyepiece() {
     @pointers.press(event)
     if @pointers.count() > 1 {
       weighing.undo_drag()
-    } else if marking.shows_marks {
+    } else if switches.shows_marks {
       weighing.grab(pixel_of(event), tolerance_of(event))
     }
   }
@@ -86,7 +88,7 @@ pub view Eyepiece() {
     weighing.release()
     if not @pointers.lift(event) { return }
     document.element("canvas#sky").focus(focus_visible: false)
-    marking.mark(pixel_of(event), tolerance_of(event))
+    activities.click(pixel_of(event), tolerance_of(event))
   }
 
   fn cancel(event: PointerEvent) {
@@ -108,7 +110,7 @@ pub view Eyepiece() {
     on.touchend.prevent={}
     on.pointercancel={cancel(event)}
     on.keydown={pointing.steer(event)}
-    on.keydown.enter={marking.mark(pointing.telescope.size / 2.0, finger_tolerance)}
+    on.keydown.enter={activities.click(pointing.telescope.size / 2.0, finger_tolerance)}
     on.wheel.prevent={pointing.follow(gestures.wheel(event, always_zooms: true))}
   ></canvas>
   <div class="crosshair"></div>

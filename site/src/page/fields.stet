@@ -1,18 +1,14 @@
 // Moving from one field to another.
 import icons { Icon }
 import ../hunt/records { FieldNumber, last_field }
-import ./marking
+import ./activities
 import ./night
 import ./pointing
-import ./unbending
-import ./weighing
 
 // Whatever is under way refers to the old field's galaxies, so it all ends first.
 fn step(by: Int) {
   number = FieldNumber.of(night.field_number + by) else return
-  marking.let_go()
-  unbending.cancel()
-  weighing.end()
+  activities.end_all()
   pointing.start_over()
   night.open(number)
 }

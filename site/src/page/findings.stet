@@ -1,8 +1,8 @@
 // The logbook's list of the patches that the stargazer has come upon.
 import ../hunt/challenge { Challenge }
 import ../weigh/trial { weight_of }
+import ./activities
 import ./fields { FieldPicker }
-import ./marking
 import ./night
 import ./photo { Photo }
 import ./pointing
@@ -68,14 +68,14 @@ view Finding(challenge: Challenge) {
         <button
           class="small ghost"
           aria-label="Unbend {night.name_of(challenge)}"
-          on.click={marking.unbend(challenge)}
+          on.click={activities.unbend(challenge)}
         >
           "Unbend"
         </button>
         <button
           class="small ghost"
           aria-label="Weigh {night.name_of(challenge)}"
-          on.click={marking.weigh(challenge)}
+          on.click={activities.weigh(challenge)}
         >
           "Weigh"
         </button>

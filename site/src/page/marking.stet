@@ -1,15 +1,13 @@
 // Picking out images on the sky, and offering them in pairs as links.
 import ../hunt/challenge { Challenge }
-import ../hunt/hint
+import ../hunt/hint { Hint }
 import ../hunt/logbook { Link }
 import ../images/image { Image }
 import ../images/picking { image_near }
-import ../sky/galaxy { Glare }
 import ../sky/geometry { Point }
 import ./night
 import ./pointing
-import ./unbending
-import ./weighing
+import ./switches
 
 // What came of the stargazer's last move.
 pub type Outcome =
@@ -27,16 +25,6 @@ pub type Outcome =
 pub var held: Image? = none
 pub var outcome = Outcome.nothing_yet
 
-// She can hide the marks to enjoy the sky. They come back at her next move.
-pub var shows_marks = true
-
-pub fn toggle_marks() { @shows_marks = not @shows_marks }
-
-// Unlike the marks, this stays as she leaves it.
-pub var glare = Glare.shown
-
-pub fn toggle_glare() { @glare = @glare.opposite() }
-
 // The challenge that the latest link belongs to, if that's now solved.
 pub live just_solved = solved_by(@outcome)
 
@@ -47,18 +35,9 @@ fn solved_by(latest: Outcome) -> Challenge? {
 }
 
 // `tolerance` is how many pixels she may miss by.
-pub fn mark(pixel: Point, tolerance: F64) {
-  if weighing.session is not none { return }
-
-  (sky, telescope) = (night.field.sky, pointing.telescope)
-  place = telescope.to_sky(pixel)
-
-  // The images there aren't where she sees them, so they have to come back first.
-  if unbending.alters(place) { return unbending.bend_back() }
-  unbending.cancel()
-  @shows_marks = true
-
-  image = image_near(sky, place, tolerance / telescope.aim.scale, @glare) else {
+pub fn pick(place: Point, tolerance: F64) {
+  (sky, scale) = (night.field.sky, pointing.telescope.aim.scale)
+  image = image_near(sky, place, tolerance / scale, switches.glare) else {
     @outcome = :dark_sky
     return
   }
@@ -90,29 +69,8 @@ pub fn let_go() {
   @outcome = :nothing_yet
 }
 
-pub fn unbend(challenge: Challenge) {
-  let_go()
-  weighing.end()
-  unbending.begin(challenge)
-}
-
-pub fn weigh(challenge: Challenge) {
-  let_go()
-  unbending.cancel()
-  @shows_marks = true
-  weighing.begin(challenge)
-}
-
-pub fn ask_for_hint() {
-  if weighing.session is not none {
-    @shows_marks = true
-    return weighing.ask_for_hint()
-  }
-
-  advice = hint.next(night.field, night.logbook, pointing.telescope, @held) else return
-  unbending.cancel()
-  @shows_marks = true
-  match advice {
+pub fn follow(hint: Hint) {
+  match hint {
     :visit(challenge) => {
       (@held, @outcome) = (none, :led_to_patch)
       pointing.visit(night.clump_of(challenge))

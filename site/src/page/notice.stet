@@ -1,5 +1,6 @@
 // The line under the sky, which says what just happened and what to do next.
 import ../hunt/logbook { Link }
+import ./activities
 import ./balance { Balance }
 import ./darkroom
 import ./graphics
@@ -40,8 +41,8 @@ view Report() {
     <button class="small" on.click={marking.let_go()}>"Let go"</button>
   } else if marking.just_solved is some(challenge) {
     <div class="offers">
-      <button class="primary" on.click={marking.unbend(challenge)}>"Unbend the light"</button>
-      <button on.click={marking.weigh(challenge)}>"Weigh"</button>
+      <button class="primary" on.click={activities.unbend(challenge)}>"Unbend the light"</button>
+      <button on.click={activities.weigh(challenge)}>"Weigh"</button>
     </div>
   }
 }

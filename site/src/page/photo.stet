@@ -6,23 +6,23 @@ import ../sky/geometry { Point }
 import ../sky/lens { Unbent }
 import ../sky/noise { speckle }
 import ./graphics
-import ./marking
 import ./night
 import ./plate { Plate }
+import ./switches
 
 const side = 112
 
 fn print(canvas: HTMLCanvasElement, exposure: Exposure, unbent: Unbent?) {
   pen = canvas.get_context("2d") else return
   sky = night.field.sky
-  pixels = exposure.develop(sky, sky.lens.after(unbent), marking.glare)
+  pixels = exposure.develop(sky, sky.lens.after(unbent), switches.glare)
   pen.draw_image(Plate.of(exposure, pixels).picture, 0, 0)
 }
 
 pub view Photo(center: Point, span: F64, unbent: Unbent? = none) {
   <canvas
     class="photo"
-    key="{night.field_number} {center.x} {center.y} {span} {marking.glare.name} {graphics.resets}"
+    key="{night.field_number} {center.x} {center.y} {span} {switches.glare.name} {graphics.resets}"
     width={side}
     height={side}
     aria-hidden="true"

@@ -12,6 +12,8 @@ const first_aim = Aim(Point { x: sky.width / 2.0 - 14.0, y: sky.height / 2.0 + 6
 // On the smallest phones, the notice and a hint's circle take up this many pixels.
 const least_margin = 160.0
 
+const usual_flight = 1100ms
+
 var aim = first_aim
 var size = Point { x: 1.0, y: 1.0 }
 pub var pixel_ratio = 1.0
@@ -64,12 +66,21 @@ pub fn bring_clear(place: Point) {
   }
 }
 
-pub action fly_to(destination: Aim, time: Duration = 1100ms) {
+pub action fly_to(destination: Aim, time: Duration = usual_flight) {
   restart if running
 
   @zooming_to = none
   start = @telescope
   await animation.play(time, share => @aim = start.on_the_way(destination, share))
+}
+
+// Flies to a new framing whenever the window changes size, for as long as it's awaited.
+pub fn reframe_on_resize(framing: fn() -> Aim, time: Duration = usual_flight) {
+  loop {
+    framed = @size
+    await until @size != framed
+    fly_to(framing(), time: time)
+  }
 }
 
 // The arrows take shorter steps than they would on a map, since they have to land on an arc.

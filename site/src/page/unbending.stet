@@ -17,10 +17,15 @@ pub live unbent = if @challenge is some(it) { night.logbook.unbend(it, @share) }
 
 pub live clump = @challenge.map(it => night.clump_of(it))
 
-pub action begin(challenge: Challenge) {
+pub fn begin(challenge: Challenge) {
+  end()
+  approach(challenge)
+}
+
+// The panel opens, and the light starts to move, once the telescope is there.
+action approach(challenge: Challenge) {
   restart if running
 
-  end()
   pointing.fly_to(framing(challenge))
   await until not pointing.fly_to.running
   @challenge = challenge
@@ -49,16 +54,12 @@ fn framing_above(challenge: Challenge, row: F64) -> Aim {
 pub fn keep_above(challenge: Challenge, top_row: fn() -> F64) {
   lifted = framing_above(challenge, top_row())
   if lifted != framing(challenge) { pointing.fly_to(lifted, time: 500ms) }
-  loop {
-    size = pointing.telescope.size
-    await until pointing.telescope.size != size
-    pointing.fly_to(framing_above(challenge, top_row()), time: 500ms)
-  }
+  await pointing.reframe_on_resize(() => framing_above(challenge, top_row()), time: 500ms)
 }
 
 // Lets the mass back in, and then stops unbending.
 pub fn bend_back() {
-  begin.stop()
+  approach.stop()
   glide_to(0.0, 900ms)
 }
 
@@ -70,7 +71,7 @@ action glide_to(target: F64, time: Duration) {
   if target == 0.0 { @challenge = none }
 }
 
-pub live is_moving = begin.running or glide_to.running
+pub live is_moving = approach.running or glide_to.running
 
 pub fn set_share(new_share: F64) {
   glide_to.stop()
@@ -78,12 +79,8 @@ pub fn set_share(new_share: F64) {
 }
 
 // Stops at once, even if the telescope is still on its way there.
-pub fn cancel() {
-  begin.stop()
-  end()
-}
-
-fn end() {
+pub fn end() {
+  approach.stop()
   set_share(0.0)
   @challenge = none
 }

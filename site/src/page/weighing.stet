@@ -91,11 +91,8 @@ action keep_framed(challenge: Challenge) {
   restart if running
 
   await next_draw()
-  loop {
-    size = pointing.telescope.size
-    pointing.fly_to(framing(challenge))
-    await until pointing.telescope.size != size
-  }
+  pointing.fly_to(framing(challenge))
+  await pointing.reframe_on_resize(() => framing(challenge))
 }
 
 // The images go below the buttons, and above the panel unless that's beside the sky.
