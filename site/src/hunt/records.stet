@@ -11,7 +11,6 @@ import ../sky/sky { Sky }
 import ./chain { are_joined }
 import ./field { Field }
 import ./logbook { Link, Logbook, after_offer }
-import ./salvage { Pieces }
 
 pub const last_field = 9999
 pub type FieldNumber = Int where 1 <= it <= last_field
@@ -24,23 +23,8 @@ Place is Json { omits_defaults = true }
 pub data Entry { field: FieldNumber, first: Place, second: Place }
 Entry is Json
 
-pub data Records {
-  latest_field: FieldNumber = 1,
-  entries: List<Entry> = [],
-  is_damaged: Bool = false,  // Whether some of its text couldn't be read.
-}
-
-pub Records is Json {
-  is_saved = true
-  skip is_damaged
-}
-
-pub fn Records.from_text(text: Str) -> Records? {
-  if json.try_decode<Records>(text) is some(sound) { return sound }
-  pieces = try json.try_decode<Pieces>(text)
-  latest_field = json.try_decode<FieldNumber>(pieces.latest_field?.text() else "") else 1
-  Records { latest_field, entries: pieces.readable<Entry>(), is_damaged: true }
-}
+pub data Records { latest_field: FieldNumber = 1, entries: List<Entry> = [] }
+pub Records is Json { is_saved = true }
 
 pub fn Records.add(edit self, field: FieldNumber, link: Link) {
   claim identical(@entries, old @entries + [entry_for(field, link)])

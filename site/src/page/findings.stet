@@ -6,9 +6,10 @@ import ./fields { FieldPicker }
 import ./night
 import ./photo { Photo }
 import ./pointing
+import ./saves
 
 pub view Damage() {
-  if night.has_found_damage {
+  if saves.has_found_damage {
     <p class="damage" role="alert">"Some saved work couldn’t be read"</p>
   }
 }

@@ -1,49 +1,20 @@
 // Tonight's field, and the stargazer's logbook for it.
 import router
-import storage
 import ../hunt/challenge { Challenge }
 import ../hunt/field { Field }
 import ../hunt/logbook { Link, Verdict }
-import ../hunt/records { FieldNumber, Records }
+import ../hunt/records { FieldNumber }
 import ../images/image { Image }
 import ../sky/layout
 import ../sky/lens { Clump }
 import ../weigh/trial { Trial }
-import ../weigh/weighings { Weighed, Weighings }
+import ../weigh/weighings { Weighed }
+import ./saves
 
-// Earlier versions of the page saved here, where a crash can take the last minute. It's only read.
-live older = storage.slot("records", Records {}, from_text: Records.from_text)
-
-// This area outlasts a crash.
-live records = storage.slot(
-  "logbook",
-  Records { latest_field: @older.value.latest_field },
-  from_text: Records.from_text,
-  area: :unsent,
-)
-
-// Trials are kept apart, so that neither saving one nor a damaged one can cost any links.
-live weighings =
-  storage.slot("weighings", Weighings {}, from_text: Weighings.from_text, area: :unsent)
-
-// This lasts for the visit, though the next save leaves out what couldn't be read.
-pub var has_found_damage = false
-
-task watch_for_damage {
-  await until @older.is_unreadable
-    or @older.value.is_damaged
-    or @records.is_unreadable
-    or @records.value.is_damaged
-    or @weighings.is_unreadable
-    or @weighings.value.is_damaged
-  @has_found_damage = true
-}
-
-pub var field_number: FieldNumber = field_in_address() else @records.value.latest_field
+pub var field_number: FieldNumber = field_in_address() else saves.links.latest_field
 pub live field = Field.of(@field_number)
 
-pub live logbook =
-  Records { entries: @older.value.entries + @records.value.entries }.logbook(@field_number, @field)
+pub live logbook = saves.links.logbook(@field_number, @field)
 
 pub live found = @field.challenges.filter(challenge => @logbook.has_found(challenge))
 pub live solved_count = @found.count(challenge => @logbook.has_solved(challenge))
@@ -65,26 +36,26 @@ pub fn enter(link: Link) -> Verdict {
   var book = copy @logbook
   verdict = book.enter(link)
   number = @field_number
-  if book != @logbook { @records.change(it => it.add(number, link)) }
+  if book != @logbook { saves.change_links(it => it.add(number, link)) }
   verdict
 }
 
 pub fn saved_trial(challenge: Challenge) -> Trial? {
-  @weighings.value.trial_for(@field_number, challenge.clump)
+  saves.trials.trial_for(@field_number, challenge.clump)
 }
 
 pub fn weighed(challenge: Challenge) -> Weighed? {
-  @weighings.value.weighed(@field_number, @field.sky, @logbook, challenge)
+  saves.trials.weighed(@field_number, @field.sky, @logbook, challenge)
 }
 
 pub fn record(challenge: Challenge, trial: Trial) {
   (number, sky) = (@field_number, @field.sky)
-  @weighings.change(it => it.record(number, sky, challenge, trial))
+  saves.change_trials(it => it.record(number, sky, challenge, trial))
 }
 
 pub fn open(number: FieldNumber) {
   @field_number = number
-  @records.change(it => it.latest_field = number)
+  saves.change_links(it => it.latest_field = number)
   router.replace("?field={number}")
 }
 

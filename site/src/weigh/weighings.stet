@@ -4,7 +4,6 @@ import json { Json }
 import ../hunt/challenge { Challenge }
 import ../hunt/logbook { Logbook }
 import ../hunt/records { FieldNumber }
-import ../hunt/salvage { Pieces }
 import ../sky/geometry { Point }
 import ../sky/lens { Mass }
 import ../sky/sky { Sky }
@@ -18,21 +17,8 @@ Settings is Json
 pub data Weighing { field: Int, clump: Int, trial: Settings }
 Weighing is Json
 
-pub data Weighings {
-  entries: List<Weighing> = [],
-  is_damaged: Bool = false,  // Whether some of its text couldn't be read.
-}
-
-pub Weighings is Json {
-  is_saved = true
-  skip is_damaged
-}
-
-pub fn Weighings.from_text(text: Str) -> Weighings? {
-  if json.try_decode<Weighings>(text) is some(sound) { return sound }
-  pieces = try json.try_decode<Pieces>(text)
-  Weighings { entries: pieces.readable<Weighing>(), is_damaged: true }
-}
+pub data Weighings { entries: List<Weighing> = [] }
+pub Weighings is Json { is_saved = true }
 
 fn settings_of(trial: Trial) -> Settings {
   Settings {
