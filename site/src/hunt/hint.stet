@@ -58,7 +58,6 @@ fn twin_for(held: Image?, challenge: Challenge, book: Logbook) -> Image? {
 fn loose_end(challenge: Challenge, book: Logbook) -> Image {
   claim challenge.has(result) and not book.apart_from(result, challenge).is_empty()
 
-  proof logbook.asks_for_no_lone_image(challenge)
   if book.missing(challenge).first() is some(image) { return image }
   family = challenge.families.first_where(it => not book.has_joined(it))
     else panic("the challenge is unsolved")

@@ -215,13 +215,3 @@ pub proof fn tells_hearts_apart(sky: Sky, galaxy: GalaxyId) {
     }
   }
 }
-
-// Each image that a challenge asks for has a twin there. `accepts_what_it_asks_for` in field.stet
-// says more, but only of a Field's challenges, so the proof of `loose_end` in hint.stet needs this.
-pub proof fn asks_for_no_lone_image(challenge: Challenge) {
-  claim every family in challenge.families {
-    every first in family.images {
-      any second in family.images { Link { first, second }.verdict() == :twins }
-    }
-  }
-}
