@@ -1,5 +1,5 @@
-// What's kept between visits. A link is saved as two places on the sky, and is judged again as it's
-// read back, so nothing in storage can put a false link in the logbook.
+// The links, as they're kept between visits. Each is saved as two places on the sky, and is judged
+// again as it's read back, so nothing in storage can put a false link in the logbook.
 import json { Json }
 import ../images/image { Image, ImageId }
 import ../images/picking {

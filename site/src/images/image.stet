@@ -5,8 +5,9 @@
 // 2. basins.stet sorts those into *basins*, one around each place where the rays come nearest to
 //    the galaxy's center.
 // 3. knots.stet cuts each basin into *stretches*, one for each *knot*, where the center is seen.
-// 4. survey.stet takes each stretch, with the glare shown, for one image. It gives each clear one a
-//    heart and an area, and those are all that a patch can ask for.
+// 4. survey.stet takes each stretch, with the glare shown, for one image. That's *clear* if the
+//    galaxy is seen along one of its rays, and then gets a heart and an area, and can be asked for.
+//    Otherwise brighter galaxies hide it, though a click may still catch a *glimpse* of it.
 // 5. views.stet looks closer. It cuts the stretches at the knots behind the glare too, and parts
 //    them into the *islands* of islands.stet, which have dark sky between them. The pieces are
 //    *views*.
@@ -21,8 +22,7 @@ import ./views { View }
 // about 20 pixels across when its whole patch is in view.
 pub const recognizable_area = 3.0
 
-// Which of its galaxy's images one is. The first two kinds are the survey's, and each is numbered
-// from 0. Brighter galaxies hide a glimpse from every ray of the grid, but a click may catch it.
+// Which of its galaxy's images one is. The survey numbers each of its two kinds from 0.
 pub type Which = clear(Size) | glimpse(Size) | set_apart(View)
 
 pub data ImageId { galaxy: GalaxyId, which: Which }
